@@ -1,0 +1,45 @@
+// The bakery's calendar. Days and times are those on the office's wall clock, so a cutoff at noon
+// stays at noon when the clocks change.
+import json { Json }
+import time
+
+// A count of days from January 1, 1970.
+pub type Day = Int
+
+// Monday is 0 and Sunday is 6.
+pub type Weekday = Int where 0 <= it <= 6
+
+// A count of minutes from midnight.
+pub type Minute = Int where 0 <= it < 1440
+
+pub const sunday = 6
+
+// The end of something that lasts until further notice.
+pub const last_day: Day = 2_932_896
+
+pub data Stamp is Json { day: time.DayNumber, minute: Minute }
+
+pub fn Stamp.is_before(self, other: Stamp) -> Bool {
+  @day < other.day or (@day == other.day and @minute < other.minute)
+}
+
+pub fn Stamp.minutes_until(self, other: Stamp) -> Int {
+  (other.day - @day) * 1440 + other.minute - @minute
+}
+
+// A run of days, including both ends.
+pub data Span is Json { first: Day, last: Day } where first <= last
+
+pub fn Span.has(self, day: Day) -> Bool { @first <= day <= @last }
+
+pub fn weekday_of(day: Day) -> Weekday {
+  // Day 0 was a Thursday.
+  (day.floor_mod(7) + 3) % 7
+}
+
+// A day beyond the calendar's years 0 to 9999 is shown as the nearest one within them.
+pub fn date_of(day: Day) -> time.Date { time.Date.from_day_number(day.clamp(-719_528, last_day)) }
+
+test "weekdays agree with the calendar" (day: time.DayNumber) {
+  expect weekday_of(day) + 1 == date_of(day).weekday()
+}

@@ -1,0 +1,70 @@
+// What the bakery makes, and when it's too late to change a day's batch.
+import json { Json }
+import ./days { Day, Minute, Stamp }
+
+// A product's place in the book's list.
+pub type ProductId = distinct Size
+
+pub type TraySize = Int where 1 <= it <= 500, "A tray holds from 1 to 500."
+pub type LeadDays = Int where 0 <= it <= 6
+
+// A batch is started `days_before` its delivery, at this time of day.
+pub data Cutoff is Json { days_before: LeadDays, minute: Minute }
+
+pub fn Cutoff.for_delivery(self, day: Day) -> Stamp {
+  Stamp { day: day - @days_before, minute: @minute }
+}
+
+// The first delivery day whose cutoff is still to come. At the cutoff itself, it's too late.
+pub fn Cutoff.first_open(self, now: Stamp) -> Day {
+  claim every day: Day {
+    (day >= result) == (now.day * 1440 + now.minute < (day - @days_before) * 1440 + @minute)
+  }
+
+  now.day + @days_before + (if now.minute < @minute { 0 } else { 1 })
+}
+
+// How a product is drawn.
+pub type Shape = boule | baguette | tin | roll | croissant | bun
+
+pub data Recipe is Json { name: Text, shape: Shape, tray: TraySize, cutoff: Cutoff }
+
+// A recipe that has been edited since. It still holds for the batches before `until`, which had
+// been started by then.
+pub data OldRecipe is Json { until: Day, tray: TraySize, cutoff: Cutoff }
+
+pub type Product { pub readonly recipe: Recipe, earlier: List<OldRecipe> = [] }
+pub Product is Json
+
+pub fn Product.new(recipe: Recipe) -> Product { Product { recipe } }
+
+// The first day whose batch hasn't been started.
+pub fn Product.first_open(self, now: Stamp) -> Day {
+  claim result >= @recipe.cutoff.first_open(now)
+
+  by_clock = @recipe.cutoff.first_open(now)
+  if @earlier.last() is some(edited) { max(by_clock, edited.until) } else { by_clock }
+}
+
+pub fn Product.tray_on(self, day: Day) -> TraySize {
+  @earlier.first_where(old_recipe => day < old_recipe.until)?.tray else @recipe.tray
+}
+
+pub fn Product.cutoff_for(self, day: Day) -> Stamp {
+  cutoff = @earlier.first_where(old_recipe => day < old_recipe.until)?.cutoff else @recipe.cutoff
+  cutoff.for_delivery(day)
+}
+
+pub fn Product.revise(edit self, recipe: Recipe, now: Stamp) {
+  claim @recipe == recipe
+
+  // A later cutoff doesn't reopen a batch that has been started, and nor do its trays change.
+  claim @first_open(now) >= old @first_open(now)
+  claim every day: Day {
+    if day < old @first_open(now) { @tray_on(day) == old @tray_on(day) }
+  }
+
+  until = @first_open(now)
+  @earlier.push(OldRecipe { until, tray: @recipe.tray, cutoff: @recipe.cutoff })
+  @recipe = recipe
+}
