@@ -3,7 +3,7 @@ import json { Json }
 import ./days { Day, Minute, Stamp }
 
 // A product's place in the book's list.
-pub type ProductId = distinct Size
+pub type ProductId = distinct Int where it >= 0
 
 pub type TraySize = Int where 1 <= it <= 500, "A tray holds from 1 to 500."
 pub type LeadDays = Int where 0 <= it <= 6

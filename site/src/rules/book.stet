@@ -1,0 +1,90 @@
+// The order book. Its fields can only be changed here, so its claims hold whatever the page does.
+import json { Json }
+import ./days { Day, Stamp }
+import ./entry { Change, Count, CustomerId, Entry, Reading }
+import ./order { Order, resolve }
+import ./product { Product, ProductId, Recipe }
+
+pub data Customer is Json { name: Text, phone: Text = "", address: Text = "", note: Text = "" }
+
+pub type Book {
+  pub readonly customers: List<Customer> = [],
+  pub readonly products: List<Product> = [],
+  pub readonly entries: List<Entry> = [],
+}
+
+pub Book is Json
+
+pub fn Book.new() -> Book { Book {} }
+
+pub fn Book.customer(self, id: CustomerId) -> read Customer { @customers[Int(id)] }
+pub fn Book.product(self, id: ProductId) -> read Product { @products[Int(id)] }
+
+pub fn Book.customer_ids(self) -> List<CustomerId> {
+  List.filled_by(@customers.size, index => CustomerId(index))
+}
+
+pub fn Book.product_ids(self) -> List<ProductId> {
+  List.filled_by(@products.size, index => ProductId(index))
+}
+
+pub fn Book.is_started(self, product: ProductId, day: Day, now: Stamp) -> Bool {
+  Int(product) < @products.size and day < @product(product).first_open(now)
+}
+
+pub fn Book.entries_for(self, customer: CustomerId, day: Day) -> List<Entry> {
+  @entries.filter(entry => entry.change.concerns(customer, day))
+}
+
+pub fn Book.order(
+  self,
+  customer: CustomerId,
+  product: ProductId,
+  day: Day,
+  reading: Reading = :delivered,
+) -> Order {
+  resolve(@entries_for(customer, day), reading, product, day)
+}
+
+pub fn Book.quantity(self, customer: CustomerId, product: ProductId, day: Day) -> Count {
+  @order(customer, product, day).quantity(day)
+}
+
+pub fn Book.add_customer(edit self, customer: Customer) -> CustomerId {
+  claim identical(self, Book { ..old self, customers: old @customers + [customer] })
+
+  @customers.push(customer)
+  CustomerId(@customers.size - 1)
+}
+
+pub fn Book.revise_customer(edit self, id: CustomerId, customer: Customer) {
+  claim identical(self, Book { ..old self, customers: @customers })
+
+  @customers[Int(id)] = customer
+}
+
+pub fn Book.add_product(edit self, recipe: Recipe) -> ProductId {
+  claim identical(self, Book { ..old self, products: old @products + [Product(recipe)] })
+
+  @products.push(Product(recipe))
+  ProductId(@products.size - 1)
+}
+
+pub fn Book.revise_product(edit self, id: ProductId, recipe: Recipe, now: Stamp) {
+  claim identical(self, Book { ..old self, products: @products })
+
+  @products[Int(id)].revise(recipe, now)
+}
+
+// Every change to an order comes through here.
+pub fn Book.write(edit self, change: Change, now: Stamp, note: Str = "", overrules: Bool = false) {
+  first_open = @products.map(product => product.first_open(now))
+  @entries.push(Entry { change, note, written: now, first_open, overrules })
+}
+
+// The book as it would be after a change.
+pub fn Book.with_change(self, change: Change, now: Stamp, note: Str, overrules: Bool) -> Book {
+  var changed = copy self
+  changed.write(change, now, note: note, overrules: overrules)
+  changed
+}

@@ -1,0 +1,69 @@
+// The book is a list of entries, which is only ever added to. Each one notes which batches had been
+// started when it was written, so what it applies to is settled from then on.
+import json { Json }
+import ./days { Day, Span, Stamp }
+import ./product { ProductId }
+
+// A customer's place in the book's list.
+pub type CustomerId = distinct Int where it >= 0
+
+pub type Count = Int where it >= 0
+
+// A count for each day, from Monday to Sunday.
+pub type Week = List<Count> where it.size == 7
+
+pub const empty_week: Week = [0, 0, 0, 0, 0, 0, 0]
+
+pub data WeeklyLine is Json { product: ProductId, week: Week, days: Span }
+pub data Weekly is Json { customer: CustomerId, lines: List<WeeklyLine> }
+
+// A quantity of none goes back to the usual order.
+pub data OnceLine is Json { product: ProductId, quantity: Count? }
+pub data Once is Json { customer: CustomerId, day: Day, lines: List<OnceLine> }
+
+// With `is_away` false, it resumes deliveries on those days.
+pub data Pause is Json { customer: CustomerId, days: Span, is_away: Bool }
+
+pub type Opening = as_usual | closed | like_sunday
+pub data Holiday is Json { days: Span, opening: Opening }
+
+pub type Change = weekly(Weekly) | once(Once) | pause(Pause) | holiday(Holiday)
+pub Change is Json { tag = :member("kind") }
+
+// Whether a change may have something to say about this customer's delivery on this day.
+pub fn Change.concerns(self, customer: CustomerId, day: Day) -> Bool {
+  match self {
+    :weekly(weekly) => weekly.customer == customer
+    :once(once) => once.customer == customer and once.day == day
+    :pause(pause) => pause.customer == customer and pause.days.has(day)
+    :holiday(holiday) => holiday.days.has(day)
+  }
+}
+
+// `first_open` has each product's first day that hadn't been started when this was written.
+// `overrules` says that the office saw what was too late, and chose to change that too.
+pub data Entry is Json {
+  change: Change,
+  note: Text,
+  written: Stamp,
+  first_open: List<Day>,
+  overrules: Bool,
+}
+
+// Three ways to read the book, which differ only in what they make of a change that came late.
+pub type Reading =
+  | at_cutoff  // What the bakers were told to start.
+  | delivered  // What goes out, which includes the changes that overruled a cutoff.
+  | asked      // What would go out if there were no cutoffs.
+
+pub fn Entry.is_in_time(self, product: ProductId, day: Day) -> Bool {
+  // A product that was added later had no batch under way.
+  first_open = @first_open.get(Int(product)) else return true
+  day >= first_open
+}
+
+pub fn Entry.counts(self, reading: Reading, product: ProductId, day: Day) -> Bool {
+  if @is_in_time(product, day) { return true }
+  if day < @written.day { return false }
+  reading == :asked or (reading == :delivered and @overrules)
+}

@@ -1,0 +1,59 @@
+// A small book for the rules' tests. Day 4 is a Monday.
+import ./book { Book, Customer }
+import ./days { Day, Span, Stamp, last_day }
+import ./entry { Change, Count, CustomerId, Holiday, Once, OnceLine, Opening, Pause }
+import ./entry { Week, Weekly, WeeklyLine }
+import ./product { Cutoff, ProductId, Recipe }
+
+pub const monday = 4
+pub const noon = 12 * 60
+pub const morning = Stamp { day: monday, minute: 9 * 60 }
+
+pub const lark = CustomerId(0)
+pub const wren = CustomerId(1)
+pub const sourdough = ProductId(0)
+pub const rolls = ProductId(1)
+pub const rye = ProductId(2)
+
+pub fn weekly(customer: CustomerId, product: ProductId, week: Week, first: Day = 0) -> Change {
+  days = Span { first, last: last_day }
+  :weekly(Weekly { customer, lines: [WeeklyLine { product, week, days }] })
+}
+
+pub fn once(customer: CustomerId, product: ProductId, day: Day, quantity: Count?) -> Change {
+  :once(Once { customer, day, lines: [OnceLine { product, quantity }] })
+}
+
+pub fn pause(customer: CustomerId, first: Day, last: Day, is_away: Bool = true) -> Change {
+  :pause(Pause { customer, days: Span { first, last }, is_away })
+}
+
+pub fn holiday(first: Day, last: Day, opening: Opening) -> Change {
+  :holiday(Holiday { days: Span { first, last }, opening })
+}
+
+// Sourdough and rye close at noon two days ahead, and rolls at noon the day before.
+pub fn small_book() -> Book {
+  var book = Book()
+  for name in ["Lark", "Wren"] { _ = book.add_customer(Customer { name }) }
+  for (name, tray, days_before) in [("Sourdough", 8, 2), ("Rolls", 12, 1), ("Rye", 6, 2)] {
+    cutoff = Cutoff { days_before, minute: noon }
+    _ = book.add_product(Recipe { name, shape: :boule, tray, cutoff })
+  }
+
+  long_ago = Stamp { day: -20, minute: 0 }
+  book.write(weekly(lark, sourdough, [1, 2, 3, 4, 5, 6, 7]), long_ago)
+  book.write(weekly(lark, rolls, [10, 10, 10, 10, 10, 20, 0]), long_ago)
+  book.write(weekly(wren, sourdough, [8, 8, 8, 8, 8, 0, 0]), long_ago)
+  book
+}
+
+// A customer's deliveries in the week that begins on `first`.
+pub fn week_of(
+  book: Book,
+  customer: CustomerId,
+  product: ProductId,
+  first: Day = monday,
+) -> List<Int> {
+  List.filled_by(7, offset => book.quantity(customer, product, first + offset))
+}

@@ -1,0 +1,74 @@
+// What the book promises about any change to any book, at any time. Each promise is proved for
+// every cell, which is one customer's order of one product on one day.
+import ./book { Book }
+import ./days { Day, Stamp, weekday_of }
+import ./entry { Change, Count, CustomerId, Holiday, Once, OnceLine, Pause, Reading }
+import ./entry { Weekly, WeeklyLine }
+import ./order { Order }
+import ./product { ProductId }
+
+pub data Cell { customer: CustomerId, product: ProductId, day: Day }
+
+// A book, and the circumstances in which a change is written in it.
+pub data Occasion { book: Book, now: Stamp, note: Text, overrules: Bool }
+
+pub fn Occasion.before(self, cell: Cell, reading: Reading = :delivered) -> Order {
+  @book.order(cell.customer, cell.product, cell.day, reading: reading)
+}
+
+pub fn Occasion.after(self, change: Change, cell: Cell, reading: Reading = :delivered) -> Order {
+  changed = @book.with_change(change, @now, @note, @overrules)
+  changed.order(cell.customer, cell.product, cell.day, reading: reading)
+}
+
+pub fn Occasion.is_started(self, cell: Cell) -> Bool {
+  @book.is_started(cell.product, cell.day, @now)
+}
+
+pub proof fn a_late_change_alters_nothing(at: Occasion, change: Change, cell: Cell) {
+  require at.is_started(cell) and not at.overrules
+  claim at.after(change, cell) == at.before(cell)
+}
+
+// So the page can always show what an overruled cutoff has altered.
+pub proof fn the_order_at_cutoff_is_kept(at: Occasion, change: Change, cell: Cell) {
+  require at.is_started(cell)
+  claim at.after(change, cell, reading: :at_cutoff) == at.before(cell, reading: :at_cutoff)
+}
+
+pub proof fn the_past_is_never_rewritten(at: Occasion, change: Change, cell: Cell) {
+  require Int(cell.product) < at.book.products.size and cell.day < at.now.day
+  claim at.after(change, cell) == at.before(cell)
+}
+
+pub proof fn a_one_time_change_stays_in_its_place(at: Occasion, once: Once, cell: Cell) {
+  claim at.after(:once(once), cell).week == at.before(cell).week
+  claim if cell.day != once.day
+      or cell.customer != once.customer
+      or every line in once.lines { line.product != cell.product } {
+    at.after(:once(once), cell) == at.before(cell)
+  }
+}
+
+pub proof fn a_one_time_change_in_time_is_delivered(
+  at: Occasion,
+  once: Once,
+  cell: Cell,
+  count: Count,
+) {
+  require not at.is_started(cell) or (at.overrules and cell.day >= at.now.day)
+  require once.customer == cell.customer and once.day == cell.day
+  require once.lines.first_where(line => line.product == cell.product)
+    == OnceLine { product: cell.product, quantity: count }
+  claim at.after(:once(once), cell).quantity(cell.day) == count
+}
+
+pub proof fn a_pause_stops_just_its_own_deliveries(at: Occasion, pause: Pause, cell: Cell) {
+  spec is_covered =
+    cell.customer == pause.customer and pause.days.first <= cell.day <= pause.days.last
+  claim at.after(:pause(pause), cell).week == at.before(cell).week
+  claim if not is_covered { at.after(:pause(pause), cell) == at.before(cell) }
+  claim if is_covered and pause.is_away and not at.is_started(cell) {
+    at.after(:pause(pause), cell).quantity(cell.day) == 0
+  }
+}
