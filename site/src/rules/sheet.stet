@@ -1,0 +1,111 @@
+// One day's deliveries, and the trays that have to be baked for them.
+import ./book { Book }
+import ./days { Day }
+import ./entry { Count, CustomerId, Entry }
+import ./order { Order, resolve }
+import ./product { ProductId, TraySize }
+
+pub type Batch {
+  pub readonly ordered: Count,
+  pub readonly tray_size: TraySize,
+  pub readonly trays: Count,
+  pub readonly baked: Count,
+  pub readonly spare: Count,
+}
+  claim @baked == @ordered + @spare
+  claim @baked == @trays * @tray_size
+  // No tray is baked only to be spare.
+  claim @spare < @tray_size
+
+pub fn Batch.new(ordered: Count, tray_size: TraySize) -> Batch {
+  claim result.ordered == ordered and result.tray_size == tray_size
+
+  trays = ordered.ceil_div(tray_size)
+  baked = trays * tray_size
+  Batch { ordered, tray_size, trays, baked, spare: baked - ordered }
+}
+
+// What one customer gets of one product. `at_cutoff` and `asked` only differ from `quantity` after
+// a late change.
+pub data Line {
+  key product: ProductId,
+  order: Order,
+  quantity: Count,
+  at_cutoff: Count,
+  asked: Count,
+}
+
+// `entries` are those that concern the customer on that day.
+pub fn Line.new(entries: [Entry], product: ProductId, day: Day) -> Line {
+  order = resolve(entries, :delivered, product, day)
+  Line {
+    product,
+    order,
+    quantity: order.quantity(day),
+    at_cutoff: resolve(entries, :at_cutoff, product, day).quantity(day),
+    asked: resolve(entries, :asked, product, day).quantity(day),
+  }
+}
+
+pub fn Line.was_overruled(self) -> Bool { @quantity != @at_cutoff }
+pub fn Line.came_too_late(self) -> Bool { @quantity != @asked }
+
+// It has a line for every product, in the book's order.
+pub data Delivery { key customer: CustomerId, lines: List<Line> }
+
+pub fn Delivery.new(book: Book, customer: CustomerId, day: Day) -> Delivery {
+  claim result.customer == customer and result.lines.size == book.products.size
+  claim every index, line in result.lines {
+    line.product == ProductId(index) and line.quantity == book.quantity(customer, line.product, day)
+  }
+
+  entries = book.entries_for(customer, day)
+  lines = List.filled_by(book.products.size, index => Line(entries, ProductId(index), day))
+  Delivery { customer, lines }
+}
+
+pub fn Delivery.total(self) -> Int { @lines.sum(line => line.quantity) }
+
+pub data Bake { key product: ProductId, batch: Batch, at_cutoff: Batch }
+
+pub type Sheet {
+  pub readonly day: Day,
+  pub readonly deliveries: List<Delivery>,
+  pub readonly bakes: List<Bake>,
+}
+  claim every delivery in @deliveries { delivery.lines.size == @bakes.size }
+  // A day's production equals its deliveries plus the stated spare.
+  claim every index, bake in @bakes {
+    bake.batch.baked == @deliveries.sum(it => it.lines[index].quantity) + bake.batch.spare
+  }
+
+pub fn Sheet.new(book: Book, day: Day) -> Sheet {
+  // No customer or product is left out, and each line is what the book says.
+  claim result.deliveries.size == book.customers.size and result.bakes.size == book.products.size
+  claim every index, delivery in result.deliveries {
+    delivery.customer == CustomerId(index) and every line in delivery.lines {
+      line.quantity == book.quantity(delivery.customer, line.product, day)
+    }
+  }
+
+  claim every index, bake in result.bakes {
+    bake.product == ProductId(index) and bake.batch.tray_size == book.products[index].tray_on(day)
+  }
+
+  deliveries = List.filled_by(book.customers.size, index => Delivery(book, CustomerId(index), day))
+  bakes = List.filled_by(book.products.size, index => {
+    tray_size = book.products[index].tray_on(day)
+    Bake {
+      product: ProductId(index),
+      batch: Batch(deliveries.sum(it => it.lines[index].quantity), tray_size),
+      at_cutoff: Batch(deliveries.sum(it => it.lines[index].at_cutoff), tray_size),
+    }
+  })
+
+  Sheet { day, deliveries, bakes }
+}
+
+pub fn Sheet.ordered(self) -> Int { @bakes.sum(bake => bake.batch.ordered) }
+pub fn Sheet.baked(self) -> Int { @bakes.sum(bake => bake.batch.baked) }
+pub fn Sheet.spare(self) -> Int { @bakes.sum(bake => bake.batch.spare) }
+pub fn Sheet.trays(self) -> Int { @bakes.sum(bake => bake.batch.trays) }
