@@ -1,7 +1,7 @@
 // The order book. Its fields can only be changed here, so its claims hold whatever the page does.
 import json { Json }
-import ./days { Day, Stamp }
-import ./entry { Change, Count, CustomerId, Entry, Reading }
+import ./days { Day, Stamp, last_day }
+import ./entry { Cell, Change, Count, CustomerId, Entry, Reading }
 import ./order { Order, resolve }
 import ./product { Product, ProductId, Recipe }
 
@@ -43,11 +43,30 @@ pub fn Book.order(
   day: Day,
   reading: Reading = :delivered,
 ) -> Order {
-  resolve(@entries_for(customer, day), reading, product, day)
+  resolve(@entries_for(customer, day), reading, Cell { customer, product, day })
 }
 
 pub fn Book.quantity(self, customer: CustomerId, product: ProductId, day: Day) -> Count {
   @order(customer, product, day).quantity(day)
+}
+
+// The days from `from` on when a customer's weekly pattern may change or a one-time change falls,
+// in order. `from` is always the first.
+pub fn Book.turning_days(self, customer: CustomerId, from: Day) -> List<Day> {
+  var days = Set.of([from])
+  for entry in @entries {
+    match entry.change {
+      :weekly(weekly) if weekly.customer == customer => for line in weekly.lines {
+        days.add(line.days.first)
+        if line.days.last < last_day { days.add(line.days.last + 1) }
+      }
+      :once(once) if once.customer == customer => days.add(once.day)
+      :ending(ending) => days.add(ending.from)
+      else => {}
+    }
+  }
+
+  days.keys().filter(day => day >= from).sorted()
 }
 
 pub fn Book.add_customer(edit self, customer: Customer) -> CustomerId {

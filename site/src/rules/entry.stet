@@ -7,6 +7,9 @@ import ./product { ProductId }
 // A customer's place in the book's list.
 pub type CustomerId = distinct Int where it >= 0
 
+// One customer's order of one product on one day.
+pub data Cell { customer: CustomerId, product: ProductId, day: Day }
+
 pub type Count = Int where it >= 0
 
 // A count for each day, from Monday to Sunday.
@@ -27,7 +30,15 @@ pub data Pause is Json { customer: CustomerId, days: Span, is_away: Bool }
 pub type Opening = as_usual | closed | like_sunday
 pub data Holiday is Json { days: Span, opening: Opening }
 
-pub type Change = weekly(Weekly) | once(Once) | pause(Pause) | holiday(Holiday)
+// A customer who has no replacement goes without.
+pub data Replacement is Json { customer: CustomerId, product: ProductId }
+pub data Ending is Json { product: ProductId, from: Day, replacements: List<Replacement> }
+
+pub fn Ending.replacement_for(self, customer: CustomerId) -> ProductId? {
+  @replacements.first_where(it => it.customer == customer)?.product
+}
+
+pub type Change = weekly(Weekly) | once(Once) | pause(Pause) | holiday(Holiday) | ending(Ending)
 pub Change is Json { tag = :member("kind") }
 
 // Whether a change may have something to say about this customer's delivery on this day.
@@ -37,6 +48,7 @@ pub fn Change.concerns(self, customer: CustomerId, day: Day) -> Bool {
     :once(once) => once.customer == customer and once.day == day
     :pause(pause) => pause.customer == customer and pause.days.has(day)
     :holiday(holiday) => holiday.days.has(day)
+    :ending(ending) => ending.from <= day
   }
 }
 

@@ -2,7 +2,7 @@
 import ./book { Book, Customer }
 import ./days { Day, Span, Stamp, last_day }
 import ./entry { Change, Count, CustomerId, Holiday, Once, OnceLine, Opening, Pause }
-import ./entry { Week, Weekly, WeeklyLine }
+import ./entry { Ending, Replacement, Week, Weekly, WeeklyLine }
 import ./product { Cutoff, ProductId, Recipe }
 
 pub const monday = 4
@@ -30,6 +30,11 @@ pub fn pause(customer: CustomerId, first: Day, last: Day, is_away: Bool = true) 
 
 pub fn holiday(first: Day, last: Day, opening: Opening) -> Change {
   :holiday(Holiday { days: Span { first, last }, opening })
+}
+
+pub fn ending(product: ProductId, from: Day, swaps: [(CustomerId, ProductId)]) -> Change {
+  replacements = swaps.map(((customer, other)) => Replacement { customer, product: other })
+  :ending(Ending { product, from, replacements })
 }
 
 // Sourdough and rye close at noon two days ahead, and rolls at noon the day before.

@@ -1,13 +1,9 @@
 // What the book promises about any change to any book, at any time. Each promise is proved for
 // every cell, which is one customer's order of one product on one day.
 import ./book { Book }
-import ./days { Day, Stamp, weekday_of }
-import ./entry { Change, Count, CustomerId, Holiday, Once, OnceLine, Pause, Reading }
-import ./entry { Weekly, WeeklyLine }
+import ./days { Stamp }
+import ./entry { Cell, Change, Count, Ending, Once, OnceLine, Pause, Reading }
 import ./order { Order }
-import ./product { ProductId }
-
-pub data Cell { customer: CustomerId, product: ProductId, day: Day }
 
 // A book, and the circumstances in which a change is written in it.
 pub data Occasion { book: Book, now: Stamp, note: Text, overrules: Bool }
@@ -58,6 +54,7 @@ pub proof fn a_one_time_change_in_time_is_delivered(
 ) {
   require not at.is_started(cell) or (at.overrules and cell.day >= at.now.day)
   require once.customer == cell.customer and once.day == cell.day
+  require not at.before(cell).is_discontinued
   require once.lines.first_where(line => line.product == cell.product)
     == OnceLine { product: cell.product, quantity: count }
   claim at.after(:once(once), cell).quantity(cell.day) == count
@@ -71,4 +68,25 @@ pub proof fn a_pause_stops_just_its_own_deliveries(at: Occasion, pause: Pause, c
   claim if is_covered and pause.is_away and not at.is_started(cell) {
     at.after(:pause(pause), cell).quantity(cell.day) == 0
   }
+}
+
+// The replacement is delivered loaf for loaf, on top of what the customer already had of it.
+// This one makes the calls itself, since adding two orders could overflow.
+pub fn a_replacement_loses_no_bread(at: Occasion, ending: Ending, cell: Cell) -> Bool {
+  require ending.replacement_for(cell.customer) == cell.product and cell.product != ending.product
+  require cell.day >= ending.from and not at.is_started(cell)
+  require not at.book.is_started(ending.product, cell.day, at.now)
+  claim result
+
+  ended = Cell { ..cell, product: ending.product }
+  (own, moved) = (at.before(cell), at.before(ended))
+  (merged, left) = (at.after(:ending(ending), cell), at.after(:ending(ending), ended))
+
+  // The proof has to see the sum worked out, to know that it didn't overflow.
+  sum = own.plus(moved, cell.day)
+  prove merged == sum
+
+  left.quantity(cell.day) == 0
+    and (own.is_discontinued
+      or merged.quantity(cell.day) == own.quantity(cell.day) + moved.quantity(cell.day))
 }

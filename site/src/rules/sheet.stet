@@ -1,7 +1,7 @@
 // One day's deliveries, and the trays that have to be baked for them.
 import ./book { Book }
 import ./days { Day }
-import ./entry { Count, CustomerId, Entry }
+import ./entry { Cell, Count, CustomerId, Entry }
 import ./order { Order, resolve }
 import ./product { ProductId, TraySize }
 
@@ -36,14 +36,14 @@ pub data Line {
 }
 
 // `entries` are those that concern the customer on that day.
-pub fn Line.new(entries: [Entry], product: ProductId, day: Day) -> Line {
-  order = resolve(entries, :delivered, product, day)
+pub fn Line.new(entries: [Entry], cell: Cell) -> Line {
+  order = resolve(entries, :delivered, cell)
   Line {
-    product,
+    product: cell.product,
     order,
-    quantity: order.quantity(day),
-    at_cutoff: resolve(entries, :at_cutoff, product, day).quantity(day),
-    asked: resolve(entries, :asked, product, day).quantity(day),
+    quantity: order.quantity(cell.day),
+    at_cutoff: resolve(entries, :at_cutoff, cell).quantity(cell.day),
+    asked: resolve(entries, :asked, cell).quantity(cell.day),
   }
 }
 
@@ -60,7 +60,10 @@ pub fn Delivery.new(book: Book, customer: CustomerId, day: Day) -> Delivery {
   }
 
   entries = book.entries_for(customer, day)
-  lines = List.filled_by(book.products.size, index => Line(entries, ProductId(index), day))
+  lines = List.filled_by(book.products.size, index => {
+    Line(entries, Cell { customer, product: ProductId(index), day })
+  })
+
   Delivery { customer, lines }
 }
 

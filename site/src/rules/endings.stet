@@ -1,0 +1,63 @@
+// Finds the orders that discontinuing a product would affect.
+import ./book { Book }
+import ./days { Day, Stamp }
+import ./entry { CustomerId, Ending, Week, empty_week }
+import ./product { ProductId }
+
+pub fn discontinued_from(book: Book, product: ProductId) -> Day? {
+  for entry in book.entries {
+    if entry.change is :ending(ending) and ending.product == product { return ending.from }
+  }
+
+  none
+}
+
+// The products that have no end in sight.
+pub fn current_products(book: Book) -> List<ProductId> {
+  book.product_ids().filter(product => discontinued_from(book, product) is none)
+}
+
+// The products that can still be ordered for a day.
+pub fn products_on(book: Book, day: Day) -> List<ProductId> {
+  book.product_ids().filter(product => {
+    if discontinued_from(book, product) is some(end) { day < end } else { true }
+  })
+}
+
+// A product of the same shape is the likeliest to do.
+pub fn suggested_replacement(book: Book, product: ProductId) -> ProductId? {
+  shape = book.product(product).recipe.shape
+  others = current_products(book).filter(other => other != product)
+  others.min_by(other => book.product(other).recipe.shape != shape)
+}
+
+// A switch has to wait until the product and all of its replacements are open, or a customer could
+// lose one loaf before the other can be made.
+pub fn earliest_switch(book: Book, ending: Ending, now: Stamp) -> Day {
+  claim not book.is_started(ending.product, result, now)
+  claim every it in ending.replacements { not book.is_started(it.product, result, now) }
+
+  own = book.product(ending.product).first_open(now)
+  others = ending.replacements.map(it => book.product(it.product).first_open(now))
+  max(own, others.max() else own)
+}
+
+// `week` is the first weekly pattern that has the product, which may not have begun yet.
+pub data Affected { key customer: CustomerId, week: Week, one_time_days: List<Day> }
+
+pub fn affected_orders(book: Book, product: ProductId, from: Day) -> List<Affected> {
+  book.customer_ids().filter_map(customer => affected_order(book, customer, product, from))
+}
+
+fn affected_order(book: Book, customer: CustomerId, product: ProductId, from: Day) -> Affected? {
+  var week = empty_week, one_time_days = List<Day>()
+  for day in book.turning_days(customer, from) {
+    order = book.order(customer, product, day)
+    if order.is_discontinued { continue }
+    if week == empty_week { week = order.week }
+    if order.once is some(count) and count > 0 { one_time_days.push(day) }
+  }
+
+  if week == empty_week and one_time_days.is_empty() { return none }
+  Affected { customer, week, one_time_days }
+}
