@@ -101,6 +101,21 @@ pub fn Book.write(edit self, change: Change, now: Stamp, note: Str = "", overrul
   @entries.push(Entry { change, note, written: now, first_open, overrules })
 }
 
+// The last entry can be erased until the next cutoff passes. One that overruled a cutoff can't,
+// since the bakers have been told.
+pub fn Book.can_undo(self, now: Stamp) -> Bool {
+  last = @entries.last() else return false
+  not last.overrules and last.first_open == @products.map(product => product.first_open(now))
+}
+
+pub fn Book.undo(edit self, now: Stamp) -> Bool {
+  claim result == old @can_undo(now)
+
+  if not @can_undo(now) { return false }
+  _ = @entries.pop()
+  true
+}
+
 // The book as it would be after a change.
 pub fn Book.with_change(self, change: Change, now: Stamp, note: Str, overrules: Bool) -> Book {
   var changed = copy self

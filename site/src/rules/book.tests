@@ -62,3 +62,13 @@ test "a pause covers a product that's added later" {
   book.write(weekly(lark, buns, [1, 1, 1, 1, 1, 1, 1]), morning)
   expect week_of(book, lark, buns) == [0, 1, 1, 1, 0, 0, 1]
 }
+
+test "an entry can be undone until a cutoff passes" {
+  var book = small_book()
+  book.write(once(lark, sourdough, monday + 2, 30), morning)
+  expect not book.undo(Stamp { day: monday, minute: noon })
+  expect book.undo(Stamp { day: monday, minute: noon - 1 })
+  expect book == small_book()
+  book.write(once(lark, sourdough, monday + 1, 30), morning, overrules: true)
+  expect not book.undo(morning)
+}

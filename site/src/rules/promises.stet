@@ -37,6 +37,12 @@ pub proof fn the_past_is_never_rewritten(at: Occasion, change: Change, cell: Cel
   claim at.after(change, cell) == at.before(cell)
 }
 
+// The review before a change only looks at the cells that it concerns.
+pub proof fn other_cells_are_left_alone(at: Occasion, change: Change, cell: Cell) {
+  require not change.concerns(cell.customer, cell.day)
+  claim at.after(change, cell) == at.before(cell)
+}
+
 pub proof fn a_one_time_change_stays_in_its_place(at: Occasion, once: Once, cell: Cell) {
   claim at.after(:once(once), cell).week == at.before(cell).week
   claim if cell.day != once.day
@@ -89,4 +95,13 @@ pub fn a_replacement_loses_no_bread(at: Occasion, ending: Ending, cell: Cell) ->
   left.quantity(cell.day) == 0
     and (own.is_discontinued
       or merged.quantity(cell.day) == own.quantity(cell.day) + moved.quantity(cell.day))
+}
+
+pub fn undo_alters_nothing_started(at: Occasion, cell: Cell) -> Bool {
+  require at.is_started(cell)
+  claim result
+
+  var undone = copy at.book
+  _ = undone.undo(at.now)
+  undone.order(cell.customer, cell.product, cell.day) == at.before(cell)
 }

@@ -1,0 +1,106 @@
+// Before a change is written, finds every part of it that comes too late, so that the office can be
+// told, and can't overrule a cutoff without seeing what that alters.
+import ./book { Book }
+import ./days { Day, Stamp }
+import ./entry { Cell, Change, Count, CustomerId }
+import ./product { ProductId }
+import ./sheet { Batch }
+
+// A cell is under way from its cutoff until the end of its delivery day.
+pub spec fn is_under_way(book: Book, now: Stamp, cell: Cell) -> Bool {
+  Int(cell.customer) < book.customers.size
+    and book.is_started(cell.product, cell.day, now)
+    and cell.day >= now.day
+}
+
+// Whether `cells` has all that are under way and come before this product, day and customer.
+spec fn lists_up_to(
+  cells: [Cell],
+  book: Book,
+  now: Stamp,
+  product: Int,
+  day: Day,
+  customer: Int,
+) -> Bool {
+  every cell: Cell {
+    is_earlier = Int(cell.product) < product
+      or (Int(cell.product) == product
+        and (cell.day < day or (cell.day == day and Int(cell.customer) < customer)))
+    if is_earlier and is_under_way(book, now, cell) { cells.has(cell) }
+  }
+}
+
+fn cells_under_way(book: Book, now: Stamp) -> List<Cell> {
+  claim every cell: Cell {
+    if is_under_way(book, now, cell) { result.has(cell) }
+  }
+
+  var cells = List<Cell>()
+  for index, product in book.products {
+    invariant lists_up_to(cells, book, now, index, now.day, 0)
+
+    for day in now.day..product.first_open(now) {
+      invariant lists_up_to(cells, book, now, index, day, 0)
+
+      for customer in 0..book.customers.size {
+        invariant lists_up_to(cells, book, now, index, day, customer)
+
+        cells.push(Cell { customer: CustomerId(customer), product: ProductId(index), day })
+      }
+    }
+  }
+
+  cells
+}
+
+pub fn alters(before: Book, after: Book, cell: Cell) -> Bool {
+  before.quantity(cell.customer, cell.product, cell.day)
+    != after.quantity(cell.customer, cell.product, cell.day)
+}
+
+// `overruled` is the book as it would be if the change overruled the cutoffs.
+fn late_cells(book: Book, overruled: Book, change: Change, now: Stamp) -> List<Cell> {
+  claim every cell: Cell {
+    if is_under_way(book, now, cell)
+        and change.concerns(cell.customer, cell.day)
+        and alters(book, overruled, cell) {
+      result.has(cell)
+    }
+  }
+
+  cells_under_way(book, now).filter(cell => {
+    change.concerns(cell.customer, cell.day) and alters(book, overruled, cell)
+  })
+}
+
+pub data LateLine { key customer: CustomerId, started: Count, asked: Count }
+
+// A started batch, and what it would become if the change overruled its cutoff.
+pub data LateBatch {
+  product: ProductId,
+  day: Day,
+  lines: List<LateLine>,
+  started: Batch,
+  asked: Batch,
+}
+
+pub fn late_batches(book: Book, change: Change, now: Stamp) -> List<LateBatch> {
+  overruled = book.with_change(change, now, "", true)
+  var lines = Map<(Day, ProductId), List<LateLine>>()
+  for cell in late_cells(book, overruled, change, now).sorted_by(it => it.day) {
+    Cell { customer, product, day } = cell
+    started = book.quantity(customer, product, day)
+    asked = overruled.quantity(customer, product, day)
+    lines.get_or_insert((day, product), []).push(LateLine { customer, started, asked })
+  }
+
+  lines.map(((day, product), altered) => {
+    started = batch_of(book, product, day)
+    LateBatch { product, day, lines: altered, started, asked: batch_of(overruled, product, day) }
+  })
+}
+
+fn batch_of(book: Book, product: ProductId, day: Day) -> Batch {
+  ordered = book.customer_ids().sum(customer => book.quantity(customer, product, day))
+  Batch(ordered, book.product(product).tray_on(day))
+}
