@@ -61,7 +61,8 @@ pub fn Book.turning_days(self, customer: CustomerId, from: Day) -> List<Day> {
         if line.days.last < last_day { days.add(line.days.last + 1) }
       }
       :once(once) if once.customer == customer => days.add(once.day)
-      :ending(ending) => days.add(ending.from)
+      // One that was written late takes effect where each product was still open.
+      :ending(ending) => for day in entry.first_open { days.add(max(day, ending.from)) }
       else => {}
     }
   }

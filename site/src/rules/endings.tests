@@ -39,3 +39,16 @@ test "a switch waits for the slower dough" {
   expect earliest_switch(small_book(), switch, morning) == monday + 2
   expect earliest_switch(small_book(), Ending { ..switch, replacements: [] }, morning) == monday + 1
 }
+
+test "an ending can't overrule a cutoff" {
+  var book = small_book()
+  book.write(ending(sourdough, monday, [(lark, rolls)]), morning, overrules: true)
+  expect week_of(book, lark, sourdough) == [1, 2, 0, 0, 0, 0, 0]
+  expect week_of(book, lark, rolls) == [10, 10, 13, 14, 15, 26, 7]
+}
+
+test "an order that moved late is affected by its new product's ending" {
+  var book = small_book()
+  book.write(ending(sourdough, monday, [(wren, rolls)]), morning)
+  expect affected_orders(book, rolls, monday + 1).map(it => it.customer) == [lark, wren]
+}

@@ -76,6 +76,8 @@ pub fn Entry.is_in_time(self, product: ProductId, day: Day) -> Bool {
 
 pub fn Entry.counts(self, reading: Reading, product: ProductId, day: Day) -> Bool {
   if @is_in_time(product, day) { return true }
-  if day < @written.day { return false }
+
+  // An ending moves orders between batches with different cutoffs, so it never overrules one.
+  if day < @written.day or @change is :ending(_) { return false }
   reading == :asked or (reading == :delivered and @overrules)
 }
