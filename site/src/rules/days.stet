@@ -40,6 +40,12 @@ pub fn weekday_of(day: Day) -> Weekday {
 // A day beyond the calendar's years 0 to 9999 is shown as the nearest one within them.
 pub fn date_of(day: Day) -> time.Date { time.Date.from_day_number(day.clamp(-719_528, last_day)) }
 
+// A year outside these is a slip of the keys, such as a date that's only half typed.
+pub fn day_of(date: time.Date?) -> Day? {
+  given = try date
+  if 2000 <= given.year <= 2999 { given.day_number() } else { none }
+}
+
 test "weekdays agree with the calendar" (day: time.DayNumber) {
   expect weekday_of(day) + 1 == date_of(day).weekday()
 }

@@ -1,0 +1,7 @@
+// Helpers for the page's tests, which all begin on Monday, March 1, 2027, at 9:00 AM.
+import test_tabs { BrowserTab, css }
+
+// The texts of the elements that match, with any kind of space written as a plain one.
+pub fn read(tab: BrowserTab, selector: Str) -> List<Text> {
+  tab.texts(css(selector)).map(text => text.replace("\u{202f}", " ").replace("\u{a0}", " "))
+}

@@ -1,0 +1,29 @@
+// How days and times are written on the page.
+import locale
+import time
+import ./rules/days { Day, Minute, Stamp, Weekday, date_of, weekday_of }
+
+pub fn weekday(index: Weekday, short: Bool = true) -> Text {
+  locale.weekday_name(index + 1, short: short)
+}
+
+// As in "Wed, Mar 3".
+pub fn day(it: Day) -> Text {
+  "{weekday(weekday_of(it))}, {locale.date(date_of(it), :month_and_day)}"
+}
+
+pub fn clock(minute: Minute) -> Text {
+  locale.time(time.TimeOfDay.from_ms_since_midnight(minute * 60_000))
+}
+
+// As in "tomorrow 2:00 PM" or "Wed, Mar 3, 2:00 PM".
+pub fn moment(at: Stamp, today: Day) -> Text {
+  match at.day - today {
+    -1 => "yesterday {clock(at.minute)}"
+    0 => "today {clock(at.minute)}"
+    1 => "tomorrow {clock(at.minute)}"
+    else => "{day(at.day)}, {clock(at.minute)}"
+  }
+}
+
+pub fn trays(count: Int) -> Text { count.with_noun("tray", "trays") }
