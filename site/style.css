@@ -18,5 +18,18 @@
 }
 
 h1 { font-size: clamp(1.5rem, 4vw, 2.1rem); overflow-wrap: anywhere; }
-h2 { font-size: 1.35rem; }
+h2 { font: 700 1.4rem/1.25 var(--font-heading); }
 .brand { font-family: var(--font-heading); font-size: 1.2rem; }
+
+.tag {
+  padding: 0.05rem 0.45rem;
+  border-radius: 5px;
+  background: var(--exception-wash);
+  color: var(--exception);
+  font-size: 0.78rem;
+  font-weight: 600;
+}
+
+.tag.late { background: var(--late-wash); color: var(--late); }
+
+@media print { .no-print { display: none !important; } }

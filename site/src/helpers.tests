@@ -5,3 +5,9 @@ import test_tabs { BrowserTab, css }
 pub fn read(tab: BrowserTab, selector: Str) -> List<Text> {
   tab.texts(css(selector)).map(text => text.replace("\u{202f}", " ").replace("\u{a0}", " "))
 }
+
+// The lines of one café's delivery slip, each with its tags.
+pub fn slip(tab: BrowserTab, cafe: Str) -> List<Text> {
+  line = `.line[aria-label$=" for ` + cafe + `?"]`
+  read(tab, "{line} > *")
+}

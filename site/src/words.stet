@@ -2,6 +2,8 @@
 import locale
 import time
 import ./rules/days { Day, Minute, Stamp, Weekday, date_of, weekday_of }
+import ./rules/entry { Opening }
+import ./rules/stretches { Stretch }
 
 pub fn weekday(index: Weekday, short: Bool = true) -> Text {
   locale.weekday_name(index + 1, short: short)
@@ -27,3 +29,13 @@ pub fn moment(at: Stamp, today: Day) -> Text {
 }
 
 pub fn trays(count: Int) -> Text { count.with_noun("tray", "trays") }
+
+pub fn holiday_name(holiday: Stretch) -> Text {
+  if holiday.note.is_blank() { "Holiday" } else { holiday.note }
+}
+
+pub table opening(it: Opening) -> Str {
+  :as_usual    => "open as usual"
+  :closed      => "the bakery is closed"
+  :like_sunday => "cafés get their Sunday orders"
+}

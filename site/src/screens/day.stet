@@ -1,25 +1,44 @@
-// One day's trays and deliveries.
+// One day's deliveries and trays.
 import icons { Icon }
 import locale
+import router
 import time
 import ../office
 import ../parts/bake_list { BakeList }
+import ../parts/day_strip { DayStrip }
 import ../parts/frame { Frame }
+import ../parts/slips { Slips }
 import ../rules/days { date_of, day_of }
 import ../rules/sheet { Sheet }
+import ../rules/stretches
+import ../words
 
 view DayScreen(date: time.Date? = none) at "/" in Frame {
   live day = day_of(date) else office.today
   live sheet = Sheet(office.book, @day)
+  live holiday = stretches.on_day(stretches.holidays(office.book), @day)
 
   <title>"{locale.date(date_of(@day))} · Standing Orders"</title>
   <header>
-    <hgroup>
-      <h1>{locale.date(date_of(@day), :full)}</h1>
-    </hgroup>
-    <button class="ghost" on.click={Window.print()}><Icon name={icons.printer}/>"Print"</button>
+    <h1>{locale.date(date_of(@day), :full)}</h1>
+    <div class="row no-print">
+      if @day != office.today { <a class="button ghost" href="/">"Back to today"</a> }
+      <input
+        class="jump"
+        type="date"
+        aria-label="Go to a day"
+        value={date_of(@day)}
+        on.change={if day_of(value) is not none { router.replace("/?date={value}") }}
+      />
+      <button class="ghost" on.click={Window.print()}><Icon name={icons.printer}/>"Print"</button>
+    </div>
   </header>
+  <DayStrip chosen={@day}/>
+  if @holiday is some(special) {
+    <p class="alert holiday">"{words.holiday_name(special)}: {words.opening(special.opening)}."</p>
+  }
   <div class="day">
+    <Slips sheet={@sheet}/>
     <BakeList sheet={@sheet}/>
   </div>
 }

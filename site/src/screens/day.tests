@@ -1,5 +1,5 @@
 import test_tabs { css, open_blank_tab, open_tab, wait }
-import ../helpers { read }
+import ../helpers { read, slip }
 
 with test_tabs
 
@@ -34,4 +34,39 @@ test "the day and its cutoffs go by the office's own clock" {
   tab.set_time_zone("Pacific/Honolulu")
   tab.visit("/")
   expect read(tab, "h1") == ["Sunday, February 28, 2027"]
+}
+
+test "each café's slip has its quantities, and says what's out of the ordinary" {
+  tab = open_tab("/")
+  expect slip(tab, "Café Alma")
+    == ["6", "Country sourdough", "18", "Croissant", "8", "Cinnamon bun"]
+  expect slip(tab, "The Lark")[4..] == ["36", "Brioche roll", "One time, usually 12"]
+  expect slip(tab, "Marta's Kitchen")[..3] == ["5", "Country sourdough", "Asked for 12 too late"]
+  expect slip(tab, "Harbor Coffee") == ["0", "Croissant", "Paused", "0", "Sandwich loaf", "Paused"]
+  expect slip(tab, "Ninth Street Deli")[2..6]
+    == ["20", "Baguette", "One time, usually 15", "Was 15 at the cutoff"]
+  expect read(tab, ".stops")[0].starts_with("5 stops.")
+}
+
+test "the strip has a week of totals, and says how far each day has got" {
+  tab = open_tab("/")
+  expect read(tab, ".tile .pieces")
+    == ["155", "124", "126", "124", "193", "137", "137"].map(it => "{it} pieces")
+  expect read(tab, ".tile .state")
+    == ["Started", "3 of 7 started", "Open", "Open", "Open", "Town festival", "Open"]
+}
+
+test "holidays close the bakery or bring Sunday's orders" {
+  tab = open_tab("/")
+  tab.click(css(".tile", text: none, showing: "Town festival"))
+  expect read(tab, ".alert.holiday") == ["Town festival: cafés get their Sunday orders."]
+  expect slip(tab, "Café Alma")[..3] == ["10", "Country sourdough", "Sunday's order"]
+  tab.click("A week later")
+  expect read(tab, "h1") == ["Saturday, March 13, 2027"]
+  tab.type("Go to a day", "2027-03-11")
+  tab.press("enter")
+  expect read(tab, ".alert.holiday") == ["Oven repair: the bakery is closed."]
+  expect tab.is_visible("The ovens can rest. Nothing is ordered for this day.")
+  tab.click("Back to today")
+  expect read(tab, "h1") == ["Monday, March 1, 2027"]
 }

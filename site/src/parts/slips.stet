@@ -1,0 +1,74 @@
+// The day's delivery list, as a slip for each café.
+import ../office
+import ../rules/days { Day, weekday_of }
+import ../rules/entry { CustomerId }
+import ../rules/sheet { Delivery, Line, Sheet }
+
+pub view Slips(sheet: Sheet) {
+  live deliveries = sheet.deliveries.filter(it => it.lines.any(line => is_shown(line, sheet.day)))
+  live stops = @deliveries.count(delivery => delivery.total() > 0)
+
+  <section class="delivering">
+    <h2>"To deliver"</h2>
+    if @deliveries.is_empty() {
+      <p class="empty">"No café has an order for this day."</p>
+    } else {
+      <p class="stops">
+        "{@stops.with_noun("stop", "stops")}. Choose a line to see why it's that many."
+      </p>
+      <div class="slips">
+        for delivery in @deliveries { <Slip delivery={delivery} day={sheet.day}/> }
+      </div>
+    }
+  </section>
+}
+
+// A line that has dropped to nothing is still shown, so that nobody wonders where it went.
+fn is_shown(line: Line, day: Day) -> Bool {
+  max(line.quantity, max(line.asked, line.at_cutoff)) > 0 or line.order.week[weekday_of(day)] > 0
+}
+
+view Slip(delivery: Delivery, day: Day) {
+  live customer = office.book.customer(delivery.customer)
+  live directions = [@customer.address, @customer.note].filter(it => not it.is_blank()).join(" · ")
+
+  <article class="slip" class.idle={delivery.total() == 0}>
+    <h3>{@customer.name}</h3>
+    if not @directions.is_empty() { <small class="directions">{@directions}</small> }
+    <ul>
+      for line in delivery.lines if is_shown(line, day) {
+        <li><SlipLine customer={delivery.customer} line={line} day={day}/></li>
+      }
+    </ul>
+  </article>
+}
+
+view SlipLine(customer: CustomerId, line: Line, day: Day) {
+  live name = office.book.product(line.product).recipe.name
+
+  <button
+    class="plain line"
+    aria-label="Why {line.quantity} {@name} for {office.book.customer(customer).name}?"
+  >
+    <b class="quantity">{line.quantity}</b>
+    <span class="name">{@name}</span>
+    if exception_tag(line, day) is some(tag) { <small class="tag">{tag}</small> }
+    if line.was_overruled() {
+      <small class="tag late">"Was {line.at_cutoff} at the cutoff"</small>
+    }
+    if line.came_too_late() {
+      <small class="tag late">"Asked for {line.asked} too late"</small>
+    }
+  </button>
+}
+
+fn exception_tag(line: Line, day: Day) -> Text? {
+  match line.order.reason() {
+    :weekly => none
+    :once => "One time, usually {line.order.usual(day)}"
+    :paused => "Paused"
+    :closed => "Bakery closed"
+    :like_sunday => "Sunday's order"
+    :discontinued => "Discontinued"
+  }
+}
