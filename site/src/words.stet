@@ -1,7 +1,7 @@
 // How days and times are written on the page.
 import locale
 import time
-import ./rules/days { Day, Minute, Stamp, Weekday, date_of, weekday_of }
+import ./rules/days { Day, Minute, Span, Stamp, Weekday, date_of, last_day, weekday_of }
 import ./rules/entry { Opening }
 import ./rules/stretches { Stretch }
 
@@ -12,6 +12,12 @@ pub fn weekday(index: Weekday, short: Bool = true) -> Text {
 // As in "Wed, Mar 3".
 pub fn day(it: Day) -> Text {
   "{weekday(weekday_of(it))}, {locale.date(date_of(it), :month_and_day)}"
+}
+
+pub fn span(days: Span) -> Text {
+  if days.first == days.last { return "on {day(days.first)}" }
+  if days.last == last_day { return "from {day(days.first)} until further notice" }
+  "from {day(days.first)} to {day(days.last)}"
 }
 
 pub fn clock(minute: Minute) -> Text {

@@ -1,4 +1,5 @@
 // What's around every screen.
+import ../dialogs/dialogs { Dialogs }
 import ../office
 import ../words
 import ./loaf { Loaf }
@@ -14,5 +15,6 @@ pub view Frame(children: view()) {
       </div>
     </header>
     <main class="flow">children()</main>
+    <Dialogs/>
   </div>
 }

@@ -1,7 +1,8 @@
 // The day's delivery list, as a slip for each café.
+import ../desk
 import ../office
 import ../rules/days { Day, weekday_of }
-import ../rules/entry { CustomerId }
+import ../rules/entry { Cell, CustomerId }
 import ../rules/sheet { Delivery, Line, Sheet }
 
 pub view Slips(sheet: Sheet) {
@@ -49,6 +50,7 @@ view SlipLine(customer: CustomerId, line: Line, day: Day) {
   <button
     class="plain line"
     aria-label="Why {line.quantity} {@name} for {office.book.customer(customer).name}?"
+    on.click={desk.open(:why(Cell { customer, product: line.product, day }))}
   >
     <b class="quantity">{line.quantity}</b>
     <span class="name">{@name}</span>

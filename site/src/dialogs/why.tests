@@ -1,0 +1,25 @@
+import test_tabs { css, open_tab }
+import ../helpers { read }
+
+with test_tabs
+
+test "a quantity is explained by its pattern and its one-time change" {
+  tab = open_tab("/")
+  tab.click("Why 36 Brioche roll for The Lark?")
+  expect read(tab, "dialog h2") == ["36 × Brioche roll"]
+  expect read(tab, ".story .what") == ["Weekly pattern: 12 every Monday", "One-time change to 36"]
+  expect read(tab, ".story .running") == ["12", "36"]
+  expect read(tab, ".story small")[1] == "Entered Thu, Feb 25, 10:10 AM · Christening brunch"
+  tab.press("escape")
+  expect tab.count(css(".story")) == 0
+}
+
+test "a late call is told, and so is a pause" {
+  tab = open_tab("/")
+  tab.click("Why 5 Country sourdough for Marta's Kitchen?")
+  expect read(tab, ".story .running") == ["5", "5"]
+  expect read(tab, ".story .tag") == ["Came after the cutoff, so it wasn't applied"]
+  tab.click("Close")
+  tab.click("Why 0 Croissant for Harbor Coffee?")
+  expect read(tab, ".story .what")[1] == "Paused from Sat, Feb 27 to Thu, Mar 4"
+}

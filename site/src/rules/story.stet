@@ -1,0 +1,42 @@
+// Explains a quantity, as the entries that led to it.
+import ./book { Book }
+import ./entry { Cell, Change, Count, Entry }
+import ./order { resolve }
+
+pub type Timing = in_time | overruled | too_late
+
+// `before` and `after` are the quantity on either side of this entry.
+pub data Step { entry: Entry, timing: Timing, before: Count, after: Count }
+
+pub fn story(book: Book, cell: Cell) -> List<Step> {
+  entries = book.entries_for(cell.customer, cell.day)
+  var steps = List<Step>()
+  for at, entry in entries {
+    if entry.written.day > cell.day or not mentions(entry.change, cell) { continue }
+    before = resolve(entries[..at], :delivered, cell).quantity(cell.day)
+    after = resolve(entries[..at + 1], :delivered, cell).quantity(cell.day)
+    step = Step { entry, timing: timing(entry, cell), before, after }
+
+    // Patterns that were simply replaced have no part in the answer.
+    is_fresh_start = entry.change is :weekly(_) and step.timing == :in_time
+    if is_fresh_start and steps.all(it => it.entry.change is :weekly(_)) { steps.clear() }
+    steps.push(step)
+  }
+
+  steps
+}
+
+fn timing(entry: Entry, cell: Cell) -> Timing {
+  if entry.is_in_time(cell.product, cell.day) { return :in_time }
+  if entry.counts(:delivered, cell.product, cell.day) { :overruled } else { :too_late }
+}
+
+fn mentions(change: Change, cell: Cell) -> Bool {
+  match change {
+    :weekly(weekly) => weekly.lines.any(it => it.product == cell.product and it.days.has(cell.day))
+    :once(once) => once.lines.any(line => line.product == cell.product)
+    :pause(_) | :holiday(_) => true
+    :ending(ending) =>
+      ending.product == cell.product or ending.replacement_for(cell.customer) == cell.product
+  }
+}
