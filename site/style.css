@@ -33,3 +33,22 @@ h2 { font: 700 1.4rem/1.25 var(--font-heading); }
 .tag.late { background: var(--late-wash); color: var(--late); }
 
 @media print { .no-print { display: none !important; } }
+
+:root:has(:modal) { overflow: hidden; }
+
+/* A form hangs from the top, so that its fields stay under the pointer as it grows. */
+dialog.paper { width: min(36rem, 100%); max-height: 92dvh; margin-top: 4dvh; padding-bottom: 0; }
+dialog.paper:has(.beside) { width: min(60rem, 100%); }
+dialog.paper h2 { margin: 0; }
+
+/* A long form keeps its buttons in view. */
+dialog.paper form > footer {
+  position: sticky;
+  bottom: 0;
+  padding-block: 0.75rem 1rem;
+  border-top: 1px solid var(--border);
+  background: var(--popover);
+}
+
+.problem { flex: 1 1 12rem; margin: 0; color: var(--late); font-weight: 600; }
+.pair { display: grid; grid-template-columns: repeat(auto-fit, minmax(11rem, 1fr)); gap: 1rem; align-items: start; }

@@ -1,7 +1,17 @@
 // A bakery's book of standing orders. The rules are in rules/, and the state is in office.stet.
 import calls { CallError }
 import ./parts/frame { Frame }
+import ./rules/book
+import ./rules/review
+import ./sample
 import ./screens/day
+
+// Whatever a screen does, an order only changes by way of the review of what's too late.
+claim never uses book.Book.write except [
+  review.write_as_shown,
+  book.Book.with_change,
+  sample.sample_book,
+]
 
 view NotFound(error: CallError) at else in Frame {
   <title>"Not found · Standing Orders"</title>

@@ -1,7 +1,8 @@
 // Which dialog is open. There's one at a time, over whichever screen asked for it.
-import ./rules/entry { Cell }
+import ./rules/days { Day }
+import ./rules/entry { Cell, CustomerId }
 
-pub type Paper = why(Cell)
+pub type Paper = why(Cell) | once(CustomerId?, Day)
 
 pub var paper: Paper? = none
 

@@ -11,3 +11,13 @@ pub fn slip(tab: BrowserTab, cafe: Str) -> List<Text> {
   line = `.line[aria-label$=" for ` + cafe + `?"]`
   read(tab, "{line} > *")
 }
+
+// Fills in the form for a phone call, and leaves it open.
+pub fn take_call(tab: BrowserTab, cafe: Str, date: Str, bread: Str, amount: Str) {
+  tab.click("Take a call")
+  tab.type("Café", cafe)
+  tab.type(css("dialog input[type=date]"), date)
+  tab.type(bread, amount)
+}
+
+pub const overrule = "Change these anyway. The bakers have agreed."

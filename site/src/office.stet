@@ -1,8 +1,12 @@
 // The page's state: the book that's saved in this browser, and the office's clock.
 import json { Json }
+import locale
 import storage
+import widgets/toasts
 import ./rules/book { Book }
 import ./rules/days { Stamp }
+import ./rules/entry { CustomerId }
+import ./rules/review { Request, write_as_shown }
 import ./sample { sample_book }
 
 data Saved is Json { book: Book, is_sample: Bool = false }
@@ -15,6 +19,14 @@ live saved = storage.slot("order-book", @first_visit, area: :unsent)
 
 pub live book = @saved.value.book
 
+pub live customers_by_name = sorted_by_name(@book)
+
+fn sorted_by_name(book: Book) -> List<CustomerId> {
+  var customers = book.customer_ids()
+  locale.sort_by(edit customers, id => book.customer(id).name)
+  customers
+}
+
 fn wall_clock() -> Stamp {
   minutes = Clock.now().ms().floor_div(60_000) + Window.utc_offset_minutes()
   Stamp { day: minutes.floor_div(1440), minute: minutes.floor_mod(1440) }
@@ -24,6 +36,44 @@ fn wall_clock() -> Stamp {
 task keep_time {
   loop {
     await sleep(Duration.from_ms(60_000 - Clock.now().ms().floor_mod(60_000)))
-    @now = wall_clock()
+    check_clock()
+  }
+}
+
+task catch_up {
+  loop {
+    await Window.wait_for(["focus", "visibilitychange"])
+    check_clock()
+  }
+}
+
+// Timers stop while a computer sleeps, so whatever changes the book looks at the clock first.
+pub fn check_clock() { @now = wall_clock() }
+
+// Returns false if the request has to be looked at again.
+pub fn write(request: Request, news: Str) -> Bool {
+  check_clock()
+  at = copy @now
+  is_written = @saved.change(it => write_as_shown(edit it.book, request, at))
+  if is_written { announce(news) }
+  is_written
+}
+
+// Only the newest entry can be undone, so its toast takes the place of the one before.
+action announce(news: Text) {
+  restart if running
+
+  if not @book.can_undo(@now) { return toasts.show(news, kind: :success) }
+  written = copy @book.entries.last()
+  if not await toasts.show_with_button(news, "Undo", kind: :success) { return }
+  check_clock()
+  at = copy @now
+  if @saved.change(it => it.book.entries.last() == written and it.book.undo(at)) {
+    toasts.show("Undone.")
+  } else {
+    toasts.show(
+      "That can't be undone now, since a cutoff has passed or the book has changed.",
+      kind: :warning,
+    )
   }
 }

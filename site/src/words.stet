@@ -1,6 +1,7 @@
 // How days and times are written on the page.
 import locale
 import time
+import ./office
 import ./rules/days { Day, Minute, Span, Stamp, Weekday, date_of, last_day, weekday_of }
 import ./rules/entry { Opening }
 import ./rules/stretches { Stretch }
@@ -9,9 +10,11 @@ pub fn weekday(index: Weekday, short: Bool = true) -> Text {
   locale.weekday_name(index + 1, short: short)
 }
 
-// As in "Wed, Mar 3".
+// As in "Wed, Mar 3". Another year is named, so that a slip in it gets noticed.
 pub fn day(it: Day) -> Text {
-  "{weekday(weekday_of(it))}, {locale.date(date_of(it), :month_and_day)}"
+  is_this_year = date_of(it).year == date_of(office.today).year
+  date = locale.date(date_of(it), if is_this_year { :month_and_day } else { :medium })
+  "{weekday(weekday_of(it))}, {date}"
 }
 
 pub fn span(days: Span) -> Text {
@@ -25,8 +28,8 @@ pub fn clock(minute: Minute) -> Text {
 }
 
 // As in "tomorrow 2:00 PM" or "Wed, Mar 3, 2:00 PM".
-pub fn moment(at: Stamp, today: Day) -> Text {
-  match at.day - today {
+pub fn moment(at: Stamp) -> Text {
+  match at.day - office.today {
     -1 => "yesterday {clock(at.minute)}"
     0 => "today {clock(at.minute)}"
     1 => "tomorrow {clock(at.minute)}"

@@ -1,6 +1,7 @@
 // Draws the dialog that's open.
 import router
 import ../desk
+import ./once_form { OnceForm }
 import ./why { Why }
 
 pub view Dialogs() {
@@ -12,6 +13,7 @@ pub view Dialogs() {
   if desk.paper is some(paper) {
     match paper {
       :why(cell) => <Why cell={cell}/>
+      :once(customer, day) => <OnceForm first_customer={customer} first_day={day}/>
     }
   }
 }

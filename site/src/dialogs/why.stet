@@ -28,7 +28,10 @@ pub view Why(cell: Cell) {
       for index, step in @steps key index { <StoryStep step={step} cell={cell}/> }
     </ol>
     <footer class="row">
-      <button class="end" on.click={desk.close()}>"Close"</button>
+      if cell.day >= office.today {
+        <button on.click={desk.open(:once(cell.customer, cell.day))}>"Change this day"</button>
+      }
+      <button class="end" autofocus on.click={desk.close()}>"Close"</button>
     </footer>
   </dialog.Dialog>
 }
@@ -38,7 +41,7 @@ view StoryStep(step: Step, cell: Cell) {
     <div>
       <p class="what">{what_happened(step, cell)}</p>
       <small>
-        "Entered {words.moment(step.entry.written, office.today)}"
+        "Entered {words.moment(step.entry.written)}"
         if not step.entry.note.is_blank() { " · {step.entry.note}" }
       </small>
       match step.timing {

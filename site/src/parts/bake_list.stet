@@ -53,7 +53,7 @@ view BakeRow(bake: Bake, day: Day) {
 
 // Says whether a batch can still be changed, and until when.
 pub view CutoffNote(product: ProductId, day: Day) {
-  live cutoff = words.moment(office.book.product(product).cutoff_for(day), office.today)
+  live cutoff = words.moment(office.book.product(product).cutoff_for(day))
 
   if office.book.is_started(product, day, office.now) {
     <small class="cutoff"><Icon name={icons.lock}/>"Cutoff was {@cutoff}"</small>

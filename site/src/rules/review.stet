@@ -100,6 +100,19 @@ pub fn late_batches(book: Book, change: Change, now: Stamp) -> List<LateBatch> {
   })
 }
 
+// A change, with the list of what's too late for it that the office was shown.
+pub data Request { change: Change, note: Text, shown: List<LateBatch>, overrules: Bool }
+
+// Writes nothing if that list is out of date, as when a cutoff has passed since it was drawn.
+pub fn write_as_shown(edit book: Book, request: Request, now: Stamp) -> Bool {
+  claim result == (request.shown == late_batches(old book, request.change, now))
+  claim if not result { identical(book, old book) }
+
+  if request.shown != late_batches(book, request.change, now) { return false }
+  book.write(request.change, now, note: request.note, overrules: request.overrules)
+  true
+}
+
 fn batch_of(book: Book, product: ProductId, day: Day) -> Batch {
   ordered = book.customer_ids().sum(customer => book.quantity(customer, product, day))
   Batch(ordered, book.product(product).tray_on(day))

@@ -1,0 +1,122 @@
+// Takes a phone call: what one café wants on one day.
+import icons { Icon }
+import time
+import ../office
+import ../parts/bake_list { CutoffNote }
+import ../parts/loaf { Loaf }
+import ../rules/days { Day, date_of, day_of }
+import ../rules/drafts { max_amount, once_change, read_amount }
+import ../rules/endings
+import ../rules/entry { Cell, Count, CustomerId }
+import ../rules/product { ProductId }
+import ../words
+import ./change_form { ChangeForm, Draft }
+
+pub view OnceForm(first_customer: CustomerId?, first_day: Day) {
+  var customer = first_customer
+  var date: time.Date? = date_of(first_day)
+  var typed = Map<ProductId, Text>()
+
+  <ChangeForm
+    title="One-time change"
+    draft={draft(@customer, day_of(@date), @typed)}
+    note_label="Note"
+    news="Saved. The weekly pattern stays as it is."
+  >
+    <div class="pair">
+      <label>
+        "Café"
+        <select value={edit @customer}>
+          <option value="">"Who's calling?"</option>
+          for id in office.customers_by_name {
+            <option value={Int(id)}>{office.book.customer(id).name}</option>
+          }
+        </select>
+      </label>
+      <label>
+        "Delivery day"
+        <input type="date" value={edit @date}/>
+        if day_of(@date) is some(day) { <small>{words.day(day)}</small> }
+      </label>
+    </div>
+    if @customer is some(caller) and day_of(@date) is some(day) {
+      <ul class="amounts">
+        for product in endings.products_on(office.book, day) {
+          <AmountRow
+            cell={Cell { customer: caller, product, day }}
+            typed={@typed.get(product)}
+            on.type={@typed[product] = value}
+          />
+        }
+      </ul>
+    }
+  </ChangeForm>
+}
+
+fn draft(caller: CustomerId?, chosen_day: Day?, typed: Map<ProductId, Text>) -> Draft {
+  customer = caller else return :unfinished("Choose a café.")
+  day = chosen_day else return :unfinished("Choose a delivery day.")
+  if day < office.today { return :unfinished("That day has passed.") }
+
+  var amounts = List<(ProductId, Count)>()
+  for product in endings.products_on(office.book, day) {
+    text = typed.get(product) else continue
+    amount = read_amount(text) else {
+      name = office.book.product(product).recipe.name
+      return :unfinished("{name} needs a whole number from 0 to {max_amount}.")
+    }
+
+    amounts.push((product, amount))
+  }
+
+  change = once_change(office.book, customer, day, amounts)
+    else return :unfinished("Nothing has been changed yet.")
+  :ready(change)
+}
+
+view AmountRow(cell: Cell, typed: Text?, on.type: Text) {
+  live recipe = office.book.product(cell.product).recipe
+  live order = office.book.order(cell.customer, cell.product, cell.day)
+  live text = typed else "{@order.quantity(cell.day)}"
+  live amount = read_amount(@text)
+
+  fn step(by: Int) { on.type("{((@amount else 0) + by).clamp(0, max_amount)}") }
+
+  <li class.changed={@amount != @order.usual(cell.day)}>
+    <Loaf shape={@recipe.shape}/>
+    <div class="what">
+      <b>{@recipe.name}</b>
+      if @amount != @order.usual(cell.day) {
+        <small class="tag">"Usually {@order.usual(cell.day)}"</small>
+      }
+      <CutoffNote product={cell.product} day={cell.day}/>
+    </div>
+    <div class="stepper">
+      <button
+        type="button"
+        class="icon"
+        tabindex="-1"
+        aria-label="Fewer {@recipe.name}"
+        on.click={step(-1)}
+      >
+        <Icon name={icons.minus}/>
+      </button>
+      <input
+        inputmode="numeric"
+        aria-label={@recipe.name}
+        aria-invalid={@amount is none}
+        value={@text}
+        on.input={on.type(value)}
+      />
+      <button
+        type="button"
+        class="icon"
+        tabindex="-1"
+        aria-label="More {@recipe.name}"
+        on.click={step(1)}
+      >
+        <Icon name={icons.plus}/>
+      </button>
+    </div>
+  </li>
+}

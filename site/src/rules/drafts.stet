@@ -1,0 +1,37 @@
+// Turns what has been typed into a form into a change. Each gives none if nothing would change.
+import ./book { Book }
+import ./days { Day }
+import ./entry { Change, Count, CustomerId, Once, OnceLine }
+import ./product { ProductId }
+
+// More than this in one box is taken for a slip of the keys.
+pub const max_amount = 9999
+
+pub fn read_amount(text: Str) -> Count? {
+  amount = try text.trim().parse_digits(10)
+  if amount <= max_amount { amount } else { none }
+}
+
+expect ["0", " 12 ", "9999"].map(read_amount) == [0, 12, 9999]
+expect ["", "-1", "1.5", "12x", "10000"].all(text => read_amount(text) is none)
+
+pub fn once_change(
+  book: Book,
+  customer: CustomerId,
+  day: Day,
+  amounts: [(ProductId, Count)],
+) -> Change? {
+  var lines = List<OnceLine>()
+  for (product, amount) in amounts {
+    // What was asked for counts too, so that a request that came too late can be withdrawn.
+    orders = [
+      book.order(customer, product, day),
+      book.order(customer, product, day, reading: :asked),
+    ]
+    if orders.all(order => order.quantity(day) == amount) { continue }
+    is_usual = orders.all(order => order.usual(day) == amount)
+    lines.push(OnceLine { product, quantity: if is_usual { none } else { amount } })
+  }
+
+  if lines.is_empty() { none } else { :once(Once { customer, day, lines }) }
+}
