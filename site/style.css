@@ -52,3 +52,4 @@ dialog.paper form > footer {
 
 .problem { flex: 1 1 12rem; margin: 0; color: var(--late); font-weight: 600; }
 .pair { display: grid; grid-template-columns: repeat(auto-fit, minmax(11rem, 1fr)); gap: 1rem; align-items: start; }
+.named { display: inline-flex; align-items: center; gap: 0.5rem; font-weight: 600; }

@@ -4,6 +4,7 @@ import ./parts/frame { Frame }
 import ./rules/book
 import ./rules/review
 import ./sample
+import ./screens/breads
 import ./screens/day
 
 // Whatever a screen does, an order only changes by way of the review of what's too late.

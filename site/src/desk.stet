@@ -1,8 +1,9 @@
 // Which dialog is open. There's one at a time, over whichever screen asked for it.
 import ./rules/days { Day }
 import ./rules/entry { Cell, CustomerId }
+import ./rules/product { ProductId }
 
-pub type Paper = why(Cell) | once(CustomerId?, Day)
+pub type Paper = why(Cell) | once(CustomerId?, Day) | bread(ProductId?)
 
 pub var paper: Paper? = none
 

@@ -6,6 +6,7 @@ import widgets/toasts
 import ./rules/book { Book }
 import ./rules/days { Stamp }
 import ./rules/entry { CustomerId }
+import ./rules/product { ProductId, Recipe }
 import ./rules/review { Request, write_as_shown }
 import ./sample { sample_book }
 
@@ -76,4 +77,14 @@ action announce(news: Text) {
       kind: :warning,
     )
   }
+}
+
+// With no id, it adds a product.
+pub fn save_product(id: ProductId?, recipe: Recipe) {
+  check_clock()
+  at = copy @now
+  @saved.change(it => match id {
+    some(edited) => it.book.revise_product(edited, recipe, at)
+    none => _ = it.book.add_product(recipe)
+  })
 }

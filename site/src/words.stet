@@ -4,6 +4,7 @@ import time
 import ./office
 import ./rules/days { Day, Minute, Span, Stamp, Weekday, date_of, last_day, weekday_of }
 import ./rules/entry { Opening }
+import ./rules/product { Cutoff }
 import ./rules/stretches { Stretch }
 
 pub fn weekday(index: Weekday, short: Bool = true) -> Text {
@@ -23,9 +24,11 @@ pub fn span(days: Span) -> Text {
   "from {day(days.first)} to {day(days.last)}"
 }
 
-pub fn clock(minute: Minute) -> Text {
-  locale.time(time.TimeOfDay.from_ms_since_midnight(minute * 60_000))
+pub fn time_of_day(minute: Minute) -> time.TimeOfDay {
+  time.TimeOfDay.from_ms_since_midnight(minute * 60_000)
 }
+
+pub fn clock(minute: Minute) -> Text { locale.time(time_of_day(minute)) }
 
 // As in "tomorrow 2:00 PM" or "Wed, Mar 3, 2:00 PM".
 pub fn moment(at: Stamp) -> Text {
@@ -48,3 +51,13 @@ pub table opening(it: Opening) -> Str {
   :closed      => "the bakery is closed"
   :like_sunday => "cafés get their Sunday orders"
 }
+
+pub fn lead(days_before: Int) -> Text {
+  match days_before {
+    0 => "The same day"
+    1 => "The day before"
+    else => "{days_before} days before"
+  }
+}
+
+pub fn cutoff(it: Cutoff) -> Text { "{lead(it.days_before)}, {clock(it.minute)}" }

@@ -1,6 +1,7 @@
 // Draws the dialog that's open.
 import router
 import ../desk
+import ./bread_form { BreadForm }
 import ./once_form { OnceForm }
 import ./why { Why }
 
@@ -14,6 +15,7 @@ pub view Dialogs() {
     match paper {
       :why(cell) => <Why cell={cell}/>
       :once(customer, day) => <OnceForm first_customer={customer} first_day={day}/>
+      :bread(id) => <BreadForm id={id}/>
     }
   }
 }

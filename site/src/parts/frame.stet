@@ -1,5 +1,6 @@
 // What's around every screen.
 import icons { Icon }
+import router
 import widgets/toasts
 import ../desk
 import ../dialogs/dialogs { Dialogs }
@@ -11,6 +12,10 @@ pub view Frame(children: view()) {
   <div class="shell">
     <header>
       <a class="brand" href="/"><Loaf shape={:boule}/>"Standing Orders"</a>
+      <nav aria-label="Main">
+        <Place section="" href="/" icon={icons.truck}>"Day"</Place>
+        <Place section="breads" href="/breads" icon={icons.wheat}>"Breads"</Place>
+      </nav>
       <div class="row">
         <span class="muted wide-only">
           "{words.day(office.today)}, {words.clock(office.now.minute)}"
@@ -24,4 +29,12 @@ pub view Frame(children: view()) {
     <Dialogs/>
     <toasts.ToastList/>
   </div>
+}
+
+view Place(section: Str, icon: icons.Drawing, children: view(), ...a) {
+  live is_here = (router.segments().first() else "") == section
+
+  <a aria-current={if @is_here { "page" }} ...>
+    <Icon name={icon}/>children()
+  </a>
 }

@@ -1,0 +1,81 @@
+// The products, with their trays and cutoffs.
+import fields
+import icons { Icon }
+import extra/data_table
+import ../desk
+import ../office
+import ../parts/frame { Frame }
+import ../parts/loaf { Loaf }
+import ../rules/endings
+import ../rules/product { ProductId, Shape }
+import ../words
+
+pub data Row {
+  id: ProductId,
+  name: Text,
+  shape: Shape,
+  tray: Int,
+  cutoff: Text,
+  open_from: Text,
+  is_current: Bool,
+}
+
+pub Row is fields.Fields
+
+fn row_for(id: ProductId) -> Row {
+  product = office.book.product(id)
+  end = endings.discontinued_from(office.book, id)
+  open_from = match end {
+    some(day) => "Discontinued from {words.day(day)}"
+    none => "From {words.day(product.first_open(office.now))}"
+  }
+
+  recipe = product.recipe
+  Row {
+    id,
+    name: recipe.name,
+    shape: recipe.shape,
+    tray: recipe.tray,
+    cutoff: words.cutoff(recipe.cutoff),
+    open_from,
+    is_current: end is none,
+  }
+}
+
+view BreadsScreen() at "/breads" in Frame {
+  live rows = office.book.product_ids().map(row_for).sorted_by(row => not row.is_current)
+  live columns = [
+    data_table.column("name", "Bread"),
+    data_table.column("tray", "To a tray"),
+    data_table.column("cutoff", "Cutoff", sortable: false),
+    data_table.column("open_from", "Can be changed", sortable: false),
+    data_table.actions_column("Actions", width: 200),
+  ]
+  live table = data_table.table(@rows, row => "{row.id}", @columns, is_paged: false)
+
+  <title>"Breads · Standing Orders"</title>
+  <header>
+    <hgroup>
+      <h1>"Breads"</h1>
+      <p>"A bread's cutoff is when its dough is started. After that, the batch is fixed."</p>
+    </hgroup>
+    <button on.click={desk.open(:bread(none))}><Icon name={icons.plus}/>"Add a bread"</button>
+  </header>
+  <data_table.Table table={@table} label="Breads" empty="There are no breads yet.">
+    view cell(row, field) {
+      match field {
+        "name" => <span class="named" class.muted={not row.is_current}>
+          <Loaf shape={row.shape}/>{row.name}
+        </span>
+        "actions" => <Actions row={row}/>
+        else => "{@table.cell_text(row, field)}"
+      }
+    }
+  </data_table.Table>
+}
+
+view Actions(row: Row) {
+  <button class="small ghost" aria-label="Edit {row.name}" on.click={desk.open(:bread(row.id))}>
+    "Edit"
+  </button>
+}
