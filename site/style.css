@@ -53,3 +53,7 @@ dialog.paper form > footer {
 .problem { flex: 1 1 12rem; margin: 0; color: var(--late); font-weight: 600; }
 .pair { display: grid; grid-template-columns: repeat(auto-fit, minmax(11rem, 1fr)); gap: 1rem; align-items: start; }
 .named { display: inline-flex; align-items: center; gap: 0.5rem; font-weight: 600; }
+
+.bread-grid table { table-layout: fixed; min-width: 36rem; }
+.bread-grid th:first-child { width: 25%; }
+.bread-grid th:not(:first-child), .bread-grid td.day-cell { padding-inline: 0.2rem; text-align: center; }

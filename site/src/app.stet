@@ -5,6 +5,8 @@ import ./rules/book
 import ./rules/review
 import ./sample
 import ./screens/breads
+import ./screens/cafe
+import ./screens/cafes
 import ./screens/day
 
 // Whatever a screen does, an order only changes by way of the review of what's too late.

@@ -3,7 +3,7 @@ import json { Json }
 import locale
 import storage
 import widgets/toasts
-import ./rules/book { Book }
+import ./rules/book { Book, Customer }
 import ./rules/days { Stamp }
 import ./rules/entry { CustomerId }
 import ./rules/product { ProductId, Recipe }
@@ -86,5 +86,14 @@ pub fn save_product(id: ProductId?, recipe: Recipe) {
   @saved.change(it => match id {
     some(edited) => it.book.revise_product(edited, recipe, at)
     none => _ = it.book.add_product(recipe)
+  })
+}
+
+// With no id, it adds a customer.
+pub fn save_customer(id: CustomerId?, customer: Customer) -> CustomerId {
+  @saved.change(it => {
+    edited = id else return it.book.add_customer(customer)
+    it.book.revise_customer(edited, customer)
+    edited
   })
 }

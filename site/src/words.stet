@@ -3,7 +3,7 @@ import locale
 import time
 import ./office
 import ./rules/days { Day, Minute, Span, Stamp, Weekday, date_of, last_day, weekday_of }
-import ./rules/entry { Opening }
+import ./rules/entry { Opening, Week }
 import ./rules/product { Cutoff }
 import ./rules/stretches { Stretch }
 
@@ -61,3 +61,16 @@ pub fn lead(days_before: Int) -> Text {
 }
 
 pub fn cutoff(it: Cutoff) -> Text { "{lead(it.days_before)}, {clock(it.minute)}" }
+
+// As in "Mon–Thu 6, Fri 8, Sun 2".
+pub fn week(counts: Week) -> Text {
+  var runs = List<Text>(), first: Weekday = 0
+  for last in 0..=6 {
+    if last < 6 and counts[last + 1] == counts[last] { continue }
+    days = if first == last { weekday(first) } else { "{weekday(first)}–{weekday(last)}" }
+    if counts[last] > 0 { runs.push("{days} {counts[last]}") }
+    if last < 6 { first = last + 1 }
+  }
+
+  if runs.is_empty() { "none" } else { runs.join(", ") }
+}

@@ -2,6 +2,7 @@
 import router
 import ../desk
 import ./bread_form { BreadForm }
+import ./cafe_form { CafeForm }
 import ./once_form { OnceForm }
 import ./why { Why }
 
@@ -15,6 +16,7 @@ pub view Dialogs() {
     match paper {
       :why(cell) => <Why cell={cell}/>
       :once(customer, day) => <OnceForm first_customer={customer} first_day={day}/>
+      :cafe(id) => <CafeForm id={id}/>
       :bread(id) => <BreadForm id={id}/>
     }
   }

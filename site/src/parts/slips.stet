@@ -34,7 +34,7 @@ view Slip(delivery: Delivery, day: Day) {
   live directions = [@customer.address, @customer.note].filter(it => not it.is_blank()).join(" · ")
 
   <article class="slip" class.idle={delivery.total() == 0}>
-    <h3>{@customer.name}</h3>
+    <h3><a href="/cafes/{Int(delivery.customer)}">{@customer.name}</a></h3>
     if not @directions.is_empty() { <small class="directions">{@directions}</small> }
     <ul>
       for line in delivery.lines if is_shown(line, day) {

@@ -1,0 +1,73 @@
+// One café: its weekly pattern, and the exceptions to it.
+import icons { Icon }
+import ../desk
+import ../office
+import ../parts/bread_grid { BreadGrid, weekday_headings }
+import ../parts/frame { Frame }
+import ../rules/entry { CustomerId, empty_week }
+import ../rules/patterns { Pattern, patterns }
+import ../words
+
+view CafeScreen(number: Int) at "/cafes/{number}" in Frame {
+  if 0 <= number < office.book.customers.size {
+    <Cafe id={CustomerId(number)}/>
+  } else {
+    <title>"Not found · Standing Orders"</title>
+    <h1>"That café isn't in the book"</h1>
+    <p><a href="/cafes">"See all the cafés"</a></p>
+  }
+}
+
+view Cafe(id: CustomerId) {
+  live customer = office.book.customer(id)
+  live details =
+    [@customer.phone, @customer.address, @customer.note].filter(it => not it.is_blank())
+
+  <title>"{@customer.name} · Standing Orders"</title>
+  <header>
+    <hgroup>
+      <h1>{@customer.name}</h1>
+      <p>{@details.join(" · ")}</p>
+    </hgroup>
+    <button class="ghost" on.click={desk.open(:cafe(id))}>
+      <Icon name={icons.pencil}/>"Edit details"
+    </button>
+  </header>
+  <WeeklyPattern customer={id}/>
+}
+
+view WeeklyPattern(customer: CustomerId) {
+  live ordered = patterns(office.book, customer, office.today, office.now)
+    .filter(pattern => pattern.week != empty_week or not pattern.later.is_empty())
+
+  <section class="pattern">
+    <header>
+      <h2>"Weekly pattern"</h2>
+    </header>
+    <BreadGrid
+      label="Weekly pattern"
+      products={@ordered.map(pattern => pattern.product)}
+      headings={weekday_headings()}
+      empty="This café has no standing order."
+    >
+      view day_cell(product, weekday) {
+        count = @ordered.first_where(pattern => pattern.product == product)?.week[weekday] else 0
+        <span class.muted={count == 0}>
+          if count == 0 { "–" } else { {count} }
+        </span>
+      }
+    </BreadGrid>
+    <ul class="planned">
+      for pattern in @ordered { <Plans pattern={pattern}/> }
+    </ul>
+  </section>
+}
+
+view Plans(pattern: Pattern) {
+  live name = office.book.product(pattern.product).recipe.name
+
+  for plan in pattern.later key plan.from {
+    <li>"From {words.day(plan.from)}, {@name}: {words.week(plan.week)}"</li>
+  }
+  if pattern.ends is some(end) { <li>"{@name} is discontinued from {words.day(end)}."</li> }
+}

@@ -1,0 +1,33 @@
+import test_tabs { css, open_tab }
+import ../helpers { read }
+
+with test_tabs
+
+test "the register lists each café's week, and leads to its pattern" {
+  tab = open_tab("/cafes")
+  expect read(tab, "tbody td")[..10] == [
+    "Café Alma", "555-0141", "12 Mill Lane", "286", "",
+    "Harbor Coffee", "555-0163", "Pier 2", "123", "Paused from Sat, Feb 27 to Thu, Mar 4",
+  ]
+  tab.click("The Lark")
+  expect read(tab, ".pattern tbody td")[8..16] == ["Seeded rye", "2", "–", "2", "–", "3", "3", "–"]
+}
+
+test "a new café needs a name of its own, and can be renamed" {
+  tab = open_tab("/cafes")
+  tab.click("Add a café")
+  tab.type("Name", "the lark")
+  tab.click("Save")
+  expect read(tab, ".problem") == ["There's already a café with that name."]
+  tab.type("Name", "Wren ")
+  tab.press_in("Name", "enter")
+  expect tab.address() == "/cafes/6" and tab.is_visible("This café has no standing order.")
+  tab.click("Edit details")
+  tab.type("Name", "Wren's")
+  tab.click("Save")
+  expect read(tab, "h1") == ["Wren's"]
+}
+
+test "an address for a café that isn't there says so" {
+  expect read(open_tab("/cafes/6"), "h1") == ["That café isn't in the book"]
+}
