@@ -3,7 +3,7 @@ import ./rules/days { Day }
 import ./rules/entry { Cell, CustomerId }
 import ./rules/product { ProductId }
 
-pub type Paper = why(Cell) | once(CustomerId?, Day) | bread(ProductId?) | cafe(CustomerId?)
+pub type Paper = why(Cell) | once(CustomerId?, Day) | bread(ProductId?) | cafe(CustomerId?) | weekly(CustomerId)
 
 pub var paper: Paper? = none
 

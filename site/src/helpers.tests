@@ -16,7 +16,7 @@ pub fn slip(tab: BrowserTab, cafe: Str) -> List<Text> {
 pub fn take_call(tab: BrowserTab, cafe: Str, date: Str, bread: Str, amount: Str) {
   tab.click("Take a call")
   tab.type("Café", cafe)
-  tab.type(css("dialog input[type=date]"), date)
+  tab.type("Delivery day", date)
   tab.type(bread, amount)
 }
 

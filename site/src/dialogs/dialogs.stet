@@ -4,6 +4,7 @@ import ../desk
 import ./bread_form { BreadForm }
 import ./cafe_form { CafeForm }
 import ./once_form { OnceForm }
+import ./weekly_form { WeeklyForm }
 import ./why { Why }
 
 pub view Dialogs() {
@@ -16,6 +17,7 @@ pub view Dialogs() {
     match paper {
       :why(cell) => <Why cell={cell}/>
       :once(customer, day) => <OnceForm first_customer={customer} first_day={day}/>
+      :weekly(customer) => <WeeklyForm customer={customer}/>
       :cafe(id) => <CafeForm id={id}/>
       :bread(id) => <BreadForm id={id}/>
     }

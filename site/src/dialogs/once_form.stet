@@ -7,19 +7,21 @@ import ../parts/loaf { Loaf }
 import ../rules/days { Day, date_of, day_of }
 import ../rules/drafts { max_amount, once_change, read_amount }
 import ../rules/endings
-import ../rules/entry { Cell, Count, CustomerId }
+import ../rules/entry { Cell, Change, Count, CustomerId }
 import ../rules/product { ProductId }
-import ../words
 import ./change_form { ChangeForm, Draft }
+import ./dates { DateField, Unfinished, coming_day }
 
 pub view OnceForm(first_customer: CustomerId?, first_day: Day) {
   var customer = first_customer
   var date: time.Date? = date_of(first_day)
   var typed = Map<ProductId, Text>()
 
+  live draft: Draft = :ready(change(@customer, @date, @typed)) catch e { :unfinished(e.message) }
+
   <ChangeForm
     title="One-time change"
-    draft={draft(@customer, day_of(@date), @typed)}
+    draft={@draft}
     note_label="Note"
     news="Saved. The weekly pattern stays as it is."
   >
@@ -33,11 +35,7 @@ pub view OnceForm(first_customer: CustomerId?, first_day: Day) {
           }
         </select>
       </label>
-      <label>
-        "Delivery day"
-        <input type="date" value={edit @date}/>
-        if day_of(@date) is some(day) { <small>{words.day(day)}</small> }
-      </label>
+      <DateField label="Delivery day" date={edit @date}/>
     </div>
     if @customer is some(caller) and day_of(@date) is some(day) {
       <ul class="amounts">
@@ -53,25 +51,22 @@ pub view OnceForm(first_customer: CustomerId?, first_day: Day) {
   </ChangeForm>
 }
 
-fn draft(caller: CustomerId?, chosen_day: Day?, typed: Map<ProductId, Text>) -> Draft {
-  customer = caller else return :unfinished("Choose a café.")
-  day = chosen_day else return :unfinished("Choose a delivery day.")
-  if day < office.today { return :unfinished("That day has passed.") }
-
+fn change(caller: CustomerId?, date: time.Date?, typed: Map<ProductId, Text>) -> Change {
+  customer = caller else fail Unfinished { message: "Choose a café." }
+  day = coming_day(date, "Choose a delivery day.")
   var amounts = List<(ProductId, Count)>()
   for product in endings.products_on(office.book, day) {
     text = typed.get(product) else continue
     amount = read_amount(text) else {
       name = office.book.product(product).recipe.name
-      return :unfinished("{name} needs a whole number from 0 to {max_amount}.")
+      fail Unfinished { message: "{name} needs a whole number from 0 to {max_amount}." }
     }
 
     amounts.push((product, amount))
   }
 
-  change = once_change(office.book, customer, day, amounts)
-    else return :unfinished("Nothing has been changed yet.")
-  :ready(change)
+  once_change(office.book, customer, day, amounts)
+    else fail Unfinished { message: "Nothing has been changed yet." }
 }
 
 view AmountRow(cell: Cell, typed: Text?, on.type: Text) {

@@ -93,7 +93,7 @@ test "a form that isn't finished says why, and Cancel saves nothing" {
   tab.type("Baguette", "2 dozen")
   expect read(tab, ".problem") == ["Baguette needs a whole number from 0 to 9999."]
   tab.type("Baguette", "24")
-  tab.type(css("dialog input[type=date]"), "2027-02-28")
+  tab.type("Delivery day", "2027-02-28")
   tab.click("Save")
   expect read(tab, ".problem") == ["That day has passed."]
   tab.click("Cancel")

@@ -43,6 +43,7 @@ view WeeklyPattern(customer: CustomerId) {
   <section class="pattern">
     <header>
       <h2>"Weekly pattern"</h2>
+      <button on.click={desk.open(:weekly(customer))}>"Edit the pattern"</button>
     </header>
     <BreadGrid
       label="Weekly pattern"

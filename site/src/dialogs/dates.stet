@@ -1,0 +1,24 @@
+// What the forms' date fields have in common.
+import time
+import ../office
+import ../rules/days { Day, date_of, day_of }
+import ../words
+
+// It spells the day out, since a wrong weekday is the easiest slip to notice.
+pub view DateField(label: Str, edit date: time.Date?, hint: Str = "") {
+  <label>
+    {label}
+    <input type="date" aria-label={label} value={edit @date}/>
+    <small>
+      if day_of(@date) is some(day) { {words.day(day)} } else { {hint} }
+    </small>
+  </label>
+}
+
+pub data Unfinished { message: Text }
+
+pub fn coming_day(date: time.Date?, if_missing: Str) -> Day {
+  day = day_of(date) else fail Unfinished { message: if_missing }
+  if day < office.today { fail Unfinished { message: "That day has passed." } }
+  day
+}

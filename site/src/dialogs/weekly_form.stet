@@ -1,0 +1,127 @@
+// Edits a café's weekly pattern, from a chosen day on.
+import time
+import ../office
+import ../parts/bread_grid { BreadGrid, weekday_headings }
+import ../rules/days { Weekday, date_of, day_of }
+import ../rules/drafts { max_amount, read_amount }
+import ../rules/entry { Change, CustomerId, Week, Weekly, WeeklyLine }
+import ../rules/patterns { Pattern, patterns }
+import ../rules/product { ProductId }
+import ../words
+import ./change_form { ChangeForm, Draft }
+import ./dates { DateField, Unfinished, coming_day }
+
+// Only the boxes that have been typed in are kept, so the rest follow the chosen day's pattern.
+type Typed = Map<(ProductId, Weekday), Text>
+
+pub view WeeklyForm(customer: CustomerId) {
+  var date: time.Date? = date_of(office.today + 1)
+  var typed = Map<(ProductId, Weekday), Text>()
+  var replaces_later = false
+
+  live current = patterns(office.book, customer, day_of(@date) else office.today, office.now)
+  live edited = @current.filter(
+    pattern => (typed_week(pattern, @typed) catch _ { pattern.week }) != pattern.week
+  )
+  live draft: Draft = :ready(change(customer, @date, @current, @typed, @replaces_later)) catch e {
+    :unfinished(e.message)
+  }
+
+  <ChangeForm
+    title="Weekly pattern for {office.book.customer(customer).name}"
+    draft={@draft}
+    note_label="Note"
+    news="Saved the new weekly pattern."
+  >
+    <div class="pair"><DateField label="Starting on" date={edit @date}/></div>
+    <BreadGrid
+      label="Pieces for each day"
+      products={@current.map(pattern => pattern.product)}
+      headings={weekday_headings()}
+      empty="Add a bread first."
+    >
+      view day_cell(product, weekday) {
+        pattern = @current.first_where(it => it.product == product) else return
+        <Box
+          pattern={pattern}
+          weekday={weekday}
+          typed={@typed.get((product, weekday))}
+          on.type={@typed[(product, weekday)] = value}
+        />
+      }
+    </BreadGrid>
+    for pattern in @edited { <Plans pattern={pattern}/> }
+    if @edited.any(pattern => not pattern.later.is_empty()) {
+      <label>
+        <input type="checkbox" checked={edit @replaces_later}/>
+        "Replace what's planned for later too"
+      </label>
+    }
+  </ChangeForm>
+}
+
+view Box(pattern: Pattern, weekday: Weekday, typed: Text?, on.type: Text) {
+  live count = pattern.week[weekday]
+  live text = typed else (if @count == 0 { "" } else { "{@count}" })
+
+  <input
+    class="box"
+    class.changed={read_box(@text) != @count}
+    inputmode="numeric"
+    placeholder="–"
+    aria-label="{office.book.product(pattern.product).recipe.name} on {words.weekday(weekday, short: false)}"
+    aria-invalid={read_box(@text) is none}
+    value={@text}
+    on.input={on.type(value)}
+  />
+}
+
+view Plans(pattern: Pattern) {
+  live name = office.book.product(pattern.product).recipe.name
+
+  if pattern.later.first() is some(next) {
+    <p class="plan">
+      "{@name} is planned to change on {words.day(next.from)}, to {words.week(next.week)}."
+    </p>
+  }
+  if pattern.ends is some(end) {
+    <p class="plan">
+      "{@name} is discontinued from {words.day(end)}, and this won't carry over to a replacement."
+    </p>
+  }
+}
+
+fn read_box(text: Str) -> Int? {
+  if text.is_blank() { 0 } else { read_amount(text) }
+}
+
+fn typed_week(pattern: Pattern, typed: Typed) -> Week {
+  var week = copy pattern.week
+  for weekday in 0..=6 {
+    text = typed.get((pattern.product, weekday)) else continue
+    week[weekday] = read_box(text) else {
+      name = office.book.product(pattern.product).recipe.name
+      fail Unfinished { message: "{name} needs whole numbers from 0 to {max_amount}." }
+    }
+  }
+
+  week
+}
+
+fn change(
+  customer: CustomerId,
+  date: time.Date?,
+  current: [Pattern],
+  typed: Typed,
+  replaces_later: Bool,
+) -> Change {
+  from = coming_day(date, "Choose the day when it starts.")
+  var lines = List<WeeklyLine>()
+  for pattern in current {
+    week = typed_week(pattern, typed)
+    if week != pattern.week { lines.push(pattern.line_for(week, from, replaces_later)) }
+  }
+
+  if lines.is_empty() { fail Unfinished { message: "Nothing has been changed yet." } }
+  :weekly(Weekly { customer, lines })
+}

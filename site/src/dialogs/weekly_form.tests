@@ -1,0 +1,57 @@
+import test_tabs { BrowserTab, css, open_tab }
+import ../helpers { read, slip }
+
+with test_tabs
+
+fn sourdough_row(tab: BrowserTab) -> Text { read(tab, ".pattern tbody td")[1..8].join(" ") }
+
+test "a new pattern waits for the batch that has been started" {
+  tab = open_tab("/cafes/0")
+  tab.click("Edit the pattern")
+  tab.type("Country sourdough on Tuesday", "9")
+  tab.type("Country sourdough on Sunday", "")
+  tab.type("Baguette on Tuesday", "4")
+  expect read(tab, ".too-late li b") == ["Country sourdough, Tue, Mar 2"]
+  tab.click("Save what's in time")
+  expect sourdough_row(tab) == "6 9 6 6 8 12 –"
+  tab.visit("/?date=2027-03-02")
+  expect slip(tab, "Café Alma")[..3] == ["6", "Country sourdough", "Asked for 9 too late"]
+  expect slip(tab, "Café Alma")[5..7] == ["4", "Baguette"]
+  tab.click("A week later")
+  expect slip(tab, "Café Alma")[..3] == ["9", "Country sourdough", "18"]
+}
+
+test "a pattern that's planned for later outlasts a correction, unless it's replaced" {
+  tab = open_tab("/cafes/0")
+  tab.click("Edit the pattern")
+  tab.type("Starting on", "2027-04-05")
+  tab.type("Country sourdough on Monday", "20")
+  tab.click("Save")
+  plan = "From Mon, Apr 5, Country sourdough: Mon 20, Tue–Thu 6, Fri 8, Sat 12, Sun 10"
+  expect read(tab, ".planned li") == [plan] and sourdough_row(tab) == "6 6 6 6 8 12 10"
+
+  tab.click("Edit the pattern")
+  tab.type("Country sourdough on Friday", "7")
+  expect read(tab, ".plan")[0].starts_with("Country sourdough is planned to change on Mon, Apr 5")
+  tab.click("Save")
+  expect read(tab, ".planned li") == [plan] and sourdough_row(tab) == "6 6 6 6 7 12 10"
+
+  tab.click("Edit the pattern")
+  tab.type("Country sourdough on Friday", "5")
+  tab.click("Replace what's planned for later too")
+  tab.click("Save")
+  expect read(tab, ".planned li") == [] and sourdough_row(tab) == "6 6 6 6 5 12 10"
+}
+
+test "a pattern with a slip in it isn't saved" {
+  tab = open_tab("/cafes/0")
+  tab.click("Edit the pattern")
+  tab.click("Save")
+  expect read(tab, ".problem") == ["Nothing has been changed yet."]
+  tab.type("Croissant on Friday", "-2")
+  expect read(tab, ".problem") == ["Croissant needs whole numbers from 0 to 9999."]
+  tab.type("Croissant on Friday", "2")
+  tab.type("Starting on", "")
+  tab.click("Save")
+  expect read(tab, ".problem") == ["Choose the day when it starts."]
+}
