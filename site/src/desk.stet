@@ -1,9 +1,16 @@
 // Which dialog is open. There's one at a time, over whichever screen asked for it.
-import ./rules/days { Day }
+import ./rules/days { Day, Span }
 import ./rules/entry { Cell, CustomerId }
 import ./rules/product { ProductId }
 
-pub type Paper = why(Cell) | once(CustomerId?, Day) | bread(ProductId?) | cafe(CustomerId?) | weekly(CustomerId)
+pub type Paper =
+  | why(Cell)
+  | once(CustomerId?, Day)
+  | bread(ProductId?)
+  | cafe(CustomerId?)
+  | weekly(CustomerId)
+  | pause(CustomerId)
+  | resume(CustomerId, Span)
 
 pub var paper: Paper? = none
 

@@ -3,7 +3,7 @@ import locale
 import time
 import ./office
 import ./rules/days { Day, Minute, Span, Stamp, Weekday, date_of, last_day, weekday_of }
-import ./rules/entry { Opening, Week }
+import ./rules/entry { Cell, Opening, Week }
 import ./rules/product { Cutoff }
 import ./rules/stretches { Stretch }
 
@@ -73,4 +73,10 @@ pub fn week(counts: Week) -> Text {
   }
 
   if runs.is_empty() { "none" } else { runs.join(", ") }
+}
+
+// As in "12 × Croissant".
+pub fn amount(cell: Cell) -> Text {
+  quantity = office.book.quantity(cell.customer, cell.product, cell.day)
+  "{quantity} × {office.book.product(cell.product).recipe.name}"
 }

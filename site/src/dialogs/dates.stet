@@ -1,7 +1,7 @@
 // What the forms' date fields have in common.
 import time
 import ../office
-import ../rules/days { Day, date_of, day_of }
+import ../rules/days { Day, Span, day_of }
 import ../words
 
 // It spells the day out, since a wrong weekday is the easiest slip to notice.
@@ -21,4 +21,15 @@ pub fn coming_day(date: time.Date?, if_missing: Str) -> Day {
   day = day_of(date) else fail Unfinished { message: if_missing }
   if day < office.today { fail Unfinished { message: "That day has passed." } }
   day
+}
+
+// `if_blank` is the last day when none is given.
+pub fn span_from(first: Day, last_date: time.Date?, if_blank: Day) -> Span {
+  if last_date is none { return Span { first, last: max(first, if_blank) } }
+  last = day_of(last_date) else fail Unfinished { message: "Check the year of the last day." }
+  if last < first {
+    fail Unfinished { message: "The last day is before the first." }
+  }
+
+  Span { first, last }
 }

@@ -4,6 +4,7 @@ import ../desk
 import ./bread_form { BreadForm }
 import ./cafe_form { CafeForm }
 import ./once_form { OnceForm }
+import ./pause_form { PauseForm, ResumeForm }
 import ./weekly_form { WeeklyForm }
 import ./why { Why }
 
@@ -18,6 +19,8 @@ pub view Dialogs() {
       :why(cell) => <Why cell={cell}/>
       :once(customer, day) => <OnceForm first_customer={customer} first_day={day}/>
       :weekly(customer) => <WeeklyForm customer={customer}/>
+      :pause(customer) => <PauseForm customer={customer}/>
+      :resume(customer, days) => <ResumeForm customer={customer} paused={days}/>
       :cafe(id) => <CafeForm id={id}/>
       :bread(id) => <BreadForm id={id}/>
     }

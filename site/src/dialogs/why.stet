@@ -11,14 +11,13 @@ import ../words
 
 pub view Why(cell: Cell) {
   live recipe = office.book.product(cell.product).recipe
-  live quantity = office.book.quantity(cell.customer, cell.product, cell.day)
   live steps = story(office.book, cell)
 
   <dialog.Dialog aria-label="Why this many" on.close={desk.close()}>
     <div class="answer">
       <Loaf shape={@recipe.shape}/>
       <div>
-        <h2>"{@quantity} × {@recipe.name}"</h2>
+        <h2>{words.amount(cell)}</h2>
         <p>"For {office.book.customer(cell.customer).name} on {words.day(cell.day)}"</p>
         <CutoffNote product={cell.product} day={cell.day}/>
       </div>

@@ -1,6 +1,6 @@
 // The order book. Its fields can only be changed here, so its claims hold whatever the page does.
 import json { Json }
-import ./days { Day, Stamp, last_day }
+import ./days { Day, Span, Stamp, last_day }
 import ./entry { Cell, Change, Count, CustomerId, Entry, Reading }
 import ./order { Order, resolve }
 import ./product { Product, ProductId, Recipe }
@@ -68,6 +68,15 @@ pub fn Book.turning_days(self, customer: CustomerId, from: Day) -> List<Day> {
   }
 
   days.keys().filter(day => day >= from).sorted()
+}
+
+// The one-time changes that stand for a customer within these days, in order.
+pub fn Book.one_time_cells(self, customer: CustomerId, days: Span) -> List<Cell> {
+  @turning_days(customer, days.first).filter(day => days.has(day)).flat_map(day => {
+    @product_ids()
+      .filter(product => @order(customer, product, day).reason() == :once)
+      .map(product => Cell { customer, product, day })
+  })
 }
 
 pub fn Book.add_customer(edit self, customer: Customer) -> CustomerId {

@@ -3,6 +3,7 @@ import icons { Icon }
 import ../desk
 import ../office
 import ../parts/bread_grid { BreadGrid, weekday_headings }
+import ../parts/exceptions { OneTimeChanges, Pauses }
 import ../parts/frame { Frame }
 import ../rules/entry { CustomerId, empty_week }
 import ../rules/patterns { Pattern, patterns }
@@ -34,6 +35,10 @@ view Cafe(id: CustomerId) {
     </button>
   </header>
   <WeeklyPattern customer={id}/>
+  <div class="columns">
+    <OneTimeChanges customer={id}/>
+    <Pauses customer={id}/>
+  </div>
 }
 
 view WeeklyPattern(customer: CustomerId) {
