@@ -11,6 +11,8 @@ pub type Paper =
   | weekly(CustomerId)
   | pause(CustomerId)
   | resume(CustomerId, Span)
+  | holiday
+  | reopen(Span)
 
 pub var paper: Paper? = none
 

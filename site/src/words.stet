@@ -80,3 +80,8 @@ pub fn amount(cell: Cell) -> Text {
   quantity = office.book.quantity(cell.customer, cell.product, cell.day)
   "{quantity} × {office.book.product(cell.product).recipe.name}"
 }
+
+pub fn capitalized(text: Str) -> Text {
+  initial = text.first_bytes(1)
+  "{initial.upper_ascii()}{text.strip_prefix(initial) else ""}"
+}

@@ -3,6 +3,7 @@ import router
 import ../desk
 import ./bread_form { BreadForm }
 import ./cafe_form { CafeForm }
+import ./holiday_form { HolidayForm, ReopenForm }
 import ./once_form { OnceForm }
 import ./pause_form { PauseForm, ResumeForm }
 import ./weekly_form { WeeklyForm }
@@ -21,6 +22,8 @@ pub view Dialogs() {
       :weekly(customer) => <WeeklyForm customer={customer}/>
       :pause(customer) => <PauseForm customer={customer}/>
       :resume(customer, days) => <ResumeForm customer={customer} paused={days}/>
+      :holiday => <HolidayForm/>
+      :reopen(days) => <ReopenForm days={days}/>
       :cafe(id) => <CafeForm id={id}/>
       :bread(id) => <BreadForm id={id}/>
     }

@@ -16,6 +16,7 @@ pub view Frame(children: view()) {
         <Place section="" href="/" icon={icons.truck}>"Day"</Place>
         <Place section="cafes" href="/cafes" icon={icons.coffee}>"Cafés"</Place>
         <Place section="breads" href="/breads" icon={icons.wheat}>"Breads"</Place>
+        <Place section="holidays" href="/holidays" icon={icons.calendar_off}>"Holidays"</Place>
       </nav>
       <div class="row">
         <span class="muted wide-only">

@@ -35,7 +35,12 @@ view DayScreen(date: time.Date? = none) at "/" in Frame {
   </header>
   <DayStrip chosen={@day}/>
   if @holiday is some(special) {
-    <p class="alert holiday">"{words.holiday_name(special)}: {words.opening(special.opening)}."</p>
+    <p class="alert holiday">
+      "{words.holiday_name(special)}: {words.opening(special.opening)}."
+      if special.opening == :closed and @sheet.ordered() > 0 {
+        " What's listed had already been started, or was ordered specially."
+      }
+    </p>
   }
   <div class="day">
     <Slips sheet={@sheet}/>

@@ -1,0 +1,58 @@
+// Sets a holiday for every café at once, or takes one back.
+import time
+import ../office
+import ../rules/days { Span, date_of }
+import ../rules/entry { Change, Holiday, Opening }
+import ./canceled { CanceledChanges }
+import ./change_form { ChangeForm, Draft }
+import ./dates { DateField, Unfinished, coming_day, span_from }
+
+pub view HolidayForm() {
+  var first: time.Date? = none
+  var last: time.Date? = none
+  var opening = Opening.closed
+
+  live draft: Draft = :ready(holiday(@first, @last, @opening)) catch e { :unfinished(e.message) }
+
+  <ChangeForm title="New holiday" draft={@draft} note_label="Name" news="Saved the holiday.">
+    <Days first={edit @first} last={edit @last}/>
+    <fieldset>
+      <legend>"On these days"</legend>
+      <label>
+        <input type="radio" name="opening" checked={@opening == :closed} on.change={@opening = :closed}/>
+        "The bakery is closed"
+      </label>
+      <label>
+        <input type="radio" name="opening" checked={@opening == :like_sunday} on.change={@opening = :like_sunday}/>
+        "Cafés get their Sunday orders"
+      </label>
+    </fieldset>
+    if @draft is :ready(:holiday(planned)) and planned.opening == :closed {
+      <CanceledChanges customers={office.customers_by_name} days={planned.days}/>
+    }
+  </ChangeForm>
+}
+
+pub view ReopenForm(days: Span) {
+  var first: time.Date? = date_of(max(days.first, office.today))
+  var last: time.Date? = date_of(days.last)
+
+  live draft: Draft = :ready(holiday(@first, @last, :as_usual)) catch e { :unfinished(e.message) }
+
+  <ChangeForm title="Open as usual" draft={@draft} note_label="Note" news="Open as usual.">
+    <p>"These days go back to the cafés' weekly patterns."</p>
+    <Days first={edit @first} last={edit @last}/>
+  </ChangeForm>
+}
+
+view Days(edit first: time.Date?, edit last: time.Date?) {
+  <div class="pair">
+    <DateField label="First day" date={edit @first}/>
+    <DateField label="Last day" date={edit @last} hint="Leave it blank for a single day"/>
+  </div>
+}
+
+fn holiday(first: time.Date?, last: time.Date?, opening: Opening) -> Change {
+  first_day = coming_day(first, "Choose the first day.")
+  :holiday(Holiday { days: span_from(first_day, last, first_day), opening })
+}
