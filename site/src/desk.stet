@@ -11,6 +11,7 @@ pub type Paper =
   | weekly(CustomerId)
   | pause(CustomerId)
   | resume(CustomerId, Span)
+  | ending(ProductId)
   | holiday
   | reopen(Span)
 

@@ -3,6 +3,7 @@ import router
 import ../desk
 import ./bread_form { BreadForm }
 import ./cafe_form { CafeForm }
+import ./ending_form { EndingForm }
 import ./holiday_form { HolidayForm, ReopenForm }
 import ./once_form { OnceForm }
 import ./pause_form { PauseForm, ResumeForm }
@@ -24,6 +25,7 @@ pub view Dialogs() {
       :resume(customer, days) => <ResumeForm customer={customer} paused={days}/>
       :holiday => <HolidayForm/>
       :reopen(days) => <ReopenForm days={days}/>
+      :ending(product) => <EndingForm product={product}/>
       :cafe(id) => <CafeForm id={id}/>
       :bread(id) => <BreadForm id={id}/>
     }

@@ -19,11 +19,21 @@ pub view HolidayForm() {
     <fieldset>
       <legend>"On these days"</legend>
       <label>
-        <input type="radio" name="opening" checked={@opening == :closed} on.change={@opening = :closed}/>
+        <input
+          type="radio"
+          name="opening"
+          checked={@opening == :closed}
+          on.change={@opening = :closed}
+        />
         "The bakery is closed"
       </label>
       <label>
-        <input type="radio" name="opening" checked={@opening == :like_sunday} on.change={@opening = :like_sunday}/>
+        <input
+          type="radio"
+          name="opening"
+          checked={@opening == :like_sunday}
+          on.change={@opening = :like_sunday}
+        />
         "Cafés get their Sunday orders"
       </label>
     </fieldset>

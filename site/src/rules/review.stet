@@ -2,6 +2,7 @@
 // told, and can't overrule a cutoff without seeing what that alters.
 import ./book { Book }
 import ./days { Day, Stamp }
+import ./endings
 import ./entry { Cell, Change, Count, CustomerId }
 import ./product { ProductId }
 import ./sheet { Batch }
@@ -105,12 +106,20 @@ pub data Request { change: Change, note: Text, shown: List<LateBatch>, overrules
 
 // Writes nothing if that list is out of date, as when a cutoff has passed since it was drawn.
 pub fn write_as_shown(edit book: Book, request: Request, now: Stamp) -> Bool {
-  claim result == (request.shown == late_batches(old book, request.change, now))
+  claim result
+    == (request.shown == late_batches(old book, request.change, now)
+      and not is_late_ending(old book, request.change, now))
   claim if not result { identical(book, old book) }
 
   if request.shown != late_batches(book, request.change, now) { return false }
+  if is_late_ending(book, request.change, now) { return false }
   book.write(request.change, now, note: request.note, overrules: request.overrules)
   true
+}
+
+// An ending is never written in part, since a café could be left with neither loaf.
+pub fn is_late_ending(book: Book, change: Change, now: Stamp) -> Bool {
+  change is :ending(ending) and ending.from < endings.earliest_switch(book, ending, now)
 }
 
 fn batch_of(book: Book, product: ProductId, day: Day) -> Batch {

@@ -78,4 +78,13 @@ view Actions(row: Row) {
   <button class="small ghost" aria-label="Edit {row.name}" on.click={desk.open(:bread(row.id))}>
     "Edit"
   </button>
+  if row.is_current {
+    <button
+      class="small ghost"
+      aria-label="Discontinue {row.name}"
+      on.click={desk.open(:ending(row.id))}
+    >
+      "Discontinue"
+    </button>
+  }
 }
