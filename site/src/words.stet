@@ -85,3 +85,12 @@ pub fn capitalized(text: Str) -> Text {
   initial = text.first_bytes(1)
   "{initial.upper_ascii()}{text.strip_prefix(initial) else ""}"
 }
+
+// As in "Wed 3".
+pub fn short_day(it: Day) -> Text {
+  if it == office.today { "Today" } else { "{weekday(weekday_of(it))} {date_of(it).day}" }
+}
+
+pub fn time_left(until: Stamp) -> Text {
+  "in {locale.duration(Duration.from_ms(office.now.minutes_until(until) * 60_000))}"
+}

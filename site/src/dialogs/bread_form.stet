@@ -5,7 +5,7 @@ import ../desk
 import ../office
 import ../parts/loaf { Loaf }
 import ../rules/endings
-import ../rules/product { Cutoff, LeadDays, ProductId, Recipe, Shape, TraySize }
+import ../rules/product { Cutoff, LeadDays, ProductId, Recipe, Shape, TraySize, max_lead_days }
 import ../words
 import ./form_dialog { FormDialog }
 
@@ -85,7 +85,7 @@ pub view BreadForm(id: ProductId?) {
       <label>
         "Dough is started"
         <select value={edit @days_before}>
-          for days in 0..=6 { <option value={days}>{words.lead(days)}</option> }
+          for days in 0..=max_lead_days { <option value={days}>{words.lead(days)}</option> }
         </select>
       </label>
       <label>"At" <input type="time" value={edit @starts_at}/></label>

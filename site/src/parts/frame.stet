@@ -14,6 +14,7 @@ pub view Frame(children: view()) {
       <a class="brand" href="/"><Loaf shape={:boule}/>"Standing Orders"</a>
       <nav aria-label="Main">
         <Place section="" href="/" icon={icons.truck}>"Day"</Place>
+        <Place section="week" href="/week" icon={icons.calendar_range}>"Week"</Place>
         <Place section="cafes" href="/cafes" icon={icons.coffee}>"Cafés"</Place>
         <Place section="breads" href="/breads" icon={icons.wheat}>"Breads"</Place>
         <Place section="holidays" href="/holidays" icon={icons.calendar_off}>"Holidays"</Place>

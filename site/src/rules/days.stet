@@ -19,10 +19,6 @@ pub const last_day: Day = 2_932_896
 
 pub data Stamp is Json { day: time.DayNumber, minute: Minute }
 
-pub fn Stamp.is_before(self, other: Stamp) -> Bool {
-  @day < other.day or (@day == other.day and @minute < other.minute)
-}
-
 pub fn Stamp.minutes_until(self, other: Stamp) -> Int {
   (other.day - @day) * 1440 + other.minute - @minute
 }

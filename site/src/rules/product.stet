@@ -6,7 +6,9 @@ import ./days { Day, Minute, Stamp }
 pub type ProductId = distinct Int where it >= 0
 
 pub type TraySize = Int where 1 <= it <= 500, "A tray holds from 1 to 500."
-pub type LeadDays = Int where 0 <= it <= 6
+
+pub const max_lead_days = 6
+pub type LeadDays = Int where 0 <= it <= max_lead_days
 
 // A batch is started `days_before` its delivery, at this time of day.
 pub data Cutoff is Json { days_before: LeadDays, minute: Minute }

@@ -5,7 +5,7 @@ import ./days { Day, Stamp }
 import ./endings
 import ./entry { Cell, Change, Count, CustomerId }
 import ./product { ProductId }
-import ./sheet { Batch }
+import ./sheet { Batch, batch_of }
 
 // A cell is under way from its cutoff until the end of its delivery day.
 pub spec fn is_under_way(book: Book, now: Stamp, cell: Cell) -> Bool {
@@ -120,9 +120,4 @@ pub fn write_as_shown(edit book: Book, request: Request, now: Stamp) -> Bool {
 // An ending is never written in part, since a café could be left with neither loaf.
 pub fn is_late_ending(book: Book, change: Change, now: Stamp) -> Bool {
   change is :ending(ending) and ending.from < endings.earliest_switch(book, ending, now)
-}
-
-fn batch_of(book: Book, product: ProductId, day: Day) -> Batch {
-  ordered = book.customer_ids().sum(customer => book.quantity(customer, product, day))
-  Batch(ordered, book.product(product).tray_on(day))
 }

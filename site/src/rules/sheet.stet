@@ -112,3 +112,9 @@ pub fn Sheet.ordered(self) -> Int { @bakes.sum(bake => bake.batch.ordered) }
 pub fn Sheet.baked(self) -> Int { @bakes.sum(bake => bake.batch.baked) }
 pub fn Sheet.spare(self) -> Int { @bakes.sum(bake => bake.batch.spare) }
 pub fn Sheet.trays(self) -> Int { @bakes.sum(bake => bake.batch.trays) }
+
+// One batch by itself, for when the whole sheet isn't needed.
+pub fn batch_of(book: Book, product: ProductId, day: Day) -> Batch {
+  ordered = book.customer_ids().sum(customer => book.quantity(customer, product, day))
+  Batch(ordered, book.product(product).tray_on(day))
+}

@@ -10,6 +10,7 @@ import ../parts/frame { Frame }
 import ../parts/slips { Slips }
 import ../rules/days { date_of, day_of }
 import ../rules/sheet { Sheet }
+import ../rules/starts { next_start }
 import ../rules/stretches
 import ../words
 
@@ -20,7 +21,10 @@ view DayScreen(date: time.Date? = none) at "/" in Frame {
 
   <title>"{locale.date(date_of(@day))} · Standing Orders"</title>
   <header>
-    <h1>{locale.date(date_of(@day), :full)}</h1>
+    <hgroup>
+      <h1>{locale.date(date_of(@day), :full)}</h1>
+      <NextCutoff/>
+    </hgroup>
     <div class="row no-print">
       if @day != office.today { <a class="button ghost" href="/">"Back to today"</a> }
       <input
@@ -46,4 +50,13 @@ view DayScreen(date: time.Date? = none) at "/" in Frame {
     <Slips sheet={@sheet}/>
     <BakeList sheet={@sheet}/>
   </div>
+}
+
+view NextCutoff() {
+  if next_start(office.book, office.now) is some(next) {
+    name = office.book.product(next.product).recipe.name
+    <p class="next-cutoff no-print">
+      "The next cutoff is {words.time_left(next.at)}: {name} for {words.day(next.delivery)}."
+    </p>
+  }
 }

@@ -1,0 +1,37 @@
+import test_tabs { css, open_tab, wait }
+import ../helpers { read }
+
+with test_tabs
+
+test "the week has each bread's pieces and trays, and shades what's been started" {
+  tab = open_tab("/week")
+  expect read(tab, "tbody tr:has([href]) .batch b")[..7]
+    == ["15", "15", "15", "15", "19", "22", "22"]
+  expect read(tab, ".batch small")[14..21] == [3, 3, 3, 3, 6, 4, 4].map(it => "{it} trays")
+  expect tab.count(css(".batch.started")) == 10 and read(tab, ".batch.overruled b") == ["28"]
+  tab.click("A week later")
+  expect read(tab, ".batch b")[..7] == ["15", "15", "15", "0", "19", "27", "22"]
+  expect tab.count(css(".batch.started")) == 0
+}
+
+test "the doughs to start are in order of their cutoffs, and count down" {
+  tab = open_tab("/week")
+  expect read(tab, ".doughs time")[..4] == ["10:00 AM", "12:00 PM", "12:00 PM", "2:00 PM"]
+  expect read(tab, ".doughs small")[..3] == [
+    "12 on 2 trays, for Wed, Mar 3",
+    "20 on 1 tray, for Tue, Mar 2",
+    "16 on 2 trays, for Wed, Mar 3",
+  ]
+  expect read(tab, ".doughs .badge")[..2] == ["in 1h", "in 3h"]
+  wait(61m)
+  expect read(tab, ".doughs .badge")[..2] == ["Started", "in 1h 59m"]
+}
+
+test "the day's screen names the next cutoff, into the next day" {
+  tab = open_tab("/")
+  expect read(tab, ".next-cutoff") == ["The next cutoff is in 1h: Seeded rye for Wed, Mar 3."]
+  wait(7h)
+  expect read(tab, ".next-cutoff") == ["The next cutoff is in 18h: Seeded rye for Thu, Mar 4."]
+  wait(8h)
+  expect read(tab, "h1") == ["Tuesday, March 2, 2027"]
+}
