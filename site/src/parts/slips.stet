@@ -1,12 +1,12 @@
 // The day's delivery list, as a slip for each café.
 import ../desk
 import ../office
-import ../rules/days { Day, weekday_of }
+import ../rules/days { Day }
 import ../rules/entry { Cell, CustomerId }
 import ../rules/sheet { Delivery, Line, Sheet }
 
 pub view Slips(sheet: Sheet) {
-  live deliveries = sheet.deliveries.filter(it => it.lines.any(line => is_shown(line, sheet.day)))
+  live deliveries = sheet.deliveries.filter(it => it.lines.any(line => line.is_listed()))
   live stops = @deliveries.count(delivery => delivery.total() > 0)
 
   <section class="delivering">
@@ -24,11 +24,6 @@ pub view Slips(sheet: Sheet) {
   </section>
 }
 
-// A line that has dropped to nothing is still shown, so that nobody wonders where it went.
-fn is_shown(line: Line, day: Day) -> Bool {
-  max(line.quantity, max(line.asked, line.at_cutoff)) > 0 or line.order.week[weekday_of(day)] > 0
-}
-
 view Slip(delivery: Delivery, day: Day) {
   live customer = office.book.customer(delivery.customer)
   live directions = [@customer.address, @customer.note].filter(it => not it.is_blank()).join(" · ")
@@ -37,7 +32,7 @@ view Slip(delivery: Delivery, day: Day) {
     <h3><a href="/cafes/{Int(delivery.customer)}">{@customer.name}</a></h3>
     if not @directions.is_empty() { <small class="directions">{@directions}</small> }
     <ul>
-      for line in delivery.lines if is_shown(line, day) {
+      for line in delivery.lines if line.is_listed() {
         <li><SlipLine customer={delivery.customer} line={line} day={day}/></li>
       }
     </ul>

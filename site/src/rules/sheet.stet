@@ -1,6 +1,6 @@
 // One day's deliveries, and the trays that have to be baked for them.
 import ./book { Book }
-import ./days { Day }
+import ./days { Day, weekday_of }
 import ./entry { Cell, Count, CustomerId, Entry }
 import ./order { Order, resolve }
 import ./product { ProductId, TraySize }
@@ -33,6 +33,7 @@ pub data Line {
   quantity: Count,
   at_cutoff: Count,
   asked: Count,
+  by_pattern: Count,
 }
 
 // `entries` are those that concern the customer on that day.
@@ -44,7 +45,15 @@ pub fn Line.new(entries: [Entry], cell: Cell) -> Line {
     quantity: order.quantity(cell.day),
     at_cutoff: resolve(entries, :at_cutoff, cell).quantity(cell.day),
     asked: resolve(entries, :asked, cell).quantity(cell.day),
+    by_pattern: order.week[weekday_of(cell.day)],
   }
+}
+
+// A line that has dropped to nothing is still listed, so that nobody wonders where it went.
+pub fn Line.is_listed(self) -> Bool {
+  claim if @quantity > 0 { result }
+
+  @quantity > 0 or @asked > 0 or @at_cutoff > 0 or @by_pattern > 0
 }
 
 pub fn Line.was_overruled(self) -> Bool { @quantity != @at_cutoff }

@@ -3,6 +3,7 @@ import icons { Icon }
 import ../desk
 import ../office
 import ../parts/bread_grid { BreadGrid, weekday_headings }
+import ../parts/coming { ComingDeliveries }
 import ../parts/exceptions { OneTimeChanges, Pauses }
 import ../parts/frame { Frame }
 import ../rules/entry { CustomerId, empty_week }
@@ -35,6 +36,7 @@ view Cafe(id: CustomerId) {
     </button>
   </header>
   <WeeklyPattern customer={id}/>
+  <ComingDeliveries customer={id}/>
   <div class="columns">
     <OneTimeChanges customer={id}/>
     <Pauses customer={id}/>

@@ -31,3 +31,12 @@ test "a new café needs a name of its own, and can be renamed" {
 test "an address for a café that isn't there says so" {
   expect read(open_tab("/cafes/6"), "h1") == ["That café isn't in the book"]
 }
+
+test "a café's coming deliveries have its exceptions, and each can be explained" {
+  tab = open_tab("/cafes/0")
+  expect read(tab, ".coming .quantity")[7..14] == ["18", "18", "18", "18", "45", "30", "30"]
+  expect read(tab, ".coming .exception") == ["10", "45", "30", "16"]
+  tab.click("A week later")
+  tab.click("Why 0 Croissant on Thu, Mar 11?")
+  expect read(tab, ".story .what")[1] == "Holiday: the bakery is closed"
+}

@@ -4,6 +4,7 @@ import ../office
 import ../parts/bread_grid { BreadGrid }
 import ../parts/frame { Frame }
 import ../parts/loaf { Loaf }
+import ../parts/week_buttons { WeekButtons }
 import ../rules/days { Day, date_of }
 import ../rules/endings
 import ../rules/sheet { Bake, Sheet, batch_of }
@@ -22,17 +23,7 @@ view WeekScreen() at "/week" in Frame {
       <h1>"{words.day(@first)} to {words.day(@first + 6)}"</h1>
       <p>"Pieces to deliver, and their trays. A shaded batch has been started."</p>
     </hgroup>
-    <div class="row no-print">
-      if @weeks_ahead != 0 {
-        <button class="ghost" on.click={@weeks_ahead = 0}>"Back to today"</button>
-      }
-      <button class="icon" aria-label="A week earlier" on.click={@weeks_ahead -= 1}>
-        <Icon name={icons.chevron_left}/>
-      </button>
-      <button class="icon" aria-label="A week later" on.click={@weeks_ahead += 1}>
-        <Icon name={icons.chevron_right}/>
-      </button>
-    </div>
+    <WeekButtons weeks_ahead={edit @weeks_ahead}/>
   </header>
   <BreadGrid
     label="Production"
