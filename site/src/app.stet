@@ -9,6 +9,7 @@ import ./screens/cafe
 import ./screens/cafes
 import ./screens/day
 import ./screens/holidays
+import ./screens/logbook
 import ./screens/week
 
 // Whatever a screen does, an order only changes by way of the review of what's too late.

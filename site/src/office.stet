@@ -5,7 +5,7 @@ import storage
 import widgets/toasts
 import ./rules/book { Book, Customer }
 import ./rules/days { Stamp }
-import ./rules/entry { CustomerId }
+import ./rules/entry { CustomerId, Entry }
 import ./rules/product { ProductId, Recipe }
 import ./rules/review { Request, write_as_shown }
 import ./sample { sample_book }
@@ -66,7 +66,11 @@ action announce(news: Text) {
 
   if not @book.can_undo(@now) { return toasts.show(news, kind: :success) }
   written = copy @book.entries.last()
-  if not await toasts.show_with_button(news, "Undo", kind: :success) { return }
+  if await toasts.show_with_button(news, "Undo", kind: :success) { undo(written) }
+}
+
+// It's told which entry is meant, since another tab may have added one after it.
+pub fn undo(written: Entry?) {
   check_clock()
   at = copy @now
   if @saved.change(it => it.book.entries.last() == written and it.book.undo(at)) {

@@ -2,6 +2,7 @@
 import ./book { Book }
 import ./entry { Cell, Change, Count, Entry }
 import ./order { resolve }
+import ./product { ProductId }
 
 pub type Timing = in_time | overruled | too_late
 
@@ -39,4 +40,24 @@ fn mentions(change: Change, cell: Cell) -> Bool {
     :ending(ending) =>
       ending.product == cell.product or ending.replacement_for(cell.customer) == cell.product
   }
+}
+
+// Whether a cutoff kept this entry from altering some quantity.
+pub fn came_too_late(book: Book, number: Int) -> Bool {
+  entry = book.entries[number]
+  for product, first_open in entry.first_open {
+    for day in entry.written.day..first_open {
+      for customer in book.customer_ids() {
+        if not entry.change.concerns(customer, day) { continue }
+        cell = Cell { customer, product: ProductId(product), day }
+        earlier = book.entries[..number].filter(it => it.change.concerns(customer, day))
+        overruled = resolve(earlier + [Entry { ..entry, overrules: true }], :delivered, cell)
+        if overruled.quantity(day) != resolve(earlier, :delivered, cell).quantity(day) {
+          return not entry.overrules
+        }
+      }
+    }
+  }
+
+  false
 }

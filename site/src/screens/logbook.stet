@@ -1,0 +1,104 @@
+// Every entry in the book, newest first.
+import fields
+import icons { Icon }
+import locale
+import extra/data_table { DataTable }
+import ../office
+import ../parts/frame { Frame }
+import ../rules/entry { Change, CustomerId, Ending, Once, Weekly }
+import ../rules/product { ProductId }
+import ../rules/story
+import ../words
+
+pub data Row { number: Int, cafe: Text, change: Text, note: Text }
+pub Row is fields.Fields
+
+view LogbookScreen() at "/logbook" in Frame {
+  live rows = List.filled_by(office.book.entries.size, index => row_for(index))
+  live columns = [
+    data_table.column("number", "Entered", cell_class: "entered", searchable: false),
+    data_table.column("cafe", "Café", filter: true),
+    data_table.column("change", "Change", sortable: false, cell_class: "wrap"),
+    data_table.column("note", "Note", sortable: false, cell_class: "wrap"),
+  ]
+  live table = data_table.table(@rows, row => "{row.number}", @columns, default_sort: "-number")
+
+  <title>"Logbook · Standing Orders"</title>
+  <header>
+    <hgroup>
+      <h1>"Logbook"</h1>
+      <p>"Every change to an order, and when it was entered."</p>
+    </hgroup>
+    if office.book.can_undo(office.now) {
+      <button on.click={office.undo(office.book.entries.last())}>
+        <Icon name={icons.undo_2}/>"Undo the last entry"
+      </button>
+    }
+  </header>
+  <DataTable table={@table} label="Entries" empty="Nothing has been entered yet.">
+    view cell(row, field) {
+      entry = office.book.entries.get(row.number) else return
+      match field {
+        "number" => "{words.capitalized(words.moment(entry.written))}"
+        "change" => {
+          "{row.change} "
+          if entry.overrules {
+            <small class="tag late">"Overruled a cutoff"</small>
+          } else if story.came_too_late(office.book, row.number) {
+            <small class="tag late">"Missed a cutoff"</small>
+          }
+        }
+        else => "{@table.cell_text(row, field)}"
+      }
+    }
+  </DataTable>
+}
+
+fn row_for(number: Int) -> Row {
+  entry = office.book.entries[number]
+  cafe = customer_of(entry.change).map(cafe_name) else "Everyone"
+  Row { number, cafe, change: summary(entry.change), note: entry.note }
+}
+
+fn customer_of(change: Change) -> CustomerId? {
+  match change {
+    :weekly(weekly) => weekly.customer
+    :once(once) => once.customer
+    :pause(pause) => pause.customer
+    :holiday(_) | :ending(_) => none
+  }
+}
+
+fn summary(change: Change) -> Text {
+  match change {
+    :weekly(weekly) => weekly_summary(weekly)
+    :once(once) => once_summary(once)
+    :pause(pause) => "{if pause.is_away { "Paused" } else { "Resumed" }} {words.span(pause.days)}."
+    :holiday(holiday) =>
+      "{words.capitalized(words.span(holiday.days))}, {words.opening(holiday.opening)}."
+    :ending(ending) => ending_summary(ending)
+  }
+}
+
+fn weekly_summary(weekly: Weekly) -> Text {
+  from = if weekly.lines.first() is some(line) { " from {words.day(line.days.first)}" } else { "" }
+  lines = weekly.lines.map(line => "{bread_name(line.product)}: {words.week(line.week)}.")
+  "Weekly{from}. {lines.join(" ")}"
+}
+
+fn once_summary(once: Once) -> Text {
+  lines = once.lines.map(line => match line.quantity {
+    some(count) => "{count} × {bread_name(line.product)}"
+    none => "the usual {bread_name(line.product)}"
+  })
+
+  "Just for {words.day(once.day)}: {locale.list(lines)}."
+}
+
+fn ending_summary(ending: Ending) -> Text {
+  swaps = ending.replacements.map(it => " {cafe_name(it.customer)} gets {bread_name(it.product)}.")
+  "{bread_name(ending.product)} is discontinued from {words.day(ending.from)}.{swaps.join("")}"
+}
+
+fn cafe_name(id: CustomerId) -> Text { office.book.customer(id).name }
+fn bread_name(id: ProductId) -> Text { office.book.product(id).recipe.name }

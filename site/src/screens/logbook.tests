@@ -1,0 +1,33 @@
+import test_tabs { css, open_tab }
+import ../helpers { read, take_call }
+
+with test_tabs
+
+test "the logbook has the newest first, and says which entries were late" {
+  tab = open_tab("/logbook")
+  expect read(tab, "tbody td")[..12] == [
+    "Yesterday 5:10 PM",
+    "Ninth Street Deli",
+    "Just for Mon, Mar 1: 20 × Baguette. Overruled a cutoff",
+    "Office lunch, and Jo said yes",
+    "Yesterday 3:10 PM",
+    "Marta's Kitchen",
+    "Just for Mon, Mar 1: 12 × Country sourdough. Missed a cutoff",
+    "Soup night",
+    "Sat, Feb 27, 1:10 PM",
+    "Café Alma",
+    "Just for Fri, Mar 5: 45 × Croissant.",
+    "Film crew",
+  ]
+  expect tab.count(css("tbody .tag")) == 2 and not tab.is_visible("Undo the last entry")
+}
+
+test "the last entry can be undone from the logbook, after a reload too" {
+  tab = open_tab("/logbook")
+  take_call(tab, "The Lark", "2027-03-04", "Baguette", "3")
+  tab.click("Save")
+  tab.reload()
+  expect read(tab, "tbody td")[2] == "Just for Thu, Mar 4: 3 × Baguette."
+  tab.click("Undo the last entry")
+  expect read(tab, "tbody td")[1] == "Ninth Street Deli"
+}
