@@ -1,5 +1,7 @@
 // A bakery's book of standing orders. The rules are in rules/, and the state is in office.stet.
 import calls { CallError }
+import widgets/dialog
+import ./office
 import ./parts/frame { Frame }
 import ./rules/book
 import ./rules/review
@@ -18,6 +20,9 @@ claim never uses book.Book.write except [
   book.Book.with_change,
   sample.sample_book,
 ]
+
+// The whole book is only replaced after a yes.
+claim before office.replace_book(_, _) { dialog.confirm returned true }
 
 view NotFound(error: CallError) at else in Frame {
   <title>"Not found · Standing Orders"</title>

@@ -1,4 +1,5 @@
 // Which dialog is open. There's one at a time, over whichever screen asked for it.
+import ./office
 import ./rules/days { Day, Span }
 import ./rules/entry { Cell, CustomerId }
 import ./rules/product { ProductId }
@@ -15,7 +16,14 @@ pub type Paper =
   | holiday
   | reopen(Span)
 
-pub var paper: Paper? = none
+var opened: (Paper, Int)? = none
 
-pub fn open(take next: Paper) { @paper = next }
-pub fn close() { @paper = none }
+// A dialog goes when the book that it was opened on is replaced, as from another tab.
+pub live paper: Paper? = if @opened is some((it, edition)) and edition == office.edition {
+  it
+} else {
+  none
+}
+
+pub fn open(take next: Paper) { @opened = (next, office.edition) }
+pub fn close() { @opened = none }

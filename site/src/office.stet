@@ -8,17 +8,22 @@ import ./rules/days { Stamp }
 import ./rules/entry { CustomerId, Entry }
 import ./rules/product { ProductId, Recipe }
 import ./rules/review { Request, write_as_shown }
+import ./rules/soundness { is_sound }
 import ./sample { sample_book }
 
-data Saved is Json { book: Book, is_sample: Bool = false }
+// `edition` changes whenever the whole book is replaced, after which an id means something else.
+pub data Saved is Json { book: Book, is_sample: Bool = false, edition: Int = 0 }
 
 pub var now = wall_clock()
 pub live today = @now.day
 
 var first_visit = Saved { book: sample_book(wall_clock().day), is_sample: true }
-live saved = storage.slot("order-book", @first_visit, area: :unsent)
+live saved = storage.slot("order-book", @first_visit, from_text: read_saved, area: :unsent)
 
 pub live book = @saved.value.book
+pub live edition = @saved.value.edition
+pub live is_sample = @saved.value.is_sample
+pub live is_unreadable = @saved.is_unreadable
 
 pub live customers_by_name = sorted_by_name(@book)
 
@@ -100,4 +105,15 @@ pub fn save_customer(id: CustomerId?, customer: Customer) -> CustomerId {
     it.book.revise_customer(edited, customer)
     edited
   })
+}
+
+pub fn saved_text() -> Text { json.encode(@saved.value) }
+
+pub fn read_saved(text: Str) -> Saved? {
+  found = try json.try_decode<Saved>(text)
+  if is_sound(found.book) { found } else { none }
+}
+
+pub fn replace_book(take book: Book, is_sample: Bool = false) {
+  @saved.set(Saved { book, is_sample, edition: Clock.now().ms() })
 }

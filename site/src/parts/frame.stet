@@ -1,12 +1,14 @@
 // What's around every screen.
 import icons { Icon }
 import router
+import widgets/dialog
 import widgets/toasts
 import ../desk
 import ../dialogs/dialogs { Dialogs }
 import ../office
 import ../words
 import ./loaf { Loaf }
+import ./notices { Notices }
 
 pub view Frame(children: view()) {
   <div class="shell">
@@ -29,8 +31,9 @@ pub view Frame(children: view()) {
         </button>
       </div>
     </header>
-    <main class="flow">children()</main>
+    <main class="flow" key={office.edition}><Notices/> children()</main>
     <Dialogs/>
+    <dialog.ConfirmDialog/>
     <toasts.ToastList/>
   </div>
 }

@@ -45,13 +45,14 @@ fn mentions(change: Change, cell: Cell) -> Bool {
 // Whether a cutoff kept this entry from altering some quantity.
 pub fn came_too_late(book: Book, number: Int) -> Bool {
   entry = book.entries[number]
+  insisted = Entry { ..copy entry, overrules: true }
   for product, first_open in entry.first_open {
     for day in entry.written.day..first_open {
       for customer in book.customer_ids() {
         if not entry.change.concerns(customer, day) { continue }
         cell = Cell { customer, product: ProductId(product), day }
         earlier = book.entries[..number].filter(it => it.change.concerns(customer, day))
-        overruled = resolve(earlier + [Entry { ..entry, overrules: true }], :delivered, cell)
+        overruled = resolve(earlier + [copy insisted], :delivered, cell)
         if overruled.quantity(day) != resolve(earlier, :delivered, cell).quantity(day) {
           return not entry.overrules
         }

@@ -6,6 +6,7 @@ import time
 import ../office
 import ../parts/bake_list { BakeList }
 import ../parts/day_strip { DayStrip }
+import ../parts/first_steps { FirstSteps }
 import ../parts/frame { Frame }
 import ../parts/slips { Slips }
 import ../rules/days { date_of, day_of }
@@ -46,10 +47,14 @@ view DayScreen(date: time.Date? = none) at "/" in Frame {
       }
     </p>
   }
-  <div class="day">
-    <Slips sheet={@sheet}/>
-    <BakeList sheet={@sheet}/>
-  </div>
+  if office.book.entries.is_empty() {
+    <FirstSteps/>
+  } else {
+    <div class="day">
+      <Slips sheet={@sheet}/>
+      <BakeList sheet={@sheet}/>
+    </div>
+  }
 }
 
 view NextCutoff() {

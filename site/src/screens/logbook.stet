@@ -2,7 +2,9 @@
 import fields
 import icons { Icon }
 import locale
+import uploads
 import extra/data_table { DataTable }
+import ../backup
 import ../office
 import ../parts/frame { Frame }
 import ../rules/entry { Change, CustomerId, Ending, Once, Weekly }
@@ -52,6 +54,25 @@ view LogbookScreen() at "/logbook" in Frame {
       }
     }
   </DataTable>
+  <Backups/>
+}
+
+view Backups() {
+  <section class="no-print">
+    <h2>"Backups"</h2>
+    <p>"The book is kept only in this browser, so download a copy now and then."</p>
+    <div class="row">
+      <button on.click={backup.download()}><Icon name={icons.download}/>"Download a backup"</button>
+      <uploads.FileButton
+        accept=".json"
+        multiple={false}
+        on.files={for file in value { backup.restore(file) }}
+      >
+        <Icon name={icons.upload}/>"Restore a backup"
+      </uploads.FileButton>
+      <button class="ghost end" on.click={backup.start_empty()}>"Start an empty book"</button>
+    </div>
+  </section>
 }
 
 fn row_for(number: Int) -> Row {

@@ -1,0 +1,62 @@
+// The steps that replace the whole book, and the backup that guards against them.
+import browser
+import router
+import widgets/dialog
+import widgets/toasts
+import ./office
+import ./rules/book { Book }
+import ./rules/days { date_of }
+
+pub fn download() {
+  Files.download(File([office.saved_text()], "standing-orders-{date_of(office.today)}.json"))
+}
+
+var chosen_file: File? = none
+
+pub fn restore(file: File) { @chosen_file = file }
+
+// This isn't an action, since the file's field is replaced once it has been used, and a question
+// that was asked from its handler would be withdrawn along with it.
+task restore_chosen_file {
+  run while @chosen_file is not none
+
+  file = copy (@chosen_file else return)
+  text = await Files.read_text(file)
+  if office.read_saved(text else "") is some(saved) {
+    await offer(saved)
+  } else {
+    toasts.show("That file isn't a backup of an order book. Nothing was changed.", kind: :error)
+  }
+
+  @chosen_file = none
+}
+
+fn offer(saved: office.Saved) {
+  cafes = saved.book.customers.size.with_noun("café", "cafés")
+  breads = saved.book.products.size.with_noun("bread", "breads")
+  detail = "It has {cafes} and {breads}. It replaces the whole book, even the started batches."
+  if await dialog.confirm(
+    "Restore this backup?",
+    detail: detail,
+    accept: "Restore",
+    is_destructive: true,
+  ) {
+    office.replace_book(saved.book, is_sample: saved.is_sample)
+    toasts.show("Restored.", kind: :success)
+  }
+}
+
+pub action start_empty() {
+  skip if running
+
+  detail = "This erases every café, bread and order that's here now."
+  if await dialog.confirm(
+    "Start an empty book?",
+    detail: detail,
+    accept: "Erase and start",
+    is_destructive: true,
+  ) {
+    office.replace_book(Book())
+    router.push("/")
+  }
+}

@@ -1,0 +1,84 @@
+import test_tabs { BrowserTab, becomes_true, css, open_tab }
+import ./helpers { read, slip, take_call }
+
+with test_tabs
+
+fn choose_backup(tab: BrowserTab, text: Str) {
+  tab.add_file("backup.json", "application/json", text.bytes)
+  tab.type(css("input[type=file]"), "backup.json")
+  expect becomes_true(5s, () => tab.is_visible("Cancel") or tab.is_visible("Dismiss"))
+}
+
+fn sample_backup(tab: BrowserTab) -> Text {
+  tab.click("Download a backup")
+  tab.downloads()[0].text()
+}
+
+test "an empty book leads to its first delivery" {
+  tab = open_tab("/")
+  tab.click("Start your own book")
+  tab.click("Erase and start")
+  expect not tab.is_visible("Start your own book") and tab.is_disabled("Enter its weekly pattern")
+  tab.click("Add a bread")
+  tab.type("Name", "Bloomer")
+  tab.click("Save")
+  tab.click("Add a café")
+  tab.type("Name", "Wren")
+  tab.click("Save")
+  tab.click("Edit the pattern")
+  tab.type("Bloomer on Tuesday", "13")
+  tab.click("Save")
+  tab.visit("/?date=2027-03-02")
+  expect slip(tab, "Wren") == ["13", "Bloomer"]
+  expect read(tab, ".total") == ["13 to deliver + 11 spare = 24 on 2 trays"]
+}
+
+test "a backup brings the book back, but only after a yes" {
+  tab = open_tab("/logbook")
+  take_call(tab, "The Lark", "2027-03-04", "Baguette", "3")
+  tab.click("Save")
+  backup = sample_backup(tab)
+  other = open_tab("/logbook", browser: "new computer")
+  choose_backup(other, backup)
+  expect other.is_visible("Restore this backup?")
+  other.click("Cancel")
+  expect read(other, "tbody td")[1] == "Ninth Street Deli"
+  choose_backup(other, backup)
+  other.click("Restore")
+  expect read(other, "tbody td")[2] == "Just for Thu, Mar 4: 3 × Baguette."
+}
+
+test "a file that isn't a sound book is refused" {
+  tab = open_tab("/logbook")
+  backup = sample_backup(tab)
+  damaged = [
+    "",
+    "\{}",
+    backup.replace(`"customer":5`, `"customer":6`),
+    backup.replace("[6,6,6,6,8", "[6,6,6,6,10000"),
+  ]
+  for text in damaged {
+    choose_backup(tab, text)
+    expect tab.has_text(css(".toasts"), "That file isn't a backup")
+      and not tab.is_visible("Restore this backup?")
+    tab.click("Dismiss")
+  }
+}
+
+test "a saved book that can't be read is reported" {
+  tab = open_tab("/")
+  tab.store(:unsent, "order-book", "torn")
+  tab.reload()
+  expect tab.has_text(css(".alert.danger"), "couldn't be read")
+}
+
+test "a book that's replaced in another tab takes its dialog and its screen with it" {
+  set_time_limit(120s)
+  address = each("/", "/week", "/cafes", "/cafes/1", "/breads", "/holidays", "/logbook")
+  (tab, other) = (open_tab(address), open_tab("/"))
+  take_call(tab, "The Lark", "2027-03-04", "Baguette", "3")
+  other.click("Start your own book")
+  other.click("Erase and start")
+  expect not tab.is_visible("Save") and not tab.has_text(css("main"), "Lark")
+  expect tab.count(css("h1")) == 1
+}

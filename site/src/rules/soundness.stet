@@ -1,0 +1,45 @@
+// Checks a book that comes from a file or from the browser's storage, where anyone could have
+// edited it. The rest of the page relies on its ids being real, and its numbers of a sane size.
+import time
+import ./book { Book }
+import ./days { Day, Span }
+import ./drafts { max_amount }
+import ./entry { Change, CustomerId, Entry }
+import ./product { ProductId }
+
+pub fn is_sound(book: Book) -> Bool { book.entries.all(entry => is_sound_entry(book, entry)) }
+
+fn is_sound_entry(book: Book, entry: Entry) -> Bool {
+  entry.first_open.size <= book.products.size
+    and entry.first_open.all(is_day)
+    and is_sound_change(book, entry.change)
+}
+
+fn is_sound_change(book: Book, change: Change) -> Bool {
+  match change {
+    :weekly(weekly) => has_customer(book, weekly.customer) and weekly.lines.all(line => {
+      has_product(book, line.product)
+        and is_span(line.days)
+        and line.week.all(count => count <= max_amount)
+    })
+    :once(once) => has_customer(book, once.customer)
+      and is_day(once.day)
+      and once.lines.all(line => {
+        has_product(book, line.product) and (line.quantity else 0) <= max_amount
+      })
+    :pause(pause) => has_customer(book, pause.customer) and is_span(pause.days)
+    :holiday(holiday) => is_span(holiday.days)
+    :ending(ending) => has_product(book, ending.product)
+      and is_day(ending.from)
+      and ending.replacements.all(it => {
+        has_customer(book, it.customer)
+          and has_product(book, it.product)
+          and it.product != ending.product
+      })
+  }
+}
+
+fn has_customer(book: Book, id: CustomerId) -> Bool { Int(id) < book.customers.size }
+fn has_product(book: Book, id: ProductId) -> Bool { Int(id) < book.products.size }
+fn is_day(day: Day) -> Bool { time.DayNumber.of(day) is not none }
+fn is_span(days: Span) -> Bool { is_day(days.first) and is_day(days.last) }
