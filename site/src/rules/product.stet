@@ -45,7 +45,11 @@ pub fn Product.first_open(self, now: Stamp) -> Day {
   claim result >= @recipe.cutoff.first_open(now)
 
   by_clock = @recipe.cutoff.first_open(now)
-  if @earlier.last() is some(edited) { max(by_clock, edited.until) } else { by_clock }
+  edited = @earlier.last() else return by_clock
+
+  // No dough starts this far ahead, so the clock must have been wrong when the recipe was edited.
+  if edited.until > now.day + max_lead_days + 1 { return by_clock }
+  max(by_clock, edited.until)
 }
 
 pub fn Product.tray_on(self, day: Day) -> TraySize {
@@ -67,6 +71,7 @@ pub fn Product.revise(edit self, recipe: Recipe, now: Stamp) {
   }
 
   until = @first_open(now)
+  for edit old_recipe in @earlier { old_recipe.until = min(old_recipe.until, until) }
   @earlier.push(OldRecipe { until, tray: @recipe.tray, cutoff: @recipe.cutoff })
   @recipe = recipe
 }

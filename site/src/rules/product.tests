@@ -33,3 +33,12 @@ test "an earlier cutoff closes more days at once" {
   product.revise(Recipe { ..sourdough, cutoff: Cutoff { days_before: 4, minute: noon } }, now)
   expect product.first_open(now) == 14
 }
+
+test "an edit that was made with the clock years ahead doesn't close those years" {
+  var product = Product(sourdough)
+  product.revise(Recipe { ..sourdough, tray: 6 }, Stamp { day: 5000, minute: 0 })
+  now = Stamp { day: 10, minute: 0 }
+  expect product.first_open(now) == 12
+  product.revise(Recipe { ..sourdough, tray: 4 }, now)
+  expect (product.tray_on(11), product.tray_on(12)) == (8, 4)
+}
