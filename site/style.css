@@ -7,6 +7,10 @@
   --font-heading: "Iowan Old Style", "Palatino Linotype", Palatino, Georgia, "Liberation Serif", serif;
   --background: light-dark(#faf5ec, #1b1613);
   --card: light-dark(#fffdf9, #251f1a);
+  --secondary: light-dark(#efe5d4, #372d25);
+  --muted: light-dark(#f4ecdd, #2c241e);
+  --accent: light-dark(#efe5d4, #372d25);
+  --border: light-dark(#e6dac5, #3d332b);
 
   /* These keep their meanings on every screen. */
   --open: light-dark(#2d6a3e, #8fd0a0);
@@ -19,7 +23,7 @@
 
 h1 { font-size: clamp(1.5rem, 4vw, 2.1rem); overflow-wrap: anywhere; }
 h2 { font: 700 1.4rem/1.25 var(--font-heading); }
-.brand { font-family: var(--font-heading); font-size: 1.2rem; }
+.brand { white-space: nowrap; font-family: var(--font-heading); font-size: 1.2rem; }
 
 .tag {
   padding: 0.05rem 0.45rem;
@@ -32,7 +36,13 @@ h2 { font: 700 1.4rem/1.25 var(--font-heading); }
 
 .tag.late { background: var(--late-wash); color: var(--late); }
 
-@media print { .no-print { display: none !important; } }
+.print-only { display: none; }
+
+@media print {
+  :root { --background: white; --card: white; }
+  .no-print { display: none !important; }
+  .print-only { display: revert; }
+}
 
 :root:has(:modal) { overflow: hidden; }
 
@@ -50,10 +60,24 @@ dialog.paper form > footer {
   background: var(--popover);
 }
 
+/* On a narrow screen, what's too late may be out of sight. */
+.reminder { flex: 1 1 100%; margin: 0; color: var(--late); }
+@media (min-width: 60rem) { .reminder { display: none; } }
+
 .problem { flex: 1 1 12rem; margin: 0; color: var(--late); font-weight: 600; }
 .pair { display: grid; grid-template-columns: repeat(auto-fit, minmax(11rem, 1fr)); gap: 1rem; align-items: start; }
-.named { display: inline-flex; align-items: center; gap: 0.5rem; font-weight: 600; }
+.named { display: inline-flex; align-items: center; gap: 0.5rem; font-weight: 600; vertical-align: middle; }
 
 .bread-grid table { table-layout: fixed; min-width: 36rem; }
 .bread-grid th:first-child { width: 25%; }
 .bread-grid th:not(:first-child), .bread-grid td.day-cell { padding-inline: 0.2rem; text-align: center; }
+
+/* All seven days fit across a phone. */
+@media (max-width: 40rem) {
+  .bread-grid table { min-width: 0; font-size: 0.8rem; }
+  .bread-grid .loaf, .bread-grid .batch svg { display: none; }
+  .bread-grid th:first-child, .bread-grid td:first-child { padding-inline-end: 0.2rem; }
+  .bread-grid th:not(:first-child), .bread-grid td.day-cell { padding-inline: 1px; }
+  .bread-grid th, .bread-grid th *, .bread-grid td.day-cell { font-size: 0.72rem; white-space: normal; }
+  dialog.paper { max-width: calc(100% - 0.75rem); padding-inline: 0.85rem; }
+}

@@ -4,6 +4,7 @@
   --loaf-size: 2.5rem;
   position: relative;
   display: grid;
+  grid-template-columns: 1fr;
   justify-items: center;
   gap: 0;
   padding: 0.35rem;

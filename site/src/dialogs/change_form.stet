@@ -45,6 +45,7 @@ pub view ChangeForm(title: Str, draft: Draft, note_label: Str, news: Str, childr
     save_label={@save_label}
     problem={@problem}
     is_drastic={@overrules}
+    reminder={if not @late.is_empty() { "Some of this is too late. See the end of the form." } else { none }}
     on.save={save()}
   >
     <div class="beside">

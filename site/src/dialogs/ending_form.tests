@@ -11,7 +11,7 @@ test "every affected café is offered a replacement, and each can have its own" 
     "Harbor Coffee", "Mon–Fri 12, Sat–Sun 20",
     "Station Kiosk", "Mon–Fri 20, Sat 10",
   ]
-  tab.type("Offer everyone", "Cinnamon bun")
+  expect read(tab, ".affected option:checked") == ["Cinnamon bun", "Cinnamon bun", "Cinnamon bun"]
   tab.type("Replacement for Harbor Coffee", "Brioche roll")
   tab.type("Replacement for Station Kiosk", "No replacement")
   tab.click("Save")

@@ -11,6 +11,7 @@ pub view FormDialog(
   children: view(),
   on.save,
   is_drastic: Bool = false,
+  reminder: Text? = none,
 ) {
   var has_tried = false
 
@@ -25,6 +26,7 @@ pub view FormDialog(
       children()
       <footer>
         if @has_tried and problem is some(message) { <p class="problem" role="alert">{message}</p> }
+        if reminder is some(text) { <p class="reminder">{text}</p> }
         <button type="button" on.click={desk.close()}>"Cancel"</button>
         <button class={if is_drastic { "danger" } else { "primary" }}>
           {save_label}

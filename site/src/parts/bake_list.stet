@@ -12,7 +12,7 @@ pub view BakeList(sheet: Sheet) {
   live bakes = sheet.bakes.filter(bake => bake.batch.trays > 0 or bake.at_cutoff.trays > 0)
 
   <section class="baking">
-    <h2>"To bake"</h2>
+    <h2>"To bake"<span class="print-only">" for {words.day(sheet.day)}"</span></h2>
     if @bakes.is_empty() {
       <p class="empty">"The ovens can rest. Nothing is ordered for this day."</p>
     } else {

@@ -23,7 +23,7 @@ pub view Frame(children: view()) {
         <Place section="logbook" href="/logbook" icon={icons.book_open}>"Logbook"</Place>
       </nav>
       <div class="row">
-        <span class="muted wide-only">
+        <span class="muted clock">
           "{words.day(office.today)}, {words.clock(office.now.minute)}"
         </span>
         <button class="primary no-print" on.click={desk.open(:once(none, office.today + 1))}>

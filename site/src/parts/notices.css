@@ -1,7 +1,9 @@
 .sample {
-  padding: 0.4rem 0.9rem;
-  border: 1px dashed var(--input);
-  border-radius: var(--radius);
-  color: var(--muted-foreground);
   max-width: none;
+  margin-block: -1rem 1.25rem;
+  padding: 0.3rem 0.9rem;
+  border-radius: var(--radius);
+  background: var(--muted);
+  color: var(--muted-foreground);
+  text-align: center;
 }

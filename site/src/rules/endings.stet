@@ -24,11 +24,14 @@ pub fn products_on(book: Book, day: Day) -> List<ProductId> {
   })
 }
 
-// A product of the same shape is the likeliest to do.
+// A product of the same shape is the likeliest to do, and after that one of about the same size.
 pub fn suggested_replacement(book: Book, product: ProductId) -> ProductId? {
-  shape = book.product(product).recipe.shape
+  ended = book.product(product).recipe
   others = current_products(book).filter(other => other != product)
-  others.min_by(other => book.product(other).recipe.shape != shape)
+  others.min_by(other => {
+    recipe = book.product(other).recipe
+    (recipe.shape != ended.shape, (recipe.tray - ended.tray).abs())
+  })
 }
 
 // A switch has to wait until the product and all of its replacements are open, or a customer could

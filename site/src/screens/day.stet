@@ -9,7 +9,7 @@ import ../parts/day_strip { DayStrip }
 import ../parts/first_steps { FirstSteps }
 import ../parts/frame { Frame }
 import ../parts/slips { Slips }
-import ../rules/days { date_of, day_of }
+import ../rules/days { Day, date_of, day_of }
 import ../rules/sheet { Sheet }
 import ../rules/starts { next_start }
 import ../rules/stretches
@@ -28,13 +28,7 @@ view DayScreen(date: time.Date? = none) at "/" in Frame {
     </hgroup>
     <div class="row no-print">
       if @day != office.today { <a class="button ghost" href="/">"Back to today"</a> }
-      <input
-        class="jump"
-        type="date"
-        aria-label="Go to a day"
-        value={date_of(@day)}
-        on.change={if day_of(value) is not none { router.replace("/?date={value}") }}
-      />
+      <DayPicker day={@day}/>
       <button class="ghost" on.click={Window.print()}><Icon name={icons.printer}/>"Print"</button>
     </div>
   </header>
@@ -64,4 +58,22 @@ view NextCutoff() {
       "The next cutoff is {words.time_left(next.at)}: {name} for {words.day(next.delivery)}."
     </p>
   }
+}
+
+// The field has a var of its own, so that a year that's half typed isn't taken away.
+view DayPicker(day: Day) {
+  var typed: time.Date? = date_of(day)
+
+  task follow_day {
+    restart on day
+    @typed = date_of(day)
+  }
+
+  <input
+    class="jump"
+    type="date"
+    aria-label="Go to a day"
+    value={edit @typed}
+    on.change={if day_of(@typed) is some(chosen) { router.replace("/?date={date_of(chosen)}") }}
+  />
 }

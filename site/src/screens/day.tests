@@ -68,5 +68,6 @@ test "holidays close the bakery or bring Sunday's orders" {
   expect read(tab, ".alert.holiday") == ["Oven repair: the bakery is closed."]
   expect tab.is_visible("The ovens can rest. Nothing is ordered for this day.")
   tab.click("Back to today")
+  expect tab.value("Go to a day") == "2027-03-01"
   expect read(tab, "h1") == ["Monday, March 1, 2027"]
 }

@@ -39,10 +39,10 @@ view HolidayCard(holiday: Stretch) {
     </div>
     <button
       class="small ghost"
-      aria-label="Open as usual {words.span(holiday.days)}"
+      aria-label="Remove the holiday {words.span(holiday.days)}"
       on.click={desk.open(:reopen(holiday.days))}
     >
-      "Open as usual"
+      "Remove"
     </button>
   </li>
 }

@@ -29,7 +29,7 @@ test "a run of Sunday orders keeps the one-time changes, and a holiday can be ta
   tab.click("Save")
   expect read(tab, ".holidays p")[0]
     == "From Thu, Mar 4 to Fri, Mar 5, cafés get their Sunday orders."
-  tab.click("Open as usual on Sat, Mar 6")
+  tab.click("Remove the holiday on Sat, Mar 6")
   tab.click("Save")
   tab.click("Day")
   expect read(tab, ".tile .pieces")[3..6] == ["113 pieces", "152 pieces", "174 pieces"]

@@ -18,7 +18,7 @@ pub Row is fields.Fields
 view LogbookScreen() at "/logbook" in Frame {
   live rows = List.filled_by(office.book.entries.size, index => row_for(index))
   live columns = [
-    data_table.column("number", "Entered", cell_class: "entered", searchable: false),
+    data_table.column("number", "Entered", searchable: false),
     data_table.column("cafe", "Café", filter: true),
     data_table.column("change", "Change", sortable: false, cell_class: "wrap"),
     data_table.column("note", "Note", sortable: false, cell_class: "wrap"),
@@ -45,9 +45,9 @@ view LogbookScreen() at "/logbook" in Frame {
         "change" => {
           "{row.change} "
           if entry.overrules {
-            <small class="tag late">"Overruled a cutoff"</small>
+            <span class="tag late">"Overruled a cutoff"</span>
           } else if story.came_too_late(office.book, row.number) {
-            <small class="tag late">"Missed a cutoff"</small>
+            <span class="tag late">"Missed a cutoff"</span>
           }
         }
         else => "{@table.cell_text(row, field)}"

@@ -17,3 +17,8 @@
 
 .doughs time { width: 4.5rem; flex: none; font-weight: 600; text-align: end; }
 .doughs li > div { flex: 1; }
+
+@media (max-width: 40rem) {
+  .batch { padding-inline: 0; }
+  .batch small { font-size: 0.62rem; white-space: nowrap; }
+}
