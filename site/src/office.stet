@@ -18,11 +18,12 @@ pub var now = wall_clock()
 pub live today = @now.day
 
 var first_visit = Saved { book: sample_book(wall_clock().day), is_sample: true }
-live saved = storage.slot("order-book", @first_visit, from_text: read_saved, area: :unsent)
+live saved = storage.slot("order-book", @first_visit, from_text: read_saved, area: :unsent, shows_notice: false)
 
 pub live book = @saved.value.book
 pub live edition = @saved.value.edition
 pub live is_sample = @saved.value.is_sample
+pub live has_save_failed = @saved.has_failed
 pub live is_unreadable = @saved.is_unreadable
 
 pub live customers_by_name = sorted_by_name(@book)
@@ -61,7 +62,7 @@ pub fn write(request: Request, news: Str) -> Bool {
   check_clock()
   at = copy @now
   is_written = @saved.change(it => write_as_shown(edit it.book, request, at))
-  if is_written { announce(news) }
+  if is_written and not @saved.has_failed { announce(news) }
   is_written
 }
 

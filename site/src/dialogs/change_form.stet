@@ -86,7 +86,7 @@ view TooLate(late: [LateBatch], overrules: Bool, on.agree: Bool) {
   <div class="too-late">
     <h3><Icon name={icons.lock}/>"Too late for {late.size.with_noun("batch", "batches")}"</h3>
     <ul>
-      for batch in late key (batch.product, batch.day) { <LateRow batch={batch}/> }
+      for batch in late key (batch.product, batch.day) { <LateRow batch={batch} overrules={overrules}/> }
     </ul>
     <label>
       <input type="checkbox" checked={overrules} on.change={on.agree(checked)}/>
@@ -95,13 +95,12 @@ view TooLate(late: [LateBatch], overrules: Bool, on.agree: Bool) {
   </div>
 }
 
-view LateRow(batch: LateBatch) {
+view LateRow(batch: LateBatch, overrules: Bool) {
   <li>
     <b>"{office.book.product(batch.product).recipe.name}, {words.day(batch.day)}"</b>
     for line in batch.lines {
-      <span>
-        "{office.book.customer(line.customer).name} gets {line.started}, not {line.asked}."
-      </span>
+      (gets, misses) = if overrules { (line.asked, line.started) } else { (line.started, line.asked) }
+      <span>"{office.book.customer(line.customer).name} gets {gets}, not {misses}."</span>
     }
     <small>{tray_effect(batch)}</small>
   </li>

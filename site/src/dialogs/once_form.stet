@@ -9,6 +9,8 @@ import ../rules/drafts { max_amount, once_change, read_amount }
 import ../rules/endings
 import ../rules/entry { Cell, Change, Count, CustomerId }
 import ../rules/product { ProductId }
+import ../rules/stretches
+import ../words
 import ./change_form { ChangeForm, Draft }
 import ./dates { DateField, Unfinished, coming_day }
 
@@ -38,6 +40,7 @@ pub view OnceForm(first_customer: CustomerId?, first_day: Day) {
       <DateField label="Delivery day" date={edit @date}/>
     </div>
     if @customer is some(caller) and day_of(@date) is some(day) {
+      <UnusualDay customer={caller} day={day}/>
       <ul class="amounts">
         for product in endings.products_on(office.book, day) {
           <AmountRow
@@ -67,6 +70,15 @@ fn change(caller: CustomerId?, date: time.Date?, typed: Map<ProductId, Text>) ->
 
   once_change(office.book, customer, day, amounts)
     else fail Unfinished { message: "Nothing has been changed yet." }
+}
+
+view UnusualDay(customer: CustomerId, day: Day) {
+  if stretches.on_day(stretches.holidays(office.book), day) is some(holiday) {
+    <p class="alert warning">"{words.holiday_name(holiday)}: {words.opening(holiday.opening)}."</p>
+  }
+  if stretches.on_day(stretches.pauses(office.book, customer), day) is some(pause) {
+    <p class="alert warning">"This café is paused {words.span(pause.days)}."</p>
+  }
 }
 
 view AmountRow(cell: Cell, typed: Text?, on.type: Text) {

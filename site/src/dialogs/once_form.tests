@@ -54,6 +54,7 @@ test "overruling a cutoff takes a yes to the very numbers, and is marked for the
   tab.type("Country sourdough", "70")
   expect not tab.is_checked(overrule)
   tab.click(overrule)
+  expect read(tab, ".too-late span") == ["Café Alma gets 70, not 6."]
   tab.click("Overrule the cutoff")
   expect read(tab, ".bake .count b")[0] == "10 trays of 8"
   expect read(tab, ".overruled") == ["Changed after the cutoff. It was 15 on 2 trays."]
@@ -124,4 +125,29 @@ test "a save is held back if what's late is no longer what was shown" {
   expect tab.is_visible("A cutoff has just passed, or the book has changed. Check this again.")
   expect read(tab, ".too-late span") == ["The Lark gets 30, not 5."]
   expect not tab.is_checked(overrule)
+}
+
+test "a special order on a closed day is warned of, and goes out" {
+  tab = open_tab("/?date=2027-03-11")
+  take_call(tab, "Harbor Coffee", "2027-03-04", "Croissant", "200")
+  expect read(tab, "dialog .alert") == ["This café is paused from Sat, Feb 27 to Thu, Mar 4."]
+  tab.type("Delivery day", "2027-03-11")
+  expect read(tab, "dialog .alert") == ["Oven repair: the bakery is closed."]
+  tab.click("Save")
+  expect read(tab, ".total") == ["200 to deliver + 10 spare = 210 on 14 trays"]
+  expect read(tab, ".times") == ["× 13 +"] and tab.count(css(".piece.spare")) == 10
+}
+
+test "a change that the browser couldn't keep isn't called saved" {
+  tab = open_tab("/")
+  take_call(tab, "The Lark", "2027-03-04", "Baguette", "3")
+  tab.click("Save")
+  expect tab.is_visible("Saved. The weekly pattern stays as it is.")
+  wait(1m)
+  tab.set_storage_full(true)
+  take_call(tab, "The Lark", "2027-03-04", "Baguette", "4321")
+  tab.click("Save")
+  expect not tab.is_visible("Saved. The weekly pattern stays as it is.")
+  tab.click("Download a copy now")
+  expect tab.downloads()[0].text().contains(`"quantity":4321`)
 }
