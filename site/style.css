@@ -7,9 +7,9 @@
   --font-heading: "Iowan Old Style", "Palatino Linotype", Palatino, Georgia, "Liberation Serif", serif;
   --background: light-dark(#faf5ec, #1b1613);
   --card: light-dark(#fffdf9, #251f1a);
-  --secondary: light-dark(#efe5d4, #372d25);
+  --secondary: light-dark(#f2e8d8, #372d25);
   --muted: light-dark(#f4ecdd, #2c241e);
-  --accent: light-dark(#efe5d4, #372d25);
+  --accent: light-dark(#f2e8d8, #372d25);
   --border: light-dark(#e6dac5, #3d332b);
 
   /* These keep their meanings on every screen. */

@@ -18,7 +18,14 @@ pub var now = wall_clock()
 pub live today = @now.day
 
 var first_visit = Saved { book: sample_book(wall_clock().day), is_sample: true }
-live saved = storage.slot("order-book", @first_visit, from_text: read_saved, area: :unsent, shows_notice: false)
+
+live saved = storage.slot(
+  "order-book",
+  @first_visit,
+  from_text: read_saved,
+  area: :unsent,
+  shows_notice: false,
+)
 
 pub live book = @saved.value.book
 pub live edition = @saved.value.edition

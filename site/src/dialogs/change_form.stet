@@ -45,7 +45,9 @@ pub view ChangeForm(title: Str, draft: Draft, note_label: Str, news: Str, childr
     save_label={@save_label}
     problem={@problem}
     is_drastic={@overrules}
-    reminder={if not @late.is_empty() { "Some of this is too late. See the end of the form." } else { none }}
+    reminder={
+      if not @late.is_empty() { "Some of this is too late. See the end of the form." } else { none }
+    }
     on.save={save()}
   >
     <div class="beside">
@@ -86,7 +88,9 @@ view TooLate(late: [LateBatch], overrules: Bool, on.agree: Bool) {
   <div class="too-late">
     <h3><Icon name={icons.lock}/>"Too late for {late.size.with_noun("batch", "batches")}"</h3>
     <ul>
-      for batch in late key (batch.product, batch.day) { <LateRow batch={batch} overrules={overrules}/> }
+      for batch in late key (batch.product, batch.day) {
+        <LateRow batch={batch} overrules={overrules}/>
+      }
     </ul>
     <label>
       <input type="checkbox" checked={overrules} on.change={on.agree(checked)}/>
@@ -99,7 +103,11 @@ view LateRow(batch: LateBatch, overrules: Bool) {
   <li>
     <b>"{office.book.product(batch.product).recipe.name}, {words.day(batch.day)}"</b>
     for line in batch.lines {
-      (gets, misses) = if overrules { (line.asked, line.started) } else { (line.started, line.asked) }
+      (gets, misses) = if overrules {
+        (line.asked, line.started)
+      } else {
+        (line.started, line.asked)
+      }
       <span>"{office.book.customer(line.customer).name} gets {gets}, not {misses}."</span>
     }
     <small>{tray_effect(batch)}</small>

@@ -88,6 +88,7 @@ pub fn Book.add_customer(edit self, customer: Customer) -> CustomerId {
 
 pub fn Book.revise_customer(edit self, id: CustomerId, customer: Customer) {
   claim identical(self, Book { ..old self, customers: @customers })
+  claim @customers.size == old @customers.size and @customer(id) == customer
 
   @customers[Int(id)] = customer
 }
@@ -101,6 +102,14 @@ pub fn Book.add_product(edit self, recipe: Recipe) -> ProductId {
 
 pub fn Book.revise_product(edit self, id: ProductId, recipe: Recipe, now: Stamp) {
   claim identical(self, Book { ..old self, products: @products })
+  claim @products.size == old @products.size and @product(id).recipe == recipe
+
+  // Editing a bread neither reopens a started batch nor changes its trays.
+  claim every index, was in old @products {
+    @products[index].first_open(now) >= was.first_open(now) and every day: Day {
+      if day < was.first_open(now) { @products[index].tray_on(day) == was.tray_on(day) }
+    }
+  }
 
   @products[Int(id)].revise(recipe, now)
 }

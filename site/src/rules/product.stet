@@ -44,6 +44,10 @@ pub fn Product.new(recipe: Recipe) -> Product { Product { recipe } }
 pub fn Product.first_open(self, now: Stamp) -> Day {
   claim result >= @recipe.cutoff.first_open(now)
 
+  // Only an edited cutoff can keep a batch closed for longer, and never for more than a week.
+  claim if @earlier.is_empty() { result == @recipe.cutoff.first_open(now) }
+  claim result <= now.day + 7
+
   by_clock = @recipe.cutoff.first_open(now)
   edited = @earlier.last() else return by_clock
 

@@ -110,6 +110,9 @@ pub fn write_as_shown(edit book: Book, request: Request, now: Stamp) -> Bool {
     == (request.shown == late_batches(old book, request.change, now)
       and not is_late_ending(old book, request.change, now))
   claim if not result { identical(book, old book) }
+  claim if result {
+    book == (old book).with_change(request.change, now, request.note, request.overrules)
+  }
 
   if request.shown != late_batches(book, request.change, now) { return false }
   if is_late_ending(book, request.change, now) { return false }

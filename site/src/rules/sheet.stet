@@ -65,7 +65,10 @@ pub data Delivery { key customer: CustomerId, lines: List<Line> }
 pub fn Delivery.new(book: Book, customer: CustomerId, day: Day) -> Delivery {
   claim result.customer == customer and result.lines.size == book.products.size
   claim every index, line in result.lines {
-    line.product == ProductId(index) and line.quantity == book.quantity(customer, line.product, day)
+    line.product == ProductId(index)
+      and line.quantity == book.quantity(customer, line.product, day)
+      and line.at_cutoff
+        == book.order(customer, line.product, day, reading: :at_cutoff).quantity(day)
   }
 
   entries = book.entries_for(customer, day)
