@@ -103,6 +103,7 @@ pub fn resolve(entries: [Entry], reading: Reading, cell: Cell) -> Order {
 
   var order = Order {}
   for at, entry in entries {
+    // So far, the order is what the earlier entries alone would make it.
     invariant order == resolved(entries[..at], reading, cell)
 
     if not entry.counts(reading, cell.product, cell.day) { continue }

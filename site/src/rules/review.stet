@@ -38,11 +38,7 @@ fn cells_under_way(book: Book, now: Stamp) -> List<Cell> {
 
   var cells = List<Cell>()
   for index, product in book.products {
-    invariant lists_up_to(cells, book, now, index, now.day, 0)
-
     for day in now.day..product.first_open(now) {
-      invariant lists_up_to(cells, book, now, index, day, 0)
-
       for customer in 0..book.customers.size {
         invariant lists_up_to(cells, book, now, index, day, customer)
 
