@@ -41,3 +41,15 @@ test "a switch waits for the slower dough, and can be undone" {
   tab.click("Undo")
   expect tab.is_visible("Discontinue Sandwich loaf")
 }
+
+test "a café's page tells of a replacement that's on its way" {
+  tab = open_tab("/breads")
+  tab.click("Discontinue Croissant")
+  tab.type("First day without it", "2027-04-01")
+  tab.click("Save")
+  tab.visit("/cafes/5")
+  expect read(tab, ".planned li") == [
+    "Croissant is discontinued from Thu, Apr 1.",
+    "From Thu, Apr 1, Cinnamon bun: Mon–Fri 32, Sat 16",
+  ]
+}

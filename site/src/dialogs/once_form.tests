@@ -151,3 +151,14 @@ test "a change that the browser couldn't keep isn't called saved" {
   tab.click("Download a copy now")
   expect tab.downloads()[0].text().contains(`"quantity":4321`)
 }
+
+test "typing the usual number takes a one-time change back" {
+  tab = open_tab("/?date=2027-03-05")
+  tab.click("Why 45 Croissant for Café Alma?")
+  tab.click("Change this day")
+  expect tab.value("Croissant") == "45" and read(tab, ".amounts .tag") == ["Usually 24"]
+  tab.type("Croissant", "25")
+  tab.click("Fewer Croissant")
+  tab.click("Save")
+  expect slip(tab, "Café Alma")[2..5] == ["24", "Croissant", "12"]
+}

@@ -1,4 +1,4 @@
-import test_tabs { css, open_tab }
+import test_tabs { open_tab, wait }
 import ../helpers { read }
 
 with test_tabs
@@ -39,4 +39,14 @@ test "a café's coming deliveries have its exceptions, and each can be explained
   tab.click("A week later")
   tab.click("Why 0 Croissant on Thu, Mar 11?")
   expect read(tab, ".story .what")[1] == "Holiday: the bakery is closed"
+}
+
+test "a pause that's over leaves the register" {
+  tab = open_tab("/cafes/3")
+  tab.click("Edit details")
+  tab.click("Save")  // The sample stops following the calendar once it has been saved.
+  tab.close()
+  wait(96h)
+  expect read(open_tab("/cafes"), "tbody td")[5..10]
+    == ["Harbor Coffee", "555-0163", "Pier 2", "123", ""]
 }

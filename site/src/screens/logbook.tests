@@ -31,3 +31,19 @@ test "the last entry can be undone from the logbook, after a reload too" {
   tab.click("Undo the last entry")
   expect read(tab, "tbody td")[1] == "Ninth Street Deli"
 }
+
+test "each kind of entry is put into words" {
+  tab = open_tab("/breads")
+  tab.click("Discontinue Brioche roll")
+  tab.type("Offer everyone", "Baguette")
+  tab.click("Save")
+  tab.click("Logbook")
+  changes = read(tab, "tbody td").chunks(4).map(row => row[2])
+  expect changes[0] == "Brioche roll is discontinued from Wed, Mar 3. The Lark gets Baguette."
+  expect changes[5..9] == [
+    "Paused from Sat, Feb 27 to Thu, Mar 4.",
+    "On Sat, Mar 6, cafés get their Sunday orders.",
+    "On Thu, Mar 11, the bakery is closed.",
+    "Weekly from Mon, Feb 1. Croissant: Mon–Fri 20, Sat 10. Cinnamon bun: Mon–Fri 12, Sat 6.",
+  ]
+}

@@ -22,6 +22,8 @@ test "the doughs to start are in order of their cutoffs, and count down" {
     "20 on 1 tray, for Tue, Mar 2",
     "16 on 2 trays, for Wed, Mar 3",
   ]
+  expect read(tab, ".doughs small")[7..9]
+    == ["12 on 2 trays, for Thu, Mar 4", "20 on 1 tray, for Wed, Mar 3"]
   expect read(tab, ".doughs .badge")[..2] == ["in 1h", "in 3h"]
   wait(61m)
   expect read(tab, ".doughs .badge")[..2] == ["Started", "in 1h 59m"]
