@@ -30,7 +30,7 @@ The book is a list of entries, each of which notes the batches that had been sta
 - A change leaves every started order as it was, unless it overrules the cutoff. Even then, the order as it stood at the cutoff is kept, and days before today never change.
 - A bread's batch counts as started from the very minute of its cutoff. Editing the bread doesn't reopen a started batch or change its tray size, and Undo doesn't alter a started order.
 - The search for what's too late misses no order that overruling would alter. Each save repeats the search, and writes nothing if the list differs from the one that it was given.
-- The page has no other way to write a change, apart from building the sample, and replaces the whole book only after a yes.
+- The page has no other way to write a change, apart from building the sample. Restoring a backup or starting an empty book waits for a yes.
 
 Grouping that list into batches, showing it, asking for the tick and marking the slips are only tested.
 

@@ -17,7 +17,7 @@ import ./screens/week
 // Whatever a screen does, an order only changes by way of the review of what's too late.
 claim never uses book.Book.write except [
   review.write_as_shown,
-  book.Book.with_change,
+  review.late_batches,
   sample.sample_book,
 ]
 
