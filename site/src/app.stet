@@ -1,6 +1,7 @@
 // A bakery's book of standing orders. The rules are in rules/, and the state is in office.stet.
 import calls { CallError }
 import widgets/dialog
+import ./device { Device, ThisDevice }
 import ./office
 import ./parts/frame { Frame }
 import ./rules/book
@@ -13,6 +14,8 @@ import ./screens/day
 import ./screens/holidays
 import ./screens/logbook
 import ./screens/week
+
+with Device = ThisDevice {}
 
 // Whatever a screen does, an order only changes by way of the review of what's too late.
 claim never uses book.Book.write except [

@@ -3,8 +3,8 @@ import json { Json }
 import locale
 import storage
 import widgets/toasts
+import ./device { wall_clock }
 import ./rules/book { Book, Customer }
-import ./rules/days { Stamp }
 import ./rules/entry { CustomerId, Entry }
 import ./rules/product { ProductId, Recipe }
 import ./rules/review { Request, write_as_shown }
@@ -39,11 +39,6 @@ fn sorted_by_name(book: Book) -> List<CustomerId> {
   var customers = book.customer_ids()
   locale.sort_by(edit customers, id => book.customer(id).name)
   customers
-}
-
-fn wall_clock() -> Stamp {
-  minutes = Clock.now().ms().floor_div(60_000) + Window.utc_offset_minutes()
-  Stamp { day: minutes.floor_div(1440), minute: minutes.floor_mod(1440) }
 }
 
 // It wakes at the start of each minute, since that's when a cutoff passes.
