@@ -4,6 +4,7 @@ import widgets/dialog
 import ./device { Device, ThisDevice }
 import ./office
 import ./parts/frame { Frame }
+import ./rules/amendments
 import ./rules/book
 import ./rules/review
 import ./sample
@@ -23,6 +24,12 @@ claim never uses book.Book.write except [
   review.late_batches,
   sample.sample_book,
 ]
+
+// Nothing is saved but an amendment or a whole book.
+claim never uses Storage except [Storage.get, office.commit, office.replace_book]
+
+// Timers stop while a computer sleeps, so each amendment goes by a fresh look at the clock.
+claim before amendments.amend(_, _, at) { device.wall_clock returned at }
 
 // The whole book is only replaced after a yes.
 claim before office.replace_book(_, _) { dialog.confirm returned true }

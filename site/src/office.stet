@@ -4,10 +4,11 @@ import locale
 import storage
 import widgets/toasts
 import ./device { wall_clock }
+import ./rules/amendments { Amendment, amend }
 import ./rules/book { Book, Customer }
 import ./rules/entry { CustomerId, Entry }
 import ./rules/product { ProductId, Recipe }
-import ./rules/review { Request, write_as_shown }
+import ./rules/review { Request }
 import ./rules/soundness { is_sound }
 import ./sample { sample_book }
 
@@ -17,7 +18,8 @@ pub data Saved is Json { book: Book, is_sample: Bool = false, edition: Int = 0 }
 pub var now = wall_clock()
 pub live today = @now.day
 
-var first_visit = Saved { book: sample_book(wall_clock().day), is_sample: true }
+var opening_day = wall_clock().day
+live first_visit = Saved { book: sample_book(@opening_day), is_sample: true }
 
 live saved = storage.slot(
   "order-book",
@@ -56,14 +58,18 @@ task catch_up {
   }
 }
 
-// Timers stop while a computer sleeps, so whatever changes the book looks at the clock first.
-pub fn check_clock() { @now = wall_clock() }
+fn check_clock() { @now = wall_clock() }
+
+// Every save comes through here, apart from replacing the whole book.
+fn commit(amendment: Amendment) -> Bool {
+  check_clock()
+  at = copy @now
+  @saved.change(it => amend(edit it.book, amendment, at))
+}
 
 // Returns false if the request has to be looked at again.
 pub fn write(request: Request, news: Str) -> Bool {
-  check_clock()
-  at = copy @now
-  is_written = @saved.change(it => write_as_shown(edit it.book, request, at))
+  is_written = commit(:request(request))
   if is_written and not @saved.has_failed { announce(news) }
   is_written
 }
@@ -77,11 +83,8 @@ action announce(news: Text) {
   if await toasts.show_with_button(news, "Undo", kind: :success) { undo(written) }
 }
 
-// It's told which entry is meant, since another tab may have added one after it.
 pub fn undo(written: Entry?) {
-  check_clock()
-  at = copy @now
-  if @saved.change(it => it.book.entries.last() == written and it.book.undo(at)) {
+  if commit(:undo(written)) {
     toasts.show("Undone.")
   } else {
     toasts.show(
@@ -92,22 +95,12 @@ pub fn undo(written: Entry?) {
 }
 
 // With no id, it adds a product.
-pub fn save_product(id: ProductId?, recipe: Recipe) {
-  check_clock()
-  at = copy @now
-  @saved.change(it => match id {
-    some(edited) => it.book.revise_product(edited, recipe, at)
-    none => _ = it.book.add_product(recipe)
-  })
-}
+pub fn save_product(id: ProductId?, recipe: Recipe) { _ = commit(:product(id, recipe)) }
 
 // With no id, it adds a customer.
 pub fn save_customer(id: CustomerId?, customer: Customer) -> CustomerId {
-  @saved.change(it => {
-    edited = id else return it.book.add_customer(customer)
-    it.book.revise_customer(edited, customer)
-    edited
-  })
+  _ = commit(:customer(id, customer))
+  id else CustomerId(@book.customers.size - 1)
 }
 
 pub fn saved_text() -> Text { json.encode(@saved.value) }
