@@ -31,6 +31,11 @@ claim never uses Storage except [Storage.get, office.commit, office.replace_book
 // Timers stop while a computer sleeps, so each amendment goes by a fresh look at the clock.
 claim before amendments.amend(_, _, at) { device.wall_clock returned at }
 
+// Only a yes lets the book's time go back.
+claim before amendments.amend(_, amendment, _) {
+  amendment is not :set_back or dialog.confirm returned true
+}
+
 // The whole book is only replaced after a yes.
 claim before office.replace_book(_, _) { dialog.confirm returned true }
 

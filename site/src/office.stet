@@ -15,8 +15,12 @@ import ./sample { sample_book }
 // `edition` changes whenever the whole book is replaced, after which an id means something else.
 pub data Saved is Json { book: Book, is_sample: Bool = false, edition: Int = 0 }
 
-pub var now = wall_clock()
+pub var device_time = wall_clock()
+
+// The office's time never goes back by itself, since that would reopen a batch that's been started.
+pub live now = @book.time_at(@device_time)
 pub live today = @now.day
+pub live is_clock_behind = @device_time != @now
 
 var opening_day = wall_clock().day
 live first_visit = Saved { book: sample_book(@opening_day), is_sample: true }
@@ -58,12 +62,12 @@ task catch_up {
   }
 }
 
-fn check_clock() { @now = wall_clock() }
+fn check_clock() { @device_time = wall_clock() }
 
 // Every save comes through here, apart from replacing the whole book.
 fn commit(amendment: Amendment) -> Bool {
   check_clock()
-  at = copy @now
+  at = copy @device_time
   @saved.change(it => amend(edit it.book, amendment, at))
 }
 
@@ -102,6 +106,9 @@ pub fn save_customer(id: CustomerId?, customer: Customer) -> CustomerId {
   _ = commit(:customer(id, customer))
   id else CustomerId(@book.customers.size - 1)
 }
+
+// Goes back to the device's time, which reopens the batches whose cutoffs are still to come by it.
+pub fn set_back() { _ = commit(:set_back) }
 
 pub fn saved_text() -> Text { json.encode(@saved.value) }
 

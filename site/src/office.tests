@@ -1,8 +1,9 @@
-import test_tabs { css, open_tab, wait }
+import test_tabs { BrowserTab, css, open_tab }
 import ./device { Device }
-import ./helpers { read, slip, take_call }
+import ./helpers { overrule, read, slip, take_call }
 
-// A clock that can jump without any timer firing, as when a computer sleeps.
+// A clock that can jump without any timer firing, as when a computer sleeps. It can't answer a page
+// that's being unloaded, so these tests open a new tab in place of `reload` or `visit`.
 shared type JumpingDevice { shift: Duration = 0s }
 
 JumpingDevice is Device {
@@ -46,8 +47,65 @@ test "so does saving a bread" {
 
 test "a tab that's looked at again catches up with the clock" {
   tab = open_tab("/")
-  tab.hide()
-  Device.shift = 25h
-  tab.show()
+  shift_clock(tab, 25h)
   expect read(tab, ".clock") == ["Tue, Mar 2, 10:00 AM"]
+}
+
+// The page looks at the clock as soon as it's shown again.
+fn shift_clock(tab: BrowserTab, shift: Duration) {
+  tab.hide()
+  Device.shift = shift
+  tab.show()
+}
+
+// Saves a call that has nothing to do with Wednesday.
+fn save_a_call(tab: BrowserTab) {
+  take_call(tab, "The Lark", "2027-03-08", "Baguette", "3")
+  tab.click("Save")
+}
+
+test "a batch that was started at the last save stays started, however far the clock goes back" {
+  Device.shift = 3h + 5m
+  save_a_call(open_tab("/"))
+  Device.shift -= each(1h, 24h, 30 * 24h, 9000 * 24h)
+  tab = open_tab("/?date=2027-03-03")
+  expect read(tab, ".bake .cutoff")[0] == "Cutoff was today 12:00 PM"
+  take_call(tab, "Café Alma", "2027-03-03", "Country sourdough", "30")
+  expect read(tab, ".too-late span") == ["Café Alma gets 6, not 30."]
+  tab.click("Save what's in time")
+  expect slip(tab, "Café Alma")[..3] == ["6", "Country sourdough", "Asked for 30 too late"]
+  take_call(tab, "Café Alma", "2027-03-03", "Country sourdough", "30")
+  tab.click(overrule)
+  tab.click("Overrule the cutoff")
+  expect read(tab, ".overruled") == ["Changed after the cutoff. It was 15 on 2 trays."]
+}
+
+test "a clock that has gone back is reported until it catches up" {
+  Device.shift = 3h + 5m
+  tab = open_tab("/")
+  save_a_call(tab)
+  expect tab.count(css(".clock-behind")) == 0
+  shift_clock(tab, 2h + 5m)
+  expect read(tab, ".clock-behind")[0].starts_with(
+    "This device's clock has gone back to Mar 1, 2027, 11:05 AM. The book stays at Mar 1, 2027, 12:05 PM,"
+  )
+  shift_clock(tab, 3h + 5m)
+  expect tab.count(css(".clock-behind")) == 0
+}
+
+test "after a save with the clock years ahead, a yes brings the book back to today" {
+  tab = open_tab("/")
+  save_a_call(tab)
+  shift_clock(tab, 1000 * 24h)
+  take_call(tab, "The Lark", "2029-12-10", "Baguette", "3")
+  tab.click("Save")
+  shift_clock(tab, 0s)
+  tab.click("The clock is right now")
+  expect read(tab, "dialog h2") == ["Is it really Mar 1, 2027, 9:00 AM?"]
+  tab.click("Cancel")
+  expect read(tab, "h1") == ["Sunday, November 25, 2029"]
+  tab.click("The clock is right now")
+  tab.click("Go back to this time")
+  expect read(tab, "h1") == ["Monday, March 1, 2027"] and tab.count(css(".clock-behind")) == 0
+  expect read(tab, ".tile .state")[..3] == ["Started", "3 of 7 started", "Open"]
 }

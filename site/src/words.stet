@@ -40,6 +40,9 @@ pub fn moment(at: Stamp) -> Text {
   }
 }
 
+// As in "Mar 3, 2027, 2:00 PM", for when it's in doubt which day is today.
+pub fn date_and_time(at: Stamp) -> Text { "{locale.date(date_of(at.day))}, {clock(at.minute)}" }
+
 pub fn trays(count: Int) -> Text { count.with_noun("tray", "trays") }
 
 pub fn holiday_name(holiday: Stretch) -> Text {

@@ -1,8 +1,11 @@
 // What has to be said about the book as a whole, on every screen.
+import widgets/dialog
 import ../backup
 import ../office
+import ../words
 
 pub view Notices() {
+  if office.is_clock_behind { <ClockBehind/> }
   if office.has_save_failed {
     <p class="alert danger" role="alert">
       <span>
@@ -22,5 +25,31 @@ pub view Notices() {
       "This is a sample bakery, so try anything. "
       <button class="link" on.click={backup.start_empty()}>"Start your own book"</button>
     </p>
+  }
+}
+
+// The page can't tell whether the clock is wrong now or was wrong before, so it has to be told.
+view ClockBehind() {
+  live device_time = words.date_and_time(office.device_time)
+
+  <p class="alert warning clock-behind" role="alert">
+    <span>
+      "This device's clock has gone back to {@device_time}. "
+      "The book stays at {words.date_and_time(office.now)}, so that no started batch reopens. "
+      <button class="link no-print" on.click={offer_to_set_back()}>"The clock is right now"</button>
+    </span>
+  </p>
+}
+
+action offer_to_set_back() {
+  skip if running
+
+  if await dialog.confirm(
+    "Is it really {words.date_and_time(office.device_time)}?",
+    detail: "Every batch with a later cutoff will be open again, even if its dough has been started.",
+    accept: "Go back to this time",
+    is_destructive: true,
+  ) {
+    office.set_back()
   }
 }

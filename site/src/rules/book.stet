@@ -11,6 +11,8 @@ pub type Book {
   pub readonly customers: List<Customer> = [],
   pub readonly products: List<Product> = [],
   pub readonly entries: List<Entry> = [],
+  // When it was last amended. The sample has none, and nor has a book from an earlier version.
+  amended_at: Stamp? = none,
 }
 
 pub Book is Json
@@ -27,6 +29,13 @@ pub fn Book.customer_ids(self) -> List<CustomerId> {
 pub fn Book.product_ids(self) -> List<ProductId> {
   List.filled_by(@products.size, index => ProductId(index))
 }
+
+// The time to go by. It's never before the last amendment, even if the clock has gone back since.
+pub fn Book.time_at(self, clock: Stamp) -> Stamp {
+  clock.or_later(if @amended_at is none { @entries.last()?.written } else { @amended_at })
+}
+
+pub fn Book.note_time(edit self, now: Stamp) { @amended_at = now }
 
 pub fn Book.is_started(self, product: ProductId, day: Day, now: Stamp) -> Bool {
   Int(product) < @products.size and day < @product(product).first_open(now)

@@ -23,6 +23,16 @@ pub fn Stamp.minutes_until(self, other: Stamp) -> Int {
   (other.day - @day) * 1440 + other.minute - @minute
 }
 
+pub fn Stamp.is_before(self, other: Stamp) -> Bool {
+  claim result == (@day * 1440 + @minute < other.day * 1440 + other.minute)
+
+  @day < other.day or (@day == other.day and @minute < other.minute)
+}
+
+pub fn Stamp.or_later(self, other: Stamp?) -> Stamp {
+  if other is some(later) and @is_before(later) { later } else { self }
+}
+
 // A run of days, including both ends.
 pub data Span is Json { first: Day, last: Day } where first <= last
 
