@@ -15,6 +15,7 @@ import ./screens/day
 import ./screens/holidays
 import ./screens/logbook
 import ./screens/week
+import ./timekeeper
 
 with Device = ThisDevice {}
 
@@ -25,13 +26,23 @@ claim never uses book.Book.write except [
   sample.sample_book,
 ]
 
-// Nothing is saved but an amendment or a whole book.
-claim never uses Storage except [Storage.get, office.commit, office.replace_book]
+// Nothing is saved but an amendment, a whole book, or the latest time.
+claim never uses Storage except [
+  Storage.get,
+  office.commit,
+  office.replace_book,
+  timekeeper.check_clock,
+  timekeeper.forget_later_time,
+]
 
 // Timers stop while a computer sleeps, so each amendment goes by a fresh look at the clock.
-claim before amendments.amend(_, _, at) { device.wall_clock returned at }
+claim before amendments.amend(_, _, at) {
+  any device.wall_clock returned looked { not at.is_before(looked) }
+}
 
-// Only a yes lets the book's time go back.
+// Only a yes lets the office's time go back.
+claim before timekeeper.forget_later_time() { dialog.confirm returned true }
+
 claim before amendments.amend(_, amendment, _) {
   amendment is not :set_back or dialog.confirm returned true
 }

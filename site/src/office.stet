@@ -11,19 +11,21 @@ import ./rules/product { ProductId, Recipe }
 import ./rules/review { Request }
 import ./rules/soundness { is_sound }
 import ./sample { sample_book }
+import ./timekeeper
 
 // `edition` changes whenever the whole book is replaced, after which an id means something else.
 pub data Saved is Json { book: Book, is_sample: Bool = false, edition: Int = 0 }
 
-pub var device_time = wall_clock()
-
 // The office's time never goes back by itself, since that would reopen a batch that's been started.
-pub live now = @book.time_at(@device_time)
+pub live now = @book.time_at(timekeeper.latest_time)
 pub live today = @now.day
-pub live is_clock_behind = @device_time != @now
+pub live is_clock_behind = timekeeper.device_time != @now
 
 var opening_day = wall_clock().day
-live first_visit = Saved { book: sample_book(@opening_day), is_sample: true }
+
+// The sample is told afresh if the day on which the page was opened turns out to be wrong.
+live sample_day = min(@opening_day, timekeeper.latest_time.day)
+live first_visit = Saved { book: sample_book(@sample_day), is_sample: true }
 
 live saved = storage.slot(
   "order-book",
@@ -47,27 +49,9 @@ fn sorted_by_name(book: Book) -> List<CustomerId> {
   customers
 }
 
-// It wakes at the start of each minute, since that's when a cutoff passes.
-task keep_time {
-  loop {
-    await sleep(Duration.from_ms(60_000 - Clock.now().ms().floor_mod(60_000)))
-    check_clock()
-  }
-}
-
-task catch_up {
-  loop {
-    await Window.wait_for(["focus", "visibilitychange"])
-    check_clock()
-  }
-}
-
-fn check_clock() { @device_time = wall_clock() }
-
 // Every save comes through here, apart from replacing the whole book.
 fn commit(amendment: Amendment) -> Bool {
-  check_clock()
-  at = copy @device_time
+  at = timekeeper.check_clock()
   @saved.change(it => amend(edit it.book, amendment, at))
 }
 
@@ -108,7 +92,10 @@ pub fn save_customer(id: CustomerId?, customer: Customer) -> CustomerId {
 }
 
 // Goes back to the device's time, which reopens the batches whose cutoffs are still to come by it.
-pub fn set_back() { _ = commit(:set_back) }
+pub fn set_back() {
+  timekeeper.forget_later_time()
+  if @is_clock_behind { _ = commit(:set_back) }
+}
 
 pub fn saved_text() -> Text { json.encode(@saved.value) }
 

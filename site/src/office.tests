@@ -109,3 +109,45 @@ test "after a save with the clock years ahead, a yes brings the book back to tod
   expect read(tab, "h1") == ["Monday, March 1, 2027"] and tab.count(css(".clock-behind")) == 0
   expect read(tab, ".tile .state")[..3] == ["Started", "3 of 7 started", "Open"]
 }
+
+test "a batch that was only shown as started stays started too, in a new tab as well" {
+  tab = open_tab("/?date=2027-03-03")
+  shift_clock(tab, 3h)
+  shift_clock(tab, 2h)
+  for it in [tab, open_tab("/?date=2027-03-03")] {
+    expect read(it, ".bake .cutoff")[0] == "Cutoff was today 12:00 PM"
+  }
+
+  take_call(tab, "Café Alma", "2027-03-03", "Country sourdough", "30")
+  tab.click("Save what's in time")
+  expect slip(tab, "Café Alma")[..3] == ["6", "Country sourdough", "Asked for 30 too late"]
+}
+
+test "the book's own time holds in a browser that has never seen it" {
+  Device.shift = 3h
+  tab = open_tab("/")
+  save_a_call(tab)
+  Device.shift = 0s
+  other = open_tab("/?date=2027-03-03", browser: "slow laptop")
+  other.store(:unsent, "order-book", tab.stored(:unsent, "order-book"))
+  expect read(other, ".bake .cutoff")[0] == "Cutoff was today 12:00 PM"
+}
+
+test "a tab that's been asleep doesn't take another tab's time for the clock going back" {
+  (asleep, awake) = (open_tab("/"), open_tab("/"))
+  shift_clock(awake, 3h)
+  save_a_call(awake)
+  expect read(asleep, ".clock") == ["Mon, Mar 1, 12:00 PM"]
+  expect asleep.count(css(".clock-behind")) == 0
+}
+
+test "one yes sets every tab back, and doesn't save the sample" {
+  Device.shift = 1000 * 24h
+  (tab, other) = (open_tab("/"), open_tab("/"))
+  shift_clock(tab, 0s)
+  tab.click("The clock is right now")
+  tab.click("Go back to this time")
+  expect [tab, other].map(it => read(it, ".clock")[0])
+    == ["Mon, Mar 1, 9:00 AM", "Mon, Mar 1, 9:00 AM"]
+  expect tab.stored(:unsent, "order-book") is none
+}

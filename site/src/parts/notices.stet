@@ -2,6 +2,7 @@
 import widgets/dialog
 import ../backup
 import ../office
+import ../timekeeper
 import ../words
 
 pub view Notices() {
@@ -30,7 +31,7 @@ pub view Notices() {
 
 // The page can't tell whether the clock is wrong now or was wrong before, so it has to be told.
 view ClockBehind() {
-  live device_time = words.date_and_time(office.device_time)
+  live device_time = words.date_and_time(timekeeper.device_time)
 
   <p class="alert warning clock-behind" role="alert">
     <span>
@@ -45,7 +46,7 @@ action offer_to_set_back() {
   skip if running
 
   if await dialog.confirm(
-    "Is it really {words.date_and_time(office.device_time)}?",
+    "Is it really {words.date_and_time(timekeeper.device_time)}?",
     detail: "Every batch with a later cutoff will be open again, even if its dough has been started.",
     accept: "Go back to this time",
     is_destructive: true,
