@@ -1,9 +1,9 @@
 // Everything that the office can do to its book, short of replacing it.
 import ./book { Book, Customer }
 import ./days { Stamp }
-import ./entry { CustomerId, Entry }
+import ./entry { Cell, CustomerId, Entry }
 import ./product { ProductId, Recipe }
-import ./review { Request, write_as_shown }
+import ./review { Request, is_late_ending, late_batches, write_as_shown }
 
 // With no id, a product or a customer is added.
 pub type Amendment =
@@ -13,14 +13,63 @@ pub type Amendment =
   | customer(CustomerId?, Customer)
   | set_back  // The clock is right, and the later time that the book has noted was wrong.
 
-// Returns false if it's refused.
+// Returns false if it's refused. Every save comes through here, so these claims cover any kind of
+// amendment that's added later too.
 pub fn amend(edit book: Book, amendment: Amendment, clock: Stamp) -> Bool {
-  claim if not result { identical(book, old book) }
+  spec was = old book
+  spec book_time = was.time_at(clock)
+  claim if not result { identical(book, was) }
+  claim spares_started_batches(was, book, amendment, book_time)
+
+  // From now on the book keeps to this time, until a clock shows a later one. So no clock reopens a
+  // batch, and the book never runs ahead by itself.
+  claim if result {
+    noted = if amendment is :set_back { clock } else { book_time }
+    every next_clock: Stamp {
+      book.time_at(next_clock) == if next_clock.is_before(noted) { noted } else { next_clock }
+    }
+  }
+
+  // A change that has been reviewed is written, so all that promises.stet says holds of what's
+  // saved.
+  claim if amendment is :request(request) {
+    result
+      == (request.shown == late_batches(was, request.change, book_time)
+        and not is_late_ending(was, request.change, book_time))
+  }
+
+  claim if result and amendment is :request(request) {
+    book.entries
+      == was.with_change(request.change, book_time, request.note, request.overrules).entries
+  }
+
+  claim if result and amendment is :undo(meant) {
+    was.entries.last() == meant and book.entries == was.entries[..was.entries.size - 1]
+  }
+
+  claim if amendment is not :request(_) and amendment is not :undo(_) {
+    book.entries == was.entries
+  }
 
   now = if amendment is :set_back { clock } else { book.time_at(clock) }
   is_accepted = apply(edit book, amendment, now)
   if is_accepted { book.note_time(now) }
   is_accepted
+}
+
+// A started batch stays started, and keeps its trays and its orders at the cutoff. What goes out
+// only changes if the cutoff is overruled.
+spec fn spares_started_batches(was: Book, book: Book, amendment: Amendment, now: Stamp) -> Bool {
+  overrules = amendment is :request(request) and request.overrules
+  every cell: Cell {
+    if was.is_started(cell.product, cell.day, now) {
+      book.is_started(cell.product, cell.day, now)
+        and book.product(cell.product).tray_on(cell.day)
+          == was.product(cell.product).tray_on(cell.day)
+        and book.order_in(cell, :at_cutoff) == was.order_in(cell, :at_cutoff)
+        and (overrules or book.order_in(cell, :delivered) == was.order_in(cell, :delivered))
+    }
+  }
 }
 
 fn apply(edit book: Book, amendment: Amendment, now: Stamp) -> Bool {

@@ -2,7 +2,7 @@
 import json { Json }
 import ./days { Day, Span, Stamp, last_day }
 import ./entry { Cell, Change, Count, CustomerId, Entry, Reading }
-import ./order { Order, resolve }
+import ./order { Order, resolve, resolved }
 import ./product { Product, ProductId, Recipe }
 
 pub data Customer is Json { name: Text, phone: Text = "", address: Text = "", note: Text = "" }
@@ -32,6 +32,8 @@ pub fn Book.product_ids(self) -> List<ProductId> {
 
 // The time to go by. It's never before the last amendment, even if the clock has gone back since.
 pub fn Book.time_at(self, clock: Stamp) -> Stamp {
+  claim not result.is_before(clock)
+
   clock.or_later(if @amended_at is none { @entries.last()?.written } else { @amended_at })
 }
 
@@ -45,6 +47,11 @@ pub fn Book.entries_for(self, customer: CustomerId, day: Day) -> List<Entry> {
   @entries.filter(entry => entry.change.concerns(customer, day))
 }
 
+// What `order` works out, in a form that claims can ask of every cell.
+pub spec fn Book.order_in(self, cell: Cell, reading: Reading) -> Order {
+  resolved(@entries.filter(entry => entry.change.concerns(cell.customer, cell.day)), reading, cell)
+}
+
 pub fn Book.order(
   self,
   customer: CustomerId,
@@ -52,6 +59,8 @@ pub fn Book.order(
   day: Day,
   reading: Reading = :delivered,
 ) -> Order {
+  claim result == @order_in(Cell { customer, product, day }, reading)
+
   resolve(@entries_for(customer, day), reading, Cell { customer, product, day })
 }
 
@@ -138,9 +147,27 @@ pub fn Book.can_undo(self, now: Stamp) -> Bool {
 
 pub fn Book.undo(edit self, now: Stamp) -> Bool {
   claim result == old @can_undo(now)
+  claim if not result { identical(self, old self) }
+  claim if result { identical(self, Book { ..old self, entries: @entries }) }
+  claim if result { @entries == (old @entries)[..old @entries.size - 1] }
+  claim every cell: Cell {
+    if (old self).is_started(cell.product, cell.day, now) {
+      @order_in(cell, :at_cutoff) == (old self).order_in(cell, :at_cutoff)
+        and @order_in(cell, :delivered) == (old self).order_in(cell, :delivered)
+    }
+  }
 
   if not @can_undo(now) { return false }
+  spec last = @entries[@entries.size - 1]
   _ = @entries.pop()
+  prove old @entries == @entries + [last]
+  prove every cell: Cell {
+    if (old self).is_started(cell.product, cell.day, now) {
+      not last.counts(:at_cutoff, cell.product, cell.day)
+        and not last.counts(:delivered, cell.product, cell.day)
+    }
+  }
+
   true
 }
 

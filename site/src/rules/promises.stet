@@ -21,6 +21,22 @@ pub fn Occasion.is_started(self, cell: Cell) -> Bool {
   @book.is_started(cell.product, cell.day, @now)
 }
 
+// It goes by the bread's cutoff itself, and not by the book's way of working out what's started.
+pub proof fn a_batch_is_started_at_its_cutoff(at: Occasion, cell: Cell) {
+  require Int(cell.product) < at.book.products.size
+
+  spec cutoff = at.book.products[Int(cell.product)].recipe.cutoff
+  claim if at.now.day * 1440 + at.now.minute
+      >= (cell.day - cutoff.days_before) * 1440 + cutoff.minute {
+    at.is_started(cell)
+  }
+}
+
+pub proof fn a_started_batch_stays_started(at: Occasion, later: Stamp, cell: Cell) {
+  require at.is_started(cell) and not later.is_before(at.now)
+  claim at.book.is_started(cell.product, cell.day, later)
+}
+
 pub proof fn a_late_change_alters_nothing(at: Occasion, change: Change, cell: Cell) {
   require at.is_started(cell) and not at.overrules
   claim at.after(change, cell) == at.before(cell)
