@@ -66,6 +66,9 @@ fn Order.after(take self, change: Change, product: ProductId, day: Day) -> Order
 pub fn Order.plus(take self, other: Order, day: Day) -> Order {
   claim if not @is_discontinued { result.quantity(day) == @quantity(day) + other.quantity(day) }
 
+  // A one-time change of either bread doesn't become part of the pattern.
+  claim every weekday in 0..7 { result.week[weekday] == @week[weekday] + other.week[weekday] }
+
   is_plain = @once is none
     and other.once is none
     and @is_paused == other.is_paused

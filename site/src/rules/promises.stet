@@ -21,6 +21,11 @@ pub fn Occasion.is_started(self, cell: Cell) -> Bool {
   @book.is_started(cell.product, cell.day, @now)
 }
 
+// The change is in time for the cell, or it overrules the cutoff.
+pub spec fn Occasion.takes_effect(self, cell: Cell) -> Bool {
+  not @is_started(cell) or (@overrules and cell.day >= @now.day)
+}
+
 // It goes by the bread's cutoff itself, and not by the book's way of working out what's started.
 pub proof fn a_batch_is_started_at_its_cutoff(at: Occasion, cell: Cell) {
   require Int(cell.product) < at.book.products.size
@@ -74,12 +79,13 @@ pub proof fn a_one_time_change_in_time_is_delivered(
   cell: Cell,
   count: Count,
 ) {
-  require not at.is_started(cell) or (at.overrules and cell.day >= at.now.day)
+  require at.takes_effect(cell)
   require once.customer == cell.customer and once.day == cell.day
   require not at.before(cell).is_discontinued
   require once.lines.first_where(line => line.product == cell.product)
     == OnceLine { product: cell.product, quantity: count }
   claim at.after(:once(once), cell).quantity(cell.day) == count
+  claim at.after(:once(once), cell) == Order { ..at.before(cell), once: count }
 }
 
 pub proof fn a_pause_stops_just_its_own_deliveries(at: Occasion, pause: Pause, cell: Cell) {
@@ -89,6 +95,10 @@ pub proof fn a_pause_stops_just_its_own_deliveries(at: Occasion, pause: Pause, c
   claim if not is_covered { at.after(:pause(pause), cell) == at.before(cell) }
   claim if is_covered and pause.is_away and not at.is_started(cell) {
     at.after(:pause(pause), cell).quantity(cell.day) == 0
+  }
+
+  claim if is_covered and pause.is_away and at.takes_effect(cell) {
+    at.after(:pause(pause), cell) == Order { ..at.before(cell), is_paused: true, once: none }
   }
 }
 
@@ -109,6 +119,7 @@ pub fn a_replacement_loses_no_bread(at: Occasion, ending: Ending, cell: Cell) ->
   prove merged == sum
 
   left.quantity(cell.day) == 0
+    and merged.week == List.filled_by(7, weekday => own.week[weekday] + moved.week[weekday])
     and (own.is_discontinued
       or merged.quantity(cell.day) == own.quantity(cell.day) + moved.quantity(cell.day))
 }
