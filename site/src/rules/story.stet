@@ -1,7 +1,7 @@
 // Explains a quantity, as the entries that led to it.
 import ./book { Book }
 import ./entry { Cell, Change, Count, Entry }
-import ./order { resolve }
+import ./order { resolve, resolved }
 import ./product { ProductId }
 
 pub type Timing = in_time | overruled | too_late
@@ -10,10 +10,23 @@ pub type Timing = in_time | overruled | too_late
 pub data Step { entry: Entry, timing: Timing, before: Count, after: Count }
 
 pub fn story(book: Book, cell: Cell) -> List<Step> {
+  // It ends with what's delivered, and an empty one means that nothing is.
+  claim (result.last()?.after else 0) == book.order_in(cell, :delivered).quantity(cell.day)
+  claim adds_up(result)
+  claim every step in result { book.entries.has(step.entry) }
+
   entries = book.entries_for(cell.customer, cell.day)
   var steps = List<Step>()
   for at, entry in entries {
-    if entry.written.day > cell.day or not mentions(entry.change, cell) { continue }
+    invariant (steps.last()?.after else 0)
+      == resolved(entries[..at], :delivered, cell).quantity(cell.day)
+    invariant adds_up(steps)
+    invariant every step in steps { book.entries.has(step.entry) }
+
+    if not mentions(entry.change, cell) { continue }
+
+    // What was entered after the day had passed is only told if it counts.
+    if entry.written.day > cell.day and timing(entry, cell) == :too_late { continue }
     before = resolve(entries[..at], :delivered, cell).quantity(cell.day)
     after = resolve(entries[..at + 1], :delivered, cell).quantity(cell.day)
     step = Step { entry, timing: timing(entry, cell), before, after }
@@ -25,6 +38,20 @@ pub fn story(book: Book, cell: Cell) -> List<Step> {
   }
 
   steps
+}
+
+// It begins from nothing or from a weekly pattern, and no entry that moved the quantity since is
+// left out. One that's said to have come too late didn't move it.
+spec fn adds_up(steps: [Step]) -> Bool {
+  every at, step in steps {
+    follows = if at > 0 {
+      step.before == steps[at - 1].after
+    } else {
+      step.before == 0 or step.entry.change is :weekly(_)
+    }
+
+    follows and (step.timing != :too_late or step.after == step.before)
+  }
 }
 
 fn timing(entry: Entry, cell: Cell) -> Timing {

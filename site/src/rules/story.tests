@@ -1,3 +1,4 @@
+import ./days { Stamp }
 import ./fixtures {
   ending, lark, monday, morning, once, pause, rolls, small_book, sourdough, weekly,
 }
@@ -21,4 +22,16 @@ test "a replaced pattern is left out, and a replacement is told" {
   book.write(ending(sourdough, monday + 2, [(lark, rolls)]), morning)
   cell = Cell { customer: lark, product: rolls, day: monday + 3 }
   expect outline(book, cell) == [(:in_time, 3), (:in_time, 7)]
+}
+
+test "an entry from after the day is told only if it counts, as for a bread that was added later" {
+  var book = small_book()
+  book.write(pause(lark, monday + 3, monday + 9), Stamp { day: monday + 4, minute: 0 })
+  expect outline(book, Cell { customer: lark, product: rolls, day: monday + 3 }) == [(:in_time, 10)]
+
+  // The book has been set back since.
+  buns = book.add_product(book.product(rolls).recipe)
+  book.write(weekly(lark, buns, [3, 3, 3, 3, 3, 3, 3]), morning)
+  expect outline(book, Cell { customer: lark, product: buns, day: monday + 3 })
+    == [(:in_time, 0), (:in_time, 0)]
 }
