@@ -3,6 +3,7 @@ import ./book { Book, Customer }
 import ./days { Stamp }
 import ./entry { Cell, CustomerId, Entry }
 import ./product { ProductId, Recipe }
+import ./readings { notes_hold }
 import ./review { Request, is_late_ending, late_batches, write_as_shown }
 
 // With no id, a product or a customer is added.
@@ -20,6 +21,8 @@ pub fn amend(edit book: Book, amendment: Amendment, clock: Stamp) -> Bool {
   spec book_time = was.time_at(clock)
   claim if not result { identical(book, was) }
   claim spares_started_batches(was, book, amendment, book_time)
+
+  claim if amendment is not :set_back and notes_hold(was, book_time) { notes_hold(book, book_time) }
 
   // From now on the book keeps to this time, until a clock shows a later one. So no clock reopens a
   // batch, and the book never runs ahead by itself.

@@ -23,6 +23,8 @@ pub fn Book.customer(self, id: CustomerId) -> read Customer { @customers[Int(id)
 pub fn Book.product(self, id: ProductId) -> read Product { @products[Int(id)] }
 
 pub fn Book.customer_ids(self) -> List<CustomerId> {
+  claim result.size == @customers.size and every index, id in result { Int(id) == index }
+
   List.filled_by(@customers.size, index => CustomerId(index))
 }
 

@@ -51,7 +51,7 @@ pub fn Line.new(entries: [Entry], cell: Cell) -> Line {
 
 // A line that has dropped to nothing is still listed, so that nobody wonders where it went.
 pub fn Line.is_listed(self) -> Bool {
-  claim if @quantity > 0 { result }
+  claim if @quantity > 0 or @at_cutoff > 0 { result }
 
   @quantity > 0 or @asked > 0 or @at_cutoff > 0 or @by_pattern > 0
 }
@@ -69,6 +69,7 @@ pub fn Delivery.new(book: Book, customer: CustomerId, day: Day) -> Delivery {
       and line.quantity == book.quantity(customer, line.product, day)
       and line.at_cutoff
         == book.order(customer, line.product, day, reading: :at_cutoff).quantity(day)
+      and line.asked == book.order(customer, line.product, day, reading: :asked).quantity(day)
   }
 
   entries = book.entries_for(customer, day)
@@ -93,13 +94,22 @@ pub type Sheet {
   claim every index, bake in @bakes {
     bake.batch.baked == @deliveries.sum(it => it.lines[index].quantity) + bake.batch.spare
   }
+  // What the bake list says that a batch was is the sum of what its slips say that they were.
+  claim every index, bake in @bakes {
+    bake.at_cutoff.ordered == @deliveries.sum(it => it.lines[index].at_cutoff)
+      and bake.at_cutoff.tray_size == bake.batch.tray_size
+  }
 
 pub fn Sheet.new(book: Book, day: Day) -> Sheet {
   // No customer or product is left out, and each line is what the book says.
+  claim result.day == day
   claim result.deliveries.size == book.customers.size and result.bakes.size == book.products.size
   claim every index, delivery in result.deliveries {
-    delivery.customer == CustomerId(index) and every line in delivery.lines {
-      line.quantity == book.quantity(delivery.customer, line.product, day)
+    delivery.customer == CustomerId(index) and every product, line in delivery.lines {
+      line.product == ProductId(product)
+        and line.quantity == book.quantity(delivery.customer, line.product, day)
+        and line.at_cutoff
+          == book.order(delivery.customer, line.product, day, reading: :at_cutoff).quantity(day)
     }
   }
 
@@ -121,12 +131,21 @@ pub fn Sheet.new(book: Book, day: Day) -> Sheet {
 }
 
 pub fn Sheet.ordered(self) -> Int { @bakes.sum(bake => bake.batch.ordered) }
-pub fn Sheet.baked(self) -> Int { @bakes.sum(bake => bake.batch.baked) }
 pub fn Sheet.spare(self) -> Int { @bakes.sum(bake => bake.batch.spare) }
 pub fn Sheet.trays(self) -> Int { @bakes.sum(bake => bake.batch.trays) }
 
+pub fn Sheet.baked(self) -> Int {
+  claim result == @ordered() + @spare()
+
+  @bakes.sum(bake => bake.batch.baked)
+}
+
 // One batch by itself, for when the whole sheet isn't needed.
 pub fn batch_of(book: Book, product: ProductId, day: Day) -> Batch {
-  ordered = book.customer_ids().sum(customer => book.quantity(customer, product, day))
-  Batch(ordered, book.product(product).tray_on(day))
+  claim result.ordered == book.customer_ids()
+    .sum(customer => book.order_in(Cell { customer, product, day }, :delivered).quantity(day))
+  claim result.tray_size == book.product(product).tray_on(day)
+
+  quantities = book.customer_ids().map(customer => book.quantity(customer, product, day))
+  Batch(quantities.sum(), book.product(product).tray_on(day))
 }
