@@ -50,7 +50,13 @@ fn cells_under_way(book: Book, now: Stamp) -> List<Cell> {
   cells
 }
 
-pub fn alters(before: Book, after: Book, cell: Cell) -> Bool {
+spec fn delivered(book: Book, cell: Cell) -> Int {
+  book.order_in(cell, :delivered).quantity(cell.day)
+}
+
+fn alters(before: Book, after: Book, cell: Cell) -> Bool {
+  claim result == (delivered(before, cell) != delivered(after, cell))
+
   before.quantity(cell.customer, cell.product, cell.day)
     != after.quantity(cell.customer, cell.product, cell.day)
 }
@@ -60,7 +66,7 @@ fn late_cells(book: Book, overruled: Book, change: Change, now: Stamp) -> List<C
   claim every cell: Cell {
     if is_under_way(book, now, cell)
         and change.concerns(cell.customer, cell.day)
-        and alters(book, overruled, cell) {
+        and delivered(book, cell) != delivered(overruled, cell) {
       result.has(cell)
     }
   }
@@ -81,10 +87,42 @@ pub data LateBatch {
   asked: Batch,
 }
 
+// Whether the cell is listed under its batch, with its quantity in each of the two books.
+spec fn is_listed(batches: [LateBatch], cell: Cell, book: Book, overruled: Book) -> Bool {
+  any batch in batches {
+    batch.product == cell.product
+      and batch.day == cell.day
+      and has_line(batch.lines, cell, book, overruled)
+  }
+}
+
+spec fn has_line(lines: [LateLine], cell: Cell, book: Book, overruled: Book) -> Bool {
+  any line in lines {
+    line.customer == cell.customer
+      and line.started == delivered(book, cell)
+      and line.asked == delivered(overruled, cell)
+  }
+}
+
 pub fn late_batches(book: Book, change: Change, now: Stamp) -> List<LateBatch> {
+  spec insisted = book.with_change(change, now, "", true)
+  claim every cell: Cell {
+    if is_under_way(book, now, cell)
+        and change.concerns(cell.customer, cell.day)
+        and delivered(book, cell) != delivered(insisted, cell) {
+      is_listed(result, cell, book, insisted)
+    }
+  }
+
   overruled = book.with_change(change, now, "", true)
   var lines = Map<(Day, ProductId), List<LateLine>>()
-  for cell in late_cells(book, overruled, change, now).sorted_by(it => it.day) {
+  cells = late_cells(book, overruled, change, now).sorted_by(it => it.day)
+  for at, cell in cells {
+    invariant every done in cells[..at] {
+      lines.get((done.day, done.product)) is some(listed)
+        and has_line(listed, done, book, overruled)
+    }
+
     Cell { customer, product, day } = cell
     started = book.quantity(customer, product, day)
     asked = overruled.quantity(customer, product, day)
@@ -108,6 +146,16 @@ pub fn write_as_shown(edit book: Book, request: Request, now: Stamp) -> Bool {
   claim if not result { identical(book, old book) }
   claim if result {
     book == (old book).with_change(request.change, now, request.note, request.overrules)
+  }
+
+  // Nothing that's been started is altered silently. The office overruled the cutoff, with a list
+  // that had this very quantity, before and after.
+  claim every cell: Cell {
+    if (old book).is_started(cell.product, cell.day, now)
+        and Int(cell.customer) < book.customers.size
+        and delivered(old book, cell) != delivered(book, cell) {
+      request.overrules and is_listed(request.shown, cell, old book, book)
+    }
   }
 
   if request.shown != late_batches(book, request.change, now) { return false }
