@@ -53,3 +53,12 @@ test "a café's page tells of a replacement that's on its way" {
     "From Thu, Apr 1, Cinnamon bun: Mon–Fri 32, Sat 16",
   ]
 }
+
+test "a replacement that another tab has just discontinued is refused" {
+  (tab, other) = (open_tab("/breads"), open_tab("/breads"))
+  tab.click("Discontinue Croissant")
+  other.click("Discontinue Cinnamon bun")
+  other.click("Save")
+  tab.click("Save")
+  expect read(tab, ".problem") == ["One of these breads has just been discontinued."]
+}

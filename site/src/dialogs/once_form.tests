@@ -61,6 +61,15 @@ test "overruling a cutoff takes a yes to the very numbers, and is marked for the
   expect tab.is_visible("Changed after the cutoff.") and not tab.is_visible("Undo")
 }
 
+test "a yes that has lapsed overrules nothing" {
+  tab = open_tab("/?date=2027-03-02")
+  take_call(tab, "Café Alma", "2027-03-02", "Country sourdough", "7")
+  tab.click(overrule)
+  tab.type("Country sourdough", "70")
+  tab.click("Save what's in time")
+  expect slip(tab, "Café Alma")[..3] == ["6", "Country sourdough", "Asked for 70 too late"]
+}
+
 test "a cutoff that passes during a call shows in the form" {
   tab = open_tab("/")
   take_call(tab, "The Lark", "2027-03-03", "Seeded rye", "5")

@@ -52,4 +52,7 @@ test "a café that's back early gets only what can still be made" {
   tab.visit("/?date=2027-03-02")
   expect slip(tab, "Harbor Coffee")
     == ["0", "Croissant", "Paused", "Asked for 12 too late", "3", "Sandwich loaf"]
+  tab.click("Why 3 Sandwich loaf for Harbor Coffee?")
+  expect read(tab, ".story .what")[2] == "Resumed from Tue, Mar 2 to Thu, Mar 4"
+  expect read(tab, ".story .running") == ["3", "0", "3"]
 }

@@ -1,5 +1,5 @@
-import test_tabs { open_tab }
-import ../helpers { read }
+import test_tabs { css, open_tab }
+import ../helpers { overrule, read, slip }
 
 with test_tabs
 
@@ -16,6 +16,41 @@ test "a closing at short notice leaves the started doughs, and says so" {
     "Flood: the bakery is closed. What's listed had already been started, or was ordered specially.",
   ]
   expect read(tab, ".bake h3") == ["Country sourdough", "Seeded rye", "Croissant"]
+}
+
+test "a closing that overrules the cutoff names each café, and is marked on every screen" {
+  set_time_limit(120s)
+  tab = open_tab("/holidays")
+  tab.click("Add a holiday")
+  tab.type("First day", "2027-03-02")
+  tab.click(overrule)
+  expect read(tab, ".too-late span")[..3]
+    == ["Café Alma gets 0, not 6.", "The Lark gets 0, not 4.", "Marta's Kitchen gets 0, not 5."]
+  tab.click("Overrule the cutoff")
+
+  // The bakers still have these doughs, so they stay on the list though nothing goes out.
+  tab.click("See Tue, Mar 2")
+  expect read(tab, ".bake h3") == ["Country sourdough", "Seeded rye", "Croissant"]
+  expect read(tab, ".overruled")
+    == ["15 on 2", "8 on 2", "38 on 3"].map(it => "Changed after the cutoff. It was {it} trays.")
+  expect slip(tab, "Station Kiosk") == [
+    "0",
+    "Croissant",
+    "Bakery closed",
+    "Was 20 at the cutoff",
+    "0",
+    "Cinnamon bun",
+    "Bakery closed",
+  ]
+  tab.click("Why 0 Croissant for Station Kiosk?")
+  expect read(tab, ".story .running") == ["20", "0"]
+  expect read(tab, ".story .tag") == ["After the cutoff, and changed anyway"]
+
+  tab.visit("/week")
+  expect read(tab, `.batch:has([aria-label="Changed after the cutoff"]) b`) == ["0", "0", "0", "28"]
+  tab.visit("/cafes/5")
+  expect tab.attribute(css(".coming .quantity.late"), "aria-label")
+    == "Why 0 Croissant on Tue, Mar 2?"
 }
 
 test "a run of Sunday orders keeps the one-time changes, and a holiday can be taken back" {

@@ -1,0 +1,49 @@
+import json
+import ./days { last_day }
+import ./fixtures { ending, holiday, lark, monday, morning, once, pause, rolls, small_book }
+import ./fixtures { sourdough, weekly }
+
+const stranger = CustomerId(2)
+const pie = ProductId(3)
+
+fn is_sound_with(change: Change) -> Bool {
+  is_sound(small_book().with_change(change, morning, "", false))
+}
+
+test "a book is sound up to the limits of what a form can write" {
+  expect is_sound_with(
+    each(
+      weekly(lark, rolls, [0, 0, 0, 0, 0, 0, 9999]),
+      once(lark, rolls, monday, 9999),
+      pause(lark, monday, last_day),
+      holiday(monday, monday, :closed),
+      ending(sourdough, monday, [(lark, rolls)]),
+    )
+  )
+}
+
+test "an entry with an unknown id, a wild number or a bread that replaces itself is not" {
+  expect not is_sound_with(
+    each(
+      weekly(stranger, rolls, [1, 1, 1, 1, 1, 1, 1]),
+      weekly(lark, pie, [1, 1, 1, 1, 1, 1, 1]),
+      weekly(lark, rolls, [0, 0, 0, 0, 0, 0, 10_000]),
+      once(stranger, rolls, monday, 1),
+      once(lark, pie, monday, 1),
+      once(lark, rolls, monday, 10_000),
+      once(lark, rolls, last_day + 1, 1),
+      pause(stranger, monday, monday),
+      pause(lark, monday, last_day + 1),
+      holiday(monday, last_day + 1, :closed),
+      ending(pie, monday, []),
+      ending(sourdough, monday, [(stranger, rolls)]),
+      ending(sourdough, monday, [(lark, pie)]),
+      ending(sourdough, monday, [(lark, sourdough)]),
+    )
+  )
+}
+
+test "nor is one that notes the cutoff of a bread that isn't there" {
+  text = json.encode(small_book()).replace(`"first_open":[`, `"first_open":[0,`)
+  expect not is_sound(json.decode<Book>(text))
+}
