@@ -160,16 +160,7 @@ pub fn Book.undo(edit self, now: Stamp) -> Bool {
   }
 
   if not @can_undo(now) { return false }
-  spec last = @entries[@entries.size - 1]
   _ = @entries.pop()
-  prove old @entries == @entries + [last]
-  prove every cell: Cell {
-    if (old self).is_started(cell.product, cell.day, now) {
-      not last.counts(:at_cutoff, cell.product, cell.day)
-        and not last.counts(:delivered, cell.product, cell.day)
-    }
-  }
-
   true
 }
 

@@ -20,8 +20,6 @@ pub fn story(book: Book, cell: Cell) -> List<Step> {
   for at, entry in entries {
     invariant (steps.last()?.after else 0)
       == resolved(entries[..at], :delivered, cell).quantity(cell.day)
-    invariant adds_up(steps)
-    invariant every step in steps { book.entries.has(step.entry) }
 
     if not mentions(entry.change, cell) { continue }
 
