@@ -22,6 +22,10 @@ pub fn amend(edit book: Book, amendment: Amendment, clock: Stamp) -> Bool {
   claim if not result { identical(book, was) }
   claim spares_started_batches(was, book, amendment, book_time)
 
+  // A café that was removed would take its started orders off the sheet.
+  claim book.customers.size >= was.customers.size
+
+  // So an order reads alike until its cutoff, as readings.stet shows.
   claim if amendment is not :set_back and notes_hold(was, book_time) { notes_hold(book, book_time) }
 
   // From now on the book keeps to this time, until a clock shows a later one. So no clock reopens a
@@ -87,11 +91,4 @@ fn apply(edit book: Book, amendment: Amendment, now: Stamp) -> Bool {
   }
 
   true
-}
-
-// The book as it would be afterward.
-pub fn amended(book: Book, amendment: Amendment, clock: Stamp) -> Book {
-  var changed = copy book
-  _ = amend(edit changed, amendment, clock)
-  changed
 }

@@ -13,6 +13,11 @@ fn call(book: Book, change: Change, clock: Stamp) -> Amendment {
   :request(Request { change, note: "", shown, overrules: false })
 }
 
+fn amended(take book: Book, amendment: Amendment, clock: Stamp) -> Book {
+  expect amend(edit book, amendment, clock)
+  book
+}
+
 fn book_saved_after_noon() -> Book {
   amended(small_book(), :customer(none, Customer { name: "Finch" }), after_noon)
 }
