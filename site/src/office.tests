@@ -100,11 +100,11 @@ test "after a save with the clock years ahead, a yes brings the book back to tod
   take_call(tab, "The Lark", "2029-12-10", "Baguette", "3")
   tab.click("Save")
   shift_clock(tab, 0s)
-  tab.click("The clock is right now")
+  tab.click("The clock is correct")
   expect read(tab, "dialog h2") == ["Is it really Mar 1, 2027, 9:00 AM?"]
   tab.click("Cancel")
   expect read(tab, "h1") == ["Sunday, November 25, 2029"]
-  tab.click("The clock is right now")
+  tab.click("The clock is correct")
   tab.click("Go back to this time")
   expect read(tab, "h1") == ["Monday, March 1, 2027"] and tab.count(css(".clock-behind")) == 0
   expect read(tab, ".tile .state")[..3] == ["Started", "3 of 7 started", "Open"]
@@ -145,7 +145,7 @@ test "one yes sets every tab back, and doesn't save the sample" {
   Device.shift = 1000 * 24h
   (tab, other) = (open_tab("/"), open_tab("/"))
   shift_clock(tab, 0s)
-  tab.click("The clock is right now")
+  tab.click("The clock is correct")
   tab.click("Go back to this time")
   expect [tab, other].map(it => read(it, ".clock")[0])
     == ["Mon, Mar 1, 9:00 AM", "Mon, Mar 1, 9:00 AM"]

@@ -7,3 +7,5 @@
   color: var(--muted-foreground);
   text-align: center;
 }
+
+.clock-behind { max-width: none; }

@@ -6,7 +6,6 @@ import ../timekeeper
 import ../words
 
 pub view Notices() {
-  if office.is_clock_behind { <ClockBehind/> }
   if office.has_save_failed {
     <p class="alert danger" role="alert">
       <span>
@@ -27,6 +26,7 @@ pub view Notices() {
       <button class="link" on.click={backup.start_empty()}>"Start your own book"</button>
     </p>
   }
+  if office.is_clock_behind { <ClockBehind/> }
 }
 
 // The page can't tell whether the clock is wrong now or was wrong before, so it has to be told.
@@ -37,7 +37,8 @@ view ClockBehind() {
     <span>
       "This device's clock has gone back to {@device_time}. "
       "The book stays at {words.date_and_time(office.now)}, so that no started batch reopens. "
-      <button class="link no-print" on.click={offer_to_set_back()}>"The clock is right now"</button>
+      "If the clock is wrong, set it, or the next cutoffs will pass late. "
+      <button class="link no-print" on.click={offer_to_set_back()}>"The clock is correct"</button>
     </span>
   </p>
 }
