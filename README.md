@@ -20,31 +20,50 @@ It opens on a sample bakery. Choose **Start your own book** to clear that.
 
 - **May a started batch be changed at all?** The spec only says "never silently". Here a form lists what's too late, and by default saves the rest. The office can tick a box to overrule the cutoff, and the slip and the bake list then show what the numbers were. The trays are worked out again, so the spare is always just the rounding.
 - **Which wins, a pause or a one-time change?** Here the later one does. A pause or a closing cancels the one-time changes within it, after a warning, and resuming doesn't bring them back. One that's entered afterward is delivered.
+- **What if the clock goes back?** The page can't tell whether it's wrong now or was wrong before. Here the book stays at the latest time that it has seen, so no started batch reopens, and every screen says so until the clock catches up. If the later time was the wrong one, choose **The clock is correct**, which reopens those batches after a yes.
 
 ## The rules, and what's proved
 
-The book is a list of entries, each of which notes the batches that had been started when it was written. The rules are in site/src/rules, and most of their claims are in promises.stet, sheet.stet and review.stet there. A proof covers every book and every change, unless a number overflows.
+The book is a list of entries, each of which notes the batches that had been started when it was written. The rules and their claims are in site/src/rules, where amendments.stet, promises.stet and quantities.stet are the places to begin. The claims about the whole page are in site/src/app.stet. A proof covers every book and every change, unless the code panics, as it does if a number overflows.
 
-**A change past a cutoff never silently alters what's being made.** It's proved that:
+**A change past a cutoff never silently alters what's being made.** An *amendment* is any save short of replacing the book: a change to orders, an Undo, a bread or a café that's added or edited, or setting the book's time back. It's proved that:
 
-- A change leaves every started order as it was, unless it overrules the cutoff. Even then, the order as it stood at the cutoff is kept, and days before today never change.
-- A bread's batch counts as started from the very minute of its cutoff. Editing the bread doesn't reopen a started batch or change its tray size, and Undo doesn't alter a started order.
-- The search for what's too late misses no order that overruling would alter. Each save repeats the search, and writes nothing if the list differs from the one that it was given.
-- The page has no other way to write a change, apart from building the sample. Restoring a backup or starting an empty book waits for a yes.
+- A bread's batch counts as started from the very minute of its cutoff, and at every later time.
+- No amendment alters a started order, unless it overrules the cutoff. Even then, the batch keeps its tray size, the order as it stood at the cutoff is kept, and days before today never change. Editing a bread doesn't reopen a batch.
+- A change is written only with an up-to-date list of what's too late, which each save works out again. Every started quantity that it alters is on that list, before and after. A change that has such a list is accepted, unless it discontinues a bread too soon.
+- Once the book has been amended, it never goes by an earlier time, whatever the clock says, unless it's set back. Nor does it run ahead of the times that it's given.
 
-Grouping that list into batches, showing it, asking for the tick and marking the slips are only tested.
+Of the page itself, it's proved or checked by the compiler that:
 
-**One-time changes leave the weekly pattern untouched.** It's proved that one alters no pattern, and no other café, bread or day. If it's in time and the bread is still made, its quantity is what's delivered. It's also proved that a pause keeps the pattern, alters only its own café and days, and stops all of those deliveries that haven't been started.
+- Nothing writes to the browser's storage but `commit` and `replace_book` in office.stet, and the two functions in timekeeper.stet that keep the latest time.
+- Each amendment is given a time that's no earlier than a look at the clock made for it, in case the computer has slept.
+- Replacing the book and setting its time back each wait for a yes.
+- Only the form that lists what's too late may call `office.write`, which saves a change to orders.
 
-**Each day's production equals its deliveries plus the stated spare.** It's proved for each bread on a day's sheet, along with this: the sheet has every café's quantity from the book, production is a whole number of trays, and the spare is less than one tray.
+Those proofs stop at the four functions, which are a few lines each: that `commit` saves just what `amend` made is only tested. So are the wording of each question, drawing the list, asking for the tick, and that the list has no false alarms. So are reading the clock, the hour that repeats, and remembering a cutoff that the page saw pass when nothing was saved.
 
-**A replacement loses no bread.** It's proved that on each day that's open for both breads, a café's replacement grows by just what it had of the discontinued one. Finding the affected cafés is only tested.
+**One-time changes leave the weekly pattern untouched.** It's proved that one alters no pattern, and no other café, bread or day, and that it doesn't enter a pattern when its bread is replaced. If it's in time and the bread is still made, its quantity is what's delivered, and taking it back restores the usual one.
 
-That weekly patterns and holidays give the right quantities is only tested, by examples and against a separate model on generated histories. So are the explanations, the forms, saving, and all that the screens draw.
+**Each day's production equals its deliveries plus the stated spare.** It's proved for each bread on a day's sheet and for the day's total, along with this: the sheet has every café's quantity from the book, production is a whole number of trays, and the spare is less than one tray. The week's doughs add up the same quantities.
+
+**Patterns, holidays and pauses give the right quantities.** It's proved that each alters only its own cafés, breads and days, and that where it's in time or overrules the cutoff:
+
+- A weekly pattern delivers its number for that weekday. It never overrides a closed day, a pause or a one-time change.
+- A closing stops every delivery. A Sunday holiday delivers Sunday's number, except where there's a pause or a one-time change. Taking a holiday back restores the weekday's number. None of them alters a pattern.
+- A pause stops its café's deliveries and keeps the pattern, and resuming brings them back.
+
+**A replacement loses no bread.** It's proved that on each day that's open for both breads, a café's replacement grows by just what it had of the discontinued one, provided that the replacement is still made. The form's refusal of one that isn't, and finding the affected cafés, are only tested.
+
+**An explanation adds up.** It's proved that its steps are entries of the book, that each begins at the number where the one before ended, and that the last ends at the number on the slip. A step that's called too late moved nothing. Putting the steps into words is only tested.
+
+**"It was …" is what stood at the cutoff.** It's proved that the bake list's figure is the sum of its slips' figures, and that no amendment alters those after the cutoff. It's also proved that until the cutoff they're the same as the orders, in a book that was begun empty and has never been set back. When the marks are shown is only tested.
+
+Turning what's typed into a change, saving, and all that the screens draw are only tested. The quantities are also compared with a separate model, on generated histories. A book from a backup or from storage is checked as it's read, for unknown ids and wild numbers, but its history is taken as it is.
 
 ## Other things to know
 
-- Cutoffs go by this device's clock, so it has to be right.
+- Cutoffs go by this device's clock, so it has to be right. While it's slow, they pass late. If it's set back over a cutoff that passed while the page was closed, the page can't know.
+- When the clocks go back in the fall, the page waits at the minute before the change until they've caught up. So a cutoff in the hour that repeats passes once, the first time.
 - A new weekly pattern holds until the next one that's already planned, unless you tick the box to replace that too.
 - A bread can only be discontinued from a day that's open for it and for its replacements. Changing its pattern afterward doesn't carry over to them.
 - Only the last entry can be undone, and only until the next cutoff passes or a bread is added. One that overruled a cutoff can't be.
