@@ -55,3 +55,21 @@ test "a pattern with a slip in it isn't saved" {
   tab.click("Save")
   expect read(tab, ".problem") == ["Choose the day when it starts."]
 }
+
+test "a pattern that a replacement has made larger than a box can be edited, and is kept" {
+  tab = open_tab("/cafes/5")
+  tab.click("Edit the pattern")
+  tab.type("Croissant on Friday", "9999")
+  tab.click("Save")
+  tab.visit("/breads")
+  tab.click("Discontinue Croissant")
+  tab.click("Save")
+  tab.visit("/cafes/5")
+  tab.click("Edit the pattern")
+  tab.type("Starting on", "2027-03-08")
+  tab.type("Cinnamon bun on Monday", "5")
+  tab.click("Save")
+  later = open_tab("/?date=2027-03-12")
+  expect read(later, ".alert.danger") == []
+  expect slip(later, "Station Kiosk") == ["10011", "Cinnamon bun"]
+}
