@@ -1,10 +1,11 @@
 // Everything that the office can do to its book, short of replacing it.
 import ./book { Book, Customer }
-import ./days { Stamp }
+import ./days { Stamp, last_day }
 import ./entry { Cell, CustomerId, Entry }
 import ./product { ProductId, Recipe }
 import ./readings { notes_hold }
 import ./review { Request, is_late_ending, late_batches, write_as_shown }
+import ./soundness { is_sound }
 
 // With no id, a product or a customer is added.
 pub type Amendment =
@@ -24,6 +25,9 @@ pub fn amend(edit book: Book, amendment: Amendment, clock: Stamp) -> Bool {
 
   // A café that was removed would take its started orders off the sheet.
   claim book.customers.size >= was.customers.size
+
+  // No save leaves a book that the page would refuse to read, until the calendar's last week.
+  claim if is_sound(was) and book_time.day + 7 <= last_day { is_sound(book) }
 
   // So an order reads alike until its cutoff, as readings.stet shows.
   claim if amendment is not :set_back and notes_hold(was, book_time) { notes_hold(book, book_time) }
