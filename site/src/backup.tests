@@ -55,7 +55,7 @@ test "a file that isn't a sound book is refused" {
     "",
     "\{}",
     backup.replace(`"customer":5`, `"customer":6`),
-    backup.replace("[6,6,6,6,8", "[6,6,6,6,10000"),
+    backup.replace("[6,6,6,6,8", "[6,6,6,6,70000"),
   ]
   for text in damaged {
     choose_backup(tab, text)

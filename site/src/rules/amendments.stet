@@ -5,7 +5,7 @@ import ./entry { Cell, CustomerId, Entry }
 import ./product { ProductId, Recipe }
 import ./readings { notes_hold }
 import ./review { Request, is_late_ending, late_batches, write_as_shown }
-import ./soundness { is_sound }
+import ./soundness { is_sound, is_sound_change }
 
 // With no id, a product or a customer is added.
 pub type Amendment =
@@ -45,7 +45,8 @@ pub fn amend(edit book: Book, amendment: Amendment, clock: Stamp) -> Bool {
   // saved.
   claim if amendment is :request(request) {
     result
-      == (request.shown == late_batches(was, request.change, book_time)
+      == (is_sound_change(was, request.change)
+        and request.shown == late_batches(was, request.change, book_time)
         and not is_late_ending(was, request.change, book_time))
   }
 
@@ -85,7 +86,9 @@ spec fn spares_started_batches(was: Book, book: Book, amendment: Amendment, now:
 
 fn apply(edit book: Book, amendment: Amendment, now: Stamp) -> Bool {
   match amendment {
-    :request(request) => return write_as_shown(edit book, request, now)
+    :request(request) => {
+      return is_sound_change(book, request.change) and write_as_shown(edit book, request, now)
+    }
     :undo(meant) => return book.entries.last() == meant and book.undo(now)
     :product(some(id), recipe) => book.revise_product(id, recipe, now)
     :product(none, recipe) => _ = book.add_product(recipe)

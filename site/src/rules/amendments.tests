@@ -58,3 +58,12 @@ test "setting the book back reopens a batch, and changes no order" {
   expect (book.time_at(morning), set_back.time_at(morning)) == (after_noon, morning)
   expect set_back.entries == book.entries
 }
+
+test "a change that couldn't be read back is refused" {
+  var book = small_book()
+  expect not amend(
+    edit book,
+    call(book, once(lark, sourdough, wednesday, 10_000), morning),
+    morning,
+  )
+}

@@ -15,12 +15,13 @@ fn is_sound_entry(book: Book, entry: Entry) -> Bool {
     and is_sound_change(book, entry.change)
 }
 
-fn is_sound_change(book: Book, change: Change) -> Bool {
+pub fn is_sound_change(book: Book, change: Change) -> Bool {
   match change {
     :weekly(weekly) => has_customer(book, weekly.customer) and weekly.lines.all(line => {
       has_product(book, line.product)
         and is_span(line.days)
-        and line.week.all(count => count <= max_amount)
+        // Replacements can add a café's orders of every bread together.
+        and line.week.all(count => count.ceil_div(max_amount) <= book.products.size)
     })
     :once(once) => has_customer(book, once.customer)
       and is_day(once.day)

@@ -13,7 +13,7 @@ fn is_sound_with(change: Change) -> Bool {
 test "a book is sound up to the limits of what a form can write" {
   expect is_sound_with(
     each(
-      weekly(lark, rolls, [0, 0, 0, 0, 0, 0, 9999]),
+      weekly(lark, rolls, [0, 0, 0, 0, 0, 0, 3 * 9999]),
       once(lark, rolls, monday, 9999),
       pause(lark, monday, last_day),
       holiday(monday, monday, :closed),
@@ -27,7 +27,7 @@ test "an entry with an unknown id, a wild number or a bread that replaces itself
     each(
       weekly(stranger, rolls, [1, 1, 1, 1, 1, 1, 1]),
       weekly(lark, pie, [1, 1, 1, 1, 1, 1, 1]),
-      weekly(lark, rolls, [0, 0, 0, 0, 0, 0, 10_000]),
+      weekly(lark, rolls, [0, 0, 0, 0, 0, 0, 3 * 9999 + 1]),
       once(stranger, rolls, monday, 1),
       once(lark, pie, monday, 1),
       once(lark, rolls, monday, 10_000),
