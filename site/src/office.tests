@@ -151,3 +151,21 @@ test "one yes sets every tab back, and doesn't save the sample" {
     == ["Mon, Mar 1, 9:00 AM", "Mon, Mar 1, 9:00 AM"]
   expect tab.stored(:unsent, "order-book") is none
 }
+
+// A tab that's frozen doesn't hear what the others save.
+fn miss_saves(frozen: BrowserTab, other: BrowserTab) {
+  frozen.store(:unsent, "order-book", other.stored(:unsent, "order-book"), is_heard: false)
+}
+
+test "a tab that has missed a save doesn't move orders to a bread that's gone" {
+  (tab, other) = (open_tab("/breads"), open_tab("/breads", browser: "other"))
+  other.click("Discontinue Cinnamon bun")
+  other.type("Offer everyone", "Baguette")
+  other.click("Save")
+  tab.click("Discontinue Croissant")
+  miss_saves(tab, other)
+  tab.click("Save")
+  expect slip(open_tab("/?date=2027-03-08"), "Station Kiosk")
+    == ["20", "Croissant", "12", "Baguette"]
+  expect read(tab, ".problem") == ["One of these breads has just been discontinued."]
+}
