@@ -169,3 +169,46 @@ test "a tab that has missed a save doesn't move orders to a bread that's gone" {
     == ["20", "Croissant", "12", "Baguette"]
   expect read(tab, ".problem") == ["One of these breads has just been discontinued."]
 }
+
+type Errand = call | pattern | pause | holiday | ending | bread | cafe
+
+fn fill_in_form(errand: Errand, browser: Str) -> BrowserTab {
+  (address, button, field, text) = match errand {
+    :call => ("/cafes/0", "Change one day", "Baguette", "3")
+    :pattern => ("/cafes/0", "Edit the pattern", "Baguette on Friday", "3")
+    :pause => ("/cafes/0", "Pause deliveries", "First day without bread", "2027-03-08")
+    :holiday => ("/holidays", "Add a holiday", "First day", "2027-03-08")
+    :ending => ("/breads", "Discontinue Baguette", "Offer everyone", "Croissant")
+    :bread => ("/breads", "Edit Baguette", "Pieces to a tray", "3")
+    :cafe => ("/cafes/0", "Edit details", "Phone", "3")
+  }
+
+  tab = open_tab(address, browser: browser)
+  tab.click(button)
+  tab.type(field, text)
+  tab
+}
+
+test "no form saves into a book that it hasn't shown, and each can be sent again once it has" {
+  set_time_limit(120s)
+  (tab, other) = (fill_in_form(each(Errand.all), "frozen"), open_tab("/"))
+  save_a_call(other)
+  miss_saves(tab, other)
+  tab.click("Save")
+  expect tab.stored(:unsent, "order-book") == other.stored(:unsent, "order-book")
+  expect tab.screen().contains("Check this again.")
+  tab.click("Save")
+  expect tab.stored(:unsent, "order-book") != other.stored(:unsent, "order-book")
+  expect not tab.is_visible("Save")
+}
+
+test "nor into a book that has replaced its own, where its ids mean something else" {
+  set_time_limit(120s)
+  (tab, other) = (fill_in_form(each(Errand.all), "frozen"), open_tab("/"))
+  other.click("Start your own book")
+  other.click("Erase and start")
+  miss_saves(tab, other)
+  tab.click("Save")
+  expect tab.stored(:unsent, "order-book") == other.stored(:unsent, "order-book")
+  expect tab.has_text(css(".toasts"), "Nothing was saved") and not tab.is_visible("Save")
+}
