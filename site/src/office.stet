@@ -49,10 +49,20 @@ fn sorted_by_name(book: Book) -> List<CustomerId> {
   customers
 }
 
-// Every save comes through here, apart from replacing the whole book.
+// Every save comes through here, apart from replacing the whole book. A tab that was frozen may
+// have missed another's save, and then nothing that its form has shown or checked can be trusted.
 fn commit(amendment: Amendment) -> Bool {
   at = timekeeper.check_clock()
-  @saved.change(it => amend(edit it.book, amendment, at))
+  shown = copy @saved.value
+  is_accepted = @saved.change(it => it == shown and amend(edit it.book, amendment, at))
+  if not is_accepted and @saved.value != shown {
+    toasts.show(
+      "Nothing was saved, since another tab has changed the book. Check this again.",
+      kind: :warning,
+    )
+  }
+
+  is_accepted
 }
 
 // Returns false if the request has to be looked at again.
@@ -82,12 +92,12 @@ pub fn undo(written: Entry?) {
   }
 }
 
-// With no id, it adds a product.
-pub fn save_product(id: ProductId?, recipe: Recipe) { _ = commit(:product(id, recipe)) }
+// With no id, it adds a product. Returns false if it has to be looked at again.
+pub fn save_product(id: ProductId?, recipe: Recipe) -> Bool { commit(:product(id, recipe)) }
 
-// With no id, it adds a customer.
-pub fn save_customer(id: CustomerId?, customer: Customer) -> CustomerId {
-  _ = commit(:customer(id, customer))
+// With no id, it adds a customer. Returns none if it has to be looked at again.
+pub fn save_customer(id: CustomerId?, customer: Customer) -> CustomerId? {
+  if not commit(:customer(id, customer)) { return none }
   id else CustomerId(@book.customers.size - 1)
 }
 

@@ -57,8 +57,7 @@ pub view BreadForm(id: ProductId?) {
       cutoff: @cutoff else return,
     }
 
-    office.save_product(id, recipe)
-    desk.close()
+    if office.save_product(id, recipe) { desk.close() }
   }
 
   <FormDialog

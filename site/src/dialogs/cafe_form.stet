@@ -16,6 +16,7 @@ pub view CafeForm(id: CustomerId?) {
 
   fn save() {
     saved = office.save_customer(id, Customer { ..@customer, name: unicode.trim(@customer.name) })
+      else return
     desk.close()
     if id is none { router.push("/cafes/{Int(saved)}") }
   }
