@@ -50,3 +50,13 @@ test "a pause that's over leaves the register" {
   expect read(open_tab("/cafes"), "tbody td")[5..10]
     == ["Harbor Coffee", "555-0163", "Pier 2", "123", ""]
 }
+
+test "a new phone number doesn't undo the address that another tab has saved meanwhile" {
+  (tab, other) = (open_tab("/cafes/0"), open_tab("/cafes/0"))
+  for it in [tab, other] { it.click("Edit details") }
+  other.type("Address", "1 New Street")
+  other.click("Save")
+  tab.type("Phone", "555-0100")
+  tab.click("Save")
+  expect read(tab, "hgroup p") == ["555-0100 · 1 New Street · Side door, before 7"]
+}
