@@ -212,3 +212,32 @@ test "nor into a book that has replaced its own, where its ids mean something el
   expect tab.stored(:unsent, "order-book") == other.stored(:unsent, "order-book")
   expect tab.has_text(css(".toasts"), "Nothing was saved") and not tab.is_visible("Save")
 }
+
+const cafe_fields: List<(Text, Text)> = [
+  ("Name", "Alma's"),
+  ("Phone", "555-0100"),
+  ("Address", "Pier 9"),
+  ("Note for the driver", ""),
+]
+
+const bread_fields: List<(Text, Text)> = [
+  ("Name", "Flute"), ("Pieces to a tray", "7"), ("Dough is started", "The same day"),
+  ("At", "04:30"),
+]
+
+test "whichever field one tab edits, the others stay as another tab has saved them" {
+  set_time_limit(120s)
+  (address, button, fields) = each(
+    ("/cafes/0", css("main > header button"), cafe_fields),
+    ("/breads", css("tbody tr:first-child button:first-child"), bread_fields),
+  )
+  (own_field, own_text) = fields[each(0..4)]
+  (tab, other) = (open_tab(address), open_tab(address))
+  for it in [tab, other] { it.click(button) }
+  tab.type(own_field, own_text)
+  for (field, text) in fields.filter(it => it.0 != own_field) { other.type(field, text) }
+  expected = fields.map(((field, _)) => (if field == own_field { tab } else { other }).value(field))
+  for it in [other, tab] { it.click("Save") }
+  tab.click(button)
+  expect fields.map(((field, _)) => tab.value(field)) == expected
+}
