@@ -227,10 +227,8 @@ const bread_fields: List<(Text, Text)> = [
 
 test "whichever field one tab edits, the others stay as another tab has saved them" {
   set_time_limit(120s)
-  (address, button, fields) = each(
-    ("/cafes/0", css("main > header button"), cafe_fields),
-    ("/breads", css("tbody tr:first-child button:first-child"), bread_fields),
-  )
+  (address, button, fields) =
+    each(("/cafes/0", "Edit details", cafe_fields), ("/breads", "Edit Baguette", bread_fields))
   (own_field, own_text) = fields[each(0..4)]
   (tab, other) = (open_tab(address), open_tab(address))
   for it in [tab, other] { it.click(button) }
@@ -238,6 +236,6 @@ test "whichever field one tab edits, the others stay as another tab has saved th
   for (field, text) in fields.filter(it => it.0 != own_field) { other.type(field, text) }
   expected = fields.map(((field, _)) => (if field == own_field { tab } else { other }).value(field))
   for it in [other, tab] { it.click("Save") }
-  tab.click(button)
+  tab.click(button.replace("Baguette", "Flute"))
   expect fields.map(((field, _)) => tab.value(field)) == expected
 }

@@ -27,12 +27,29 @@ table shape_label(shape: Shape) -> Str {
 
 fn recipe_of(id: ProductId?) -> Recipe { office.book.product(id else return new_recipe).recipe }
 
+// A field that hasn't been touched follows the book, which another tab may change meanwhile.
+data Typed {
+  name: Text? = none,
+  shape: Shape? = none,
+  tray: Text? = none,
+  days_before: LeadDays? = none,
+  starts_at: TypedTime = :untouched,
+}
+
+type TypedTime = untouched | typed(time.TimeOfDay?)
+
 pub view BreadForm(id: ProductId?) {
-  var name = recipe_of(id).name
-  var shape = recipe_of(id).shape
-  var tray = "{recipe_of(id).tray}"
-  var days_before: LeadDays = recipe_of(id).cutoff.days_before
-  var starts_at: time.TimeOfDay? = words.time_of_day(recipe_of(id).cutoff.minute)
+  var typed = Typed {}
+
+  live current = recipe_of(id)
+  live name = @typed.name else @current.name
+  live shape = @typed.shape else @current.shape
+  live tray = @typed.tray else "{@current.tray}"
+  live days_before: LeadDays = @typed.days_before else @current.cutoff.days_before
+  live starts_at: time.TimeOfDay? = match @typed.starts_at {
+    :untouched => words.time_of_day(@current.cutoff.minute)
+    :typed(at) => at
+  }
 
   live tray_size = TraySize.of(@tray.trim().to_int() else 0)
   live cutoff =
@@ -67,14 +84,21 @@ pub view BreadForm(id: ProductId?) {
     on.save={save()}
   >
     <div class="pair">
-      <label>"Name" <input value={edit @name}/></label>
-      <label>"Pieces to a tray" <input inputmode="numeric" value={edit @tray}/></label>
+      <label>"Name" <input value={@name} on.input={@typed.name = value}/></label>
+      <label>
+        "Pieces to a tray" <input inputmode="numeric" value={@tray} on.input={@typed.tray = value}/>
+      </label>
     </div>
     <fieldset class="shapes">
       <legend>"Shape"</legend>
       for choice in Shape.all {
         <label>
-          <input type="radio" name="shape" checked={@shape == choice} on.change={@shape = choice}/>
+          <input
+            type="radio"
+            name="shape"
+            checked={@shape == choice}
+            on.change={@typed.shape = choice}
+          />
           <Loaf shape={choice}/>
           {shape_label(choice)}
         </label>
@@ -83,11 +107,13 @@ pub view BreadForm(id: ProductId?) {
     <div class="pair">
       <label>
         "Dough is started"
-        <select value={edit @days_before}>
+        <select value={@days_before} on.change={@typed.days_before = value}>
           for days in 0..=max_lead_days { <option value={days}>{words.lead(days)}</option> }
         </select>
       </label>
-      <label>"At" <input type="time" value={edit @starts_at}/></label>
+      <label>
+        "At" <input type="time" value={@starts_at} on.input={@typed.starts_at = :typed(value)}/>
+      </label>
     </div>
     if id is some(edited) and @cutoff is some(new_cutoff) {
       <p class="muted effect">{effect(edited, new_cutoff)}</p>

@@ -7,11 +7,18 @@ import ../rules/book { Customer }
 import ../rules/entry { CustomerId }
 import ./form_dialog { FormDialog }
 
+// A field that hasn't been typed in follows the book, which another tab may change meanwhile.
+data Typed { name: Text? = none, phone: Text? = none, address: Text? = none, note: Text? = none }
+
 pub view CafeForm(id: CustomerId?) {
-  var customer = if id is some(edited) {
-    office.book.customer(edited)
-  } else {
-    Customer { name: "" }
+  var typed = Typed {}
+
+  live current = if id is some(own) { office.book.customer(own) } else { Customer { name: "" } }
+  live customer = Customer {
+    name: @typed.name else @current.name,
+    phone: @typed.phone else @current.phone,
+    address: @typed.address else @current.address,
+    note: @typed.note else @current.note,
   }
 
   fn save() {
@@ -28,11 +35,15 @@ pub view CafeForm(id: CustomerId?) {
     on.save={save()}
   >
     <div class="pair">
-      <label>"Name" <input value={edit @customer.name}/></label>
-      <label>"Phone" <input type="tel" value={edit @customer.phone}/></label>
+      <label>"Name" <input value={@customer.name} on.input={@typed.name = value}/></label>
+      <label>
+        "Phone" <input type="tel" value={@customer.phone} on.input={@typed.phone = value}/>
+      </label>
     </div>
-    <label>"Address" <input value={edit @customer.address}/></label>
-    <label>"Note for the driver" <input value={edit @customer.note}/></label>
+    <label>"Address" <input value={@customer.address} on.input={@typed.address = value}/></label>
+    <label>
+      "Note for the driver" <input value={@customer.note} on.input={@typed.note = value}/>
+    </label>
   </FormDialog>
 }
 

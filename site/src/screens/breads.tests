@@ -46,3 +46,13 @@ test "a new tray and a later cutoff leave the started batches as they are" {
   expect read(tab, ".bake .count b")[0] == "3 trays of 5"
   expect read(tab, ".bake .cutoff")[0] == "Open until tomorrow 12:00 PM"
 }
+
+test "a cutoff's time can be cleared, and typed again a key at a time" {
+  set_time_limit(120s)
+  tab = open_tab("/breads")
+  tab.click("Edit Country sourdough")
+  tab.press_in("At", "backspace")
+  for digit in ["0", "4", "3", "0"] { tab.press(digit) }
+  tab.click("Save")
+  expect read(tab, "tbody td")[2] == "2 days before, 4:30 PM"
+}
