@@ -239,3 +239,21 @@ test "whichever field one tab edits, the others stay as another tab has saved th
   tab.click(button.replace("Baguette", "Flute"))
   expect fields.map(((field, _)) => tab.value(field)) == expected
 }
+
+test "a bread that was edited with the clock ahead goes by that edit once the book is set back" {
+  (tab, wednesday) = (open_tab("/breads"), open_tab("/?date=2027-03-03"))
+  shift_clock(tab, 30 * 24h)
+  tab.click("Edit Country sourdough")
+  tab.type("Pieces to a tray", "5")
+  tab.type("At", "10:00")
+  tab.click("Save")
+  shift_clock(tab, 0s)
+  tab.click("The clock is correct")
+  tab.click("Go back to this time")
+  expect read(wednesday, ".bake .count b")[0] == "3 trays of 5"
+  expect read(wednesday, ".bake .cutoff")[0] == "Open until today 10:00 AM"
+
+  // Nothing closes early as the day that the clock had shown comes near.
+  shift_clock(tab, 25 * 24h)
+  expect read(tab, "tbody td")[3] == "From Sun, Mar 28"
+}
