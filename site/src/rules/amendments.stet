@@ -41,6 +41,11 @@ pub fn amend(edit book: Book, amendment: Amendment, clock: Stamp) -> Bool {
     }
   }
 
+  // A time that was wrong leaves no mark on a bread's cutoffs or its open batches.
+  claim if amendment is :set_back {
+    every product in book.products { product.keeps_time_from(clock) }
+  }
+
   // A change that has been reviewed is written, so all that promises.stet says holds of what's
   // saved.
   claim if amendment is :request(request) {

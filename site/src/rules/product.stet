@@ -60,9 +60,27 @@ pub fn Product.tray_on(self, day: Day) -> TraySize {
   @earlier.first_where(old_recipe => day < old_recipe.until)?.tray else @recipe.tray
 }
 
-pub fn Product.cutoff_for(self, day: Day) -> Stamp {
-  cutoff = @earlier.first_where(old_recipe => day < old_recipe.until)?.cutoff else @recipe.cutoff
-  cutoff.for_delivery(day)
+fn Product.cutoff_on(self, day: Day) -> Cutoff {
+  @earlier.first_where(old_recipe => day < old_recipe.until)?.cutoff else @recipe.cutoff
+}
+
+pub fn Product.cutoff_for(self, day: Day) -> Stamp { @cutoff_on(day).for_delivery(day) }
+
+// Whether the cutoff that's shown for this day's batch has come.
+pub spec fn Product.is_past_cutoff(self, day: Day, now: Stamp) -> Bool {
+  day < @cutoff_on(day).first_open(now)
+}
+
+// From now on, each batch closes at the cutoff that's shown for it, and no sooner. Until then it
+// has the recipe's own tray and cutoff.
+pub spec fn Product.keeps_time_from(self, now: Stamp) -> Bool {
+  every later: Stamp {
+    later.is_before(now) or every day: Day {
+      is_started = day < @first_open(later)
+      is_started == @is_past_cutoff(day, later)
+        and (is_started or (@tray_on(day) == @recipe.tray and @cutoff_on(day) == @recipe.cutoff))
+    }
+  }
 }
 
 pub fn Product.revise(edit self, recipe: Recipe, now: Stamp) {
