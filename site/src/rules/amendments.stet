@@ -1,6 +1,6 @@
 // Everything that the office can do to its book, short of replacing it.
 import ./book { Book, Customer }
-import ./days { Stamp, last_day }
+import ./days { Day, Stamp, last_day }
 import ./entry { Cell, CustomerId, Entry }
 import ./product { ProductId, Recipe }
 import ./readings { notes_hold }
@@ -21,7 +21,7 @@ pub fn amend(edit book: Book, amendment: Amendment, clock: Stamp) -> Bool {
   spec was = old book
   spec book_time = was.time_at(clock)
   claim if not result { identical(book, was) }
-  claim spares_started_batches(was, book, amendment, book_time)
+  claim amendment is :set_back or spares_started_batches(was, book, amendment, book_time)
 
   // A café that was removed would take its started orders off the sheet.
   claim book.customers.size >= was.customers.size
@@ -41,9 +41,21 @@ pub fn amend(edit book: Book, amendment: Amendment, clock: Stamp) -> Bool {
     }
   }
 
-  // A time that was wrong leaves no mark on a bread's cutoffs or its open batches.
+  // A time that was wrong leaves no mark on a bread's cutoffs, or on its open batches' trays.
   claim if amendment is :set_back {
     every product in book.products { product.keeps_time_from(clock) }
+  }
+
+  // Setting the book back spares each batch whose cutoff has come by the right time.
+  claim if amendment is :set_back {
+    book.products.size == was.products.size and every index, product in was.products {
+      every day: Day {
+        if product.is_past_cutoff(day, clock) {
+          day < book.products[index].first_open(clock)
+            and book.products[index].tray_on(day) == product.tray_on(day)
+        }
+      }
+    }
   }
 
   // A change that has been reviewed is written, so all that promises.stet says holds of what's
@@ -99,7 +111,7 @@ fn apply(edit book: Book, amendment: Amendment, now: Stamp) -> Bool {
     :product(none, recipe) => _ = book.add_product(recipe)
     :customer(some(id), customer) => book.revise_customer(id, customer)
     :customer(none, customer) => _ = book.add_customer(customer)
-    :set_back => {}
+    :set_back => book.set_back_products(now)
   }
 
   true

@@ -134,6 +134,10 @@ pub fn Book.revise_product(edit self, id: ProductId, recipe: Recipe, now: Stamp)
   @products[Int(id)].revise(recipe, now)
 }
 
+pub fn Book.set_back_products(edit self, now: Stamp) {
+  @products = @products.map(product => product.set_back(now))
+}
+
 // Every change to an order comes through here.
 pub fn Book.write(edit self, change: Change, now: Stamp, note: Str = "", overrules: Bool = false) {
   first_open = @products.map(product => product.first_open(now))

@@ -35,6 +35,10 @@ pub data Recipe is Json { name: Text, shape: Shape, tray: TraySize, cutoff: Cuto
 // been started by then.
 pub data OldRecipe is Json { until: Day, tray: TraySize, cutoff: Cutoff }
 
+fn held_on(earlier: [OldRecipe], day: Day) -> OldRecipe? {
+  earlier.first_where(old_recipe => day < old_recipe.until)
+}
+
 pub type Product { pub readonly recipe: Recipe, earlier: List<OldRecipe> = [] }
 pub Product is Json
 
@@ -57,11 +61,11 @@ pub fn Product.first_open(self, now: Stamp) -> Day {
 }
 
 pub fn Product.tray_on(self, day: Day) -> TraySize {
-  @earlier.first_where(old_recipe => day < old_recipe.until)?.tray else @recipe.tray
+  held_on(@earlier, day)?.tray else @recipe.tray
 }
 
 fn Product.cutoff_on(self, day: Day) -> Cutoff {
-  @earlier.first_where(old_recipe => day < old_recipe.until)?.cutoff else @recipe.cutoff
+  held_on(@earlier, day)?.cutoff else @recipe.cutoff
 }
 
 pub fn Product.cutoff_for(self, day: Day) -> Stamp { @cutoff_on(day).for_delivery(day) }
@@ -96,4 +100,36 @@ pub fn Product.revise(edit self, recipe: Recipe, now: Stamp) {
   for edit old_recipe in @earlier { old_recipe.until = min(old_recipe.until, until) }
   @earlier.push(OldRecipe { until, tray: @recipe.tray, cutoff: @recipe.cutoff })
   @recipe = recipe
+}
+
+// The clock was ahead. An edit that was made later than `now` counts as made now.
+pub fn Product.set_back(self, now: Stamp) -> Product {
+  claim result.recipe == @recipe and result.keeps_time_from(now)
+  claim every day: Day {
+    if @is_past_cutoff(day, now) {
+      day < result.first_open(now) and result.tray_on(day) == @tray_on(day)
+    }
+  }
+
+  var earlier = List<OldRecipe>()
+  for at, old_recipe in @earlier {
+    invariant earlier.last() is not some(last) or last.until <= now.day + 7
+    invariant every day: Day {
+      was = held_on(@earlier[..at], day)
+      is_kept = earlier.last() is some(last) and day < last.until
+      match held_on(earlier, day) {
+        some(held) => is_kept
+          and day < held.cutoff.first_open(now)
+          and was is some(it)
+          and (day >= it.cutoff.first_open(now) or held.tray == it.tray)
+        none => not is_kept and (was is not some(it) or day >= it.cutoff.first_open(now))
+      }
+    }
+
+    own_until = min(old_recipe.until, old_recipe.cutoff.first_open(now))
+    until = max(own_until, earlier.last()?.until else own_until)
+    earlier.push(OldRecipe { ..old_recipe, until })
+  }
+
+  Product { recipe: @recipe, earlier }
 }
