@@ -37,3 +37,16 @@ test "the day's screen names the next cutoff, into the next day" {
   wait(8h)
   expect read(tab, "h1") == ["Tuesday, March 2, 2027"]
 }
+
+test "a dough that an earlier cutoff closes at once is still among today's" {
+  tab = open_tab("/breads")
+  tab.click("Edit Country sourdough")
+  tab.type("Dough is started", "3 days before")
+  tab.click("Save")
+  tab.click("Week")
+  expect read(tab, ".doughs li").filter(it => it.contains("sourdough")) == [
+    "9:00 AM Country sourdough 16 on 2 trays, for Wed, Mar 3 Started",
+    "12:00 PM Country sourdough 16 on 2 trays, for Thu, Mar 4 in 3h",
+    "12:00 PM Country sourdough 24 on 3 trays, for Fri, Mar 5 in 1d 3h",
+  ]
+}
