@@ -96,6 +96,13 @@ pub fn Product.revise(edit self, recipe: Recipe, now: Stamp) {
     if day < old @first_open(now) { @tray_on(day) == old @tray_on(day) }
   }
 
+  // No dough that's still to be started becomes due in the past, where the bakers wouldn't see it.
+  claim every day: Day {
+    cutoff = @cutoff_on(day)
+    day < old @first_open(now)
+      or (day - cutoff.days_before) * 1440 + cutoff.minute >= now.day * 1440 + now.minute
+  }
+
   until = @first_open(now)
   for edit old_recipe in @earlier { old_recipe.until = min(old_recipe.until, until) }
   @earlier.push(OldRecipe { until, tray: @recipe.tray, cutoff: @recipe.cutoff })
