@@ -137,5 +137,5 @@ fn effect(id: ProductId, cutoff: Cutoff) -> Text {
     "Batches before {words.day(first_open)} have been started, and keep their trays and cutoffs."
   last_closed = cutoff.first_open(office.now) - 1
   if last_closed < first_open { return kept }
-  "{kept} This cutoff closes the batches up to {words.day(last_closed)} at once."
+  "{kept} This cutoff closes the batches up to {words.day(last_closed)} at once, so start those now."
 }

@@ -106,6 +106,13 @@ pub fn Product.revise(edit self, recipe: Recipe, now: Stamp) {
   until = @first_open(now)
   for edit old_recipe in @earlier { old_recipe.until = min(old_recipe.until, until) }
   @earlier.push(OldRecipe { until, tray: @recipe.tray, cutoff: @recipe.cutoff })
+
+  // A batch that the new cutoff closes at once is due now.
+  for day in until..recipe.cutoff.first_open(now) {
+    due_now = Cutoff { days_before: day - now.day, minute: now.minute }
+    @earlier.push(OldRecipe { until: day + 1, tray: recipe.tray, cutoff: due_now })
+  }
+
   @recipe = recipe
 }
 

@@ -34,7 +34,7 @@ test "a new tray and a later cutoff leave the started batches as they are" {
   tab.type("Pieces to a tray", "5")
   tab.type("Dough is started", "4 days before")
   expect read(tab, ".effect")[0]
-    .ends_with("This cutoff closes the batches up to Thu, Mar 4 at once.")
+    .ends_with("This cutoff closes the batches up to Thu, Mar 4 at once, so start those now.")
   tab.type("Dough is started", "The day before")
   expect read(tab, ".effect")
     == ["Batches before Wed, Mar 3 have been started, and keep their trays and cutoffs."]
