@@ -1,5 +1,5 @@
 import test_tabs { css, open_tab, wait }
-import ../helpers { read }
+import ../helpers { overrule, read, take_call }
 
 with test_tabs
 
@@ -49,4 +49,14 @@ test "a dough that an earlier cutoff closes at once is still among today's" {
     "12:00 PM Country sourdough 16 on 2 trays, for Thu, Mar 4 in 3h",
     "12:00 PM Country sourdough 24 on 3 trays, for Fri, Mar 5 in 1d 3h",
   ]
+}
+
+test "a dough that's changed after its cutoff says what it was" {
+  tab = open_tab("/week")
+  wait(1h)
+  take_call(tab, "The Lark", "2027-03-03", "Seeded rye", "50")
+  tab.click(overrule)
+  tab.click("Overrule the cutoff")
+  expect read(tab, ".doughs small")[..2]
+    == ["60 on 10 trays, for Wed, Mar 3", "Was 12 on 2 trays at the cutoff"]
 }
