@@ -1,5 +1,5 @@
-import test_tabs { css, open_tab }
-import ./helpers { read }
+import test_tabs { css, open_tab, wait }
+import ./helpers { overrule, read, take_call }
 
 with test_tabs
 
@@ -36,4 +36,24 @@ test "going back closes a dialog" {
 test "clicking and typing at random breaks nothing" {
   set_time_limit(120s)
   open_tab(each("/", "/cafes/0", "/breads")).run_random_steps(60)
+}
+
+test "in every list, just the rows that an overruled cutoff alters get a mark" {
+  set_time_limit(120s)
+  (address, row) = each(
+    ("/?date=2027-03-03", ".line"),
+    ("/?date=2027-03-03", ".bake"),
+    ("/week", "td"),
+    ("/week", ".doughs li"),
+    ("/cafes/1", ".coming td"),
+  )
+  tab = open_tab(address)
+  wait(1h)
+  marked = "{row}:has(.late), {row}:has(.overruled)"
+  (rows_before, marked_before) = (read(tab, row), read(tab, marked))
+  take_call(tab, "The Lark", "2027-03-03", "Seeded rye", "50")
+  tab.click(overrule)
+  tab.click("Overrule the cutoff")
+  altered = read(tab, row).filter(it => not rows_before.has(it))
+  expect altered.size == 1 and read(tab, marked).filter(it => not marked_before.has(it)) == altered
 }
