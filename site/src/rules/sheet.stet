@@ -1,7 +1,7 @@
 // One day's deliveries, and the trays that have to be baked for them.
 import ./book { Book }
 import ./days { Day, weekday_of }
-import ./entry { Cell, Count, CustomerId, Entry }
+import ./entry { Cell, Count, CustomerId, Entry, Reading }
 import ./order { Order, resolve }
 import ./product { ProductId, TraySize }
 
@@ -141,11 +141,11 @@ pub fn Sheet.baked(self) -> Int {
 }
 
 // One batch by itself, for when the whole sheet isn't needed.
-pub fn batch_of(book: Book, product: ProductId, day: Day) -> Batch {
+pub fn batch_of(book: Book, product: ProductId, day: Day, reading: Reading = :delivered) -> Batch {
   claim result.ordered == book.customer_ids()
-    .sum(customer => book.order_in(Cell { customer, product, day }, :delivered).quantity(day))
+    .sum(customer => book.order_in(Cell { customer, product, day }, reading).quantity(day))
   claim result.tray_size == book.product(product).tray_on(day)
 
-  quantities = book.customer_ids().map(customer => book.quantity(customer, product, day))
+  quantities = book.customer_ids().map(customer => book.order(customer, product, day, reading: reading).quantity(day))
   Batch(quantities.sum(), book.product(product).tray_on(day))
 }

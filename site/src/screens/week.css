@@ -17,6 +17,7 @@
 
 .doughs time { width: 4.5rem; flex: none; font-weight: 600; text-align: end; }
 .doughs li > div { flex: 1; }
+.doughs .tag { width: fit-content; }
 
 @media (max-width: 40rem) {
   .batch { padding-inline: 0; }

@@ -76,6 +76,7 @@ view Doughs(title: Str, day: Day) {
 view Dough(start: Start) {
   live recipe = office.book.product(start.product).recipe
   live batch = batch_of(office.book, start.product, start.delivery)
+  live at_cutoff = batch_of(office.book, start.product, start.delivery, reading: :at_cutoff)
 
   <li>
     <time>{words.clock(start.at.minute)}</time>
@@ -85,6 +86,11 @@ view Dough(start: Start) {
       <small>
         "{@batch.baked} on {words.trays(@batch.trays)}, for {words.day(start.delivery)}"
       </small>
+      if @at_cutoff.trays != @batch.trays {
+        <small class="tag late">
+          "Was {@at_cutoff.baked} on {words.trays(@at_cutoff.trays)} at the cutoff"
+        </small>
+      }
     </div>
     if office.book.is_started(start.product, start.delivery, office.now) {
       <span class="badge">"Started"</span>
