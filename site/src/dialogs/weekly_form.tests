@@ -73,3 +73,17 @@ test "a pattern that a replacement has made larger than a box can be edited, and
   expect read(later, ".alert.danger") == []
   expect slip(later, "Station Kiosk") == ["10011", "Cinnamon bun"]
 }
+
+test "changing Friday's number isn't too late for Tuesday" {
+  tab = open_tab("/cafes/0")
+  tab.click("Edit the pattern")
+  tab.type("Starting on", "2027-03-03")
+  tab.type("Country sourdough on Tuesday", "20")
+  tab.click("Save")
+  tab.click("Edit the pattern")
+  tab.type("Country sourdough on Friday", "7")
+  expect read(tab, ".too-late span") == []
+  tab.click("Save")
+  tab.visit("/?date=2027-03-02")
+  expect slip(tab, "Café Alma")[..3] == ["6", "Country sourdough", "18"]
+}
