@@ -119,7 +119,9 @@ fn change(
   var lines = List<WeeklyLine>()
   for pattern in current {
     week = typed_week(pattern, typed)
-    if week != pattern.week { lines.push(pattern.line_for(week, from, replaces_later)) }
+    if week != pattern.week {
+      lines.append(pattern.lines_for(office.book, week, from, replaces_later))
+    }
   }
 
   if lines.is_empty() { fail Unfinished { message: "Nothing has been changed yet." } }

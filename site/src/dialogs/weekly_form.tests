@@ -19,6 +19,10 @@ test "a new pattern waits for the batch that has been started" {
   expect slip(tab, "Café Alma")[5..7] == ["4", "Baguette"]
   tab.click("A week later")
   expect slip(tab, "Café Alma")[..3] == ["9", "Country sourdough", "18"]
+  tab.click("Logbook")
+  expect read(tab, "tbody td")[2]
+    == "Weekly from Tue, Mar 2. "
+      + "Country sourdough: Mon 6, Tue 9, Wed–Thu 6, Fri 8, Sat 12. Baguette: Tue 4. Missed a cutoff"
 }
 
 test "a pattern that's planned for later outlasts a correction, unless it's replaced" {

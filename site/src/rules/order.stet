@@ -1,5 +1,5 @@
 // Works out one customer's order of one product on one day, by applying the entries oldest first.
-import ./days { Day, sunday, weekday_of }
+import ./days { Day, Weekday, sunday, weekday_of }
 import ./entry { Cell, Change, Count, Entry, Opening, Reading, Week, empty_week }
 import ./product { ProductId }
 
@@ -25,10 +25,15 @@ pub fn Order.reason(self) -> Reason {
   }
 }
 
+// Which of the pattern's numbers this day goes by.
+pub fn Order.weekday(self, day: Day) -> Weekday {
+  if @opening == :like_sunday { sunday } else { weekday_of(day) }
+}
+
 // What the customer would get without a one-time change.
 pub fn Order.usual(self, day: Day) -> Count {
   if @is_discontinued or @is_paused or @opening == :closed { return 0 }
-  @week[if @opening == :like_sunday { sunday } else { weekday_of(day) }]
+  @week[@weekday(day)]
 }
 
 pub fn Order.quantity(self, day: Day) -> Count {

@@ -20,8 +20,8 @@ test "a correction keeps a replacement that's on its way, unless it's told not t
   ] {
     var book = small_book()
     book.write(ending(sourdough, monday + 7, [(lark, rolls)]), morning)
-    line = patterns(book, lark, monday, morning)[1].line_for(ones, monday, replaces_later)
-    book.write(:weekly(Weekly { customer: lark, lines: [line] }), morning)
+    lines = patterns(book, lark, monday, morning)[1].lines_for(book, ones, monday, replaces_later)
+    book.write(:weekly(Weekly { customer: lark, lines }), morning)
     expect week_of(book, lark, rolls) == [10, 1, 1, 1, 1, 1, 1]
     expect week_of(book, lark, rolls, first: monday + 7) == expected
   }
@@ -46,7 +46,7 @@ test "changing one box asks for that number on its own days, and for nothing on 
   shown = patterns(book, lark, from, evening)[0]
   var week = copy shown.week
   week[box] = 9999
-  lines: List<WeeklyLine> = [shown.line_for(week, from, false)]
+  lines = shown.lines_for(book, week, from, false)
   changed = book.with_change(:weekly(Weekly { customer: lark, lines }), evening, "", true)
   until = shown.later.first()?.from else last_day
   for day in monday..monday + 14 {

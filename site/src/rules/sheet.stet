@@ -146,6 +146,7 @@ pub fn batch_of(book: Book, product: ProductId, day: Day, reading: Reading = :de
     .sum(customer => book.order_in(Cell { customer, product, day }, reading).quantity(day))
   claim result.tray_size == book.product(product).tray_on(day)
 
-  quantities = book.customer_ids().map(customer => book.order(customer, product, day, reading: reading).quantity(day))
+  quantities = book.customer_ids()
+    .map(customer => book.order(customer, product, day, reading: reading).quantity(day))
   Batch(quantities.sum(), book.product(product).tray_on(day))
 }

@@ -102,8 +102,12 @@ fn summary(change: Change) -> Text {
 }
 
 fn weekly_summary(weekly: Weekly) -> Text {
-  from = if weekly.lines.first() is some(line) { " from {words.day(line.days.first)}" } else { "" }
-  lines = weekly.lines.map(line => "{bread_name(line.product)}: {words.week(line.week)}.")
+  from =
+    weekly.lines.map(line => line.days.first).min().map(day => " from {words.day(day)}") else ""
+
+  // A bread has a line more for each started day that it was meant to change.
+  weeks = Set.of(weekly.lines.map(line => (line.product, line.week))).keys()
+  lines = weeks.map(((product, week)) => "{bread_name(product)}: {words.week(week)}.")
   "Weekly{from}. {lines.join(" ")}"
 }
 
