@@ -23,3 +23,12 @@ test "a late call is told, and so is a pause" {
   tab.click("Why 0 Croissant for Harbor Coffee?")
   expect read(tab, ".story .what")[1] == "Paused from Sat, Feb 27 to Thu, Mar 4"
 }
+
+test "a pattern that's entered after a Sunday holiday is told by its Sunday" {
+  tab = open_tab("/cafes/0")
+  tab.click("Edit the pattern")
+  tab.type("Baguette on Sunday", "9")
+  tab.click("Save")
+  tab.click("Why 9 Baguette on Sat, Mar 6?")
+  expect read(tab, ".story .what")[1] == "Weekly pattern: 9 every Sunday"
+}
