@@ -1,5 +1,5 @@
 import test_tabs { css, open_tab }
-import ../helpers { read }
+import ../helpers { overrule, read }
 
 with test_tabs
 
@@ -31,4 +31,19 @@ test "a pattern that's entered after a Sunday holiday is told by its Sunday" {
   tab.click("Save")
   tab.click("Why 9 Baguette on Sat, Mar 6?")
   expect read(tab, ".story .what")[1] == "Weekly pattern: 9 every Sunday"
+}
+
+test "on every day, the number that's quoted from a pattern is the one that it gave" {
+  tab = open_tab("/cafes/0")
+  weekdays = "Monday Tuesday Wednesday Thursday Friday Saturday Sunday".words().list()
+  tab.click("Edit the pattern")
+  for index, weekday in weekdays { tab.type("Baguette on {weekday}", "{index + 1}") }
+  tab.type("Starting on", "2027-03-01")
+  tab.click(overrule)
+  tab.click("Overrule the cutoff")
+  for index, count in [1, 2, 3, 4, 5, 7, 7] {
+    tab.click("Why {count} Baguette on {weekdays[index].first_bytes(3)}, Mar {index + 1}?")
+    expect read(tab, ".story .what").last() == "Weekly pattern: {count} every {weekdays[count - 1]}"
+    tab.click("Close")
+  }
 }
