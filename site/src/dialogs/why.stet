@@ -4,7 +4,6 @@ import ../desk
 import ../office
 import ../parts/bake_list { CutoffNote }
 import ../parts/loaf { Loaf }
-import ../rules/days { weekday_of }
 import ../rules/entry { Cell }
 import ../rules/story { Step, story }
 import ../words
@@ -56,10 +55,9 @@ view StoryStep(step: Step, cell: Cell) {
 fn what_happened(step: Step, cell: Cell) -> Text {
   match step.entry.change {
     :weekly(weekly) => {
-      line = weekly.lines.first_where(it => it.product == cell.product)
+      line = weekly.lines.first_where(it => it.product == cell.product and it.days.has(cell.day))
         else panic("a story only has the entries that mention its product")
-      weekday = weekday_of(cell.day)
-      "Weekly pattern: {line.week[weekday]} every {words.weekday(weekday, short: false)}"
+      "Weekly pattern: {line.week[step.weekday]} every {words.weekday(step.weekday, short: false)}"
     }
     :once(once) => match once.lines.first_where(it => it.product == cell.product)?.quantity {
       some(count) => "One-time change to {count}"

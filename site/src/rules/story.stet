@@ -1,13 +1,15 @@
 // Explains a quantity, as the entries that led to it.
 import ./book { Book }
+import ./days { Weekday }
 import ./entry { Cell, Change, Count, Entry }
 import ./order { resolve, resolved }
 import ./product { ProductId }
 
 pub type Timing = in_time | overruled | too_late
 
-// `before` and `after` are the quantity on either side of this entry.
-pub data Step { entry: Entry, timing: Timing, before: Count, after: Count }
+// `before` and `after` are the quantity on either side of this entry. `weekday` is the one whose
+// number the day went by then, which a holiday can make Sunday.
+pub data Step { entry: Entry, timing: Timing, before: Count, after: Count, weekday: Weekday }
 
 pub fn story(book: Book, cell: Cell) -> List<Step> {
   // It ends with what's delivered, and an empty one means that nothing is.
@@ -26,8 +28,9 @@ pub fn story(book: Book, cell: Cell) -> List<Step> {
     // What was entered after the day had passed is only told if it counts.
     if entry.written.day > cell.day and timing(entry, cell) == :too_late { continue }
     before = resolve(entries[..at], :delivered, cell).quantity(cell.day)
-    after = resolve(entries[..at + 1], :delivered, cell).quantity(cell.day)
-    step = Step { entry, timing: timing(entry, cell), before, after }
+    order = resolve(entries[..at + 1], :delivered, cell)
+    (after, weekday) = (order.quantity(cell.day), order.weekday(cell.day))
+    step = Step { entry, timing: timing(entry, cell), before, after, weekday }
 
     // Patterns that were simply replaced have no part in the answer.
     is_fresh_start = entry.change is :weekly(_) and step.timing == :in_time
