@@ -69,3 +69,14 @@ test "a run of Sunday orders keeps the one-time changes, and a holiday can be ta
   tab.click("Day")
   expect read(tab, ".tile .pieces")[3..6] == ["113 pieces", "152 pieces", "174 pieces"]
 }
+
+test "a holiday warns of the closing that it would replace" {
+  tab = open_tab("/holidays")
+  tab.click("Add a holiday")
+  tab.click("Cafés get their Sunday orders")
+  tab.type("First day", "2027-03-10")
+  expect read(tab, ".plan") == []
+  tab.type("Last day", "2027-03-11")
+  expect read(tab, ".plan")
+    == ["This replaces Oven repair on Thu, Mar 11, when the bakery is closed."]
+}
