@@ -57,3 +57,29 @@ test "in every list, just the rows that an overruled cutoff alters get a mark" {
   altered = read(tab, row).filter(it => not rows_before.has(it))
   expect altered.size == 1 and read(tab, marked).filter(it => not marked_before.has(it)) == altered
 }
+
+test "a form warns of each plan that saving it takes away" {
+  set_time_limit(120s)
+  (address, listed) = each(("/holidays", ".holidays p"), ("/cafes/0", ".planned li"))
+  tab = open_tab(address)
+  if address == "/holidays" {
+    tab.click("Add a holiday")
+    tab.type("First day", "2027-03-06")
+    tab.type("Last day", "2027-03-11")
+  } else {
+    for month in [5, 4] {
+      tab.click("Edit the pattern")
+      tab.type("Starting on", "2027-0{month}-01")
+      tab.type("Baguette on Friday", "{month}")
+      tab.click("Save")
+    }
+
+    tab.click("Edit the pattern")
+    tab.type("Baguette on Friday", "1")
+    tab.click("Replace what's planned for later too")
+  }
+
+  (plans, warnings) = (read(tab, listed), read(tab, ".plan"))
+  tab.click("Save")
+  expect (plans.count(plan => not read(tab, listed).has(plan)), warnings.size) == (2, 2)
+}
