@@ -3,6 +3,8 @@ import time
 import ../office
 import ../rules/days { Span, date_of }
 import ../rules/entry { Change, Holiday, Opening }
+import ../rules/stretches
+import ../words
 import ./canceled { CanceledChanges }
 import ./change_form { ChangeForm, Draft }
 import ./dates { DateField, Unfinished, coming_day, span_from }
@@ -37,6 +39,7 @@ pub view HolidayForm() {
         "Cafés get their Sunday orders"
       </label>
     </fieldset>
+    <ReplacedHolidays draft={@draft}/>
     if @draft is :ready(:holiday(planned)) and planned.opening == :closed {
       <CanceledChanges customers={office.customers_by_name} days={planned.days}/>
     }
@@ -52,6 +55,7 @@ pub view ReopenForm(days: Span) {
   <ChangeForm title="Open as usual" draft={@draft} note_label="Note" news="Open as usual.">
     <p>"These days go back to the cafés' weekly patterns."</p>
     <Days first={edit @first} last={edit @last}/>
+    <ReplacedHolidays draft={@draft}/>
   </ChangeForm>
 }
 
@@ -60,6 +64,17 @@ view Days(edit first: time.Date?, edit last: time.Date?) {
     <DateField label="First day" date={edit @first}/>
     <DateField label="Last day" date={edit @last} hint="Leave it blank for a single day"/>
   </div>
+}
+
+view ReplacedHolidays(draft: Draft) {
+  :ready(:holiday(planned)) = draft else return
+
+  for other in stretches.holidays(office.book) key other.days.first {
+    days = other.days.overlap(planned.days) else continue
+    <p class="alert warning plan">
+      "This replaces {words.holiday_name(other)} {words.span(days)}, when {words.opening(other.opening)}."
+    </p>
+  }
 }
 
 fn holiday(first: time.Date?, last: time.Date?, opening: Opening) -> Change {

@@ -79,7 +79,7 @@ view Box(pattern: Pattern, weekday: Weekday, typed: Text?, on.type: Text) {
 view Plans(pattern: Pattern) {
   live name = office.book.product(pattern.product).recipe.name
 
-  if pattern.later.first() is some(next) {
+  for next in pattern.later key next.from {
     <p class="plan">
       "{@name} is planned to change on {words.day(next.from)}, to {words.week(next.week)}."
     </p>

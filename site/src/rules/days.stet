@@ -38,6 +38,11 @@ pub data Span is Json { first: Day, last: Day } where first <= last
 
 pub fn Span.has(self, day: Day) -> Bool { @first <= day <= @last }
 
+pub fn Span.overlap(self, other: Span) -> Span? {
+  (first, last) = (max(@first, other.first), min(@last, other.last))
+  if first <= last { Span { first, last } } else { none }
+}
+
 pub fn weekday_of(day: Day) -> Weekday {
   // Day 0 was a Thursday.
   (day.floor_mod(7) + 3) % 7
