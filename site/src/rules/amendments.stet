@@ -80,6 +80,15 @@ pub fn amend(edit book: Book, amendment: Amendment, clock: Stamp) -> Bool {
     book.entries == was.entries
   }
 
+  // A bread or a café is always saved, just as it was given.
+  claim if amendment is :product(id, recipe) {
+    result and book.product(id else ProductId(was.products.size)).recipe == recipe
+  }
+
+  claim if amendment is :customer(id, customer) {
+    result and book.customer(id else CustomerId(was.customers.size)) == customer
+  }
+
   now = if amendment is :set_back { clock } else { book.time_at(clock) }
   is_accepted = apply(edit book, amendment, now)
   if is_accepted { book.note_time(now) }

@@ -40,6 +40,10 @@ pub fn earliest_switch(book: Book, ending: Ending, now: Stamp) -> Day {
   claim not book.is_started(ending.product, result, now)
   claim every it in ending.replacements { not book.is_started(it.product, result, now) }
 
+  // It waits no longer than that.
+  claim result == book.product(ending.product).first_open(now)
+    or any it in ending.replacements { result == book.product(it.product).first_open(now) }
+
   own = book.product(ending.product).first_open(now)
   others = ending.replacements.map(it => book.product(it.product).first_open(now))
   max(own, others.max() else own)
