@@ -20,7 +20,11 @@ It opens on a sample bakery. Choose **Start your own book** to clear that.
 
 - **May a started batch be changed at all?** The spec only says "never silently". Here a form lists what's too late, and by default saves the rest. The office can tick a box to overrule the cutoff, and the slip and the bake list then show what the numbers were. The trays are worked out again, so the spare is always just the rounding.
 - **Which wins, a pause or a one-time change?** Here the later one does. A pause or a closing cancels the one-time changes within it, after a warning, and resuming doesn't bring them back. One that's entered afterward is delivered.
-- **What if the clock goes back?** The page can't tell whether it's wrong now or was wrong before. Here the book stays at the latest time that it has seen, so no started batch reopens, and every screen says so until the clock catches up. If the later time was the wrong one, choose **The clock is correct**, which reopens those batches after a yes.
+- **What if the clock goes back?** The page can't tell whether it's wrong now or was wrong before. Here the book stays at the latest time that it has seen, so no started batch reopens, and every screen says so until the clock catches up. If the later time was the wrong one, choose **The clock is correct**, which reopens those batches after a yes. A bread's edits then count from the right time.
+- **Should a call that a fast clock made late count once the clock is put right?** Here it doesn't, since the café may have been told no. Its slip goes on saying "too late" until it's entered again, and an overruled cutoff keeps its marks, even on a batch that's open again. The alternative is to apply such calls when the book is set back.
+- **Should a replacement follow later changes?** Here it's settled when the bread is discontinued. If a café cancels its croissants before the switch, the buns that were to replace them still begin. If it orders more buns, that lasts only until the switch. The pattern's form says so both times. And a one-time change of either bread becomes one for their sum, which a later pattern or the end of a pause doesn't alter. The alternative is to work the replacement out from the orders as they stand on the day.
+- **Can a discontinued bread be brought back?** Here only by Undo, however far off its last day is. After that it has to be added as a new bread, and its orders entered again.
+- **Is a yes enough to restore a backup over started batches?** Here it is. The question warns of them, but doesn't list what would change, and nothing is marked afterward. The alternative is a list like a form's.
 
 ## The rules, and what's proved
 
@@ -29,8 +33,9 @@ The book is a list of entries, each of which notes the batches that had been sta
 **A change past a cutoff never silently alters what's being made.** An *amendment* is any save short of replacing the book: a change to orders, an Undo, a bread or a café that's added or edited, or setting the book's time back. It's proved that:
 
 - A bread's batch counts as started from the very minute of its cutoff, and at every later time.
-- No amendment alters a started order, unless it overrules the cutoff. Even then, the batch keeps its tray size, the order as it stood at the cutoff is kept, and days before today never change. Editing a bread doesn't reopen a batch.
-- A change is written only with an up-to-date list of what's too late, which each save works out again. Every started quantity that it alters is on that list, before and after. A change that has such a list is accepted, unless it discontinues a bread too soon.
+- No amendment alters a started order, unless it overrules the cutoff. Even then, the batch keeps its tray size, the order as it stood at the cutoff is kept, and days before today never change. Editing a bread doesn't reopen a batch, or make an open one due in the past.
+- Setting the book back changes no order. It may reopen a batch and give it an edited tray size, but not if its cutoff has come by the right time. Until a bread is next edited, each of its batches then closes just at the cutoff that's shown for it.
+- A change is written only with an up-to-date list of what's too late, which each save works out again. Every started quantity that it alters is on that list, before and after. A change that has such a list is accepted, unless it discontinues a bread too soon, or has an unknown id or a wild number.
 - Once the book has been amended, it never goes by an earlier time, whatever the clock says, unless it's set back. Nor does it run ahead of the times that it's given.
 
 Of the page itself, it's proved or checked by the compiler that:
@@ -40,11 +45,11 @@ Of the page itself, it's proved or checked by the compiler that:
 - Replacing the book and setting its time back each wait for a yes.
 - Only the form that lists what's too late may call `office.write`, which saves a change to orders.
 
-Those proofs stop at the four functions, which are a few lines each: that `commit` saves just what `amend` made is only tested. So are the wording of each question, drawing the list, asking for the tick, and that the list has no false alarms. So are reading the clock, the hour that repeats, and remembering a cutoff that the page saw pass when nothing was saved.
+Those proofs stop at the four functions, which are a few lines each: that `commit` saves just what `amend` made, and only into the book that its tab has shown, is only tested. So are the wording of each question, drawing the list, asking for the tick, and that the list has no false alarms. So are reading the clock, the hour that repeats, and remembering a cutoff that the page saw pass when nothing was saved.
 
 **One-time changes leave the weekly pattern untouched.** It's proved that one alters no pattern, and no other café, bread or day, and that it doesn't enter a pattern when its bread is replaced. If it's in time and the bread is still made, its quantity is what's delivered, and taking it back restores the usual one.
 
-**Each day's production equals its deliveries plus the stated spare.** It's proved for each bread on a day's sheet and for the day's total, along with this: the sheet has every café's quantity from the book, production is a whole number of trays, and the spare is less than one tray. The week's doughs add up the same quantities.
+**Each day's production equals its deliveries plus the stated spare.** It's proved for each bread on a day's sheet and for the day's total, along with this: the sheet has every café's quantity from the book, production is a whole number of trays, and the spare is less than one tray. The week's doughs add up the same quantities, though which doughs are listed is only tested.
 
 **Patterns, holidays and pauses give the right quantities.** It's proved that each alters only its own cafés, breads and days, and that where it's in time or overrules the cutoff:
 
@@ -58,6 +63,8 @@ Those proofs stop at the four functions, which are a few lines each: that `commi
 
 **"It was …" is what stood at the cutoff.** It's proved that the bake list's figure is the sum of its slips' figures, and that no amendment alters those after the cutoff. It's also proved that until the cutoff they're the same as the orders, in a book that was begun empty and has never been set back. When the marks are shown is only tested.
 
+**What's saved can be read again.** It's proved that no amendment before the last week of the year 9999 makes a book fail the check on reading, because each change is given that check as it's saved. The trip through JSON is only tested.
+
 Turning what's typed into a change, saving, and all that the screens draw are only tested. The quantities are also compared with a separate model, on generated histories. A book from a backup or from storage is checked as it's read, for unknown ids and wild numbers, but its history is taken as it is.
 
 ## Other things to know
@@ -65,11 +72,15 @@ Turning what's typed into a change, saving, and all that the screens draw are on
 - Cutoffs go by this device's clock, so it has to be right. While it's slow, they pass late. If it's set back over a cutoff that passed while the page was closed, the page can't know.
 - When the clocks go back in the fall, the page waits at the minute before the change until they've caught up. So a cutoff in the hour that repeats passes once, the first time.
 - A new weekly pattern holds until the next one that's already planned, unless you tick the box to replace that too.
-- A bread can only be discontinued from a day that's open for it and for its replacements. Changing its pattern afterward doesn't carry over to them.
+- A new holiday replaces any other on its days, after a warning.
+- An earlier cutoff may close a batch at once. Its dough is then due at that minute, and is listed among today's.
+- A bread can only be discontinued from a day that's open for it and for its replacements.
 - Only the last entry can be undone, and only until the next cutoff passes or a bread is added. One that overruled a cutoff can't be.
 - Cafés and breads are never deleted, so that past days still read correctly. Pause a café until further notice, or discontinue a bread.
 - One box takes up to 9,999 pieces, a tray holds up to 500, and a dough starts up to six days ahead.
-- The book is kept only in this browser, which has room for about 5 MB. One with 40 cafés, 15 breads and 5,000 entries took 1.4 MB, and the slowest of its screens and saves took about a fifth of a second in Chromium. If two tabs save within a few milliseconds, one change may be lost.
+- The book is kept only in this browser, which has room for about 5 MB. One with 40 cafés, 15 breads and 5,000 entries took 1.4 MB, and the slowest of its screens and saves took about a fifth of a second in Chromium. If two tabs save within a few milliseconds, one change may be lost. A tab that has missed a save, as when it was frozen, shows the new book and asks you to check its form again.
+- Old entries can't be cleared out. Once the browser is full, every screen says that the latest changes aren't saved and offers a copy, but nothing stops the tab from closing.
+- A saved book that can't be read is reported, and the sample stands in. At the next save the notice goes, and the text is moved to "order-book.unread" in the browser's storage, which the page can't open.
 
 ## Stet's parts
 
