@@ -18,13 +18,16 @@ It opens on a sample bakery. Choose **Start your own book** to clear that.
 
 ## Open questions about the spec
 
-- **May a started batch be changed at all?** The spec only says "never silently". Here a form lists what's too late, and by default saves the rest. The office can tick a box to overrule the cutoff, and the slip and the bake list then show what the numbers were. The trays are worked out again, so the spare is always just the rounding.
-- **Which wins, a pause or a one-time change?** Here the later one does. A pause or a closing cancels the one-time changes within it, after a warning, and resuming doesn't bring them back. One that's entered afterward is delivered.
-- **What if the clock goes back?** The page can't tell whether it's wrong now or was wrong before. Here the book stays at the latest time that it has seen, so no started batch reopens, and every screen says so until the clock catches up. If the later time was the wrong one, choose **The clock is correct**, which reopens those batches after a yes. A bread's edits then count from the right time.
-- **Should a call that a fast clock made late count once the clock is put right?** Here it doesn't, since the café may have been told no. Its slip goes on saying "too late" until it's entered again, and an overruled cutoff keeps its marks, even on a batch that's open again. The alternative is to apply such calls when the book is set back.
 - **Should a replacement follow later changes?** Here it's settled when the bread is discontinued. If a café cancels its croissants before the switch, the buns that were to replace them still begin. If it orders more buns, that lasts only until the switch. The pattern's form says so both times. And a one-time change of either bread becomes one for their sum, which a later pattern or the end of a pause doesn't alter. The alternative is to work the replacement out from the orders as they stand on the day.
 - **Can a discontinued bread be brought back?** Here only by Undo, however far off its last day is. After that it has to be added as a new bread, and its orders entered again.
-- **Is a yes enough to restore a backup over started batches?** Here it is. The question warns of them, but doesn't list what would change, and nothing is marked afterward. The alternative is a list like a form's.
+
+## What the owner has settled
+
+- **The office may overrule a cutoff by a tick.** A form lists what's too late, and by default saves the rest. After the tick, the slip and the bake list show what the numbers were. The trays are worked out again, so the spare is always just the rounding.
+- **The later of a pause and a one-time change wins.** A pause or a closing cancels the one-time changes within it, after a warning, and resuming doesn't bring them back. One that's entered afterward is delivered.
+- **When the clock goes back, the book keeps to the latest time that it has seen,** so no started batch reopens, and every screen says so until the clock catches up. If the later time was the wrong one, choose **The clock is correct**, which reopens those batches after a yes. A bread's edits then count from the right time.
+- **A call that a fast clock made late stays late until it's entered again,** since the café may have been told no. An overruled cutoff keeps its marks too, even on a batch that's open again.
+- **A yes is enough to restore a backup.** The question warns of the started batches, but doesn't list what would change, and nothing is marked afterward.
 
 ## The rules, and what's proved
 
