@@ -1,5 +1,5 @@
 #!/usr/bin/env python3
-"""Prints the page with dark mode off and on, and expects the same picture both times.
+"""Prints every screen with dark mode off and on, and expects the same picture both times.
 
 It's a script because a page test can take a picture, but can't look at one.
 """
@@ -10,6 +10,14 @@ import sys
 # Each has its name, its address, and the steps to take before printing.
 VIEWS = [
     ("day", "/", ""),
+    ("week", "/week", ""),
+    ("cafes", "/cafes", ""),
+    ("cafe", "/cafes/1", ""),
+    ("breads", "/breads", ""),
+    ("holidays", "/holidays", ""),
+    ("logbook", "/logbook", ""),
+    ("not-found", "/pies", ""),
+    ("explanation", "/", 'tab.click("Why 36 Brioche roll for The Lark?"); '),
 ]
 
 MODES = {"light": "false", "dark": "true"}
