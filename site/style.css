@@ -39,7 +39,7 @@ h2 { font: 700 1.4rem/1.25 var(--font-heading); }
 .print-only { display: none; }
 
 @media print {
-  :root { --background: white; --card: white; }
+  :root { color-scheme: light; --background: white; --card: white; }
   .no-print { display: none !important; }
   .print-only { display: revert; }
 }
