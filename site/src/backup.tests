@@ -72,6 +72,33 @@ test "a saved book that can't be read is reported" {
   expect tab.has_text(css(".alert.danger"), "couldn't be read")
 }
 
+const unread_button = "Download the unreadable book"
+
+fn download_unread(tab: BrowserTab) -> Text? {
+  tab.click(unread_button)
+  tab.downloads().last()?.text()
+}
+
+test "a saved book that can't be read can be downloaded, before and after the next save" {
+  tab = open_tab("/logbook")
+  expect not tab.is_visible(unread_button)
+  tab.store(:unsent, "order-book", "torn")
+  tab.reload()
+  expect download_unread(tab) == "torn"
+  take_call(tab, "The Lark", "2027-03-04", "Baguette", "3")
+  tab.click("Save")
+  tab.reload()
+  expect download_unread(tab) == "torn"
+}
+
+test "a book that has always been readable has no such download" {
+  tab = open_tab("/logbook")
+  take_call(tab, "The Lark", "2027-03-04", "Baguette", "3")
+  tab.click("Save")
+  tab.reload()
+  expect not tab.is_visible(unread_button)
+}
+
 test "a book that's replaced in another tab takes its dialog and its screen with it" {
   set_time_limit(120s)
   address = each("/", "/week", "/cafes", "/cafes/1", "/breads", "/holidays", "/logbook")
