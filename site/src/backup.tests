@@ -91,6 +91,36 @@ test "a saved book that can't be read can be downloaded, before and after the ne
   expect download_unread(tab) == "torn"
 }
 
+type FirstSave = call | restore | empty_book | no_room
+
+test "whatever couldn't be read comes back unaltered in every tab, whatever is saved over it" {
+  set_time_limit(120s)
+  (tab, other) = (open_tab("/logbook"), open_tab("/logbook"))
+  backup = sample_backup(tab)
+  text = each("", " \"Café\" 🥐\r\n", backup.replace(`"customer":5`, `"customer":6`))
+  tab.store(:unsent, "order-book", text)
+  expect [tab, other].all(it => download_unread(it) == text)
+  first_save = each(FirstSave.all)
+  tab.set_storage_full(first_save == :no_room)
+  match first_save {
+    :call | :no_room => {
+      take_call(tab, "The Lark", "2027-03-04", "Baguette", "3")
+      tab.click("Save")
+    }
+    :restore => {
+      choose_backup(tab, backup)
+      tab.click("Restore")
+    }
+    :empty_book => {
+      tab.click("Start an empty book")
+      tab.click("Erase and start")
+      tab.click("Logbook")
+    }
+  }
+
+  expect [tab, other, open_tab("/logbook")].all(it => download_unread(it) == text)
+}
+
 test "a book that has always been readable has no such download" {
   tab = open_tab("/logbook")
   take_call(tab, "The Lark", "2027-03-04", "Baguette", "3")
