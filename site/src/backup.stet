@@ -11,6 +11,10 @@ pub fn download() {
   Files.download(File([office.saved_text()], "standing-orders-{date_of(office.today)}.json"))
 }
 
+pub fn download_unreadable(text: Str) {
+  Files.download(File([text], "standing-orders-unreadable.txt"))
+}
+
 var chosen_file: File? = none
 
 pub fn restore(file: File) { @chosen_file = file }

@@ -41,6 +41,15 @@ pub live is_sample = @saved.value.is_sample
 pub live has_save_failed = @saved.has_failed
 pub live is_unreadable = @saved.is_unreadable
 
+// At the next save, the slot moves a text that it couldn't read to a key of its own.
+live saved_as_text = storage.slot("order-book", "", from_text: as_is, area: :unsent)
+live set_aside = storage.slot("order-book.unread", "", from_text: as_is, area: :unsent)
+
+// The latest saved book that couldn't be read, if there has been one.
+pub live unread_text = if @is_unreadable { @saved_as_text.found } else { @set_aside.found }
+
+fn as_is(text: Str) -> Text? { text }
+
 pub live customers_by_name = sorted_by_name(@book)
 
 fn sorted_by_name(book: Book) -> List<CustomerId> {

@@ -16,7 +16,8 @@ pub view Notices() {
   } else if office.is_unreadable {
     <p class="alert danger" role="alert">
       <span>
-        "The book that was saved here couldn't be read, so this is the sample. Restore a backup in the "
+        "The book that was saved here couldn't be read, so this is the sample. "
+        "Download its text or restore a backup in the "
         <a href="/logbook">"logbook"</a>"."
       </span>
     </p>

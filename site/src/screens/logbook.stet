@@ -72,6 +72,12 @@ view Backups() {
       </uploads.FileButton>
       <button class="ghost end" on.click={backup.start_empty()}>"Start an empty book"</button>
     </div>
+    if office.unread_text is some(text) {
+      <p>"A book that was saved here couldn't be read. Its text has been kept just as it was."</p>
+      <button on.click={backup.download_unreadable(text)}>
+        <Icon name={icons.download}/>"Download the unreadable book"
+      </button>
+    }
   </section>
 }
 
