@@ -21,3 +21,38 @@ pub fn take_call(tab: BrowserTab, cafe: Str, date: Str, bread: Str, amount: Str)
 }
 
 pub const overrule = "Change these anyway. The bakers have agreed."
+
+// Croissant is discontinued from Thursday, April 1, with Cinnamon bun for everyone.
+pub fn enter_the_switch(tab: BrowserTab) {
+  discontinue(tab, "Croissant", "2027-04-01", "Cinnamon bun")
+}
+
+pub fn discontinue(tab: BrowserTab, bread: Str, date: Str, replacement: Str) {
+  tab.click("Breads")
+  tab.click("Discontinue {bread}")
+  tab.type("First day without it", date)
+  tab.type("Offer everyone", replacement)
+  tab.click("Save")
+}
+
+pub const every_day: List<Text> = [
+  "Monday", "Tuesday", "Wednesday", "Thursday", "Friday", "Saturday", "Sunday",
+]
+
+// Fills in the form for a café's weekly pattern, and leaves it open.
+pub fn edit_pattern(tab: BrowserTab, cafe: Str, date: Str, bread: Str, days: [Text], amount: Str) {
+  tab.click("Cafés")
+  tab.click(cafe)
+  tab.click("Edit the pattern")
+  tab.type("Starting on", date)
+  for weekday in days { tab.type("{bread} on {weekday}", amount) }
+}
+
+// Goes to a day's sheet, and reads a café's slip as in "20 Croissant, 12 Cinnamon bun".
+pub fn delivery(tab: BrowserTab, cafe: Str, date: Str) -> Text {
+  tab.click("Day")
+  tab.type("Go to a day", date)
+  tab.press("enter")
+  line = `.line[aria-label$=" for ` + cafe + `?"]`
+  read(tab, "{line} > :not(.tag)").chunks(2).map(it => it.join(" ")).join(", ")
+}
