@@ -1,0 +1,114 @@
+// Draws histories in which breads are discontinued ahead, and compares each with one that has to
+// give the same deliveries.
+import ./book { Book }
+import ./entry { Change, Opening, Week, Weekly }
+import ./fixtures { ending, holiday, lark, monday, morning, once, pause, rolls, rye, small_book }
+import ./fixtures { sourdough }
+import ./patterns { patterns }
+import ./product { ProductId }
+
+// Every bread is still open on this day, and the others are counted from it.
+const first = monday + 2
+const days_compared = 18
+
+type What = Int where 0 <= it <= 2
+type Small = Int where 0 <= it <= 6
+
+type Errand =
+  | pattern(What, Small, Small)
+  | call(What, Small, Small?)
+  | pause(Small, Bool)
+  | holiday(Small, Opening)
+
+type Errands = List<Errand> where it.size <= 6
+
+// Sourdough is replaced by rolls. Rye may be too, or it may replace the rolls in their turn.
+type Switches = one(Small) | two_into_one(Small, Small) | chain(Small, Small)
+
+fn switch_days(switches: Switches) -> (Int, Int) {
+  match switches {
+    :one(day) => (first + day, first + day)
+    :two_into_one(day, other) | :chain(day, other) => (first + day, first + other)
+  }
+}
+
+fn endings_for(switches: Switches) -> List<Change> {
+  (day, other) = switch_days(switches)
+  own = ending(sourdough, day, [(lark, rolls)])
+  match switches {
+    :one(_) => [own]
+    :two_into_one(_, _) => [own, ending(rye, other, [(lark, rolls)])]
+    :chain(_, _) => [own, ending(rolls, other, [(lark, rye)])]
+  }
+}
+
+// As in the form, with `count` typed into each of `boxes`.
+fn enter_pattern(
+  edit book: Book,
+  product: ProductId,
+  start: Int,
+  boxes: [Int],
+  count: Int,
+  replaces_later: Bool = false,
+) {
+  shown = patterns(book, lark, start, morning).first_where(it => it.product == product) else return
+  var week: Week = copy shown.week
+  for box in boxes { week[box] = count }
+  lines = shown.lines_for(book, week, start, replaces_later)
+  book.write(:weekly(Weekly { customer: lark, lines }), morning)
+}
+
+// Its patterns start on `earliest` or later.
+fn run(edit book: Book, errands: [Errand], earliest: Int) {
+  for errand in errands {
+    match errand {
+      :pattern(what, day, count) =>
+        enter_pattern(edit book, ProductId(what), earliest + day, [0, 1, 2, 3, 4, 5, 6], count)
+      :call(what, day, count) =>
+        book.write(once(lark, ProductId(what), first + 3 + day, count), morning)
+      :pause(day, is_away) =>
+        book.write(pause(lark, first + 3 + day, first + 5 + day, is_away: is_away), morning)
+      :holiday(day, opening) =>
+        book.write(holiday(first + 3 + day, first + 4 + day, opening), morning)
+    }
+  }
+}
+
+fn deliveries(book: Book) -> List<List<Int>> {
+  book.product_ids().map(product => {
+    List.filled_by(days_compared, day => book.quantity(lark, product, monday + day))
+  })
+}
+
+test "a pattern that starts before a switch gives the same, whichever was entered first" (
+  earlier: Errands,
+  switches: Switches,
+  between: Errands,
+  what: What,
+  start: Small,
+  boxes: List<Small>,
+  tick: Bool,
+) {
+  set_time_limit(120s)
+  (day, other) = switch_days(switches)
+  starts = min(first + start, min(day, other) - 1)
+
+  // The tick would replace the patterns that were entered between, as it says.
+  replaces_later = tick and not between.any(it => it is :pattern(_, _, _))
+  books = [true, false].map(is_pattern_first => {
+    var book = small_book()
+    run(edit book, earlier, first)
+    for is_first_turn in [true, false] {
+      if is_first_turn == is_pattern_first {
+        enter_pattern(edit book, ProductId(what), starts, boxes + [0], 100, replaces_later)
+      } else {
+        for change in endings_for(switches) { book.write(change, morning) }
+        run(edit book, between, max(day, other))
+      }
+    }
+
+    book
+  })
+
+  expect deliveries(books[0]) == deliveries(books[1])
+}
