@@ -2,7 +2,8 @@
 import json { Json }
 import ./days { Day, Span, Stamp, last_day }
 import ./entry { Cell, Change, Count, CustomerId, Entry, Reading }
-import ./order { Order, resolve, resolved }
+import ./makeup { resolve, resolved }
+import ./order { Order }
 import ./product { Product, ProductId, Recipe }
 
 pub data Customer is Json { name: Text, phone: Text = "", address: Text = "", note: Text = "" }
@@ -52,6 +53,7 @@ pub fn Book.entries_for(self, customer: CustomerId, day: Day) -> List<Entry> {
 // What `order` works out, in a form that claims can ask of every cell.
 pub spec fn Book.order_in(self, cell: Cell, reading: Reading) -> Order {
   resolved(@entries.filter(entry => entry.change.concerns(cell.customer, cell.day)), reading, cell)
+    .order()
 }
 
 pub fn Book.order(
@@ -63,7 +65,7 @@ pub fn Book.order(
 ) -> Order {
   claim result == @order_in(Cell { customer, product, day }, reading)
 
-  resolve(@entries_for(customer, day), reading, Cell { customer, product, day })
+  resolve(@entries_for(customer, day), reading, Cell { customer, product, day }).order()
 }
 
 pub fn Book.quantity(self, customer: CustomerId, product: ProductId, day: Day) -> Count {

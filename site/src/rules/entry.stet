@@ -17,7 +17,21 @@ pub type Week = List<Count> where it.size == 7
 
 pub const empty_week: Week = [0, 0, 0, 0, 0, 0, 0]
 
-pub data WeeklyLine is Json { product: ProductId, week: Week, days: Span }
+// `starts` is the day from which the pattern was asked for, and decides whether it carries over a
+// switch. A line that was saved before patterns did that has none, and carries nothing over.
+// With `keeps_later`, it gives way to a pattern that starts after it.
+pub data WeeklyLine is Json {
+  product: ProductId,
+  week: Week,
+  days: Span,
+  starts: Day? = none,
+  keeps_later: Bool = false,
+}
+
+pub fn WeeklyLine.start(self) -> Day { @starts else @days.first }
+
+pub fn WeeklyLine.starts_before(self, day: Day) -> Bool { @starts is some(start) and start < day }
+
 pub data Weekly is Json { customer: CustomerId, lines: List<WeeklyLine> }
 
 // A quantity of none goes back to the usual order.

@@ -15,6 +15,13 @@ pub const sourdough = ProductId(0)
 pub const rolls = ProductId(1)
 pub const rye = ProductId(2)
 
+// As the form writes it, for all the days from `first` on.
+pub fn pattern(customer: CustomerId, product: ProductId, week: Week, first: Day) -> Change {
+  days = Span { first, last: last_day }
+  :weekly(Weekly { customer, lines: [WeeklyLine { product, week, days, starts: first }] })
+}
+
+// As it was saved before patterns carried over. It only differs from `pattern` after an ending.
 pub fn weekly(customer: CustomerId, product: ProductId, week: Week, first: Day = 0) -> Change {
   days = Span { first, last: last_day }
   :weekly(Weekly { customer, lines: [WeeklyLine { product, week, days }] })

@@ -3,7 +3,7 @@
 import ./book { Book }
 import ./days { Day, Stamp }
 import ./entry { Cell, Entry, Reading }
-import ./order { replaced_cell, resolved }
+import ./makeup { replaced_cell, resolved }
 
 // Each batch that an entry notes as started has been started by now, and every later entry notes it
 // too. That's true of a new book, and only setting the book back can make it false.
@@ -50,7 +50,7 @@ proof fn entries_in_time_read_alike(entries: [Entry], cell: Cell, reading: Readi
   if entries.last() is some(last) {
     earlier = entries[..entries.size - 1]
     entries_in_time_read_alike(earlier, cell, reading)
-    if replaced_cell(last, reading, cell) is some(replaced) {
+    if replaced_cell(last, reading, cell) is some((replaced, _)) {
       entries_in_time_read_alike(earlier, replaced, reading)
     }
   }

@@ -2,7 +2,8 @@
 import ./book { Book }
 import ./days { Day, weekday_of }
 import ./entry { Cell, Count, CustomerId, Entry, Reading }
-import ./order { Order, resolve }
+import ./makeup { resolve }
+import ./order { Order }
 import ./product { ProductId, TraySize }
 
 pub type Batch {
@@ -38,14 +39,14 @@ pub data Line {
 
 // `entries` are those that concern the customer on that day.
 pub fn Line.new(entries: [Entry], cell: Cell) -> Line {
-  order = resolve(entries, :delivered, cell)
+  order = resolve(entries, :delivered, cell).order()
   Line {
     product: cell.product,
     order,
     quantity: order.quantity(cell.day),
-    at_cutoff: resolve(entries, :at_cutoff, cell).quantity(cell.day),
-    asked: resolve(entries, :asked, cell).quantity(cell.day),
-    by_pattern: order.week[weekday_of(cell.day)],
+    at_cutoff: resolve(entries, :at_cutoff, cell).order().quantity(cell.day),
+    asked: resolve(entries, :asked, cell).order().quantity(cell.day),
+    by_pattern: if order.is_discontinued { 0 } else { order.week[weekday_of(cell.day)] },
   }
 }
 

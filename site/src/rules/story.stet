@@ -2,7 +2,7 @@
 import ./book { Book }
 import ./days { Weekday }
 import ./entry { Cell, Change, Count, Entry }
-import ./order { resolve, resolved }
+import ./makeup { resolve, resolved }
 import ./product { ProductId }
 
 pub type Timing = in_time | overruled | too_late
@@ -21,14 +21,14 @@ pub fn story(book: Book, cell: Cell) -> List<Step> {
   var steps = List<Step>()
   for at, entry in entries {
     invariant (steps.last()?.after else 0)
-      == resolved(entries[..at], :delivered, cell).quantity(cell.day)
+      == resolved(entries[..at], :delivered, cell).order().quantity(cell.day)
 
     if not mentions(entry.change, cell) { continue }
 
     // What was entered after the day had passed is only told if it counts.
     if entry.written.day > cell.day and timing(entry, cell) == :too_late { continue }
-    before = resolve(entries[..at], :delivered, cell).quantity(cell.day)
-    order = resolve(entries[..at + 1], :delivered, cell)
+    before = resolve(entries[..at], :delivered, cell).order().quantity(cell.day)
+    order = resolve(entries[..at + 1], :delivered, cell).order()
     (after, weekday) = (order.quantity(cell.day), order.weekday(cell.day))
     step = Step { entry, timing: timing(entry, cell), before, after, weekday }
 
@@ -80,8 +80,8 @@ pub fn came_too_late(book: Book, number: Int) -> Bool {
         if not entry.change.concerns(customer, day) { continue }
         cell = Cell { customer, product: ProductId(product), day }
         earlier = book.entries[..number].filter(it => it.change.concerns(customer, day))
-        overruled = resolve(earlier + [copy insisted], :delivered, cell)
-        if overruled.quantity(day) != resolve(earlier, :delivered, cell).quantity(day) {
+        overruled = resolve(earlier + [copy insisted], :delivered, cell).order()
+        if overruled.quantity(day) != resolve(earlier, :delivered, cell).order().quantity(day) {
           return not entry.overrules
         }
       }
