@@ -1,5 +1,6 @@
 // Helpers for the page's tests, which all begin on Monday, March 1, 2027, at 9:00 AM.
 import test_tabs { BrowserTab, css }
+import ./device { Device }
 
 // The texts of the elements that match, with any kind of space written as a plain one.
 pub fn read(tab: BrowserTab, selector: Str) -> List<Text> {
@@ -55,4 +56,12 @@ pub fn delivery(tab: BrowserTab, cafe: Str, date: Str) -> Text {
   tab.press("enter")
   line = `.line[aria-label$=" for ` + cafe + `?"]`
   read(tab, "{line} > :not(.tag)").chunks(2).map(it => it.join(" ")).join(", ")
+}
+
+// A clock that can jump without any timer firing, as when a computer sleeps. It can't answer a page
+// that's being unloaded, so its tests open a new tab in place of `reload` or `visit`.
+pub shared type JumpingDevice { pub shift: Duration = 0s }
+
+pub JumpingDevice is Device {
+  fn now(self) -> Moment { Clock.now() + @shift }
 }

@@ -1,14 +1,6 @@
 import test_tabs { BrowserTab, css, open_tab }
 import ./device { Device }
-import ./helpers { overrule, read, slip, take_call }
-
-// A clock that can jump without any timer firing, as when a computer sleeps. It can't answer a page
-// that's being unloaded, so these tests open a new tab in place of `reload` or `visit`.
-shared type JumpingDevice { shift: Duration = 0s }
-
-JumpingDevice is Device {
-  fn now(self) -> Moment { Clock.now() + @shift }
-}
+import ./helpers { JumpingDevice, overrule, read, slip, take_call }
 
 with test_tabs, Device = JumpingDevice {}
 

@@ -1,17 +1,17 @@
 // A café's orders of a bread that's discontinued, and of its replacement.
-import clock { FakeClock }
 import test_tabs { BrowserTab, open_tab }
+import ./device { Device }
 import ./helpers {
-  delivery, discontinue, edit_pattern, enter_the_switch, every_day, read, take_call,
+  JumpingDevice, delivery, discontinue, edit_pattern, enter_the_switch, every_day, read, take_call,
 }
 
-with test_tabs, Clock = FakeClock.new()
+with test_tabs, Device = JumpingDevice {}
 
 const kiosk = "Station Kiosk"
 
 // The clock is set to this long after Monday, March 1, 2027, at 9:00 AM.
 fn open_after(time: Duration) -> BrowserTab {
-  Clock.ms = 1_803_891_600_000 + time.ms()
+  Device.shift = time
   open_tab("/")
 }
 

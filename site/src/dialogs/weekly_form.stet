@@ -4,9 +4,10 @@ import ../office
 import ../parts/bread_grid { BreadGrid, weekday_headings }
 import ../rules/days { Weekday, date_of, day_of }
 import ../rules/drafts { max_amount, read_amount }
+import ../rules/endings
 import ../rules/entry { Change, CustomerId, Week, Weekly, WeeklyLine }
-import ../rules/patterns { Pattern, patterns }
 import ../rules/product { ProductId }
+import ../rules/revisions { Revision, revisions }
 import ../words
 import ./change_form { ChangeForm, Draft }
 import ./dates { DateField, Unfinished, coming_day }
@@ -19,7 +20,7 @@ pub view WeeklyForm(customer: CustomerId) {
   var typed = Map<(ProductId, Weekday), Text>()
   var replaces_later = false
 
-  live current = patterns(office.book, customer, day_of(@date) else office.today, office.now)
+  live current = revisions(office.book, customer, day_of(@date) else office.today, office.now)
   live edited = @current.filter(
     pattern => (typed_week(pattern, @typed) catch _ { pattern.week }) != pattern.week
   )
@@ -60,7 +61,7 @@ pub view WeeklyForm(customer: CustomerId) {
   </ChangeForm>
 }
 
-view Box(pattern: Pattern, weekday: Weekday, typed: Text?, on.type: Text) {
+view Box(pattern: Revision, weekday: Weekday, typed: Text?, on.type: Text) {
   live count = pattern.week[weekday]
   live text = typed else (if @count == 0 { "" } else { "{@count}" })
 
@@ -76,7 +77,7 @@ view Box(pattern: Pattern, weekday: Weekday, typed: Text?, on.type: Text) {
   />
 }
 
-view Plans(pattern: Pattern) {
+view Plans(pattern: Revision) {
   live name = office.book.product(pattern.product).recipe.name
 
   for next in pattern.later key next.from {
@@ -84,7 +85,7 @@ view Plans(pattern: Pattern) {
       "{@name} is planned to change on {words.day(next.from)}, to {words.week(next.week)}."
     </p>
   }
-  if pattern.ends is some(end) {
+  if endings.discontinued_from(office.book, pattern.product) is some(end) {
     <p class="plan">
       "{@name} is discontinued from {words.day(end)}, and this won't carry over to a replacement."
     </p>
@@ -95,7 +96,7 @@ fn read_box(text: Str) -> Int? {
   if text.is_blank() { 0 } else { read_amount(text) }
 }
 
-fn typed_week(pattern: Pattern, typed: Typed) -> Week {
+fn typed_week(pattern: Revision, typed: Typed) -> Week {
   var week = copy pattern.week
   for weekday in 0..=6 {
     text = typed.get((pattern.product, weekday)) else continue
@@ -111,16 +112,16 @@ fn typed_week(pattern: Pattern, typed: Typed) -> Week {
 fn change(
   customer: CustomerId,
   date: time.Date?,
-  current: [Pattern],
+  current: [Revision],
   typed: Typed,
   replaces_later: Bool,
 ) -> Change {
-  from = coming_day(date, "Choose the day when it starts.")
+  _ = coming_day(date, "Choose the day when it starts.")
   var lines = List<WeeklyLine>()
   for pattern in current {
     week = typed_week(pattern, typed)
     if week != pattern.week {
-      lines.append(pattern.lines_for(office.book, week, from, replaces_later))
+      lines.append(pattern.lines_for(office.book, week, replaces_later))
     }
   }
 

@@ -1,8 +1,8 @@
 // The order book. Its fields can only be changed here, so its claims hold whatever the page does.
 import json { Json }
 import ./days { Day, Span, Stamp, last_day }
-import ./entry { Cell, Change, Count, CustomerId, Entry, Reading }
-import ./makeup { resolve, resolved }
+import ./entry { Cell, Change, Count, CustomerId, Ending, Entry, Reading }
+import ./makeup { Makeup, resolve, resolved }
 import ./order { Order }
 import ./product { Product, ProductId, Recipe }
 
@@ -52,8 +52,12 @@ pub fn Book.entries_for(self, customer: CustomerId, day: Day) -> List<Entry> {
 
 // What `order` works out, in a form that claims can ask of every cell.
 pub spec fn Book.order_in(self, cell: Cell, reading: Reading) -> Order {
-  resolved(@entries.filter(entry => entry.change.concerns(cell.customer, cell.day)), reading, cell)
-    .order()
+  resolved(
+    @entries.filter(entry => entry.change.concerns(cell.customer, cell.day)),
+    reading,
+    cell,
+    [],
+  ).order()
 }
 
 pub fn Book.order(
@@ -66,6 +70,15 @@ pub fn Book.order(
   claim result == @order_in(Cell { customer, product, day }, reading)
 
   resolve(@entries_for(customer, day), reading, Cell { customer, product, day }).order()
+}
+
+pub fn Book.makeup(
+  self,
+  cell: Cell,
+  reading: Reading = :delivered,
+  without: [Ending] = [],
+) -> Makeup {
+  resolve(@entries_for(cell.customer, cell.day), reading, cell, without: without)
 }
 
 pub fn Book.quantity(self, customer: CustomerId, product: ProductId, day: Day) -> Count {

@@ -1,15 +1,34 @@
 // Finds the orders that discontinuing a product would affect.
 import ./book { Book }
 import ./days { Day, Stamp }
-import ./entry { CustomerId, Ending, Week, empty_week }
+import ./entry { Cell, CustomerId, Ending, Week, empty_week }
 import ./product { ProductId }
 
-pub fn discontinued_from(book: Book, product: ProductId) -> Day? {
+// Oldest first, so a replacement's own ending comes after the one that brought it.
+pub fn standing(book: Book) -> List<Ending> {
+  var endings = List<Ending>()
   for entry in book.entries {
-    if entry.change is :ending(ending) and ending.product == product { return ending.from }
+    if entry.change is :ending(ending) { endings.push(ending) }
   }
 
-  none
+  endings
+}
+
+pub fn ending_of(book: Book, product: ProductId) -> Ending? {
+  standing(book).first_where(ending => ending.product == product)
+}
+
+pub fn discontinued_from(book: Book, product: ProductId) -> Day? { ending_of(book, product)?.from }
+
+// The bread that goes out for a cell's order, which is its own unless that has been replaced.
+pub fn baked_as(endings: [Ending], cell: Cell) -> ProductId {
+  var product = cell.product
+  for ending in endings {
+    if ending.product != product or ending.from > cell.day { continue }
+    product = ending.replacement_for(cell.customer) else product
+  }
+
+  product
 }
 
 // The products that have no end in sight.

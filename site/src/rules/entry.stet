@@ -1,7 +1,7 @@
 // The book is a list of entries, which is only ever added to. Each one notes which batches had been
 // started when it was written, so what it applies to is settled from then on.
 import json { Json }
-import ./days { Day, Span, Stamp }
+import ./days { Day, Span, Stamp, last_day }
 import ./product { ProductId }
 
 // A customer's place in the book's list.
@@ -50,6 +50,25 @@ pub data Ending is Json { product: ProductId, from: Day, replacements: List<Repl
 
 pub fn Ending.replacement_for(self, customer: CustomerId) -> ProductId? {
   @replacements.first_where(it => it.customer == customer)?.product
+}
+
+// Before patterns carried over, the form cut their lines short at a switch. This is the rest of
+// each such line, as it would have been without these endings.
+pub fn Weekly.continued(self, without: [Ending]) -> List<WeeklyLine> {
+  @lines.filter_map(line => {
+    if line.starts is not none or line.days.last >= last_day { return none }
+    days = Span { first: line.days.last + 1, last: last_day }
+    is_cut_short = without.any(ending => {
+      ending.from == days.first
+        and (ending.product == line.product or ending.replacement_for(@customer) == line.product)
+    })
+
+    if is_cut_short {
+      WeeklyLine { ..line, days, starts: line.start(), keeps_later: true }
+    } else {
+      none
+    }
+  })
 }
 
 pub type Change = weekly(Weekly) | once(Once) | pause(Pause) | holiday(Holiday) | ending(Ending)

@@ -1,6 +1,6 @@
 // Works out what an order is made up of, by applying the entries oldest first.
 import ./days { Day }
-import ./entry { Cell, Change, Count, Entry, Opening, Reading, Weekly, WeeklyLine }
+import ./entry { Cell, Change, Count, Ending, Entry, Opening, Reading, Weekly, WeeklyLine }
 import ./order { Order }
 import ./product { ProductId }
 import ./shares { Share, patterned }
@@ -36,17 +36,21 @@ fn Makeup.carries_over(self, line: WeeklyLine) -> Bool {
   line.product != @product or @usual.any(share => share.is_added_to(line))
 }
 
-fn Makeup.with_pattern(take self, weekly: Weekly, day: Day) -> Makeup {
-  lines = weekly.lines.filter(line => @follows(line, day))
+fn Makeup.with_pattern(take self, weekly: Weekly, day: Day, without: [Ending]) -> Makeup {
+  var lines = weekly.lines.filter(line => @follows(line, day))
+  if not without.is_empty() {
+    lines += weekly.continued(without).filter(line => @follows(line, day))
+  }
+
   if lines.is_empty() { return self }
   once = patterned(@once, lines.filter(line => @carries_over(line)))
   Makeup { ..self, usual: patterned(@usual, lines), once }
 }
 
 // A pause or a closing cancels the one-time changes within it, but one that's made later stands.
-fn Makeup.after(take self, change: Change, day: Day) -> Makeup {
+fn Makeup.after(take self, change: Change, day: Day, without: [Ending]) -> Makeup {
   match change {
-    :weekly(weekly) => @with_pattern(weekly, day)
+    :weekly(weekly) => @with_pattern(weekly, day, without)
     :once(once) => {
       line = once.lines.first_where(it => it.product == @product) else return self
       whole = Share { product: @product, once: line.quantity }
@@ -100,34 +104,41 @@ pub fn replaced_cell(entry: Entry, reading: Reading, cell: Cell) -> (Cell, Day)?
   (Cell { ..cell, product: ending.product }, ending.from)
 }
 
+fn is_passed_over(entry: Entry, reading: Reading, cell: Cell, without: [Ending]) -> Bool {
+  not entry.counts(reading, cell.product, cell.day)
+    or (entry.change is :ending(ending) and without.has(ending))
+}
+
 // What `resolve` works out, in the form that proofs can follow an entry at a time.
-pub spec fn resolved(entries: [Entry], reading: Reading, cell: Cell) -> Makeup {
+pub spec fn resolved(entries: [Entry], reading: Reading, cell: Cell, without: [Ending]) -> Makeup {
   last = entries.last() else return Makeup(cell.product)
   earlier = entries[..entries.size - 1]
-  makeup = resolved(earlier, reading, cell)
-  if not last.counts(reading, cell.product, cell.day) { return makeup }
+  makeup = resolved(earlier, reading, cell, without)
+  if is_passed_over(last, reading, cell, without) { return makeup }
   if replaced_cell(last, reading, cell) is some((replaced, from)) {
-    makeup.plus(resolved(earlier, reading, replaced), from, cell.day)
+    makeup.plus(resolved(earlier, reading, replaced, without), from, cell.day)
   } else {
-    makeup.after(last.change, cell.day)
+    makeup.after(last.change, cell.day, without)
   }
 }
 
 // The entries have to be just those that concern the cell's customer on its day. Each goes by the
-// cutoff of the cell's own bread, even if it's about one that this has replaced.
-pub fn resolve(entries: [Entry], reading: Reading, cell: Cell) -> Makeup {
-  claim result == resolved(entries, reading, cell)
+// cutoff of the cell's own bread, even if it's about one that this has replaced. The endings in
+// `without` are taken never to have been entered.
+pub fn resolve(entries: [Entry], reading: Reading, cell: Cell, without: [Ending] = []) -> Makeup {
+  claim result == resolved(entries, reading, cell, without)
 
   var makeup = Makeup(cell.product)
   for at, entry in entries {
     // So far, the order is what the earlier entries alone would make it.
-    invariant makeup == resolved(entries[..at], reading, cell)
+    invariant makeup == resolved(entries[..at], reading, cell, without)
 
-    if not entry.counts(reading, cell.product, cell.day) { continue }
+    if is_passed_over(entry, reading, cell, without) { continue }
     if replaced_cell(entry, reading, cell) is some((replaced, from)) {
-      makeup = makeup.plus(resolve(entries[..at], reading, replaced), from, cell.day)
+      makeup =
+        makeup.plus(resolve(entries[..at], reading, replaced, without: without), from, cell.day)
     } else {
-      makeup = makeup.after(entry.change, cell.day)
+      makeup = makeup.after(entry.change, cell.day, without)
     }
   }
 

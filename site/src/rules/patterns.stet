@@ -1,21 +1,14 @@
 // A customer's weekly patterns: the one that holds on a day, and those that are planned after it.
 import ./book { Book }
-import ./days { Day, Span, Stamp, last_day }
+import ./days { Day, Stamp }
 import ./endings
-import ./entry { CustomerId, Week, WeeklyLine }
+import ./entry { CustomerId, Week }
 import ./product { ProductId }
 
 pub data Planned { from: Day, week: Week }
 
 // `week` is what holds on `from`, which is never a day whose batch has been started.
-pub data Pattern {
-  customer: CustomerId,
-  key product: ProductId,
-  from: Day,
-  week: Week,
-  later: List<Planned>,
-  ends: Day?,
-}
+pub data Pattern { key product: ProductId, from: Day, week: Week, later: List<Planned>, ends: Day? }
 
 // There's one for each product that can still be ordered by then.
 pub fn patterns(book: Book, customer: CustomerId, from: Day, now: Stamp) -> List<Pattern> {
@@ -38,29 +31,5 @@ fn pattern(book: Book, customer: CustomerId, product: ProductId, from: Day) -> P
     }
   }
 
-  Pattern { customer, product, from, week, later, ends }
-}
-
-// A new week holds until the next one that's planned, unless it's meant to replace those too. So a
-// small correction today can't wipe out next month's pattern, or a replacement that's on its way.
-pub fn Pattern.lines_for(
-  self,
-  book: Book,
-  week: Week,
-  start: Day,
-  replaces_later: Bool,
-) -> List<WeeklyLine> {
-  next = if replaces_later { none } else { @later.first()?.from }
-  until = next else (@ends else last_day + 1)
-
-  // A started day may have an older pattern than this one, so it's left out unless its own number
-  // has been changed.
-  var spans = List<Span>()
-  for day in start..@from {
-    weekday = book.order(@customer, @product, day).weekday(day)
-    if week[weekday] != @week[weekday] { spans.push(Span { first: day, last: day }) }
-  }
-
-  spans.push(Span { first: @from, last: until - 1 })
-  spans.map(days => WeeklyLine { product: @product, week, days })
+  Pattern { product, from, week, later, ends }
 }

@@ -45,7 +45,7 @@ proof fn entries_in_time_read_alike(entries: [Entry], cell: Cell, reading: Readi
   require every entry in entries { entry.is_in_time(cell.product, cell.day) }
 
   spec concerned = entries.filter(entry => entry.change.concerns(cell.customer, cell.day))
-  claim resolved(concerned, reading, cell) == resolved(concerned, :delivered, cell)
+  claim resolved(concerned, reading, cell, []) == resolved(concerned, :delivered, cell, [])
 
   if entries.last() is some(last) {
     earlier = entries[..entries.size - 1]

@@ -21,7 +21,7 @@ pub fn story(book: Book, cell: Cell) -> List<Step> {
   var steps = List<Step>()
   for at, entry in entries {
     invariant (steps.last()?.after else 0)
-      == resolved(entries[..at], :delivered, cell).order().quantity(cell.day)
+      == resolved(entries[..at], :delivered, cell, []).order().quantity(cell.day)
 
     if not mentions(entry.change, cell) { continue }
 

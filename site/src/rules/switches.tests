@@ -4,8 +4,8 @@ import ./book { Book }
 import ./entry { Change, Opening, Week, Weekly }
 import ./fixtures { ending, holiday, lark, monday, morning, once, pause, rolls, rye, small_book }
 import ./fixtures { sourdough }
-import ./patterns { patterns }
 import ./product { ProductId }
+import ./revisions { revisions }
 
 // Every bread is still open on this day, and the others are counted from it.
 const first = monday + 2
@@ -15,7 +15,7 @@ type What = Int where 0 <= it <= 2
 type Small = Int where 0 <= it <= 6
 
 type Errand =
-  | pattern(What, Small, Small)
+  | pattern(What, Small)
   | call(What, Small, Small?)
   | pause(Small, Bool)
   | holiday(Small, Opening)
@@ -27,8 +27,8 @@ type Switches = one(Small) | two_into_one(Small, Small) | chain(Small, Small)
 
 fn switch_days(switches: Switches) -> (Int, Int) {
   match switches {
-    :one(day) => (first + day, first + day)
-    :two_into_one(day, other) | :chain(day, other) => (first + day, first + other)
+    :one(day) => (first + 1 + day, first + 1 + day)
+    :two_into_one(day, other) | :chain(day, other) => (first + 1 + day, first + 1 + other)
   }
 }
 
@@ -51,19 +51,25 @@ fn enter_pattern(
   count: Int,
   replaces_later: Bool = false,
 ) {
-  shown = patterns(book, lark, start, morning).first_where(it => it.product == product) else return
+  shown = revisions(book, lark, start, morning).first_where(it => it.product == product) else return
   var week: Week = copy shown.week
   for box in boxes { week[box] = count }
-  lines = shown.lines_for(book, week, start, replaces_later)
+  lines = shown.lines_for(book, week, replaces_later)
   book.write(:weekly(Weekly { customer: lark, lines }), morning)
 }
 
-// Its patterns start on `earliest` or later.
-fn run(edit book: Book, errands: [Errand], earliest: Int) {
-  for errand in errands {
+// Its patterns start on `earliest` or later. No two of their sums are alike, since the form only
+// takes a pattern for a plan if it changes the numbers.
+fn run(edit book: Book, errands: [Errand], earliest: Int, scale: Int) {
+  for index, errand in errands {
     match errand {
-      :pattern(what, day, count) =>
-        enter_pattern(edit book, ProductId(what), earliest + day, [0, 1, 2, 3, 4, 5, 6], count)
+      :pattern(what, day) => enter_pattern(
+        edit book,
+        ProductId(what),
+        earliest + day,
+        [0, 1, 2, 3, 4, 5, 6],
+        scale << index,
+      )
       :call(what, day, count) =>
         book.write(once(lark, ProductId(what), first + 3 + day, count), morning)
       :pause(day, is_away) =>
@@ -90,20 +96,21 @@ test "a pattern that starts before a switch gives the same, whichever was entere
   tick: Bool,
 ) {
   set_time_limit(120s)
+  product = if switches is :one(_) { ProductId(what % 2) } else { ProductId(what) }
   (day, other) = switch_days(switches)
   starts = min(first + start, min(day, other) - 1)
 
   // The tick would replace the patterns that were entered between, as it says.
-  replaces_later = tick and not between.any(it => it is :pattern(_, _, _))
+  replaces_later = tick and not between.any(it => it is :pattern(_, _))
   books = [true, false].map(is_pattern_first => {
     var book = small_book()
-    run(edit book, earlier, first)
+    run(edit book, earlier, first, 1000)
     for is_first_turn in [true, false] {
       if is_first_turn == is_pattern_first {
-        enter_pattern(edit book, ProductId(what), starts, boxes + [0], 100, replaces_later)
+        enter_pattern(edit book, product, starts, boxes + [0], 100, replaces_later)
       } else {
         for change in endings_for(switches) { book.write(change, morning) }
-        run(edit book, between, max(day, other))
+        run(edit book, between, max(day, other), 1_000_000)
       }
     }
 

@@ -1,0 +1,109 @@
+import ./entry { Weekly }
+import ./fixtures { ending, holiday, lark, monday, morning, pattern, rolls, small_book, sourdough }
+import ./fixtures { week_of, weekly }
+
+const ones: Week = [1, 1, 1, 1, 1, 1, 1]
+
+fn revise(
+  edit book: Book,
+  product: ProductId,
+  week: Week,
+  start: Day,
+  replaces_later: Bool = false,
+  now: Stamp = morning,
+) {
+  shown = revisions(book, lark, start, now).first_where(it => it.product == product)
+    else panic("the form has that bread")
+  lines = shown.lines_for(book, week, replaces_later)
+  book.write(:weekly(Weekly { customer: lark, lines }), now)
+}
+
+test "a correction keeps a replacement that's on its way, even with the tick" {
+  var book = small_book()
+  book.write(ending(sourdough, monday + 7, [(lark, rolls)]), morning)
+  revise(edit book, rolls, ones, monday, replaces_later: each(false, true))
+  expect week_of(book, lark, rolls) == [10, 1, 1, 1, 1, 1, 1]
+  expect week_of(book, lark, rolls, first: monday + 7) == [2, 3, 4, 5, 6, 7, 8]
+}
+
+test "a whole number is a plan, even if it's the café's own number, and only the tick replaces it" {
+  own: Week = [10, 10, 10, 10, 10, 20, 0]
+  (replaces_later, expected) =
+    each((false, [10, 10, 10, 10, 10, 20, 0]), (true, [2, 3, 4, 5, 6, 7, 8]))
+  var book = small_book()
+  book.write(ending(sourdough, monday + 7, [(lark, rolls)]), morning)
+  revise(edit book, rolls, own, monday + 14)
+  expect revisions(book, lark, monday, morning)[1].later
+    == [Planned { from: monday + 14, week: own }]
+  revise(edit book, rolls, ones, monday + 2, replaces_later: replaces_later)
+  expect week_of(book, lark, rolls, first: monday + 14) == expected
+}
+
+test "a line that an earlier version cut short at the switch isn't taken for a plan" {
+  (product, expected) =
+    each((sourdough, [11, 11, 11, 11, 11, 21, 1]), (rolls, [2, 3, 4, 5, 6, 7, 8]))
+  var book = small_book()
+  book.write(ending(sourdough, monday + 7, [(lark, rolls)]), morning)
+  line = WeeklyLine {
+    product,
+    week: List.filled(7, 0),
+    days: Span { first: monday + 2, last: monday + 6 },
+  }
+
+  book.write(:weekly(Weekly { customer: lark, lines: [line] }), morning)
+  expect week_of(book, lark, rolls, first: monday + 7) == [11, 12, 13, 14, 15, 26, 7]
+  revise(edit book, product, ones, monday + 3)
+  expect week_of(book, lark, rolls, first: monday + 7) == expected
+}
+
+test "a pattern that's too late for the old bread can be in time for its replacement" {
+  var book = small_book()
+  book.write(ending(sourdough, monday + 2, [(lark, rolls)]), morning)
+  evening = Stamp { day: monday, minute: 18 * 60 }
+  revise(edit book, sourdough, ones, monday + 1, now: evening)
+  expect week_of(book, lark, sourdough) == [1, 2, 0, 0, 0, 0, 0]
+  expect week_of(book, lark, rolls) == [10, 10, 11, 11, 11, 21, 1]
+  expect revisions(book, lark, monday + 1, evening).map(it => (it.week, it.later.size))[..2]
+    == [(ones, 0), ([10, 10, 10, 10, 10, 20, 0], 0)]
+}
+
+test "the form never shows a whole number for a pattern that the old bread is added to" {
+  var book = small_book()
+  book.write(ending(rolls, monday + 2, [(lark, sourdough)]), morning)
+  book.write(pattern(lark, sourdough, ones, monday + 2), morning)
+  shown = revisions(book, lark, monday + 1, Stamp { day: monday, minute: 18 * 60 })[0]
+  expect shown.week == [1, 2, 3, 4, 5, 6, 7] and shown.later.map(it => it.week) == [ones]
+}
+
+type Offset = Int where 0 <= it <= 6
+
+test "changing one box asks for that number on its own days, and for nothing on any other" (
+  earlier_starts: List<Offset>,
+  festival: Offset,
+  start: Offset,
+  box: Offset,
+) {
+  var book = small_book()
+  long_ago = Stamp { day: -10, minute: 0 }
+  book.write(holiday(monday + festival, monday + festival, :like_sunday), long_ago)
+  for index, offset in earlier_starts {
+    book.write(weekly(lark, sourdough, List.filled(7, index), first: monday + offset), long_ago)
+  }
+
+  (from, evening) = (monday + start, Stamp { day: monday, minute: 18 * 60 })
+  shown = revisions(book, lark, from, evening)[0]
+  var week = copy shown.week
+  week[box] = 9999
+  lines = shown.lines_for(book, week, false)
+  changed = book.with_change(:weekly(Weekly { customer: lark, lines }), evening, "", true)
+  until = shown.later.first()?.from else last_day
+  for day in monday..monday + 14 {
+    own_box = if day == monday + festival { 6 } else { (day - monday) % 7 }
+    expect changed.quantity(lark, sourdough, day)
+      == if own_box == box and from <= day < until {
+        9999
+      } else {
+        book.quantity(lark, sourdough, day)
+      }
+  }
+}
