@@ -69,3 +69,103 @@ test "from the switch on, the replacement's cutoff says what's too late" {
     "5 Country sourdough, 6 Seeded rye, 8 Sandwich loaf",
   ]
 }
+
+test "a pattern's form says what carries over" {
+  set_time_limit(120s)
+  tab = open_after(0s)
+  enter_the_switch(tab)
+  (cafe, date, bread, note) = each(
+    (
+      kiosk,
+      "2027-03-31",
+      "Croissant",
+      "Croissant is discontinued from Thu, Apr 1, and this carries over to Cinnamon bun.",
+    ),
+    (
+      "The Lark",
+      "2027-03-31",
+      "Croissant",
+      "Croissant is discontinued from Thu, Apr 1, and this won't carry over to a replacement.",
+    ),
+    (
+      kiosk,
+      "2027-03-31",
+      "Cinnamon bun",
+      "From Thu, Apr 1, the order of Croissant is added to this Cinnamon bun.",
+    ),
+    (
+      kiosk,
+      "2027-04-01",
+      "Cinnamon bun",
+      "This is the whole number of Cinnamon bun, including what replaces Croissant.",
+    ),
+  )
+  edit_pattern(tab, cafe, date, bread, ["Monday"], "7")
+  expect read(tab, ".plan") == [note]
+  tab.click("Save")
+  expect read(open_tab("/?date=2027-04-05"), ".line[aria-label$='Cinnamon bun for {cafe}?'] b")
+    == match (cafe, date, bread) {
+      ("The Lark", _, _) => []
+      (_, _, "Croissant") => ["19"]
+      (_, "2027-03-31", _) => ["27"]
+      else => ["7"]
+    }
+}
+
+test "it names the whole numbers that it leaves alone, and a replacement's own replacement" {
+  tab = open_after(0s)
+  enter_the_switch(tab)
+  take_call(tab, kiosk, "2027-04-05", "Cinnamon bun", "50")
+  expect read(tab, ".whole") == ["The whole number, including what replaces Croissant"]
+  tab.click("Save")
+  discontinue(tab, "Cinnamon bun", "2027-04-08", "Brioche roll")
+  set_mondays(tab, "2027-04-19", "Brioche roll", "25")
+  edit_pattern(tab, kiosk, "2027-03-08", "Croissant", ["Monday"], "1")
+  expect read(tab, ".plan") == [
+    "Croissant is discontinued from Thu, Apr 1, and this carries over to Cinnamon bun.",
+    "Cinnamon bun is discontinued from Thu, Apr 8, and this carries over to Brioche roll.",
+    "It doesn't alter the whole number that was entered, 50 × Cinnamon bun on Mon, Apr 5.",
+    "It doesn't alter the whole number that was entered, Brioche roll from Mon, Apr 19: Mon 25, Tue–Fri 32, Sat 16.",
+  ]
+  tab.click("Save")
+  expect ["2027-04-05", "2027-04-12", "2027-04-19"].map(date => delivery(tab, kiosk, date))
+    == ["50 Cinnamon bun", "13 Brioche roll", "25 Brioche roll"]
+}
+
+// Each step of the explanation, with the number that it leaves.
+fn explanation(tab: BrowserTab, date: Str, count: Int) -> List<Text> {
+  _ = delivery(tab, kiosk, date)
+  tab.click("Why {count} Cinnamon bun for {kiosk}?")
+  steps = read(tab, ".story .what, .story .carried, .story .running")
+  tab.click("Close")
+  steps
+}
+
+test "an explanation says what carries over" {
+  tab = open_after(0s)
+  enter_the_switch(tab)
+  set_mondays(tab, "2027-04-12", "Cinnamon bun", "25")
+  set_mondays(tab, "2027-03-08", "Cinnamon bun", "15")
+  set_mondays(tab, "2027-03-08", "Croissant", "30")
+  expect explanation(tab, "2027-04-05", 45) == [
+    "Weekly pattern: 12 every Monday",
+    "12",
+    "20 in place of Croissant",
+    "32",
+    "Weekly pattern: 15 every Monday",
+    "20 carried over from Croissant",
+    "35",
+    "Weekly pattern of Croissant: 30 every Monday",
+    "30 carried over from Croissant",
+    "45",
+  ]
+  not_carried = "Nothing carried over from Croissant, since the whole number was entered"
+  expect explanation(tab, "2027-04-12", 25)[4..] == [
+    "Weekly pattern: 25 every Monday",
+    not_carried,
+    "25",
+    "Weekly pattern of Croissant: 30 every Monday",
+    not_carried,
+    "25",
+  ]
+}

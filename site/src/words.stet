@@ -4,8 +4,9 @@ import time
 import ./office
 import ./rules/days { Day, Minute, Span, Stamp, Weekday, date_of, last_day, weekday_of }
 import ./rules/entry { Cell, Opening, Week }
-import ./rules/product { Cutoff }
+import ./rules/product { Cutoff, ProductId }
 import ./rules/stretches { Stretch }
+import ./rules/switches { WholeNumber }
 
 pub fn weekday(index: Weekday, short: Bool = true) -> Text {
   locale.weekday_name(index + 1, short: short)
@@ -78,10 +79,20 @@ pub fn week(counts: Week) -> Text {
   if runs.is_empty() { "none" } else { runs.join(", ") }
 }
 
+pub fn bread(id: ProductId) -> Text { office.book.product(id).recipe.name }
+
+// As in "50 × Cinnamon bun on Mon, Apr 5" or "Cinnamon bun from Mon, Apr 12: Mon–Fri 25".
+pub fn whole_number(it: WholeNumber) -> Text {
+  match it.amount {
+    :once(count) => "{count} × {bread(it.product)} on {day(it.day)}"
+    :weekly(counts) => "{bread(it.product)} from {day(it.day)}: {week(counts)}"
+  }
+}
+
 // As in "12 × Croissant".
 pub fn amount(cell: Cell) -> Text {
   quantity = office.book.quantity(cell.customer, cell.product, cell.day)
-  "{quantity} × {office.book.product(cell.product).recipe.name}"
+  "{quantity} × {bread(cell.product)}"
 }
 
 pub fn capitalized(text: Str) -> Text {

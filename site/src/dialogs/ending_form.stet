@@ -63,7 +63,9 @@ pub view EndingForm(product: ProductId) {
       }
     </ul>
     <p class="muted">
-      "A replacement is added piece for piece to what the café already has of it."
+      "A replacement is added piece for piece to what the café already has of it. "
+      "A weekly pattern of either bread that starts before the switch carries over, even if it's entered later. "
+      "A café with no replacement here gets none."
     </p>
   </ChangeForm>
 }

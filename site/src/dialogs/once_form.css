@@ -12,6 +12,7 @@
 
 .what { flex: 1; min-width: 0; overflow-wrap: anywhere; }
 .what .tag { margin-inline-start: 0.5rem; white-space: nowrap; }
+.whole { display: block; color: var(--exception); }
 .stepper { display: flex; gap: 0.25rem; }
 .stepper input { width: 3.75rem; font-weight: 600; text-align: center; }
 .changed input { background: var(--exception-wash); }

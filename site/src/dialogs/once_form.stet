@@ -87,6 +87,10 @@ view AmountRow(cell: Cell, typed: Text?, on.type: Text) {
   live text = typed else "{@order.quantity(cell.day)}"
   live amount = read_amount(@text)
 
+  // Once a switch has come, the old bread's order can't change, so there's nothing to tell.
+  live replaced = office.book.makeup(cell).usual
+    .filter(share => share.switch_day() is some(from) and from > office.today)
+
   fn step(by: Int) { on.type("{((@amount else 0) + by).clamp(0, max_amount)}") }
 
   <li class.changed={@amount != @order.usual(cell.day)}>
@@ -95,6 +99,11 @@ view AmountRow(cell: Cell, typed: Text?, on.type: Text) {
       <b>{@recipe.name}</b>
       if @amount != @order.usual(cell.day) {
         <small class="tag">"Usually {@order.usual(cell.day)}"</small>
+      }
+      for share in @replaced key share.product {
+        <small class="whole">
+          "The whole number, including what replaces {words.bread(share.product)}"
+        </small>
       }
       <CutoffNote product={cell.product} day={cell.day}/>
     </div>

@@ -8,6 +8,7 @@ import ../rules/endings
 import ../rules/entry { Change, CustomerId, Week, Weekly, WeeklyLine }
 import ../rules/product { ProductId }
 import ../rules/revisions { Revision, revisions }
+import ../rules/switches
 import ../words
 import ./change_form { ChangeForm, Draft }
 import ./dates { DateField, Unfinished, coming_day }
@@ -85,11 +86,36 @@ view Plans(pattern: Revision) {
       "{@name} is planned to change on {words.day(next.from)}, to {words.week(next.week)}."
     </p>
   }
-  if endings.discontinued_from(office.book, pattern.product) is some(end) {
-    <p class="plan">
-      "{@name} is discontinued from {words.day(end)}, and this won't carry over to a replacement."
-    </p>
+  for note in carry_notes(pattern) { <p class="plan">{note}</p> }
+}
+
+// What's added to this pattern at a switch, and where the pattern goes at its own.
+fn carry_notes(pattern: Revision) -> List<Text> {
+  var notes = List<Text>()
+  for (replaced, from) in switches.taken_over(office.book, pattern.customer, pattern.product) {
+    (name, old_name) = (words.bread(pattern.product), words.bread(replaced))
+    if from > pattern.start {
+      notes.push("From {words.day(from)}, the order of {old_name} is added to this {name}.")
+    } else if from > office.today {
+      notes.push("This is the whole number of {name}, including what replaces {old_name}.")
+    }
   }
+
+  onward = endings.onward(endings.standing(office.book), pattern.customer, pattern.product)
+  for ending in onward {
+    outcome = match ending.replacement_for(pattern.customer) {
+      some(next) => "carries over to {words.bread(next)}"
+      none => "won't carry over to a replacement"
+    }
+
+    name = words.bread(ending.product)
+    notes.push("{name} is discontinued from {words.day(ending.from)}, and this {outcome}.")
+  }
+
+  own = onward.first() else return notes
+  notes + switches.whole_numbers(office.book, own, pattern.customer).map(whole => {
+    "It doesn't alter the whole number that was entered, {words.whole_number(whole)}."
+  })
 }
 
 fn read_box(text: Str) -> Int? {

@@ -28,6 +28,7 @@
 .story li.missed::before { background: var(--card); box-shadow: inset 0 0 0 2px var(--late); }
 .story small { display: block; width: fit-content; }
 .story small:not(.tag) { color: var(--muted-foreground); }
+.story small.carried { color: var(--exception); }
 .what { font-weight: 600; }
 .missed .what { text-decoration: line-through; }
 .running { color: var(--muted-foreground); font-size: 1.2rem; }

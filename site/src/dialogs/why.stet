@@ -4,7 +4,8 @@ import ../desk
 import ../office
 import ../parts/bake_list { CutoffNote }
 import ../parts/loaf { Loaf }
-import ../rules/entry { Cell }
+import ../rules/entry { Cell, WeeklyLine }
+import ../rules/shares { share_of }
 import ../rules/story { Step, story }
 import ../words
 
@@ -38,6 +39,9 @@ view StoryStep(step: Step, cell: Cell) {
   <li class.missed={step.timing == :too_late}>
     <div>
       <p class="what">{what_happened(step, cell)}</p>
+      if step.timing != :too_late {
+        for note in carry_notes(step, cell) { <small class="carried">{note}</small> }
+      }
       <small>
         "Entered {words.moment(step.entry.written)}"
         if not step.entry.note.is_blank() { " · {step.entry.note}" }
@@ -54,11 +58,7 @@ view StoryStep(step: Step, cell: Cell) {
 
 fn what_happened(step: Step, cell: Cell) -> Text {
   match step.entry.change {
-    :weekly(weekly) => {
-      line = weekly.lines.first_where(it => it.product == cell.product and it.days.has(cell.day))
-        else panic("a story only has the entries that mention its product")
-      "Weekly pattern: {line.week[step.weekday]} every {words.weekday(step.weekday, short: false)}"
-    }
+    :weekly(_) => step.lines(cell.day).map(line => pattern_text(line, step, cell)).join(". ")
     :once(once) => match once.lines.first_where(it => it.product == cell.product)?.quantity {
       some(count) => "One-time change to {count}"
       none => "Back to the usual order"
@@ -67,8 +67,26 @@ fn what_happened(step: Step, cell: Cell) -> Text {
     :holiday(holiday) => "Holiday: {words.opening(holiday.opening)}"
     :ending(ending) if ending.product == cell.product =>
       "Discontinued from {words.day(ending.from)}"
-    :ending(ending) => {
-      "{step.after - step.before} in place of {office.book.product(ending.product).recipe.name}"
-    }
+    :ending(ending) => "{step.after - step.before} in place of {words.bread(ending.product)}"
   }
+}
+
+fn pattern_text(line: WeeklyLine, step: Step, cell: Cell) -> Text {
+  whose = if line.product == cell.product { "" } else { " of {words.bread(line.product)}" }
+  weekday = words.weekday(step.weekday, short: false)
+  "Weekly pattern{whose}: {line.week[step.weekday]} every {weekday}"
+}
+
+// After a new pattern, what each bread that this one replaces adds to it.
+fn carry_notes(step: Step, cell: Cell) -> List<Text> {
+  if step.entry.change is not :weekly(_) { return [] }
+  delivered = step.makeup.delivered(cell.day)
+  step.makeup.usual[1..].map(replaced => {
+    name = words.bread(replaced.product)
+    if share_of(delivered, replaced.product) is some(share) and not share.is_covered() {
+      "{share.quantity()} carried over from {name}"
+    } else {
+      "Nothing carried over from {name}, since the whole number was entered"
+    }
+  })
 }

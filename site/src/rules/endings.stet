@@ -20,12 +20,24 @@ pub fn ending_of(book: Book, product: ProductId) -> Ending? {
 
 pub fn discontinued_from(book: Book, product: ProductId) -> Day? { ending_of(book, product)?.from }
 
+// The endings that a café's order of a bread goes through, in turn.
+pub fn onward(endings: [Ending], customer: CustomerId, bread: ProductId) -> List<Ending> {
+  var product = bread, passed = List<Ending>()
+  for ending in endings {
+    if ending.product != product { continue }
+    passed.push(ending)
+    product = ending.replacement_for(customer) else break
+  }
+
+  passed
+}
+
 // The bread that goes out for a cell's order, which is its own unless that has been replaced.
 pub fn baked_as(endings: [Ending], cell: Cell) -> ProductId {
   var product = cell.product
-  for ending in endings {
-    if ending.product != product or ending.from > cell.day { continue }
-    product = ending.replacement_for(cell.customer) else product
+  for ending in onward(endings, cell.customer, cell.product) {
+    if ending.from > cell.day { break }
+    product = ending.replacement_for(cell.customer) else break
   }
 
   product

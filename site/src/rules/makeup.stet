@@ -16,7 +16,7 @@ pub type Makeup {
   is_discontinued: Bool = false,
 }
 
-fn Makeup.new(product: ProductId) -> Makeup { Makeup { product, usual: [Share { product }] } }
+pub fn Makeup.new(product: ProductId) -> Makeup { Makeup { product, usual: [Share { product }] } }
 
 pub fn Makeup.order(self) -> Order {
   week: List<Count> = List.filled_by(7, weekday => @usual.sum(share => share.on(weekday)))
@@ -72,14 +72,11 @@ fn Makeup.after(take self, change: Change, day: Day, without: [Ending]) -> Makeu
 }
 
 // The shares that add up to what's delivered.
-fn Makeup.delivered(self, day: Day) -> List<Share> {
+pub fn Makeup.delivered(self, day: Day) -> List<Share> {
   if not @once.is_empty() and not @is_discontinued { return @once }
-  if @is_discontinued or @is_paused or @opening == :closed {
-    return [Share { product: @product, once: 0 }]
-  }
-
+  once: Count? = if @is_discontinued or @is_paused or @opening == :closed { 0 } else { none }
   weekday = Order { opening: @opening }.weekday(day)
-  @usual.map(share => Share { ..share, once: none, weekday })
+  @usual.map(share => Share { ..share, once, weekday })
 }
 
 // Takes on the order of a product that's discontinued from the day `from`, on top of this one. A

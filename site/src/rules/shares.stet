@@ -29,9 +29,12 @@ pub fn Share.quantity(self) -> Count { @once else @on(@weekday) }
 
 pub fn Share.starts_after(self, day: Day) -> Bool { @starts is some(start) and start > day }
 
+// The day from which it's part of another bread's order, if it is.
+pub fn Share.switch_day(self) -> Day? { @route.last()?.from }
+
 // It can't reach the new bread before it has reached the old one.
 pub fn Share.moved(self, into: ProductId, from: Day) -> Share {
-  Share { ..self, route: @route + [Move { into, from: max(from, @route.last()?.from else from) }] }
+  Share { ..self, route: @route + [Move { into, from: max(from, @switch_day() else from) }] }
 }
 
 // Whether it joins the line's bread after the line starts, and so is added on top of it.
@@ -60,6 +63,10 @@ fn Share.after(self, lines: [WeeklyLine]) -> Share {
   route = @route.map(move => move.after(lines))
   line = lines.first_where(it => it.product == @product) else return Share { ..self, route }
   Share { ..self, route, week: line.week, starts: line.start() }
+}
+
+pub fn share_of(shares: [Share], product: ProductId?) -> read Share? {
+  shares.first_where(share => share.product == product)
 }
 
 // The shares after these lines of a new pattern.

@@ -1,15 +1,22 @@
 // Explains a quantity, as the entries that led to it.
 import ./book { Book }
-import ./days { Weekday }
-import ./entry { Cell, Change, Count, Entry }
-import ./makeup { resolve, resolved }
+import ./days { Day, Weekday }
+import ./entry { Cell, Change, Count, Entry, WeeklyLine }
+import ./makeup { Makeup, resolve, resolved }
 import ./product { ProductId }
 
 pub type Timing = in_time | overruled | too_late
 
 // `before` and `after` are the quantity on either side of this entry. `weekday` is the one whose
-// number the day went by then, which a holiday can make Sunday.
-pub data Step { entry: Entry, timing: Timing, before: Count, after: Count, weekday: Weekday }
+// number the day went by then, which a holiday can make Sunday, and `makeup` is the order then.
+pub data Step {
+  entry: Entry,
+  timing: Timing,
+  before: Count,
+  after: Count,
+  weekday: Weekday,
+  makeup: Makeup,
+}
 
 pub fn story(book: Book, cell: Cell) -> List<Step> {
   // It ends with what's delivered, and an empty one means that nothing is.
@@ -18,19 +25,21 @@ pub fn story(book: Book, cell: Cell) -> List<Step> {
   claim every step in result { book.entries.has(step.entry) }
 
   entries = book.entries_for(cell.customer, cell.day)
-  var steps = List<Step>()
+  var steps = List<Step>(), makeup = Makeup(cell.product)
   for at, entry in entries {
-    invariant (steps.last()?.after else 0)
-      == resolved(entries[..at], :delivered, cell, []).order().quantity(cell.day)
+    invariant makeup == resolved(entries[..at], :delivered, cell, [])
+    invariant (steps.last()?.after else 0) == makeup.order().quantity(cell.day)
 
-    if not mentions(entry.change, cell) { continue }
+    if not mentions(entry.change, cell, makeup) { continue }
 
     // What was entered after the day had passed is only told if it counts.
     if entry.written.day > cell.day and timing(entry, cell) == :too_late { continue }
-    before = resolve(entries[..at], :delivered, cell).order().quantity(cell.day)
-    order = resolve(entries[..at + 1], :delivered, cell).order()
+    before = makeup.order().quantity(cell.day)
+    makeup = resolve(entries[..at + 1], :delivered, cell)
+    order = makeup.order()
     (after, weekday) = (order.quantity(cell.day), order.weekday(cell.day))
-    step = Step { entry, timing: timing(entry, cell), before, after, weekday }
+    step = Step { entry, timing: timing(entry, cell), before, after, weekday, makeup }
+    if after == before and gave_way(step, cell.day) { continue }
 
     // Patterns that were simply replaced have no part in the answer.
     is_fresh_start = entry.change is :weekly(_) and step.timing == :in_time
@@ -60,9 +69,19 @@ fn timing(entry: Entry, cell: Cell) -> Timing {
   if entry.counts(:delivered, cell.product, cell.day) { :overruled } else { :too_late }
 }
 
-fn mentions(change: Change, cell: Cell) -> Bool {
+// A pattern's lines for this order, which may be of a bread that it replaces.
+pub fn Step.lines(self, day: Day) -> List<WeeklyLine> {
+  :weekly(weekly) = @entry.change else return []
+  weekly.lines.filter(line => @makeup.follows(line, day))
+}
+
+fn gave_way(step: Step, day: Day) -> Bool {
+  step.entry.change is :weekly(_) and step.lines(day).all(line => line.keeps_later)
+}
+
+fn mentions(change: Change, cell: Cell, makeup: Makeup) -> Bool {
   match change {
-    :weekly(weekly) => weekly.lines.any(it => it.product == cell.product and it.days.has(cell.day))
+    :weekly(weekly) => weekly.lines.any(line => makeup.follows(line, cell.day))
     :once(once) => once.lines.any(line => line.product == cell.product)
     :pause(_) | :holiday(_) => true
     :ending(ending) =>

@@ -8,7 +8,6 @@ import ../backup
 import ../office
 import ../parts/frame { Frame }
 import ../rules/entry { Change, CustomerId, Ending, Once, Weekly }
-import ../rules/product { ProductId }
 import ../rules/story
 import ../words
 
@@ -113,23 +112,22 @@ fn weekly_summary(weekly: Weekly) -> Text {
 
   // A bread has a line more for each started day that it was meant to change.
   weeks = Set.of(weekly.lines.map(line => (line.product, line.week))).keys()
-  lines = weeks.map(((product, week)) => "{bread_name(product)}: {words.week(week)}.")
+  lines = weeks.map(((product, week)) => "{words.bread(product)}: {words.week(week)}.")
   "Weekly{from}. {lines.join(" ")}"
 }
 
 fn once_summary(once: Once) -> Text {
   lines = once.lines.map(line => match line.quantity {
-    some(count) => "{count} × {bread_name(line.product)}"
-    none => "the usual {bread_name(line.product)}"
+    some(count) => "{count} × {words.bread(line.product)}"
+    none => "the usual {words.bread(line.product)}"
   })
 
   "Just for {words.day(once.day)}: {locale.list(lines)}."
 }
 
 fn ending_summary(ending: Ending) -> Text {
-  swaps = ending.replacements.map(it => " {cafe_name(it.customer)} gets {bread_name(it.product)}.")
-  "{bread_name(ending.product)} is discontinued from {words.day(ending.from)}.{swaps.join("")}"
+  swaps = ending.replacements.map(it => " {cafe_name(it.customer)} gets {words.bread(it.product)}.")
+  "{words.bread(ending.product)} is discontinued from {words.day(ending.from)}.{swaps.join("")}"
 }
 
 fn cafe_name(id: CustomerId) -> Text { office.book.customer(id).name }
-fn bread_name(id: ProductId) -> Text { office.book.product(id).recipe.name }
