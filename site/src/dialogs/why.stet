@@ -68,6 +68,7 @@ fn what_happened(step: Step, cell: Cell) -> Text {
     :ending(ending) if ending.product == cell.product =>
       "Discontinued from {words.day(ending.from)}"
     :ending(ending) => "{step.after - step.before} in place of {words.bread(ending.product)}"
+    :called_off(ending) => "{words.bread(ending.product)} is kept after all"
   }
 }
 

@@ -1,7 +1,8 @@
 // Turns what has been typed into a form into a change. Each gives none if nothing would change.
 import ./book { Book }
 import ./days { Day }
-import ./entry { Change, Count, CustomerId, Once, OnceLine }
+import ./endings
+import ./entry { Cell, Change, Count, CustomerId, Once, OnceLine }
 import ./product { ProductId }
 
 // More than this in one box is taken for a slip of the keys.
@@ -31,7 +32,20 @@ pub fn once_change(
     if orders.all(order => order.quantity(day) == amount) { continue }
     is_usual = orders.all(order => order.usual(day) == amount)
     lines.push(OnceLine { product, quantity: if is_usual { none } else { amount } })
+    if is_usual {
+      lines.append(withdrawn(book, Cell { customer, product, day }))
+    }
   }
 
   if lines.is_empty() { none } else { :once(Once { customer, day, lines }) }
+}
+
+// Going back to the usual order of a replacement ends the one-time changes of the breads that it
+// replaces too, so that they don't return if one of those is kept after all.
+fn withdrawn(book: Book, cell: Cell) -> List<OnceLine> {
+  standing = endings.standing(book)
+  book.makeup(cell).usual[1..]
+    .map(share => share.product)
+    .filter(product => not book.makeup(Cell { ..cell, product }, without: standing).once.is_empty())
+    .map(product => OnceLine { product, quantity: none })
 }

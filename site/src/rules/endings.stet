@@ -1,14 +1,19 @@
 // Finds the orders that discontinuing a product would affect.
 import ./book { Book }
 import ./days { Day, Stamp }
-import ./entry { Cell, CustomerId, Ending, Week, empty_week }
+import ./entry { Cell, CustomerId, Ending, Replacement, Week, empty_week }
 import ./product { ProductId }
 
-// Oldest first, so a replacement's own ending comes after the one that brought it.
+// Those that haven't been called off. They're oldest first, so a replacement's own ending comes
+// after the one that brought it.
 pub fn standing(book: Book) -> List<Ending> {
   var endings = List<Ending>()
   for entry in book.entries {
-    if entry.change is :ending(ending) { endings.push(ending) }
+    match entry.change {
+      :ending(ending) => endings.push(ending)
+      :called_off(ending) => endings.retain(it => it != ending)
+      else => {}
+    }
   }
 
   endings
@@ -78,6 +83,27 @@ pub fn earliest_switch(book: Book, ending: Ending, now: Stamp) -> Day {
   own = book.product(ending.product).first_open(now)
   others = ending.replacements.map(it => book.product(it.product).first_open(now))
   max(own, others.max() else own)
+}
+
+// An ending can be called off until its first day is started, for the bread or for any that
+// replaces it. That includes a replacement's own replacement, from the day when it takes over.
+pub fn can_call_off(book: Book, ending: Ending, now: Stamp) -> Bool {
+  claim if result { not book.is_started(ending.product, ending.from, now) }
+  claim if result {
+    every it in ending.replacements { not book.is_started(it.product, ending.from, now) }
+  }
+
+  endings = standing(book)
+  if not endings.has(ending) or ending.from < earliest_switch(book, ending, now) { return false }
+  for Replacement { customer, product } in ending.replacements {
+    var day = ending.from
+    for next in onward(endings, customer, product) {
+      day = max(day, next.from)
+      if book.is_started(next.replacement_for(customer) else break, day, now) { return false }
+    }
+  }
+
+  true
 }
 
 // `week` is the first weekly pattern that has the product, which may not have begun yet.

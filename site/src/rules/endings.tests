@@ -1,5 +1,8 @@
-import ./fixtures { ending, lark, monday, morning, once, pause, rolls, rye, small_book }
-import ./fixtures { sourdough, week_of, weekly, wren }
+import ./days { Span }
+import ./drafts { once_change }
+import ./entry { Weekly, WeeklyLine }
+import ./fixtures { called_off, ending, lark, monday, morning, once, pause, rolls, rye, small_book }
+import ./fixtures { noon, sourdough, week_of, weekly, wren }
 
 test "a replacement takes over the weekly pattern and the one-time changes" {
   var book = small_book()
@@ -51,4 +54,68 @@ test "an order that moved late is affected by its new product's ending" {
   var book = small_book()
   book.write(ending(sourdough, monday, [(wren, rolls)]), morning)
   expect affected_orders(book, rolls, monday + 1).map(it => it.customer) == [lark, wren]
+}
+
+fn can_keep(book: Book, product: ProductId, day: Day, minute: Int) -> Bool {
+  can_call_off(book, ending_of(book, product) else panic("it has one"), Stamp { day, minute })
+}
+
+test "an ending can be called off until the earliest cutoff of its first day" {
+  (product, replacement, closes_on) = each<(ProductId, ProductId?, Day)>(
+    (rolls, none, monday + 6),
+    (rolls, rye, monday + 5),
+    (sourdough, rolls, monday + 5),
+  )
+  var book = small_book()
+  swaps: List<(CustomerId, ProductId)> = if replacement is some(it) { [(lark, it)] } else { [] }
+  book.write(ending(product, monday + 7, swaps), morning)
+  expect can_keep(book, product, closes_on, noon - 1)
+  expect not can_keep(book, product, closes_on, noon)
+}
+
+test "a replacement's replacement counts too, from the day when it takes over" {
+  (takes_over, is_allowed) = each((monday + 3, false), (monday + 7, false), (monday + 8, true))
+  var book = small_book()
+  buns = book.add_product(book.product(rolls).recipe)
+  book.write(ending(rolls, monday + 7, [(lark, buns)]), morning)
+  book.write(ending(buns, takes_over, [(lark, rye)]), morning)
+  expect can_keep(book, rolls, monday + 5, noon - 1)
+  expect can_keep(book, rolls, monday + 5, noon) == is_allowed
+}
+
+test "an ending is called off once, and the same one can then be entered again" {
+  var book = small_book()
+  switch = ending(sourdough, monday + 3, [(lark, rolls)])
+  for _ in 0..40 {
+    book.write(switch, morning)
+    expect week_of(book, lark, rolls) == [10, 10, 10, 14, 15, 26, 7]
+    first = ending_of(book, sourdough) else panic("it has one")
+    book.write(called_off(switch), morning)
+    expect week_of(book, lark, rolls) == [10, 10, 10, 10, 10, 20, 0]
+    expect current_products(book).size == 3 and not can_call_off(book, first, morning)
+  }
+}
+
+test "a pattern that an earlier version cut short at the switch goes on once that's called off" {
+  var book = small_book()
+  switch = ending(sourdough, monday + 4, [(lark, rolls)])
+  book.write(weekly(lark, sourdough, List.filled(7, 50), first: monday + 6), morning)
+  book.write(switch, morning)
+  days = Span { first: monday + 2, last: monday + 3 }
+  lines = [sourdough, rolls].map(product => WeeklyLine { product, week: List.filled(7, 0), days })
+  book.write(:weekly(Weekly { customer: lark, lines }), morning)
+  expect week_of(book, lark, rolls) == [10, 10, 0, 0, 15, 26, 50]
+  book.write(called_off(switch), morning)
+  expect week_of(book, lark, sourdough) == [1, 2, 0, 0, 0, 0, 50]
+  expect week_of(book, lark, rolls) == [10, 10, 0, 0, 0, 0, 0]
+}
+
+test "a one-time change that was taken back under the replacement's name doesn't return" {
+  var book = small_book()
+  switch = ending(sourdough, monday + 3, [(lark, rolls)])
+  book.write(once(lark, sourdough, monday + 4, 50), morning)
+  book.write(switch, morning)
+  book.write(once_change(book, lark, monday + 4, [(rolls, 15)]) else panic("it was 60"), morning)
+  book.write(called_off(switch), morning)
+  expect [sourdough, rolls].map(it => book.quantity(lark, it, monday + 4)) == [5, 10]
 }

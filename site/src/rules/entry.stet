@@ -71,7 +71,14 @@ pub fn Weekly.continued(self, without: [Ending]) -> List<WeeklyLine> {
   })
 }
 
-pub type Change = weekly(Weekly) | once(Once) | pause(Pause) | holiday(Holiday) | ending(Ending)
+pub type Change =
+  | weekly(Weekly)
+  | once(Once)
+  | pause(Pause)
+  | holiday(Holiday)
+  | ending(Ending)
+  | called_off(Ending)  // The entries before this one are read as though that ending weren't there.
+
 pub Change is Json { tag = :member("kind") }
 
 // Whether a change may have something to say about this customer's delivery on this day.
@@ -81,7 +88,7 @@ pub fn Change.concerns(self, customer: CustomerId, day: Day) -> Bool {
     :once(once) => once.customer == customer and once.day == day
     :pause(pause) => pause.customer == customer and pause.days.has(day)
     :holiday(holiday) => holiday.days.has(day)
-    :ending(ending) => ending.from <= day
+    :ending(ending) | :called_off(ending) => ending.from <= day
   }
 }
 
@@ -110,7 +117,8 @@ pub fn Entry.is_in_time(self, product: ProductId, day: Day) -> Bool {
 pub fn Entry.counts(self, reading: Reading, product: ProductId, day: Day) -> Bool {
   if @is_in_time(product, day) { return true }
 
-  // An ending moves orders between batches with different cutoffs, so it never overrules one.
-  if day < @written.day or @change is :ending(_) { return false }
+  // An ending moves orders between batches with different cutoffs, so it never overrules one. Nor
+  // does calling it off.
+  if day < @written.day or @change is :ending(_) | :called_off(_) { return false }
   reading == :asked or (reading == :delivered and @overrules)
 }

@@ -44,6 +44,11 @@ pub fn ending(product: ProductId, from: Day, swaps: [(CustomerId, ProductId)]) -
   :ending(Ending { product, from, replacements })
 }
 
+pub fn called_off(change: Change) -> Change {
+  :ending(it) = change else panic("only an ending can be called off")
+  :called_off(it)
+}
+
 // Sourdough and rye close at noon two days ahead, and rolls at noon the day before.
 pub fn small_book() -> Book {
   var book = Book()

@@ -68,6 +68,7 @@ fn Makeup.after(take self, change: Change, day: Day, without: [Ending]) -> Makeu
     } else {
       self
     }
+    :called_off(_) => self
   }
 }
 
@@ -106,10 +107,19 @@ fn is_passed_over(entry: Entry, reading: Reading, cell: Cell, without: [Ending])
     or (entry.change is :ending(ending) and without.has(ending))
 }
 
+fn called_off(entry: Entry, cell: Cell) -> Ending? {
+  :called_off(ending) = entry.change else return none
+  if entry.is_in_time(cell.product, cell.day) { ending } else { none }
+}
+
 // What `resolve` works out, in the form that proofs can follow an entry at a time.
 pub spec fn resolved(entries: [Entry], reading: Reading, cell: Cell, without: [Ending]) -> Makeup {
   last = entries.last() else return Makeup(cell.product)
   earlier = entries[..entries.size - 1]
+  if called_off(last, cell) is some(ending) {
+    return resolved(earlier, reading, cell, without + [ending])
+  }
+
   makeup = resolved(earlier, reading, cell, without)
   if is_passed_over(last, reading, cell, without) { return makeup }
   if replaced_cell(last, reading, cell) is some((replaced, from)) {
@@ -125,11 +135,19 @@ pub spec fn resolved(entries: [Entry], reading: Reading, cell: Cell, without: [E
 pub fn resolve(entries: [Entry], reading: Reading, cell: Cell, without: [Ending] = []) -> Makeup {
   claim result == resolved(entries, reading, cell, without)
 
-  var makeup = Makeup(cell.product)
-  for at, entry in entries {
+  // Calling off an ending alters how all the entries before it read, so those come first.
+  var makeup = Makeup(cell.product), done = 0
+  if entries.find_last_where(entry => called_off(entry, cell) is not none) is some(at) {
+    ending = called_off(entries[at], cell) else panic("that's what was found")
+    makeup = resolve(entries[..at], reading, cell, without: without + [ending])
+    done = at + 1
+  }
+
+  for at in done..entries.size {
     // So far, the order is what the earlier entries alone would make it.
     invariant makeup == resolved(entries[..at], reading, cell, without)
 
+    entry = entries[at]
     if is_passed_over(entry, reading, cell, without) { continue }
     if replaced_cell(entry, reading, cell) is some((replaced, from)) {
       makeup =

@@ -164,7 +164,11 @@ pub fn write_as_shown(edit book: Book, request: Request, now: Stamp) -> Bool {
   true
 }
 
-// An ending is never written in part, since a café could be left with neither loaf.
+// An ending is never written or called off in part, since a café could be left with neither loaf.
 pub fn is_late_ending(book: Book, change: Change, now: Stamp) -> Bool {
-  change is :ending(ending) and ending.from < endings.earliest_switch(book, ending, now)
+  match change {
+    :ending(ending) => ending.from < endings.earliest_switch(book, ending, now)
+    :called_off(ending) => not endings.can_call_off(book, ending, now)
+    else => false
+  }
 }

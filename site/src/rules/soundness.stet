@@ -31,7 +31,7 @@ pub fn is_sound_change(book: Book, change: Change) -> Bool {
       })
     :pause(pause) => has_customer(book, pause.customer) and is_span(pause.days)
     :holiday(holiday) => is_span(holiday.days)
-    :ending(ending) => has_product(book, ending.product)
+    :ending(ending) | :called_off(ending) => has_product(book, ending.product)
       and is_day(ending.from)
       and ending.replacements.all(it => {
         has_customer(book, it.customer)

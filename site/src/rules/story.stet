@@ -35,7 +35,9 @@ pub fn story(book: Book, cell: Cell) -> List<Step> {
     // What was entered after the day had passed is only told if it counts.
     if entry.written.day > cell.day and timing(entry, cell) == :too_late { continue }
     before = makeup.order().quantity(cell.day)
-    makeup = resolve(entries[..at + 1], :delivered, cell)
+    next = resolve(entries[..at + 1], :delivered, cell)
+    if entry.change is :called_off(_) and next == makeup { continue }
+    makeup = next
     order = makeup.order()
     (after, weekday) = (order.quantity(cell.day), order.weekday(cell.day))
     step = Step { entry, timing: timing(entry, cell), before, after, weekday, makeup }
@@ -83,7 +85,7 @@ fn mentions(change: Change, cell: Cell, makeup: Makeup) -> Bool {
   match change {
     :weekly(weekly) => weekly.lines.any(line => makeup.follows(line, cell.day))
     :once(once) => once.lines.any(line => line.product == cell.product)
-    :pause(_) | :holiday(_) => true
+    :pause(_) | :holiday(_) | :called_off(_) => true
     :ending(ending) =>
       ending.product == cell.product or ending.replacement_for(cell.customer) == cell.product
   }

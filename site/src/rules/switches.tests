@@ -3,7 +3,7 @@
 import ./book { Book }
 import ./entry { Change, Opening, Week, Weekly }
 import ./fixtures { ending, holiday, lark, monday, morning, once, pause, rolls, rye, small_book }
-import ./fixtures { sourdough }
+import ./fixtures { called_off, sourdough }
 import ./product { ProductId }
 import ./revisions { revisions }
 
@@ -118,4 +118,54 @@ test "a pattern that starts before a switch gives the same, whichever was entere
   })
 
   expect deliveries(books[0]) == deliveries(books[1])
+}
+
+test "once a switch is called off, the orders are as if it had never been entered" (
+  earlier: Errands,
+  switches: Switches,
+  since: Errands,
+  is_first: Bool,
+  after: Errands,
+) {
+  set_time_limit(120s)
+  all = endings_for(switches)
+  dropped = all[if is_first { 0 } else { all.size - 1 }]
+  (day, other) = switch_days(switches)
+
+  // A pattern from a switch on is the whole number, so it would have been typed differently.
+  changes = since.filter(errand => {
+    errand is not :pattern(_, start) or first + start < min(day, other)
+  })
+
+  books = [true, false].map(was_entered => {
+    var book = small_book()
+    run(edit book, earlier, first, 1000)
+    for change in all {
+      if was_entered or change != dropped { book.write(change, morning) }
+    }
+
+    run(edit book, changes, first, 1_000_000)
+    if was_entered { book.write(called_off(dropped), morning) }
+    run(edit book, after, first, 1_000_000_000)
+    book
+  })
+
+  expect deliveries(books[0]) == deliveries(books[1])
+}
+
+test "a whole number stays when its switch is called off, with a later pattern beneath it" {
+  var book = small_book()
+  switch = ending(sourdough, first + 1, [(lark, rolls)])
+  book.write(switch, morning)
+  book.write(once(lark, rolls, first + 2, 50), morning)
+  enter_pattern(edit book, rolls, first + 3, [0, 1, 2, 3, 4, 5, 6], 25)
+  enter_pattern(edit book, rolls, first, [0, 1, 2, 3, 4, 5, 6], 3)
+  :ending(ended) = switch else panic("that's an ending")
+  expect whole_numbers(book, ended, lark) == [
+    WholeNumber { product: rolls, day: first + 2, amount: :once(50) },
+    WholeNumber { product: rolls, day: first + 3, amount: :weekly(List.filled(7, 25)) },
+  ]
+  book.write(called_off(switch), morning)
+  expect deliveries(book).map(days => List.filled_by(8, at => days[at]))[..2]
+    == [[1, 2, 3, 4, 5, 6, 7, 1], [10, 10, 3, 3, 50, 25, 25, 25]]
 }

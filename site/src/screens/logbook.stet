@@ -91,7 +91,7 @@ fn customer_of(change: Change) -> CustomerId? {
     :weekly(weekly) => weekly.customer
     :once(once) => once.customer
     :pause(pause) => pause.customer
-    :holiday(_) | :ending(_) => none
+    :holiday(_) | :ending(_) | :called_off(_) => none
   }
 }
 
@@ -103,6 +103,7 @@ fn summary(change: Change) -> Text {
     :holiday(holiday) =>
       "{words.capitalized(words.span(holiday.days))}, {words.opening(holiday.opening)}."
     :ending(ending) => ending_summary(ending)
+    :called_off(ending) => "{words.bread(ending.product)} is kept after all, and doesn't stop on {words.day(ending.from)}."
   }
 }
 
