@@ -1,7 +1,7 @@
 // Which dialog is open. There's one at a time, over whichever screen asked for it.
 import ./office
 import ./rules/days { Day, Span }
-import ./rules/entry { Cell, CustomerId }
+import ./rules/entry { Cell, CustomerId, Ending }
 import ./rules/product { ProductId }
 
 pub type Paper =
@@ -13,6 +13,7 @@ pub type Paper =
   | pause(CustomerId)
   | resume(CustomerId, Span)
   | ending(ProductId)
+  | keep(Ending)
   | holiday
   | reopen(Span)
 

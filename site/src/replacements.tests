@@ -169,3 +169,74 @@ test "an explanation says what carries over" {
     "25",
   ]
 }
+
+const keep = "Keep making it: Croissant"
+
+// On Tuesday, March 30, at 3:00 PM, the croissants for April 1 would be started.
+const until_cutoff = 29 * 24h + 6h
+
+fn open_form_a_minute_early() -> BrowserTab {
+  first = open_after(0s)
+  enter_the_switch(first)
+  set_mondays(first, "2027-03-08", "Croissant", "30")
+  tab = open_after(until_cutoff - 1m)
+  tab.click("Breads")
+  tab.click(keep)
+  tab
+}
+
+test "a discontinuation can be called off until its cutoff, and the changes since are kept" {
+  tab = open_form_a_minute_early()
+  expect read(tab, ".kept") == []
+  tab.click("Save")
+  expect delivery(tab, kiosk, "2027-04-05") == "30 Croissant, 12 Cinnamon bun"
+  expect delivery(tab, "Harbor Coffee", "2027-04-05") == "12 Croissant, 3 Sandwich loaf"
+  expect explanation(tab, "2027-04-05", 12)[7..] == ["Croissant is kept after all", "12"]
+}
+
+test "at the cutoff it's refused, even from a form that was opened earlier" {
+  tab = open_form_a_minute_early()
+  Device.shift = until_cutoff
+  tab.click("Save")
+  expect read(tab, ".problem")
+    == ["It's too late, since the doughs for the switch have been started."]
+  tab.click("Cancel")
+  expect not tab.is_visible(keep)
+  expect delivery(tab, kiosk, "2027-04-05") == "42 Cinnamon bun"
+}
+
+test "the form names the cafés that keep a whole number" {
+  tab = open_after(0s)
+  enter_the_switch(tab)
+  set_mondays(tab, "2027-04-12", "Cinnamon bun", "25")
+  edit_pattern(tab, "Café Alma", "2027-03-08", "Cinnamon bun", ["Monday"], "9")
+  tab.click("Save")
+  tab.click("Breads")
+  tab.click(keep)
+  expect read(tab, ".kept div > *")
+    == [kiosk, "Cinnamon bun from Mon, Apr 12: Mon 25, Tue–Fri 32, Sat 16"]
+  tab.click("Save")
+  expect ["2027-04-05", "2027-04-12"].map(date => delivery(tab, kiosk, date))
+    == ["20 Croissant, 12 Cinnamon bun", "20 Croissant, 25 Cinnamon bun"]
+}
+
+test "the logbook has both entries, and the bread can be discontinued again" {
+  tab = open_after(0s)
+  enter_the_switch(tab)
+  tab.click(keep)
+  tab.click("Save")
+  changes = read(open_tab("/logbook"), "tbody td").chunks(4).map(row => row[2])
+  expect changes[0] == "Croissant is kept after all, and doesn't stop on Thu, Apr 1."
+  expect changes[1].starts_with("Croissant is discontinued from Thu, Apr 1.")
+  discontinue(tab, "Croissant", "2027-04-08", "Brioche roll")
+  expect ["2027-04-05", "2027-04-12"].map(date => delivery(tab, kiosk, date))
+    == ["20 Croissant, 12 Cinnamon bun", "20 Brioche roll, 12 Cinnamon bun"]
+}
+
+test "two tabs can't both call it off" {
+  (tab, other) = (open_after(0s), open_tab("/breads"))
+  enter_the_switch(tab)
+  for it in [tab, other] { it.click(keep) }
+  for it in [other, tab] { it.click("Save") }
+  expect read(tab, ".problem") == ["This has just been called off or undone."]
+}

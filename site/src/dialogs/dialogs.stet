@@ -5,6 +5,7 @@ import ./bread_form { BreadForm }
 import ./cafe_form { CafeForm }
 import ./ending_form { EndingForm }
 import ./holiday_form { HolidayForm, ReopenForm }
+import ./keep_form { KeepForm }
 import ./once_form { OnceForm }
 import ./pause_form { PauseForm, ResumeForm }
 import ./weekly_form { WeeklyForm }
@@ -26,6 +27,7 @@ pub view Dialogs() {
       :holiday => <HolidayForm/>
       :reopen(days) => <ReopenForm days={days}/>
       :ending(product) => <EndingForm product={product}/>
+      :keep(ending) => <KeepForm ending={ending}/>
       :cafe(id) => <CafeForm id={id}/>
       :bread(id) => <BreadForm id={id}/>
     }

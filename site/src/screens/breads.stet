@@ -86,5 +86,14 @@ view Actions(row: Row) {
     >
       "Discontinue"
     </button>
+  } else if endings.ending_of(office.book, row.id) is some(ending)
+      and endings.can_call_off(office.book, ending, office.now) {
+    <button
+      class="small ghost"
+      aria-label="Keep making it: {row.name}"
+      on.click={desk.open(:keep(ending))}
+    >
+      "Keep making it"
+    </button>
   }
 }
