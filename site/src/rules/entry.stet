@@ -114,6 +114,11 @@ pub fn Entry.is_in_time(self, product: ProductId, day: Day) -> Bool {
   day >= first_open
 }
 
+// Whether it was written between some cutoff for this day and the day's end.
+pub fn Entry.may_be_late(self, day: Day) -> Bool {
+  @written.day <= day and @first_open.any(first => day < first)
+}
+
 pub fn Entry.counts(self, reading: Reading, product: ProductId, day: Day) -> Bool {
   if @is_in_time(product, day) { return true }
 

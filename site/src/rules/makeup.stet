@@ -43,8 +43,12 @@ fn Makeup.with_pattern(take self, weekly: Weekly, day: Day, without: [Ending]) -
   }
 
   if lines.is_empty() { return self }
-  once = patterned(@once, lines.filter(line => @carries_over(line)))
-  Makeup { ..self, usual: patterned(@usual, lines), once }
+  if not @once.is_empty() {
+    @once = patterned(@once, lines.filter(line => @carries_over(line)))
+  }
+
+  @usual = patterned(@usual, lines)
+  self
 }
 
 // A pause or a closing cancels the one-time changes within it, but one that's made later stands.

@@ -37,17 +37,23 @@ pub data Line {
   by_pattern: Count,
 }
 
-// `entries` are those that concern the customer on that day.
-pub fn Line.new(entries: [Entry], cell: Cell) -> Line {
+// `entries` are those that concern the customer on that day. Unless one of them may be late, the
+// three readings are the same, and one will do.
+fn Line.new(entries: [Entry], cell: Cell, may_be_late: Bool) -> Line {
   order = resolve(entries, :delivered, cell).order()
+  quantity = order.quantity(cell.day)
   Line {
     product: cell.product,
     order,
-    quantity: order.quantity(cell.day),
-    at_cutoff: resolve(entries, :at_cutoff, cell).order().quantity(cell.day),
-    asked: resolve(entries, :asked, cell).order().quantity(cell.day),
+    quantity,
+    at_cutoff: if may_be_late { quantity_in(entries, :at_cutoff, cell) } else { quantity },
+    asked: if may_be_late { quantity_in(entries, :asked, cell) } else { quantity },
     by_pattern: if order.is_discontinued { 0 } else { order.week[weekday_of(cell.day)] },
   }
+}
+
+fn quantity_in(entries: [Entry], reading: Reading, cell: Cell) -> Count {
+  resolve(entries, reading, cell).order().quantity(cell.day)
 }
 
 // A line that has dropped to nothing is still listed, so that nobody wonders where it went.
@@ -74,8 +80,9 @@ pub fn Delivery.new(book: Book, customer: CustomerId, day: Day) -> Delivery {
   }
 
   entries = book.entries_for(customer, day)
+  may_be_late = entries.any(entry => entry.may_be_late(day))
   lines = List.filled_by(book.products.size, index => {
-    Line(entries, Cell { customer, product: ProductId(index), day })
+    Line(entries, Cell { customer, product: ProductId(index), day }, may_be_late)
   })
 
   Delivery { customer, lines }
