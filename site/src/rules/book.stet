@@ -50,14 +50,14 @@ pub fn Book.entries_for(self, customer: CustomerId, day: Day) -> List<Entry> {
   @entries.filter(entry => entry.change.concerns(customer, day))
 }
 
-// What `order` works out, in a form that claims can ask of every cell.
+// What `makeup` and `order` work out, in a form that claims can ask of every cell.
+pub spec fn Book.makeup_in(self, cell: Cell, reading: Reading) -> Makeup {
+  entries = @entries.filter(entry => entry.change.concerns(cell.customer, cell.day))
+  resolved(entries, reading, cell, [])
+}
+
 pub spec fn Book.order_in(self, cell: Cell, reading: Reading) -> Order {
-  resolved(
-    @entries.filter(entry => entry.change.concerns(cell.customer, cell.day)),
-    reading,
-    cell,
-    [],
-  ).order()
+  @makeup_in(cell, reading).order()
 }
 
 pub fn Book.order(
@@ -68,6 +68,7 @@ pub fn Book.order(
   reading: Reading = :delivered,
 ) -> Order {
   claim result == @order_in(Cell { customer, product, day }, reading)
+  claim result.quantity(day) == @makeup_in(Cell { customer, product, day }, reading).quantity(day)
 
   resolve(@entries_for(customer, day), reading, Cell { customer, product, day }).order()
 }
@@ -78,6 +79,8 @@ pub fn Book.makeup(
   reading: Reading = :delivered,
   without: [Ending] = [],
 ) -> Makeup {
+  claim if without.is_empty() { result == @makeup_in(cell, reading) }
+
   resolve(@entries_for(cell.customer, cell.day), reading, cell, without: without)
 }
 

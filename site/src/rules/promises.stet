@@ -114,6 +114,10 @@ pub fn a_replacement_loses_no_bread(at: Occasion, ending: Ending, cell: Cell) ->
   (own, moved) = (at.before(cell), at.before(ended))
   (merged, left) = (at.after(:ending(ending), cell), at.after(:ending(ending), ended))
 
+  // The proof has to see the sum worked out, to know that it didn't overflow.
+  sum = at.book.makeup(cell).plus(at.book.makeup(ended), ending.from, cell.day).order()
+  prove merged == sum
+
   left.quantity(cell.day) == 0
     and merged.week == List.filled_by(7, weekday => own.week[weekday] + moved.week[weekday])
     and (own.is_discontinued

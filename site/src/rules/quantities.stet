@@ -1,6 +1,7 @@
 // What weekly patterns and holidays deliver, and what's left when an exception is taken back. Like
 // those in promises.stet, each of these holds for any book.
 import ./entry { Cell, Ending, Holiday, Once, OnceLine, Pause, Weekly, WeeklyLine }
+import ./makeup { a_whole_pattern_is_the_week, a_whole_pattern_leaves_the_day }
 import ./order { Order }
 import ./promises { Occasion }
 
@@ -23,7 +24,9 @@ pub proof fn a_weekly_pattern_is_delivered(
   line: WeeklyLine,
   cell: Cell,
 ) {
-  require at.takes_effect(cell) and weekly.customer == cell.customer
+  require at.takes_effect(cell)
+    and weekly.customer == cell.customer
+    and at.book.makeup_in(cell, :delivered).is_given_whole(weekly, cell.day)
   require weekly.lines.first_where(
     it => it.product == cell.product and it.days.first <= cell.day <= it.days.last
   ) == line
@@ -33,11 +36,19 @@ pub proof fn a_weekly_pattern_is_delivered(
   claim if is_standing(before) and before.opening == :as_usual {
     after.quantity(cell.day) == line.week[(cell.day - 4).floor_mod(7)]
   }
+
+  spec makeup = at.book.makeup_in(cell, :delivered)
+  a_whole_pattern_is_the_week(makeup, weekly, line, cell.day)
+  a_whole_pattern_leaves_the_day(makeup, weekly, cell.day)
 }
 
 pub proof fn a_weekly_pattern_stays_in_its_place(at: Occasion, weekly: Weekly, cell: Cell) {
   require weekly.customer != cell.customer or every line in weekly.lines {
-    line.product != cell.product or cell.day < line.days.first or cell.day > line.days.last
+    is_unrelated = every share in at.book.makeup_in(cell, :delivered).usual {
+      share.product != line.product
+    }
+
+    is_unrelated or cell.day < line.days.first or cell.day > line.days.last
   }
 
   claim at.after(:weekly(weekly), cell) == at.before(cell)
@@ -46,9 +57,17 @@ pub proof fn a_weekly_pattern_stays_in_its_place(at: Occasion, weekly: Weekly, c
 // No new pattern sends bread to a locked door, or wipes out what was agreed on the phone.
 pub proof fn a_weekly_pattern_yields_to_exceptions(at: Occasion, weekly: Weekly, cell: Cell) {
   spec before = at.before(cell)
-  claim if not is_standing(before) or before.opening == :closed {
+  spec is_exception = not is_standing(before) or before.opening == :closed
+
+  // Where a switch has added a one-time change to a standing order, that order can still change.
+  spec is_sum = before.once is not none and not at.book.makeup_in(cell, :delivered).is_called()
+  claim if is_exception
+      and (not is_sum or at.book.makeup_in(cell, :delivered).is_given_whole(weekly, cell.day)) {
     at.after(:weekly(weekly), cell).quantity(cell.day) == before.quantity(cell.day)
   }
+
+  spec makeup = at.book.makeup_in(cell, :delivered)
+  a_whole_pattern_leaves_the_day(makeup, weekly, cell.day)
 }
 
 pub proof fn a_holiday_stays_in_its_place(at: Occasion, holiday: Holiday, cell: Cell) {

@@ -2,8 +2,8 @@
 // delivered, which is proved here, and from then on no amendment alters it.
 import ./book { Book }
 import ./days { Day, Stamp }
-import ./entry { Cell, Entry, Reading }
-import ./makeup { replaced_cell, resolved }
+import ./entry { Cell, Ending, Entry, Reading }
+import ./makeup { also, called_off, replaced_cell, resolved }
 
 // Each batch that an entry notes as started has been started by now, and every later entry notes it
 // too. That's true of a new book, and only setting the book back can make it false.
@@ -37,21 +37,31 @@ pub proof fn an_open_order_reads_alike(book: Book, now: Stamp, cell: Cell, readi
   require notes_hold(book, now) and not book.is_started(cell.product, cell.day, now)
   claim book.order_in(cell, reading) == book.order_in(cell, :delivered)
 
-  entries_in_time_read_alike(book.entries, cell, reading)
+  entries_in_time_read_alike(book.entries, cell, reading, [])
 }
 
-proof fn entries_in_time_read_alike(entries: [Entry], cell: Cell, reading: Reading) {
+proof fn entries_in_time_read_alike(
+  entries: [Entry],
+  cell: Cell,
+  reading: Reading,
+  without: [Ending],
+) {
   require are_in_order(entries)
   require every entry in entries { entry.is_in_time(cell.product, cell.day) }
 
   spec concerned = entries.filter(entry => entry.change.concerns(cell.customer, cell.day))
-  claim resolved(concerned, reading, cell, []) == resolved(concerned, :delivered, cell, [])
+  claim resolved(concerned, reading, cell, without)
+    == resolved(concerned, :delivered, cell, without)
 
   if entries.last() is some(last) {
     earlier = entries[..entries.size - 1]
-    entries_in_time_read_alike(earlier, cell, reading)
+    entries_in_time_read_alike(earlier, cell, reading, without)
+    if called_off(last, cell) is some(ending) {
+      entries_in_time_read_alike(earlier, cell, reading, also(without, ending))
+    }
+
     if replaced_cell(last, reading, cell) is some((replaced, _)) {
-      entries_in_time_read_alike(earlier, replaced, reading)
+      entries_in_time_read_alike(earlier, replaced, reading, without)
     }
   }
 }

@@ -33,7 +33,9 @@ pub fn Share.starts_after(self, day: Day) -> Bool { @starts is some(start) and s
 pub fn Share.switch_day(self) -> Day? { @route.last()?.from }
 
 // It can't reach the new bread before it has reached the old one.
-pub fn Share.moved(self, into: ProductId, from: Day) -> Share {
+fn Share.moved(self, into: ProductId, from: Day) -> Share {
+  claim result.is_covered() == @is_covered()
+
   Share { ..self, route: @route + [Move { into, from: max(from, @switch_day() else from) }] }
 }
 
@@ -67,6 +69,16 @@ fn Share.after(self, lines: [WeeklyLine]) -> Share {
 
 pub fn share_of(shares: [Share], product: ProductId?) -> read Share? {
   shares.first_where(share => share.product == product)
+}
+
+// The shares of a discontinued bread, as they join its replacement.
+pub fn moved(shares: [Share], into: ProductId, from: Day) -> List<Share> {
+  claim result.sum(share => share.quantity()) == shares.sum(share => share.quantity())
+  claim every weekday in 0..7 {
+    result.sum(share => share.on(weekday)) == shares.sum(share => share.on(weekday))
+  }
+
+  shares.map(share => share.moved(into, from))
 }
 
 // The shares after these lines of a new pattern.

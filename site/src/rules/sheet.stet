@@ -2,7 +2,7 @@
 import ./book { Book }
 import ./days { Day, weekday_of }
 import ./entry { Cell, Count, CustomerId, Entry, Reading }
-import ./makeup { resolve }
+import ./makeup { readings_agree, resolve, resolved }
 import ./order { Order }
 import ./product { ProductId, TraySize }
 
@@ -40,6 +40,17 @@ pub data Line {
 // `entries` are those that concern the customer on that day. Unless one of them may be late, the
 // three readings are the same, and one will do.
 fn Line.new(entries: [Entry], cell: Cell, may_be_late: Bool) -> Line {
+  proved require may_be_late or every entry in entries { not entry.may_be_late(cell.day) }
+  claim result.product == cell.product
+  claim result.quantity == resolved(entries, :delivered, cell, []).order().quantity(cell.day)
+  claim result.at_cutoff == resolved(entries, :at_cutoff, cell, []).order().quantity(cell.day)
+  claim result.asked == resolved(entries, :asked, cell, []).order().quantity(cell.day)
+
+  if not may_be_late {
+    proof readings_agree(entries, :at_cutoff, cell, [])
+    proof readings_agree(entries, :asked, cell, [])
+  }
+
   order = resolve(entries, :delivered, cell).order()
   quantity = order.quantity(cell.day)
   Line {
@@ -151,7 +162,7 @@ pub fn Sheet.baked(self) -> Int {
 // One batch by itself, for when the whole sheet isn't needed.
 pub fn batch_of(book: Book, product: ProductId, day: Day, reading: Reading = :delivered) -> Batch {
   claim result.ordered == book.customer_ids()
-    .sum(customer => book.order_in(Cell { customer, product, day }, reading).quantity(day))
+    .sum(customer => book.makeup_in(Cell { customer, product, day }, reading).quantity(day))
   claim result.tray_size == book.product(product).tray_on(day)
 
   quantities = book.customer_ids()

@@ -20,7 +20,7 @@ pub data Step {
 
 pub fn story(book: Book, cell: Cell) -> List<Step> {
   // It ends with what's delivered, and an empty one means that nothing is.
-  claim (result.last()?.after else 0) == book.order_in(cell, :delivered).quantity(cell.day)
+  claim (result.last()?.after else 0) == book.makeup_in(cell, :delivered).quantity(cell.day)
   claim adds_up(result)
   claim every step in result { book.entries.has(step.entry) }
 
@@ -28,7 +28,7 @@ pub fn story(book: Book, cell: Cell) -> List<Step> {
   var steps = List<Step>(), makeup = Makeup(cell.product)
   for at, entry in entries {
     invariant makeup == resolved(entries[..at], :delivered, cell, [])
-    invariant (steps.last()?.after else 0) == makeup.order().quantity(cell.day)
+    invariant (steps.last()?.after else 0) == makeup.quantity(cell.day)
 
     if not mentions(entry.change, cell, makeup) { continue }
 
