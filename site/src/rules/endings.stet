@@ -27,6 +27,8 @@ pub fn discontinued_from(book: Book, product: ProductId) -> Day? { ending_of(boo
 
 // The endings that a café's order of a bread goes through, in turn.
 pub fn onward(endings: [Ending], customer: CustomerId, bread: ProductId) -> List<Ending> {
+  claim if every ending in endings { ending.product != bread } { result.is_empty() }
+
   var product = bread, passed = List<Ending>()
   for ending in endings {
     if ending.product != product { continue }
@@ -91,6 +93,15 @@ pub fn can_call_off(book: Book, ending: Ending, now: Stamp) -> Bool {
   claim if result { not book.is_started(ending.product, ending.from, now) }
   claim if result {
     every it in ending.replacements { not book.is_started(it.product, ending.from, now) }
+  }
+
+  // Nothing else stops it, unless a replacement has been discontinued too.
+  claim if standing(book).has(ending)
+      and ending.from >= earliest_switch(book, ending, now)
+      and every it in ending.replacements {
+        every other in standing(book) { other.product != it.product }
+      } {
+    result
   }
 
   endings = standing(book)

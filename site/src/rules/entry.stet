@@ -52,23 +52,22 @@ pub fn Ending.replacement_for(self, customer: CustomerId) -> ProductId? {
   @replacements.first_where(it => it.customer == customer)?.product
 }
 
-// Before patterns carried over, the form cut their lines short at a switch. This is the rest of
-// each such line, as it would have been without these endings.
-pub fn Weekly.continued(self, without: [Ending]) -> List<WeeklyLine> {
-  @lines.filter_map(line => {
-    if line.starts is not none or line.days.last >= last_day { return none }
-    days = Span { first: line.days.last + 1, last: last_day }
-    is_cut_short = without.any(ending => {
-      ending.from == days.first
-        and (ending.product == line.product or ending.replacement_for(@customer) == line.product)
-    })
+// Before patterns carried over, the form cut their lines short at a switch.
+pub fn Weekly.cut_short(self, endings: [Ending]) -> List<WeeklyLine> {
+  @lines.filter(line => endings.any(ending => ending.has_cut_short(@customer, line)))
+}
 
-    if is_cut_short {
-      WeeklyLine { ..line, days, starts: line.start(), keeps_later: true }
-    } else {
-      none
-    }
-  })
+pub fn Ending.has_cut_short(self, customer: CustomerId, line: WeeklyLine) -> Bool {
+  line.starts is none
+    and line.days.last < @from
+    and line.days.last + 1 == @from
+    and (line.product == @product or line.product == @replacement_for(customer))
+}
+
+fn WeeklyLine.continued(self) -> WeeklyLine? {
+  if @days.last >= last_day { return none }
+  days = Span { first: @days.last + 1, last: last_day }
+  WeeklyLine { ..self, days, starts: @start(), keeps_later: true }
 }
 
 pub type Change =
@@ -90,6 +89,13 @@ pub fn Change.concerns(self, customer: CustomerId, day: Day) -> Bool {
     :holiday(holiday) => holiday.days.has(day)
     :ending(ending) | :called_off(ending) => ending.from <= day
   }
+}
+
+// The rest of each line that was cut short, as it would have been without these endings.
+pub fn Change.continued(self, without: [Ending]) -> List<WeeklyLine> {
+  :weekly(weekly) = self else return []
+  if without.is_empty() { return [] }
+  weekly.cut_short(without).filter_map(line => line.continued())
 }
 
 // `first_open` has each product's first day that hadn't been started when this was written.

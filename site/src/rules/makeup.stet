@@ -63,12 +63,9 @@ pub fn Makeup.carries_over(self, line: WeeklyLine) -> Bool {
   line.product != @product or @usual.any(share => share.is_added_to(line))
 }
 
-pub fn Makeup.with_pattern(take self, weekly: Weekly, day: Day, without: [Ending]) -> Makeup {
+pub fn Makeup.with_pattern(take self, weekly: Weekly, day: Day, continued: [WeeklyLine]) -> Makeup {
   var lines = weekly.lines.filter(line => @follows(line, day))
-  if not without.is_empty() {
-    lines += weekly.continued(without).filter(line => @follows(line, day))
-  }
-
+  if not continued.is_empty() { lines += continued.filter(line => @follows(line, day)) }
   if lines.is_empty() { return self }
   if not @once.is_empty() {
     @once = patterned(@once, lines.filter(line => @carries_over(line)))
@@ -112,9 +109,9 @@ pub proof fn a_whole_pattern_leaves_the_day(makeup: Makeup, weekly: Weekly, day:
 }
 
 // A pause or a closing cancels the one-time changes within it, but one that's made later stands.
-fn Makeup.after(take self, change: Change, day: Day, without: [Ending]) -> Makeup {
+fn Makeup.after(take self, change: Change, day: Day, continued: [WeeklyLine]) -> Makeup {
   match change {
-    :weekly(weekly) => @with_pattern(weekly, day, without)
+    :weekly(weekly) => @with_pattern(weekly, day, continued)
     :once(once) => {
       line = once.lines.first_where(it => it.product == @product) else return self
       whole = Share { product: @product, once: line.quantity }
@@ -200,7 +197,7 @@ pub spec fn resolved(entries: [Entry], reading: Reading, cell: Cell, without: [E
   next = if replaced_cell(last, reading, cell) is some((replaced, from)) {
     makeup.plus(resolved(earlier, reading, replaced, without), from, cell.day)
   } else {
-    makeup.after(last.change, cell.day, without)
+    makeup.after(last.change, cell.day, last.change.continued(without))
   }
 
   // It's always the same bread's, but a proof knows nothing of a call that runs out of memory.
@@ -249,7 +246,7 @@ pub fn resolve(entries: [Entry], reading: Reading, cell: Cell, without: [Ending]
       makeup =
         makeup.plus(resolve(entries[..at], reading, replaced, without: without), from, cell.day)
     } else {
-      makeup = makeup.after(entry.change, cell.day, without)
+      makeup = makeup.after(entry.change, cell.day, entry.change.continued(without))
     }
   }
 
