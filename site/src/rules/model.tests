@@ -1,5 +1,7 @@
 // Compares the book with a wall chart that has a box for every customer, product and day, and on
-// which a change is simply chalked into each box that's still open.
+// which a change is simply chalked into each box that's still open. Its patterns are those of an
+// earlier version, which didn't carry over, so it also shows that an old book keeps its quantities.
+// switch_model.tests has the ones that do.
 import ./book { Book }
 import ./days { Stamp }
 import ./endings
