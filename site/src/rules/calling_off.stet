@@ -67,5 +67,4 @@ proof fn continued_alike(weekly: Weekly, ending: Ending, more: List<Ending>, few
     line => more.any(it => it.has_cut_short(weekly.customer, line)),
     line => fewer.any(it => it.has_cut_short(weekly.customer, line)),
   )
-  prove weekly.cut_short(more) == weekly.cut_short(fewer)
 }

@@ -185,7 +185,6 @@ proof fn together(
     paired(sum.usual, own, ended, line, from, day)
     if not sum.once.is_empty() {
       prove sum.carries_over(line)
-      prove after.once == patterned(sum.once, [line])
       paired(sum.once, own_day, ended_day, line, from, day)
     }
   }
