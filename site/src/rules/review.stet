@@ -51,7 +51,7 @@ fn cells_under_way(book: Book, now: Stamp) -> List<Cell> {
 }
 
 spec fn delivered(book: Book, cell: Cell) -> Int {
-  book.order_in(cell, :delivered).quantity(cell.day)
+  book.makeup_in(cell, :delivered).quantity(cell.day)
 }
 
 fn alters(before: Book, after: Book, cell: Cell) -> Bool {
