@@ -2,10 +2,10 @@
 
 A bakery's book of cafés and their repeating orders. It works out each day's delivery slips and trays, explains every quantity, and knows which changes come too late because the dough has been started. It runs in the browser with no server, and is written in Stet, whose pages are experimental.
 
-    stet run --watch    # serves it at http://127.0.0.1:8080, with Node 22.15 or later
-    stet test           # some of the page's tests need Chromium
+    stet run --watch       # serves it at http://127.0.0.1:8080, with Node 22.15 or later
+    stet test --scripts    # some of the page's tests need Chromium
     stet prove
-    stet release        # writes site/dist, for a host that answers every address with index.html
+    stet release           # writes site/dist, for a host that answers every address with index.html
 
 It opens on a sample bakery. Choose **Start your own book** to clear that.
 
@@ -13,13 +13,13 @@ It opens on a sample bakery. Choose **Start your own book** to clear that.
 - **Day** has the driver's slips and the bakers' trays, ready to print. Choose a line to see why it's that many.
 - **Week** shows which batches are still open, and which doughs to start next.
 - **Cafés** have weekly patterns and pauses. **Holidays** close the bakery, or bring everyone's Sunday order.
-- **Breads** have a tray size and a cutoff. Discontinuing one lists the cafés that it affects, with a replacement for each.
+- **Breads** have a tray size and a cutoff. Discontinuing one lists the cafés that it affects, with a replacement for each, and **Keep making it** calls that off.
 - **Logbook** has every change, and the backups.
 
 ## Open questions about the spec
 
-- **Should a replacement follow later changes?** Here it's settled when the bread is discontinued. If a café cancels its croissants before the switch, the buns that were to replace them still begin. If it orders more buns, that lasts only until the switch. The pattern's form says so both times. And a one-time change of either bread becomes one for their sum, which a later pattern or the end of a pause doesn't alter. The alternative is to work the replacement out from the orders as they stand on the day.
-- **Can a discontinued bread be brought back?** Here only by Undo, however far off its last day is. After that it has to be added as a new bread, and its orders entered again.
+- **Is a call for a replacement's usual number a whole number?** Here it takes the day's one-time change back, as it does for any bread, so the day follows both patterns again. It ends the old bread's one-time change too. The alternative is to fix that number, but then such a call could never be taken back.
+- **Should the end of a pause, or a Sunday holiday, alter a day on which a switch has added a one-time change to a standing order?** Here only a weekly pattern does. The sum is otherwise a one-time change like any other.
 
 ## What the owner has settled
 
@@ -29,16 +29,28 @@ It opens on a sample bakery. Choose **Start your own book** to clear that.
 - **A call that a fast clock made late stays late until it's entered again,** since the café may have been told no. An overruled cutoff keeps its marks too, even on a batch that's open again.
 - **A yes is enough to restore a backup.** The question warns of the started batches, but doesn't list what would change, and nothing is marked afterward.
 
+## Discontinuing a bread
+
+The *switch* is the first day without it. It has to be open for the bread and for its replacements.
+
+- **A weekly pattern of either bread that starts before the switch carries over,** as if it had been entered before the discontinuation. That holds on a day with a one-time change, and through a replacement's own replacement. A café for which no replacement was chosen gets none.
+- **A pattern for the replacement that starts on or after the switch is the whole number,** for all seven days, and so is a call for such a day. Later changes to the old bread leave it alone. Like any pattern, it gives way on a day that has a one-time change of either bread.
+- To an earlier pattern of the replacement, such a whole pattern is a plan, which only the tick replaces. Any other pattern that was entered for its days counts as a plan too, even if it repeats the numbers before it.
+- A pattern that starts between two switches is the whole number for the first, and the second is added to it.
+- **From the switch on, the replacement's cutoff says what's too late.** So a pattern can be too late for the old bread, and in time for the new one.
+- **It can be called off** until the switch is past the cutoff for the bread or for any replacement. A replacement's own replacement counts from the day when it takes over. Orders are then as if the bread had never been discontinued, with every change since. A whole number stays, and the form names those cafés. The bread comes back even if a new one has been given its name.
+- **A book from before patterns carried over keeps every quantity.** A pattern that was saved in it after a discontinuation still stops at the switch, until it's next edited or the discontinuation is called off.
+
 ## The rules, and what's proved
 
-The book is a list of entries, each of which notes the batches that had been started when it was written. The rules and their claims are in site/src/rules, where amendments.stet, promises.stet and quantities.stet are the places to begin. The claims about the whole page are in site/src/app.stet. A proof covers every book and every change, unless the code panics, as it does if a number overflows.
+The book is a list of entries, each of which notes the batches that had been started when it was written. The rules and their claims are in site/src/rules, where amendments.stet, promises.stet and quantities.stet are the places to begin. carrying.stet and calling_off.stet have the claims about a switch. The claims about the whole page are in site/src/app.stet. A proof covers every book and every change, unless the code panics, as it does if a number overflows.
 
-**A change past a cutoff never silently alters what's being made.** An *amendment* is any save short of replacing the book: a change to orders, an Undo, a bread or a café that's added or edited, or setting the book's time back. It's proved that:
+**A change past a cutoff never silently alters what's being made.** An *amendment* is any save short of replacing the book: a change to orders, including one that carries over or calls off a discontinuation, an Undo, a bread or a café that's added or edited, or setting the book's time back. It's proved that:
 
 - A bread's batch counts as started from the very minute of its cutoff, and at every later time.
 - No amendment alters a started order, unless it overrules the cutoff. Even then, the batch keeps its tray size, the order as it stood at the cutoff is kept, and days before today never change. Editing a bread doesn't reopen a batch, or make an open one due in the past.
 - Setting the book back changes no order. It may reopen a batch and give it an edited tray size, but not if its cutoff has come by the right time. Until a bread is next edited, each of its batches then closes just at the cutoff that's shown for it.
-- A change is written only with an up-to-date list of what's too late, which each save works out again. Every started quantity that it alters is on that list, before and after. A change that has such a list is accepted, unless it discontinues a bread too soon, or has an unknown id or a wild number.
+- A change is written only with an up-to-date list of what's too late, which each save works out again. Every started quantity that it alters is on that list, before and after. A change that has such a list is accepted, unless it discontinues a bread too soon, calls that off too late or twice, or has an unknown id or a wild number.
 - Once the book has been amended, it never goes by an earlier time, whatever the clock says, unless it's set back. Nor does it run ahead of the times that it's given.
 
 Of the page itself, it's proved or checked by the compiler that:
@@ -54,13 +66,17 @@ Those proofs stop at the four functions, which are a few lines each: that `commi
 
 **Each day's production equals its deliveries plus the stated spare.** It's proved for each bread on a day's sheet and for the day's total, along with this: the sheet has every café's quantity from the book, production is a whole number of trays, and the spare is less than one tray. The week's doughs add up the same quantities, though which doughs are listed is only tested.
 
-**Patterns, holidays and pauses give the right quantities.** It's proved that each alters only its own cafés, breads and days, and that where it's in time or overrules the cutoff:
+**Patterns, holidays and pauses give the right quantities.** It's proved that each alters only its own cafés and days, and only its own breads or what replaces them, and that where it's in time or overrules the cutoff:
 
-- A weekly pattern delivers its number for that weekday. It never overrides a closed day, a pause or a one-time change.
+- A weekly pattern delivers its number for that weekday, unless it carries over. None overrides a closed day, a pause or a call for that bread. Only one that carries over can alter a sum that a switch made of a one-time change.
 - A closing stops every delivery. A Sunday holiday delivers Sunday's number, except where there's a pause or a one-time change. Taking a holiday back restores the weekday's number. None of them alters a pattern.
 - A pause stops its café's deliveries and keeps the pattern, and resuming brings them back.
 
 **A replacement loses no bread.** It's proved that on each day that's open for both breads, a café's replacement grows by just what it had of the discontinued one, provided that the replacement is still made. The form's refusal of one that isn't, and finding the affected cafés, are only tested.
+
+**A replacement follows the café's orders.** It's proved that a pattern of one bread, which starts before a switch and is in time, gives the replacement the same quantity whether it or the discontinuation was entered first. That covers two breads that haven't replaced any others for that café. It's also proved that other breads' patterns never alter a call for the replacement, nor, on a day with no one-time change, a pattern that stands for all that it replaces. Longer chains, entries between the two, and the days that the form gives to a pattern are only tested.
+
+**Calling off a discontinuation restores the orders.** It's proved that each open order is then what all the other entries make it. It's refused once the switch is started for the bread or for a replacement, and allowed until then if no replacement has been discontinued too. The cutoff of a replacement's replacement, the patterns that an earlier version stopped at the switch, and the form's list of cafés are only tested.
 
 **An explanation adds up.** It's proved that its steps are entries of the book, that each begins at the number where the one before ended, and that the last ends at the number on the slip. A step that's called too late moved nothing. Putting the steps into words is only tested.
 
@@ -68,7 +84,7 @@ Those proofs stop at the four functions, which are a few lines each: that `commi
 
 **What's saved can be read again.** It's proved that no amendment before the last week of the year 9999 makes a book fail the check on reading, because each change is given that check as it's saved. The trip through JSON is only tested.
 
-Turning what's typed into a change, saving, and all that the screens draw are only tested. The quantities are also compared with a separate model, on generated histories. A book from a backup or from storage is checked as it's read, for unknown ids and wild numbers, but its history is taken as it is.
+Turning what's typed into a change, saving, and all that the screens draw are only tested. The quantities are also compared with two separate models, on generated histories. One has the patterns of an earlier version, and is what checks that an old book keeps its quantities. test/print.py checks that dark mode changes no screen's printout. A book from a backup or from storage is checked as it's read, for unknown ids and wild numbers, but its history is taken as it is.
 
 ## Other things to know
 
@@ -77,13 +93,13 @@ Turning what's typed into a change, saving, and all that the screens draw are on
 - A new weekly pattern holds until the next one that's already planned, unless you tick the box to replace that too.
 - A new holiday replaces any other on its days, after a warning.
 - An earlier cutoff may close a batch at once. Its dough is then due at that minute, and is listed among today's.
-- A bread can only be discontinued from a day that's open for it and for its replacements.
 - Only the last entry can be undone, and only until the next cutoff passes or a bread is added. One that overruled a cutoff can't be.
 - Cafés and breads are never deleted, so that past days still read correctly. Pause a café until further notice, or discontinue a bread.
 - One box takes up to 9,999 pieces, a tray holds up to 500, and a dough starts up to six days ahead.
 - The book is kept only in this browser, which has room for about 5 MB. One with 40 cafés, 15 breads and 5,000 entries took 1.4 MB, and the slowest of its screens and saves took about a fifth of a second in Chromium. If two tabs save within a few milliseconds, one change may be lost. A tab that has missed a save, as when it was frozen, shows the new book and asks you to check its form again.
 - Old entries can't be cleared out. Once the browser is full, every screen says that the latest changes aren't saved and offers a copy, but nothing stops the tab from closing.
-- A saved book that can't be read is reported, and the sample stands in. At the next save the notice goes, and the text is moved to "order-book.unread" in the browser's storage, which the page can't open.
+- A saved book that can't be read is reported, and the sample stands in. The logbook offers its text as a download, and goes on doing so after the next save. Only the latest such text is kept.
+- A printout is dark on white, even with dark mode on.
 
 ## Stet's parts
 
