@@ -61,7 +61,7 @@ dialog.paper form > footer {
 }
 
 /* At the bottom of the window, the last save's Undo would cover those buttons. */
-:root:has(dialog.paper) { --toasts-inset: 1rem 1rem auto auto; }
+dialog.paper .toasts { --toasts-inset: 1rem 1rem auto auto; }
 
 /* On a narrow screen, what's too late may be out of sight. */
 .reminder { flex: 1 1 100%; margin: 0; color: var(--late); }
