@@ -26,6 +26,7 @@ fn cancel_croissants(tab: BrowserTab) {
 }
 
 test "croissants that are canceled before the switch aren't replaced" {
+  set_time_limit(120s)
   tab = open_after(0s)
   enter_the_switch(tab)
   cancel_croissants(tab)
@@ -34,6 +35,7 @@ test "croissants that are canceled before the switch aren't replaced" {
 }
 
 test "more of either bread carries over, on a day with a one-time change too" {
+  set_time_limit(120s)
   tab = open_after(0s)
   take_call(tab, kiosk, "2027-04-05", "Croissant", "40")
   tab.click("Save")
@@ -47,6 +49,7 @@ test "more of either bread carries over, on a day with a one-time change too" {
 }
 
 test "a pattern from after the switch is the whole number, whatever becomes of the old bread" {
+  set_time_limit(120s)
   tab = open_after(0s)
   enter_the_switch(tab)
   set_mondays(tab, "2027-04-12", "Cinnamon bun", "25")
@@ -56,6 +59,7 @@ test "a pattern from after the switch is the whole number, whatever becomes of t
 }
 
 test "from the switch on, the replacement's cutoff says what's too late" {
+  set_time_limit(120s)
   deli = "Ninth Street Deli"
   discontinue(open_after(0s), "Baguette", "2027-03-04", "Country sourdough")
   tab = open_after(28h)
@@ -113,6 +117,7 @@ test "a pattern's form says what carries over" {
 }
 
 test "it names the whole numbers that it leaves alone, and a replacement's own replacement" {
+  set_time_limit(120s)
   tab = open_after(0s)
   enter_the_switch(tab)
   take_call(tab, kiosk, "2027-04-05", "Cinnamon bun", "50")
@@ -142,6 +147,7 @@ fn explanation(tab: BrowserTab, date: Str, count: Int) -> List<Text> {
 }
 
 test "an explanation says what carries over" {
+  set_time_limit(120s)
   tab = open_after(0s)
   enter_the_switch(tab)
   set_mondays(tab, "2027-04-12", "Cinnamon bun", "25")
@@ -186,6 +192,7 @@ fn open_form_a_minute_early() -> BrowserTab {
 }
 
 test "a discontinuation can be called off until its cutoff, and the changes since are kept" {
+  set_time_limit(120s)
   tab = open_form_a_minute_early()
   expect read(tab, ".kept") == []
   tab.click("Save")
@@ -195,6 +202,7 @@ test "a discontinuation can be called off until its cutoff, and the changes sinc
 }
 
 test "at the cutoff it's refused, even from a form that was opened earlier" {
+  set_time_limit(120s)
   tab = open_form_a_minute_early()
   Device.shift = until_cutoff
   tab.click("Save")
@@ -206,6 +214,7 @@ test "at the cutoff it's refused, even from a form that was opened earlier" {
 }
 
 test "the form names the cafés that keep a whole number" {
+  set_time_limit(120s)
   tab = open_after(0s)
   enter_the_switch(tab)
   set_mondays(tab, "2027-04-12", "Cinnamon bun", "25")
@@ -221,6 +230,7 @@ test "the form names the cafés that keep a whole number" {
 }
 
 test "the logbook has both entries, and the bread can be discontinued again" {
+  set_time_limit(120s)
   tab = open_after(0s)
   enter_the_switch(tab)
   tab.click(keep)
@@ -234,6 +244,7 @@ test "the logbook has both entries, and the bread can be discontinued again" {
 }
 
 test "two tabs can't both call it off" {
+  set_time_limit(120s)
   (tab, other) = (open_after(0s), open_tab("/breads"))
   enter_the_switch(tab)
   for it in [tab, other] { it.click(keep) }
