@@ -18,8 +18,9 @@ It opens on a sample bakery. Choose **Start your own book** to clear that.
 
 ## Open questions about the spec
 
-- **Is a call for a replacement's usual number a whole number?** Here it takes the day's one-time change back, as it does for any bread, so the day follows both patterns again. It ends the old bread's one-time change too. The alternative is to fix that number, but then such a call could never be taken back.
-- **Should the end of a pause, or a Sunday holiday, alter a day on which a switch has added a one-time change to a standing order?** Here only a weekly pattern does. The sum is otherwise a one-time change like any other.
+- **What's owed for an issued month once the clock is set back into it?** Here only the days before today, since the others haven't been delivered yet. So the next draft takes those days off as corrections, each of which goes away as its day passes, unless the order has changed. The alternative is to leave them billed.
+- **Was the bakery "closed" if the closing missed a cutoff?** Here nothing is canceled late on a day that the Holidays screen has as closed, nor where an overruled closing stopped the order and reopening came too late for it.
+- **Does a credit count toward a bread's pieces at its price?** Here it does, and corrections don't. They have a total of their own.
 
 ## What the owner has settled
 
@@ -35,11 +36,28 @@ The *switch* is the first day without it. It has to be open for the bread and fo
 
 - **A weekly pattern of either bread that starts before the switch carries over,** as if it had been entered before the discontinuation. That holds on a day with a one-time change, and through a replacement's own replacement. A café for which no replacement was chosen gets none.
 - **A pattern for the replacement that starts on or after the switch is the whole number,** for all seven days, and so is a call for such a day. Later changes to the old bread leave it alone. Like any pattern, it gives way on a day that has a one-time change of either bread.
+- **A call for a replacement's usual number takes the one-time change back,** as it does for any bread, so the day follows both patterns again. It ends the old bread's one-time change too.
+- **Neither a pause's end nor a Sunday holiday alters a sum that a switch made of a one-time change.** A weekly pattern that carries over does.
 - To an earlier pattern of the replacement, such a whole pattern is a plan, which only the tick replaces. Any other pattern that was entered for its days counts as a plan too, even if it repeats the numbers before it.
 - A pattern that starts between two switches is the whole number for the first, and the second is added to it.
 - **From the switch on, the replacement's cutoff says what's too late.** So a pattern can be too late for the old bread, and in time for the new one.
 - **It can be called off** until the switch is past the cutoff for the bread or for any replacement. A replacement's own replacement counts from the day when it takes over. Orders are then as if the bread had never been discontinued, with every change since. A whole number stays, and the form names those cafés. The bread comes back even if a new one has been given its name.
 - **A book from before patterns carried over keeps every quantity.** A pattern that was saved in it after a discontinuation still stops at the switch, until it's next edited or the discontinuation is called off.
+
+## Billing
+
+There's no tax, and there are no payments.
+
+- **A bread's list price** is from $0.00 to $999.99 a piece, and holds from a chosen day, past or future, until the next later one. A second price for the same day replaces the first. **A café's own price** is dated likewise, and wins until the café is put back on the list price. A replacement is billed at its own price.
+- **Pieces with no price are flagged,** and left out of the totals, which say so. A book from before there were prices has none.
+- **A café pays for what was delivered,** at that day's price. If an overrule left it fewer than stood at the cutoff, it pays for the difference too, as *canceled late*, unless the bakery was closed. The form says so before the tick.
+- **A credit** takes some of a past day's pieces of one bread off the bill, and needs a reason. It can't exceed what's charged, and shrinks if that later does. A second one replaces the first, and 0 removes it.
+- **A month is a draft until it's issued,** and covers only the days before today. A café with no lines gets no statement.
+- **A month that's over can be issued** after a yes, for all cafés together, unless a piece has no price. The first may be any month, and earlier ones are then never billed. After that they go in order, even one with no statements. Statements are numbered by café name, from 1, and on from month to month.
+- **An issued statement never changes,** even if a café or a bread is renamed. Neither issuing nor anything before it can be undone. A price or a credit can, like any other entry.
+- **Whatever later alters an issued month is a correction** on the first month that isn't issued, naming the day and bread. A new price takes two lines, one that takes the pieces off at the old price and one that puts them on at the new. A total may be negative.
+- **The download** has a row for each line, whose amount is its pieces times its price. Pieces that are taken off are negative.
+- **Restoring or erasing the book** warns of the issued statements that would be lost.
 
 ## The rules, and what's proved
 
@@ -99,7 +117,7 @@ Turning what's typed into a change, saving, and all that the screens draw are on
 - The book is kept only in this browser, which has room for about 5 MB. One with 40 cafés, 15 breads and 5,000 entries took 1.4 MB, and the slowest of its screens and saves took about a fifth of a second in Chromium. If two tabs save within a few milliseconds, one change may be lost. A tab that has missed a save, as when it was frozen, shows the new book and asks you to check its form again.
 - Old entries can't be cleared out. Once the browser is full, every screen says that the latest changes aren't saved and offers a copy, but nothing stops the tab from closing.
 - A saved book that can't be read is reported, and the sample stands in. The logbook offers its text as a download, and goes on doing so after the next save. Only the latest such text is kept.
-- A printout is dark on white, even with dark mode on.
+- A printout is dark on white, even with dark mode on. It dates each slip, and gives cutoffs as dates.
 
 ## Stet's parts
 
