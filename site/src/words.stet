@@ -13,9 +13,11 @@ pub fn weekday(index: Weekday, short: Bool = true) -> Text {
 }
 
 // As in "Wed, Mar 3". Another year is named, so that a slip in it gets noticed.
-pub fn day(it: Day) -> Text {
-  is_this_year = date_of(it).year == date_of(office.today).year
-  date = locale.date(date_of(it), if is_this_year { :month_and_day } else { :medium })
+pub fn day(it: Day) -> Text { day_in(date_of(office.today).year, it) }
+
+// It names any year but the given one.
+pub fn day_in(year: Int?, it: Day) -> Text {
+  date = locale.date(date_of(it), if date_of(it).year == year { :month_and_day } else { :medium })
   "{weekday(weekday_of(it))}, {date}"
 }
 
@@ -37,9 +39,12 @@ pub fn moment(at: Stamp) -> Text {
     -1 => "yesterday {clock(at.minute)}"
     0 => "today {clock(at.minute)}"
     1 => "tomorrow {clock(at.minute)}"
-    else => "{day(at.day)}, {clock(at.minute)}"
+    else => dated_moment(at)
   }
 }
+
+// As in "Wed, Mar 3, 2:00 PM", which is still true on the next morning's paper.
+pub fn dated_moment(at: Stamp) -> Text { "{day(at.day)}, {clock(at.minute)}" }
 
 // As in "Mar 3, 2027, 2:00 PM", for when it's in doubt which day is today.
 pub fn date_and_time(at: Stamp) -> Text { "{locale.date(date_of(at.day))}, {clock(at.minute)}" }

@@ -1,7 +1,7 @@
 // The trays to bake for one day.
 import icons { Icon }
 import ../office
-import ../rules/days { Day }
+import ../rules/days { Day, Stamp }
 import ../rules/product { ProductId }
 import ../rules/sheet { Bake, Sheet }
 import ../words
@@ -53,11 +53,16 @@ view BakeRow(bake: Bake, day: Day) {
 
 // Says whether a batch can still be changed, and until when.
 pub view CutoffNote(product: ProductId, day: Day) {
-  live cutoff = words.moment(office.book.product(product).cutoff_for(day))
+  live cutoff = office.book.product(product).cutoff_for(day)
 
   if office.book.is_started(product, day, office.now) {
-    <small class="cutoff"><Icon name={icons.lock}/>"Cutoff was {@cutoff}"</small>
+    <small class="cutoff"><Icon name={icons.lock}/>"Cutoff was "<When at={@cutoff}/></small>
   } else {
-    <small class="cutoff open"><Icon name={icons.clock}/>"Open until {@cutoff}"</small>
+    <small class="cutoff open"><Icon name={icons.clock}/>"Open until "<When at={@cutoff}/></small>
   }
+}
+
+view When(at: Stamp) {
+  <span class="no-print">{words.moment(at)}</span>
+  <span class="print-only">{words.dated_moment(at)}</span>
 }

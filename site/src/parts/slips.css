@@ -16,6 +16,7 @@
 .slip h3 { margin: 0 0.4rem; font: 700 1.15rem/1.3 var(--font-heading); overflow-wrap: anywhere; }
 .slip h3 a { color: inherit; text-decoration: none; }
 .slip h3 a:hover { text-decoration: underline; }
+.dated { margin: 0 0.4rem; font-weight: 600; }
 .directions { display: block; margin-inline: 0.4rem; color: var(--muted-foreground); }
 .slip ul { margin: 0.5rem 0 0; padding: 0; list-style: none; }
 .slip li { margin: 0; border-top: 1px dashed var(--border); }

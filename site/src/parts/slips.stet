@@ -4,6 +4,7 @@ import ../office
 import ../rules/days { Day }
 import ../rules/entry { Cell, CustomerId }
 import ../rules/sheet { Delivery, Line, Sheet }
+import ../words
 
 pub view Slips(sheet: Sheet) {
   live deliveries = sheet.deliveries.filter(it => it.lines.any(line => line.is_listed()))
@@ -30,6 +31,7 @@ view Slip(delivery: Delivery, day: Day) {
 
   <article class="slip" class.idle={delivery.total() == 0}>
     <h3><a href="/cafes/{Int(delivery.customer)}">{@customer.name}</a></h3>
+    <p class="dated print-only">{words.day_in(none, day)}</p>
     if not @directions.is_empty() { <small class="directions">{@directions}</small> }
     <ul>
       for line in delivery.lines if line.is_listed() {

@@ -71,3 +71,13 @@ test "holidays close the bakery or bring Sunday's orders" {
   expect tab.value("Go to a day") == "2027-03-01"
   expect read(tab, "h1") == ["Monday, March 1, 2027"]
 }
+
+test "on paper, each slip has its date, and so does each cutoff" {
+  set_time_limit(120s)
+  tab = open_tab("/?date=2027-03-02")
+  expect read(tab, ".dated") == []
+  tab.set_printing(true)
+  expect read(tab, ".slip .dated") == List.filled(6, "Tue, Mar 2, 2027")
+  expect read(tab, ".bake .cutoff")[2..4]
+    == ["Cutoff was Sun, Feb 28, 3:00 PM", "Open until Mon, Mar 1, 2:00 PM"]
+}

@@ -37,8 +37,8 @@ view WeekScreen() at "/week" in Frame {
     }
   </BreadGrid>
   <div class="columns">
-    <Doughs title="Doughs to start today" day={office.today}/>
-    <Doughs title="Doughs to start tomorrow" day={office.today + 1}/>
+    <Doughs when="today" day={office.today}/>
+    <Doughs when="tomorrow" day={office.today + 1}/>
   </div>
 }
 
@@ -61,11 +61,15 @@ view BatchCell(bake: Bake, day: Day) {
   </a>
 }
 
-view Doughs(title: Str, day: Day) {
+view Doughs(when: Str, day: Day) {
   live starts = starts_on(office.book, day)
 
   <section class="doughs">
-    <h2>{title}</h2>
+    <h2>
+      "Doughs to start "
+      <span class="no-print">{when}</span>
+      <span class="print-only">"on {words.day(day)}"</span>
+    </h2>
     if @starts.is_empty() { <p class="muted">"There are none."</p> }
     <ul class="list">
       for start in @starts key (start.product, start.delivery) { <Dough start={start}/> }
@@ -95,7 +99,7 @@ view Dough(start: Start) {
     if office.book.is_started(start.product, start.delivery, office.now) {
       <span class="badge">"Started"</span>
     } else {
-      <span class="badge success">{words.time_left(start.at)}</span>
+      <span class="badge success no-print">{words.time_left(start.at)}</span>
     }
   </li>
 }

@@ -60,3 +60,13 @@ test "a dough that's changed after its cutoff says what it was" {
   expect read(tab, ".doughs small")[..2]
     == ["60 on 10 trays, for Wed, Mar 3", "Was 12 on 2 trays at the cutoff"]
 }
+
+test "on paper, the doughs have dates, and no countdown" {
+  set_time_limit(120s)
+  tab = open_tab("/week")
+  expect read(tab, ".doughs h2") == ["Doughs to start today", "Doughs to start tomorrow"]
+  tab.set_printing(true)
+  expect read(tab, ".doughs h2")
+    == ["Doughs to start on Mon, Mar 1", "Doughs to start on Tue, Mar 2"]
+  expect read(tab, ".doughs .badge") == []
+}
