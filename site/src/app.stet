@@ -5,6 +5,7 @@ import ./device { Device, ThisDevice }
 import ./office
 import ./parts/frame { Frame }
 import ./rules/amendments
+import ./rules/billing
 import ./rules/book
 import ./rules/review
 import ./sample
@@ -20,7 +21,9 @@ import ./timekeeper
 with Device = ThisDevice {}
 
 // Whatever a screen does, an order only changes by way of the review of what's too late.
+// `billing.enter` is proved to alter none.
 claim never uses book.Book.write except [
+  billing.enter,
   review.write_as_shown,
   review.late_batches,
   sample.sample_book,

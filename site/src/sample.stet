@@ -2,7 +2,8 @@
 import ./rules/book { Book, Customer }
 import ./rules/days { Day, Span, Stamp, last_day }
 import ./rules/entry { Change, Count, CustomerId, Holiday, Once, OnceLine, Pause }
-import ./rules/entry { Week, Weekly, WeeklyLine }
+import ./rules/entry { NewPrice, Week, Weekly, WeeklyLine }
+import ./rules/money { Price }
 import ./rules/product { Cutoff, LeadDays, ProductId, Recipe, Shape, TraySize }
 
 table Bread | label: Str          | shape: Shape | tray: TraySize | days_before: LeadDays | hour: Int {
@@ -22,6 +23,16 @@ table Cafe | label: Str          | phone: Str | address: Str      | note: Str {
   harbor   | "Harbor Coffee"     | "555-0163" | "Pier 2"          | ""
   deli     | "Ninth Street Deli" | "555-0129" | "41 Ninth Street" | "Bring back the crates"
   kiosk    | "Station Kiosk"     | "555-0190" | "Platform 1"      | ""
+}
+
+table list_price(bread: Bread) -> Price {
+  :sourdough => 5.20
+  :rye       => 4.80
+  :croissant => 1.45
+  :baguette  => 2.10
+  :white_tin => 3.60
+  :brioche   => 0.65
+  :cinnamon  => 1.75
 }
 
 const standing_orders: List<(Cafe, Bread, Week)> = [
@@ -47,7 +58,10 @@ pub fn sample_book(today: Day) -> Book {
   var book = Book()
   for bread in Bread.all {
     cutoff = Cutoff { days_before: bread.days_before, minute: bread.hour * 60 }
-    _ = book.add_product(Recipe { name: bread.label, shape: bread.shape, tray: bread.tray, cutoff })
+    recipe = Recipe { name: bread.label, shape: bread.shape, tray: bread.tray, cutoff }
+    product = book.add_product(recipe)
+    price = NewPrice { customer: none, product, from: today - 28, price: list_price(bread) }
+    book.write(:price(price), at(today - 31, 8))
   }
 
   for cafe in Cafe.all {

@@ -4,6 +4,7 @@ import time
 import ./office
 import ./rules/days { Day, Minute, Span, Stamp, Weekday, date_of, last_day, weekday_of }
 import ./rules/entry { Cell, Opening, Week }
+import ./rules/money { Usd }
 import ./rules/product { Cutoff, ProductId }
 import ./rules/stretches { Stretch }
 import ./rules/switches { WholeNumber }
@@ -50,6 +51,8 @@ pub fn dated_moment(at: Stamp) -> Text { "{day(at.day)}, {clock(at.minute)}" }
 pub fn date_and_time(at: Stamp) -> Text { "{locale.date(date_of(at.day))}, {clock(at.minute)}" }
 
 pub fn trays(count: Int) -> Text { count.with_noun("tray", "trays") }
+
+pub fn money(sum: Usd) -> Text { locale.money(sum, "USD") }
 
 pub fn holiday_name(holiday: Stretch) -> Text {
   if holiday.note.is_blank() { "Holiday" } else { holiday.note }

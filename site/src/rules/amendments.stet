@@ -1,7 +1,8 @@
 // Everything that the office can do to its book, short of replacing it.
+import ./billing
 import ./book { Book, Customer }
 import ./days { Day, Stamp, last_day }
-import ./entry { Cell, CustomerId, Entry }
+import ./entry { Cell, Change, CustomerId, Entry }
 import ./product { ProductId, Recipe }
 import ./readings { notes_hold }
 import ./review { Request, is_late_ending, late_batches, write_as_shown }
@@ -10,6 +11,7 @@ import ./soundness { is_sound, is_sound_change }
 // With no id, a product or a customer is added.
 pub type Amendment =
   | request(Request)
+  | billing(Change, Text)  // The text is its note.
   | undo(Entry?)  // It says which entry is meant, since another tab may have added one after it.
   | product(ProductId?, Recipe)
   | customer(CustomerId?, Customer)
@@ -63,6 +65,7 @@ pub fn amend(edit book: Book, amendment: Amendment, clock: Stamp) -> Bool {
   claim if amendment is :request(request) {
     result
       == (is_sound_change(was, request.change)
+        and not request.change.is_billing()
         and request.shown == late_batches(was, request.change, book_time)
         and not is_late_ending(was, request.change, book_time))
   }
@@ -76,9 +79,11 @@ pub fn amend(edit book: Book, amendment: Amendment, clock: Stamp) -> Bool {
     was.entries.last() == meant and book.entries == was.entries[..was.entries.size - 1]
   }
 
-  claim if amendment is not :request(_) and amendment is not :undo(_) {
-    book.entries == was.entries
+  claim if result and amendment is :billing(change, note) {
+    book.entries == was.with_change(change, book_time, note, false).entries
   }
+
+  claim if amendment is not :request(_) | :billing(_, _) | :undo(_) { book.entries == was.entries }
 
   // A bread or a café is always saved, just as it was given.
   claim if amendment is :product(id, recipe) {
@@ -113,7 +118,11 @@ spec fn spares_started_batches(was: Book, book: Book, amendment: Amendment, now:
 fn apply(edit book: Book, amendment: Amendment, now: Stamp) -> Bool {
   match amendment {
     :request(request) => {
+      if request.change.is_billing() { return false }
       return is_sound_change(book, request.change) and write_as_shown(edit book, request, now)
+    }
+    :billing(change, note) => {
+      return is_sound_change(book, change) and billing.enter(edit book, change, note, now)
     }
     :undo(meant) => return book.entries.last() == meant and book.undo(now)
     :product(some(id), recipe) => book.revise_product(id, recipe, now)

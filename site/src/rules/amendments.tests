@@ -1,6 +1,6 @@
 import json
 import ./entry { Change }
-import ./fixtures { lark, monday, morning, noon, once, small_book, sourdough }
+import ./fixtures { lark, monday, morning, noon, once, priced, small_book, sourdough }
 import ./product { Cutoff }
 import ./review { late_batches }
 
@@ -66,4 +66,12 @@ test "a change that couldn't be read back is refused" {
     call(book, once(lark, sourdough, wednesday, 10_000), morning),
     morning,
   )
+}
+
+test "an order can't be saved as billing, nor billing as an order" {
+  var book = small_book()
+  price = priced(none, sourdough, monday, 2.00)
+  expect not amend(edit book, :billing(once(lark, sourdough, monday + 9, 1), ""), morning)
+  expect not amend(edit book, call(book, price, morning), morning)
+  expect amend(edit book, :billing(price, ""), morning)
 }

@@ -2,6 +2,7 @@
 // started when it was written, so what it applies to is settled from then on.
 import json { Json }
 import ./days { Day, Span, Stamp, last_day }
+import ./money { Price }
 import ./product { ProductId }
 
 // A customer's place in the book's list.
@@ -70,6 +71,9 @@ fn WeeklyLine.continued(self) -> WeeklyLine? {
   WeeklyLine { ..self, days, starts: @start(), keeps_later: true }
 }
 
+// With no customer, it's the list price. With no price, the customer goes back on the list price.
+pub data NewPrice is Json { customer: CustomerId?, product: ProductId, from: Day, price: Price? }
+
 pub type Change =
   | weekly(Weekly)
   | once(Once)
@@ -77,8 +81,11 @@ pub type Change =
   | holiday(Holiday)
   | ending(Ending)
   | called_off(Ending)  // The entries before this one are read as though that ending weren't there.
+  | price(NewPrice)
 
 pub Change is Json { tag = :member("kind") }
+
+pub fn Change.is_billing(self) -> Bool { self is :price(_) }
 
 // Whether a change may have something to say about this customer's delivery on this day.
 pub fn Change.concerns(self, customer: CustomerId, day: Day) -> Bool {
@@ -88,6 +95,7 @@ pub fn Change.concerns(self, customer: CustomerId, day: Day) -> Bool {
     :pause(pause) => pause.customer == customer and pause.days.has(day)
     :holiday(holiday) => holiday.days.has(day)
     :ending(ending) | :called_off(ending) => ending.from <= day
+    :price(_) => false
   }
 }
 

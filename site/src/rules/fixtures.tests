@@ -2,7 +2,8 @@
 import ./book { Book, Customer }
 import ./days { Day, Span, Stamp, last_day }
 import ./entry { Change, Count, CustomerId, Holiday, Once, OnceLine, Opening, Pause }
-import ./entry { Ending, Replacement, Week, Weekly, WeeklyLine }
+import ./entry { Ending, NewPrice, Replacement, Week, Weekly, WeeklyLine }
+import ./money { Price }
 import ./product { Cutoff, ProductId, Recipe }
 
 pub const monday = 4
@@ -47,6 +48,10 @@ pub fn ending(product: ProductId, from: Day, swaps: [(CustomerId, ProductId)]) -
 pub fn called_off(change: Change) -> Change {
   :ending(it) = change else panic("only an ending can be called off")
   :called_off(it)
+}
+
+pub fn priced(customer: CustomerId?, product: ProductId, from: Day, price: Price?) -> Change {
+  :price(NewPrice { customer, product, from, price })
 }
 
 // Sourdough and rye close at noon two days ahead, and rolls at noon the day before.

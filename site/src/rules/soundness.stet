@@ -38,6 +38,9 @@ pub fn is_sound_change(book: Book, change: Change) -> Bool {
           and has_product(book, it.product)
           and it.product != ending.product
       })
+    :price(it) => has_product(book, it.product)
+      and is_day(it.from)
+      and if it.customer is some(own) { has_customer(book, own) } else { it.price is not none }
   }
 }
 

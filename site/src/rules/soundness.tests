@@ -1,7 +1,7 @@
 import json
 import ./days { last_day }
 import ./fixtures { ending, holiday, lark, monday, morning, once, pause, rolls, small_book }
-import ./fixtures { sourdough, weekly }
+import ./fixtures { priced, sourdough, weekly }
 
 const stranger = CustomerId(2)
 const pie = ProductId(3)
@@ -18,6 +18,8 @@ test "a book is sound up to the limits of what a form can write" {
       pause(lark, monday, last_day),
       holiday(monday, monday, :closed),
       ending(sourdough, monday, [(lark, rolls)]),
+      priced(none, rolls, monday, 999.99),
+      priced(lark, rolls, monday, none),
     )
   )
 }
@@ -39,6 +41,10 @@ test "an entry with an unknown id, a wild number or a bread that replaces itself
       ending(sourdough, monday, [(stranger, rolls)]),
       ending(sourdough, monday, [(lark, pie)]),
       ending(sourdough, monday, [(lark, sourdough)]),
+      priced(stranger, rolls, monday, 1),
+      priced(lark, pie, monday, 1),
+      priced(lark, rolls, last_day + 1, 1),
+      priced(none, rolls, monday, none),
     )
   )
 }

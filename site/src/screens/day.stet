@@ -41,7 +41,7 @@ view DayScreen(date: time.Date? = none) at "/" in Frame {
       }
     </p>
   }
-  if office.book.entries.is_empty() {
+  if office.book.entries.all(entry => entry.change.is_billing()) {
     <FirstSteps/>
   } else {
     <div class="day">

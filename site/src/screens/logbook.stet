@@ -7,7 +7,7 @@ import extra/data_table { DataTable }
 import ../backup
 import ../office
 import ../parts/frame { Frame }
-import ../rules/entry { Change, CustomerId, Ending, Once, Weekly }
+import ../rules/entry { Change, CustomerId, Ending, NewPrice, Once, Weekly }
 import ../rules/story
 import ../words
 
@@ -28,7 +28,7 @@ view LogbookScreen() at "/logbook" in Frame {
   <header>
     <hgroup>
       <h1>"Logbook"</h1>
-      <p>"Every change to an order, and when it was entered."</p>
+      <p>"Every change to an order or a bill, and when it was entered."</p>
     </hgroup>
     if office.book.can_undo(office.now) {
       <button on.click={office.undo(office.book.entries.last())}>
@@ -91,6 +91,7 @@ fn customer_of(change: Change) -> CustomerId? {
     :weekly(weekly) => weekly.customer
     :once(once) => once.customer
     :pause(pause) => pause.customer
+    :price(price) => price.customer
     :holiday(_) | :ending(_) | :called_off(_) => none
   }
 }
@@ -104,7 +105,15 @@ fn summary(change: Change) -> Text {
       "{words.capitalized(words.span(holiday.days))}, {words.opening(holiday.opening)}."
     :ending(ending) => ending_summary(ending)
     :called_off(ending) => "{words.bread(ending.product)} is kept after all, and doesn't stop on {words.day(ending.from)}."
+    :price(price) => price_summary(price)
   }
+}
+
+fn price_summary(it: NewPrice) -> Text {
+  (bread, from) = (words.bread(it.product), words.day(it.from))
+  price = it.price else return "Back on the list price for {bread} from {from}."
+  whose = if it.customer is none { "List" } else { "Own" }
+  "{whose} price for {bread}: {words.money(price)} from {from}."
 }
 
 fn weekly_summary(weekly: Weekly) -> Text {

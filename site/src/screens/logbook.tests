@@ -46,4 +46,5 @@ test "each kind of entry is put into words" {
     "On Thu, Mar 11, the bakery is closed.",
     "Weekly from Mon, Feb 1. Croissant: Mon–Fri 20, Sat 10. Cinnamon bun: Mon–Fri 12, Sat 6.",
   ]
+  expect changes.last() == "List price for Country sourdough: $5.20 from Mon, Feb 1."
 }
