@@ -16,6 +16,7 @@ pub type Paper =
   | keep(Ending)
   | holiday
   | reopen(Span)
+  | price(CustomerId?, ProductId?)
 
 var opened: (Paper, Int)? = none
 

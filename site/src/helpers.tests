@@ -58,6 +58,29 @@ pub fn delivery(tab: BrowserTab, cafe: Str, date: Str) -> Text {
   read(tab, "{line} > :not(.tag)").chunks(2).map(it => it.join(" ")).join(", ")
 }
 
+pub fn set_list_price(tab: BrowserTab, bread: Str, date: Str, price: Str) {
+  tab.click("Breads")
+  tab.click("Price {bread}")
+  tab.type("Price per piece", price)
+  tab.type("From", date)
+  tab.click("Save")
+}
+
+// With no price, it puts the café back on the list price.
+pub fn set_own_price(tab: BrowserTab, cafe: Str, bread: Str, date: Str, price: Text?) {
+  tab.click("Cafés")
+  tab.click(cafe)
+  tab.click("Set a price")
+  tab.type("Bread", bread)
+  match price {
+    some(text) => tab.type("Price per piece", text)
+    none => tab.click("Put it back on the list price")
+  }
+
+  tab.type("From", date)
+  tab.click("Save")
+}
+
 // A clock that can jump without any timer firing, as when a computer sleeps. It can't answer a page
 // that's being unloaded, so its tests open a new tab in place of `reload` or `visit`.
 pub shared type JumpingDevice { pub shift: Duration = 0s }

@@ -6,7 +6,8 @@ import widgets/toasts
 import ./device { wall_clock }
 import ./rules/amendments { Amendment, amend }
 import ./rules/book { Book, Customer }
-import ./rules/entry { CustomerId, Entry }
+import ./rules/entry { CustomerId, Entry, NewPrice }
+import ./rules/prices { entered }
 import ./rules/product { ProductId, Recipe }
 import ./rules/review { Request }
 import ./rules/soundness { is_sound }
@@ -50,6 +51,7 @@ pub live unread_text = if @is_unreadable { @saved_as_text.found } else { @set_as
 
 fn as_is(text: Str) -> Text? { text }
 
+pub live prices = entered(@book)
 pub live customers_by_name = sorted_by_name(@book)
 
 fn sorted_by_name(book: Book) -> List<CustomerId> {
@@ -75,8 +77,14 @@ fn commit(amendment: Amendment) -> Bool {
 }
 
 // Returns false if the request has to be looked at again.
-pub fn write(request: Request, news: Str) -> Bool {
-  is_written = commit(:request(request))
+pub fn write(request: Request, news: Str) -> Bool { add_entry(:request(request), news) }
+
+pub fn save_price(price: NewPrice) -> Bool {
+  add_entry(:billing(:price(price), ""), "Saved the price.")
+}
+
+fn add_entry(amendment: Amendment, news: Str) -> Bool {
+  is_written = commit(amendment)
   if is_written and not @saved.has_failed { announce(news) }
   is_written
 }

@@ -3,7 +3,7 @@ import locale
 import time
 import ./office
 import ./rules/days { Day, Minute, Span, Stamp, Weekday, date_of, last_day, weekday_of }
-import ./rules/entry { Cell, Opening, Week }
+import ./rules/entry { Cell, CustomerId, NewPrice, Opening, Week }
 import ./rules/money { Usd }
 import ./rules/product { Cutoff, ProductId }
 import ./rules/stretches { Stretch }
@@ -54,6 +54,11 @@ pub fn trays(count: Int) -> Text { count.with_noun("tray", "trays") }
 
 pub fn money(sum: Usd) -> Text { locale.money(sum, "USD") }
 
+// As in "$1.30 from Mon, Feb 8".
+pub fn dated_price(it: NewPrice) -> Text {
+  "{it.price.map(price => money(price)) else "List price"} from {day(it.from)}"
+}
+
 pub fn holiday_name(holiday: Stretch) -> Text {
   if holiday.note.is_blank() { "Holiday" } else { holiday.note }
 }
@@ -87,6 +92,7 @@ pub fn week(counts: Week) -> Text {
   if runs.is_empty() { "none" } else { runs.join(", ") }
 }
 
+pub fn cafe(id: CustomerId) -> Text { office.book.customer(id).name }
 pub fn bread(id: ProductId) -> Text { office.book.product(id).recipe.name }
 
 // As in "50 × Cinnamon bun on Mon, Apr 5" or "Cinnamon bun from Mon, Apr 12: Mon–Fri 25".

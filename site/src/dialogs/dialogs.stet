@@ -8,6 +8,7 @@ import ./holiday_form { HolidayForm, ReopenForm }
 import ./keep_form { KeepForm }
 import ./once_form { OnceForm }
 import ./pause_form { PauseForm, ResumeForm }
+import ./price_form { PriceForm }
 import ./weekly_form { WeeklyForm }
 import ./why { Why }
 
@@ -30,6 +31,7 @@ pub view Dialogs() {
       :keep(ending) => <KeepForm ending={ending}/>
       :cafe(id) => <CafeForm id={id}/>
       :bread(id) => <BreadForm id={id}/>
+      :price(customer, product) => <PriceForm customer={customer} first_product={product}/>
     }
   }
 }

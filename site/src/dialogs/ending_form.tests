@@ -15,7 +15,7 @@ test "every affected café is offered a replacement, and each can have its own" 
   tab.type("Replacement for Harbor Coffee", "Brioche roll")
   tab.type("Replacement for Station Kiosk", "No replacement")
   tab.click("Save")
-  expect read(tab, "tbody td")[30..34]
+  expect read(tab, "tbody td")[36..40]
     == ["Croissant", "15", "2 days before, 3:00 PM", "Discontinued from Wed, Mar 3"]
 
   tab.visit("/?date=2027-03-02")

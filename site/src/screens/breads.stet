@@ -1,4 +1,4 @@
-// The products, with their trays and cutoffs.
+// The products, with their trays, cutoffs and list prices.
 import fields
 import icons { Icon }
 import extra/data_table
@@ -7,6 +7,8 @@ import ../office
 import ../parts/frame { Frame }
 import ../parts/loaf { Loaf }
 import ../rules/endings
+import ../rules/money { Price }
+import ../rules/prices { holding }
 import ../rules/product { ProductId, Shape }
 import ../words
 
@@ -17,6 +19,7 @@ pub data Row {
   tray: Int,
   cutoff: Text,
   open_from: Text,
+  price: Price?,
   is_current: Bool,
 }
 
@@ -38,6 +41,7 @@ fn row_for(id: ProductId) -> Row {
     tray: recipe.tray,
     cutoff: words.cutoff(recipe.cutoff),
     open_from,
+    price: holding(office.prices, none, id, office.today)?.price,
     is_current: end is none,
   }
 }
@@ -49,7 +53,8 @@ view BreadsScreen() at "/breads" in Frame {
     data_table.column("tray", "To a tray"),
     data_table.column("cutoff", "Cutoff", sortable: false),
     data_table.column("open_from", "Can be changed", sortable: false),
-    data_table.actions_column("Actions", width: 200),
+    data_table.column("price", "List price today"),
+    data_table.actions_column("Actions", width: 260),
   ]
   live table = data_table.table(@rows, row => "{row.id}", @columns, is_paged: false)
 
@@ -67,6 +72,11 @@ view BreadsScreen() at "/breads" in Frame {
         "name" => <span class="named" class.muted={not row.is_current}>
           <Loaf shape={row.shape}/>{row.name}
         </span>
+        "price" => if row.price is some(price) {
+          {words.money(price)}
+        } else {
+          <span class="tag late">"No price"</span>
+        }
         "actions" => <Actions row={row}/>
         else => "{@table.cell_text(row, field)}"
       }
@@ -77,6 +87,13 @@ view BreadsScreen() at "/breads" in Frame {
 view Actions(row: Row) {
   <button class="small ghost" aria-label="Edit {row.name}" on.click={desk.open(:bread(row.id))}>
     "Edit"
+  </button>
+  <button
+    class="small ghost"
+    aria-label="Price {row.name}"
+    on.click={desk.open(:price(none, row.id))}
+  >
+    "Price"
   </button>
   if row.is_current {
     <button

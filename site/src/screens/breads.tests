@@ -24,8 +24,8 @@ test "a new bread needs a name of its own and a real tray" {
   tab.type("At", "04:30")
   tab.click("Swirl")
   tab.click("Save")
-  expect read(tab, "tbody td")[35..39]
-    == ["Pretzel", "9", "The same day, 4:30 AM", "From Tue, Mar 2"]
+  expect read(tab, "tbody td")[42..47]
+    == ["Pretzel", "9", "The same day, 4:30 AM", "From Tue, Mar 2", "No price"]
 }
 
 test "a new tray and a later cutoff leave the started batches as they are" {

@@ -6,6 +6,7 @@ import ../parts/bread_grid { BreadGrid, weekday_headings }
 import ../parts/coming { ComingDeliveries }
 import ../parts/exceptions { OneTimeChanges, Pauses }
 import ../parts/frame { Frame }
+import ../parts/own_prices { OwnPrices }
 import ../rules/entry { CustomerId, empty_week }
 import ../rules/patterns { Pattern, patterns }
 import ../words
@@ -41,6 +42,7 @@ view Cafe(id: CustomerId) {
     <OneTimeChanges customer={id}/>
     <Pauses customer={id}/>
   </div>
+  <OwnPrices customer={id}/>
 }
 
 view WeeklyPattern(customer: CustomerId) {

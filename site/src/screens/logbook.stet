@@ -82,7 +82,7 @@ view Backups() {
 
 fn row_for(number: Int) -> Row {
   entry = office.book.entries[number]
-  cafe = customer_of(entry.change).map(cafe_name) else "Everyone"
+  cafe = customer_of(entry.change).map(words.cafe) else "Everyone"
   Row { number, cafe, change: summary(entry.change), note: entry.note }
 }
 
@@ -136,8 +136,6 @@ fn once_summary(once: Once) -> Text {
 }
 
 fn ending_summary(ending: Ending) -> Text {
-  swaps = ending.replacements.map(it => " {cafe_name(it.customer)} gets {words.bread(it.product)}.")
+  swaps = ending.replacements.map(it => " {words.cafe(it.customer)} gets {words.bread(it.product)}.")
   "{words.bread(ending.product)} is discontinued from {words.day(ending.from)}.{swaps.join("")}"
 }
-
-fn cafe_name(id: CustomerId) -> Text { office.book.customer(id).name }
