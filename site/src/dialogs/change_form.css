@@ -21,3 +21,4 @@
 .too-late ul { margin: 0.5rem 0 0.75rem; padding: 0; list-style: none; }
 .too-late li { display: grid; margin: 0 0 0.4rem; }
 .too-late label { font-weight: 600; }
+.too-late .charged { margin-bottom: 0.75rem; }

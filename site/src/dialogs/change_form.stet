@@ -92,11 +92,21 @@ view TooLate(late: [LateBatch], overrules: Bool, on.agree: Bool) {
         <LateRow batch={batch} overrules={overrules}/>
       }
     </ul>
+    for batch in late key (batch.product, batch.day) { <StillCharged batch={batch}/> }
     <label>
       <input type="checkbox" checked={overrules} on.change={on.agree(checked)}/>
       "Change these anyway. The bakers have agreed."
     </label>
   </div>
+}
+
+view StillCharged(batch: LateBatch) {
+  for line in batch.lines if line.canceled_late > 0 {
+    pieces = "{line.canceled_late} × {words.bread(batch.product)} on {words.day(batch.day)}"
+    <p class="charged">
+      "If you overrule, {words.cafe(line.customer)} still pays for {pieces}, as canceled late."
+    </p>
+  }
 }
 
 view LateRow(batch: LateBatch, overrules: Bool) {

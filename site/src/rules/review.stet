@@ -1,6 +1,7 @@
 // Before a change is written, finds every part of it that comes too late, so that the office can be
 // told, and can't overrule a cutoff without seeing what that alters.
 import ./book { Book }
+import ./charges { charged }
 import ./days { Day, Stamp }
 import ./endings
 import ./entry { Cell, Change, Count, CustomerId }
@@ -76,7 +77,13 @@ fn late_cells(book: Book, overruled: Book, change: Change, now: Stamp) -> List<C
   })
 }
 
-pub data LateLine { key customer: CustomerId, started: Count, asked: Count }
+// `canceled_late` is how many the café would pay for and not get, if the cutoff were overruled.
+pub data LateLine {
+  key customer: CustomerId,
+  started: Count,
+  asked: Count,
+  canceled_late: Count = 0,
+}
 
 // A started batch, and what it would become if the change overruled its cutoff.
 pub data LateBatch {
@@ -126,7 +133,9 @@ pub fn late_batches(book: Book, change: Change, now: Stamp) -> List<LateBatch> {
     Cell { customer, product, day } = cell
     started = book.quantity(customer, product, day)
     asked = overruled.quantity(customer, product, day)
-    lines.get_or_insert((day, product), []).push(LateLine { customer, started, asked })
+    canceled_late = charged(overruled, cell).canceled_late
+    line = LateLine { customer, started, asked, canceled_late }
+    lines.get_or_insert((day, product), []).push(line)
   }
 
   lines.map(((day, product), altered) => {

@@ -1,0 +1,34 @@
+// Which pieces a café pays for.
+import ./book { Book }
+import ./entry { Cell, Count, Entry }
+import ./makeup { resolve }
+
+pub data Charged { delivered: Count, canceled_late: Count }
+
+pub fn Charged.pieces(self) -> Count { @delivered + @canceled_late }
+
+pub fn charged(book: Book, cell: Cell) -> Charged {
+  charged_by(book.entries_for(cell.customer, cell.day), cell)
+}
+
+// `entries` are those that concern the cell's customer on its day.
+pub fn charged_by(entries: [Entry], cell: Cell) -> Charged {
+  order = resolve(entries, :delivered, cell).order()
+  delivered = order.quantity(cell.day)
+
+  // A closing counts for an order that it stopped, even if the bakery has been reopened since.
+  if not entries.any(entry => entry.may_be_late(cell.day))
+      or order.opening == :closed
+      or is_closed(entries) {
+    return Charged { delivered, canceled_late: 0 }
+  }
+
+  at_cutoff = resolve(entries, :at_cutoff, cell).order().quantity(cell.day)
+  Charged { delivered, canceled_late: max(0, at_cutoff - delivered) }
+}
+
+// It goes by the day's latest holiday, even one that missed a cutoff.
+fn is_closed(entries: [Entry]) -> Bool {
+  entries.last_where(entry => entry.change is :holiday(_))?.change is some(:holiday(holiday))
+    and holiday.opening == :closed
+}
