@@ -43,6 +43,14 @@ pub fn Span.overlap(self, other: Span) -> Span? {
   if first <= last { Span { first, last } } else { none }
 }
 
+pub fn Span.before(self, day: Day) -> Span? {
+  if @first < day { Span { first: @first, last: min(@last, day - 1) } } else { none }
+}
+
+pub fn days_of(month: time.YearMonth) -> Span {
+  Span { first: month.first_day().day_number(), last: month.last_day().day_number() }
+}
+
 pub fn weekday_of(day: Day) -> Weekday {
   // Day 0 was a Thursday.
   (day.floor_mod(7) + 3) % 7

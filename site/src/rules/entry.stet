@@ -87,6 +87,17 @@ pub Change is Json { tag = :member("kind") }
 
 pub fn Change.is_billing(self) -> Bool { self is :price(_) }
 
+// None if it's for everyone.
+pub fn Change.customer(self) -> CustomerId? {
+  match self {
+    :weekly(weekly) => weekly.customer
+    :once(once) => once.customer
+    :pause(pause) => pause.customer
+    :price(price) => price.customer
+    :holiday(_) | :ending(_) | :called_off(_) => none
+  }
+}
+
 // Whether a change may have something to say about this customer's delivery on this day.
 pub fn Change.concerns(self, customer: CustomerId, day: Day) -> Bool {
   match self {

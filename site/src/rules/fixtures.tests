@@ -1,4 +1,5 @@
 // A small book for the rules' tests. Day 4 is a Monday.
+import time { YearMonth }
 import ./book { Book, Customer }
 import ./days { Day, Span, Stamp, last_day }
 import ./entry { Change, Count, CustomerId, Holiday, Once, OnceLine, Opening, Pause }
@@ -78,4 +79,17 @@ pub fn week_of(
   first: Day = monday,
 ) -> List<Int> {
   List.filled_by(7, offset => book.quantity(customer, product, first + offset))
+}
+
+// The small book's Monday is the 5th of the first.
+pub const january = YearMonth { year: 1970, month: 1 }
+pub const february = YearMonth { year: 1970, month: 2 }
+pub const march = YearMonth { year: 1970, month: 3 }
+
+// The small book, with sourdough at $2 and rolls at 50 cents. Rye has no price.
+pub fn priced_book() -> Book {
+  var book = small_book()
+  book.write(priced(none, sourdough, 0, 2.00), morning)
+  book.write(priced(none, rolls, 0, 0.50), morning)
+  book
 }

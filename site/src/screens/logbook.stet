@@ -7,7 +7,7 @@ import extra/data_table { DataTable }
 import ../backup
 import ../office
 import ../parts/frame { Frame }
-import ../rules/entry { Change, CustomerId, Ending, NewPrice, Once, Weekly }
+import ../rules/entry { Change, Ending, NewPrice, Once, Weekly }
 import ../rules/story
 import ../words
 
@@ -82,18 +82,8 @@ view Backups() {
 
 fn row_for(number: Int) -> Row {
   entry = office.book.entries[number]
-  cafe = customer_of(entry.change).map(words.cafe) else "Everyone"
+  cafe = entry.change.customer().map(words.cafe) else "Everyone"
   Row { number, cafe, change: summary(entry.change), note: entry.note }
-}
-
-fn customer_of(change: Change) -> CustomerId? {
-  match change {
-    :weekly(weekly) => weekly.customer
-    :once(once) => once.customer
-    :pause(pause) => pause.customer
-    :price(price) => price.customer
-    :holiday(_) | :ending(_) | :called_off(_) => none
-  }
 }
 
 fn summary(change: Change) -> Text {
@@ -136,6 +126,7 @@ fn once_summary(once: Once) -> Text {
 }
 
 fn ending_summary(ending: Ending) -> Text {
-  swaps = ending.replacements.map(it => " {words.cafe(it.customer)} gets {words.bread(it.product)}.")
+  swaps =
+    ending.replacements.map(it => " {words.cafe(it.customer)} gets {words.bread(it.product)}.")
   "{words.bread(ending.product)} is discontinued from {words.day(ending.from)}.{swaps.join("")}"
 }

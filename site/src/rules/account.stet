@@ -1,0 +1,54 @@
+// What one café owes, by the book as it stands now.
+import ./book { Book }
+import ./charges { charged_by }
+import ./days { Day, Span }
+import ./entry { Cell, CustomerId, Entry, NewPrice }
+import ./money { Price }
+import ./prices { entered, price_of }
+import ./product { ProductId }
+import ./statements { Line }
+
+// The part of the book that's about one café, picked out once for all the days of a month.
+pub type Account {
+  pub readonly customer: CustomerId,
+  orders: List<Entry>,
+  prices: List<List<NewPrice>>,
+}
+
+pub fn Account.new(book: Book, customer: CustomerId) -> Account {
+  own = entered(book).filter(it => it.customer is none or it.customer == customer)
+  Account {
+    customer,
+    orders: book.entries.filter(entry => (entry.change.customer() else customer) == customer),
+    prices: book.product_ids().map(product => own.filter(it => it.product == product)),
+  }
+}
+
+pub fn Account.price(self, product: ProductId, day: Day) -> Price? {
+  price_of(@prices[Int(product)], Cell { customer: @customer, product, day })
+}
+
+// By day, and then by bread.
+pub fn Account.lines(self, days: Span) -> List<Line> {
+  var lines = List<Line>()
+  for day in days.first..=days.last { lines.append(@lines_on(day)) }
+  lines
+}
+
+pub fn Account.lines_on(self, day: Day) -> List<Line> {
+  entries = @orders.filter(entry => entry.change.concerns(@customer, day))
+  var lines = List<Line>()
+  for index in 0..@prices.size { lines.append(@lines_for(entries, ProductId(index), day)) }
+  lines
+}
+
+// `entries` are those that concern the café on that day.
+fn Account.lines_for(self, entries: [Entry], product: ProductId, day: Day) -> List<Line> {
+  charged = charged_by(entries, Cell { customer: @customer, product, day })
+  price = @price(product, day)
+  lines = [
+    Line { day, product, kind: :delivered, pieces: charged.delivered, price },
+    Line { day, product, kind: :canceled_late, pieces: charged.canceled_late, price },
+  ]
+  lines.filter(line => line.pieces != 0)
+}

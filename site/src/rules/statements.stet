@@ -1,0 +1,35 @@
+// What a café is sent for a month.
+import ./days { Day }
+import ./entry { CustomerId }
+import ./money { Price, Usd }
+import ./product { ProductId }
+
+pub table Kind  | label: Str {
+  delivered     | "delivered"
+  canceled_late | "canceled late"
+}
+
+// Pieces that are taken off the bill are negative.
+pub data Line { day: Day, product: ProductId, kind: Kind, pieces: Int, price: Price? }
+
+pub fn Line.amount(self) -> Usd? { (try @price) * @pieces }
+
+// It leaves out the lines that have no price, so whatever shows it has to flag those.
+pub fn total(lines: [Line]) -> Usd { lines.sum(line => line.amount() else 0) }
+
+pub data Statement { key customer: CustomerId, name: Text, address: Text, lines: List<Line> }
+
+pub fn Statement.total(self) -> Usd { total(@lines) }
+pub fn Statement.unpriced(self) -> List<Line> { @lines.filter(line => line.price is none) }
+
+pub data Subtotal { product: ProductId, price: Price?, pieces: Int }
+
+pub fn Subtotal.amount(self) -> Usd? { (try @price) * @pieces }
+
+// One for each bread at each price, in the order of the breads, and then of the prices' first days.
+pub fn Statement.subtotals(self) -> List<Subtotal> {
+  var sums = Map<(ProductId, Price?), Int>()
+  for line in @lines { sums.get_or_insert((line.product, line.price), 0) += line.pieces }
+  sums.map(((product, price), pieces) => Subtotal { product, price, pieces })
+    .sorted_by(it => Int(it.product))
+}
