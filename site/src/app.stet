@@ -15,6 +15,7 @@ import ./screens/cafes
 import ./screens/day
 import ./screens/holidays
 import ./screens/logbook
+import ./screens/statements
 import ./screens/week
 import ./timekeeper
 

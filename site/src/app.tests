@@ -4,7 +4,8 @@ import ./helpers { overrule, read, take_call }
 with test_tabs
 
 const addresses: List<Text> = [
-  "/", "/week", "/cafes", "/cafes/0", "/breads", "/holidays", "/logbook",
+  "/", "/week", "/cafes", "/cafes/0", "/breads", "/holidays", "/logbook", "/statements",
+  "/statements?cafe=0",
 ]
 
 test "every screen fits a phone and a tablet" {

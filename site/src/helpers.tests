@@ -81,6 +81,11 @@ pub fn set_own_price(tab: BrowserTab, cafe: Str, bread: Str, date: Str, price: T
   tab.click("Save")
 }
 
+// Each row of a table, with its cells joined as in "Croissant | 440 | $1.45 | $638.00".
+pub fn rows(tab: BrowserTab, table: Str) -> List<Text> {
+  read(tab, "{table} td").chunks(tab.count(css("{table} th"))).map(row => row.join(" | "))
+}
+
 // A clock that can jump without any timer firing, as when a computer sleeps. It can't answer a page
 // that's being unloaded, so its tests open a new tab in place of `reload` or `visit`.
 pub shared type JumpingDevice { pub shift: Duration = 0s }

@@ -22,6 +22,8 @@ pub fn day_in(year: Int?, it: Day) -> Text {
   "{weekday(weekday_of(it))}, {date}"
 }
 
+pub fn month(it: time.YearMonth) -> Text { locale.date(it.first_day(), :month_and_year) }
+
 pub fn span(days: Span) -> Text {
   if days.first == days.last { return "on {day(days.first)}" }
   if days.last == last_day { return "from {day(days.first)} until further notice" }

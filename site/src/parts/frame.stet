@@ -20,6 +20,7 @@ pub view Frame(children: view()) {
         <Place section="cafes" href="/cafes" icon={icons.coffee}>"Cafés"</Place>
         <Place section="breads" href="/breads" icon={icons.wheat}>"Breads"</Place>
         <Place section="holidays" href="/holidays" icon={icons.calendar_off}>"Holidays"</Place>
+        <Place section="statements" href="/statements" icon={icons.receipt}>"Statements"</Place>
         <Place section="logbook" href="/logbook" icon={icons.book_open}>"Logbook"</Place>
       </nav>
       <div class="row">

@@ -5,15 +5,32 @@ import ./account { Account }
 import ./book { Book }
 import ./days { Day, Span, days_of }
 import ./money { Usd }
-import ./statements { Statement }
+import ./product { ProductId }
+import ./statements { Line, Statement }
 
 // The statements are in the order of their cafés' names, and `breads` has each bread's name.
 pub data Bills { month: YearMonth, breads: List<Text>, statements: List<Statement> }
 
 pub fn Bills.total(self) -> Usd { @statements.sum(statement => statement.total()) }
 
-pub fn Bills.is_priced(self) -> Bool {
-  @statements.all(statement => statement.lines.all(line => line.price is not none))
+pub fn Bills.is_priced(self) -> Bool { @statements.all(statement => statement.is_priced()) }
+pub fn Bills.bread(self, product: ProductId) -> Str { @breads[Int(product)] }
+
+// A bread's pieces that have no price, and the first day with any.
+pub data Unpriced { product: ProductId, pieces: Int, first: Day }
+
+pub fn Bills.unpriced(self) -> List<Unpriced> {
+  var found = Map<ProductId, Unpriced>()
+  for statement in @statements {
+    for Line { product, day, pieces, price, .. } in statement.lines {
+      if price is not none { continue }
+      edit so_far = found.get_or_insert(product, Unpriced { product, pieces: 0, first: day })
+      so_far.pieces += max(0, pieces)
+      so_far.first = min(so_far.first, day)
+    }
+  }
+
+  found.values()
 }
 
 // It covers only the days before today.

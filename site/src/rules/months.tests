@@ -38,5 +38,6 @@ test "pieces with no price have no amount" {
   book.write(once(lark, rye, monday + 5, 4), morning)
   bills = draft(book, january, 31)
   expect not bills.is_priced() and draft(book, january, monday + 5).is_priced()
-  expect bills.statements[0].unpriced().map(it => (it.pieces, it.amount())) == [(4, none)]
+  expect bills.unpriced() == [Unpriced { product: rye, pieces: 4, first: monday + 5 }]
+  expect bills.statements[0].subtotals().last()?.amount() is none
 }

@@ -20,7 +20,7 @@ pub fn total(lines: [Line]) -> Usd { lines.sum(line => line.amount() else 0) }
 pub data Statement { key customer: CustomerId, name: Text, address: Text, lines: List<Line> }
 
 pub fn Statement.total(self) -> Usd { total(@lines) }
-pub fn Statement.unpriced(self) -> List<Line> { @lines.filter(line => line.price is none) }
+pub fn Statement.is_priced(self) -> Bool { @lines.all(line => line.price is not none) }
 
 pub data Subtotal { product: ProductId, price: Price?, pieces: Int }
 

@@ -1,0 +1,100 @@
+// One café's statement, as it's sent.
+import fields
+import extra/data_table
+import ../rules/days { Day }
+import ../rules/money { Price, Usd }
+import ../rules/months { Bills }
+import ../rules/statements { Statement }
+import ../words
+
+pub view StatementSheet(bills: Bills, statement: Statement) {
+  <article class="statement">
+    <header>
+      <div>
+        <h2>{statement.name}</h2>
+        <p class="address">{statement.address}</p>
+      </div>
+      <div class="about">
+        <b>"Draft statement"</b>
+        <span>{words.month(bills.month)}</span>
+      </div>
+    </header>
+    <h3>"By bread"</h3>
+    <Subtotals bills={bills} statement={statement}/>
+    <p class="due">"Total " <Total sum={statement.total()} is_priced={statement.is_priced()}/></p>
+    <h3>"Day by day"</h3>
+    <Lines bills={bills} statement={statement}/>
+  </article>
+}
+
+pub view Total(sum: Usd, is_priced: Bool) {
+  <b>{words.money(sum)}</b>
+  if not is_priced { " " <span class="tag late">"plus pieces with no price"</span> }
+}
+
+pub data Row {
+  place: Int,
+  day: Text = "",
+  bread: Text,
+  kind: Text = "",
+  pieces: Int,
+  price: Price?,
+  amount: Usd?,
+}
+
+pub Row is fields.Fields
+
+view Subtotals(bills: Bills, statement: Statement) {
+  live subtotals = statement.subtotals()
+  live rows = List.filled_by(@subtotals.size, place => {
+    it = @subtotals[place]
+    Row { place, bread: bills.bread(it.product), pieces: it.pieces, price: it.price, amount: it.amount() }
+  })
+
+  <Figures class="subtotals" label="By bread" headings={[("bread", "Bread")]} rows={@rows}/>
+}
+
+view Lines(bills: Bills, statement: Statement) {
+  live rows = List.filled_by(statement.lines.size, place => {
+    line = statement.lines[place]
+    Row {
+      place,
+      day: words.day_in(bills.month.year, line.day),
+      bread: bills.bread(line.product),
+      kind: words.capitalized(line.kind.label),
+      pieces: line.pieces,
+      price: line.price,
+      amount: line.amount(),
+    }
+  })
+
+  <Figures
+    class="lines"
+    label="Day by day"
+    headings={[("day", "Day"), ("bread", "Bread"), ("kind", "Kind")]}
+    rows={@rows}
+  />
+}
+
+// Each heading has a field and its label. The pieces, the price and the amount come after them.
+view Figures(label: Str, headings: [(Str, Str)], rows: List<Row>, ...div) {
+  live columns = (headings.map(it => it) + [("pieces", "Pieces"), ("price", "Price"), ("amount", "Amount")])
+    .map(((field, heading)) => data_table.column(field, heading, sortable: false, cell_class: "wrap"))
+  live table = data_table.table(rows, row => "{row.place}", @columns, is_paged: false)
+
+  <div ...>
+    <data_table.Table table={@table} label={label} cards={false}>
+      view cell(row, field) {
+        match field {
+          "price" => if row.price is some(price) {
+            {words.money(price)}
+          } else {
+            <span class="tag late">"No price"</span>
+          }
+          "amount" => if row.amount is some(amount) { {words.money(amount)} }
+          else => "{@table.cell_text(row, field)}"
+        }
+      }
+    </data_table.Table>
+  </div>
+}

@@ -1,0 +1,2 @@
+.month-total { font-size: 1.4rem; }
+.unpriced { max-width: none; }

@@ -1,0 +1,96 @@
+import test_tabs { BrowserTab, css, open_tab, wait }
+import ../helpers { discontinue, overrule, read, rows, set_list_price, set_own_price, take_call }
+
+with test_tabs
+
+// Closes the page, and opens it at the same time some days later.
+fn days_later(tab: BrowserTab, days: Int, address: Str) -> BrowserTab {
+  tab.close()
+  wait(24h * days)
+  open_tab(address)
+}
+
+const march = "/statements?month=2027-03"
+
+test "February's draft has each café's total, and each statement its breads and its days" {
+  set_time_limit(120s)
+  tab = open_tab("/")
+  tab.click("Statements")
+  expect read(tab, "h1") == ["Statements for February 2027"]
+    and read(tab, ".standing .tag") == ["Draft"]
+  expect rows(tab, ".totals") == [
+    "Café Alma | $2,560.00",
+    "Harbor Coffee | $824.40",
+    "Marta's Kitchen | $1,672.80",
+    "Ninth Street Deli | $2,097.60",
+    "Station Kiosk | $1,100.00",
+    "The Lark | $1,284.00",
+  ]
+  expect read(tab, ".month-total") == ["Total $9,538.80"]
+  tab.click("Station Kiosk")
+  expect read(tab, ".statement > header")
+    == ["Station Kiosk Platform 1 Draft statement February 2027"]
+  expect rows(tab, ".subtotals")
+    == ["Croissant | 440 | $1.45 | $638.00", "Cinnamon bun | 264 | $1.75 | $462.00"]
+  expect rows(tab, ".lines")[..2] == [
+    "Mon, Feb 1 | Croissant | Delivered | 20 | $1.45 | $29.00",
+    "Mon, Feb 1 | Cinnamon bun | Delivered | 12 | $1.75 | $21.00",
+  ]
+}
+
+test "a month that has only just begun has no statements, and a wild one shows last month" {
+  set_time_limit(120s)
+  tab = open_tab("/statements?month=0001-01")
+  tab.click("A month later")
+  expect read(tab, "h1") == ["Statements for March 2027"]
+    and read(tab, ".month-total") == ["Total $0.00"]
+  expect tab.is_visible("No café has anything to pay for this month.")
+  expect open_tab("{march}&cafe=99").is_visible("That café has no statement for this month.")
+}
+
+test "a café's own price wins over the list price for as long as it holds" {
+  set_time_limit(120s)
+  tab = open_tab("/")
+  set_own_price(tab, "Station Kiosk", "Croissant", "2027-02-08", "1.30")
+  set_own_price(tab, "Station Kiosk", "Croissant", "2027-02-22", none)
+  set_list_price(tab, "Croissant", "2027-02-15", "1.60")
+  tab.click("Statements")
+  expect rows(tab, ".totals")[0] == "Café Alma | $2,606.80"
+  tab.click("Station Kiosk")
+  expect rows(tab, ".subtotals")[..3] == [
+    "Croissant | 110 | $1.45 | $159.50",
+    "Croissant | 220 | $1.30 | $286.00",
+    "Croissant | 110 | $1.60 | $176.00",
+  ]
+  expect read(tab, ".due") == ["Total $1,083.50"]
+}
+
+test "nobody is charged for a day on which the bakery closed after the cutoffs" {
+  set_time_limit(120s)
+  monday = open_tab("/holidays")
+  monday.click("Add a holiday")
+  monday.type("First day", "2027-03-02")
+  monday.click(overrule)
+  monday.click("Overrule the cutoff")
+  tab = days_later(monday, 2, march)
+  expect rows(tab, ".totals") == [
+    "Café Alma | $71.30",
+    "Marta's Kitchen | $57.20",
+    "Ninth Street Deli | $94.80",
+    "Station Kiosk | $50.00",
+    "The Lark | $53.80",
+  ]
+}
+
+test "a replacement is billed at its own price" {
+  set_time_limit(120s)
+  first = open_tab("/")
+  set_own_price(first, "Station Kiosk", "Croissant", "2027-03-01", "1.30")
+  discontinue(first, "Croissant", "2027-03-15", "Cinnamon bun")
+  tab = days_later(first, 15, "{march}&cafe=5")
+  expect rows(tab, ".lines").filter(it => it.contains("Mar 12 ") or it.contains("Mar 15 ")) == [
+    "Fri, Mar 12 | Croissant | Delivered | 20 | $1.30 | $26.00",
+    "Fri, Mar 12 | Cinnamon bun | Delivered | 12 | $1.75 | $21.00",
+    "Mon, Mar 15 | Cinnamon bun | Delivered | 32 | $1.75 | $56.00",
+  ]
+}
