@@ -17,6 +17,7 @@ pub type Paper =
   | holiday
   | reopen(Span)
   | price(CustomerId?, ProductId?)
+  | credit(CustomerId?)
 
 var opened: (Paper, Int)? = none
 

@@ -1,5 +1,5 @@
 // Helpers for the page's tests, which all begin on Monday, March 1, 2027, at 9:00 AM.
-import test_tabs { BrowserTab, css }
+import test_tabs { BrowserTab, css, open_tab, wait }
 import ./device { Device }
 
 // The texts of the elements that match, with any kind of space written as a plain one.
@@ -78,6 +78,23 @@ pub fn set_own_price(tab: BrowserTab, cafe: Str, bread: Str, date: Str, price: T
   }
 
   tab.type("From", date)
+  tab.click("Save")
+}
+
+// Closes the page, and opens it at the same time some days later.
+pub fn days_later(tab: BrowserTab, days: Int, address: Str) -> BrowserTab {
+  tab.close()
+  wait(24h * days)
+  open_tab(address)
+}
+
+pub fn give_credit(tab: BrowserTab, cafe: Str, date: Str, bread: Str, pieces: Str, reason: Str) {
+  tab.click("Give a credit")
+  tab.type("Café", cafe)
+  tab.type("Delivery day", date)
+  tab.type("Bread", bread)
+  tab.type("Pieces to take off", pieces)
+  tab.type("Reason", reason)
   tab.click("Save")
 }
 

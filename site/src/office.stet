@@ -6,7 +6,7 @@ import widgets/toasts
 import ./device { wall_clock }
 import ./rules/amendments { Amendment, amend }
 import ./rules/book { Book, Customer }
-import ./rules/entry { CustomerId, Entry, NewPrice }
+import ./rules/entry { Credit, CustomerId, Entry, NewPrice }
 import ./rules/prices { entered }
 import ./rules/product { ProductId, Recipe }
 import ./rules/review { Request }
@@ -81,6 +81,11 @@ pub fn write(request: Request, news: Str) -> Bool { add_entry(:request(request),
 
 pub fn save_price(price: NewPrice) -> Bool {
   add_entry(:billing(:price(price), ""), "Saved the price.")
+}
+
+pub fn save_credit(credit: Credit, reason: Str) -> Bool {
+  news = if credit.pieces == 0 { "Removed the credit." } else { "Saved the credit." }
+  add_entry(:billing(:credit(credit), reason), news)
 }
 
 fn add_entry(amendment: Amendment, news: Str) -> Bool {

@@ -3,6 +3,7 @@ import router
 import ../desk
 import ./bread_form { BreadForm }
 import ./cafe_form { CafeForm }
+import ./credit_form { CreditForm }
 import ./ending_form { EndingForm }
 import ./holiday_form { HolidayForm, ReopenForm }
 import ./keep_form { KeepForm }
@@ -32,6 +33,7 @@ pub view Dialogs() {
       :cafe(id) => <CafeForm id={id}/>
       :bread(id) => <BreadForm id={id}/>
       :price(customer, product) => <PriceForm customer={customer} first_product={product}/>
+      :credit(customer) => <CreditForm first_customer={customer}/>
     }
   }
 }

@@ -8,6 +8,7 @@ import ../rules/money { read_price }
 import ../rules/prices { schedule }
 import ../rules/product { ProductId }
 import ../words
+import ./bread_field { BreadField }
 import ./dates { DateField, Unfinished }
 import ./form_dialog { FormDialog }
 
@@ -37,13 +38,7 @@ pub view PriceForm(customer: CustomerId?, first_product: ProductId?) {
     problem={if @draft is :unfinished(message) { message } else { none }}
     on.save={save()}
   >
-    <label>
-      "Bread"
-      <select value={edit @product}>
-        <option value="">"Which bread?"</option>
-        for id in office.book.product_ids() { <option value={Int(id)}>{words.bread(id)}</option> }
-      </select>
-    </label>
+    <BreadField product={edit @product}/>
     <div class="pair">
       <label>
         "Price per piece"

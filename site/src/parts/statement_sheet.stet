@@ -61,7 +61,7 @@ view Lines(bills: Bills, statement: Statement) {
       place,
       day: words.day_in(bills.month.year, line.day),
       bread: bills.bread(line.product),
-      kind: words.capitalized(line.kind.label),
+      kind: words.capitalized(line.kind.label) + if line.note.is_empty() { "" } else { ": {line.note}" },
       pieces: line.pieces,
       price: line.price,
       amount: line.amount(),

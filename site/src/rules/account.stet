@@ -1,6 +1,6 @@
 // What one café owes, by the book as it stands now.
 import ./book { Book }
-import ./charges { charged_by }
+import ./charges { Credited, charged_by, credit_for, credits }
 import ./days { Day, Span }
 import ./entry { Cell, CustomerId, Entry, NewPrice }
 import ./money { Price }
@@ -13,6 +13,7 @@ pub type Account {
   pub readonly customer: CustomerId,
   orders: List<Entry>,
   prices: List<List<NewPrice>>,
+  given: List<Credited>,
 }
 
 pub fn Account.new(book: Book, customer: CustomerId) -> Account {
@@ -21,6 +22,7 @@ pub fn Account.new(book: Book, customer: CustomerId) -> Account {
     customer,
     orders: book.entries.filter(entry => (entry.change.customer() else customer) == customer),
     prices: book.product_ids().map(product => own.filter(it => it.product == product)),
+    given: credits(book).filter(it => it.credit.customer == customer),
   }
 }
 
@@ -44,11 +46,17 @@ pub fn Account.lines_on(self, day: Day) -> List<Line> {
 
 // `entries` are those that concern the café on that day.
 fn Account.lines_for(self, entries: [Entry], product: ProductId, day: Day) -> List<Line> {
-  charged = charged_by(entries, Cell { customer: @customer, product, day })
+  cell = Cell { customer: @customer, product, day }
+  charged = charged_by(entries, cell)
   price = @price(product, day)
+
+  // An order can shrink after it has been credited, if the book is set back.
+  given = credit_for(@given, cell)
+  credited = min(given?.credit.pieces else 0, charged.pieces())
   lines = [
     Line { day, product, kind: :delivered, pieces: charged.delivered, price },
     Line { day, product, kind: :canceled_late, pieces: charged.canceled_late, price },
+    Line { day, product, kind: :credit, pieces: -credited, price, note: given?.reason else "" },
   ]
   lines.filter(line => line.pieces != 0)
 }

@@ -1,6 +1,6 @@
 // Which pieces a café pays for.
 import ./book { Book }
-import ./entry { Cell, Count, Entry }
+import ./entry { Cell, Count, Credit, Entry }
 import ./makeup { resolve }
 
 pub data Charged { delivered: Count, canceled_late: Count }
@@ -31,4 +31,17 @@ pub fn charged_by(entries: [Entry], cell: Cell) -> Charged {
 fn is_closed(entries: [Entry]) -> Bool {
   entries.last_where(entry => entry.change is :holiday(_))?.change is some(:holiday(holiday))
     and holiday.opening == :closed
+}
+
+pub data Credited { credit: Credit, reason: Text }
+
+// Every credit that has been entered, oldest first.
+pub fn credits(book: Book) -> List<Credited> {
+  book.entries.filter_map(entry => {
+    if entry.change is :credit(credit) { Credited { credit, reason: entry.note } } else { none }
+  })
+}
+
+pub fn credit_for(given: [Credited], cell: Cell) -> read Credited? {
+  given.last_where(it => it.credit.cell() == cell)
 }

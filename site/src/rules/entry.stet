@@ -74,6 +74,11 @@ fn WeeklyLine.continued(self) -> WeeklyLine? {
 // With no customer, it's the list price. With no price, the customer goes back on the list price.
 pub data NewPrice is Json { customer: CustomerId?, product: ProductId, from: Day, price: Price? }
 
+// It takes pieces off the bill, in place of any earlier one. Its entry's note has the reason.
+pub data Credit is Json { customer: CustomerId, product: ProductId, day: Day, pieces: Count }
+
+pub fn Credit.cell(self) -> Cell { Cell { customer: @customer, product: @product, day: @day } }
+
 pub type Change =
   | weekly(Weekly)
   | once(Once)
@@ -82,10 +87,11 @@ pub type Change =
   | ending(Ending)
   | called_off(Ending)  // The entries before this one are read as though that ending weren't there.
   | price(NewPrice)
+  | credit(Credit)
 
 pub Change is Json { tag = :member("kind") }
 
-pub fn Change.is_billing(self) -> Bool { self is :price(_) }
+pub fn Change.is_billing(self) -> Bool { self is :price(_) | :credit(_) }
 
 // None if it's for everyone.
 pub fn Change.customer(self) -> CustomerId? {
@@ -94,6 +100,7 @@ pub fn Change.customer(self) -> CustomerId? {
     :once(once) => once.customer
     :pause(pause) => pause.customer
     :price(price) => price.customer
+    :credit(credit) => credit.customer
     :holiday(_) | :ending(_) | :called_off(_) => none
   }
 }
@@ -106,7 +113,7 @@ pub fn Change.concerns(self, customer: CustomerId, day: Day) -> Bool {
     :pause(pause) => pause.customer == customer and pause.days.has(day)
     :holiday(holiday) => holiday.days.has(day)
     :ending(ending) | :called_off(ending) => ending.from <= day
-    :price(_) => false
+    :price(_) | :credit(_) => false
   }
 }
 

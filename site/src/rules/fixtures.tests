@@ -3,7 +3,7 @@ import time { YearMonth }
 import ./book { Book, Customer }
 import ./days { Day, Span, Stamp, last_day }
 import ./entry { Change, Count, CustomerId, Holiday, Once, OnceLine, Opening, Pause }
-import ./entry { Ending, NewPrice, Replacement, Week, Weekly, WeeklyLine }
+import ./entry { Credit, Ending, NewPrice, Replacement, Week, Weekly, WeeklyLine }
 import ./money { Price }
 import ./product { Cutoff, ProductId, Recipe }
 
@@ -53,6 +53,10 @@ pub fn called_off(change: Change) -> Change {
 
 pub fn priced(customer: CustomerId?, product: ProductId, from: Day, price: Price?) -> Change {
   :price(NewPrice { customer, product, from, price })
+}
+
+pub fn credited(customer: CustomerId, product: ProductId, day: Day, pieces: Count) -> Change {
+  :credit(Credit { customer, product, day, pieces })
 }
 
 // Sourdough and rye close at noon two days ahead, and rolls at noon the day before.

@@ -41,6 +41,8 @@ pub fn is_sound_change(book: Book, change: Change) -> Bool {
     :price(it) => has_product(book, it.product)
       and is_day(it.from)
       and if it.customer is some(own) { has_customer(book, own) } else { it.price is not none }
+    :credit(it) =>
+      has_customer(book, it.customer) and has_product(book, it.product) and is_day(it.day)
   }
 }
 

@@ -1,7 +1,7 @@
 import json
 import ./days { last_day }
 import ./fixtures { ending, holiday, lark, monday, morning, once, pause, rolls, small_book }
-import ./fixtures { priced, sourdough, weekly }
+import ./fixtures { credited, priced, sourdough, weekly }
 
 const stranger = CustomerId(2)
 const pie = ProductId(3)
@@ -45,6 +45,9 @@ test "an entry with an unknown id, a wild number or a bread that replaces itself
       priced(lark, pie, monday, 1),
       priced(lark, rolls, last_day + 1, 1),
       priced(none, rolls, monday, none),
+      credited(stranger, rolls, monday, 1),
+      credited(lark, pie, monday, 1),
+      credited(lark, rolls, last_day + 1, 1),
     )
   )
 }

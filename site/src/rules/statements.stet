@@ -7,10 +7,18 @@ import ./product { ProductId }
 pub table Kind  | label: Str {
   delivered     | "delivered"
   canceled_late | "canceled late"
+  credit        | "credit"
 }
 
-// Pieces that are taken off the bill are negative.
-pub data Line { day: Day, product: ProductId, kind: Kind, pieces: Int, price: Price? }
+// Pieces that are taken off the bill are negative. The note has a credit's reason.
+pub data Line {
+  day: Day,
+  product: ProductId,
+  kind: Kind,
+  pieces: Int,
+  price: Price?,
+  note: Text = "",
+}
 
 pub fn Line.amount(self) -> Usd? { (try @price) * @pieces }
 
@@ -29,7 +37,11 @@ pub fn Subtotal.amount(self) -> Usd? { (try @price) * @pieces }
 // One for each bread at each price, in the order of the breads, and then of the prices' first days.
 pub fn Statement.subtotals(self) -> List<Subtotal> {
   var sums = Map<(ProductId, Price?), Int>()
-  for line in @lines { sums.get_or_insert((line.product, line.price), 0) += line.pieces }
-  sums.map(((product, price), pieces) => Subtotal { product, price, pieces })
+  for line in @lines {
+    sums.get_or_insert((line.product, line.price), 0) += line.pieces
+  }
+
+  sums
+    .map(((product, price), pieces) => Subtotal { product, price, pieces })
     .sorted_by(it => Int(it.product))
 }

@@ -7,7 +7,7 @@ import extra/data_table { DataTable }
 import ../backup
 import ../office
 import ../parts/frame { Frame }
-import ../rules/entry { Change, Ending, NewPrice, Once, Weekly }
+import ../rules/entry { Change, Credit, Ending, NewPrice, Once, Weekly }
 import ../rules/story
 import ../words
 
@@ -96,6 +96,7 @@ fn summary(change: Change) -> Text {
     :ending(ending) => ending_summary(ending)
     :called_off(ending) => "{words.bread(ending.product)} is kept after all, and doesn't stop on {words.day(ending.from)}."
     :price(price) => price_summary(price)
+    :credit(credit) => credit_summary(credit)
   }
 }
 
@@ -104,6 +105,11 @@ fn price_summary(it: NewPrice) -> Text {
   price = it.price else return "Back on the list price for {bread} from {from}."
   whose = if it.customer is none { "List" } else { "Own" }
   "{whose} price for {bread}: {words.money(price)} from {from}."
+}
+
+fn credit_summary(credit: Credit) -> Text {
+  what = "{words.bread(credit.product)} on {words.day(credit.day)}"
+  if credit.pieces == 0 { "No credit for {what}." } else { "Credit for {credit.pieces} × {what}." }
 }
 
 fn weekly_summary(weekly: Weekly) -> Text {

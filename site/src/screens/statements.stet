@@ -39,6 +39,7 @@ view WholeMonth(bills: Bills) {
       <p class="standing"><span class="tag">"Draft"</span>" It covers the days before today."</p>
     </hgroup>
     <div class="row no-print">
+      <button class="ghost" on.click={desk.open(:credit(none))}>"Give a credit"</button>
       <MonthLink
         month={bills.month.plus_months(-1)}
         label="A month earlier"
@@ -113,13 +114,18 @@ view Totals(bills: Bills) {
 }
 
 view OneCafe(bills: Bills, number: Int) {
+  live statement = bills.statements.first_where(it => Int(it.customer) == number)
+
   <header class="no-print">
     <hgroup>
       <h1>"Statement for {words.month(bills.month)}"</h1>
       <p><a href="/statements?month={bills.month}">"All the month's statements"</a></p>
     </hgroup>
+    <div class="row">
+      <button class="ghost" on.click={desk.open(:credit(@statement?.customer))}>"Give a credit"</button>
+    </div>
   </header>
-  if bills.statements.first_where(it => Int(it.customer) == number) is some(statement) {
+  if @statement is some(statement) {
     <StatementSheet bills={bills} statement={statement}/>
   } else {
     <p class="empty">"That café has no statement for this month."</p>

@@ -1,14 +1,7 @@
-import test_tabs { BrowserTab, css, open_tab, wait }
-import ../helpers { discontinue, overrule, read, rows, set_list_price, set_own_price, take_call }
+import test_tabs { open_tab }
+import ../helpers { days_later, discontinue, overrule, read, rows, set_list_price, set_own_price }
 
 with test_tabs
-
-// Closes the page, and opens it at the same time some days later.
-fn days_later(tab: BrowserTab, days: Int, address: Str) -> BrowserTab {
-  tab.close()
-  wait(24h * days)
-  open_tab(address)
-}
 
 const march = "/statements?month=2027-03"
 
