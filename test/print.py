@@ -15,6 +15,8 @@ VIEWS = [
     ("cafe", "/cafes/1", ""),
     ("breads", "/breads", ""),
     ("holidays", "/holidays", ""),
+    ("statements", "/statements", ""),
+    ("statement", "/statements?cafe=5", ""),
     ("logbook", "/logbook", ""),
     ("not-found", "/pies", ""),
     ("explanation", "/", 'tab.click("Why 36 Brioche roll for The Lark?"); '),

@@ -80,7 +80,10 @@ view Lines(bills: Bills, statement: Statement) {
 view Figures(label: Str, headings: [(Str, Str)], rows: List<Row>, ...div) {
   live columns = (headings.map(it => it) + [("pieces", "Pieces"), ("price", "Price"), ("amount", "Amount")])
     .map(((field, heading)) => data_table.column(field, heading, sortable: false, cell_class: "wrap"))
-  live table = data_table.table(rows, row => "{row.place}", @columns, is_paged: false)
+
+  // It's one long page, since a list that's drawn for the printer would only get its first rows.
+  live query = data_table.Query { page_size: max(1, rows.size) }
+  live table = data_table.table(rows, row => "{row.place}", @columns, query: @query)
 
   <div ...>
     <data_table.Table table={@table} label={label} cards={false}>

@@ -1,2 +1,3 @@
 .month-total { font-size: 1.4rem; }
 .unpriced { max-width: none; }
+.on-paper > :global(.statement) { break-before: page; }

@@ -1,4 +1,5 @@
 // A month's statements.
+import browser
 import fields
 import icons { Icon }
 import time { YearMonth }
@@ -11,6 +12,7 @@ import ../rules/days { date_of, day_of }
 import ../rules/entry { CustomerId }
 import ../rules/money { Usd }
 import ../rules/months { Bills, draft }
+import ../rules/spreadsheet { as_csv }
 import ../words
 
 // It's last month, unless the address has one that makes sense.
@@ -40,6 +42,10 @@ view WholeMonth(bills: Bills) {
     </hgroup>
     <div class="row no-print">
       <button class="ghost" on.click={desk.open(:credit(none))}>"Give a credit"</button>
+      <button class="ghost" on.click={download(bills)}>
+        <Icon name={icons.download}/>"Download CSV"
+      </button>
+      <PrintButton/>
       <MonthLink
         month={bills.month.plus_months(-1)}
         label="A month earlier"
@@ -55,6 +61,33 @@ view WholeMonth(bills: Bills) {
   <Unpriced bills={bills}/>
   <p class="month-total">"Total " <Total sum={bills.total()} is_priced={bills.is_priced()}/></p>
   <Totals bills={bills}/>
+  <OnPaper bills={bills}/>
+}
+
+fn download(bills: Bills) {
+  Files.download(File([as_csv(bills)], "statements-{bills.month}-draft.csv"))
+}
+
+view PrintButton() {
+  <button class="ghost" on.click={Window.print()}><Icon name={icons.printer}/>"Print"</button>
+}
+
+// A month has thousands of lines, so they're only drawn while it's being printed.
+view OnPaper(bills: Bills) {
+  var is_printing = Window.matches_media("print")
+
+  task follow_printing {
+    loop {
+      await Window.wait_for([if @is_printing { "afterprint" } else { "beforeprint" }])
+      @is_printing = not @is_printing
+    }
+  }
+
+  if @is_printing {
+    <div class="on-paper print-only">
+      for statement in bills.statements { <StatementSheet bills={bills} statement={statement}/> }
+    </div>
+  }
 }
 
 view MonthLink(month: YearMonth?, label: Str, icon: icons.Drawing) {
@@ -122,7 +155,10 @@ view OneCafe(bills: Bills, number: Int) {
       <p><a href="/statements?month={bills.month}">"All the month's statements"</a></p>
     </hgroup>
     <div class="row">
-      <button class="ghost" on.click={desk.open(:credit(@statement?.customer))}>"Give a credit"</button>
+      <button class="ghost" on.click={desk.open(:credit(@statement?.customer))}>
+        "Give a credit"
+      </button>
+      <PrintButton/>
     </div>
   </header>
   if @statement is some(statement) {

@@ -1,4 +1,5 @@
-import test_tabs { open_tab }
+import csv
+import test_tabs { css, open_tab }
 import ../helpers { days_later, discontinue, overrule, read, rows, set_list_price, set_own_price }
 
 with test_tabs
@@ -86,4 +87,26 @@ test "a replacement is billed at its own price" {
     "Fri, Mar 12 | Cinnamon bun | Delivered | 12 | $1.75 | $21.00",
     "Mon, Mar 15 | Cinnamon bun | Delivered | 32 | $1.75 | $56.00",
   ]
+}
+
+test "the download has a row for each line, and its amounts add up to the month's total" {
+  set_time_limit(120s)
+  tab = open_tab("/statements")
+  tab.click("Download CSV")
+  table = csv.rows(tab.downloads()[0].text().replace("\u{feff}", ""), ',')
+  expect table[..2].map(row => row.join(",")) == [
+    "number,café,day,bread,kind,pieces,price,amount",
+    "draft,Café Alma,2027-02-01,Country sourdough,delivered,6,5.20,31.20",
+  ]
+  expect table[1..].sum(row => Usd.read(row[7]) else panic("it has no amount")) == 9538.80
+}
+
+test "a month's printout has every line of every statement" {
+  set_time_limit(120s)
+  tab = open_tab("/statements")
+  tab.set_printing(true)
+  expect read(tab, ".statement h2").size == 6 and read(tab, ".due")[4] == "Total $1,100.00"
+  expect tab.count(css(".lines td")) == 6 * (84 + 52 + 84 + 84 + 48 + 72)
+  tab.set_printing(false)
+  expect tab.count(css(".statement")) == 0
 }
