@@ -1,4 +1,5 @@
 // What a café is sent for a month.
+import json { Json }
 import ./days { Day }
 import ./entry { CustomerId }
 import ./money { Price, Usd }
@@ -9,6 +10,8 @@ pub table Kind  | label: Str {
   canceled_late | "canceled late"
   credit        | "credit"
 }
+
+pub Kind is Json
 
 // Pieces that are taken off the bill are negative. The note has a credit's reason.
 pub data Line {
@@ -21,6 +24,11 @@ pub data Line {
 }
 
 pub fn Line.amount(self) -> Usd? { (try @price) * @pieces }
+
+// A statement's lines are in this order.
+pub fn Line.place(self) -> (Day, Int, Int, Bool) {
+  (@day, Int(@product), Int(@kind), @pieces > 0)
+}
 
 // It leaves out the lines that have no price, so whatever shows it has to flag those.
 pub fn total(lines: [Line]) -> Usd { lines.sum(line => line.amount() else 0) }
