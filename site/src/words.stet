@@ -4,6 +4,7 @@ import time
 import ./office
 import ./rules/days { Day, Minute, Span, Stamp, Weekday, date_of, last_day, weekday_of }
 import ./rules/entry { Cell, CustomerId, NewPrice, Opening, Week }
+import ./rules/issues { Issue }
 import ./rules/money { Usd }
 import ./rules/product { Cutoff, ProductId }
 import ./rules/stretches { Stretch }
@@ -59,6 +60,15 @@ pub fn money(sum: Usd) -> Text { locale.money(sum, "USD") }
 // As in "$1.30 from Mon, Feb 8".
 pub fn dated_price(it: NewPrice) -> Text {
   "{it.price.map(price => money(price)) else "List price"} from {day(it.from)}"
+}
+
+// As in "nos. 1 to 6".
+pub fn numbers(issue: Issue) -> Text {
+  match issue.statements.value.size {
+    0 => "no statements"
+    1 => "no. {issue.first_number}"
+    else => "nos. {issue.first_number} to {issue.next_number() - 1}"
+  }
 }
 
 pub fn holiday_name(holiday: Stretch) -> Text {

@@ -94,6 +94,7 @@ fn new_credit(chosen: Cell?, typed: Str, reason: Str) -> Credit {
 fn explanation(problem: CreditProblem) -> Text {
   match problem {
     :not_past => "A credit is for a day that has passed."
+    :never_billed => "That day is before the first month that was issued, so it's never billed."
     :more_than(limit) => "That's more than the {limit} that it's charged for."
     :no_reason => "Give a reason, which goes on the statement."
   }

@@ -69,7 +69,7 @@ fn what_happened(step: Step, cell: Cell) -> Text {
       "Discontinued from {words.day(ending.from)}"
     :ending(ending) => "{step.after - step.before} in place of {words.bread(ending.product)}"
     :called_off(ending) => "{words.bread(ending.product)} is kept after all"
-    :price(_) | :credit(_) => panic("billing has no part in a quantity")
+    :price(_) | :credit(_) | :issue(_) => panic("billing has no part in a quantity")
   }
 }
 

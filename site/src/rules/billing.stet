@@ -1,8 +1,11 @@
 // Enters what's only about money. No cutoff applies to that, since it alters no order.
 import ./book { Book }
 import ./charges { charged }
-import ./days { Day, Stamp }
+import ./days { Day, Stamp, date_of, days_of }
 import ./entry { Cell, Change, Count, Credit, Reading }
+import ./issues { Issue, Issued, is_never_billed, issued, next_month }
+import ./months { Bills, draft }
+import ./runs { runs_of }
 
 // Returns false if it's refused.
 pub fn enter(edit book: Book, change: Change, note: Str, now: Stamp) -> Bool {
@@ -23,15 +26,45 @@ fn is_allowed(book: Book, change: Change, note: Str, today: Day) -> Bool {
   match change {
     :price(_) => true
     :credit(credit) => credit_problem(book, credit, note, today) is none
+    :issue(issue) => {
+      bills = draft(book, issue.month, today)
+      issue_problem(book, bills, today) is none and issue == numbered(book, bills)
+    }
     :weekly(_) | :once(_) | :pause(_) | :holiday(_) | :ending(_) | :called_off(_) => false
   }
 }
 
-pub type CreditProblem = not_past | more_than(Count) | no_reason
+pub type CreditProblem = not_past | never_billed | more_than(Count) | no_reason
 
 pub fn credit_problem(book: Book, credit: Credit, reason: Str, today: Day) -> CreditProblem? {
   if credit.day >= today { return :not_past }
+  if is_never_billed(issued(book), date_of(credit.day).year_month()) { return :never_billed }
   limit = charged(book, credit.cell()).pieces()
   if credit.pieces > limit { return :more_than(limit) }
   if credit.pieces > 0 and reason.is_blank() { :no_reason } else { none }
+}
+
+pub type IssueProblem = out_of_turn | not_over | unpriced
+
+pub fn issue_problem(book: Book, bills: Bills, today: Day) -> IssueProblem? {
+  issues = issued(book)
+  if not issues.is_empty() and next_month(issues) != bills.month { return :out_of_turn }
+  if days_of(bills.month).last >= today { return :not_over }
+  if bills.is_priced() { none } else { :unpriced }
+}
+
+// A draft that has all its prices, as it would be issued next.
+pub fn numbered(book: Book, bills: Bills) -> Issue {
+  statements = bills.statements.map(it => {
+    runs = runs_of(it.lines) else panic("every line has a price")
+    Issued { customer: it.customer, name: it.name, address: it.address, runs }
+  })
+
+  first_number = issued(book).last()?.next_number() else 1
+  Issue {
+    month: bills.month,
+    first_number,
+    breads: bills.breads,
+    statements: Frozen.of(statements),
+  }
 }

@@ -163,9 +163,10 @@ pub fn Book.write(edit self, change: Change, now: Stamp, note: Str = "", overrul
 }
 
 // The last entry can be erased until the next cutoff passes. One that overruled a cutoff can't,
-// since the bakers have been told.
+// since the bakers have been told, and nor can an issue.
 pub fn Book.can_undo(self, now: Stamp) -> Bool {
   last = @entries.last() else return false
+  if last.change is :issue(_) { return false }
   not last.overrules and last.first_open == @products.map(product => product.first_open(now))
 }
 

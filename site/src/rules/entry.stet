@@ -2,6 +2,7 @@
 // started when it was written, so what it applies to is settled from then on.
 import json { Json }
 import ./days { Day, Span, Stamp, last_day }
+import ./issues { Issue }
 import ./money { Price }
 import ./product { ProductId }
 
@@ -88,10 +89,11 @@ pub type Change =
   | called_off(Ending)  // The entries before this one are read as though that ending weren't there.
   | price(NewPrice)
   | credit(Credit)
+  | issue(Issue)
 
 pub Change is Json { tag = :member("kind") }
 
-pub fn Change.is_billing(self) -> Bool { self is :price(_) | :credit(_) }
+pub fn Change.is_billing(self) -> Bool { self is :price(_) | :credit(_) | :issue(_) }
 
 // None if it's for everyone.
 pub fn Change.customer(self) -> CustomerId? {
@@ -101,7 +103,7 @@ pub fn Change.customer(self) -> CustomerId? {
     :pause(pause) => pause.customer
     :price(price) => price.customer
     :credit(credit) => credit.customer
-    :holiday(_) | :ending(_) | :called_off(_) => none
+    :holiday(_) | :ending(_) | :called_off(_) | :issue(_) => none
   }
 }
 
@@ -113,7 +115,7 @@ pub fn Change.concerns(self, customer: CustomerId, day: Day) -> Bool {
     :pause(pause) => pause.customer == customer and pause.days.has(day)
     :holiday(holiday) => holiday.days.has(day)
     :ending(ending) | :called_off(ending) => ending.from <= day
-    :price(_) | :credit(_) => false
+    :price(_) | :credit(_) | :issue(_) => false
   }
 }
 

@@ -129,7 +129,7 @@ fn Makeup.after(take self, change: Change, day: Day, continued: [WeeklyLine]) ->
     } else {
       self
     }
-    :called_off(_) | :price(_) | :credit(_) => self
+    :called_off(_) | :price(_) | :credit(_) | :issue(_) => self
   }
 }
 

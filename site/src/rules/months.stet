@@ -4,12 +4,27 @@ import extra/text_order
 import ./account { Account }
 import ./book { Book }
 import ./days { Day, Span, days_of }
+import ./entry { CustomerId }
+import ./issues { Issue, is_never_billed, issued }
 import ./money { Usd }
 import ./product { ProductId }
+import ./runs { lines_of }
 import ./statements { Line, Statement }
 
-// The statements are in the order of their cafés' names, and `breads` has each bread's name.
-pub data Bills { month: YearMonth, breads: List<Text>, statements: List<Statement> }
+// The statements are in the order of their cafés' names, and `breads` has each bread's name. A
+// draft has no numbers.
+pub data Bills {
+  month: YearMonth,
+  breads: List<Text>,
+  statements: List<Statement>,
+  first_number: Int? = none,
+}
+
+pub fn Bills.is_issued(self) -> Bool { @first_number is not none }
+
+pub fn Bills.number(self, customer: CustomerId) -> Int? {
+  (try @first_number) + try @statements.find_where(statement => statement.customer == customer)
+}
 
 pub fn Bills.total(self) -> Usd { @statements.sum(statement => statement.total()) }
 
@@ -31,6 +46,26 @@ pub fn Bills.unpriced(self) -> List<Unpriced> {
   }
 
   found.values()
+}
+
+pub fn bills_for(book: Book, month: YearMonth, today: Day) -> Bills {
+  issues = issued(book)
+  if issues.first_where(issue => issue.month == month) is some(issue) { return as_issued(issue) }
+  if is_never_billed(issues, month) { return Bills { month, breads: [], statements: [] } }
+  draft(book, month, today)
+}
+
+pub fn as_issued(issue: Issue) -> Bills {
+  statements = issue.statements.value.map(it => {
+    Statement {
+      customer: it.customer,
+      name: it.name,
+      address: it.address,
+      lines: lines_of(it.runs),
+    }
+  })
+
+  Bills { month: issue.month, breads: issue.breads, statements, first_number: issue.first_number }
 }
 
 // It covers only the days before today.

@@ -2,9 +2,10 @@
 // edited it. The rest of the page relies on its ids being real, and its numbers of a sane size.
 import time
 import ./book { Book }
-import ./days { Day, Span }
+import ./days { Day, Span, days_of }
 import ./drafts { max_amount }
 import ./entry { Change, CustomerId, Entry }
+import ./issues { Issue }
 import ./product { ProductId }
 
 pub fn is_sound(book: Book) -> Bool { book.entries.all(entry => is_sound_entry(book, entry)) }
@@ -43,7 +44,24 @@ pub fn is_sound_change(book: Book, change: Change) -> Bool {
       and if it.customer is some(own) { has_customer(book, own) } else { it.price is not none }
     :credit(it) =>
       has_customer(book, it.customer) and has_product(book, it.product) and is_day(it.day)
+    :issue(issue) => is_sound_issue(book, issue)
   }
+}
+
+// No form can make a number this large, and sums of smaller ones don't overflow.
+const wild = 1_000_000_000
+
+fn is_sound_issue(book: Book, issue: Issue) -> Bool {
+  1 <= issue.first_number < wild
+    and issue.breads.size <= book.products.size
+    and issue.statements.value.all(statement => {
+      has_customer(book, statement.customer) and statement.runs.all(run => {
+        Int(run.heading.product) < issue.breads.size
+          and is_day(run.first)
+          and run.packed.all(number => -wild < number < wild)
+          and run.last() <= days_of(issue.month).last
+      })
+    })
 }
 
 fn has_customer(book: Book, id: CustomerId) -> Bool { Int(id) < book.customers.size }

@@ -26,9 +26,7 @@ pub data Line {
 pub fn Line.amount(self) -> Usd? { (try @price) * @pieces }
 
 // A statement's lines are in this order.
-pub fn Line.place(self) -> (Day, Int, Int, Bool) {
-  (@day, Int(@product), Int(@kind), @pieces > 0)
-}
+pub fn Line.place(self) -> (Day, Int, Int, Bool) { (@day, Int(@product), Int(@kind), @pieces > 0) }
 
 // It leaves out the lines that have no price, so whatever shows it has to flag those.
 pub fn total(lines: [Line]) -> Usd { lines.sum(line => line.amount() else 0) }

@@ -88,7 +88,7 @@ fn mentions(change: Change, cell: Cell, makeup: Makeup) -> Bool {
     :pause(_) | :holiday(_) | :called_off(_) => true
     :ending(ending) =>
       ending.product == cell.product or ending.replacement_for(cell.customer) == cell.product
-    :price(_) | :credit(_) => false
+    :price(_) | :credit(_) | :issue(_) => false
   }
 }
 

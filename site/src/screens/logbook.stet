@@ -97,6 +97,7 @@ fn summary(change: Change) -> Text {
     :called_off(ending) => "{words.bread(ending.product)} is kept after all, and doesn't stop on {words.day(ending.from)}."
     :price(price) => price_summary(price)
     :credit(credit) => credit_summary(credit)
+    :issue(issue) => "Issued {words.month(issue.month)}: {words.numbers(issue)}."
   }
 }
 

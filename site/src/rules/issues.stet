@@ -1,0 +1,32 @@
+// A month's statements as they were issued. They hold all that they show, even the names, so
+// nothing that happens to the book afterward can alter them.
+import json { Json }
+import time { YearMonth }
+import ./book { Book }
+import ./entry { CustomerId }
+import ./runs { Run }
+
+pub data Issued is Json { customer: CustomerId, name: Text, address: Text, runs: List<Run> }
+
+// The statements are numbered on from `first_number`. They're frozen, since the book is often
+// copied.
+pub data Issue is Json {
+  month: YearMonth,
+  first_number: Int,
+  breads: List<Text>,
+  statements: Frozen<List<Issued>>,
+}
+
+pub fn Issue.next_number(self) -> Int { @first_number + @statements.value.size }
+
+// Oldest first.
+pub fn issued(book: Book) -> List<Issue> {
+  book.entries.filter_map(entry => if entry.change is :issue(it) { it } else { none })
+}
+
+// The one month that can be issued next. Before the first, any can.
+pub fn next_month(issues: [Issue]) -> YearMonth? { (try issues.last()).month.plus_months(1) }
+
+pub fn is_never_billed(issues: [Issue], month: YearMonth) -> Bool {
+  issues.first() is some(first) and month < first.month
+}
