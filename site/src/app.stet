@@ -51,6 +51,11 @@ claim before amendments.amend(_, amendment, _) {
   amendment is not :set_back or dialog.confirm returned true
 }
 
+// A month is only issued after a yes.
+claim before amendments.amend(_, amendment, _) {
+  amendment is not :billing(:issue(_), _) or dialog.confirm returned true
+}
+
 // The whole book is only replaced after a yes.
 claim before office.replace_book(_, _) { dialog.confirm returned true }
 

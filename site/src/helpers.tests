@@ -98,6 +98,12 @@ pub fn give_credit(tab: BrowserTab, cafe: Str, date: Str, bread: Str, pieces: St
   tab.click("Save")
 }
 
+// The month has to be on the screen.
+pub fn issue(tab: BrowserTab, month: Str) {
+  tab.click("Issue {month}")
+  tab.click("Issue")
+}
+
 // Each row of a table, with its cells joined as in "Croissant | 440 | $1.45 | $638.00".
 pub fn rows(tab: BrowserTab, table: Str) -> List<Text> {
   read(tab, "{table} td").chunks(tab.count(css("{table} th"))).map(row => row.join(" | "))

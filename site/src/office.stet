@@ -7,6 +7,7 @@ import ./device { wall_clock }
 import ./rules/amendments { Amendment, amend }
 import ./rules/book { Book, Customer }
 import ./rules/entry { Credit, CustomerId, Entry, NewPrice }
+import ./rules/issues { Issue, issued }
 import ./rules/prices { entered }
 import ./rules/product { ProductId, Recipe }
 import ./rules/review { Request }
@@ -52,6 +53,7 @@ pub live unread_text = if @is_unreadable { @saved_as_text.found } else { @set_as
 fn as_is(text: Str) -> Text? { text }
 
 pub live prices = entered(@book)
+pub live issues = issued(@book)
 pub live customers_by_name = sorted_by_name(@book)
 
 fn sorted_by_name(book: Book) -> List<CustomerId> {
@@ -87,6 +89,8 @@ pub fn save_credit(credit: Credit, reason: Str) -> Bool {
   news = if credit.pieces == 0 { "Removed the credit." } else { "Saved the credit." }
   add_entry(:billing(:credit(credit), reason), news)
 }
+
+pub fn issue_month(issue: Issue, news: Str) -> Bool { add_entry(:billing(:issue(issue), ""), news) }
 
 fn add_entry(amendment: Amendment, news: Str) -> Bool {
   is_written = commit(amendment)

@@ -15,7 +15,13 @@ pub view StatementSheet(bills: Bills, statement: Statement) {
         <p class="address">{statement.address}</p>
       </div>
       <div class="about">
-        <b>"Draft statement"</b>
+        <b>
+          if bills.number(statement.customer) is some(number) {
+            "Statement no. {number}"
+          } else {
+            "Draft statement"
+          }
+        </b>
         <span>{words.month(bills.month)}</span>
       </div>
     </header>

@@ -7,9 +7,10 @@ pub fn as_csv(bills: Bills) -> Text {
   var out = csv.Writer.for_people(',')
   out.write_row(["number", "café", "day", "bread", "kind", "pieces", "price", "amount"])
   for statement in bills.statements {
+    number = bills.number(statement.customer).map(it => "{it}") else "draft"
     for line in statement.lines {
       out.write_row([
-        "draft",
+        number,
         statement.name,
         "{date_of(line.day)}",
         bills.bread(line.product),

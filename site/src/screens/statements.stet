@@ -7,11 +7,12 @@ import extra/data_table
 import ../desk
 import ../office
 import ../parts/frame { Frame }
+import ../parts/issuing { IssueButton, Standing }
 import ../parts/statement_sheet { StatementSheet, Total }
 import ../rules/days { date_of, day_of }
 import ../rules/entry { CustomerId }
 import ../rules/money { Usd }
-import ../rules/months { Bills, draft }
+import ../rules/months { Bills, bills_for }
 import ../rules/spreadsheet { as_csv }
 import ../words
 
@@ -24,7 +25,7 @@ fn chosen_month(asked: YearMonth?) -> YearMonth {
 // With a café, it shows that one's statement.
 view StatementsScreen(month: YearMonth? = none, cafe: Int? = none) at "/statements" in Frame {
   live shown = chosen_month(month)
-  live bills = draft(office.book, @shown, office.today)
+  live bills = bills_for(office.book, @shown, office.today)
 
   <title>"Statements for {words.month(@shown)} · Standing Orders"</title>
   if cafe is some(number) {
@@ -38,7 +39,7 @@ view WholeMonth(bills: Bills) {
   <header>
     <hgroup>
       <h1>"Statements for {words.month(bills.month)}"</h1>
-      <p class="standing"><span class="tag">"Draft"</span>" It covers the days before today."</p>
+      <Standing bills={bills}/>
     </hgroup>
     <div class="row no-print">
       <button class="ghost" on.click={desk.open(:credit(none))}>"Give a credit"</button>
@@ -59,13 +60,17 @@ view WholeMonth(bills: Bills) {
     </div>
   </header>
   <Unpriced bills={bills}/>
-  <p class="month-total">"Total " <Total sum={bills.total()} is_priced={bills.is_priced()}/></p>
+  <div class="row summary">
+    <p class="month-total">"Total " <Total sum={bills.total()} is_priced={bills.is_priced()}/></p>
+    <IssueButton bills={bills}/>
+  </div>
   <Totals bills={bills}/>
   <OnPaper bills={bills}/>
 }
 
 fn download(bills: Bills) {
-  Files.download(File([as_csv(bills)], "statements-{bills.month}-draft.csv"))
+  mark = if bills.is_issued() { "" } else { "-draft" }
+  Files.download(File([as_csv(bills)], "statements-{bills.month}{mark}.csv"))
 }
 
 view PrintButton() {
@@ -113,22 +118,27 @@ view Unpriced(bills: Bills) {
   }
 }
 
-pub data Row { id: CustomerId, name: Text, total: Usd, is_priced: Bool }
+pub data Row { id: CustomerId, number: Int?, name: Text, total: Usd, is_priced: Bool }
 pub Row is fields.Fields
 
 view Totals(bills: Bills) {
   live rows = bills.statements.map(it => {
-    Row { id: it.customer, name: it.name, total: it.total(), is_priced: it.is_priced() }
+    number = bills.number(it.customer)
+    Row { id: it.customer, number, name: it.name, total: it.total(), is_priced: it.is_priced() }
   })
 
-  live columns = [data_table.column("name", "Café"), data_table.column("total", "Total")]
+  live columns = [
+    data_table.column("name", "Café", cell_class: "wrap"),
+    data_table.column("number", "No.", hidden: not bills.is_issued()),
+    data_table.column("total", "Total", cell_class: "wrap"),
+  ]
   live table = data_table.table(@rows, row => "{row.id}", @columns, is_paged: false)
 
   <data_table.Table
     class="totals"
     table={@table}
     label="Statements"
-    empty="No café has anything to pay for this month."
+    empty="No café has a statement for this month."
     cards={false}
   >
     view cell(row, field) {
@@ -139,6 +149,7 @@ view Totals(bills: Bills) {
         >
           {row.name}
         </a>
+        "number" => if row.number is some(number) { {number} }
         "total" => <Total sum={row.total} is_priced={row.is_priced}/>
         else => "{@table.cell_text(row, field)}"
       }

@@ -11,7 +11,7 @@ test "February's draft has each café's total, and each statement its breads and
   tab = open_tab("/")
   tab.click("Statements")
   expect read(tab, "h1") == ["Statements for February 2027"]
-    and read(tab, ".standing .tag") == ["Draft"]
+    and read(tab, ".standing .badge") == ["Draft"]
   expect rows(tab, ".totals") == [
     "Café Alma | $2,560.00",
     "Harbor Coffee | $824.40",
@@ -38,7 +38,7 @@ test "a month that has only just begun has no statements, and a wild one shows l
   tab.click("A month later")
   expect read(tab, "h1") == ["Statements for March 2027"]
     and read(tab, ".month-total") == ["Total $0.00"]
-  expect tab.is_visible("No café has anything to pay for this month.")
+  expect tab.is_visible("No café has a statement for this month.")
   expect open_tab("{march}&cafe=99").is_visible("That café has no statement for this month.")
 }
 
