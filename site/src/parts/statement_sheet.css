@@ -2,4 +2,5 @@
 .statement h2, .address { margin: 0; overflow-wrap: anywhere; }
 .statement h3 { margin: 1.5rem 0 0.5rem; font-size: 1rem; break-after: avoid; }
 .about { display: grid; align-content: start; text-align: end; }
-.due { max-width: none; margin: 0.75rem 0 0; font-size: 1.2rem; text-align: end; }
+.due, .corrected { max-width: none; margin: 0.75rem 0 0; text-align: end; }
+.due { font-size: 1.2rem; }

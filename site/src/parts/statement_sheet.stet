@@ -4,10 +4,13 @@ import extra/data_table
 import ../rules/days { Day }
 import ../rules/money { Price, Usd }
 import ../rules/months { Bills }
-import ../rules/statements { Statement }
+import ../rules/statements { Line, Statement, total }
 import ../words
 
 pub view StatementSheet(bills: Bills, statement: Statement) {
+  live own = statement.lines.filter(line => line.kind != :correction)
+  live corrections = statement.corrections()
+
   <article class="statement">
     <header>
       <div>
@@ -25,11 +28,22 @@ pub view StatementSheet(bills: Bills, statement: Statement) {
         <span>{words.month(bills.month)}</span>
       </div>
     </header>
-    <h3>"By bread"</h3>
-    <Subtotals bills={bills} statement={statement}/>
+    if not @own.is_empty() {
+      <h3>"By bread"</h3>
+      <Subtotals bills={bills} statement={statement}/>
+    }
+    if not @corrections.is_empty() {
+      <p class="corrected">"Corrections to earlier months " <b>{words.money(total(@corrections))}</b></p>
+    }
     <p class="due">"Total " <Total sum={statement.total()} is_priced={statement.is_priced()}/></p>
-    <h3>"Day by day"</h3>
-    <Lines bills={bills} statement={statement}/>
+    if not @corrections.is_empty() {
+      <h3>"Corrections"</h3>
+      <div class="corrections"><Lines label="Corrections" bills={bills} lines={@corrections}/></div>
+    }
+    if not @own.is_empty() {
+      <h3>"Day by day"</h3>
+      <div class="lines"><Lines label="Day by day" bills={bills} lines={@own}/></div>
+    }
   </article>
 }
 
@@ -60,9 +74,9 @@ view Subtotals(bills: Bills, statement: Statement) {
   <Figures class="subtotals" label="By bread" headings={[("bread", "Bread")]} rows={@rows}/>
 }
 
-view Lines(bills: Bills, statement: Statement) {
-  live rows = List.filled_by(statement.lines.size, place => {
-    line = statement.lines[place]
+view Lines(label: Str, bills: Bills, lines: [Line]) {
+  live rows = List.filled_by(lines.size, place => {
+    line = lines[place]
     Row {
       place,
       day: words.day_in(bills.month.year, line.day),
@@ -75,8 +89,7 @@ view Lines(bills: Bills, statement: Statement) {
   })
 
   <Figures
-    class="lines"
-    label="Day by day"
+    label={label}
     headings={[("day", "Day"), ("bread", "Bread"), ("kind", "Kind")]}
     rows={@rows}
   />

@@ -37,8 +37,16 @@ pub fn Account.lines(self, days: Span) -> List<Line> {
   lines
 }
 
-pub fn Account.lines_on(self, day: Day) -> List<Line> {
-  entries = @orders.filter(entry => entry.change.concerns(@customer, day))
+pub fn Account.lines_of(self, product: ProductId, day: Day) -> List<Line> {
+  @lines_for(@entries_on(day), product, day)
+}
+
+fn Account.entries_on(self, day: Day) -> List<Entry> {
+  @orders.filter(entry => entry.change.concerns(@customer, day))
+}
+
+fn Account.lines_on(self, day: Day) -> List<Line> {
+  entries = @entries_on(day)
   var lines = List<Line>()
   for index in 0..@prices.size { lines.append(@lines_for(entries, ProductId(index), day)) }
   lines

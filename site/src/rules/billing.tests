@@ -59,6 +59,18 @@ test "an issued month reads as its draft did, whatever follows, and can't be und
   expect bills_for(json.decode<Book>(json.encode(book)), january, 40) == expected
 }
 
+test "issued pieces that lose their price are flagged, and hold up the next month" {
+  var book = priced_book()
+  book.write(once(lark, rye, monday + 5, 4), morning)
+  book.write(priced(lark, rye, 0, 3.00), morning)
+  expect issue(edit book, january, 31)
+  expect amend(edit book, :billing(priced(lark, rye, monday, none), ""), on(31))
+  bills = draft(book, february, 100)
+  expect bills.statements[0].corrections().map(it => (it.pieces, it.price))
+    == [(-4, 3.00), (4, none)]
+  expect issue_problem(book, bills, 100) == :unpriced
+}
+
 test "a saved issue with an unknown id or a wild number isn't sound" {
   var book = priced_book()
   expect issue(edit book, january, 31) and is_sound(book)

@@ -1,5 +1,6 @@
 // Which pieces a café pays for.
 import ./book { Book }
+import ./days { Day }
 import ./entry { Cell, Count, Credit, Entry }
 import ./makeup { resolve }
 
@@ -19,7 +20,7 @@ pub fn charged_by(entries: [Entry], cell: Cell) -> Charged {
   // A closing counts for an order that it stopped, even if the bakery has been reopened since.
   if not entries.any(entry => entry.may_be_late(cell.day))
       or order.opening == :closed
-      or is_closed(entries) {
+      or is_closed(entries, cell.day) {
     return Charged { delivered, canceled_late: 0 }
   }
 
@@ -28,8 +29,10 @@ pub fn charged_by(entries: [Entry], cell: Cell) -> Charged {
 }
 
 // It goes by the day's latest holiday, even one that missed a cutoff.
-fn is_closed(entries: [Entry]) -> Bool {
-  entries.last_where(entry => entry.change is :holiday(_))?.change is some(:holiday(holiday))
+fn is_closed(entries: [Entry], day: Day) -> Bool {
+  entries.last_where(entry => entry.change is :holiday(_) and entry.written.day <= day)
+      is some(latest)
+    and latest.change is :holiday(holiday)
     and holiday.opening == :closed
 }
 

@@ -107,6 +107,15 @@ pub fn Change.customer(self) -> CustomerId? {
   }
 }
 
+// The one bread that a price or a credit is about.
+pub fn Change.billed_product(self) -> ProductId? {
+  match self {
+    :price(price) => price.product
+    :credit(credit) => credit.product
+    else => none
+  }
+}
+
 // Whether a change may have something to say about this customer's delivery on this day.
 pub fn Change.concerns(self, customer: CustomerId, day: Day) -> Bool {
   match self {

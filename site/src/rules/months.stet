@@ -3,9 +3,10 @@ import time { YearMonth }
 import extra/text_order
 import ./account { Account }
 import ./book { Book }
+import ./corrections { corrections }
 import ./days { Day, Span, days_of }
 import ./entry { CustomerId }
-import ./issues { Issue, is_never_billed, issued }
+import ./issues { Issue, is_never_billed, issued, next_month }
 import ./money { Usd }
 import ./product { ProductId }
 import ./runs { lines_of }
@@ -68,11 +69,13 @@ pub fn as_issued(issue: Issue) -> Bills {
   Bills { month: issue.month, breads: issue.breads, statements, first_number: issue.first_number }
 }
 
-// It covers only the days before today.
+// It covers only the days before today. The first month that isn't issued has the corrections.
 pub fn draft(book: Book, month: YearMonth, today: Day) -> Bills {
-  days = days_of(month).before(today)
+  issues = issued(book)
   var statements = book.customer_ids().filter_map(customer => {
-    lines = Account(book, customer).lines(try days)
+    account = Account(book, customer)
+    var lines = days_of(month).before(today).map(days => account.lines(days)) else []
+    if next_month(issues) == month { lines.append(corrections(book, issues, account, today)) }
     if lines.is_empty() { return none }
     details = book.customer(customer)
     Statement { customer, name: details.name, address: details.address, lines }

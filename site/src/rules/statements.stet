@@ -9,6 +9,7 @@ pub table Kind  | label: Str {
   delivered     | "delivered"
   canceled_late | "canceled late"
   credit        | "credit"
+  correction    | "correction"
 }
 
 pub Kind is Json
@@ -26,7 +27,9 @@ pub data Line {
 pub fn Line.amount(self) -> Usd? { (try @price) * @pieces }
 
 // A statement's lines are in this order.
-pub fn Line.place(self) -> (Day, Int, Int, Bool) { (@day, Int(@product), Int(@kind), @pieces > 0) }
+pub fn Line.place(self) -> (Bool, Day, Int, Int, Bool) {
+  (@kind == :correction, @day, Int(@product), Int(@kind), @pieces > 0)
+}
 
 // It leaves out the lines that have no price, so whatever shows it has to flag those.
 pub fn total(lines: [Line]) -> Usd { lines.sum(line => line.amount() else 0) }
@@ -36,15 +39,20 @@ pub data Statement { key customer: CustomerId, name: Text, address: Text, lines:
 pub fn Statement.total(self) -> Usd { total(@lines) }
 pub fn Statement.is_priced(self) -> Bool { @lines.all(line => line.price is not none) }
 
+pub fn Statement.corrections(self) -> List<Line> { @lines.filter(line => line.kind == :correction) }
+
 pub data Subtotal { product: ProductId, price: Price?, pieces: Int }
 
 pub fn Subtotal.amount(self) -> Usd? { (try @price) * @pieces }
 
 // One for each bread at each price, in the order of the breads, and then of the prices' first days.
+// They have the month's own charges and credits, and no corrections.
 pub fn Statement.subtotals(self) -> List<Subtotal> {
   var sums = Map<(ProductId, Price?), Int>()
   for line in @lines {
-    sums.get_or_insert((line.product, line.price), 0) += line.pieces
+    if line.kind != :correction {
+      sums.get_or_insert((line.product, line.price), 0) += line.pieces
+    }
   }
 
   sums
