@@ -57,7 +57,7 @@ claim before amendments.amend(_, amendment, _) {
 }
 
 // The whole book is only replaced after a yes.
-claim before office.replace_book(_, _) { dialog.confirm returned true }
+claim before office.replace_book(_, _, _) { dialog.confirm returned true }
 
 view NotFound(error: CallError) at else in Frame {
   <title>"Not found · Standing Orders"</title>

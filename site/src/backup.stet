@@ -6,6 +6,8 @@ import widgets/toasts
 import ./office
 import ./rules/book { Book }
 import ./rules/days { date_of }
+import ./rules/issues { Issue, lost }
+import ./words
 
 pub fn download() {
   Files.download(File([office.saved_text()], "standing-orders-{date_of(office.today)}.json"))
@@ -39,13 +41,14 @@ fn offer(saved: office.Saved) {
   cafes = saved.book.customers.size.with_noun("café", "cafés")
   breads = saved.book.products.size.with_noun("bread", "breads")
   detail = "It has {cafes} and {breads}. It replaces the whole book, even the started batches."
-  if await dialog.confirm(
+  at_stake = lost(office.book, saved.book)
+  is_agreed = await dialog.confirm(
     "Restore this backup?",
-    detail: detail,
+    detail: detail + warning(at_stake),
     accept: "Restore",
     is_destructive: true,
-  ) {
-    office.replace_book(saved.book, is_sample: saved.is_sample)
+  )
+  if is_agreed and office.replace_book(saved.book, at_stake, is_sample: saved.is_sample) {
     toasts.show("Restored.", kind: :success)
   }
 }
@@ -54,13 +57,22 @@ pub action start_empty() {
   skip if running
 
   detail = "This erases every café, bread and order that's here now."
-  if await dialog.confirm(
+  at_stake = lost(office.book, Book())
+  is_agreed = await dialog.confirm(
     "Start an empty book?",
-    detail: detail,
+    detail: detail + warning(at_stake),
     accept: "Erase and start",
     is_destructive: true,
-  ) {
-    office.replace_book(Book())
-    router.push("/")
-  }
+  )
+  if is_agreed and office.replace_book(Book(), at_stake) { router.push("/") }
+}
+
+// It's a sentence to add to the question, or nothing.
+fn warning(issues: [Issue]) -> Text {
+  if issues.is_empty() { return "" }
+  count = issues.sum(issue => issue.statements.value.size)
+  statements = count.with_noun("issued statement", "issued statements")
+  months =
+    Set.of([issues[0].month, issues[issues.size - 1].month]).keys().map(words.month).join(" to ")
+  " {statements} would be lost, for {months}, and their numbers could be given out again."
 }

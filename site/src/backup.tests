@@ -1,5 +1,5 @@
 import test_tabs { BrowserTab, becomes_true, css, open_tab }
-import ./helpers { read, slip, take_call }
+import ./helpers { days_later, issue, read, slip, take_call }
 
 with test_tabs
 
@@ -11,7 +11,7 @@ fn choose_backup(tab: BrowserTab, text: Str) {
 
 fn sample_backup(tab: BrowserTab) -> Text {
   tab.click("Download a backup")
-  tab.downloads()[0].text()
+  tab.downloads().last()?.text() else panic("nothing was downloaded")
 }
 
 test "an empty book leads to its first delivery" {
@@ -138,4 +138,46 @@ test "a book that's replaced in another tab takes its dialog and its screen with
   other.click("Erase and start")
   expect not tab.is_visible("Save") and not tab.has_text(css("main"), "Lark")
   expect tab.count(css("h1")) == 1
+}
+
+test "restoring and erasing warn of just the issued statements that would be lost" {
+  set_time_limit(120s)
+  first = open_tab("/logbook")
+  none_issued = sample_backup(first)
+  first.click("Statements")
+  issue(first, "February 2027")
+  tab = days_later(first, 31, "/logbook")
+  february_issued = sample_backup(tab)
+  choose_backup(tab, february_issued)
+  expect read(tab, "dialog p")[0].ends_with("even the started batches.")
+  tab.click("Cancel")
+  tab.click("Statements")
+  issue(tab, "March 2027")
+  tab.click("Dismiss")
+  tab.click("Logbook")
+
+  both = " 12 issued statements would be lost, for February 2027 to March 2027,"
+  for (backup, warned) in [
+    (february_issued, " 6 issued statements would be lost, for March 2027,"),
+    (none_issued, both),
+  ] {
+    choose_backup(tab, backup)
+    expect read(tab, "dialog p")[0].contains(warned)
+    tab.click("Cancel")
+  }
+
+  tab.click("Start an empty book")
+  expect read(tab, "dialog p")[0].contains(both)
+  tab.click("Erase and start")
+  expect tab.is_visible("A fresh book")
+}
+
+test "a yes doesn't erase statements that were issued after the question" {
+  set_time_limit(120s)
+  (tab, other) = (open_tab("/logbook"), open_tab("/statements"))
+  tab.click("Start an empty book")
+  issue(other, "February 2027")
+  tab.click("Erase and start")
+  expect tab.has_text(css(".toasts"), "another tab has issued statements")
+  expect read(other, ".standing .badge") == ["Issued"]
 }

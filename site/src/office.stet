@@ -7,7 +7,7 @@ import ./device { wall_clock }
 import ./rules/amendments { Amendment, amend }
 import ./rules/book { Book, Customer }
 import ./rules/entry { Credit, CustomerId, Entry, NewPrice }
-import ./rules/issues { Issue, issued }
+import ./rules/issues { Issue, issued, lost }
 import ./rules/prices { entered }
 import ./rules/product { ProductId, Recipe }
 import ./rules/review { Request }
@@ -140,6 +140,22 @@ pub fn read_saved(text: Str) -> Saved? {
   if is_sound(found.book) { found } else { none }
 }
 
-pub fn replace_book(take book: Book, is_sample: Bool = false) {
-  @saved.set(Saved { book, is_sample, edition: Clock.now().ms() })
+// `warned` has the issues that the office was told it would lose. Returns false if there are others
+// by now.
+pub fn replace_book(book: Book, warned: [Issue], is_sample: Bool = false) -> Bool {
+  edition_now = Clock.now().ms()
+  is_replaced = @saved.change(it => {
+    if not lost(it.book, book).all(issue => warned.has(issue)) { return false }
+    it = Saved { book, is_sample, edition: edition_now }
+    true
+  })
+
+  if not is_replaced {
+    toasts.show(
+      "Nothing was changed, since another tab has issued statements. Check this again.",
+      kind: :warning,
+    )
+  }
+
+  is_replaced
 }

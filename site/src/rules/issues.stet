@@ -30,3 +30,9 @@ pub fn next_month(issues: [Issue]) -> YearMonth? { (try issues.last()).month.plu
 pub fn is_never_billed(issues: [Issue], month: YearMonth) -> Bool {
   issues.first() is some(first) and month < first.month
 }
+
+// The issues with statements that would be gone if another book took this one's place.
+pub fn lost(book: Book, replacement: Book) -> List<Issue> {
+  kept = issued(replacement)
+  issued(book).filter(issue => not issue.statements.value.is_empty() and not kept.has(issue))
+}
