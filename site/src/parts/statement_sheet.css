@@ -4,3 +4,7 @@
 .about { display: grid; align-content: start; text-align: end; }
 .due, .corrected { max-width: none; margin: 0.75rem 0 0; text-align: end; }
 .due { font-size: 1.2rem; }
+
+@media print {
+  .statement :global(:is(th, td)) { height: auto; padding-block: 1px; font-size: 9pt; }
+}

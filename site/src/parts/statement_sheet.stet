@@ -1,7 +1,8 @@
 // One café's statement, as it's sent.
 import fields
 import extra/data_table
-import ../rules/days { Day }
+import extra/data_table/pagination { Pagination }
+import ../printing
 import ../rules/money { Price, Usd }
 import ../rules/months { Bills }
 import ../rules/statements { Line, Statement, total }
@@ -95,13 +96,21 @@ view Lines(label: Str, bills: Bills, lines: [Line]) {
   />
 }
 
+// A month's own lines fit, but a price that reaches back for years can make many more corrections.
+const rows_to_a_screen = 1000
+
 // Each heading has a field and its label. The pieces, the price and the amount come after them.
 view Figures(label: Str, headings: [(Str, Str)], rows: List<Row>, ...div) {
+  var page = 1
+
   live columns = (headings.map(it => it) + [("pieces", "Pieces"), ("price", "Price"), ("amount", "Amount")])
     .map(((field, heading)) => data_table.column(field, heading, sortable: false, cell_class: "wrap"))
 
-  // It's one long page, since a list that's drawn for the printer would only get its first rows.
-  live query = data_table.Query { page_size: max(1, rows.size) }
+  live query = if printing.is_under_way {
+    data_table.Query { page_size: max(1, rows.size) }
+  } else {
+    data_table.Query { page: @page, page_size: rows_to_a_screen }
+  }
   live table = data_table.table(rows, row => "{row.place}", @columns, query: @query)
 
   <div ...>
@@ -118,5 +127,13 @@ view Figures(label: Str, headings: [(Str, Str)], rows: List<Row>, ...div) {
         }
       }
     </data_table.Table>
+    if @table.page_count > 1 {
+      <Pagination
+        label="Pages of {label}"
+        page={@table.page_number}
+        page_count={@table.page_count}
+        on.change={@page = value}
+      />
+    }
   </div>
 }

@@ -9,6 +9,7 @@ import ../office
 import ../parts/frame { Frame }
 import ../parts/issuing { IssueButton, Standing }
 import ../parts/statement_sheet { StatementSheet, Total }
+import ../printing
 import ../rules/days { date_of, day_of }
 import ../rules/entry { CustomerId }
 import ../rules/money { Usd }
@@ -79,16 +80,7 @@ view PrintButton() {
 
 // A month has thousands of lines, so they're only drawn while it's being printed.
 view OnPaper(bills: Bills) {
-  var is_printing = Window.matches_media("print")
-
-  task follow_printing {
-    loop {
-      await Window.wait_for([if @is_printing { "afterprint" } else { "beforeprint" }])
-      @is_printing = not @is_printing
-    }
-  }
-
-  if @is_printing {
+  if printing.is_under_way {
     <div class="on-paper print-only">
       for statement in bills.statements { <StatementSheet bills={bills} statement={statement}/> }
     </div>
