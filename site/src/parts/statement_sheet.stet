@@ -34,7 +34,9 @@ pub view StatementSheet(bills: Bills, statement: Statement) {
       <Subtotals bills={bills} statement={statement}/>
     }
     if not @corrections.is_empty() {
-      <p class="corrected">"Corrections to earlier months " <b>{words.money(total(@corrections))}</b></p>
+      <p class="corrected">
+        "Corrections to earlier months " <b>{words.money(total(@corrections))}</b>
+      </p>
     }
     <p class="due">"Total " <Total sum={statement.total()} is_priced={statement.is_priced()}/></p>
     if not @corrections.is_empty() {
@@ -50,7 +52,9 @@ pub view StatementSheet(bills: Bills, statement: Statement) {
 
 pub view Total(sum: Usd, is_priced: Bool) {
   <b>{words.money(sum)}</b>
-  if not is_priced { " " <span class="tag late">"plus pieces with no price"</span> }
+  if not is_priced {
+    " " <span class="tag late">"plus pieces with no price"</span>
+  }
 }
 
 pub data Row {
@@ -69,7 +73,13 @@ view Subtotals(bills: Bills, statement: Statement) {
   live subtotals = statement.subtotals()
   live rows = List.filled_by(@subtotals.size, place => {
     it = @subtotals[place]
-    Row { place, bread: bills.bread(it.product), pieces: it.pieces, price: it.price, amount: it.amount() }
+    Row {
+      place,
+      bread: bills.bread(it.product),
+      pieces: it.pieces,
+      price: it.price,
+      amount: it.amount(),
+    }
   })
 
   <Figures class="subtotals" label="By bread" headings={[("bread", "Bread")]} rows={@rows}/>
@@ -82,7 +92,8 @@ view Lines(label: Str, bills: Bills, lines: [Line]) {
       place,
       day: words.day_in(bills.month.year, line.day),
       bread: bills.bread(line.product),
-      kind: words.capitalized(line.kind.label) + if line.note.is_empty() { "" } else { ": {line.note}" },
+      kind: words.capitalized(line.kind.label)
+        + if line.note.is_empty() { "" } else { ": {line.note}" },
       pieces: line.pieces,
       price: line.price,
       amount: line.amount(),
@@ -103,8 +114,11 @@ const rows_to_a_screen = 1000
 view Figures(label: Str, headings: [(Str, Str)], rows: List<Row>, ...div) {
   var page = 1
 
-  live columns = (headings.map(it => it) + [("pieces", "Pieces"), ("price", "Price"), ("amount", "Amount")])
-    .map(((field, heading)) => data_table.column(field, heading, sortable: false, cell_class: "wrap"))
+  live columns = (
+    headings.map(it => it) + [("pieces", "Pieces"), ("price", "Price"), ("amount", "Amount")]
+  ).map(
+    ((field, heading)) => data_table.column(field, heading, sortable: false, cell_class: "wrap")
+  )
 
   live query = if printing.is_under_way {
     data_table.Query { page_size: max(1, rows.size) }

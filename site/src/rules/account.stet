@@ -17,6 +17,13 @@ pub type Account {
 }
 
 pub fn Account.new(book: Book, customer: CustomerId) -> Account {
+  // Leaving out the rest of the book makes no difference.
+  claim result.customer == customer and result.prices.size == book.products.size
+  claim every day: Day { result.entries_on(day) == book.entries_for(customer, day) }
+  claim every cell: Cell {
+    if cell.customer == customer { credit_for(result.given, cell) == credit_for(credits(book), cell) }
+  }
+
   own = entered(book).filter(it => it.customer is none or it.customer == customer)
   Account {
     customer,
@@ -32,6 +39,8 @@ pub fn Account.price(self, product: ProductId, day: Day) -> Price? {
 
 // By day, and then by bread.
 pub fn Account.lines(self, days: Span) -> List<Line> {
+  claim every line in result { days.has(line.day) and line.price == @price(line.product, line.day) }
+
   var lines = List<Line>()
   for day in days.first..=days.last { lines.append(@lines_on(day)) }
   lines
@@ -54,6 +63,16 @@ fn Account.lines_on(self, day: Day) -> List<Line> {
 
 // `entries` are those that concern the café on that day.
 fn Account.lines_for(self, entries: [Entry], product: ProductId, day: Day) -> List<Line> {
+  spec own = Cell { customer: @customer, product, day }
+  spec due = charged_by(entries, own)
+  spec taken_off = credit_for(@given, own)?.credit.pieces else 0
+
+  // Each charged piece is there once, at its day's price, less the credit.
+  claim result.sum(line => line.pieces) == max(0, due.delivered + due.canceled_late - taken_off)
+  claim every line in result {
+    line.day == day and line.product == product and line.price == @price(product, day)
+  }
+
   cell = Cell { customer: @customer, product, day }
   charged = charged_by(entries, cell)
   price = @price(product, day)

@@ -2,7 +2,8 @@
 import ./billing
 import ./book { Book, Customer }
 import ./days { Day, Stamp, last_day }
-import ./entry { Cell, Change, CustomerId, Entry }
+import ./entry { Cell, Change, CustomerId, Entry, Reading }
+import ./issues { issued }
 import ./product { ProductId, Recipe }
 import ./readings { notes_hold }
 import ./review { Request, is_late_ending, late_batches, write_as_shown }
@@ -84,6 +85,33 @@ pub fn amend(edit book: Book, amendment: Amendment, clock: Stamp) -> Bool {
   }
 
   claim if amendment is not :request(_) | :billing(_, _) | :undo(_) { book.entries == was.entries }
+
+  // Prices, credits and issuing never alter an order or a tray.
+  claim if amendment is :billing(_, _) {
+    book.products == was.products and book.customers == was.customers and every cell: Cell {
+      every reading: Reading { book.order_in(cell, reading) == was.order_in(cell, reading) }
+    }
+  }
+
+  // A month that has been issued stays just as it was, and only issuing adds one.
+  claim if result and amendment is :billing(:issue(issue), _) {
+    issued(book) == issued(was) + [issue]
+  } else {
+    issued(book) == issued(was)
+  }
+
+  // Nothing before it can be undone either.
+  claim every at, entry in was.entries {
+    if entry.change is :issue(_) {
+      at < book.entries.size and book.entries[..at] == was.entries[..at]
+    }
+  }
+
+  // So all that billing.stet says holds of what's saved.
+  claim if amendment is :billing(change, note) {
+    result
+      == (is_sound_change(was, change) and billing.is_allowed(was, change, note, book_time.day))
+  }
 
   // A bread or a café is always saved, just as it was given.
   claim if amendment is :product(id, recipe) {

@@ -9,6 +9,7 @@ import ./runs { runs_of }
 
 // Returns false if it's refused.
 pub fn enter(edit book: Book, change: Change, note: Str, now: Stamp) -> Bool {
+  claim result == is_allowed(old book, change, note, now.day)
   claim if not result { identical(book, old book) }
   claim if result { book == (old book).with_change(change, now, note, false) }
   claim every cell: Cell {
@@ -22,7 +23,38 @@ pub fn enter(edit book: Book, change: Change, note: Str, now: Stamp) -> Bool {
   true
 }
 
-fn is_allowed(book: Book, change: Change, note: Str, today: Day) -> Bool {
+pub fn is_allowed(book: Book, change: Change, note: Str, today: Day) -> Bool {
+  claim if result { change.is_billing() }
+  claim if change is :price(_) { result }
+
+  // A credit is for a past day, has a reason, and doesn't exceed what's charged.
+  claim if change is :credit(credit) {
+    result
+      == (credit.day < today
+        and not is_never_billed(issued(book), date_of(credit.day).year_month())
+        and credit.pieces <= charged(book, credit.cell()).pieces()
+        and (credit.pieces == 0 or not note.is_blank()))
+  }
+
+  // A month is issued only when it's over, with a price on every line of its draft.
+  claim if result and change is :issue(issue) {
+    bills = draft(book, issue.month, today)
+    days_of(issue.month).last < today
+      and issue == numbered(book, bills)
+      and every statement in bills.statements {
+        every line in statement.lines { line.price is not none }
+      }
+  }
+
+  // The months go in order, and so do the numbers.
+  claim if result and change is :issue(issue) {
+    match issued(book).last() {
+      some(last) => last.month.plus_months(1) == issue.month
+        and issue.first_number == last.first_number + last.statements.value.size
+      none => issue.first_number == 1
+    }
+  }
+
   match change {
     :price(_) => true
     :credit(credit) => credit_problem(book, credit, note, today) is none

@@ -4,6 +4,7 @@ import ./amendments { amend }
 import ./book { Customer }
 import ./fixtures { credited, february, january, lark, march, monday, morning, once, priced }
 import ./fixtures { priced_book, rolls, rye, sourdough, wren }
+import ./money { Usd }
 import ./months { bills_for }
 import ./soundness { is_sound }
 
@@ -69,6 +70,23 @@ test "issued pieces that lose their price are flagged, and hold up the next mont
   expect bills.statements[0].corrections().map(it => (it.pieces, it.price))
     == [(-4, 3.00), (4, none)]
   expect issue_problem(book, bills, 100) == :unpriced
+}
+
+test "a day that has been corrected once is corrected from what that left" {
+  var book = priced_book()
+  expect amend(edit book, :billing(priced(none, sourdough, 20, 3.00), ""), on(31))
+  expect issue(edit book, january, 31)
+  for (month, price) in [(february, Usd.units(400)), (march, Usd.units(500))] {
+    for from in [0, 20] {
+      expect amend(edit book, :billing(priced(none, sourdough, from, price), ""), on(100))
+    }
+
+    if month == february { expect issue(edit book, february, 100) }
+  }
+
+  corrections = draft(book, march, 100).statements[1].corrections()
+  expect corrections.filter(it => it.day == 21).map(it => (it.pieces, it.price))
+    == [(-8, 4.00), (8, 5.00)]
 }
 
 test "a saved issue with an unknown id or a wild number isn't sound" {

@@ -2,18 +2,35 @@
 import ./book { Book }
 import ./days { Day }
 import ./entry { Cell, Count, Credit, Entry }
-import ./makeup { resolve }
+import ./makeup { readings_agree, resolve }
 
 pub data Charged { delivered: Count, canceled_late: Count }
 
 pub fn Charged.pieces(self) -> Count { @delivered + @canceled_late }
 
 pub fn charged(book: Book, cell: Cell) -> Charged {
+  spec order = book.order_in(cell, :delivered)
+  spec stood = book.makeup_in(cell, :at_cutoff).quantity(cell.day)
+  claim result.delivered == book.makeup_in(cell, :delivered).quantity(cell.day)
+  claim if order.opening == :closed
+      or is_closed(book.entries_for(cell.customer, cell.day), cell.day) {
+    result.canceled_late == 0
+  } else {
+    result.delivered + result.canceled_late == max(result.delivered, stood)
+  }
+
+  // A café never pays for bread that was neither started for it nor delivered.
+  claim result.canceled_late == 0 or result.delivered + result.canceled_late <= stood
+
   charged_by(book.entries_for(cell.customer, cell.day), cell)
 }
 
 // `entries` are those that concern the cell's customer on its day.
 pub fn charged_by(entries: [Entry], cell: Cell) -> Charged {
+  if not entries.any(entry => entry.may_be_late(cell.day)) {
+    proof readings_agree(entries, :at_cutoff, cell, [])
+  }
+
   order = resolve(entries, :delivered, cell).order()
   delivered = order.quantity(cell.day)
 
@@ -29,7 +46,7 @@ pub fn charged_by(entries: [Entry], cell: Cell) -> Charged {
 }
 
 // It goes by the day's latest holiday, even one that missed a cutoff.
-fn is_closed(entries: [Entry], day: Day) -> Bool {
+pub fn is_closed(entries: [Entry], day: Day) -> Bool {
   entries.last_where(entry => entry.change is :holiday(_) and entry.written.day <= day)
       is some(latest)
     and latest.change is :holiday(holiday)

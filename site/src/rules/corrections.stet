@@ -4,15 +4,21 @@
 // the book has been set back. Working out two years of orders again would take too long.
 import ./account { Account }
 import ./book { Book }
+import ./charges { Credited, charged, credit_for, credits, is_closed }
 import ./days { Day, Span, days_of }
-import ./entry { Cell, CustomerId, Entry }
+import ./entry { Cell, Change, CustomerId, Entry }
 import ./issues { Issue }
 import ./money { Price }
 import ./product { ProductId }
+import ./promises { Occasion }
 import ./statements { Line }
 
 // The pieces of one bread on one day, less any credit, and their price.
 pub data Tally { pieces: Int = 0, price: Price? = none }
+
+spec fn Tally.at(self, price: Price?) -> Int {
+  if @price == price { @pieces } else { 0 }
+}
 
 // `issues` are the book's own. The lines are in a statement's order.
 pub fn corrections(book: Book, issues: [Issue], account: Account, today: Day) -> List<Line> {
@@ -57,9 +63,38 @@ fn reaches_back_to(entry: Entry) -> Day {
   }
 }
 
-pub fn may_alter_pieces(entry: Entry, cell: Cell) -> Bool {
+fn may_alter_pieces(entry: Entry, cell: Cell) -> Bool {
   if entry.change is :credit(credit) { return credit.cell() == cell }
   entry.written.day <= cell.day and entry.change.concerns(cell.customer, cell.day)
+}
+
+// So the pieces that were billed still stand, wherever no such entry has come since.
+pub proof fn other_entries_leave_the_pieces(at: Occasion, change: Change, cell: Cell) {
+  require Int(cell.product) < at.book.products.size
+
+  spec after = at.book.with_change(change, at.now, at.note, at.overrules)
+  spec added = after.entries[at.book.entries.size]
+  claim may_alter_pieces(added, cell) or charged(after, cell) == charged(at.book, cell)
+  claim may_alter_pieces(added, cell)
+    or credit_for(credits(after), cell) == credit_for(credits(at.book), cell)
+
+  prove after.entries == at.book.entries + [added]
+  if change is :credit(credit) {
+    prove credits(after) == credits(at.book) + [Credited { credit, reason: added.note }]
+  } else {
+    prove credits(after) == credits(at.book)
+  }
+
+  spec before = at.book.entries_for(cell.customer, cell.day)
+  spec entries = after.entries_for(cell.customer, cell.day)
+  if not change.concerns(cell.customer, cell.day) {
+    prove entries == before
+  } else if not may_alter_pieces(added, cell) {
+    prove entries == before + [added]
+    prove after.makeup_in(cell, :delivered) == at.book.makeup_in(cell, :delivered)
+    prove after.makeup_in(cell, :at_cutoff) == at.book.makeup_in(cell, :at_cutoff)
+    prove is_closed(entries, cell.day) == is_closed(before, cell.day)
+  }
 }
 
 // `since` has the entries since the last issue that may be about this cell.
@@ -86,6 +121,15 @@ fn corrections_for(
 
 // A new price takes the pieces off at the old one, and puts them on again.
 fn difference(cell: Cell, was: Tally, now: Tally, note: Str) -> List<Line> {
+  // With its corrections, what was billed comes to what's owed now, at each price.
+  claim every price: Price? {
+    was.at(price) + result.sum(line => if line.price == price { line.pieces } else { 0 })
+      == now.at(price)
+  }
+
+  claim every line in result { line.day == cell.day and line.product == cell.product }
+  claim if every price: Price? { was.at(price) == now.at(price) } { result.is_empty() }
+
   if was == now { return [] }
   tallies: List<Tally> = if was.price == now.price {
     [Tally { pieces: now.pieces - was.pieces, price: now.price }]

@@ -50,6 +50,11 @@ pub fn Bills.unpriced(self) -> List<Unpriced> {
 }
 
 pub fn bills_for(book: Book, month: YearMonth, today: Day) -> Bills {
+  // What an issued month shows depends on nothing else in the book, nor on the day.
+  claim if issued(book).first_where(it => it.month == month) is some(issue) {
+    result == as_issued(issue)
+  }
+
   issues = issued(book)
   if issues.first_where(issue => issue.month == month) is some(issue) { return as_issued(issue) }
   if is_never_billed(issues, month) { return Bills { month, breads: [], statements: [] } }
