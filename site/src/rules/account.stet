@@ -21,7 +21,9 @@ pub fn Account.new(book: Book, customer: CustomerId) -> Account {
   claim result.customer == customer and result.prices.size == book.products.size
   claim every day: Day { result.entries_on(day) == book.entries_for(customer, day) }
   claim every cell: Cell {
-    if cell.customer == customer { credit_for(result.given, cell) == credit_for(credits(book), cell) }
+    if cell.customer == customer {
+      credit_for(result.given, cell) == credit_for(credits(book), cell)
+    }
   }
 
   own = entered(book).filter(it => it.customer is none or it.customer == customer)
@@ -37,12 +39,43 @@ pub fn Account.price(self, product: ProductId, day: Day) -> Price? {
   price_of(@prices[Int(product)], Cell { customer: @customer, product, day })
 }
 
+// The pieces that are charged, less any credit.
+spec fn Account.owed(self, product: ProductId, day: Day) -> Int {
+  if Int(product) >= @prices.size { return 0 }
+  cell = Cell { customer: @customer, product, day }
+  due = charged_by(@entries_on(day), cell)
+  max(0, due.delivered + due.canceled_late - (credit_for(@given, cell)?.credit.pieces else 0))
+}
+
+spec fn pieces_for(lines: [Line], cell: Cell) -> Int {
+  lines.sum(line => if line.day == cell.day and line.product == cell.product {
+    line.pieces
+  } else {
+    0
+  })
+}
+
 // By day, and then by bread.
 pub fn Account.lines(self, days: Span) -> List<Line> {
-  claim every line in result { days.has(line.day) and line.price == @price(line.product, line.day) }
+  // Each charged piece is there once, at its day's price, less credits.
+  claim every line in result {
+    days.has(line.day) and line.price == @price(line.product, line.day)
+  }
+
+  claim every cell: Cell {
+    pieces_for(result, cell) == if days.has(cell.day) { @owed(cell.product, cell.day) } else { 0 }
+  }
 
   var lines = List<Line>()
-  for day in days.first..=days.last { lines.append(@lines_on(day)) }
+  for day in days.first..=days.last {
+    invariant every cell: Cell {
+      pieces_for(lines, cell)
+        == if days.first <= cell.day < day { @owed(cell.product, cell.day) } else { 0 }
+    }
+
+    lines.append(@lines_on(day))
+  }
+
   lines
 }
 
@@ -55,9 +88,22 @@ fn Account.entries_on(self, day: Day) -> List<Entry> {
 }
 
 fn Account.lines_on(self, day: Day) -> List<Line> {
+  claim every line in result { line.day == day and line.price == @price(line.product, day) }
+  claim every cell: Cell {
+    pieces_for(result, cell) == if cell.day == day { @owed(cell.product, day) } else { 0 }
+  }
+
   entries = @entries_on(day)
   var lines = List<Line>()
-  for index in 0..@prices.size { lines.append(@lines_for(entries, ProductId(index), day)) }
+  for index in 0..@prices.size {
+    invariant every cell: Cell {
+      pieces_for(lines, cell)
+        == if cell.day == day and Int(cell.product) < index { @owed(cell.product, day) } else { 0 }
+    }
+
+    lines.append(@lines_for(entries, ProductId(index), day))
+  }
+
   lines
 }
 
@@ -67,7 +113,6 @@ fn Account.lines_for(self, entries: [Entry], product: ProductId, day: Day) -> Li
   spec due = charged_by(entries, own)
   spec taken_off = credit_for(@given, own)?.credit.pieces else 0
 
-  // Each charged piece is there once, at its day's price, less the credit.
   claim result.sum(line => line.pieces) == max(0, due.delivered + due.canceled_late - taken_off)
   claim every line in result {
     line.day == day and line.product == product and line.price == @price(product, day)

@@ -76,6 +76,9 @@ pub fn as_issued(issue: Issue) -> Bills {
 
 // It covers only the days before today. The first month that isn't issued has the corrections.
 pub fn draft(book: Book, month: YearMonth, today: Day) -> Bills {
+  claim result.month == month and result.first_number is none
+  claim every statement in result.statements { not statement.lines.is_empty() }
+
   issues = issued(book)
   var statements = book.customer_ids().filter_map(customer => {
     account = Account(book, customer)
