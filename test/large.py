@@ -193,7 +193,7 @@ def check_two_years(tab, site):
         tab.seconds_to("Issue", "These statements never change")
         if month == MONTHS - 1:
             # Every bread gets a price that reaches back to the start, to be corrected next month.
-            tab.seconds_to("Breads", "List price today")
+            tab.seconds_to("Breads", "To a tray")
             for bread in range(BREADS):
                 tab.seconds_to(f"Price Country loaf {bread + 1}", "Price per piece")
                 tab.run("type('Price per piece', '12.34'); type('From', '2090-01-01')")

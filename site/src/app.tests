@@ -13,7 +13,7 @@ test "every screen fits a phone and a tablet" {
   tab = open_tab("/")
   for address in addresses {
     tab.visit(address)
-    for width in [375, 720, 780, 900, 970, 1130] {
+    for width in [375, 720, 780, 900, 970, 1090, 1130, 1250] {
       tab.resize(width, 800)
       expect not tab.overflows_horizontally(css("html"))
     }
@@ -36,7 +36,7 @@ test "going back closes a dialog" {
 
 test "clicking and typing at random breaks nothing" {
   set_time_limit(120s)
-  open_tab(each("/", "/cafes/0", "/breads")).run_random_steps(60)
+  open_tab(each("/", "/cafes/0", "/breads", "/statements")).run_random_steps(60)
 }
 
 test "in every list, just the rows that an overruled cutoff alters get a mark" {

@@ -131,7 +131,8 @@ test "a book that has always been readable has no such download" {
 
 test "a book that's replaced in another tab takes its dialog and its screen with it" {
   set_time_limit(120s)
-  address = each("/", "/week", "/cafes", "/cafes/1", "/breads", "/holidays", "/logbook")
+  address =
+    each("/", "/week", "/cafes", "/cafes/1", "/breads", "/holidays", "/statements", "/logbook")
   (tab, other) = (open_tab(address), open_tab("/"))
   take_call(tab, "The Lark", "2027-03-04", "Baguette", "3")
   other.click("Start your own book")

@@ -162,7 +162,7 @@ test "a tab that has missed a save doesn't move orders to a bread that's gone" {
   expect read(tab, ".problem") == ["One of these breads has just been discontinued."]
 }
 
-type Errand = call | pattern | pause | holiday | ending | bread | cafe
+type Errand = call | pattern | pause | holiday | ending | bread | cafe | price
 
 fn fill_in_form(errand: Errand, browser: Str) -> BrowserTab {
   (address, button, field, text) = match errand {
@@ -173,6 +173,7 @@ fn fill_in_form(errand: Errand, browser: Str) -> BrowserTab {
     :ending => ("/breads", "Discontinue Baguette", "Offer everyone", "Croissant")
     :bread => ("/breads", "Edit Baguette", "Pieces to a tray", "3")
     :cafe => ("/cafes/0", "Edit details", "Phone", "3")
+    :price => ("/breads", "Price Baguette", "Price per piece", "3")
   }
 
   tab = open_tab(address, browser: browser)

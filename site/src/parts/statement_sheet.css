@@ -5,6 +5,14 @@
 .due, .corrected { max-width: none; margin: 0.75rem 0 0; text-align: end; }
 .due { font-size: 1.2rem; }
 
+/* Every column has to fit across a phone, and across the paper. */
+.statement :global(:is(table, th, td)) { min-width: 0; }
+.statement :global(td) { overflow-wrap: break-word; }
+
+@media (max-width: 40rem) {
+  .statement :global(:is(th, td)) { padding-inline: 0.2rem; font-size: 0.75rem; }
+}
+
 @media print {
   .statement :global(:is(th, td)) { height: auto; padding-block: 1px; font-size: 9pt; }
 }

@@ -35,7 +35,8 @@ pub view StatementSheet(bills: Bills, statement: Statement) {
     }
     if not @corrections.is_empty() {
       <p class="corrected">
-        "Corrections to earlier months " <b>{words.money(total(@corrections))}</b>
+        "Corrections to earlier months "
+        <Total sum={total(@corrections)} is_priced={@corrections.all(it => it.price is not none)}/>
       </p>
     }
     <p class="due">"Total " <Total sum={statement.total()} is_priced={statement.is_priced()}/></p>

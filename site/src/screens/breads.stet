@@ -51,10 +51,10 @@ view BreadsScreen() at "/breads" in Frame {
   live columns = [
     data_table.column("name", "Bread"),
     data_table.column("tray", "To a tray"),
-    data_table.column("cutoff", "Cutoff", sortable: false),
-    data_table.column("open_from", "Can be changed", sortable: false),
-    data_table.column("price", "List price today"),
-    data_table.actions_column("Actions", width: 260),
+    data_table.column("cutoff", "Cutoff", sortable: false, cell_class: "wrap"),
+    data_table.column("open_from", "Can be changed", sortable: false, cell_class: "wrap"),
+    data_table.column("price", "List price"),
+    data_table.actions_column("Actions", width: 240),
   ]
   live table = data_table.table(@rows, row => "{row.id}", @columns, is_paged: false)
 
@@ -66,22 +66,24 @@ view BreadsScreen() at "/breads" in Frame {
     </hgroup>
     <button on.click={desk.open(:bread(none))}><Icon name={icons.plus}/>"Add a bread"</button>
   </header>
-  <data_table.Table table={@table} label="Breads" empty="There are no breads yet.">
-    view cell(row, field) {
-      match field {
-        "name" => <span class="named" class.muted={not row.is_current}>
-          <Loaf shape={row.shape}/>{row.name}
-        </span>
-        "price" => if row.price is some(price) {
-          {words.money(price)}
-        } else {
-          <span class="tag late">"No price"</span>
+  <div class="breads">
+    <data_table.Table table={@table} label="Breads" empty="There are no breads yet.">
+      view cell(row, field) {
+        match field {
+          "name" => <span class="named" class.muted={not row.is_current}>
+            <Loaf shape={row.shape}/>{row.name}
+          </span>
+          "price" => if row.price is some(price) {
+            {words.money(price)}
+          } else {
+            <span class="tag late">"No price"</span>
+          }
+          "actions" => <Actions row={row}/>
+          else => "{@table.cell_text(row, field)}"
         }
-        "actions" => <Actions row={row}/>
-        else => "{@table.cell_text(row, field)}"
       }
-    }
-  </data_table.Table>
+    </data_table.Table>
+  </div>
 }
 
 view Actions(row: Row) {

@@ -1,6 +1,8 @@
 import csv
 import test_tabs { css, open_tab }
-import ../helpers { days_later, discontinue, overrule, read, rows, set_list_price, set_own_price }
+import ../helpers {
+  days_later, discontinue, give_credit, overrule, read, rows, set_list_price, set_own_price,
+}
 
 with test_tabs
 
@@ -109,4 +111,17 @@ test "a month's printout has every line of every statement" {
   expect tab.count(css(".lines td")) == 6 * (84 + 52 + 84 + 84 + 48 + 72)
   tab.set_printing(false)
   expect tab.count(css(".statement")) == 0
+}
+
+test "a statement's amounts fit across a phone and a sheet of paper, even beside a long reason" {
+  set_time_limit(120s)
+  tab = open_tab("/statements?cafe=0")
+  give_credit(tab, "Café Alma", "2027-02-01", "Country sourdough", "2", "Burnt on top. ".repeat(9))
+  for (width, is_printing) in [(375, false), (700, true)] {
+    tab.resize(width, 800)
+    tab.set_printing(is_printing)
+    for table in [".subtotals table", ".lines table"] {
+      expect tab.bounding_box(css(table)).width <= F64(width)
+    }
+  }
 }
