@@ -182,3 +182,21 @@ test "a yes doesn't erase statements that were issued after the question" {
   expect tab.has_text(css(".toasts"), "another tab has issued statements")
   expect read(other, ".standing .badge") == ["Issued"]
 }
+
+// As the version before billing saved it. Wren has had 2 bloomers every day since February 1.
+const old_book = `{"book":{"customers":[{"name":"Wren","phone":"","address":"","note":""}],`
+  + `"products":[{"recipe":{"name":"Bloomer","shape":"boule","tray":12,`
+  + `"cutoff":{"days_before":1,"minute":720}},"earlier":[]}],`
+  + `"entries":[{"change":{"kind":"weekly","customer":0,"lines":[{"product":0,`
+  + `"week":[2,2,2,2,2,2,2],"days":{"first":20850,"last":2932896},"starts":20850,`
+  + `"keeps_later":false}]},"note":"","written":{"day":20840,"minute":540},`
+  + `"first_open":[20841],"overrules":false}],"amended_at":{"day":20840,"minute":540}},`
+  + `"is_sample":false,"edition":1}`
+
+test "a book from before billing opens, with no prices" {
+  set_time_limit(120s)
+  tab = open_tab("/statements")
+  tab.store(:unsent, "order-book", old_book)
+  expect read(tab, ".unpriced") == ["56 × Bloomer with no price, from Mon, Feb 1. Set its price"]
+  expect tab.is_disabled("Issue February 2027")
+}
