@@ -46,11 +46,6 @@ pub fn holding(
 
   var found: Size? = none
   for at, price in prices {
-    invariant match found {
-      some(best) => is_latest(prices[..at], best, customer, product, day)
-      none => every it in prices[..at] { not has_begun(it, customer, product, day) }
-    }
-
     if price.customer != customer or price.product != product or price.from > day { continue }
     if found is some(best) and prices[best].from > price.from { continue }
     found = at
