@@ -5,4 +5,5 @@
 @media (min-width: 40.01rem) and (max-width: 60rem) {
   .breads :global(:is(th, td)) { padding-inline: 0.3rem !important; }
   .breads :global(td button) { padding-inline: 0.3rem; }
+  .breads :global(td.wrap) { min-width: 7.5rem; }
 }

@@ -54,7 +54,7 @@ view BreadsScreen() at "/breads" in Frame {
     data_table.column("cutoff", "Cutoff", sortable: false, cell_class: "wrap"),
     data_table.column("open_from", "Can be changed", sortable: false, cell_class: "wrap"),
     data_table.column("price", "List price"),
-    data_table.actions_column("Actions", width: 240),
+    data_table.actions_column("Actions", width: 200),
   ]
   live table = data_table.table(@rows, row => "{row.id}", @columns, is_paged: false)
 
