@@ -1,6 +1,6 @@
 # Standing Orders
 
-A bakery's book of cafés and their repeating orders. It works out each day's delivery slips and trays, explains every quantity, and knows which changes come too late because the dough has been started. It runs in the browser with no server, and is written in Stet, whose pages are experimental.
+A bakery's book of cafés and their repeating orders. It works out each day's delivery slips and trays, explains every quantity, and knows which changes come too late because the dough has been started. It also writes each café's monthly statement. It runs in the browser with no server, and is written in Stet, whose pages are experimental.
 
     stet run --watch       # serves it at http://127.0.0.1:8080, with Node 22.15 or later
     stet test --scripts    # some of the page's tests need Chromium
@@ -12,8 +12,9 @@ It opens on a sample bakery. Choose **Start your own book** to clear that.
 - **Take a call** changes one café's order for one day.
 - **Day** has the driver's slips and the bakers' trays, ready to print. Choose a line to see why it's that many.
 - **Week** shows which batches are still open, and which doughs to start next.
-- **Cafés** have weekly patterns and pauses. **Holidays** close the bakery, or bring everyone's Sunday order.
-- **Breads** have a tray size and a cutoff. Discontinuing one lists the cafés that it affects, with a replacement for each, and **Keep making it** calls that off.
+- **Cafés** have weekly patterns, pauses and their own prices. **Holidays** close the bakery, or bring everyone's Sunday order.
+- **Breads** have a tray size, a cutoff and a list price. Discontinuing one lists the cafés that it affects, with a replacement for each, and **Keep making it** calls that off.
+- **Statements** has each month's bills, to print, download and issue, and is where to give a credit.
 - **Logbook** has every change, and the backups.
 
 ## Open questions about the spec
@@ -56,14 +57,15 @@ There's no tax, and there are no payments.
 - **A month that's over can be issued** after a yes, for all cafés together, unless a piece has no price. The first may be any month, and earlier ones are then never billed. After that they go in order, even one with no statements. Statements are numbered by café name, from 1, and on from month to month.
 - **An issued statement never changes,** even if a café or a bread is renamed. Neither issuing nor anything before it can be undone. A price or a credit can, like any other entry.
 - **Whatever later alters an issued month is a correction** on the first month that isn't issued, naming the day and bread. A new price takes two lines, one that takes the pieces off at the old price and one that puts them on at the new. A total may be negative.
-- **The download** has a row for each line, whose amount is its pieces times its price. Pieces that are taken off are negative.
+- **A month's printout** begins with a sheet of totals for the office, and each café then starts a new page.
+- **The download** has a row for each line, whose amount is its pieces times its price. Pieces that are taken off are negative, and a draft's number is "draft".
 - **Restoring or erasing the book** warns of the issued statements that would be lost.
 
 ## The rules, and what's proved
 
-The book is a list of entries, each of which notes the batches that had been started when it was written. The rules and their claims are in site/src/rules, where amendments.stet, promises.stet and quantities.stet are the places to begin. carrying.stet and calling_off.stet have the claims about a switch. The claims about the whole page are in site/src/app.stet. A proof covers every book and every change, unless the code panics, as it does if a number overflows.
+The book is a list of entries, each of which notes the batches that had been started when it was written. The rules and their claims are in site/src/rules, where amendments.stet, promises.stet and quantities.stet are the places to begin. carrying.stet and calling_off.stet have the claims about a switch, and billing.stet and corrections.stet are where billing's begin. The claims about the whole page are in site/src/app.stet. A proof covers every book and every change, unless the code panics, as it does if a number overflows.
 
-**A change past a cutoff never silently alters what's being made.** An *amendment* is any save short of replacing the book: a change to orders, including one that carries over or calls off a discontinuation, an Undo, a bread or a café that's added or edited, or setting the book's time back. It's proved that:
+**A change past a cutoff never silently alters what's being made.** An *amendment* is any save short of replacing the book: a change to orders, including one that carries over or calls off a discontinuation, an Undo, a price, a credit, issuing a month, a bread or a café that's added or edited, or setting the book's time back. It's proved that:
 
 - A bread's batch counts as started from the very minute of its cutoff, and at every later time.
 - No amendment alters a started order, unless it overrules the cutoff. Even then, the batch keeps its tray size, the order as it stood at the cutoff is kept, and days before today never change. Editing a bread doesn't reopen a batch, or make an open one due in the past.
@@ -75,7 +77,7 @@ Of the page itself, it's proved or checked by the compiler that:
 
 - Nothing writes to the browser's storage but `commit` and `replace_book` in office.stet, and the two functions in timekeeper.stet that keep the latest time.
 - Each amendment is given a time that's no earlier than a look at the clock made for it, in case the computer has slept.
-- Replacing the book and setting its time back each wait for a yes.
+- Replacing the book, setting its time back and issuing a month each wait for a yes.
 - Only the form that lists what's too late may call `office.write`, which saves a change to orders.
 
 Those proofs stop at the four functions, which are a few lines each: that `commit` saves just what `amend` made, and only into the book that its tab has shown, is only tested. So are the wording of each question, drawing the list, asking for the tick, and that the list has no false alarms. So are reading the clock, the hour that repeats, and remembering a cutoff that the page saw pass when nothing was saved.
@@ -100,9 +102,21 @@ Those proofs stop at the four functions, which are a few lines each: that `commi
 
 **"It was …" is what stood at the cutoff.** It's proved that the bake list's figure is the sum of its slips' figures, and that no amendment alters those after the cutoff. It's also proved that until the cutoff they're the same as the orders, in a book that was begun empty and has never been set back. When the marks are shown is only tested.
 
+**An issued statement never changes.** It's proved that no amendment alters or removes an issued month, or undoes an entry before it, and that its statements are read from what was saved with it and from nothing else. A month is only issued when it's over, in its turn, with a price on every line, and with the number after the last. That the saved lines unpack to the draft's, the order by name, that a month which is ready can be issued, and the warning before a restore are only tested.
+
+**Prices, credits and issuing never alter an order or a tray.** That's proved.
+
+**A café's statements add up to what it owes.** The whole of that is only tested, against a separate model, on generated histories with corrections and a clock that's set back. These parts are proved:
+
+- Among a list of prices, the one that holds is the latest to have begun, and the last entered for its day. A café's own wins, and it never gets another café's or another bread's. Picking the café's list out of the book is only tested.
+- A café is charged for what was delivered, and for what stood at the cutoff beyond that, unless the day was closed. Which days count as closed is only tested.
+- A café's lines for a run of days have each charged piece once, less its credit and never below nothing. Gathering those into the month's draft, the subtotals and the totals is only tested.
+- A credit is accepted just when it's for a past day that's billed, doesn't exceed what's charged, and has a reason or is 0.
+- A day's corrections take what was billed to what's owed, at each price. No entry alters a past day's pieces but a credit for it, or a change to orders that was written by that day, so corrections only count those again. Finding those days, and reading what was billed from the issued months, are only tested.
+
 **What's saved can be read again.** It's proved that no amendment before the last week of the year 9999 makes a book fail the check on reading, because each change is given that check as it's saved. The trip through JSON is only tested.
 
-Turning what's typed into a change, saving, and all that the screens draw are only tested. The quantities are also compared with two separate models, on generated histories. One has the patterns of an earlier version, and is what checks that an old book keeps its quantities. test/print.py checks that dark mode changes no screen's printout. A book from a backup or from storage is checked as it's read, for unknown ids and wild numbers, but its history is taken as it is.
+Turning what's typed into a change, saving, and all that the screens draw are only tested. The quantities are also compared with two separate models, on generated histories. One has the patterns of an earlier version, and is what checks that an old book keeps its quantities. test/print.py checks that dark mode changes no screen's printout, and test/large.py issues two years of statements at full size and counts a printout's sheets. A book from a backup or from storage is checked as it's read, for unknown ids and wild numbers, but its history is taken as it is.
 
 ## Other things to know
 
@@ -111,17 +125,17 @@ Turning what's typed into a change, saving, and all that the screens draw are on
 - A new weekly pattern holds until the next one that's already planned, unless you tick the box to replace that too.
 - A new holiday replaces any other on its days, after a warning.
 - An earlier cutoff may close a batch at once. Its dough is then due at that minute, and is listed among today's.
-- Only the last entry can be undone, and only until the next cutoff passes or a bread is added. One that overruled a cutoff can't be.
+- Only the last entry can be undone, and only until the next cutoff passes or a bread is added. One that overruled a cutoff can't be, and nor can issuing.
 - Cafés and breads are never deleted, so that past days still read correctly. Pause a café until further notice, or discontinue a bread.
 - One box takes up to 9,999 pieces, a tray holds up to 500, and a dough starts up to six days ahead.
-- The book is kept only in this browser, which has room for about 5 MB. One with 40 cafés, 15 breads and 5,000 entries took 1.4 MB, and the slowest of its screens and saves took about a fifth of a second in Chromium. If two tabs save within a few milliseconds, one change may be lost. A tab that has missed a save, as when it was frozen, shows the new book and asks you to check its form again.
+- The book is kept only in this browser, which has room for about 5 MB. One with 40 cafés, 15 breads and 5,000 entries takes about 1.5 MB, and two years of issued statements bring that to 3.1 MB if every café takes every bread on every day. In Chromium, a month of that book opens in about a fifth of a second, and its slowest screen in about half a second. Printing such a month's 300 pages takes 15 seconds or more. If two tabs save within a few milliseconds, one change may be lost. A tab that has missed a save, as when it was frozen, shows the new book and asks you to check its form again.
 - Old entries can't be cleared out. Once the browser is full, every screen says that the latest changes aren't saved and offers a copy, but nothing stops the tab from closing.
 - A saved book that can't be read is reported, and the sample stands in. The logbook offers its text as a download, and goes on doing so after the next save. Only the latest such text is kept.
 - A printout is dark on white, even with dark mode on. It dates each slip, and gives cutoffs as dates.
 
 ## Stet's parts
 
-The page uses the look, data_table, dialog, toasts, icons and the file button from uploads. It leaves these:
+The page uses the look, data_table and its pagination, dialog, toasts, icons and the file button from uploads. It leaves these:
 
 - data_table's grid, since a pattern is quicker to enter in plain boxes, above all on a phone.
 - combobox, since a bakery's cafés and breads fit in a plain select.
