@@ -3,7 +3,7 @@
 .breads :global(:is(th, td)) { min-width: 0; }
 
 @media (min-width: 40.01rem) and (max-width: 60rem) {
-  .breads :global(:is(th, td)) { padding-inline: 0.3rem !important; }
+  .breads :global(:is(th, td)) { padding-inline: 0.3rem !important; font-size: 0.8rem; }
   .breads :global(td button) { padding-inline: 0.3rem; }
-  .breads :global(td.wrap) { min-width: 7.5rem; }
+  .breads :global(td.wrap) { min-width: 6rem; }
 }
