@@ -14,14 +14,12 @@ It opens on a sample bakery. Choose **Start your own book** to clear that.
 - **Week** shows which batches are still open, and which doughs to start next.
 - **Cafés** have weekly patterns, pauses and their own prices. **Holidays** close the bakery, or bring everyone's Sunday order.
 - **Breads** have a tray size, a cutoff and a list price. Discontinuing one lists the cafés that it affects, with a replacement for each, and **Keep making it** calls that off.
-- **Statements** has each month's bills, to print, download and issue, and is where to give a credit.
+- **Statements** has each month's bills, to print, download and issue, and is where to give a credit and to edit **Our details**.
 - **Logbook** has every change, and the backups.
 
 ## Open questions about the spec
 
-- **What's owed for an issued month once the clock is set back into it?** Here only the days before today, since the others haven't been delivered yet. So the next draft takes those days off as corrections, each of which goes away as its day passes, unless the order has changed. The alternative is to leave them billed.
-- **Was the bakery "closed" if the closing missed a cutoff?** Here nothing is canceled late on a day that the Holidays screen has as closed, nor where an overruled closing stopped the order and reopening came too late for it.
-- **Does a credit count toward a bread's pieces at its price?** Here it does, and corrections don't. They have a total of their own.
+- **Should a statement that was issued before there were dates gain its day of issue?** Here it doesn't, since an issued statement never changes. It reads as it was sent, with no heading of ours, no dates and no "Nothing to pay". The logbook has its day, so that could be shown if you'd like it.
 
 ## What the owner has settled
 
@@ -50,13 +48,20 @@ The *switch* is the first day without it. It has to be open for the bread and fo
 There's no tax, and there are no payments.
 
 - **A bread's list price** is from $0.00 to $999.99 a piece, and holds from a chosen day, past or future, until the next later one. A second price for the same day replaces the first. **A café's own price** is dated likewise, and wins until the café is put back on the list price. A replacement is billed at its own price.
-- **Pieces with no price are flagged,** and left out of the totals, which say so. A book from before there were prices has none.
+- **Pieces with no price are flagged,** and left out of the totals, which say so. **Set its price**, in the warning, starts from the first day that has any. A book from before there were prices has none.
 - **A café pays for what was delivered,** at that day's price. If an overrule left it fewer than stood at the cutoff, it pays for the difference too, as *canceled late*, unless the bakery was closed. The form says so before the tick.
+- **Nothing is canceled late on a closed day,** even if the closing missed a cutoff. That's any day that Holidays has as closed, and one where an overruled closing stopped the order and reopening came too late for it.
 - **A credit** takes some of a past day's pieces of one bread off the bill, and needs a reason. It can't exceed what's charged, and shrinks if that later does. A second one replaces the first, and 0 removes it.
+- **A bread's subtotal is net of credits,** and corrections have their own total.
 - **A month is a draft until it's issued,** and covers only the days before today. A café with no lines gets no statement.
 - **A month that's over can be issued** after a yes, for all cafés together, unless a piece has no price. The first may be any month, and earlier ones are then never billed. After that they go in order, even one with no statements. Statements are numbered by café name, from 1, and on from month to month.
-- **An issued statement never changes,** even if a café or a bread is renamed. Neither issuing nor anything before it can be undone. A price or a credit can, like any other entry.
+- **An issued statement never changes,** even if a café or a bread is renamed, or our details are edited. Neither issuing nor anything before it can be undone. A price or a credit can, like any other entry.
 - **Whatever later alters an issued month is a correction** on the first month that isn't issued, naming the day and bread. A new price takes two lines, one that takes the pieces off at the old price and one that puts them on at the new. A total may be negative.
+- **Days that are no longer past come off as corrections,** if the clock is set back into an issued month. Each goes away as its day passes, unless the order has changed.
+- **Our details** are the bakery's name, its address, a line on how to pay, and the days to pay, from 0 to 90. Any that's blank is left out. They're in backups, and an old or an empty book has none. Like a café's details, they aren't in the logbook and have no Undo. They never alter an amount, a statement's number, an order or a tray.
+- **A statement is headed by our name and address.** A draft follows our details as they're edited, and an issued statement keeps those that it was issued with, so a reprint after a move has the old address.
+- **An issued statement gives its day of issue,** which is the book's day when the yes is given. It's due by that day plus the days to pay, and so never before it. A draft has neither date, and says "Due 14 days after issue", or "Due on issue" for 0.
+- **"Nothing to pay"** stands in place of when and how to pay if the total is $0.00 or less and every piece has a price, even if our details are blank.
 - **A month's printout** begins with a sheet of totals for the office, and each café then starts a new page.
 - **The download** has a row for each line, whose amount is its pieces times its price. Pieces that are taken off are negative, and a draft's number is "draft".
 - **Restoring or erasing the book** warns of the issued statements that would be lost.
