@@ -16,7 +16,7 @@ pub type Paper =
   | keep(Ending)
   | holiday
   | reopen(Span)
-  | price(CustomerId?, ProductId?)
+  | price(CustomerId?, ProductId?, Day)
   | credit(CustomerId?)
 
 var opened: (Paper, Int)? = none

@@ -2,7 +2,7 @@
 import time
 import ../desk
 import ../office
-import ../rules/days { date_of, day_of }
+import ../rules/days { Day, date_of, day_of }
 import ../rules/entry { CustomerId, NewPrice }
 import ../rules/money { read_price }
 import ../rules/prices { schedule }
@@ -15,9 +15,9 @@ import ./form_dialog { FormDialog }
 type Draft = ready(NewPrice) | unfinished(Text)
 
 // With no customer, it's the list price.
-pub view PriceForm(customer: CustomerId?, first_product: ProductId?) {
+pub view PriceForm(customer: CustomerId?, first_product: ProductId?, first_day: Day) {
   var product = first_product
-  var date: time.Date? = date_of(office.today)
+  var date: time.Date? = date_of(first_day)
   var typed = ""
   var is_back_on_list = false
 

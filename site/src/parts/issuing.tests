@@ -1,5 +1,5 @@
 import csv
-import test_tabs { css, open_tab }
+import test_tabs { BrowserTab, css, open_tab }
 import ../helpers { days_later, give_credit, issue, read, rows, set_list_price, take_call }
 
 with test_tabs
@@ -53,16 +53,20 @@ test "nor does a yes issue statements that have changed since the question" {
     and read(tab, ".standing .badge") == ["Draft"]
 }
 
-test "pieces with no price are flagged, and hold the month up until they have one" {
-  set_time_limit(120s)
+// It's April 1, and March is on the screen.
+fn with_unpriced_focaccia() -> BrowserTab {
   first = open_tab("/breads")
   first.click("Add a bread")
   first.type("Name", "Focaccia")
   first.click("Save")
   take_call(first, "The Lark", "2027-03-10", "Focaccia", "4")
   first.click("Save")
+  days_later(first, 31, "/statements")
+}
 
-  tab = days_later(first, 31, "/statements")
+test "pieces with no price are flagged, and hold the month up until they have one" {
+  set_time_limit(120s)
+  tab = with_unpriced_focaccia()
   expect read(tab, ".unpriced") == ["4 × Focaccia with no price, from Wed, Mar 10. Set its price"]
   expect rows(tab, ".totals").map(it => it.ends_with("plus pieces with no price"))
     == [false, false, false, false, false, true]
@@ -84,4 +88,20 @@ test "pieces with no price are flagged, and hold the month up until they have on
   tab.click("A month earlier")
   expect read(tab, ".standing .badge") == ["Never billed"]
     and not tab.is_visible("Issue February 2027")
+}
+
+test "the warning's price starts from the day that it names, and any other from today" {
+  set_time_limit(120s)
+  tab = with_unpriced_focaccia()
+  tab.click("Price Focaccia")
+  expect tab.value("From") == "2027-03-10"
+  tab.type("Price per piece", "3.00")
+  tab.click("Save")
+  expect read(tab, ".unpriced") == []
+  issue(tab, "March 2027")
+  expect read(tab, ".standing .badge") == ["Issued"]
+
+  tab.click("Breads")
+  tab.click("Price Focaccia")
+  expect tab.value("From") == "2027-04-01"
 }

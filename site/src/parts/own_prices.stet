@@ -13,7 +13,7 @@ pub view OwnPrices(customer: CustomerId) {
   <section class="own-prices">
     <header>
       <h2>"Own prices"</h2>
-      <button on.click={desk.open(:price(customer, none))}>"Set a price"</button>
+      <button on.click={desk.open(:price(customer, none, office.today))}>"Set a price"</button>
     </header>
     if @breads.is_empty() { <p class="muted">"This café pays the list prices."</p> }
     <ul class="list">
@@ -26,7 +26,7 @@ pub view OwnPrices(customer: CustomerId) {
           <button
             class="small ghost"
             aria-label="Change the price of {words.bread(product)}"
-            on.click={desk.open(:price(customer, product))}
+            on.click={desk.open(:price(customer, product, office.today))}
           >
             "Change"
           </button>

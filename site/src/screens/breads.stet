@@ -93,7 +93,7 @@ view Actions(row: Row) {
   <button
     class="small ghost"
     aria-label="Price {row.name}"
-    on.click={desk.open(:price(none, row.id))}
+    on.click={desk.open(:price(none, row.id, office.today))}
   >
     "Price"
   </button>

@@ -101,7 +101,7 @@ view Unpriced(bills: Bills) {
         <button
           class="link no-print"
           aria-label="Price {bills.bread(it.product)}"
-          on.click={desk.open(:price(none, it.product))}
+          on.click={desk.open(:price(none, it.product, it.first))}
         >
           "Set its price"
         </button>
