@@ -1,5 +1,5 @@
 import test_tabs { BrowserTab, becomes_true, css, open_tab }
-import ./helpers { days_later, issue, read, slip, take_call }
+import ./helpers { days_later, edit_details, issue, our_details, read, slip, take_call }
 
 with test_tabs
 
@@ -48,6 +48,23 @@ test "a backup brings the book back, but only after a yes" {
   expect read(other, "tbody td")[2] == "Just for Thu, Mar 4: 3 × Baguette."
 }
 
+test "our details are in a backup, and an empty book has none" {
+  set_time_limit(120s)
+  tab = open_tab("/statements")
+  edit_details(tab, [("Address", "9 Weir Road")])
+  tab.click("Logbook")
+  backup = sample_backup(tab)
+  tab.click("Start an empty book")
+  tab.click("Erase and start")
+  tab.visit("/statements")
+  expect our_details(tab) == ["", "", "", ""]
+  tab.click("Logbook")
+  choose_backup(tab, backup)
+  tab.click("Restore")
+  tab.click("Statements")
+  expect our_details(tab) == ["Riverside Bakery", "9 Weir Road", "Pay the driver by check.", "14"]
+}
+
 test "a file that isn't a sound book is refused" {
   tab = open_tab("/logbook")
   backup = sample_backup(tab)
@@ -56,6 +73,8 @@ test "a file that isn't a sound book is refused" {
     "\{}",
     backup.replace(`"customer":5`, `"customer":6`),
     backup.replace("[6,6,6,6,8", "[6,6,6,6,70000"),
+    backup.replace(`"days_to_pay":14`, `"days_to_pay":91`),
+    backup.replace(`"days_to_pay":14`, `"days_to_pay":-1`),
   ]
   for text in damaged {
     choose_backup(tab, text)
@@ -193,10 +212,11 @@ const old_book = `{"book":{"customers":[{"name":"Wren","phone":"","address":"","
   + `"first_open":[20841],"overrules":false}],"amended_at":{"day":20840,"minute":540}},`
   + `"is_sample":false,"edition":1}`
 
-test "a book from before billing opens, with no prices" {
+test "a book from before billing opens, with no prices and no details" {
   set_time_limit(120s)
   tab = open_tab("/statements")
   tab.store(:unsent, "order-book", old_book)
   expect read(tab, ".unpriced") == ["56 × Bloomer with no price, from Mon, Feb 1. Set its price"]
   expect tab.is_disabled("Issue February 2027")
+  expect our_details(tab) == ["", "", "", ""]
 }

@@ -18,6 +18,7 @@ pub type Paper =
   | reopen(Span)
   | price(CustomerId?, ProductId?, Day)
   | credit(CustomerId?)
+  | details
 
 var opened: (Paper, Int)? = none
 

@@ -98,6 +98,22 @@ pub fn give_credit(tab: BrowserTab, cafe: Str, date: Str, bread: Str, pieces: St
   tab.click("Save")
 }
 
+// Each change has a field's label, and what to type in it.
+pub fn edit_details(tab: BrowserTab, changes: [(Str, Str)]) {
+  tab.click("Our details")
+  for (label, text) in changes { tab.type(label, text) }
+  tab.click("Save")
+}
+
+pub const detail_labels: List<Text> = ["Name", "Address", "How to pay", "Days to pay"]
+
+pub fn our_details(tab: BrowserTab) -> List<Text> {
+  tab.click("Our details")
+  values = detail_labels.map(label => tab.value(label))
+  tab.click("Cancel")
+  values
+}
+
 // The month has to be on the screen.
 pub fn issue(tab: BrowserTab, month: Str) {
   tab.click("Issue {month}")

@@ -8,6 +8,7 @@ import ./rules/amendments { Amendment, amend }
 import ./rules/book { Book, Customer }
 import ./rules/entry { Credit, CustomerId, Entry, NewPrice }
 import ./rules/issues { Issue, issued, lost }
+import ./rules/our_details { Details }
 import ./rules/prices { entered }
 import ./rules/product { ProductId, Recipe }
 import ./rules/review { Request }
@@ -125,6 +126,13 @@ pub fn save_product(id: ProductId?, recipe: Recipe) -> Bool { commit(:product(id
 pub fn save_customer(id: CustomerId?, customer: Customer) -> CustomerId? {
   if not commit(:customer(id, customer)) { return none }
   id else CustomerId(@book.customers.size - 1)
+}
+
+// Returns false if they have to be looked at again.
+pub fn save_details(details: Details) -> Bool {
+  is_saved = commit(:details(details))
+  if is_saved and not @saved.has_failed { toasts.show("Saved our details.", kind: :success) }
+  is_saved
 }
 
 // Goes back to the device's time, which reopens the batches whose cutoffs are still to come by it.

@@ -4,6 +4,7 @@ import ./rules/days { Day, Span, Stamp, last_day }
 import ./rules/entry { Change, Count, CustomerId, Holiday, Once, OnceLine, Pause }
 import ./rules/entry { NewPrice, Week, Weekly, WeeklyLine }
 import ./rules/money { Price }
+import ./rules/our_details { Details }
 import ./rules/product { Cutoff, LeadDays, ProductId, Recipe, Shape, TraySize }
 
 table Bread | label: Str          | shape: Shape | tray: TraySize | days_before: LeadDays | hour: Int {
@@ -35,6 +36,13 @@ table list_price(bread: Bread) -> Price {
   :cinnamon  => 1.75
 }
 
+const details = Details {
+  name: "Riverside Bakery",
+  address: "7 Weir Road",
+  how_to_pay: "Pay the driver by check.",
+  days_to_pay: 14,
+}
+
 const standing_orders: List<(Cafe, Bread, Week)> = [
   (:alma, :sourdough, [6, 6, 6, 6, 8, 12, 10]),
   (:alma, :croissant, [18, 18, 18, 18, 24, 30, 30]),
@@ -56,6 +64,7 @@ const standing_orders: List<(Cafe, Bread, Week)> = [
 
 pub fn sample_book(today: Day) -> Book {
   var book = Book()
+  book.revise_details(details)
   for bread in Bread.all {
     cutoff = Cutoff { days_before: bread.days_before, minute: bread.hour * 60 }
     recipe = Recipe { name: bread.label, shape: bread.shape, tray: bread.tray, cutoff }

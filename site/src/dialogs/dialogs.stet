@@ -4,6 +4,7 @@ import ../desk
 import ./bread_form { BreadForm }
 import ./cafe_form { CafeForm }
 import ./credit_form { CreditForm }
+import ./details_form { DetailsForm }
 import ./ending_form { EndingForm }
 import ./holiday_form { HolidayForm, ReopenForm }
 import ./keep_form { KeepForm }
@@ -34,6 +35,7 @@ pub view Dialogs() {
       :bread(id) => <BreadForm id={id}/>
       :price(customer, product, day) => <PriceForm customer={customer} first_product={product} first_day={day}/>
       :credit(customer) => <CreditForm first_customer={customer}/>
+      :details => <DetailsForm/>
     }
   }
 }

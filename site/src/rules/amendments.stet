@@ -4,6 +4,7 @@ import ./book { Book, Customer }
 import ./days { Day, Stamp, last_day }
 import ./entry { Cell, Change, CustomerId, Entry, Reading }
 import ./issues { issued }
+import ./our_details { Details }
 import ./product { ProductId, Recipe }
 import ./readings { notes_hold }
 import ./review { Request, is_late_ending, late_batches, write_as_shown }
@@ -16,6 +17,7 @@ pub type Amendment =
   | undo(Entry?)  // It says which entry is meant, since another tab may have added one after it.
   | product(ProductId?, Recipe)
   | customer(CustomerId?, Customer)
+  | details(Details)
   | set_back  // The clock is right, and the later time that the book has noted was wrong.
 
 // Returns false if it's refused. Every save comes through here, so these claims cover any kind of
@@ -157,6 +159,7 @@ fn apply(edit book: Book, amendment: Amendment, now: Stamp) -> Bool {
     :product(none, recipe) => _ = book.add_product(recipe)
     :customer(some(id), customer) => book.revise_customer(id, customer)
     :customer(none, customer) => _ = book.add_customer(customer)
+    :details(details) => book.revise_details(details)
     :set_back => book.set_back_products(now)
   }
 

@@ -4,6 +4,7 @@ import ./days { Day, Span, Stamp, last_day }
 import ./entry { Cell, Change, Count, CustomerId, Ending, Entry, Reading }
 import ./makeup { Makeup, resolve, resolved }
 import ./order { Order }
+import ./our_details { Details }
 import ./product { Product, ProductId, Recipe }
 
 pub data Customer is Json { name: Text, phone: Text = "", address: Text = "", note: Text = "" }
@@ -12,6 +13,7 @@ pub type Book {
   pub readonly customers: List<Customer> = [],
   pub readonly products: List<Product> = [],
   pub readonly entries: List<Entry> = [],
+  pub readonly details: Details = Details {},
   // When it was last amended. The sample has none, and nor has a book from an earlier version.
   amended_at: Stamp? = none,
 }
@@ -130,6 +132,8 @@ pub fn Book.revise_customer(edit self, id: CustomerId, customer: Customer) {
 
   @customers[Int(id)] = customer
 }
+
+pub fn Book.revise_details(edit self, details: Details) { @details = details }
 
 pub fn Book.add_product(edit self, recipe: Recipe) -> ProductId {
   claim identical(self, Book { ..old self, products: old @products + [Product(recipe)] })

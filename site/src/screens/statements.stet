@@ -43,6 +43,7 @@ view WholeMonth(bills: Bills) {
       <Standing bills={bills}/>
     </hgroup>
     <div class="row no-print">
+      <DetailsButton/>
       <button class="ghost" on.click={desk.open(:credit(none))}>"Give a credit"</button>
       <button class="ghost" on.click={download(bills)}>
         <Icon name={icons.download}/>"Download CSV"
@@ -72,6 +73,10 @@ view WholeMonth(bills: Bills) {
 fn download(bills: Bills) {
   mark = if bills.is_issued() { "" } else { "-draft" }
   Files.download(File([as_csv(bills)], "statements-{bills.month}{mark}.csv"))
+}
+
+view DetailsButton() {
+  <button class="ghost" on.click={desk.open(:details)}>"Our details"</button>
 }
 
 view PrintButton() {
@@ -158,6 +163,7 @@ view OneCafe(bills: Bills, number: Int) {
       <p><a href="/statements?month={bills.month}">"All the month's statements"</a></p>
     </hgroup>
     <div class="row">
+      <DetailsButton/>
       <button class="ghost" on.click={desk.open(:credit(@statement?.customer))}>
         "Give a credit"
       </button>
