@@ -63,6 +63,8 @@ test "our details are in a backup, and an empty book has none" {
   tab.click("Restore")
   tab.click("Statements")
   expect our_details(tab) == ["Riverside Bakery", "9 Weir Road", "Pay the driver by check.", "14"]
+  tab.click("Station Kiosk")
+  expect read(tab, ".letterhead") == ["Riverside Bakery 9 Weir Road"]
 }
 
 test "a file that isn't a sound book is refused" {

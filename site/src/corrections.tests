@@ -30,7 +30,9 @@ test "later changes leave an issued statement alone, and are corrections on the 
   set_time_limit(240s)
   tab = with_february_issued()
   number_5 = read(statement("2027-02", 5), ".statement")
-  expect number_5[0].starts_with("Station Kiosk Platform 1 Statement no. 5 February 2027")
+  expect number_5[0].starts_with(
+    "Riverside Bakery 7 Weir Road Station Kiosk Platform 1 Statement no. 5 February 2027"
+  )
   tab.click("Cafés")
   tab.click("Station Kiosk")
   tab.click("Edit details")

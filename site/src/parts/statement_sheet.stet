@@ -5,6 +5,7 @@ import extra/data_table/pagination { Pagination }
 import ../printing
 import ../rules/money { Price, Usd }
 import ../rules/months { Bills }
+import ../rules/our_details { Details }
 import ../rules/statements { Line, Statement, total }
 import ../words
 
@@ -13,6 +14,7 @@ pub view StatementSheet(bills: Bills, statement: Statement) {
   live corrections = statement.corrections()
 
   <article class="statement">
+    <Letterhead details={bills.details}/>
     <header>
       <div>
         <h2>{statement.name}</h2>
@@ -49,6 +51,14 @@ pub view StatementSheet(bills: Bills, statement: Statement) {
       <div class="lines"><Lines label="Day by day" bills={bills} lines={@own}/></div>
     }
   </article>
+}
+
+view Letterhead(details: Details) {
+  if details.name.is_empty() and details.address.is_empty() { return }
+  <div class="letterhead">
+    if not details.name.is_empty() { <b>{details.name}</b> }
+    if not details.address.is_empty() { <p class="address">{details.address}</p> }
+  </div>
 }
 
 pub view Total(sum: Usd, is_priced: Bool) {

@@ -98,5 +98,6 @@ pub fn numbered(book: Book, bills: Bills) -> Issue {
     first_number,
     breads: bills.breads,
     statements: Frozen.of(statements),
+    details: bills.details,
   }
 }

@@ -6,6 +6,7 @@ import ./fixtures { credited, february, january, lark, march, monday, morning, o
 import ./fixtures { priced_book, rolls, rye, sourdough, wren }
 import ./money { Usd }
 import ./months { bills_for }
+import ./our_details { Details }
 import ./soundness { is_sound }
 
 fn on(day: Day) -> Stamp { Stamp { day, minute: 0 } }
@@ -46,6 +47,9 @@ test "what's issued has to be the draft as it is now" {
     var changed = book.with_change(change, morning, "", false)
     expect not amend(edit changed, :billing(:issue(shown), ""), on(31))
   }
+
+  expect amend(edit book, :details(Details { how_to_pay: "Another bank" }), on(31))
+  expect not amend(edit book, :billing(:issue(shown), ""), on(31))
 }
 
 test "an issued month reads as its draft did, whatever follows, and can't be undone" {

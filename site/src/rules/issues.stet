@@ -1,9 +1,10 @@
-// A month's statements as they were issued. They hold all that they show, even the names, so
-// nothing that happens to the book afterward can alter them.
+// A month's statements as they were issued. They hold all that they show, even the names and our
+// details, so nothing that happens to the book afterward can alter them.
 import json { Json }
 import time { YearMonth }
 import ./book { Book }
 import ./entry { CustomerId }
+import ./our_details { Details }
 import ./runs { Run }
 
 pub data Issued is Json { customer: CustomerId, name: Text, address: Text, runs: List<Run> }
@@ -15,6 +16,7 @@ pub data Issue is Json {
   first_number: Int,
   breads: List<Text>,
   statements: Frozen<List<Issued>>,
+  details: Details = Details {},
 }
 
 pub fn Issue.next_number(self) -> Int { @first_number + @statements.value.size }

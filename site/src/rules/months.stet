@@ -8,6 +8,7 @@ import ./days { Day, Span, days_of }
 import ./entry { CustomerId }
 import ./issues { Issue, is_never_billed, issued, next_month }
 import ./money { Usd }
+import ./our_details { Details }
 import ./product { ProductId }
 import ./runs { lines_of }
 import ./statements { Line, Statement }
@@ -18,6 +19,7 @@ pub data Bills {
   month: YearMonth,
   breads: List<Text>,
   statements: List<Statement>,
+  details: Details,
   first_number: Int? = none,
 }
 
@@ -57,7 +59,7 @@ pub fn bills_for(book: Book, month: YearMonth, today: Day) -> Bills {
 
   issues = issued(book)
   if issues.first_where(issue => issue.month == month) is some(issue) { return as_issued(issue) }
-  if is_never_billed(issues, month) { return Bills { month, breads: [], statements: [] } }
+  if is_never_billed(issues, month) { return Bills { month, breads: [], statements: [], details: book.details } }
   draft(book, month, today)
 }
 
@@ -71,7 +73,7 @@ pub fn as_issued(issue: Issue) -> Bills {
     }
   })
 
-  Bills { month: issue.month, breads: issue.breads, statements, first_number: issue.first_number }
+  Bills { month: issue.month, breads: issue.breads, statements, details: issue.details, first_number: issue.first_number }
 }
 
 // It covers only the days before today. The first month that isn't issued has the corrections.
@@ -85,10 +87,11 @@ pub fn draft(book: Book, month: YearMonth, today: Day) -> Bills {
     var lines = days_of(month).before(today).map(days => account.lines(days)) else []
     if next_month(issues) == month { lines.append(corrections(book, issues, account, today)) }
     if lines.is_empty() { return none }
-    details = book.customer(customer)
-    Statement { customer, name: details.name, address: details.address, lines }
+    cafe = book.customer(customer)
+    Statement { customer, name: cafe.name, address: cafe.address, lines }
   })
 
   text_order.sort_by(edit statements, statement => statement.name)
-  Bills { month, breads: book.products.map(product => product.recipe.name), statements }
+  breads = book.products.map(product => product.recipe.name)
+  Bills { month, breads, statements, details: book.details }
 }
