@@ -104,3 +104,20 @@ test "setting the clock back into an issued month makes corrections too" {
     == ["Sat, Feb 27 | Cinnamon bun | Correction | -5 | $1.75 | -$8.75"]
   expect read(statement("2027-02", 5), ".statement") == number_5
 }
+
+test "a month is issued on the day of the yes, even if the computer slept after the question" {
+  set_time_limit(120s)
+  tab = open_tab("/statements", browser: "office")
+  tab.click("Issue February 2027")
+  Device.shift = 24h
+  tab.click("Issue")
+  expect read(statement("2027-02", 5), ".about span")[1] == "Issued on Mar 2, 2027"
+}
+
+test "while the clock is behind, a month is issued on the book's day" {
+  set_time_limit(120s)
+  tab = open_tab("/statements", browser: "office")
+  shift_clock(tab, -4)
+  issue(tab, "February 2027")
+  expect read(statement("2027-02", 5), ".about span")[1] == "Issued on Mar 1, 2027"
+}

@@ -91,7 +91,11 @@ pub fn save_credit(credit: Credit, reason: Str) -> Bool {
   add_entry(:billing(:credit(credit), reason), news)
 }
 
-pub fn issue_month(issue: Issue, news: Str) -> Bool { add_entry(:billing(:issue(issue), ""), news) }
+// It's dated afresh, since the question may have been open overnight.
+pub fn issue_month(issue: Issue, news: Str) -> Bool {
+  at = timekeeper.check_clock()
+  add_entry(:billing(:issue(Issue { ..issue, issued_on: @book.time_at(at).day }), ""), news)
+}
 
 fn add_entry(amendment: Amendment, news: Str) -> Bool {
   is_written = commit(amendment)

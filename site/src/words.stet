@@ -23,6 +23,9 @@ pub fn day_in(year: Int?, it: Day) -> Text {
   "{weekday(weekday_of(it))}, {date}"
 }
 
+// As in "Mar 3, 2027".
+pub fn full_date(it: Day) -> Text { locale.date(date_of(it)) }
+
 pub fn month(it: time.YearMonth) -> Text { locale.date(it.first_day(), :month_and_year) }
 
 pub fn span(days: Span) -> Text {
@@ -51,7 +54,7 @@ pub fn moment(at: Stamp) -> Text {
 pub fn dated_moment(at: Stamp) -> Text { "{day(at.day)}, {clock(at.minute)}" }
 
 // As in "Mar 3, 2027, 2:00 PM", for when it's in doubt which day is today.
-pub fn date_and_time(at: Stamp) -> Text { "{locale.date(date_of(at.day))}, {clock(at.minute)}" }
+pub fn date_and_time(at: Stamp) -> Text { "{full_date(at.day)}, {clock(at.minute)}" }
 
 pub fn trays(count: Int) -> Text { count.with_noun("tray", "trays") }
 

@@ -33,7 +33,11 @@ pub view Dialogs() {
       :keep(ending) => <KeepForm ending={ending}/>
       :cafe(id) => <CafeForm id={id}/>
       :bread(id) => <BreadForm id={id}/>
-      :price(customer, product, day) => <PriceForm customer={customer} first_product={product} first_day={day}/>
+      :price(customer, product, day) => <PriceForm
+        customer={customer}
+        first_product={product}
+        first_day={day}
+      />
       :credit(customer) => <CreditForm first_customer={customer}/>
       :details => <DetailsForm/>
     }

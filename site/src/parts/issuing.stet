@@ -46,7 +46,7 @@ fn explanation(problem: IssueProblem) -> Text {
 action offer_to_issue(bills: Bills) {
   skip if running
 
-  issue = numbered(office.book, bills)
+  issue = numbered(office.book, bills, office.today)
   month = words.month(issue.month)
   var detail = "That makes {words.numbers(issue)}, for {words.money(bills.total())} in all."
   if office.issues.is_empty() { detail += " Earlier months will never be billed." }

@@ -29,6 +29,7 @@ pub view StatementSheet(bills: Bills, statement: Statement) {
           }
         </b>
         <span>{words.month(bills.month)}</span>
+        if bills.issued_on is some(day) { <span>"Issued on {words.full_date(day)}"</span> }
       </div>
     </header>
     if not @own.is_empty() {

@@ -1,5 +1,5 @@
 import test_tabs { BrowserTab, css, open_tab }
-import ../helpers { edit_details, issue, read }
+import ../helpers { days_later, edit_details, issue, read }
 
 with test_tabs
 
@@ -40,4 +40,12 @@ test "an issued statement keeps the details that it was issued with" {
   tab.reload()
   expect read(tab, ".statement") == number_5
   expect read(tab, ".letterhead") == ["Riverside Bakery 7 Weir Road"]
+}
+
+test "an issued statement gives its day of issue, with the year, from then on" {
+  set_time_limit(120s)
+  tab = open_tab("/")
+  issue_february(tab, "Station Kiosk")
+  about: List<Text> = ["Statement no. 5 February 2027 Issued on Mar 1, 2027"]
+  expect read(tab, ".about") == about and read(days_later(tab, 9, kiosk), ".about") == about
 }

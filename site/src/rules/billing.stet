@@ -40,7 +40,7 @@ pub fn is_allowed(book: Book, change: Change, note: Str, today: Day) -> Bool {
   claim if result and change is :issue(issue) {
     bills = draft(book, issue.month, today)
     days_of(issue.month).last < today
-      and issue == numbered(book, bills)
+      and issue == numbered(book, bills, today)
       and every statement in bills.statements {
         every line in statement.lines { line.price is not none }
       }
@@ -60,7 +60,7 @@ pub fn is_allowed(book: Book, change: Change, note: Str, today: Day) -> Bool {
     :credit(credit) => credit_problem(book, credit, note, today) is none
     :issue(issue) => {
       bills = draft(book, issue.month, today)
-      issue_problem(book, bills, today) is none and issue == numbered(book, bills)
+      issue_problem(book, bills, today) is none and issue == numbered(book, bills, today)
     }
     :weekly(_) | :once(_) | :pause(_) | :holiday(_) | :ending(_) | :called_off(_) => false
   }
@@ -85,8 +85,8 @@ pub fn issue_problem(book: Book, bills: Bills, today: Day) -> IssueProblem? {
   if bills.is_priced() { none } else { :unpriced }
 }
 
-// A draft that has all its prices, as it would be issued next.
-pub fn numbered(book: Book, bills: Bills) -> Issue {
+// A draft that has all its prices, as it would be issued today.
+pub fn numbered(book: Book, bills: Bills, today: Day) -> Issue {
   statements = bills.statements.map(it => {
     runs = runs_of(it.lines) else panic("every line has a price")
     Issued { customer: it.customer, name: it.name, address: it.address, runs }
@@ -99,5 +99,6 @@ pub fn numbered(book: Book, bills: Bills) -> Issue {
     breads: bills.breads,
     statements: Frozen.of(statements),
     details: bills.details,
+    issued_on: today,
   }
 }

@@ -12,7 +12,11 @@ import ./soundness { is_sound }
 fn on(day: Day) -> Stamp { Stamp { day, minute: 0 } }
 
 fn issue(edit book: Book, month: YearMonth, today: Day) -> Bool {
-  amend(edit book, :billing(:issue(numbered(book, draft(book, month, today))), ""), on(today))
+  amend(
+    edit book,
+    :billing(:issue(numbered(book, draft(book, month, today), today)), ""),
+    on(today),
+  )
 }
 
 test "a month is issued once it's over, and then only the next one can be" {
@@ -41,8 +45,12 @@ test "a month with no statements takes its turn, and no numbers" {
 
 test "what's issued has to be the draft as it is now" {
   var book = priced_book()
-  shown = numbered(book, draft(book, january, 31))
+  shown = numbered(book, draft(book, january, 31), 31)
   expect not amend(edit book, :billing(:issue(Issue { ..shown, first_number: 2 }), ""), on(31))
+  for issued_on in [none, some(30), some(32)] {
+    expect not amend(edit book, :billing(:issue(Issue { ..shown, issued_on }), ""), on(31))
+  }
+
   for change in [priced(none, rolls, monday, 0.55), once(lark, rye, monday + 5, 1)] {
     var changed = book.with_change(change, morning, "", false)
     expect not amend(edit changed, :billing(:issue(shown), ""), on(31))
@@ -55,7 +63,7 @@ test "what's issued has to be the draft as it is now" {
 test "an issued month reads as its draft did, whatever follows, and can't be undone" {
   var book = priced_book()
   expect amend(edit book, :billing(credited(lark, rolls, monday, 3), "Burnt"), on(31))
-  expected = Bills { ..draft(book, january, 31), first_number: 1 }
+  expected = Bills { ..draft(book, january, 31), first_number: 1, issued_on: 31 }
   expect issue(edit book, january, 31)
   expect amend(edit book, :customer(lark, Customer { name: "Zebra", address: "Elsewhere" }), on(31))
   expect amend(edit book, :billing(priced(none, sourdough, 0, 9.00), ""), on(31))
@@ -98,6 +106,7 @@ test "a saved issue with an unknown id or a wild number isn't sound" {
   expect issue(edit book, january, 31) and is_sound(book)
   (sound, damaged) = each(
     (`"first_number":1`, `"first_number":0`),
+    (`"issued_on":31`, `"issued_on":9000000`),
     (`"customer":1,"name"`, `"customer":2,"name"`),
     (`[1,"delivered"`, `[3,"delivered"`),
     (`false,0,[4,`, `false,1,[4,`),

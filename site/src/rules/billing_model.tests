@@ -100,10 +100,11 @@ fn Office.try_to_issue(edit self) {
 
   shown = draft(@book, month, @today)
   if not shown.is_priced() { return }
-  is_issued = @enter(:issue(numbered(@book, shown)))
+  is_issued = @enter(:issue(numbered(@book, shown, @today)))
   expect is_issued == (month < month_of(@today))
   if not is_issued { return }
-  @issued.push(Bills { ..shown, first_number: 1 + @issued.sum(it => it.statements.size) })
+  first_number = 1 + @issued.sum(it => it.statements.size)
+  @issued.push(Bills { ..shown, first_number, issued_on: @today })
   @charts = [@chart()]
 }
 

@@ -3,6 +3,7 @@
 import json { Json }
 import time { YearMonth }
 import ./book { Book }
+import ./days { Day }
 import ./entry { CustomerId }
 import ./our_details { Details }
 import ./runs { Run }
@@ -17,6 +18,8 @@ pub data Issue is Json {
   breads: List<Text>,
   statements: Frozen<List<Issued>>,
   details: Details = Details {},
+  // A month that was issued before statements had dates has none, and no details.
+  issued_on: Day? = none,
 }
 
 pub fn Issue.next_number(self) -> Int { @first_number + @statements.value.size }

@@ -14,13 +14,14 @@ import ./runs { lines_of }
 import ./statements { Line, Statement }
 
 // The statements are in the order of their cafés' names, and `breads` has each bread's name. A
-// draft has no numbers.
+// draft has no numbers, and no day of issue.
 pub data Bills {
   month: YearMonth,
   breads: List<Text>,
   statements: List<Statement>,
   details: Details,
   first_number: Int? = none,
+  issued_on: Day? = none,
 }
 
 pub fn Bills.is_issued(self) -> Bool { @first_number is not none }
@@ -59,7 +60,10 @@ pub fn bills_for(book: Book, month: YearMonth, today: Day) -> Bills {
 
   issues = issued(book)
   if issues.first_where(issue => issue.month == month) is some(issue) { return as_issued(issue) }
-  if is_never_billed(issues, month) { return Bills { month, breads: [], statements: [], details: book.details } }
+  if is_never_billed(issues, month) {
+    return Bills { month, breads: [], statements: [], details: book.details }
+  }
+
   draft(book, month, today)
 }
 
@@ -73,7 +77,14 @@ pub fn as_issued(issue: Issue) -> Bills {
     }
   })
 
-  Bills { month: issue.month, breads: issue.breads, statements, details: issue.details, first_number: issue.first_number }
+  Bills {
+    month: issue.month,
+    breads: issue.breads,
+    statements,
+    details: issue.details,
+    first_number: issue.first_number,
+    issued_on: issue.issued_on,
+  }
 }
 
 // It covers only the days before today. The first month that isn't issued has the corrections.

@@ -53,6 +53,7 @@ const wild = 1_000_000_000
 
 fn is_sound_issue(book: Book, issue: Issue) -> Bool {
   1 <= issue.first_number < wild
+    and (issue.issued_on is not some(day) or is_day(day))
     and issue.breads.size <= book.products.size
     and issue.statements.value.all(statement => {
       has_customer(book, statement.customer) and statement.runs.all(run => {
