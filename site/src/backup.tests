@@ -222,3 +222,30 @@ test "a book from before billing opens, with no prices and no details" {
   expect tab.is_disabled("Issue February 2027")
   expect our_details(tab) == ["", "", "", ""]
 }
+
+// As the version before our details saved them, with February issued on March 1.
+const old_billing = `,{"change":{"kind":"price","product":0,"from":20850,"price":3.25},"note":"",`
+  + `"written":{"day":20878,"minute":540},"first_open":[20879],"overrules":false},`
+  + `{"change":{"kind":"issue","month":"2027-02","first_number":1,"breads":["Bloomer"],`
+  + `"statements":[{"customer":0,"name":"Wren","address":"",`
+  + `"runs":[[0,"delivered",3.25,"",false,20850,[2,2,2,2,2,2,2,-21]]]}]},"note":"",`
+  + `"written":{"day":20878,"minute":540},"first_open":[20879],"overrules":false}],`
+  + `"amended_at":{"day":20878,"minute":540}`
+
+test "a statement that was issued before there were details reads as it did" {
+  set_time_limit(120s)
+  (price, total) = each(("3.25", "182.00"), ("0.00", "0.00"))
+  tab = open_tab("/statements?cafe=0")
+  book = old_book.replace(`],"amended_at":{"day":20840,"minute":540}`, old_billing)
+  tab.store(:unsent, "order-book", book.replace("3.25", price))
+  edit_details(tab, [("Name", "Mill Bakery"), ("How to pay", "Cash."), ("Days to pay", "7")])
+  tab.reload()
+  expect our_details(tab) == ["Mill Bakery", "", "Cash.", "7"]
+  expect read(tab, ".statement")[0].starts_with(
+    "Wren Statement no. 1 February 2027 By bread Bread Pieces Price Amount "
+      + "Bloomer 56 ${price} ${total} Total ${total} Day by day"
+  )
+
+  // Nothing was dropped, so the browser has no second copy to find room for.
+  expect tab.stored(:unsent, "order-book.replaced") is none
+}

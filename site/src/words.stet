@@ -9,6 +9,7 @@ import ./rules/money { Usd }
 import ./rules/product { Cutoff, ProductId }
 import ./rules/stretches { Stretch }
 import ./rules/switches { WholeNumber }
+import ./rules/terms { Due }
 
 pub fn weekday(index: Weekday, short: Bool = true) -> Text {
   locale.weekday_name(index + 1, short: short)
@@ -71,6 +72,14 @@ pub fn numbers(issue: Issue) -> Text {
     0 => "no statements"
     1 => "no. {issue.first_number}"
     else => "nos. {issue.first_number} to {issue.next_number() - 1}"
+  }
+}
+
+pub fn due(it: Due) -> Text {
+  match it {
+    :by(last) => "Due by {full_date(last)}"
+    :after_issue(0) => "Due on issue"
+    :after_issue(days) => "Due {days.with_noun("day", "days")} after issue"
   }
 }
 

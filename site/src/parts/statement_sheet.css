@@ -6,6 +6,7 @@
 .about { display: grid; align-content: start; text-align: end; }
 .due, .corrected { max-width: none; margin: 0.75rem 0 0; text-align: end; }
 .due { font-size: 1.2rem; }
+.terms { max-width: none; margin: 0.15rem 0 0; text-align: end; overflow-wrap: anywhere; break-before: avoid; }
 
 /* Every column has to fit across a phone, and across the paper. */
 .statement :global(:is(table, th, td)) { min-width: 0; }

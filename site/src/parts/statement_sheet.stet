@@ -7,6 +7,7 @@ import ../rules/money { Price, Usd }
 import ../rules/months { Bills }
 import ../rules/our_details { Details }
 import ../rules/statements { Line, Statement, total }
+import ../rules/terms { Terms, terms_of }
 import ../words
 
 pub view StatementSheet(bills: Bills, statement: Statement) {
@@ -43,6 +44,7 @@ pub view StatementSheet(bills: Bills, statement: Statement) {
       </p>
     }
     <p class="due">"Total " <Total sum={statement.total()} is_priced={statement.is_priced()}/></p>
+    <Payment terms={terms_of(bills, statement)}/>
     if not @corrections.is_empty() {
       <h3>"Corrections"</h3>
       <div class="corrections"><Lines label="Corrections" bills={bills} lines={@corrections}/></div>
@@ -60,6 +62,17 @@ view Letterhead(details: Details) {
     if not details.name.is_empty() { <b>{details.name}</b> }
     if not details.address.is_empty() { <p class="address">{details.address}</p> }
   </div>
+}
+
+view Payment(terms: Terms) {
+  match terms {
+    :unstated => {}
+    :nothing_to_pay => <p class="terms"><b>"Nothing to pay"</b></p>
+    :to_pay(due, how) => {
+      if due is some(it) { <p class="terms"><b>{words.due(it)}</b></p> }
+      if not how.is_empty() { <p class="terms">{how}</p> }
+    }
+  }
 }
 
 pub view Total(sum: Usd, is_priced: Bool) {
