@@ -42,6 +42,9 @@ h2 { font: 700 1.4rem/1.25 var(--font-heading); }
   :root { color-scheme: light; --background: white; --card: white; }
   .no-print { display: none !important; }
   .print-only { display: revert; }
+
+  /* A statement that's printed by itself is headed by the bakery's name, and not by the page's. */
+  .shell:has(main > .statement > .letterhead) > header { display: none; }
 }
 
 :root:has(:modal) { overflow: hidden; }

@@ -1,6 +1,6 @@
 .letterhead { margin-bottom: 1rem; padding-bottom: 0.75rem; border-bottom: 1px solid var(--border); }
 .letterhead b { font: 700 1.6rem/1.25 var(--font-heading); overflow-wrap: anywhere; }
-.statement > header { display: flex; justify-content: space-between; gap: 1rem; }
+.statement > header { display: flex; align-items: start; justify-content: space-between; gap: 1rem; }
 .statement h2, .address { margin: 0; overflow-wrap: anywhere; }
 .statement h3 { margin: 1.5rem 0 0.5rem; font-size: 1rem; break-after: avoid; }
 .about { display: grid; align-content: start; text-align: end; }

@@ -116,3 +116,17 @@ test "with no details, a statement has only its day of issue, even once there ar
   edit_details(tab, detail_labels.map(label => (label[..], "7")))
   expect read(tab, ".statement") == number_5
 }
+
+test "printed by itself, a statement begins with our name, and long details fit across the sheet" {
+  set_time_limit(120s)
+  tab = open_tab(kiosk)
+  long = "Riverside".repeat(30)
+  edit_details(tab, [("Name", long), ("Address", long), ("How to pay", long)])
+  tab.resize(700, 800)
+  tab.set_printing(true)
+  expect not tab.is_visible(css(".brand"))
+  for part in [".letterhead b", ".letterhead p", ".terms + .terms"] {
+    box = tab.bounding_box(css(part))
+    expect box.width <= 700 and box.height > 30
+  }
+}
