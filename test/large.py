@@ -76,6 +76,10 @@ def large_book():
         "customers": [{"name": f"Corner Café {n + 1}", "address": f"{n + 1} Canal Street"} for n in range(CAFES)],
         "products": [{"recipe": {"name": f"Country loaf {n + 1}", **recipe}} for n in range(BREADS)],
         "entries": entries,
+        "details": {
+            "name": "Riverside Bakery", "address": "7 Weir Road", "how_to_pay": "Pay the driver by check.",
+            "days_to_pay": 90,
+        },
         "amended_at": {"day": TODAY, "minute": 540},
     }
 
@@ -207,8 +211,15 @@ def check_two_years(tab, site):
     times.append(turn_to(tab, "A month earlier", MONTHS))
     tab.seconds_to("Corner Café 40", f"Statement no. {CAFES * (MONTHS + 1)}")
     tab.run("await until(() => document.querySelector('.corrected'))")
+    tab.seconds_to("Our details", "Days to pay")
+    tab.run("type('Address', '9 Weir Road'); type('Days to pay', '7')")
+    saving = tab.seconds_to("Save", "Saved our details.")
+    sheet = tab.run("return document.querySelector('.statement').innerText")
+    for text in ["7 Weir Road", "Issued on Mar 1, 2092", "Due by May 30, 2092"]:
+        expect(text in sheet, f"The last statement doesn't say {text}: {sheet[:600]}")
     size = tab.run("return Object.values(localStorage).join('').length")
     print(f"The browser holds {size / 1e6:.1f} MB, and the slowest month opened in {max(times):.2f} s.")
+    print(f"Saving our details took {saving:.2f} s.")
 
 
 def check_paper(tab, site):

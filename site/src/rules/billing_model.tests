@@ -10,9 +10,12 @@ import ./entry { Change, CustomerId, Opening }
 import ./fixtures
 import ./money { Usd }
 import ./months { Bills, bills_for, draft }
+import ./our_details { Details }
 import ./product { ProductId }
 import ./review { Request, late_batches }
 import ./soundness { is_sound }
+import ./spreadsheet { as_csv }
+import ./terms { Due, terms_of }
 
 type Who = Int where 0 <= it <= 1
 type What = Int where 0 <= it <= 2
@@ -36,6 +39,7 @@ type Step =
   | finish_the_month
   | undo
   | rename(Who)
+  | details(Small?)
 
 type Steps = List<Step> where it.size <= 14
 
@@ -66,7 +70,13 @@ fn Chart.debt(self, book: Book, who: Int, what: Int, day: Day) -> (Int, Int?) {
 }
 
 // `charts` has the chart after each entry that could be undone.
-type Office { book: Book, today: Day, charts: List<Chart>, issued: List<Bills> = [] }
+type Office {
+  book: Book,
+  today: Day,
+  charts: List<Chart>,
+  issued: List<Bills> = [],
+  details: Details = Details {},
+}
 
 fn Office.now(self) -> Stamp { Stamp { day: @today, minute: 13 * 60 } }
 fn Office.chart(self) -> Chart { @charts[@charts.size - 1] }
@@ -104,8 +114,34 @@ fn Office.try_to_issue(edit self) {
   expect is_issued == (month < month_of(@today))
   if not is_issued { return }
   first_number = 1 + @issued.sum(it => it.statements.size)
-  @issued.push(Bills { ..shown, first_number, issued_on: @today })
+  @issued.push(Bills { ..shown, first_number, details: @details, issued_on: @today })
   @charts = [@chart()]
+}
+
+// They have every amount and number, of last month and of this one.
+fn Office.as_spreadsheets(self) -> List<Text> {
+  days = [days_of(month_of(@today)).first - 1, @today]
+  days.map(day => as_csv(bills_for(@book, month_of(day), @today)))
+}
+
+fn Office.check_terms(self, bills: Bills) {
+  sent = @issued.first_where(it => it.month == bills.month)
+  details = sent?.details else @details
+  expect bills.details == details
+  due: Due? = match (details.days_to_pay, sent?.issued_on) {
+    (none, _) => none
+    (some(days), none) => :after_issue(days)
+    (some(days), some(day)) => :by(day + days)
+  }
+
+  for statement in bills.statements {
+    cents = statement.lines.sum(line => line.pieces * (line.price?.units else 0))
+    if cents > 0 or statement.lines.any(line => line.price is none) {
+      expect terms_of(bills, statement) == :to_pay(due: due, how: details.how_to_pay)
+    } else {
+      expect terms_of(bills, statement) == :nothing_to_pay
+    }
+  }
 }
 
 fn Office.take_step(edit self, step: Step) {
@@ -155,6 +191,13 @@ fn Office.take_step(edit self, step: Step) {
       renamed = Customer { name: "Café {-@book.entries.size}" }
       expect amend(edit @book, :customer(CustomerId(who), renamed), @now())
     }
+    :details(level) => {
+      before = @as_spreadsheets()
+      text = "Since entry {@book.entries.size}"
+      days_to_pay = level.map(it => it * 20)
+      @details = Details { name: text, address: text, how_to_pay: text, days_to_pay }
+      expect amend(edit @book, :details(@details), @now()) and @as_spreadsheets() == before
+    }
   }
 }
 
@@ -167,7 +210,9 @@ fn Office.check(self) {
 
   var billed = Map<(Int, Int, Day, Int?), Int>(), owed = Map<(Int, Int, Day, Int?), Int>()
   for month in fixtures.january.through(YearMonth { year: 1970, month: 7 }) {
-    for statement in bills_for(book, month, @today).statements {
+    bills = bills_for(book, month, @today)
+    @check_terms(bills)
+    for statement in bills.statements {
       for line in statement.lines {
         box = (Int(statement.customer), Int(line.product), line.day, line.price?.units)
         billed.get_or_insert(box, 0) += line.pieces
