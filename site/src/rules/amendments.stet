@@ -95,6 +95,19 @@ pub fn amend(edit book: Book, amendment: Amendment, clock: Stamp) -> Bool {
     }
   }
 
+  // Our details are saved as they're given, and alter nothing else, so no order or tray.
+  claim if amendment is :details(details) {
+    result
+      and book.details == details
+      and book.products == was.products
+      and book.customers == was.customers
+      and every cell: Cell {
+        every reading: Reading { book.order_in(cell, reading) == was.order_in(cell, reading) }
+      }
+  } else {
+    book.details == was.details
+  }
+
   // A month that has been issued stays just as it was, and only issuing adds one.
   claim if result and amendment is :billing(:issue(issue), _) {
     issued(book) == issued(was) + [issue]

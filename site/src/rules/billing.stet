@@ -46,6 +46,11 @@ pub fn is_allowed(book: Book, change: Change, note: Str, today: Day) -> Bool {
       }
   }
 
+  // It's dated today, and keeps our details as they are now.
+  claim if result and change is :issue(issue) {
+    issue.issued_on == today and issue.details == book.details
+  }
+
   // The months go in order, and so do the numbers.
   claim if result and change is :issue(issue) {
     match issued(book).last() {

@@ -68,6 +68,10 @@ pub fn bills_for(book: Book, month: YearMonth, today: Day) -> Bills {
 }
 
 pub fn as_issued(issue: Issue) -> Bills {
+  claim result.is_issued()
+    and result.details == issue.details
+    and result.issued_on == issue.issued_on
+
   statements = issue.statements.value.map(it => {
     Statement {
       customer: it.customer,
@@ -90,19 +94,57 @@ pub fn as_issued(issue: Issue) -> Bills {
 // It covers only the days before today. The first month that isn't issued has the corrections.
 pub fn draft(book: Book, month: YearMonth, today: Day) -> Bills {
   claim result.month == month and result.first_number is none
+  claim result.details == book.details and result.issued_on is none
   claim every statement in result.statements { not statement.lines.is_empty() }
 
   issues = issued(book)
-  var statements = book.customer_ids().filter_map(customer => {
-    account = Account(book, customer)
-    var lines = days_of(month).before(today).map(days => account.lines(days)) else []
-    if next_month(issues) == month { lines.append(corrections(book, issues, account, today)) }
-    if lines.is_empty() { return none }
-    cafe = book.customer(customer)
-    Statement { customer, name: cafe.name, address: cafe.address, lines }
-  })
-
+  var statements =
+    book.customer_ids().filter_map(customer => draft_for(book, issues, customer, month, today))
   text_order.sort_by(edit statements, statement => statement.name)
   breads = book.products.map(product => product.recipe.name)
   Bills { month, breads, statements, details: book.details }
+}
+
+fn draft_for(
+  book: Book,
+  issues: [Issue],
+  customer: CustomerId,
+  month: YearMonth,
+  today: Day,
+) -> Statement? {
+  account = Account(book, customer)
+  var lines = days_of(month).before(today).map(days => account.lines(days)) else []
+  if next_month(issues) == month { lines.append(corrections(book, issues, account, today)) }
+  if lines.is_empty() { return none }
+  cafe = book.customer(customer)
+  Statement { customer, name: cafe.name, address: cafe.address, lines }
+}
+
+// Our details never alter an amount or a statement's number.
+pub proof fn details_leave_the_bills(book: Book, other: Book, month: YearMonth, today: Day) {
+  require other.customers == book.customers
+    and other.products == book.products
+    and other.entries == book.entries
+
+  claim bills_for(other, month, today).statements == bills_for(book, month, today).statements
+  claim bills_for(other, month, today).first_number == bills_for(book, month, today).first_number
+
+  prove issued(other) == issued(book)
+  prove other.customer_ids() == book.customer_ids()
+  prove every customer: CustomerId { Account(other, customer) == Account(book, customer) }
+  prove every account: Account {
+    corrections(other, issued(book), account, today)
+      == corrections(book, issued(book), account, today)
+  }
+
+  prove every customer: CustomerId {
+    draft_for(other, issued(book), customer, month, today)
+      == draft_for(book, issued(book), customer, month, today)
+  }
+
+  prove book.customer_ids()
+      .filter_map(customer => draft_for(other, issued(book), customer, month, today))
+    == book.customer_ids()
+      .filter_map(customer => draft_for(book, issued(book), customer, month, today))
+  prove draft(other, month, today).statements == draft(book, month, today).statements
 }
