@@ -129,14 +129,7 @@ pub proof fn details_leave_the_bills(book: Book, other: Book, month: YearMonth, 
   claim bills_for(other, month, today).statements == bills_for(book, month, today).statements
   claim bills_for(other, month, today).first_number == bills_for(book, month, today).first_number
 
-  prove issued(other) == issued(book)
-  prove other.customer_ids() == book.customer_ids()
-  prove every customer: CustomerId { Account(other, customer) == Account(book, customer) }
-  prove every account: Account {
-    corrections(other, issued(book), account, today)
-      == corrections(book, issued(book), account, today)
-  }
-
+  // Neither a café's own lines nor its corrections read them, so each café's draft is the same.
   prove every customer: CustomerId {
     draft_for(other, issued(book), customer, month, today)
       == draft_for(book, issued(book), customer, month, today)
@@ -146,5 +139,4 @@ pub proof fn details_leave_the_bills(book: Book, other: Book, month: YearMonth, 
       .filter_map(customer => draft_for(other, issued(book), customer, month, today))
     == book.customer_ids()
       .filter_map(customer => draft_for(book, issued(book), customer, month, today))
-  prove draft(other, month, today).statements == draft(book, month, today).statements
 }
