@@ -59,7 +59,7 @@ There's no tax, and there are no payments.
 - **Whatever later alters an issued month is a correction** on the first month that isn't issued, naming the day and bread. A new price takes two lines, one that takes the pieces off at the old price and one that puts them on at the new. A total may be negative.
 - **Days that are no longer past come off as corrections,** if the clock is set back into an issued month. Each goes away as its day passes, unless the order has changed.
 - **Our details** are the bakery's name, its address, a line on how to pay, and the days to pay, from 0 to 90. Any that's blank is left out. They're in backups, and an old or an empty book has none. Like a café's details, they aren't in the logbook and have no Undo. They never alter an amount, a statement's number, an order or a tray.
-- **A statement is headed by our name and address.** A draft follows our details as they're edited, and an issued statement keeps those that it was issued with, so a reprint after a move has the old address.
+- **A statement is headed by our name and address.** A draft follows our details as they're edited, and an issued statement keeps those that it was issued with, so a reprint after a move has the old address. Printed by itself, a statement with that heading leaves out the page's own bar.
 - **An issued statement gives its day of issue,** which is the book's day when the yes is given. It's due by that day plus the days to pay, and so never before it. A draft has neither date, and says "Due 14 days after issue", or "Due on issue" for 0.
 - **"Nothing to pay"** stands in place of when and how to pay if the total is $0.00 or less and every piece has a price, even if our details are blank.
 - **A month's printout** begins with a sheet of totals for the office, and each café then starts a new page.
@@ -70,7 +70,7 @@ There's no tax, and there are no payments.
 
 The book is a list of entries, each of which notes the batches that had been started when it was written. The rules and their claims are in site/src/rules, where amendments.stet, promises.stet and quantities.stet are the places to begin. carrying.stet and calling_off.stet have the claims about a switch, and billing.stet and corrections.stet are where billing's begin. The claims about the whole page are in site/src/app.stet. A proof covers every book and every change, unless the code panics, as it does if a number overflows.
 
-**A change past a cutoff never silently alters what's being made.** An *amendment* is any save short of replacing the book: a change to orders, including one that carries over or calls off a discontinuation, an Undo, a price, a credit, issuing a month, a bread or a café that's added or edited, or setting the book's time back. It's proved that:
+**A change past a cutoff never silently alters what's being made.** An *amendment* is any save short of replacing the book: a change to orders, including one that carries over or calls off a discontinuation, an Undo, a price, a credit, issuing a month, a bread or a café that's added or edited, an edit of our details, or setting the book's time back. It's proved that:
 
 - A bread's batch counts as started from the very minute of its cutoff, and at every later time.
 - No amendment alters a started order, unless it overrules the cutoff. Even then, the batch keeps its tray size, the order as it stood at the cutoff is kept, and days before today never change. Editing a bread doesn't reopen a batch, or make an open one due in the past.
@@ -107,9 +107,13 @@ Those proofs stop at the four functions, which are a few lines each: that `commi
 
 **"It was …" is what stood at the cutoff.** It's proved that the bake list's figure is the sum of its slips' figures, and that no amendment alters those after the cutoff. It's also proved that until the cutoff they're the same as the orders, in a book that was begun empty and has never been set back. When the marks are shown is only tested.
 
-**An issued statement never changes.** It's proved that no amendment alters or removes an issued month, or undoes an entry before it, and that its statements are read from what was saved with it and from nothing else. A month is only issued when it's over, in its turn, with a price on every line, and with the number after the last. That the saved lines unpack to the draft's, the order by name, that a month which is ready can be issued, and the warning before a restore are only tested.
+**An issued statement never changes.** It's proved that no amendment alters or removes an issued month, or undoes an entry before it, and that its statements are read from what was saved with it and from nothing else. A month is only issued when it's over, in its turn, with a price on every line, with the number after the last, and with that day's date and our details as they then are. That the saved lines unpack to the draft's, the order by name, that a month which is ready can be issued, and the warning before a restore are only tested.
 
 **Prices, credits and issuing never alter an order or a tray.** That's proved.
+
+**A statement is never due before the day it was issued.** It's proved that its due date is its day of issue plus the days to pay that were saved with it, and that a draft has none. It's also proved that "Nothing to pay" stands just where the total is $0.00 or less and every piece has a price, except on a statement from before there were dates. Adding up that total, and putting the dates into words, are only tested.
+
+**Our details never alter an amount, a statement's number, an order or a tray.** That's proved, for drafts and issued months, and so is that no other amendment alters our details. Their form, the heading, and that the CSV doesn't change with them are only tested.
 
 **A café's statements add up to what it owes.** The whole of that is only tested, against a separate model, on generated histories with corrections and a clock that's set back. These parts are proved:
 
@@ -134,6 +138,7 @@ Turning what's typed into a change, saving, and all that the screens draw are on
 - Cafés and breads are never deleted, so that past days still read correctly. Pause a café until further notice, or discontinue a bread.
 - One box takes up to 9,999 pieces, a tray holds up to 500, and a dough starts up to six days ahead.
 - The book is kept only in this browser, which has room for about 5 MB. One with 40 cafés, 15 breads and 5,000 entries takes about 1.5 MB, and two years of issued statements bring that to 3.1 MB if every café takes every bread on every day. In Chromium, a month of that book opens in about a fifth of a second, and its slowest screen in about half a second. Printing such a month's 300 pages takes 15 seconds or more. If two tabs save within a few milliseconds, one change may be lost. A tab that has missed a save, as when it was frozen, shows the new book and asks you to check its form again.
+- After an update of the page, reload any tab that's still open. A save from a version before our details would drop them from the book, along with the issued statements' headings and dates.
 - Old entries can't be cleared out. Once the browser is full, every screen says that the latest changes aren't saved and offers a copy, but nothing stops the tab from closing.
 - A saved book that can't be read is reported, and the sample stands in. The logbook offers its text as a download, and goes on doing so after the next save. Only the latest such text is kept.
 - A printout is dark on white, even with dark mode on. It dates each slip, and gives cutoffs as dates.
