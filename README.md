@@ -70,6 +70,8 @@ There's no tax, and there are no payments.
 
 The book is a list of entries, each of which notes the batches that had been started when it was written. The rules and their claims are in site/src/rules, where amendments.stet, promises.stet and quantities.stet are the places to begin. carrying.stet and calling_off.stet have the claims about a switch, and billing.stet and corrections.stet are where billing's begin. The claims about the whole page are in site/src/app.stet. A proof covers every book and every change, unless the code panics, as it does if a number overflows.
 
+The proofs are about the book, and not about what you see. Turning what's typed into a change, saving it, and all that's shown or printed are only tested. No test presses a **Print** button.
+
 **A change past a cutoff never silently alters what's being made.** An *amendment* is any save short of replacing the book: a change to orders, including one that carries over or calls off a discontinuation, an Undo, a price, a credit, issuing a month, a bread or a café that's added or edited, an edit of our details, or setting the book's time back. It's proved that:
 
 - A bread's batch counts as started from the very minute of its cutoff, and at every later time.
@@ -85,7 +87,7 @@ Of the page itself, it's proved or checked by the compiler that:
 - Replacing the book, setting its time back and issuing a month each wait for a yes.
 - Only the form that lists what's too late may call `office.write`, which saves a change to orders.
 
-Those proofs stop at the four functions, which are a few lines each: that `commit` saves just what `amend` made, and only into the book that its tab has shown, is only tested. So are the wording of each question, drawing the list, asking for the tick, and that the list has no false alarms. So are reading the clock, the hour that repeats, and remembering a cutoff that the page saw pass when nothing was saved.
+It's only tested that a save stores just the amended book, that a tab which has missed a save can't write over it, that overruling takes the tick, and that the list of what's too late has no false alarms. So are reading the clock, the hour that repeats, and remembering a cutoff that passed while nothing was saved.
 
 **One-time changes leave the weekly pattern untouched.** It's proved that one alters no pattern, and no other café, bread or day, and that it doesn't enter a pattern when its bread is replaced. If it's in time and the bread is still made, its quantity is what's delivered, and taking it back restores the usual one.
 
@@ -93,27 +95,30 @@ Those proofs stop at the four functions, which are a few lines each: that `commi
 
 **Patterns, holidays and pauses give the right quantities.** It's proved that each alters only its own cafés and days, and only its own breads or what replaces them, and that where it's in time or overrules the cutoff:
 
-- A weekly pattern delivers its number for that weekday, unless it carries over. None overrides a closed day, a pause or a call for that bread. Only one that carries over can alter a sum that a switch made of a one-time change.
-- A closing stops every delivery. A Sunday holiday delivers Sunday's number, except where there's a pause or a one-time change. Taking a holiday back restores the weekday's number. None of them alters a pattern.
-- A pause stops its café's deliveries and keeps the pattern, and resuming brings them back.
+- A weekly pattern delivers its number for that weekday, unless it carries over a switch. None overrides a closed day, a pause or a call for that bread.
+- A closing stops every delivery. A Sunday holiday delivers Sunday's number, and taking a holiday back restores the weekday's, except where there's a pause or a one-time change. No holiday alters a pattern.
+- A pause stops its café's deliveries and keeps the pattern. Resuming brings them back, except where there's a one-time change.
+- If a switch finds a one-time change of either bread, the two breads' sum for that day counts as a one-time change. So reopening or resuming doesn't add a standing order to it, and no pattern alters it unless that carries over.
 
-**A replacement loses no bread.** It's proved that on each day that's open for both breads, a café's replacement grows by just what it had of the discontinued one, provided that the replacement is still made. The form's refusal of one that isn't, and finding the affected cafés, are only tested.
+Which days a new pattern covers isn't proved, and so nor is the rule that it stops at the next planned one.
 
-**A replacement follows the café's orders.** It's proved that a pattern of one bread, which starts before a switch and is in time, gives the replacement the same quantity whether it or the discontinuation was entered first. That covers two breads that haven't replaced any others for that café. It's also proved that other breads' patterns never alter a call for the replacement, nor, on a day with no one-time change, a pattern that stands for all that it replaces. Longer chains, entries between the two, and the days that the form gives to a pattern are only tested.
+**A replacement loses no bread.** It's proved that on each day that's open for both breads, discontinuing one adds just what a café had of it to the replacement that was chosen, provided that's still made. The form's refusal of one that isn't, and finding the affected cafés, are only tested.
+
+**A replacement follows the café's orders.** Take one bread's pattern that starts before a switch, and is in time for both breads. It's proved that the replacement's quantity is the same whether that pattern or the discontinuation was entered first. Other entries between the two, and breads that have already replaced others, are only tested. It's also proved that the old bread's patterns leave a whole number alone: a call for the replacement always, and a pattern for it on days with no one-time change.
 
 **Calling off a discontinuation restores the orders.** It's proved that each open order is then what all the other entries make it. It's refused once the switch is started for the bread or for a replacement, and allowed until then if no replacement has been discontinued too. The cutoff of a replacement's replacement, the patterns that an earlier version stopped at the switch, and the form's list of cafés are only tested.
 
-**An explanation adds up.** It's proved that its steps are entries of the book, that each begins at the number where the one before ended, and that the last ends at the number on the slip. A step that's called too late moved nothing. Putting the steps into words is only tested.
+**An explanation adds up.** It's proved that its steps are entries of the book, that each begins at the number where the one before ended, and that the last ends at the number on the slip. A step that's called too late moved nothing.
 
-**"It was …" is what stood at the cutoff.** It's proved that the bake list's figure is the sum of its slips' figures, and that no amendment alters those after the cutoff. It's also proved that until the cutoff they're the same as the orders, in a book that was begun empty and has never been set back. When the marks are shown is only tested.
+**"It was …" is what stood at the cutoff.** It's proved that the bake list's figure is the sum of its slips' figures, and that no amendment alters those after the cutoff. It's also proved that until the cutoff they're the same as the orders, in a book that was begun empty and has never been set back.
 
-**An issued statement never changes.** It's proved that no amendment alters or removes an issued month, or undoes an entry before it, and that its statements are read from what was saved with it and from nothing else. A month is only issued when it's over, in its turn, with a price on every line, with the number after the last, and with that day's date and our details as they then are. That the saved lines unpack to the draft's, the order by name, that a month which is ready can be issued, and the warning before a restore are only tested.
+**An issued statement never changes.** It's proved that no amendment alters or removes an issued month, or undoes an entry before it, and that its statements are read only from what was saved with it. Restoring or erasing the book can still lose them, and a save from an earlier version drops their headings and dates. It's also proved that a month is only issued when it's over, in its turn, and with a price on every line. It takes the next numbers, the book's day, and our details as they then are. It's only tested that an issued statement has the same lines as its draft, that the numbers go by café name, that a month which is ready can be issued, and that a restore warns of what would be lost.
 
 **Prices, credits and issuing never alter an order or a tray.** That's proved.
 
-**A statement is never due before the day it was issued.** It's proved that its due date is its day of issue plus the days to pay that were saved with it, and that a draft has none. It's also proved that "Nothing to pay" stands just where the total is $0.00 or less and every piece has a price, except on a statement from before there were dates. Adding up that total, and putting the dates into words, are only tested.
+**A statement is never due before the day it was issued.** It's proved that its due date is its day of issue plus the days to pay that were saved with it, and that a draft has none. It's also proved that "Nothing to pay" stands just where the total is $0.00 or less and every piece has a price, except on a statement from before there were dates. Adding up that total is only tested.
 
-**Our details never alter an amount, a statement's number, an order or a tray.** That's proved, for drafts and issued months, and so is that no other amendment alters our details. Their form, the heading, and that the CSV doesn't change with them are only tested.
+**Our details never alter an amount, a statement's number, an order or a tray.** That's proved, for drafts and issued months, and so is that no other amendment alters our details. That the CSV doesn't change with them is only tested.
 
 **A café's statements add up to what it owes.** The whole of that is only tested, against a separate model, on generated histories with corrections and a clock that's set back. These parts are proved:
 
@@ -121,11 +126,11 @@ Those proofs stop at the four functions, which are a few lines each: that `commi
 - A café is charged for what was delivered, and for what stood at the cutoff beyond that, unless the day was closed. Which days count as closed is only tested.
 - A café's lines for a run of days have each charged piece once, less its credit and never below nothing. Gathering those into the month's draft, the subtotals and the totals is only tested.
 - A credit is accepted just when it's for a past day that's billed, doesn't exceed what's charged, and has a reason or is 0.
-- A day's corrections take what was billed to what's owed, at each price. No entry alters a past day's pieces but a credit for it, or a change to orders that was written by that day, so corrections only count those again. Finding those days, and reading what was billed from the issued months, are only tested.
+- Given what was billed for a day and what's owed now, its corrections make up the difference, at each price. Only a credit for a day, or a change to orders that was entered by that day, can alter its pieces. Finding the days to correct, and working out those two amounts, are only tested.
 
 **What's saved can be read again.** It's proved that no amendment before the last week of the year 9999 makes a book fail the check on reading, because each change is given that check as it's saved. The trip through JSON is only tested.
 
-Turning what's typed into a change, saving, and all that the screens draw are only tested. The quantities are also compared with two separate models, on generated histories. One has the patterns of an earlier version, and is what checks that an old book keeps its quantities. test/print.py checks that dark mode changes no screen's printout, and test/large.py issues two years of statements at full size and counts a printout's sheets. A book from a backup or from storage is checked as it's read, for unknown ids and wild numbers, but its history is taken as it is.
+The quantities are also compared with two separate models, on generated histories. One has the patterns of an earlier version, and is what checks that an old book keeps its quantities. test/print.py checks that dark mode changes no screen's printout, and test/large.py issues two years of statements at full size and counts a printout's sheets. A book from a backup or from storage is checked as it's read, for unknown ids and wild numbers, but its history is taken as it is.
 
 ## Other things to know
 
