@@ -96,9 +96,9 @@ class Site(http.server.SimpleHTTPRequestHandler):
 class Chromium:
     """One tab, driven through the DevTools pipe."""
 
-    def __init__(self, program, profile):
+    def __init__(self, program, profile, mode):
         (commands, self.commands), (replies, their_replies) = os.pipe(), os.pipe()
-        flags = f"--headless --no-sandbox --remote-debugging-pipe --user-data-dir={profile} about:blank"
+        flags = f"{mode} --no-sandbox --remote-debugging-pipe --user-data-dir={profile} about:blank"
         self.process = subprocess.Popen(
             ["sh", "-c", f'exec "$0" {flags} 3<&0 4>&1 >/dev/null 2>&1', program],
             stdin=commands, stdout=their_replies,
@@ -234,14 +234,14 @@ def check_paper(tab, site):
     expect(sheets == 4, f"The totals and three statements took {sheets} sheets.")
 
 
-def main():
+def run_checks(checks, mode="--headless"):
     program = os.environ.get("CHROME_PATH") or os.environ.get("CHROME") or shutil.which("chromium")
     server = http.server.ThreadingHTTPServer(("127.0.0.1", 0), functools.partial(Site, directory=os.environ["SITE"]))
     threading.Thread(target=server.serve_forever, daemon=True).start()
     with tempfile.TemporaryDirectory(ignore_cleanup_errors=True) as profile:
-        tab = Chromium(program, profile)
+        tab = Chromium(program, profile, mode)
         try:
-            for check in [check_paper, check_two_years]:
+            for check in checks:
                 check(tab, f"http://127.0.0.1:{server.server_port}")
         finally:
             tab.process.terminate()
@@ -249,4 +249,4 @@ def main():
 
 
 if __name__ == "__main__":
-    main()
+    run_checks([check_paper, check_two_years])
