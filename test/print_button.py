@@ -25,7 +25,10 @@ ON_EVERY_PAGE = """{
       corrections: document.querySelectorAll('.corrections tbody tr').length,
       letters: document.querySelector('main').textContent.length,
     });
-    addEventListener('beforeprint', () => window.printed = drawn());
+    window.watch = () => {
+      window.printed = null;
+      addEventListener('beforeprint', () => window.printed = drawn(), { once: true });
+    };
 }"""
 
 
@@ -46,7 +49,7 @@ def wait_for_preview(tab, is_open):
 
 def press_print(tab):
     """Gives what was printed, and on how many sheets. It cancels the preview."""
-    tab.run("window.printed = null; setTimeout(() => click('Print'), 20)")
+    tab.run("watch(); setTimeout(() => click('Print'), 20)")
     own, tab.session = tab.session, {}
     preview = wait_for_preview(tab, True)[0]
     tab.session = tab.call("Target.attachToTarget", flatten=True, targetId=preview["targetId"])
@@ -96,4 +99,28 @@ def check_long_statement(tab, site):
     expect(it["corrections"] == 1266, f"Café Alma's September was printed as {it}.")
 
 
-run_checks([set_up, check_february, check_long_statement], mode=WITH_PREVIEW)
+def print_from_browser(tab):
+    tab.run("watch()")
+    tab.call("Page.printToPDF")
+    return tab.run("return printed")
+
+
+def check_every_order(tab, site):
+    """However printing begins, and however it began before, it gives the same and leaves no trace."""
+    ways = {"button": press_print, "browser": print_from_browser}
+
+    # Each of the four ways to print twice in a row comes up once.
+    order = ["button", "button", "browser", "browser", "button"]
+    for address in ["/", "/statements?month=2027-02", "/statements?month=2027-09&cafe=0"]:
+        tab.open(site + address)
+        tab.run("await until(() => document.querySelector('.slip, .totals td, .statement td'))")
+        on_screen = tab.run("return drawn()")
+        whole = print_from_browser(tab)
+        tab.open(site + address)
+        for turn, way in enumerate(order):
+            it = ways[way](tab)
+            expect(whole.items() <= it.items(), f"{address} by {order[:turn + 1]} printed {it}, not {whole}.")
+            tab.run(f"await until(() => drawn().letters == {on_screen['letters']})")
+
+
+run_checks([set_up, check_february, check_long_statement, check_every_order], mode=WITH_PREVIEW)
