@@ -5,5 +5,7 @@ limits site
   may connect to self
   // An order only changes by way of the form that shows what's too late, and asks for the tick.
   only site/src/dialogs/change_form may use site/src/office.write
+  // A printout is drawn in full first.
+  only site/src/printing may use Window.print
 
 ui site/

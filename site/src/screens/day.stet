@@ -9,6 +9,7 @@ import ../parts/day_strip { DayStrip }
 import ../parts/first_steps { FirstSteps }
 import ../parts/frame { Frame }
 import ../parts/slips { Slips }
+import ../printing
 import ../rules/days { Day, date_of, day_of }
 import ../rules/sheet { Sheet }
 import ../rules/starts { next_start }
@@ -29,7 +30,7 @@ view DayScreen(date: time.Date? = none) at "/" in Frame {
     <div class="row no-print">
       if @day != office.today { <a class="button ghost" href="/">"Back to today"</a> }
       <DayPicker day={@day}/>
-      <button class="ghost" on.click={Window.print()}><Icon name={icons.printer}/>"Print"</button>
+      <button class="ghost" on.click={printing.print()}><Icon name={icons.printer}/>"Print"</button>
     </div>
   </header>
   <DayStrip chosen={@day}/>

@@ -80,7 +80,7 @@ view DetailsButton() {
 }
 
 view PrintButton() {
-  <button class="ghost" on.click={Window.print()}><Icon name={icons.printer}/>"Print"</button>
+  <button class="ghost" on.click={printing.print()}><Icon name={icons.printer}/>"Print"</button>
 }
 
 // A month has thousands of lines, so they're only drawn while it's being printed.
