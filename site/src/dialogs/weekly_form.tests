@@ -1,5 +1,5 @@
-import test_tabs { BrowserTab, css, open_tab }
-import ../helpers { read, slip }
+import test_tabs { BrowserTab, css, open_tab, wait }
+import ../helpers { delivery, edit_pattern, overrule, read, slip }
 
 with test_tabs
 
@@ -90,4 +90,75 @@ test "changing Friday's number isn't too late for Tuesday" {
   tab.click("Save")
   tab.visit("/?date=2027-03-02")
   expect slip(tab, "Café Alma")[..3] == ["6", "Country sourdough", "18"]
+}
+
+const kiosk = "Station Kiosk"
+const replace_plans = "Replace what's planned for later too"
+
+fn type_croissants(tab: BrowserTab, date: Str, weekday: Text, amount: Str) {
+  edit_pattern(tab, kiosk, date, "Croissant", [weekday], amount)
+}
+
+fn save_croissants(tab: BrowserTab, date: Str, weekday: Text, amount: Str) {
+  type_croissants(tab, date, weekday, amount)
+  tab.click("Save")
+}
+
+fn croissants(tab: BrowserTab, dates: [Str]) -> List<Text> {
+  dates.map(date => delivery(tab, kiosk, date).cut(' ').0)
+}
+
+test "a plan stays a plan while the pattern before it has the same numbers" {
+  set_time_limit(120s)
+  (is_ticked, in_april) = each((false, "40"), (true, "20"))
+  tab = open_tab("/")
+  for date in ["2027-04-05", "2027-03-15"] { save_croissants(tab, date, "Monday", "40") }
+  type_croissants(tab, "2027-03-15", "Monday", "20")
+  expect read(tab, ".plan")
+    == ["Croissant is planned to change on Mon, Apr 5, to Mon 40, Tue–Fri 20, Sat 10."]
+  if is_ticked { tab.click(replace_plans) }
+  tab.click("Save")
+  expect croissants(tab, ["2027-03-15", "2027-04-05"]) == ["20", in_april]
+}
+
+test "a plan that's put back to the earlier numbers from its own day is gone" {
+  set_time_limit(120s)
+  tab = open_tab("/")
+  for amount in ["40", "20"] { save_croissants(tab, "2027-04-05", "Monday", amount) }
+  type_croissants(tab, "2027-03-15", "Monday", "25")
+  expect read(tab, ".plan") == [] and not tab.is_visible(replace_plans)
+  tab.click("Save")
+  expect croissants(tab, ["2027-04-05"]) == ["25"]
+}
+
+test "a plan that begins on the first open day is a plan" {
+  set_time_limit(120s)
+  (ticks, expected) = each((0, "20 40"), (1, "25 40"), (2, "25 25"))
+  first = open_tab("/")
+  save_croissants(first, "2027-03-04", "Tuesday", "40")
+  first.close()
+  wait(6h)
+  tab = open_tab("/cafes/5")
+  tab.click("Edit the pattern")
+  expect tab.value("Croissant on Tuesday") == "20"
+  tab.type("Croissant on Tuesday", "25")
+  expect read(tab, ".plan")
+    == ["Croissant is planned to change on Thu, Mar 4, to Mon 20, Tue 40, Wed–Fri 20, Sat 10."]
+  if ticks == 2 { tab.click(replace_plans) }
+  if ticks > 0 { tab.click(overrule) }
+  tab.click(if ticks > 0 { "Overrule the cutoff" } else { "Save what's in time" })
+  expect croissants(tab, ["2027-03-02", "2027-03-09"]).join(" ") == expected
+}
+
+test "a pattern that was only held up by a cutoff isn't a plan" {
+  set_time_limit(120s)
+  wait(6h)
+  tab = open_tab("/")
+  type_croissants(tab, "2027-03-02", "Tuesday", "30")
+  tab.click("Save what's in time")
+  type_croissants(tab, "2027-03-02", "Friday", "7")
+  expect read(tab, ".plan") == [] and tab.count(css(".in-time")) == 1
+  tab.click("Save")
+  expect croissants(tab, ["2027-03-05", "2027-03-09", "2027-03-02"]) == ["7", "30", "20"]
+  expect slip(tab, kiosk)[2] == "Asked for 30 too late"
 }
