@@ -1,6 +1,6 @@
 import test_tabs { BrowserTab, css, open_tab }
 import ./device { Device }
-import ./helpers { JumpingDevice, overrule, read, slip, take_call }
+import ./helpers { JumpingDevice, delivery, edit_pattern, overrule, read, slip, take_call }
 
 with test_tabs, Device = JumpingDevice {}
 
@@ -249,4 +249,21 @@ test "a bread that was edited with the clock ahead goes by that edit once the bo
   // Nothing closes early as the day that the clock had shown comes near.
   shift_clock(tab, 25 * 24h)
   expect read(tab, "tbody td")[3] == "From Sun, Mar 28"
+}
+
+test "a pattern that a fast clock made late isn't a plan, and can be entered again" {
+  set_time_limit(120s)
+  tab = open_tab("/")
+  shift_clock(tab, 6h)
+  edit_pattern(tab, "Station Kiosk", "2027-03-03", "Croissant", ["Wednesday"], "30")
+  tab.click("Save what's in time")
+  shift_clock(tab, 0s)
+  tab.click("The clock is correct")
+  tab.click("Go back to this time")
+  expect delivery(tab, "Station Kiosk", "2027-03-03") == "20 Croissant, 12 Cinnamon bun"
+  edit_pattern(tab, "Station Kiosk", "2027-03-03", "Croissant", ["Wednesday"], "3")
+  tab.type("Croissant on Wednesday", "30")
+  expect read(tab, ".plan") == []
+  tab.click("Save")
+  expect delivery(tab, "Station Kiosk", "2027-03-03") == "30 Croissant, 12 Cinnamon bun"
 }

@@ -22,9 +22,7 @@ pub view WeeklyForm(customer: CustomerId) {
   var replaces_later = false
 
   live current = revisions(office.book, customer, day_of(@date) else office.today, office.now)
-  live edited = @current.filter(
-    pattern => (typed_week(pattern, @typed) catch _ { pattern.week }) != pattern.week
-  )
+  live edited = @current.filter(pattern => is_edited(pattern, @typed) catch _ { false })
   live draft: Draft = :ready(change(customer, @date, @current, @typed, @replaces_later)) catch e {
     :unfinished(e.message)
   }
@@ -135,6 +133,11 @@ fn typed_week(pattern: Revision, typed: Typed) -> Week {
   week
 }
 
+fn is_edited(pattern: Revision, typed: Typed) -> Bool {
+  if typed_week(pattern, typed) != pattern.week { return true }
+  typed.any((box, _) => box.0 == pattern.product) and pattern.has_missed_an_open_day(office.book)
+}
+
 fn change(
   customer: CustomerId,
   date: time.Date?,
@@ -145,9 +148,8 @@ fn change(
   _ = coming_day(date, "Choose the day when it starts.")
   var lines = List<WeeklyLine>()
   for pattern in current {
-    week = typed_week(pattern, typed)
-    if week != pattern.week {
-      lines.append(pattern.lines_for(office.book, week, replaces_later))
+    if is_edited(pattern, typed) {
+      lines.append(pattern.lines_for(office.book, typed_week(pattern, typed), replaces_later))
     }
   }
 

@@ -21,16 +21,25 @@ pub const empty_week: Week = [0, 0, 0, 0, 0, 0, 0]
 
 // `starts` is the day from which the pattern was asked for, and decides whether it carries over a
 // switch. A line that was saved before patterns did that has none, and carries nothing over.
-// With `keeps_later`, it gives way to a pattern that starts after it.
+// `ends` is the last day for which it was asked for, if a plan follows. With `keeps_later`, it
+// gives way to a pattern that starts after it.
 pub data WeeklyLine is Json {
   product: ProductId,
   week: Week,
   days: Span,
   starts: Day? = none,
+  ends: Day? = none,
   keeps_later: Bool = false,
 }
 
 pub fn WeeklyLine.start(self) -> Day { @starts else @days.first }
+
+// With all the days for which its pattern was asked for, even the started ones that were left out.
+pub fn WeeklyLine.as_meant(self) -> WeeklyLine {
+  if @keeps_later { return self }
+  (first, last) = (min(@start(), @days.first), max(@ends else @days.last, @days.last))
+  WeeklyLine { ..self, days: Span { first, last } }
+}
 
 pub fn WeeklyLine.starts_before(self, day: Day) -> Bool { @starts is some(start) and start < day }
 

@@ -3,8 +3,9 @@
 import ./book { Book }
 import ./days { Day, Span, Stamp, last_day }
 import ./endings { baked_as }
-import ./entry { Cell, CustomerId, Ending, Reading, Week, WeeklyLine }
+import ./entry { Cell, CustomerId, Ending, Week, WeeklyLine }
 import ./patterns { Planned }
+import ./plans { Plans }
 import ./product { ProductId, max_lead_days }
 
 // One bread's row in the form. `started` has the days from `start` on that are past the cutoff of
@@ -20,33 +21,33 @@ pub data Revision {
 
 // There's one for each product that can still be ordered from `start`, or that carries over.
 pub fn revisions(book: Book, customer: CustomerId, start: Day, now: Stamp) -> List<Revision> {
-  standing = endings.standing(book)
+  (standing, plans) = (endings.standing(book), Plans(book, customer))
   book.product_ids().filter_map(product => {
-    revision(book, standing, Cell { customer, product, day: max(start, now.day) }, now)
+    revision(book, standing, plans, Cell { customer, product, day: max(start, now.day) }, now)
   })
 }
 
 // `first` is the cell on the day when the pattern starts.
-fn revision(book: Book, standing: [Ending], first: Cell, now: Stamp) -> Revision? {
+fn revision(book: Book, standing: [Ending], plans: Plans, first: Cell, now: Stamp) -> Revision? {
   Cell { customer, product, day: start } = first
   var started = List<Day>()
   for day in start..=now.day + max_lead_days {
     if book.is_started(baked_as(standing, Cell { ..first, day }), day, now) { started.push(day) }
   }
 
-  var from = next_open(started, start)
   if standing.first_where(it => it.product == product) is some(ending) {
     is_replaced = ending.replacement_for(customer) is not none
-    if ending.from <= (if is_replaced { start } else { from }) { return none }
+    if ending.from <= (if is_replaced { start } else { next_open(started, start) }) { return none }
   }
 
-  while from > start and is_whole(book, standing, first, from) { from -= 1 }
-  week = week_on(book, standing, first, from)
+  week = plans.week_on(first, start)
   var later = List<Planned>(), held = (copy week, false)
-  for day in book.turning_days(customer, from).filter(it => it > from) {
-    open = next_open(started, day)
-    next = (week_on(book, standing, first, open), is_whole(book, standing, first, open))
-    if next != held { later.push(Planned { from: open, week: next.0 }) }
+  for day in book.turning_days(customer, start).filter(it => it > start) {
+    next = (plans.week_on(first, day), plans.is_whole(first, day))
+    if next != held or plans.has_change_on(first, day) {
+      later.push(Planned { from: day, week: next.0 })
+    }
+
     held = next
   }
 
@@ -59,24 +60,24 @@ fn next_open(started: [Day], from: Day) -> Day {
   day
 }
 
-// The pattern that holds on a day, leaving out the switches that come after `first`.
-fn week_on(book: Book, standing: [Ending], first: Cell, day: Day) -> Week {
-  pending = standing.filter(ending => ending.from > first.day)
-
-  // Once the bread has ended, its own cutoff has no say.
-  has_ended = pending.any(ending => ending.product == first.product and ending.from <= day)
-  reading: Reading = if has_ended { :asked } else { :delivered }
-  book.makeup(Cell { ..first, day }, reading: reading, without: pending).order().week
+// Whether a fast clock made some of this pattern late for a day that's open again. Then it's worth
+// entering again, just as it is.
+pub fn Revision.has_missed_an_open_day(self, book: Book) -> Bool {
+  standing = endings.standing(book)
+  until = @later.first()?.from else last_day + 1
+  book.turning_days(@customer, @start).any(day => {
+    baked = baked_as(standing, Cell { customer: @customer, product: @product, day })
+    day < until
+      and not @started.has(day)
+      and is_behind(book, Cell { customer: @customer, product: baked, day })
+  })
 }
 
-// Whether the day has a later pattern that's the whole number for one of those switches.
-fn is_whole(book: Book, standing: [Ending], first: Cell, day: Day) -> Bool {
-  if not standing.any(ending => first.day < ending.from <= day) { return false }
-  own = standing.filter(ending => ending.product == first.product)
-  shares = book.makeup(Cell { ..first, day }, without: own).usual
-  shares[0].starts_after(first.day) and shares.any(share => {
-    share.route.any(it => it.into == first.product and it.from > first.day and it.is_covered)
-  })
+// Whether the pattern's number for the day isn't the one that was asked for, which came too late.
+fn is_behind(book: Book, cell: Cell) -> Bool {
+  order = book.makeup(cell).order()
+  weekday = order.weekday(cell.day)
+  order.week[weekday] != book.makeup(cell, reading: :asked).order().week[weekday]
 }
 
 // A new week holds until the next one that's planned, unless it's meant to replace those too. So a
@@ -93,16 +94,18 @@ pub fn Revision.lines_for(self, book: Book, week: Week, replaces_later: Bool) ->
   var spans = List<Span>()
   for day in @start..min(all_open, until) {
     weekday = book.order(@customer, baked_as(standing, Cell { ..first, day }), day).weekday(day)
-    if week[weekday] != @week[weekday] or not @started.has(day) {
+    meant = @later.last_where(it => it.from <= day)?.week else @week
+    if week[weekday] != meant[weekday] or not @started.has(day) {
       spans.push(Span { first: day, last: day })
     }
   }
 
   if all_open < until { spans.push(Span { first: all_open, last: until - 1 }) }
-  var lines = spans.map(days => WeeklyLine { product: @product, week, days, starts: @start })
+  ends = next.map(day => day - 1)
+  var lines = spans.map(days => WeeklyLine { product: @product, week, days, starts: @start, ends })
 
   // A whole number gives way on a day with a one-time change, and this is what's beneath it there.
-  if next is some(day) and is_whole(book, standing, first, day) {
+  if next is some(day) and Plans(book, @customer).is_whole(first, day) {
     days = Span { first: day, last: last_day }
     lines.push(WeeklyLine { product: @product, week, days, starts: @start, keeps_later: true })
   }

@@ -58,8 +58,8 @@ fn enter_pattern(
   book.write(:weekly(Weekly { customer: lark, lines }), morning)
 }
 
-// Its patterns start on `earliest` or later. No two of their sums are alike, since the form only
-// takes a pattern for a plan if it changes the numbers.
+// Its patterns start on `earliest` or later. No two of their sums are alike, since a pattern that
+// only repeats the numbers before it isn't a plan.
 fn run(edit book: Book, errands: [Errand], earliest: Int, scale: Int) {
   for index, errand in errands {
     match errand {
