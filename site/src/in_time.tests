@@ -1,0 +1,105 @@
+// A change that its form didn't list as too late, on a day that's been started.
+import test_tabs { BrowserTab, css, open_tab }
+import ./device { Device }
+import ./helpers { JumpingDevice, delivery, edit_pattern, overrule, read, rows, slip, take_call }
+
+with test_tabs, Device = JumpingDevice {}
+
+const kiosk = "Station Kiosk"
+
+// The sample is kept as it is on Monday, March 1, 2027, and the clock is set this long after 9:00
+// AM.
+fn open_after(time: Duration) -> BrowserTab {
+  first = open_tab("/")
+  take_call(first, "The Lark", "2027-04-08", "Baguette", "3")
+  first.click("Save")
+  Device.shift = time
+  open_tab("/")
+}
+
+fn open_cafe(tab: BrowserTab, cafe: Str) {
+  tab.click("Cafés")
+  tab.click(cafe)
+}
+
+fn pause_kiosk(tab: BrowserTab, date: Str) {
+  open_cafe(tab, kiosk)
+  tab.click("Pause deliveries")
+  for field in ["First day without bread", "Last day without bread"] { tab.type(field, date) }
+}
+
+fn save_in_time(tab: BrowserTab) {
+  expect tab.count(css(".in-time")) == 1
+  tab.click("Save")
+}
+
+fn insist(tab: BrowserTab) {
+  tab.click(overrule)
+  tab.click("Overrule the cutoff")
+}
+
+fn remove_holiday(tab: BrowserTab, day: Str) {
+  tab.click("Holidays")
+  tab.click("Remove the holiday on {day}")
+}
+
+test "a pause on a closed day holds when an overrule reopens it" {
+  set_time_limit(120s)
+  tab = open_after(9 * 24h + 8h)
+  pause_kiosk(tab, "2027-03-11")
+  save_in_time(tab)
+  remove_holiday(tab, "Thu, Mar 11")
+  expect tab.has_text(css(".too-late"), "Café Alma") and not tab.has_text(css(".too-late"), kiosk)
+  insist(tab)
+  expect delivery(tab, "Café Alma", "2027-03-11")
+    == "6 Country sourdough, 18 Croissant, 8 Cinnamon bun"
+  expect slip(tab, kiosk) == ["0", "Croissant", "Paused", "0", "Cinnamon bun", "Paused"]
+
+  Device.shift = 12 * 24h
+  days = rows(open_tab("/statements?month=2027-03&cafe=5"), ".lines").map(row => row.cut('|').0)
+  expect days.has("Wed, Mar 10 ") and days.has("Fri, Mar 12 ") and not days.has("Thu, Mar 11 ")
+}
+
+test "a pattern that's entered during a pause holds when an overrule resumes the café" {
+  set_time_limit(120s)
+  tab = open_after(7h)
+  edit_pattern(tab, "Harbor Coffee", "2027-03-03", "Croissant", ["Wednesday"], "30")
+  save_in_time(tab)
+  tab.click("Resume the pause from Sat, Feb 27 to Thu, Mar 4")
+  tab.type("Deliver again from", "2027-03-03")
+  expect read(tab, ".too-late span") == ["Harbor Coffee gets 0, not 30."]
+  insist(tab)
+  expect delivery(tab, "Harbor Coffee", "2027-03-03") == "30 Croissant, 3 Sandwich loaf"
+  tab.click("Why 30 Croissant for Harbor Coffee?")
+  expect read(tab, ".story .running") == ["12", "0", "0", "30"]
+  expect read(tab, ".story .tag") == ["After the cutoff, and changed anyway"]
+}
+
+test "what a form listed stays too late, even if the pattern is edited again during a pause" {
+  set_time_limit(120s)
+  tab = open_after(7h)
+  edit_pattern(tab, kiosk, "2027-03-03", "Croissant", ["Wednesday"], "30")
+  expect read(tab, ".too-late span") == ["Station Kiosk gets 20, not 30."]
+  tab.click("Save what's in time")
+  pause_kiosk(tab, "2027-03-03")
+  insist(tab)
+  if each(false, true) {
+    edit_pattern(tab, kiosk, "2027-03-03", "Croissant", ["Friday"], "7")
+    save_in_time(tab)
+  }
+
+  tab.click("Resume the pause on Wed, Mar 3")
+  insist(tab)
+  expect ["2027-03-03", "2027-03-10"].map(date => delivery(tab, kiosk, date))
+    == ["20 Croissant, 12 Cinnamon bun", "30 Croissant, 12 Cinnamon bun"]
+}
+
+test "a Saturday's number that's changed on a Sunday holiday holds when an overrule removes that" {
+  set_time_limit(120s)
+  tab = open_after(4 * 24h)
+  edit_pattern(tab, kiosk, "2027-03-06", "Croissant", ["Saturday"], "15")
+  save_in_time(tab)
+  remove_holiday(tab, "Sat, Mar 6")
+  insist(tab)
+  expect delivery(tab, kiosk, "2027-03-06") == "15 Croissant, 6 Cinnamon bun"
+}
