@@ -1,7 +1,7 @@
 // Compares the book with a wall chart that has a box for every customer, product and day, and on
-// which a change is simply chalked into each box that's still open. Its patterns are those of an
-// earlier version, which didn't carry over, so it also shows that an old book keeps its quantities.
-// switch_model.tests has the ones that do.
+// which a change is simply chalked into each box that's still open, or whose quantity it leaves as
+// it is. Its patterns are those of an earlier version, which didn't carry over, so it also shows
+// that an old book keeps its quantities. switch_model.tests has the ones that do.
 import ./book { Book }
 import ./days { Stamp }
 import ./endings
@@ -98,7 +98,7 @@ fn Chart.chalk(edit self, call: Call, insists: Bool) {
   before = copy self
   today = @hour / 24
   for (who, what, day) in before.boxes.keys() {
-    if not before.may_change(what, day, overrules) { continue }
+    if not before.may_change(what, day, call is not :ending(_, _, _, _)) { continue }
     ahead = day - today + 1
     var box = before.box(who, what, day)
     match call {
@@ -133,6 +133,10 @@ fn Chart.chalk(edit self, call: Call, insists: Bool) {
     }
 
     @boxes[(who, what, day)] = box
+    is_listed = @quantity(who, what, day) != before.quantity(who, what, day)
+    if is_listed and not before.may_change(what, day, overrules) {
+      @boxes[(who, what, day)] = before.box(who, what, day)
+    }
   }
 }
 
@@ -188,7 +192,12 @@ fn check_sheets(book: Book, chart: Chart) {
     sheet = Sheet(book, day)
     for what, bake in sheet.bakes {
       for who in 0..2 {
-        expect sheet.deliveries[who].lines[what].quantity == chart.quantity(who, what, day)
+        (line, box) = (sheet.deliveries[who].lines[what], chart.box(who, what, day))
+        expect line.quantity == chart.quantity(who, what, day)
+
+        // These are what a later overrule would uncover.
+        expect (line.order.week[..], line.order.is_paused, line.order.opening)
+          == (box.week[..], box.is_away, box.opening)
       }
 
       expect book.is_started(bake.product, day, chart.now()) == chart.started.has((what, day))

@@ -167,6 +167,17 @@ pub fn write_as_shown(edit book: Book, request: Request, now: Stamp) -> Bool {
     }
   }
 
+  // A change is only too late where its list said so. Everywhere else, the order is just what an
+  // overrule would have made it.
+  spec insisted = (old book).with_change(request.change, now, "", true)
+  claim every cell: Cell {
+    if result
+        and is_under_way(old book, now, cell)
+        and not is_listed(request.shown, cell, old book, insisted) {
+      book.order_in(cell, :delivered) == insisted.order_in(cell, :delivered)
+    }
+  }
+
   if request.shown != late_batches(book, request.change, now) { return false }
   if is_late_ending(book, request.change, now) { return false }
   book.write(request.change, now, note: request.note, overrules: request.overrules)
