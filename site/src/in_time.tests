@@ -103,3 +103,12 @@ test "a Saturday's number that's changed on a Sunday holiday holds when an overr
   insist(tab)
   expect delivery(tab, kiosk, "2027-03-06") == "15 Croissant, 6 Cinnamon bun"
 }
+
+test "a pause warns that it cancels a started day's call for nothing" {
+  set_time_limit(120s)
+  tab = open_after(0s)
+  take_call(tab, kiosk, "2027-03-02", "Croissant", "0")
+  insist(tab)
+  pause_kiosk(tab, "2027-03-02")
+  expect read(tab, ".lost") == ["Station Kiosk, Tue, Mar 2: 0 × Croissant"]
+}

@@ -5,10 +5,13 @@ import ../rules/entry { CustomerId }
 import ../words
 
 pub view CanceledChanges(customers: [CustomerId], days: Span) {
-  // Those in started batches are listed as too late instead.
+  // Those in started batches are listed as too late instead, unless they're for nothing.
   live cells = customers
     .flat_map(customer => office.book.one_time_cells(customer, days))
-    .filter(cell => not office.book.is_started(cell.product, cell.day, office.now))
+    .filter(cell => {
+      not office.book.is_started(cell.product, cell.day, office.now)
+        or office.book.quantity(cell.customer, cell.product, cell.day) == 0
+    })
 
   if not @cells.is_empty() {
     <div class="alert warning canceled">

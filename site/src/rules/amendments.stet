@@ -153,7 +153,7 @@ spec fn spares_started_batches(was: Book, book: Book, amendment: Amendment, now:
         and book.product(cell.product).tray_on(cell.day)
           == was.product(cell.product).tray_on(cell.day)
         and book.order_in(cell, :at_cutoff) == was.order_in(cell, :at_cutoff)
-        and (overrules or book.order_in(cell, :delivered) == was.order_in(cell, :delivered))
+        and (overrules or book.quantity_in(cell) == was.quantity_in(cell))
     }
   }
 }

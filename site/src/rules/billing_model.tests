@@ -6,7 +6,7 @@ import ./amendments { amend }
 import ./billing { numbered }
 import ./book { Book, Customer }
 import ./days { Day, Stamp, date_of, days_of }
-import ./entry { Change, CustomerId, Opening }
+import ./entry { Cell, Change, CustomerId, Opening }
 import ./fixtures
 import ./money { Usd }
 import ./months { Bills, bills_for, draft }
@@ -43,11 +43,13 @@ type Step =
 
 type Steps = List<Step> where it.size <= 14
 
-// `starts` has the prices by their first days, with café 2 standing for the list.
+// `starts` has the prices by their first days, with café 2 standing for the list. `stopped` says
+// whether an order was closed when an overrule last altered it.
 type Chart {
   starts: Map<(Int, Int, Day), Int?> = Map(),
   credits: Map<(Int, Int, Day), Int> = Map(),
   closed: Map<Day, Bool> = Map(),
+  stopped: Map<Cell, Bool> = Map(),
 }
 
 fn Chart.cents_of(self, who: Int, what: Int, day: Day) -> Int? {
@@ -62,7 +64,9 @@ fn Chart.cents_of(self, who: Int, what: Int, day: Day) -> Int? {
 fn Chart.debt(self, book: Book, who: Int, what: Int, day: Day) -> (Int, Int?) {
   order = book.order(CustomerId(who), ProductId(what), day)
   stood = book.order(CustomerId(who), ProductId(what), day, reading: :at_cutoff).quantity(day)
-  is_closed = (@closed.get(day) else false) or order.opening == :closed
+  cell = Cell { customer: CustomerId(who), product: ProductId(what), day }
+  is_closed =
+    (@closed.get(day) else false) or (@stopped.get(cell) else false) or order.opening == :closed
   charged = if is_closed { order.quantity(day) } else { max(order.quantity(day), stood) }
   pieces = max(0, charged - (@credits.get((who, what, day)) else 0))
   own = @cents_of(who, what, day)
@@ -153,6 +157,22 @@ fn Office.take_step(edit self, step: Step) {
       request = Request { change, note: "", shown, overrules }
       if not amend(edit @book, :request(request), @now()) { return }
       if call is :holiday(ahead, opening) { chart.closed[@today + ahead] = opening == :closed }
+      overruled = shown.filter(_ => overrules).flat_map(batch => {
+        batch.lines.map(it => Cell {
+          customer: it.customer,
+          product: batch.product,
+          day: batch.day,
+        })
+      })
+
+      reopened = chart.stopped.keys().filter(it => {
+        change.concerns(it.customer, it.day) and not @book.is_started(it.product, it.day, @now())
+      })
+
+      for it in overruled + reopened {
+        chart.stopped[it] = @book.order(it.customer, it.product, it.day).opening == :closed
+      }
+
       @charts.push(chart)
     }
     :price(who, what, ago, level) => {

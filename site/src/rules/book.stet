@@ -62,6 +62,10 @@ pub spec fn Book.order_in(self, cell: Cell, reading: Reading) -> Order {
   @makeup_in(cell, reading).order()
 }
 
+pub spec fn Book.quantity_in(self, cell: Cell) -> Int {
+  @makeup_in(cell, :delivered).quantity(cell.day)
+}
+
 pub fn Book.order(
   self,
   customer: CustomerId,
@@ -164,7 +168,14 @@ pub fn Book.set_back_products(edit self, now: Stamp) {
 // Every change to an order comes through here.
 pub fn Book.write(edit self, change: Change, now: Stamp, note: Str = "", overrules: Bool = false) {
   first_open = @products.map(product => product.first_open(now))
-  @entries.push(Entry { change, note, written: now, first_open, overrules })
+  @entries.push(Entry {
+    change,
+    note,
+    written: now,
+    first_open,
+    overrules,
+    is_late_only_if_listed: true,
+  })
 }
 
 // The last entry can be erased until the next cutoff passes. One that overruled a cutoff can't,
@@ -183,7 +194,7 @@ pub fn Book.undo(edit self, now: Stamp) -> Bool {
   claim every cell: Cell {
     if (old self).is_started(cell.product, cell.day, now) {
       @order_in(cell, :at_cutoff) == (old self).order_in(cell, :at_cutoff)
-        and @order_in(cell, :delivered) == (old self).order_in(cell, :delivered)
+        and @quantity_in(cell) == (old self).quantity_in(cell)
     }
   }
 

@@ -12,8 +12,10 @@ pub fn charged(book: Book, cell: Cell) -> Charged {
   spec order = book.order_in(cell, :delivered)
   spec stood = book.makeup_in(cell, :at_cutoff).quantity(cell.day)
   claim result.delivered == book.makeup_in(cell, :delivered).quantity(cell.day)
+  spec entries = book.entries_for(cell.customer, cell.day)
   claim if order.opening == :closed
-      or is_closed(book.entries_for(cell.customer, cell.day), cell.day) {
+      or is_closed(entries, cell.day)
+      or was_left_closed(applied(entries, cell), cell) {
     result.canceled_late == 0
   } else {
     result.delivered + result.canceled_late == max(result.delivered, stood)
@@ -42,7 +44,27 @@ pub fn charged_by(entries: [Entry], cell: Cell) -> Charged {
   }
 
   at_cutoff = resolve(entries, :at_cutoff, cell).order().quantity(cell.day)
-  Charged { delivered, canceled_late: max(0, at_cutoff - delivered) }
+  is_charged = at_cutoff > delivered and not was_left_closed(applied(entries, cell), cell)
+  Charged { delivered, canceled_late: if is_charged { at_cutoff - delivered } else { 0 } }
+}
+
+// It leaves out what was entered after the day had passed.
+pub fn applied(entries: [Entry], cell: Cell) -> List<Entry> {
+  entries.filter(entry => entry.counts(:asked, cell.product, cell.day))
+}
+
+// Whether the order was closed when it was last altered. If it has been paused and reopened since,
+// both in time, it was still the closing that took its bread away.
+fn was_left_closed(entries: [Entry], cell: Cell) -> Bool {
+  var order = resolve(entries, :delivered, cell).order()
+  for at, entry in reverse entries {
+    if entry.is_in_time(cell.product, cell.day) or not entry.may_hold(cell.day) { break }
+    earlier = resolve(entries[..at], :delivered, cell).order()
+    if earlier.quantity(cell.day) != order.quantity(cell.day) { break }
+    order = earlier
+  }
+
+  order.opening == :closed
 }
 
 // It goes by the day's latest holiday, even one that missed a cutoff.

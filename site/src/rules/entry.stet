@@ -146,18 +146,21 @@ pub fn Change.continued(self, without: [Ending]) -> List<WeeklyLine> {
 
 // `first_open` has each product's first day that hadn't been started when this was written.
 // `overrules` says that the office saw what was too late, and chose to change that too.
+// With `is_late_only_if_listed`, it's in time for a started order whose quantity it leaves as it
+// is. An entry of an earlier version was late for every started order, and stays so.
 pub data Entry is Json {
   change: Change,
   note: Text,
   written: Stamp,
   first_open: List<Day>,
   overrules: Bool,
+  is_late_only_if_listed: Bool = false,
 }
 
 // Three ways to read the book, which differ only in what they make of a change that came late.
 pub type Reading =
   | at_cutoff  // What the bakers were told to start.
-  | delivered  // What goes out, which includes the changes that overruled a cutoff.
+  | delivered  // What goes out, with the changes that overruled a cutoff or altered no quantity.
   | asked      // What would go out if there were no cutoffs.
 
 pub fn Entry.is_in_time(self, product: ProductId, day: Day) -> Bool {
@@ -171,6 +174,12 @@ pub fn Entry.may_be_late(self, day: Day) -> Bool {
   @written.day <= day and @first_open.any(first => day < first)
 }
 
+// Whether it holds for a started order on this day, provided that it alters no quantity.
+pub fn Entry.may_hold(self, day: Day) -> Bool {
+  @is_late_only_if_listed and day >= @written.day and @change is not :ending(_) | :called_off(_)
+}
+
+// Whether it applies, whatever it does to the quantity.
 pub fn Entry.counts(self, reading: Reading, product: ProductId, day: Day) -> Bool {
   if @is_in_time(product, day) { return true }
 

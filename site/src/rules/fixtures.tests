@@ -1,4 +1,5 @@
 // A small book for the rules' tests. Day 4 is a Monday.
+import json
 import time { YearMonth }
 import ./book { Book, Customer }
 import ./days { Day, Span, Stamp, last_day }
@@ -73,6 +74,12 @@ pub fn small_book() -> Book {
   book.write(weekly(lark, rolls, [10, 10, 10, 10, 10, 20, 0]), long_ago)
   book.write(weekly(wren, sourdough, [8, 8, 8, 8, 8, 0, 0]), long_ago)
   book
+}
+
+// As it was saved when a change was late for every started order, whether that was listed or not.
+pub fn from_an_earlier_version(book: Book) -> Book {
+  json.try_decode<Book>(json.encode(book).replace(`,"is_late_only_if_listed":true`, ""))
+    else panic("an earlier version's book can be read")
 }
 
 // A customer's deliveries in the week that begins on `first`.

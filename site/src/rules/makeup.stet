@@ -174,6 +174,23 @@ fn is_passed_over(entry: Entry, reading: Reading, cell: Cell, without: [Ending])
     or (entry.change is :ending(ending) and without.has(ending))
 }
 
+// A form lists a started order as too late just if the change would alter its quantity. If it
+// wouldn't, as on a closed day, the change is in time, and a later overrule may uncover it.
+pub fn Makeup.is_unlisted(self, entry: Entry, day: Day, without: [Ending] = []) -> Bool {
+  claim result == @holds(entry, :delivered, day, without)
+
+  entry.may_hold(day)
+    and @after(entry.change, day, entry.change.continued(without)).order().quantity(day)
+      == @order().quantity(day)
+}
+
+// The same for claims, in which a sum can't overflow. It's no part of what stood at the cutoff.
+spec fn Makeup.holds(self, entry: Entry, reading: Reading, day: Day, without: [Ending]) -> Bool {
+  reading != :at_cutoff
+    and entry.may_hold(day)
+    and @after(entry.change, day, entry.change.continued(without)).quantity(day) == @quantity(day)
+}
+
 pub fn called_off(entry: Entry, cell: Cell) -> Ending? {
   :called_off(ending) = entry.change else return none
   if entry.is_in_time(cell.product, cell.day) { ending } else { none }
@@ -193,7 +210,11 @@ pub spec fn resolved(entries: [Entry], reading: Reading, cell: Cell, without: [E
   }
 
   makeup = resolved(earlier, reading, cell, without)
-  if is_passed_over(last, reading, cell, without) { return makeup }
+  if is_passed_over(last, reading, cell, without)
+      and not makeup.holds(last, reading, cell.day, without) {
+    return makeup
+  }
+
   next = if replaced_cell(last, reading, cell) is some((replaced, from)) {
     makeup.plus(resolved(earlier, reading, replaced, without), from, cell.day)
   } else {
@@ -241,7 +262,11 @@ pub fn resolve(entries: [Entry], reading: Reading, cell: Cell, without: [Ending]
     invariant makeup == resolved(entries[..at], reading, cell, without)
 
     entry = entries[at]
-    if is_passed_over(entry, reading, cell, without) { continue }
+    if is_passed_over(entry, reading, cell, without)
+        and (reading == :at_cutoff or not makeup.is_unlisted(entry, cell.day, without: without)) {
+      continue
+    }
+
     if replaced_cell(entry, reading, cell) is some((replaced, from)) {
       makeup =
         makeup.plus(resolve(entries[..at], reading, replaced, without: without), from, cell.day)

@@ -93,7 +93,8 @@ fn Chart.start_doughs(edit self) {
   }
 }
 
-fn Chart.chalk(edit self, call: Call, insists: Bool) {
+// An earlier version chalked nothing into a started box without an overrule.
+fn Chart.chalk(edit self, call: Call, insists: Bool, is_old: Bool = false) {
   overrules = insists and call is not :ending(_, _, _, _)
   before = copy self
   today = @hour / 24
@@ -134,7 +135,7 @@ fn Chart.chalk(edit self, call: Call, insists: Bool) {
 
     @boxes[(who, what, day)] = box
     is_listed = @quantity(who, what, day) != before.quantity(who, what, day)
-    if is_listed and not before.may_change(what, day, overrules) {
+    if (is_listed or is_old) and not before.may_change(what, day, overrules) {
       @boxes[(who, what, day)] = before.box(who, what, day)
     }
   }
@@ -217,16 +218,18 @@ fn check_affected(book: Book, chart: Chart) {
   }
 }
 
-test "the book agrees with a wall chart" (steps: Steps) {
+test "the book agrees with a wall chart" (steps: Steps, old_steps: Small) {
   set_time_limit(120s)
   var book = fixtures.small_book(), chart = Chart()
-  for step in steps {
+  for index, step in steps {
     now = chart.now()
     match step {
       :call(call) | :overrule(call) => {
         check_review(book, chart, call)
         book.write(change_for(call, now.day), now, overrules: step is :overrule(_))
-        chart.chalk(call, step is :overrule(_))
+        is_old = index < old_steps * old_steps
+        if is_old { book = fixtures.from_an_earlier_version(book) }
+        chart.chalk(call, step is :overrule(_), is_old: is_old)
       }
       :wait(length) => chart.hour += [1, 2, 3, 12, 24][length]
       :revise(what, days_before, tray) => {

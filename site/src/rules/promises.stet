@@ -44,7 +44,13 @@ pub proof fn a_started_batch_stays_started(at: Occasion, later: Stamp, cell: Cel
 
 pub proof fn a_late_change_alters_nothing(at: Occasion, change: Change, cell: Cell) {
   require at.is_started(cell) and not at.overrules
-  claim at.after(change, cell) == at.before(cell)
+  claim at.after(change, cell).quantity(cell.day) == at.before(cell).quantity(cell.day)
+
+  // Where it would have altered the quantity, it leaves nothing for a later overrule to uncover.
+  spec insisted = at.book.with_change(change, at.now, at.note, true)
+  claim if insisted.quantity_in(cell) != at.book.quantity_in(cell) {
+    at.after(change, cell) == at.before(cell)
+  }
 }
 
 // So the page can always show what an overruled cutoff has altered.
@@ -130,5 +136,5 @@ pub fn undo_alters_nothing_started(at: Occasion, cell: Cell) -> Bool {
 
   var undone = copy at.book
   _ = undone.undo(at.now)
-  undone.order(cell.customer, cell.product, cell.day) == at.before(cell)
+  undone.quantity(cell.customer, cell.product, cell.day) == at.before(cell).quantity(cell.day)
 }

@@ -51,12 +51,8 @@ fn cells_under_way(book: Book, now: Stamp) -> List<Cell> {
   cells
 }
 
-spec fn delivered(book: Book, cell: Cell) -> Int {
-  book.makeup_in(cell, :delivered).quantity(cell.day)
-}
-
 fn alters(before: Book, after: Book, cell: Cell) -> Bool {
-  claim result == (delivered(before, cell) != delivered(after, cell))
+  claim result == (before.quantity_in(cell) != after.quantity_in(cell))
 
   before.quantity(cell.customer, cell.product, cell.day)
     != after.quantity(cell.customer, cell.product, cell.day)
@@ -67,7 +63,7 @@ fn late_cells(book: Book, overruled: Book, change: Change, now: Stamp) -> List<C
   claim every cell: Cell {
     if is_under_way(book, now, cell)
         and change.concerns(cell.customer, cell.day)
-        and delivered(book, cell) != delivered(overruled, cell) {
+        and book.quantity_in(cell) != overruled.quantity_in(cell) {
       result.has(cell)
     }
   }
@@ -106,8 +102,8 @@ spec fn is_listed(batches: [LateBatch], cell: Cell, book: Book, overruled: Book)
 spec fn has_line(lines: [LateLine], cell: Cell, book: Book, overruled: Book) -> Bool {
   any line in lines {
     line.customer == cell.customer
-      and line.started == delivered(book, cell)
-      and line.asked == delivered(overruled, cell)
+      and line.started == book.quantity_in(cell)
+      and line.asked == overruled.quantity_in(cell)
   }
 }
 
@@ -116,7 +112,7 @@ pub fn late_batches(book: Book, change: Change, now: Stamp) -> List<LateBatch> {
   claim every cell: Cell {
     if is_under_way(book, now, cell)
         and change.concerns(cell.customer, cell.day)
-        and delivered(book, cell) != delivered(insisted, cell) {
+        and book.quantity_in(cell) != insisted.quantity_in(cell) {
       is_listed(result, cell, book, insisted)
     }
   }
@@ -162,7 +158,7 @@ pub fn write_as_shown(edit book: Book, request: Request, now: Stamp) -> Bool {
   claim every cell: Cell {
     if (old book).is_started(cell.product, cell.day, now)
         and Int(cell.customer) < book.customers.size
-        and delivered(old book, cell) != delivered(book, cell) {
+        and (old book).quantity_in(cell) != book.quantity_in(cell) {
       request.overrules and is_listed(request.shown, cell, old book, book)
     }
   }

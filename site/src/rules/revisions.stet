@@ -1,7 +1,7 @@
 // A new weekly pattern, from a chosen day on. It's drawn up as though no bread that's discontinued
 // after that day had been yet, so it doesn't matter which of the two was entered first.
 import ./book { Book }
-import ./days { Day, Span, Stamp, last_day }
+import ./days { Day, Span, Stamp, Weekday, last_day, sunday, weekday_of }
 import ./endings { baked_as }
 import ./entry { Cell, CustomerId, Ending, Week, WeeklyLine }
 import ./patterns { Planned }
@@ -66,18 +66,22 @@ pub fn Revision.has_missed_an_open_day(self, book: Book) -> Bool {
   standing = endings.standing(book)
   until = @later.first()?.from else last_day + 1
   book.turning_days(@customer, @start).any(day => {
-    baked = baked_as(standing, Cell { customer: @customer, product: @product, day })
     day < until
       and not @started.has(day)
-      and is_behind(book, Cell { customer: @customer, product: baked, day })
+      and not missed_boxes(book, @baked(standing, day)).is_empty()
   })
 }
 
-// Whether the pattern's number for the day isn't the one that was asked for, which came too late.
-fn is_behind(book: Book, cell: Cell) -> Bool {
-  order = book.makeup(cell).order()
-  weekday = order.weekday(cell.day)
-  order.week[weekday] != book.makeup(cell, reading: :asked).order().week[weekday]
+fn Revision.baked(self, standing: [Ending], day: Day) -> Cell {
+  own = Cell { customer: @customer, product: @product, day }
+  Cell { ..own, product: baked_as(standing, own) }
+}
+
+// Of the two numbers that a day can go by, those that were asked for too late.
+fn missed_boxes(book: Book, cell: Cell) -> List<Weekday> {
+  (held, asked) = (book.makeup(cell).order().week, book.makeup(cell, reading: :asked).order().week)
+  boxes: List<Weekday> = [weekday_of(cell.day), sunday]
+  boxes.filter(box => held[box] != asked[box])
 }
 
 // A new week holds until the next one that's planned, unless it's meant to replace those too. So a
@@ -89,13 +93,15 @@ pub fn Revision.lines_for(self, book: Book, week: Week, replaces_later: Bool) ->
   until = next else last_day + 1
   all_open = (@started.last() else @start - 1) + 1
 
-  // A started day may have an older pattern than this one, so it's left out unless its own number
-  // has been changed.
+  // A number that came too late for a started day stays so, unless it's been changed again.
   var spans = List<Span>()
   for day in @start..min(all_open, until) {
-    weekday = book.order(@customer, baked_as(standing, Cell { ..first, day }), day).weekday(day)
+    baked = @baked(standing, day)
     meant = @later.last_where(it => it.from <= day)?.week else @week
-    if week[weekday] != meant[weekday] or not @started.has(day) {
+    own = book.makeup(baked).order().weekday(day)
+    if not @started.has(day)
+        or week[own] != meant[own]
+        or missed_boxes(book, baked).all(box => week[box] != meant[box]) {
       spans.push(Span { first: day, last: day })
     }
   }

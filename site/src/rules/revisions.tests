@@ -107,3 +107,13 @@ test "changing one box asks for that number on its own days, and for nothing on 
       }
   }
 }
+
+test "a number that was too late stays so, even if a Sunday holiday hides it from the next edit" {
+  var book = small_book()
+  tuesday = monday + 1
+  revise(edit book, sourdough, [1, 30, 3, 4, 5, 6, 7], tuesday)
+  book.write(holiday(tuesday, tuesday, :like_sunday), morning, overrules: true)
+  revise(edit book, sourdough, [1, 30, 3, 4, 50, 6, 7], tuesday)
+  book.write(holiday(tuesday, tuesday, :as_usual), morning, overrules: true)
+  expect week_of(book, lark, sourdough) == [1, 2, 3, 4, 50, 6, 7]
+}

@@ -33,14 +33,15 @@ pub fn story(book: Book, cell: Cell) -> List<Step> {
     if not mentions(entry.change, cell, makeup) { continue }
 
     // What was entered after the day had passed is only told if it counts.
-    if entry.written.day > cell.day and timing(entry, cell) == :too_late { continue }
+    timing = timing_of(entry, cell, makeup)
+    if entry.written.day > cell.day and timing == :too_late { continue }
     before = makeup.order().quantity(cell.day)
     next = resolve(entries[..at + 1], :delivered, cell)
     if entry.change is :called_off(_) and next == makeup { continue }
     makeup = next
     order = makeup.order()
     (after, weekday) = (order.quantity(cell.day), order.weekday(cell.day))
-    step = Step { entry, timing: timing(entry, cell), before, after, weekday, makeup }
+    step = Step { entry, timing, before, after, weekday, makeup }
     if after == before and gave_way(step, cell.day) { continue }
 
     // Patterns that were simply replaced have no part in the answer.
@@ -66,8 +67,12 @@ spec fn adds_up(steps: [Step]) -> Bool {
   }
 }
 
-fn timing(entry: Entry, cell: Cell) -> Timing {
-  if entry.is_in_time(cell.product, cell.day) { return :in_time }
+// `makeup` is the order just before the entry.
+fn timing_of(entry: Entry, cell: Cell, makeup: Makeup) -> Timing {
+  if entry.is_in_time(cell.product, cell.day) or makeup.is_unlisted(entry, cell.day) {
+    return :in_time
+  }
+
   if entry.counts(:delivered, cell.product, cell.day) { :overruled } else { :too_late }
 }
 
