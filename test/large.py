@@ -1,8 +1,9 @@
 #!/usr/bin/env python3
 """Issues two years of statements for 40 cafés, 15 breads and 5,000 entries, in the built page.
 
-It checks that they fit in Chromium's storage, that a month opens within two seconds, and that each
-café gets its own sheets of paper. It's a script because a page test has no real clock, and no paper.
+It checks that they fit in Chromium's storage, that a month opens within two seconds, that each café
+gets its own sheets of paper, and that the book can be restored once it's been damaged. It's a script
+because a page test has no real clock, no paper, and no real limit on its storage.
 """
 import base64
 import datetime
@@ -151,7 +152,7 @@ HELPERS = """
         await new Promise(done => setTimeout(done, 10));
       }
     };
-    const click = label => [...document.querySelectorAll('a, button')]
+    const click = label => [...(document.querySelector(':modal') ?? document).querySelectorAll('a, button')]
       .find(it => (it.ariaLabel ?? it.textContent.trim()) == label).click();
     const type = (label, text) => {
       const field = [...document.querySelectorAll('label')]
@@ -171,14 +172,18 @@ def expect(is_true, message):
         sys.exit(message)
 
 
-def restore(tab, site, book):
-    tab.open(f"{site}/logbook")
+def choose_backup(tab, text):
     tab.run(f"""
         const field = document.querySelector('input[type=file]'), chosen = new DataTransfer();
-        chosen.items.add(new File([{json.dumps(json.dumps({"book": book}))}], 'backup.json'));
+        chosen.items.add(new File([{json.dumps(text)}], 'backup.json'));
         field.files = chosen.files;
         field.dispatchEvent(new Event('change', {{ bubbles: true }}));
         await until(() => document.body.innerText.includes('Restore this backup?'))""")
+
+
+def restore(tab, site, book):
+    tab.open(f"{site}/logbook")
+    choose_backup(tab, json.dumps({"book": book}))
     tab.seconds_to("Restore", "Restored.")
 
 
@@ -234,6 +239,54 @@ def check_paper(tab, site):
     expect(sheets == 4, f"The totals and three statements took {sheets} sheets.")
 
 
+NO_ROOM, DISCARD = "The unreadable book has to go", "Discard it"
+
+
+def stored(tab):
+    """The texts in the browser's storage that belong to the book, each under the end of its key."""
+    texts = tab.run("return { ...localStorage }")
+    return {key.split("order-book")[1]: text for key, text in texts.items() if "order-book" in key}
+
+
+def store(tab, site, texts):
+    tab.run(f"""
+        const key = Object.keys(localStorage).find(it => it.endsWith('order-book'));
+        for (const it of Object.keys(localStorage)) if (it.startsWith(key)) localStorage.removeItem(it);
+        for (const [end, text] of Object.entries({json.dumps(texts)})) localStorage[key + end] = text""")
+    tab.open(f"{site}/logbook")
+
+
+def screen(tab):
+    return tab.run("return document.body.innerText")
+
+
+def check_damage(tab, site):
+    """It goes on from the two years' book."""
+    good = stored(tab)[""]
+    torn = good[:-10]
+    expect(len(good) > 3_000_000, f"The book has only {len(good)} characters.")
+    store(tab, site, {"": torn})
+    choose_backup(tab, good)
+    tab.seconds_to("Restore", NO_ROOM)
+    tab.seconds_to("Cancel", "couldn't be read, so this is the sample")
+    expect(stored(tab) == {"": torn}, "A no didn't leave the unreadable text as it was.")
+    expect("Restored." not in screen(tab), "A book that wasn't saved was called restored.")
+
+    choose_backup(tab, good)
+    tab.seconds_to("Restore", NO_ROOM)
+    tab.seconds_to(DISCARD, "Restored.")
+    tab.open(f"{site}/logbook")
+    expect(json.loads(stored(tab)[""])["book"] == json.loads(good)["book"], "The book isn't back.")
+    expect("couldn't" not in screen(tab), f"There's still a warning: {screen(tab)[:600]}")
+
+    store(tab, site, {"": torn})
+    tab.seconds_to("Start an empty book", "Erase and start")
+    tab.seconds_to("Erase and start", NO_ROOM)
+    tab.seconds_to(DISCARD, "A fresh book")
+    tab.open(site)
+    expect("A fresh book" in screen(tab), f"The empty book didn't last: {screen(tab)[:600]}")
+
+
 def run_checks(checks, mode="--headless"):
     program = os.environ.get("CHROME_PATH") or os.environ.get("CHROME") or shutil.which("chromium")
     server = http.server.ThreadingHTTPServer(("127.0.0.1", 0), functools.partial(Site, directory=os.environ["SITE"]))
@@ -249,4 +302,4 @@ def run_checks(checks, mode="--headless"):
 
 
 if __name__ == "__main__":
-    run_checks([check_paper, check_two_years])
+    run_checks([check_paper, check_two_years, check_damage])
