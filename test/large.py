@@ -9,6 +9,7 @@ import base64
 import datetime
 import functools
 import http.server
+import itertools
 import json
 import os
 import random
@@ -287,6 +288,29 @@ def check_damage(tab, site):
     expect("A fresh book" in screen(tab), f"The empty book didn't last: {screen(tab)[:600]}")
 
 
+def check_every_size(tab, site):
+    """Whatever the sizes, a restore is saved just if it says so, and text is only lost to a yes."""
+    def book(size):
+        return json.dumps({"book": {"customers": [{"name": "Wren", "note": "x" * size}]}})
+
+    small, large, too_large = 10, 3_000_000, 6_000_000
+    for is_set_aside, unread, size in itertools.product([False, True], [small, 2_400_000], [small, large, too_large]):
+        case = f"With {unread} unreadable and {size} to restore"
+        torn = "t" * unread
+        store(tab, site, {"": book(0), ".unread": torn} if is_set_aside else {"": torn})
+        choose_backup(tab, book(size))
+        tab.run(f"click('Restore'); await until(() => /Restored\\.|{NO_ROOM}/.test(document.body.innerText))")
+        is_asked, fits = NO_ROOM in screen(tab), size < too_large
+        expect(is_asked == (unread + size > 5_000_000), f"{case}, the page said: {screen(tab)[:600]}")
+        expect(torn in stored(tab).values(), f"{case}, the text was lost without a yes.")
+        if is_asked:
+            tab.seconds_to(DISCARD, "Restored." if fits else "Nothing was changed")
+        expect(("Restored." in screen(tab)) == fits, f"{case}, the page said: {screen(tab)[:600]}")
+        tab.open(f"{site}/logbook")
+        expect(("x" * size in stored(tab)[""]) == fits, f"{case}, the wrong book was kept.")
+        expect((torn in stored(tab).values()) != (is_asked and fits), f"{case}, the text's fate was wrong.")
+
+
 def run_checks(checks, mode="--headless"):
     program = os.environ.get("CHROME_PATH") or os.environ.get("CHROME") or shutil.which("chromium")
     server = http.server.ThreadingHTTPServer(("127.0.0.1", 0), functools.partial(Site, directory=os.environ["SITE"]))
@@ -302,4 +326,4 @@ def run_checks(checks, mode="--headless"):
 
 
 if __name__ == "__main__":
-    run_checks([check_paper, check_two_years, check_damage])
+    run_checks([check_paper, check_two_years, check_damage, check_every_size])

@@ -142,6 +142,18 @@ test "whatever couldn't be read comes back unaltered in every tab, whatever is s
   expect [tab, other, open_tab("/logbook")].all(it => download_unread(it) == text)
 }
 
+test "only a book that was saved is said to be restored" {
+  set_time_limit(120s)
+  is_full = each(false, true)
+  tab = open_tab("/logbook")
+  backup = sample_backup(tab)
+  tab.set_storage_full(is_full)
+  choose_backup(tab, backup)
+  tab.click("Restore")
+  expect tab.screen().contains("Restored.") == not is_full
+  expect tab.screen().contains("couldn't save the book") == is_full
+}
+
 test "a book that has always been readable has no such download" {
   tab = open_tab("/logbook")
   take_call(tab, "The Lark", "2027-03-04", "Baguette", "3")
