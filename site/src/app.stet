@@ -1,6 +1,7 @@
 // A bakery's book of standing orders. The rules are in rules/, and the state is in office.stet.
 import calls { CallError }
 import widgets/dialog
+import ./backup
 import ./device { Device, ThisDevice }
 import ./office
 import ./parts/frame { Frame }
@@ -30,10 +31,12 @@ claim never uses book.Book.write except [
   sample.sample_book,
 ]
 
-// Nothing is saved but an amendment, a whole book, or the latest time.
+// Nothing is saved but an amendment, a whole book, or the latest time. Unreadable text may be
+// discarded.
 claim never uses Storage except [
   Storage.get,
   office.commit,
+  office.discard_unread,
   office.replace_book,
   timekeeper.check_clock,
   timekeeper.forget_later_time,
@@ -57,7 +60,14 @@ claim before amendments.amend(_, amendment, _) {
 }
 
 // The whole book is only replaced after a yes.
-claim before office.replace_book(_, _, _) { dialog.confirm returned true }
+claim before office.replace_book(_, _, _, _) { dialog.confirm returned true }
+
+// Unreadable text is only discarded after a yes to a question that offered that very text.
+claim before office.discard_unread(text) { backup.agrees_to_discard(text, _) returned true }
+
+claim before office.replace_book(_, _, _, given_up) {
+  given_up is not some(text) or backup.agrees_to_discard(text, _) returned true
+}
 
 view NotFound(error: CallError) at else in Frame {
   <title>"Not found · Standing Orders"</title>

@@ -142,6 +142,80 @@ test "whatever couldn't be read comes back unaltered in every tab, whatever is s
   expect [tab, other, open_tab("/logbook")].all(it => download_unread(it) == text)
 }
 
+const discard_button = "Discard the unreadable book"
+
+fn open_torn() -> BrowserTab {
+  tab = open_tab("/logbook")
+  tab.store(:unsent, "order-book", "torn")
+  tab.reload()
+  tab
+}
+
+fn save_a_call(tab: BrowserTab) {
+  take_call(tab, "The Lark", "2027-03-04", "Baguette", "3")
+  tab.click("Save")
+}
+
+const the_call = "Just for Thu, Mar 4: 3 × Baguette."
+
+test "the logbook discards unreadable text after a yes, and keeps the book that's shown" {
+  set_time_limit(120s)
+  (has_call, has_room) = each((false, true), (true, true), (true, false))
+  tab = open_torn()
+  tab.set_storage_full(not has_room)
+  if has_call { save_a_call(tab) }
+  tab.click(discard_button)
+  tab.click("Cancel")
+  expect download_unread(tab) == "torn"
+  tab.set_storage_full(false)
+  tab.click(discard_button)
+  tab.click("Discard it")
+  expect not tab.is_visible(unread_button) and tab.count(css(".alert.danger")) == 0
+  tab.reload()
+  expect not tab.is_visible(unread_button) and (read(tab, "tbody td")[2] == the_call) == has_call
+}
+
+test "with no room, a restore offers the text's download, and only a yes changes anything" {
+  set_time_limit(120s)
+  (tab, has_unsaved_call) = (open_torn(), each(false, true))
+  tab.set_storage_full(true)
+  if has_unsaved_call { save_a_call(tab) }
+  shown = read(tab, "main")
+  choose_backup(tab, old_book)
+  tab.click("Restore")
+  expect read(tab, ".discard h2") == ["The unreadable book has to go"]
+  tab.click("Download its text")
+  expect tab.downloads().last()?.text() == "torn"
+  tab.click("Cancel")
+  expect read(tab, "main") == shown and tab.stored(:unsent, "order-book") == "torn"
+  choose_backup(tab, old_book)
+  tab.click("Restore")
+  tab.set_storage_full(false)
+  tab.click("Discard it")
+  expect tab.screen().contains("Restored.") and not tab.screen().contains("couldn't")
+  expect read(open_tab("/logbook"), "tbody td")[1] == "Wren"
+}
+
+test "a yes discards neither another text nor a book that another tab has saved meanwhile" {
+  set_time_limit(120s)
+  (tab, is_heard) = (open_torn(), each(true, false))
+  if each(false, true) {
+    tab.set_storage_full(true)
+    save_a_call(tab)
+    tab.set_storage_full(false)
+  }
+
+  tab.click(discard_button)
+  since = each("torn again", old_book)
+  tab.store(:unsent, "order-book", since, is_heard: is_heard)
+  if since == old_book {
+    tab.store(:unsent, "order-book.unread", "torn", is_heard: is_heard)
+  }
+
+  tab.click("Discard it")
+  expect tab.stored(:unsent, "order-book") == since
+}
+
 test "only a book that was saved is said to be restored" {
   set_time_limit(120s)
   is_full = each(false, true)

@@ -152,22 +152,56 @@ pub fn read_saved(text: Str) -> Saved? {
   if is_sound(found.book) { found } else { none }
 }
 
-// `warned` has the issues that the office was told it would lose. Returns false if there are others
-// by now.
-pub fn replace_book(book: Book, warned: [Issue], is_sample: Bool = false) -> Bool {
-  edition_now = Clock.now().ms()
-  is_replaced = @saved.change(it => {
-    if not lost(it.book, book).all(issue => warned.has(issue)) { return false }
-    it = Saved { book, is_sample, edition: edition_now }
-    true
-  })
+// With `unsaved`, the page goes on with the new book, and warns as it does of any failed save.
+pub type Outcome = saved | unsaved | refused | needs_room(unread: Text)
 
-  if not is_replaced {
+// `warned` has the issues that the office was told it would lose, and it's refused if there are
+// others by now. Unreadable text is kept, unless it's the one that's `given_up`. If there's no room
+// for both, or for the book even so, nothing changes.
+pub fn replace_book(book: Book, warned: [Issue], is_sample: Bool, given_up: Text?) -> Outcome {
+  stored = Storage.get(:unsent, "order-book")
+  newest = read_saved(stored else "")
+  if not lost(newest?.book else @book, book).all(issue => warned.has(issue)) {
     toasts.show(
       "Nothing was changed, since another tab has issued statements. Check this again.",
       kind: :warning,
     )
+    return :refused
   }
 
-  is_replaced
+  // The slot can't take back a save that fails, so here the texts are written first.
+  replacement = Saved { book, is_sample, edition: Clock.now().ms() }
+  aside = Storage.get(:unsent, "order-book.unread")
+  unread = if stored is not none and newest is none { stored } else { aside }
+  if unread is some(text) {
+    kept = if text == given_up { none } else { unread }
+    is_stored = Storage.set(:unsent, "order-book.unread", kept)
+      and Storage.set(:unsent, "order-book", json.encode(replacement))
+    if not is_stored {
+      _ = Storage.set(:unsent, "order-book.unread", aside)
+      return :needs_room(text)
+    }
+  }
+
+  @saved.set(replacement)
+  if @saved.has_failed { :unsaved } else { :saved }
+}
+
+pub fn discard_unread(text: Str) {
+  is_in_place = Storage.get(:unsent, "order-book") == text
+  if not is_in_place and Storage.get(:unsent, "order-book.unread") != text {
+    return toasts.show(
+      "Nothing was discarded, since another tab has changed the book. Check this again.",
+      kind: :warning,
+    )
+  }
+
+  _ = Storage.set(:unsent, "order-book.unread", none)
+  if is_in_place {
+    // Changes that it had kept from being saved take its place.
+    _ = Storage.set(:unsent, "order-book", none)
+    if @saved.has_failed { @saved.set(copy @saved.value) }
+  }
+
+  toasts.show("Discarded the unreadable book.")
 }

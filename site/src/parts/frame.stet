@@ -3,6 +3,7 @@ import icons { Icon }
 import router
 import widgets/dialog
 import widgets/toasts
+import ../backup
 import ../desk
 import ../dialogs/dialogs { Dialogs }
 import ../office
@@ -35,6 +36,7 @@ pub view Frame(children: view()) {
     <main class="flow" key={office.edition}><Notices/> children()</main>
     <Dialogs/>
     <dialog.ConfirmDialog/>
+    <backup.DiscardQuestion/>
     <toasts.ToastList/>
   </div>
 }

@@ -73,9 +73,14 @@ view Backups() {
     </div>
     if office.unread_text is some(text) {
       <p>"A book that was saved here couldn't be read. Its text has been kept just as it was."</p>
-      <button on.click={backup.download_unreadable(text)}>
-        <Icon name={icons.download}/>"Download the unreadable book"
-      </button>
+      <div class="row">
+        <button on.click={backup.download_unreadable(text)}>
+          <Icon name={icons.download}/>"Download the unreadable book"
+        </button>
+        <button class="ghost" on.click={backup.discard_unreadable(text)}>
+          "Discard the unreadable book"
+        </button>
+      </div>
     }
   </section>
 }
