@@ -148,7 +148,7 @@ pub fn Change.continued(self, without: [Ending]) -> List<WeeklyLine> {
 // `overrules` says that the office saw what was too late, and chose to change that too.
 // With `is_late_only_if_listed`, it's in time for a started order whose quantity it leaves as it
 // is. An entry of an earlier version was late for every started order, and stays so.
-pub data Entry is Json {
+pub data Entry {
   change: Change,
   note: Text,
   written: Stamp,
@@ -156,6 +156,9 @@ pub data Entry is Json {
   overrules: Bool,
   is_late_only_if_listed: Bool = false,
 }
+
+// Every entry has this field, and the browser's room is limited.
+pub Entry is Json { is_late_only_if_listed as "listed" }
 
 // Three ways to read the book, which differ only in what they make of a change that came late.
 pub type Reading =

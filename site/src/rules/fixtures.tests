@@ -78,7 +78,7 @@ pub fn small_book() -> Book {
 
 // As it was saved when a change was late for every started order, whether that was listed or not.
 pub fn from_an_earlier_version(book: Book) -> Book {
-  json.try_decode<Book>(json.encode(book).replace(`,"is_late_only_if_listed":true`, ""))
+  json.try_decode<Book>(json.encode(book).replace(`,"listed":true`, ""))
     else panic("an earlier version's book can be read")
 }
 
