@@ -87,6 +87,10 @@ fn missed_boxes(book: Book, cell: Cell) -> List<Weekday> {
 // A new week holds until the next one that's planned, unless it's meant to replace those too. So a
 // small correction today can't wipe out next month's pattern.
 pub fn Revision.lines_for(self, book: Book, week: Week, replaces_later: Bool) -> List<WeeklyLine> {
+  claim if not replaces_later and @later.first() is some(plan) {
+    every line in result { line.days.last < plan.from or line.keeps_later }
+  }
+
   standing = endings.standing(book)
   first = Cell { customer: @customer, product: @product, day: @start }
   next = if replaces_later { none } else { @later.first()?.from }
