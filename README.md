@@ -17,17 +17,25 @@ It opens on a sample bakery. Choose **Start your own book** to clear that.
 - **Statements** has each month's bills, to print, download and issue, and is where to give a credit and to edit **Our details**.
 - **Logbook** has every change, and the backups.
 
-## Open questions about the spec
-
-- **Should a statement that was issued before there were dates gain its day of issue?** Here it doesn't, since an issued statement never changes. It reads as it was sent, with no heading of ours, no dates and no "Nothing to pay". The logbook has its day, so that could be shown if you'd like it.
-
 ## What the owner has settled
 
 - **The office may overrule a cutoff by a tick.** A form lists what's too late, and by default saves the rest. After the tick, the slip and the bake list show what the numbers were. The trays are worked out again, so the spare is always just the rounding.
+- **Whatever a form doesn't list as too late is in time.** It lists a started order just if the quantity would change. So a pause on a closed day, or a pattern during a pause, holds if an overrule later reopens the day or resumes the café. What a form did list stays too late. An entry from before this rule is still late for every batch that had been started, so a saved book keeps its quantities and statements.
 - **The later of a pause and a one-time change wins.** A pause or a closing cancels the one-time changes within it, after a warning, and resuming doesn't bring them back. One that's entered afterward is delivered.
 - **When the clock goes back, the book keeps to the latest time that it has seen,** so no started batch reopens, and every screen says so until the clock catches up. If the later time was the wrong one, choose **The clock is correct**, which reopens those batches after a yes. A bread's edits then count from the right time.
 - **A call that a fast clock made late stays late until it's entered again,** since the café may have been told no. An overruled cutoff keeps its marks too, even on a batch that's open again.
+- **A fast clock's dates stay on an issued statement.** A cancellation that it made late stays charged, until it's credited.
 - **A yes is enough to restore a backup.** The question warns of the started batches, but doesn't list what would change, and nothing is marked afterward.
+
+## Plans
+
+A *plan* is a weekly pattern that was asked for from a later day than the one that's being entered.
+
+- **A new pattern holds until the next plan,** unless you tick the box to replace that too. The form names each plan.
+- **A plan stays a plan while the pattern before it has the same numbers.** A café's screen lists only the days when the numbers change.
+- **Putting a plan back to the earlier numbers, from its own day, removes it.**
+- **The hour makes no difference.** The form shows each pattern from the day that was asked for. So one that was meant to start no later than the new one, and was only held up by a cutoff, isn't a plan.
+- **A started day for which a pattern was too late keeps its older pattern,** Sunday's number included, until that day's own number is changed again. If a fast clock made it late and the day is open again, saving that bread's pattern once more applies it.
 
 ## Discontinuing a bread
 
@@ -36,7 +44,7 @@ The *switch* is the first day without it. It has to be open for the bread and fo
 - **A weekly pattern of either bread that starts before the switch carries over,** as if it had been entered before the discontinuation. That holds on a day with a one-time change, and through a replacement's own replacement. A café for which no replacement was chosen gets none.
 - **A pattern for the replacement that starts on or after the switch is the whole number,** for all seven days, and so is a call for such a day. Later changes to the old bread leave it alone. Like any pattern, it gives way on a day that has a one-time change of either bread.
 - **A call for a replacement's usual number takes the one-time change back,** as it does for any bread, so the day follows both patterns again. It ends the old bread's one-time change too.
-- **Neither a pause's end nor a Sunday holiday alters a sum that a switch made of a one-time change.** A weekly pattern that carries over does.
+- **Reopening or resuming a day doesn't alter a sum that a switch made of a one-time change,** and nor does a Sunday holiday. A weekly pattern that carries over does.
 - To an earlier pattern of the replacement, such a whole pattern is a plan, which only the tick replaces. Any other pattern that was entered for its days counts as a plan too, even if it repeats the numbers before it.
 - A pattern that starts between two switches is the whole number for the first, and the second is added to it.
 - **From the switch on, the replacement's cutoff says what's too late.** So a pattern can be too late for the old bread, and in time for the new one.
@@ -50,7 +58,7 @@ There's no tax, and there are no payments.
 - **A bread's list price** is from $0.00 to $999.99 a piece, and holds from a chosen day, past or future, until the next later one. A second price for the same day replaces the first. **A café's own price** is dated likewise, and wins until the café is put back on the list price. A replacement is billed at its own price.
 - **Pieces with no price are flagged,** and left out of the totals, which say so. **Set its price**, in the warning, starts from the first day that has any. A book from before there were prices has none.
 - **A café pays for what was delivered,** at that day's price. If an overrule left it fewer than stood at the cutoff, it pays for the difference too, as *canceled late*, unless the bakery was closed. The form says so before the tick.
-- **Nothing is canceled late on a closed day,** even if the closing missed a cutoff. That's any day that Holidays has as closed, and one where an overruled closing stopped the order and reopening came too late for it.
+- **Nothing is canceled late on a closed day,** even if the closing missed a cutoff. That's any day that Holidays has as closed, and one where a closing stopped the order and reopening didn't bring it back, because that came too late or the café had paused meanwhile.
 - **A credit** takes some of a past day's pieces of one bread off the bill, and needs a reason. It can't exceed what's charged, and shrinks if that later does. A second one replaces the first, and 0 removes it.
 - **A bread's subtotal is net of credits,** and corrections have their own total.
 - **A month is a draft until it's issued,** and covers only the days before today. A café with no lines gets no statement.
@@ -61,8 +69,9 @@ There's no tax, and there are no payments.
 - **Our details** are the bakery's name, its address, a line on how to pay, and the days to pay, from 0 to 90. Any that's blank is left out. They're in backups, and an old or an empty book has none. Like a café's details, they aren't in the logbook and have no Undo. They never alter an amount, a statement's number, an order or a tray.
 - **A statement is headed by our name and address.** A draft follows our details as they're edited, and an issued statement keeps those that it was issued with, so a reprint after a move has the old address. Printed by itself, a statement with that heading leaves out the page's own bar.
 - **An issued statement gives its day of issue,** which is the book's day when the yes is given. It's due by that day plus the days to pay, and so never before it. A draft has neither date, and says "Due 14 days after issue", or "Due on issue" for 0.
+- **A statement from before there were dates doesn't gain one.** It reads as it was sent, with no heading of ours, no dates and no "Nothing to pay".
 - **"Nothing to pay"** stands in place of when and how to pay if the total is $0.00 or less and every piece has a price, even if our details are blank.
-- **A month's printout** begins with a sheet of totals for the office, and each café then starts a new page.
+- **A month's printout** begins with a sheet of totals for the office, and each café then starts a new page. Every printout has whole statements, even one that's in several pages on the screen.
 - **The download** has a row for each line, whose amount is its pieces times its price. Pieces that are taken off are negative, and a draft's number is "draft".
 - **Restoring or erasing the book** warns of the issued statements that would be lost.
 
@@ -70,24 +79,26 @@ There's no tax, and there are no payments.
 
 The book is a list of entries, each of which notes the batches that had been started when it was written. The rules and their claims are in site/src/rules, where amendments.stet, promises.stet and quantities.stet are the places to begin. carrying.stet and calling_off.stet have the claims about a switch, and billing.stet and corrections.stet are where billing's begin. The claims about the whole page are in site/src/app.stet. A proof covers every book and every change, unless the code panics, as it does if a number overflows.
 
-The proofs are about the book, and not about what you see. Turning what's typed into a change, saving it, and all that's shown or printed are only tested. No test presses a **Print** button.
+The proofs are about the book, and not about what you see. Turning what's typed into a change, saving it, and all that's shown or printed are only tested.
 
 **A change past a cutoff never silently alters what's being made.** An *amendment* is any save short of replacing the book: a change to orders, including one that carries over or calls off a discontinuation, an Undo, a price, a credit, issuing a month, a bread or a café that's added or edited, an edit of our details, or setting the book's time back. It's proved that:
 
 - A bread's batch counts as started from the very minute of its cutoff, and at every later time.
-- No amendment alters a started order, unless it overrules the cutoff. Even then, the batch keeps its tray size, the order as it stood at the cutoff is kept, and days before today never change. Editing a bread doesn't reopen a batch, or make an open one due in the past.
+- No amendment alters the quantity of a started order, unless it overrules the cutoff. Even then, the batch keeps its tray size, the order as it stood at the cutoff is kept, and days before today never change. Editing a bread doesn't reopen a batch, or make an open one due in the past.
 - Setting the book back changes no order. It may reopen a batch and give it an edited tray size, but not if its cutoff has come by the right time. Until a bread is next edited, each of its batches then closes just at the cutoff that's shown for it.
 - A change is written only with an up-to-date list of what's too late, which each save works out again. Every started quantity that it alters is on that list, before and after. A change that has such a list is accepted, unless it discontinues a bread too soon, calls that off too late or twice, or has an unknown id or a wild number.
+- A started order that isn't on that list takes the change just as an overrule would. One whose quantity the change would alter is left wholly as it was, unless the cutoff is overruled.
 - Once the book has been amended, it never goes by an earlier time, whatever the clock says, unless it's set back. Nor does it run ahead of the times that it's given.
 
 Of the page itself, it's proved or checked by the compiler that:
 
-- Nothing writes to the browser's storage but `commit` and `replace_book` in office.stet, and the two functions in timekeeper.stet that keep the latest time.
+- Nothing writes to the browser's storage but `commit`, `replace_book` and `discard_unread` in office.stet, and the two functions in timekeeper.stet that keep the latest time.
 - Each amendment is given a time that's no earlier than a look at the clock made for it, in case the computer has slept.
-- Replacing the book, setting its time back and issuing a month each wait for a yes.
+- Replacing the book, setting its time back and issuing a month each wait for a yes. So do the two calls that discard an unreadable book, and the yes is for that very text.
+- Only printing.stet may ask the browser to print.
 - Only the form that lists what's too late may call `office.write`, which saves a change to orders.
 
-It's only tested that a save stores just the amended book, that a tab which has missed a save can't write over it, that overruling takes the tick, and that the list of what's too late has no false alarms. So are reading the clock, the hour that repeats, and remembering a cutoff that passed while nothing was saved.
+It's only tested that a save stores just the amended book, that unreadable text is otherwise kept, that a tab which has missed a save can't write over it, that overruling takes the tick, and that the list of what's too late has no false alarms. So are reading the clock, the hour that repeats, and remembering a cutoff that passed while nothing was saved.
 
 **One-time changes leave the weekly pattern untouched.** It's proved that one alters no pattern, and no other café, bread or day, and that it doesn't enter a pattern when its bread is replaced. If it's in time and the bread is still made, its quantity is what's delivered, and taking it back restores the usual one.
 
@@ -100,7 +111,7 @@ It's only tested that a save stores just the amended book, that a tab which has 
 - A pause stops its café's deliveries and keeps the pattern. Resuming brings them back, except where there's a one-time change.
 - If a switch finds a one-time change of either bread, the two breads' sum for that day counts as a one-time change. So reopening or resuming doesn't add a standing order to it, and no pattern alters it unless that carries over.
 
-Which days a new pattern covers isn't proved, and so nor is the rule that it stops at the next planned one.
+It's proved that without the tick, a new pattern stops before the first plan that its form names, apart from a part that's marked to give way to later patterns. Finding the plans, and which days before them it covers, are only tested, against a diary that knows nothing of cutoffs.
 
 **A replacement loses no bread.** It's proved that on each day that's open for both breads, discontinuing one adds just what a café had of it to the replacement that was chosen, provided that's still made. The form's refusal of one that isn't, and finding the affected cafés, are only tested.
 
@@ -130,22 +141,22 @@ Which days a new pattern covers isn't proved, and so nor is the rule that it sto
 
 **What's saved can be read again.** It's proved that no amendment before the last week of the year 9999 makes a book fail the check on reading, because each change is given that check as it's saved. The trip through JSON is only tested.
 
-The quantities are also compared with two separate models, on generated histories. One has the patterns of an earlier version, and is what checks that an old book keeps its quantities. test/print.py checks that dark mode changes no screen's printout, and test/large.py issues two years of statements at full size and counts a printout's sheets. A book from a backup or from storage is checked as it's read, for unknown ids and wild numbers, but its history is taken as it is.
+The quantities are also compared with two separate models, on generated histories. One has the patterns and late changes of earlier versions too, and is what checks that an old book keeps its quantities. test/print.py checks that dark mode changes no screen's printout, and test/print_button.py presses each **Print** button with Chromium's own preview. test/large.py issues two years of statements at full size, counts a printout's sheets, and restores backups over damaged books. A book from a backup or from storage is checked as it's read, for unknown ids and wild numbers, but its history is taken as it is.
 
 ## Other things to know
 
 - Cutoffs go by this device's clock, so it has to be right. While it's slow, they pass late. If it's set back over a cutoff that passed while the page was closed, the page can't know.
 - When the clocks go back in the fall, the page waits at the minute before the change until they've caught up. So a cutoff in the hour that repeats passes once, the first time.
-- A new weekly pattern holds until the next one that's already planned, unless you tick the box to replace that too.
 - A new holiday replaces any other on its days, after a warning.
 - An earlier cutoff may close a batch at once. Its dough is then due at that minute, and is listed among today's.
-- Only the last entry can be undone, and only until the next cutoff passes or a bread is added. One that overruled a cutoff can't be, and nor can issuing.
+- Each click of Undo takes one entry, so a double click takes two. Only the last entry can be undone, and only until the next cutoff passes or a bread is added. One that overruled a cutoff can't be, and nor can issuing.
 - Cafés and breads are never deleted, so that past days still read correctly. Pause a café until further notice, or discontinue a bread.
 - One box takes up to 9,999 pieces, a tray holds up to 500, and a dough starts up to six days ahead.
-- The book is kept only in this browser, which has room for about 5 MB. One with 40 cafés, 15 breads and 5,000 entries takes about 1.5 MB, and two years of issued statements bring that to 3.1 MB if every café takes every bread on every day. In Chromium, a month of that book opens in about a fifth of a second, and its slowest screen in about half a second. Printing such a month's 300 pages takes 15 seconds or more. If two tabs save within a few milliseconds, one change may be lost. A tab that has missed a save, as when it was frozen, shows the new book and asks you to check its form again.
-- After an update of the page, reload any tab that's still open. A save from a version before our details would drop them from the book, along with the issued statements' headings and dates.
-- Old entries can't be cleared out. Once the browser is full, every screen says that the latest changes aren't saved and offers a copy, but nothing stops the tab from closing.
-- A saved book that can't be read is reported, and the sample stands in. The logbook offers its text as a download, and goes on doing so after the next save. Only the latest such text is kept.
+- The book is kept only in this browser, which has room for about 5 MB. One with 40 cafés, 15 breads and 5,000 entries takes about 1.7 MB, and two years of issued statements bring that to 3.4 MB if every café takes every bread on every day. In Chromium, a month of that book opens in about a fifth of a second, and its slowest screen in about half a second. Printing such a month's 300 pages takes 15 seconds or more. If two tabs save within a few milliseconds, one change may be lost. A tab that has missed a save, as when it was frozen, shows the new book and asks you to check its form again.
+- A tab on an old version has to be reloaded. A save from it drops what that version doesn't know, such as our details, the issued statements' headings and dates, and that a change was in time for a started order.
+- Old entries can't be cleared out. Once the browser is full, every screen says that the latest changes aren't saved and offers a copy, but nothing stops the tab from closing, or a month from being issued. "Restored." is only said of a book that was saved.
+- A saved book that can't be read is reported, and the sample stands in. The logbook offers its text as a download, and goes on doing so after the next save. Only the latest such text is kept, and the logbook can discard it after a yes. Keeping it takes room for a second copy at the next save.
+- If a restored or an empty book can't be saved beside that text, the page says so, offers the text's download, and discards it only after a yes. After a no, or if the book can't be saved even then, nothing has changed.
 - A printout is dark on white, even with dark mode on. It dates each slip, and gives cutoffs as dates.
 
 ## Stet's parts
@@ -154,5 +165,6 @@ The page uses the look, data_table and its pagination, dialog, toasts, icons and
 
 - data_table's grid, since a pattern is quicker to enter in plain boxes, above all on a phone.
 - combobox, since a bakery's cafés and breads fit in a plain select.
+- dialog's ready-made question, just for discarding an unreadable book, since it has no place for the download.
 - tabs and menus, since each screen has its own address and few buttons.
 - tooltips, since an explanation has to open by touch too, and has a button in it.
