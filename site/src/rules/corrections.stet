@@ -94,6 +94,7 @@ pub proof fn other_entries_leave_the_pieces(at: Occasion, change: Change, cell: 
     prove after.makeup_in(cell, :delivered) == at.book.makeup_in(cell, :delivered)
     prove after.makeup_in(cell, :at_cutoff) == at.book.makeup_in(cell, :at_cutoff)
     prove is_closed(entries, cell.day) == is_closed(before, cell.day)
+    prove not added.counts(:asked, cell.product, cell.day)
     prove applied(entries, cell) == applied(before, cell)
   }
 }
