@@ -1,5 +1,5 @@
 import test_tabs { css, open_tab, wait }
-import ./helpers { overrule, read, take_call }
+import ./helpers { insist, read, take_call }
 
 with test_tabs
 
@@ -53,8 +53,7 @@ test "in every list, just the rows that an overruled cutoff alters get a mark" {
   marked = "{row}:has(.late), {row}:has(.overruled)"
   (rows_before, marked_before) = (read(tab, row), read(tab, marked))
   take_call(tab, "The Lark", "2027-03-03", "Seeded rye", "50")
-  tab.click(overrule)
-  tab.click("Overrule the cutoff")
+  insist(tab)
   altered = read(tab, row).filter(it => not rows_before.has(it))
   expect altered.size == 1 and read(tab, marked).filter(it => not marked_before.has(it)) == altered
 }

@@ -1,18 +1,10 @@
-import test_tabs { BrowserTab, becomes_true, css, open_tab }
-import ./helpers { days_later, edit_details, issue, our_details, read, slip, take_call }
+import test_tabs { BrowserTab, css, open_tab }
+import ./helpers {
+  choose_backup, days_later, download_backup, edit_details, issue, our_details, read, save_a_call,
+  slip, take_call, the_call,
+}
 
 with test_tabs
-
-fn choose_backup(tab: BrowserTab, text: Str) {
-  tab.add_file("backup.json", "application/json", text.bytes)
-  tab.type(css("input[type=file]"), "backup.json")
-  expect becomes_true(5s, () => tab.is_visible("Cancel") or tab.is_visible("Dismiss"))
-}
-
-fn sample_backup(tab: BrowserTab) -> Text {
-  tab.click("Download a backup")
-  tab.downloads().last()?.text() else panic("nothing was downloaded")
-}
 
 test "an empty book leads to its first delivery" {
   tab = open_tab("/")
@@ -35,9 +27,8 @@ test "an empty book leads to its first delivery" {
 
 test "a backup brings the book back, but only after a yes" {
   tab = open_tab("/logbook")
-  take_call(tab, "The Lark", "2027-03-04", "Baguette", "3")
-  tab.click("Save")
-  backup = sample_backup(tab)
+  save_a_call(tab)
+  backup = download_backup(tab)
   other = open_tab("/logbook", browser: "new computer")
   choose_backup(other, backup)
   expect other.is_visible("Restore this backup?")
@@ -45,7 +36,7 @@ test "a backup brings the book back, but only after a yes" {
   expect read(other, "tbody td")[1] == "Ninth Street Deli"
   choose_backup(other, backup)
   other.click("Restore")
-  expect read(other, "tbody td")[2] == "Just for Thu, Mar 4: 3 × Baguette."
+  expect read(other, "tbody td")[2] == the_call
 }
 
 test "our details are in a backup, and an empty book has none" {
@@ -53,7 +44,7 @@ test "our details are in a backup, and an empty book has none" {
   tab = open_tab("/statements")
   edit_details(tab, [("Address", "9 Weir Road")])
   tab.click("Logbook")
-  backup = sample_backup(tab)
+  backup = download_backup(tab)
   tab.click("Start an empty book")
   tab.click("Erase and start")
   tab.visit("/statements")
@@ -69,7 +60,7 @@ test "our details are in a backup, and an empty book has none" {
 
 test "a file that isn't a sound book is refused" {
   tab = open_tab("/logbook")
-  backup = sample_backup(tab)
+  backup = download_backup(tab)
   damaged = [
     "",
     "\{}",
@@ -106,8 +97,7 @@ test "a saved book that can't be read can be downloaded, before and after the ne
   tab.store(:unsent, "order-book", "torn")
   tab.reload()
   expect download_unread(tab) == "torn"
-  take_call(tab, "The Lark", "2027-03-04", "Baguette", "3")
-  tab.click("Save")
+  save_a_call(tab)
   tab.reload()
   expect download_unread(tab) == "torn"
 }
@@ -117,17 +107,14 @@ type FirstSave = call | restore | empty_book | no_room
 test "whatever couldn't be read comes back unaltered in every tab, whatever is saved over it" {
   set_time_limit(120s)
   (tab, other) = (open_tab("/logbook"), open_tab("/logbook"))
-  backup = sample_backup(tab)
+  backup = download_backup(tab)
   text = each("", " \"Café\" 🥐\r\n", backup.replace(`"customer":5`, `"customer":6`))
   tab.store(:unsent, "order-book", text)
   expect [tab, other].all(it => download_unread(it) == text)
   first_save = each(FirstSave.all)
   tab.set_storage_full(first_save == :no_room)
   match first_save {
-    :call | :no_room => {
-      take_call(tab, "The Lark", "2027-03-04", "Baguette", "3")
-      tab.click("Save")
-    }
+    :call | :no_room => { save_a_call(tab) }
     :restore => {
       choose_backup(tab, backup)
       tab.click("Restore")
@@ -150,13 +137,6 @@ fn open_torn() -> BrowserTab {
   tab.reload()
   tab
 }
-
-fn save_a_call(tab: BrowserTab) {
-  take_call(tab, "The Lark", "2027-03-04", "Baguette", "3")
-  tab.click("Save")
-}
-
-const the_call = "Just for Thu, Mar 4: 3 × Baguette."
 
 test "the logbook discards unreadable text after a yes, and keeps the book that's shown" {
   set_time_limit(120s)
@@ -220,7 +200,7 @@ test "only a book that was saved is said to be restored" {
   set_time_limit(120s)
   is_full = each(false, true)
   tab = open_tab("/logbook")
-  backup = sample_backup(tab)
+  backup = download_backup(tab)
   tab.set_storage_full(is_full)
   choose_backup(tab, backup)
   tab.click("Restore")
@@ -230,8 +210,7 @@ test "only a book that was saved is said to be restored" {
 
 test "a book that has always been readable has no such download" {
   tab = open_tab("/logbook")
-  take_call(tab, "The Lark", "2027-03-04", "Baguette", "3")
-  tab.click("Save")
+  save_a_call(tab)
   tab.reload()
   expect not tab.is_visible(unread_button)
 }
@@ -251,11 +230,11 @@ test "a book that's replaced in another tab takes its dialog and its screen with
 test "restoring and erasing warn of just the issued statements that would be lost" {
   set_time_limit(120s)
   first = open_tab("/logbook")
-  none_issued = sample_backup(first)
+  none_issued = download_backup(first)
   first.click("Statements")
   issue(first, "February 2027")
   tab = days_later(first, 31, "/logbook")
-  february_issued = sample_backup(tab)
+  february_issued = download_backup(tab)
   choose_backup(tab, february_issued)
   expect read(tab, "dialog p")[0].ends_with("even the started batches.")
   tab.click("Cancel")

@@ -1,15 +1,13 @@
 // What happens to a month after it has been issued.
-import test_tabs { BrowserTab, becomes_true, css, open_tab }
+import test_tabs { BrowserTab, css, open_tab }
+import ./clock_helpers { JumpingDevice, set_book_back, shift_clock }
 import ./device { Device }
-import ./helpers { JumpingDevice, give_credit, issue, read, rows, set_list_price, take_call }
+import ./helpers {
+  choose_backup, download_backup, give_credit, issue, open_cafe, read, rows, set_list_price,
+  take_call,
+}
 
 with test_tabs, Device = JumpingDevice {}
-
-fn shift_clock(tab: BrowserTab, days: Int) {
-  tab.hide()
-  Device.shift = 24h * days
-  tab.show()
-}
 
 fn statement(month: Str, cafe: Int, browser: Str = "office") -> BrowserTab {
   open_tab("/statements?month={month}&cafe={cafe}", browser: browser)
@@ -33,8 +31,7 @@ test "later changes leave an issued statement alone, and are corrections on the 
   expect number_5[0].starts_with(
     "Riverside Bakery 7 Weir Road Station Kiosk Platform 1 Statement no. 5 February 2027"
   )
-  tab.click("Cafés")
-  tab.click("Station Kiosk")
+  open_cafe(tab, "Station Kiosk")
   tab.click("Edit details")
   tab.type("Name", "Station Stand")
   tab.click("Save")
@@ -51,7 +48,7 @@ test "later changes leave an issued statement alone, and are corrections on the 
       "Fri, Feb 26 | Cinnamon bun | Correction | 12 | $1.80 | $21.60",
     ]
 
-  shift_clock(tab, 31)
+  shift_clock(tab, 31 * 24h)
   show_march(tab)
   issue(tab, "March 2027")
   tab.click("Station Stand")
@@ -67,15 +64,14 @@ test "later changes leave an issued statement alone, and are corrections on the 
 
   // They read the same from a backup, in another year, and after a bread has been renamed.
   tab.click("Logbook")
-  tab.click("Download a backup")
-  shift_clock(tab, 400)
+  backup = download_backup(tab)
+  shift_clock(tab, 400 * 24h)
   other = open_tab("/logbook", browser: "new")
   other.click("Start an empty book")
   other.click("Erase and start")
   other.click("Logbook")
-  other.add_file("backup.json", "application/json", tab.downloads()[0].text().bytes)
-  other.type(css("input[type=file]"), "backup.json")
-  expect becomes_true(5s, () => other.is_visible("Restore this backup?"))
+  choose_backup(other, backup)
+  expect other.is_visible("Restore this backup?")
   other.click("Restore")
   other.click("Breads")
   other.click("Edit Croissant")
@@ -89,15 +85,14 @@ test "setting the clock back into an issued month makes corrections too" {
   set_time_limit(240s)
   tab = with_february_issued()
   number_5 = read(statement("2027-02", 5), ".statement")
-  shift_clock(tab, -4)
-  tab.click("The clock is correct")
-  tab.click("Go back to this time")
+  shift_clock(tab, -4 * 24h)
+  set_book_back(tab)
   show_march(tab)
   expect rows(tab, ".totals")[4] == "Station Kiosk | -$125.00"
 
   take_call(tab, "Station Kiosk", "2027-02-27", "Cinnamon bun", "1")
   tab.click("Save")
-  shift_clock(tab, 0)
+  shift_clock(tab, 0s)
   expect rows(tab, ".totals") == ["Station Kiosk | -$8.75"]
   tab.click("Station Kiosk")
   expect rows(tab, ".corrections")
@@ -117,7 +112,7 @@ test "a month is issued on the day of the yes, even if the computer slept after 
 test "while the clock is behind, a month is issued on the book's day" {
   set_time_limit(120s)
   tab = open_tab("/statements", browser: "office")
-  shift_clock(tab, -4)
+  shift_clock(tab, -4 * 24h)
   issue(tab, "February 2027")
   expect read(statement("2027-02", 5), ".about span")[1] == "Issued on Mar 1, 2027"
 }

@@ -1,6 +1,7 @@
 // Helpers for the page's tests, which all begin on Monday, March 1, 2027, at 9:00 AM.
-import test_tabs { BrowserTab, css, open_tab, wait }
-import ./device { Device }
+import test_tabs { BrowserTab, becomes_true, css, open_tab, wait }
+
+pub const kiosk = "Station Kiosk"
 
 // The texts of the elements that match, with any kind of space written as a plain one.
 pub fn read(tab: BrowserTab, selector: Str) -> List<Text> {
@@ -21,7 +22,26 @@ pub fn take_call(tab: BrowserTab, cafe: Str, date: Str, bread: Str, amount: Str)
   tab.type(bread, amount)
 }
 
+// For a test that only needs something to have been saved. The logbook lists it as `the_call`.
+pub fn save_a_call(tab: BrowserTab) {
+  take_call(tab, "The Lark", "2027-03-04", "Baguette", "3")
+  tab.click("Save")
+}
+
+pub const the_call = "Just for Thu, Mar 4: 3 × Baguette."
+
 pub const overrule = "Change these anyway. The bakers have agreed."
+
+// Ticks that box in the form that's open, and saves it.
+pub fn insist(tab: BrowserTab) {
+  tab.click(overrule)
+  tab.click("Overrule the cutoff")
+}
+
+pub fn open_cafe(tab: BrowserTab, cafe: Str) {
+  tab.click("Cafés")
+  tab.click(cafe)
+}
 
 // Croissant is discontinued from Thursday, April 1, with Cinnamon bun for everyone.
 pub fn enter_the_switch(tab: BrowserTab) {
@@ -42,8 +62,7 @@ pub const every_day: List<Text> = [
 
 // Fills in the form for a café's weekly pattern, and leaves it open.
 pub fn edit_pattern(tab: BrowserTab, cafe: Str, date: Str, bread: Str, days: [Text], amount: Str) {
-  tab.click("Cafés")
-  tab.click(cafe)
+  open_cafe(tab, cafe)
   tab.click("Edit the pattern")
   tab.type("Starting on", date)
   for weekday in days { tab.type("{bread} on {weekday}", amount) }
@@ -68,8 +87,7 @@ pub fn set_list_price(tab: BrowserTab, bread: Str, date: Str, price: Str) {
 
 // With no price, it puts the café back on the list price.
 pub fn set_own_price(tab: BrowserTab, cafe: Str, bread: Str, date: Str, price: Text?) {
-  tab.click("Cafés")
-  tab.click(cafe)
+  open_cafe(tab, cafe)
   tab.click("Set a price")
   tab.type("Bread", bread)
   match price {
@@ -125,10 +143,15 @@ pub fn rows(tab: BrowserTab, table: Str) -> List<Text> {
   read(tab, "{table} td").chunks(tab.count(css("{table} th"))).map(row => row.join(" | "))
 }
 
-// A clock that can jump without any timer firing, as when a computer sleeps. It can't answer a page
-// that's being unloaded, so its tests open a new tab in place of `reload` or `visit`.
-pub shared type JumpingDevice { pub shift: Duration = 0s }
+// These two need the logbook to be on the screen.
+pub fn download_backup(tab: BrowserTab) -> Text {
+  tab.click("Download a backup")
+  tab.downloads().last()?.text() else panic("nothing was downloaded")
+}
 
-pub JumpingDevice is Device {
-  fn now(self) -> Moment { Clock.now() + @shift }
+// It waits until the page has asked whether to restore it, or has refused it.
+pub fn choose_backup(tab: BrowserTab, text: Str) {
+  tab.add_file("backup.json", "application/json", text.bytes)
+  tab.type(css("input[type=file]"), "backup.json")
+  expect becomes_true(5s, () => tab.is_visible("Cancel") or tab.is_visible("Dismiss"))
 }

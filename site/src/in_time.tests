@@ -1,25 +1,17 @@
 // A change that its form didn't list as too late, on a day that's been started.
 import test_tabs { BrowserTab, css, open_tab }
+import ./clock_helpers { JumpingDevice, open_after }
 import ./device { Device }
-import ./helpers { JumpingDevice, delivery, edit_pattern, overrule, read, rows, slip, take_call }
+import ./helpers {
+  delivery, edit_pattern, insist, kiosk, open_cafe, read, rows, save_a_call, slip, take_call,
+}
 
 with test_tabs, Device = JumpingDevice {}
 
-const kiosk = "Station Kiosk"
-
-// The sample is kept as it is on Monday, March 1, 2027, and the clock is set this long after 9:00
-// AM.
-fn open_after(time: Duration) -> BrowserTab {
-  first = open_tab("/")
-  take_call(first, "The Lark", "2027-04-08", "Baguette", "3")
-  first.click("Save")
-  Device.shift = time
-  open_tab("/")
-}
-
-fn open_cafe(tab: BrowserTab, cafe: Str) {
-  tab.click("Cafés")
-  tab.click(cafe)
+// The call saves the sample as it is on Monday, March 1. It would be told afresh on a later day.
+fn open_saved_sample_after(time: Duration) -> BrowserTab {
+  save_a_call(open_tab("/"))
+  open_after(time)
 }
 
 fn pause_kiosk(tab: BrowserTab, date: Str) {
@@ -33,11 +25,6 @@ fn save_in_time(tab: BrowserTab) {
   tab.click("Save")
 }
 
-fn insist(tab: BrowserTab) {
-  tab.click(overrule)
-  tab.click("Overrule the cutoff")
-}
-
 fn remove_holiday(tab: BrowserTab, day: Str) {
   tab.click("Holidays")
   tab.click("Remove the holiday on {day}")
@@ -45,7 +32,7 @@ fn remove_holiday(tab: BrowserTab, day: Str) {
 
 test "a pause on a closed day holds when an overrule reopens it" {
   set_time_limit(120s)
-  tab = open_after(9 * 24h + 8h)
+  tab = open_saved_sample_after(9 * 24h + 8h)
   pause_kiosk(tab, "2027-03-11")
   save_in_time(tab)
   remove_holiday(tab, "Thu, Mar 11")
@@ -62,7 +49,7 @@ test "a pause on a closed day holds when an overrule reopens it" {
 
 test "a pattern that's entered during a pause holds when an overrule resumes the café" {
   set_time_limit(120s)
-  tab = open_after(7h)
+  tab = open_saved_sample_after(7h)
   edit_pattern(tab, "Harbor Coffee", "2027-03-03", "Croissant", ["Wednesday"], "30")
   save_in_time(tab)
   tab.click("Resume the pause from Sat, Feb 27 to Thu, Mar 4")
@@ -77,7 +64,7 @@ test "a pattern that's entered during a pause holds when an overrule resumes the
 
 test "what a form listed stays too late, even if the pattern is edited again during a pause" {
   set_time_limit(120s)
-  tab = open_after(7h)
+  tab = open_saved_sample_after(7h)
   edit_pattern(tab, kiosk, "2027-03-03", "Croissant", ["Wednesday"], "30")
   expect read(tab, ".too-late span") == ["Station Kiosk gets 20, not 30."]
   tab.click("Save what's in time")
@@ -96,7 +83,7 @@ test "what a form listed stays too late, even if the pattern is edited again dur
 
 test "a Saturday's number that's changed on a Sunday holiday holds when an overrule removes that" {
   set_time_limit(120s)
-  tab = open_after(4 * 24h)
+  tab = open_saved_sample_after(4 * 24h)
   edit_pattern(tab, kiosk, "2027-03-06", "Croissant", ["Saturday"], "15")
   save_in_time(tab)
   remove_holiday(tab, "Sat, Mar 6")
@@ -106,7 +93,7 @@ test "a Saturday's number that's changed on a Sunday holiday holds when an overr
 
 test "a pause warns that it cancels a started day's call for nothing" {
   set_time_limit(120s)
-  tab = open_after(0s)
+  tab = open_saved_sample_after(0s)
   take_call(tab, kiosk, "2027-03-02", "Croissant", "0")
   insist(tab)
   pause_kiosk(tab, "2027-03-02")

@@ -1,6 +1,7 @@
 import test_tabs { BrowserTab, css, open_tab }
+import ./clock_helpers { JumpingDevice, set_book_back, shift_clock }
 import ./device { Device }
-import ./helpers { JumpingDevice, delivery, edit_pattern, overrule, read, slip, take_call }
+import ./helpers { delivery, edit_pattern, insist, read, save_a_call, slip, take_call }
 
 with test_tabs, Device = JumpingDevice {}
 
@@ -43,19 +44,6 @@ test "a tab that's looked at again catches up with the clock" {
   expect read(tab, ".clock") == ["Tue, Mar 2, 10:00 AM"]
 }
 
-// The page looks at the clock as soon as it's shown again.
-fn shift_clock(tab: BrowserTab, shift: Duration) {
-  tab.hide()
-  Device.shift = shift
-  tab.show()
-}
-
-// Saves a call that has nothing to do with Wednesday.
-fn save_a_call(tab: BrowserTab) {
-  take_call(tab, "The Lark", "2027-03-08", "Baguette", "3")
-  tab.click("Save")
-}
-
 test "a batch that was started at the last save stays started, however far the clock goes back" {
   Device.shift = 3h + 5m
   save_a_call(open_tab("/"))
@@ -67,8 +55,7 @@ test "a batch that was started at the last save stays started, however far the c
   tab.click("Save what's in time")
   expect slip(tab, "Café Alma")[..3] == ["6", "Country sourdough", "Asked for 30 too late"]
   take_call(tab, "Café Alma", "2027-03-03", "Country sourdough", "30")
-  tab.click(overrule)
-  tab.click("Overrule the cutoff")
+  insist(tab)
   expect read(tab, ".overruled") == ["Changed after the cutoff. It was 15 on 2 trays."]
 }
 
@@ -96,8 +83,7 @@ test "after a save with the clock years ahead, a yes brings the book back to tod
   expect read(tab, "dialog h2") == ["Is it really Mar 1, 2027, 9:00 AM?"]
   tab.click("Cancel")
   expect read(tab, "h1") == ["Sunday, November 25, 2029"]
-  tab.click("The clock is correct")
-  tab.click("Go back to this time")
+  set_book_back(tab)
   expect read(tab, "h1") == ["Monday, March 1, 2027"] and tab.count(css(".clock-behind")) == 0
   expect read(tab, ".tile .state")[..3] == ["Started", "3 of 7 started", "Open"]
 }
@@ -137,8 +123,7 @@ test "one yes sets every tab back, and doesn't save the sample" {
   Device.shift = 1000 * 24h
   (tab, other) = (open_tab("/"), open_tab("/"))
   shift_clock(tab, 0s)
-  tab.click("The clock is correct")
-  tab.click("Go back to this time")
+  set_book_back(tab)
   expect [tab, other].map(it => read(it, ".clock")[0])
     == ["Mon, Mar 1, 9:00 AM", "Mon, Mar 1, 9:00 AM"]
   expect tab.stored(:unsent, "order-book") is none
@@ -169,7 +154,7 @@ fn fill_in_form(errand: Errand, browser: Str) -> BrowserTab {
     :call => ("/cafes/0", "Change one day", "Baguette", "3")
     :pattern => ("/cafes/0", "Edit the pattern", "Baguette on Friday", "3")
     :pause => ("/cafes/0", "Pause deliveries", "First day without bread", "2027-03-08")
-    :holiday => ("/holidays", "Add a holiday", "First day", "2027-03-08")
+    :holiday => ("/holidays", "Add a holiday", "First day", "2027-03-04")
     :ending => ("/breads", "Discontinue Baguette", "Offer everyone", "Croissant")
     :bread => ("/breads", "Edit Baguette", "Pieces to a tray", "3")
     :cafe => ("/cafes/0", "Edit details", "Phone", "3")
@@ -241,8 +226,7 @@ test "a bread that was edited with the clock ahead goes by that edit once the bo
   tab.type("At", "10:00")
   tab.click("Save")
   shift_clock(tab, 0s)
-  tab.click("The clock is correct")
-  tab.click("Go back to this time")
+  set_book_back(tab)
   expect read(wednesday, ".bake .count b")[0] == "3 trays of 5"
   expect read(wednesday, ".bake .cutoff")[0] == "Open until today 10:00 AM"
 
@@ -258,8 +242,7 @@ test "a pattern that a fast clock made late isn't a plan, and can be entered aga
   edit_pattern(tab, "Station Kiosk", "2027-03-03", "Croissant", ["Wednesday"], "30")
   tab.click("Save what's in time")
   shift_clock(tab, 0s)
-  tab.click("The clock is correct")
-  tab.click("Go back to this time")
+  set_book_back(tab)
   expect delivery(tab, "Station Kiosk", "2027-03-03") == "20 Croissant, 12 Cinnamon bun"
   edit_pattern(tab, "Station Kiosk", "2027-03-03", "Croissant", ["Wednesday"], "3")
   tab.type("Croissant on Wednesday", "30")

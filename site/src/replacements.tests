@@ -1,19 +1,12 @@
 // A café's orders of a bread that's discontinued, and of its replacement.
 import test_tabs { BrowserTab, open_tab }
+import ./clock_helpers { JumpingDevice, open_after }
 import ./device { Device }
 import ./helpers {
-  JumpingDevice, delivery, discontinue, edit_pattern, enter_the_switch, every_day, read, take_call,
+  delivery, discontinue, edit_pattern, enter_the_switch, every_day, kiosk, read, take_call,
 }
 
 with test_tabs, Device = JumpingDevice {}
-
-const kiosk = "Station Kiosk"
-
-// The clock is set to this long after Monday, March 1, 2027, at 9:00 AM.
-fn open_after(time: Duration) -> BrowserTab {
-  Device.shift = time
-  open_tab("/")
-}
 
 fn set_mondays(tab: BrowserTab, date: Str, bread: Str, amount: Str) {
   edit_pattern(tab, kiosk, date, bread, ["Monday"], amount)

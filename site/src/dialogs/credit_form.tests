@@ -1,5 +1,5 @@
 import test_tabs { open_tab }
-import ../helpers { days_later, delivery, give_credit, overrule, read, rows, take_call }
+import ../helpers { days_later, delivery, give_credit, insist, read, rows, take_call }
 
 with test_tabs
 
@@ -7,8 +7,7 @@ test "a late cancellation is charged, and a credit can waive it without altering
   set_time_limit(120s)
   monday = open_tab("/")
   take_call(monday, "Café Alma", "2027-03-02", "Croissant", "5")
-  monday.click(overrule)
-  monday.click("Overrule the cutoff")
+  insist(monday)
   take_call(monday, "Station Kiosk", "2027-03-02", "Croissant", "0")
   monday.click("Save what's in time")
 

@@ -1,5 +1,5 @@
 import test_tabs { css, open_tab, wait }
-import ../helpers { overrule, read, slip, take_call }
+import ../helpers { insist, overrule, read, save_a_call, slip, take_call }
 
 with test_tabs
 
@@ -123,8 +123,7 @@ test "calls taken in two tabs at once are both kept, and neither undoes the othe
 test "a save is held back if what's late is no longer what was shown" {
   other = open_tab("/", browser: "other")
   take_call(other, "The Lark", "2027-03-02", "Country sourdough", "30")
-  other.click(overrule)
-  other.click("Overrule the cutoff")
+  insist(other)
 
   tab = open_tab("/?date=2027-03-02")
   take_call(tab, "The Lark", "2027-03-02", "Country sourdough", "5")
@@ -149,8 +148,7 @@ test "a special order on a closed day is warned of, and goes out" {
 
 test "a change that the browser couldn't keep isn't called saved" {
   tab = open_tab("/")
-  take_call(tab, "The Lark", "2027-03-04", "Baguette", "3")
-  tab.click("Save")
+  save_a_call(tab)
   expect tab.is_visible("Saved. The weekly pattern stays as it is.")
   wait(1m)
   tab.set_storage_full(true)

@@ -1,5 +1,5 @@
 import test_tabs { BrowserTab, css, open_tab, wait }
-import ../helpers { delivery, edit_pattern, overrule, read, slip }
+import ../helpers { delivery, edit_pattern, insist, kiosk, read, slip }
 
 with test_tabs
 
@@ -92,7 +92,6 @@ test "changing Friday's number isn't too late for Tuesday" {
   expect slip(tab, "Café Alma")[..3] == ["6", "Country sourdough", "18"]
 }
 
-const kiosk = "Station Kiosk"
 const replace_plans = "Replace what's planned for later too"
 
 fn type_croissants(tab: BrowserTab, date: Str, weekday: Text, amount: Str) {
@@ -145,8 +144,7 @@ test "a plan that begins on the first open day is a plan" {
   expect read(tab, ".plan")
     == ["Croissant is planned to change on Thu, Mar 4, to Mon 20, Tue 40, Wed–Fri 20, Sat 10."]
   if ticks == 2 { tab.click(replace_plans) }
-  if ticks > 0 { tab.click(overrule) }
-  tab.click(if ticks > 0 { "Overrule the cutoff" } else { "Save what's in time" })
+  if ticks > 0 { insist(tab) } else { tab.click("Save what's in time") }
   expect croissants(tab, ["2027-03-02", "2027-03-09"]).join(" ") == expected
 }
 

@@ -1,5 +1,5 @@
 import test_tabs { css, open_tab }
-import ../helpers { overrule, read }
+import ../helpers { insist, read }
 
 with test_tabs
 
@@ -39,8 +39,7 @@ test "on every day, the number that's quoted from a pattern is the one that it g
   tab.click("Edit the pattern")
   for index, weekday in weekdays { tab.type("Baguette on {weekday}", "{index + 1}") }
   tab.type("Starting on", "2027-03-01")
-  tab.click(overrule)
-  tab.click("Overrule the cutoff")
+  insist(tab)
   for index, count in [1, 2, 3, 4, 5, 7, 7] {
     tab.click("Why {count} Baguette on {weekdays[index].first_bytes(3)}, Mar {index + 1}?")
     expect read(tab, ".story .what").last() == "Weekly pattern: {count} every {weekdays[count - 1]}"

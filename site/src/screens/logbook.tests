@@ -1,5 +1,5 @@
 import test_tabs { css, open_tab }
-import ../helpers { read, take_call }
+import ../helpers { read, save_a_call, the_call }
 
 with test_tabs
 
@@ -24,10 +24,9 @@ test "the logbook has the newest first, and says which entries were late" {
 
 test "the last entry can be undone from the logbook, after a reload too" {
   tab = open_tab("/logbook")
-  take_call(tab, "The Lark", "2027-03-04", "Baguette", "3")
-  tab.click("Save")
+  save_a_call(tab)
   tab.reload()
-  expect read(tab, "tbody td")[2] == "Just for Thu, Mar 4: 3 × Baguette."
+  expect read(tab, "tbody td")[2] == the_call
   tab.click("Undo the last entry")
   expect read(tab, "tbody td")[1] == "Ninth Street Deli"
 }

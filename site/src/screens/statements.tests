@@ -1,7 +1,7 @@
 import csv
 import test_tabs { css, open_tab }
 import ../helpers {
-  days_later, discontinue, give_credit, overrule, read, rows, set_list_price, set_own_price,
+  days_later, discontinue, give_credit, insist, read, rows, set_list_price, set_own_price,
 }
 
 with test_tabs
@@ -66,8 +66,7 @@ test "nobody is charged for a day on which the bakery closed after the cutoffs" 
   monday = open_tab("/holidays")
   monday.click("Add a holiday")
   monday.type("First day", "2027-03-02")
-  monday.click(overrule)
-  monday.click("Overrule the cutoff")
+  insist(monday)
   tab = days_later(monday, 2, march)
   expect rows(tab, ".totals") == [
     "Café Alma | $71.30",

@@ -1,5 +1,5 @@
 import test_tabs { css, open_tab, wait }
-import ../helpers { overrule, read, take_call }
+import ../helpers { insist, read, take_call }
 
 with test_tabs
 
@@ -55,8 +55,7 @@ test "a dough that's changed after its cutoff says what it was" {
   tab = open_tab("/week")
   wait(1h)
   take_call(tab, "The Lark", "2027-03-03", "Seeded rye", "50")
-  tab.click(overrule)
-  tab.click("Overrule the cutoff")
+  insist(tab)
   expect read(tab, ".doughs small")[..2]
     == ["60 on 10 trays, for Wed, Mar 3", "Was 12 on 2 trays at the cutoff"]
 }
