@@ -176,7 +176,7 @@ test "with no room, a restore offers the text's download, and only a yes changes
   expect read(open_tab("/logbook"), "tbody td")[1] == "Wren"
 }
 
-test "a yes discards neither another text nor a book that another tab has saved meanwhile" {
+test "a yes to discarding unreadable text spares whatever another tab has saved meanwhile" {
   set_time_limit(120s)
   (tab, is_heard) = (open_torn(), each(true, false))
   if each(false, true) {
@@ -208,7 +208,7 @@ test "only a book that was saved is said to be restored" {
   expect tab.screen().contains("couldn't save the book") == is_full
 }
 
-test "a book that has always been readable has no such download" {
+test "the logbook offers no unreadable book if the saved one has always been readable" {
   tab = open_tab("/logbook")
   save_a_call(tab)
   tab.reload()
@@ -259,7 +259,7 @@ test "restoring and erasing warn of just the issued statements that would be los
   expect tab.is_visible("A fresh book")
 }
 
-test "a yes doesn't erase statements that were issued after the question" {
+test "a yes to an empty book doesn't erase statements that were issued after the question" {
   set_time_limit(120s)
   (tab, other) = (open_tab("/logbook"), open_tab("/statements"))
   tab.click("Start an empty book")

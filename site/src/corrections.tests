@@ -81,7 +81,7 @@ test "later changes leave an issued statement alone, and are corrections on the 
   expect read(statement("2027-03", 5, browser: "new"), ".statement") == number_11
 }
 
-test "setting the clock back into an issued month makes corrections too" {
+test "setting the clock back into an issued month makes corrections" {
   set_time_limit(240s)
   tab = with_february_issued()
   number_5 = read(statement("2027-02", 5), ".statement")

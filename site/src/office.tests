@@ -15,7 +15,7 @@ test "a save looks at the clock, in case the computer has slept through a cutoff
   expect slip(tab, "The Lark")[2..4] == ["2", "Seeded rye"]
 }
 
-test "Undo looks at the clock too" {
+test "Undo looks at the clock, in case the computer has slept through a cutoff" {
   tab = open_tab("/?date=2027-03-03")
   take_call(tab, "The Lark", "2027-03-03", "Seeded rye", "5")
   tab.click("Save")
@@ -25,7 +25,7 @@ test "Undo looks at the clock too" {
   expect tab.has_text(css(".toasts"), "can't be undone now")
 }
 
-test "so does saving a bread" {
+test "saving a bread looks at the clock, in case the computer has slept through a cutoff" {
   tab = open_tab("/breads")
   tab.click("Edit Country sourdough")
   tab.type("Pieces to a tray", "5")
@@ -88,7 +88,7 @@ test "after a save with the clock years ahead, a yes brings the book back to tod
   expect read(tab, ".tile .state")[..3] == ["Started", "3 of 7 started", "Open"]
 }
 
-test "a batch that was only shown as started stays started too, in a new tab as well" {
+test "a batch that was only shown as started stays so when the clock goes back, in any tab" {
   tab = open_tab("/?date=2027-03-03")
   shift_clock(tab, 3h)
   shift_clock(tab, 2h)
@@ -180,7 +180,7 @@ test "no form saves into a book that it hasn't shown, and each can be sent again
   expect not tab.is_visible("Save")
 }
 
-test "nor into a book that has replaced its own, where its ids mean something else" {
+test "no form saves into a book that has replaced its own, where its ids mean something else" {
   set_time_limit(120s)
   (tab, other) = (fill_in_form(each(Errand.all), "frozen"), open_tab("/"))
   other.click("Start your own book")

@@ -109,7 +109,7 @@ test "a pattern's form says what carries over" {
     }
 }
 
-test "it names the whole numbers that it leaves alone, and a replacement's own replacement" {
+test "a pattern's form names the whole numbers that it leaves alone, and each switch ahead" {
   set_time_limit(120s)
   tab = open_after(0s)
   enter_the_switch(tab)
@@ -194,7 +194,7 @@ test "a discontinuation can be called off until its cutoff, and the changes sinc
   expect explanation(tab, "2027-04-05", 12)[7..] == ["Croissant is kept after all", "12"]
 }
 
-test "at the cutoff it's refused, even from a form that was opened earlier" {
+test "calling off a discontinuation is refused at its cutoff, even in a form that was open" {
   set_time_limit(120s)
   tab = open_form_a_minute_early()
   Device.shift = until_cutoff
@@ -206,7 +206,7 @@ test "at the cutoff it's refused, even from a form that was opened earlier" {
   expect delivery(tab, kiosk, "2027-04-05") == "42 Cinnamon bun"
 }
 
-test "the form names the cafés that keep a whole number" {
+test "the form that calls off a discontinuation names the cafés that keep a whole number" {
   set_time_limit(120s)
   tab = open_after(0s)
   enter_the_switch(tab)
@@ -222,7 +222,7 @@ test "the form names the cafés that keep a whole number" {
     == ["20 Croissant, 12 Cinnamon bun", "20 Croissant, 25 Cinnamon bun"]
 }
 
-test "the logbook has both entries, and the bread can be discontinued again" {
+test "a discontinuation that's called off stays in the logbook, and can be entered again" {
   set_time_limit(120s)
   tab = open_after(0s)
   enter_the_switch(tab)
@@ -236,7 +236,7 @@ test "the logbook has both entries, and the bread can be discontinued again" {
     == ["20 Croissant, 12 Cinnamon bun", "20 Brioche roll, 12 Cinnamon bun"]
 }
 
-test "two tabs can't both call it off" {
+test "two tabs can't both call off the same discontinuation" {
   set_time_limit(120s)
   (tab, other) = (open_after(0s), open_tab("/breads"))
   enter_the_switch(tab)

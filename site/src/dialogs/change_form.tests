@@ -13,7 +13,7 @@ test "before an overrule, the form says what the café would still pay for" {
   expect read(tab, ".charged") == []
 }
 
-test "it says so of a Sunday holiday too, but not of a closing" {
+test "the form says what cafés would still pay for after a Sunday holiday, but not a closing" {
   tab = open_tab("/holidays")
   tab.click("Add a holiday")
   tab.type("First day", "2027-03-02")

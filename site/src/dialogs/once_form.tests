@@ -61,7 +61,7 @@ test "overruling a cutoff takes a yes to the very numbers, and is marked for the
   expect tab.is_visible("Changed after the cutoff.") and not tab.is_visible("Undo")
 }
 
-test "a yes that has lapsed overrules nothing" {
+test "a tick overrules nothing once the numbers that it was given to have changed" {
   tab = open_tab("/?date=2027-03-02")
   take_call(tab, "Café Alma", "2027-03-02", "Country sourdough", "7")
   tab.click(overrule)

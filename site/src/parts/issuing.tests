@@ -43,7 +43,7 @@ test "a question that's open in another tab can't issue the month again" {
   expect other.stored(:unsent, "order-book") == saved
 }
 
-test "nor does a yes issue statements that have changed since the question" {
+test "a yes doesn't issue statements that have changed since the question" {
   set_time_limit(120s)
   (tab, other) = (open_tab("/statements"), open_tab("/"))
   tab.click("Issue February 2027")

@@ -272,7 +272,7 @@ test "the statements add up to what's owed, and an issued one never changes" (st
   office.check()
 }
 
-test "and so they do when an issued month's last days are lived through again" (
+test "the statements add up when an issued month's last days are lived through again" (
   before: Steps,
   during: Steps,
   after: Steps,

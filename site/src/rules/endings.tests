@@ -73,7 +73,7 @@ test "an ending can be called off until the earliest cutoff of its first day" {
   expect not can_keep(book, product, closes_on, noon)
 }
 
-test "a replacement's replacement counts too, from the day when it takes over" {
+test "the cutoff of a replacement's replacement can stop an ending from being called off" {
   (takes_over, is_allowed) = each((monday + 3, false), (monday + 7, false), (monday + 8, true))
   var book = small_book()
   buns = book.add_product(book.product(rolls).recipe)

@@ -28,7 +28,7 @@ fn run_of(counts: [Count]) -> Run {
   Run { heading, first: 100, packed: pack(counts) }
 }
 
-test "counts that often repeat come back too" (drawn: List<Small>) {
+test "counts that often repeat come back from a run as they were" (drawn: List<Small>) {
   run = run_of(drawn.map(it => it))
   expect run.counts() == drawn.map(it => it) and run.last() == 99 + drawn.size
 }

@@ -24,7 +24,7 @@ test "a book is sound up to the limits of what a form can write" {
   )
 }
 
-test "an entry with an unknown id, a wild number or a bread that replaces itself is not" {
+test "an entry with an unknown id, a wild number or a bread that replaces itself isn't sound" {
   expect not is_sound_with(
     each(
       weekly(stranger, rolls, [1, 1, 1, 1, 1, 1, 1]),
@@ -52,7 +52,7 @@ test "an entry with an unknown id, a wild number or a bread that replaces itself
   )
 }
 
-test "nor is one that notes the cutoff of a bread that isn't there" {
+test "an entry that notes the cutoff of a bread that isn't there isn't sound" {
   text = json.encode(small_book()).replace(`"first_open":[`, `"first_open":[0,`)
   expect not is_sound(json.decode<Book>(text))
 }
