@@ -1,10 +1,12 @@
-import ./fixtures { holiday, lark, monday, morning, noon, once, pause, rolls, small_book }
-import ./fixtures { sourdough, week_of, weekly, wren }
+import ./fixtures {
+  holiday, lark, monday, morning, noon, old_version_pattern, once, pause, rolls, small_book,
+  sourdough, week_of, wren,
+}
 
 test "a new weekly pattern begins with each product's first open day" {
   var book = small_book()
-  book.write(weekly(lark, sourdough, [9, 9, 9, 9, 9, 9, 9]), morning)
-  book.write(weekly(lark, rolls, [9, 9, 9, 9, 9, 9, 9]), morning)
+  book.write(old_version_pattern(lark, sourdough, [9, 9, 9, 9, 9, 9, 9]), morning)
+  book.write(old_version_pattern(lark, rolls, [9, 9, 9, 9, 9, 9, 9]), morning)
   expect week_of(book, lark, sourdough) == [1, 2, 9, 9, 9, 9, 9]
   expect week_of(book, lark, rolls) == [10, 9, 9, 9, 9, 9, 9]
 }
@@ -59,7 +61,7 @@ test "a pause covers a product that's added later" {
   var book = small_book()
   book.write(pause(lark, monday + 4, monday + 5), morning)
   buns = book.add_product(book.product(rolls).recipe)
-  book.write(weekly(lark, buns, [1, 1, 1, 1, 1, 1, 1]), morning)
+  book.write(old_version_pattern(lark, buns, [1, 1, 1, 1, 1, 1, 1]), morning)
   expect week_of(book, lark, buns) == [0, 1, 1, 1, 0, 0, 1]
 }
 

@@ -1,8 +1,10 @@
 import ./days { Span }
 import ./drafts { once_change }
 import ./entry { Weekly, WeeklyLine }
-import ./fixtures { called_off, ending, lark, monday, morning, once, pause, rolls, rye, small_book }
-import ./fixtures { noon, sourdough, week_of, weekly, wren }
+import ./fixtures {
+  called_off, ending, lark, monday, morning, noon, old_version_pattern, once, pause, rolls, rye,
+  small_book, sourdough, week_of, wren,
+}
 
 test "a replacement takes over the weekly pattern and the one-time changes" {
   var book = small_book()
@@ -28,7 +30,7 @@ test "a replacement can be replaced in its turn" {
 test "paused, future and one-time orders are all affected" {
   var book = small_book()
   book.write(pause(lark, monday, monday + 99), morning)
-  book.write(weekly(lark, rye, [1, 0, 0, 0, 0, 0, 0], first: monday + 40), morning)
+  book.write(old_version_pattern(lark, rye, [1, 0, 0, 0, 0, 0, 0], first: monday + 40), morning)
   book.write(once(wren, rye, monday + 400, 5), morning)
   expect affected_orders(book, rye, monday + 2) == [
     Affected { customer: lark, week: [1, 0, 0, 0, 0, 0, 0], one_time_days: [] },
@@ -99,7 +101,7 @@ test "an ending is called off once, and the same one can then be entered again" 
 test "a pattern that an earlier version cut short at the switch goes on once that's called off" {
   var book = small_book()
   switch = ending(sourdough, monday + 4, [(lark, rolls)])
-  book.write(weekly(lark, sourdough, List.filled(7, 50), first: monday + 6), morning)
+  book.write(old_version_pattern(lark, sourdough, List.filled(7, 50), first: monday + 6), morning)
   book.write(switch, morning)
   days = Span { first: monday + 2, last: monday + 3 }
   lines = [sourdough, rolls].map(product => WeeklyLine { product, week: List.filled(7, 0), days })

@@ -7,6 +7,7 @@ import ./entry { Change, Count, CustomerId, Holiday, Once, OnceLine, Opening, Pa
 import ./entry { Credit, Ending, NewPrice, Replacement, Week, Weekly, WeeklyLine }
 import ./money { Price }
 import ./product { Cutoff, ProductId, Recipe }
+import ./revisions { revisions }
 
 pub const monday = 4
 pub const noon = 12 * 60
@@ -18,17 +19,46 @@ pub const sourdough = ProductId(0)
 pub const rolls = ProductId(1)
 pub const rye = ProductId(2)
 
-// As the form writes it, for all the days from `first` on.
+// As today's form writes it, for all the days from `first` on.
 pub fn pattern(customer: CustomerId, product: ProductId, week: Week, first: Day) -> Change {
   days = Span { first, last: last_day }
   :weekly(Weekly { customer, lines: [WeeklyLine { product, week, days, starts: first }] })
 }
 
 // As it was saved before patterns carried over. It only differs from `pattern` after an ending.
-pub fn weekly(customer: CustomerId, product: ProductId, week: Week, first: Day = 0) -> Change {
+pub fn old_version_pattern(
+  customer: CustomerId,
+  product: ProductId,
+  week: Week,
+  first: Day = 0,
+) -> Change {
   days = Span { first, last: last_day }
   :weekly(Weekly { customer, lines: [WeeklyLine { product, week, days }] })
 }
+
+const every_box: List<Int> = [0, 1, 2, 3, 4, 5, 6]
+
+// Goes through Lark's pattern form, typing the week's numbers into `boxes` and leaving the others
+// as they're shown. Returns false if the form has no row for that bread.
+pub fn enter_pattern(
+  edit book: Book,
+  product: ProductId,
+  week: Week,
+  start: Day,
+  boxes: [Int] = every_box,
+  replaces_later: Bool = false,
+  now: Stamp = morning,
+) -> Bool {
+  row = revisions(book, lark, start, now).first_where(it => it.product == product) else return false
+  var typed: Week = copy row.week
+  for box in boxes { typed[box] = week[box] }
+  lines = row.lines_for(book, typed, replaces_later)
+  book.write(:weekly(Weekly { customer: lark, lines }), now)
+  true
+}
+
+// The same number on every day.
+pub fn daily(count: Count) -> Week { List.filled(7, count) }
 
 pub fn once(customer: CustomerId, product: ProductId, day: Day, quantity: Count?) -> Change {
   :once(Once { customer, day, lines: [OnceLine { product, quantity }] })
@@ -70,9 +100,9 @@ pub fn small_book() -> Book {
   }
 
   long_ago = Stamp { day: -20, minute: 0 }
-  book.write(weekly(lark, sourdough, [1, 2, 3, 4, 5, 6, 7]), long_ago)
-  book.write(weekly(lark, rolls, [10, 10, 10, 10, 10, 20, 0]), long_ago)
-  book.write(weekly(wren, sourdough, [8, 8, 8, 8, 8, 0, 0]), long_ago)
+  book.write(old_version_pattern(lark, sourdough, [1, 2, 3, 4, 5, 6, 7]), long_ago)
+  book.write(old_version_pattern(lark, rolls, [10, 10, 10, 10, 10, 20, 0]), long_ago)
+  book.write(old_version_pattern(wren, sourdough, [8, 8, 8, 8, 8, 0, 0]), long_ago)
   book
 }
 

@@ -1,8 +1,7 @@
-import ./entry { Week }
-import ./fixtures { ending, lark, monday, morning, once, pattern, rolls, rye, small_book }
-import ./fixtures { sourdough, week_of, weekly, wren }
-
-fn daily(count: Count) -> Week { List.filled(7, count) }
+import ./fixtures {
+  daily, ending, lark, monday, morning, old_version_pattern, once, pattern, rolls, rye, small_book,
+  sourdough, week_of, wren,
+}
 
 test "a pattern of either bread carries over, but only for a café with a replacement" {
   var book = small_book()
@@ -43,8 +42,8 @@ test "a pattern between two switches stands for the first bread, and the second 
 test "a pattern that was saved before they carried over still doesn't" {
   var book = small_book()
   book.write(ending(sourdough, monday + 4, [(lark, rolls)]), morning)
-  book.write(weekly(lark, sourdough, daily(0), first: monday + 2), morning)
+  book.write(old_version_pattern(lark, sourdough, daily(0), first: monday + 2), morning)
   expect week_of(book, lark, rolls) == [10, 10, 10, 10, 15, 26, 7]
-  book.write(weekly(lark, rolls, daily(1), first: monday + 2), morning)
+  book.write(old_version_pattern(lark, rolls, daily(1), first: monday + 2), morning)
   expect week_of(book, lark, rolls) == [10, 10, 1, 1, 1, 1, 1]
 }

@@ -149,7 +149,7 @@ fn change_for(call: Call, today: Int) -> Change {
   yesterday = today - 1
   match call {
     :weekly(who, what, from, count) => {
-      fixtures.weekly(
+      fixtures.old_version_pattern(
         CustomerId(who),
         ProductId(what),
         [count, 0, count, 1, count, 2, 3],

@@ -1,27 +1,15 @@
 import ./entry { Weekly }
-import ./fixtures { ending, holiday, lark, monday, morning, pattern, rolls, small_book, sourdough }
-import ./fixtures { week_of, weekly }
+import ./fixtures {
+  ending, enter_pattern, holiday, lark, monday, morning, old_version_pattern, pattern, rolls,
+  small_book, sourdough, week_of,
+}
 
 const ones: Week = [1, 1, 1, 1, 1, 1, 1]
-
-fn revise(
-  edit book: Book,
-  product: ProductId,
-  week: Week,
-  start: Day,
-  replaces_later: Bool = false,
-  now: Stamp = morning,
-) {
-  shown = revisions(book, lark, start, now).first_where(it => it.product == product)
-    else panic("the form has that bread")
-  lines = shown.lines_for(book, week, replaces_later)
-  book.write(:weekly(Weekly { customer: lark, lines }), now)
-}
 
 test "a correction keeps a replacement that's on its way, even with the tick" {
   var book = small_book()
   book.write(ending(sourdough, monday + 7, [(lark, rolls)]), morning)
-  revise(edit book, rolls, ones, monday, replaces_later: each(false, true))
+  expect enter_pattern(edit book, rolls, ones, monday, replaces_later: each(false, true))
   expect week_of(book, lark, rolls) == [10, 1, 1, 1, 1, 1, 1]
   expect week_of(book, lark, rolls, first: monday + 7) == [2, 3, 4, 5, 6, 7, 8]
 }
@@ -32,10 +20,10 @@ test "a whole number is a plan, even if it's the café's own number, and only th
     each((false, [10, 10, 10, 10, 10, 20, 0]), (true, [2, 3, 4, 5, 6, 7, 8]))
   var book = small_book()
   book.write(ending(sourdough, monday + 7, [(lark, rolls)]), morning)
-  revise(edit book, rolls, own, monday + 14)
+  expect enter_pattern(edit book, rolls, own, monday + 14)
   expect revisions(book, lark, monday, morning)[1].later
     == [Planned { from: monday + 14, week: own }]
-  revise(edit book, rolls, ones, monday + 2, replaces_later: replaces_later)
+  expect enter_pattern(edit book, rolls, ones, monday + 2, replaces_later: replaces_later)
   expect week_of(book, lark, rolls, first: monday + 14) == expected
 }
 
@@ -52,7 +40,7 @@ test "a line that an earlier version cut short at the switch isn't taken for a p
 
   book.write(:weekly(Weekly { customer: lark, lines: [line] }), morning)
   expect week_of(book, lark, rolls, first: monday + 7) == [11, 12, 13, 14, 15, 26, 7]
-  revise(edit book, product, ones, monday + 3)
+  expect enter_pattern(edit book, product, ones, monday + 3)
   expect week_of(book, lark, rolls, first: monday + 7) == expected
 }
 
@@ -60,7 +48,7 @@ test "a pattern that's too late for the old bread can be in time for its replace
   var book = small_book()
   book.write(ending(sourdough, monday + 2, [(lark, rolls)]), morning)
   evening = Stamp { day: monday, minute: 18 * 60 }
-  revise(edit book, sourdough, ones, monday + 1, now: evening)
+  expect enter_pattern(edit book, sourdough, ones, monday + 1, now: evening)
   expect week_of(book, lark, sourdough) == [1, 2, 0, 0, 0, 0, 0]
   expect week_of(book, lark, rolls) == [10, 10, 11, 11, 11, 21, 1]
   expect revisions(book, lark, monday + 1, evening).map(it => (it.week, it.later.size))[..2]
@@ -87,7 +75,10 @@ test "changing one box asks for that number on its own days, and for nothing on 
   long_ago = Stamp { day: -10, minute: 0 }
   book.write(holiday(monday + festival, monday + festival, :like_sunday), long_ago)
   for index, offset in earlier_starts {
-    book.write(weekly(lark, sourdough, List.filled(7, index), first: monday + offset), long_ago)
+    book.write(
+      old_version_pattern(lark, sourdough, List.filled(7, index), first: monday + offset),
+      long_ago,
+    )
   }
 
   (from, evening) = (monday + start, Stamp { day: monday, minute: 18 * 60 })
@@ -111,9 +102,9 @@ test "changing one box asks for that number on its own days, and for nothing on 
 test "a number that was too late stays so, even if a Sunday holiday hides it from the next edit" {
   var book = small_book()
   tuesday = monday + 1
-  revise(edit book, sourdough, [1, 30, 3, 4, 5, 6, 7], tuesday)
+  expect enter_pattern(edit book, sourdough, [1, 30, 3, 4, 5, 6, 7], tuesday)
   book.write(holiday(tuesday, tuesday, :like_sunday), morning, overrules: true)
-  revise(edit book, sourdough, [1, 30, 3, 4, 50, 6, 7], tuesday)
+  expect enter_pattern(edit book, sourdough, [1, 30, 3, 4, 50, 6, 7], tuesday)
   book.write(holiday(tuesday, tuesday, :as_usual), morning, overrules: true)
   expect week_of(book, lark, sourdough) == [1, 2, 3, 4, 50, 6, 7]
 }

@@ -1,7 +1,9 @@
 import json
 import ./days { last_day }
-import ./fixtures { ending, holiday, lark, monday, morning, once, pause, rolls, small_book }
-import ./fixtures { credited, priced, sourdough, weekly }
+import ./fixtures {
+  credited, ending, holiday, lark, monday, morning, old_version_pattern, once, pause, priced, rolls,
+  small_book, sourdough,
+}
 
 const stranger = CustomerId(2)
 const pie = ProductId(3)
@@ -13,7 +15,7 @@ fn is_sound_with(change: Change) -> Bool {
 test "a book is sound up to the limits of what a form can write" {
   expect is_sound_with(
     each(
-      weekly(lark, rolls, [0, 0, 0, 0, 0, 0, 3 * 9999]),
+      old_version_pattern(lark, rolls, [0, 0, 0, 0, 0, 0, 3 * 9999]),
       once(lark, rolls, monday, 9999),
       pause(lark, monday, last_day),
       holiday(monday, monday, :closed),
@@ -27,9 +29,9 @@ test "a book is sound up to the limits of what a form can write" {
 test "an entry with an unknown id, a wild number or a bread that replaces itself isn't sound" {
   expect not is_sound_with(
     each(
-      weekly(stranger, rolls, [1, 1, 1, 1, 1, 1, 1]),
-      weekly(lark, pie, [1, 1, 1, 1, 1, 1, 1]),
-      weekly(lark, rolls, [0, 0, 0, 0, 0, 0, 3 * 9999 + 1]),
+      old_version_pattern(stranger, rolls, [1, 1, 1, 1, 1, 1, 1]),
+      old_version_pattern(lark, pie, [1, 1, 1, 1, 1, 1, 1]),
+      old_version_pattern(lark, rolls, [0, 0, 0, 0, 0, 0, 3 * 9999 + 1]),
       once(stranger, rolls, monday, 1),
       once(lark, pie, monday, 1),
       once(lark, rolls, monday, 10_000),

@@ -1,6 +1,6 @@
 import ./days { Stamp }
 import ./fixtures {
-  ending, lark, monday, morning, once, pause, rolls, small_book, sourdough, weekly,
+  ending, lark, monday, morning, old_version_pattern, once, pause, rolls, small_book, sourdough,
 }
 
 fn outline(book: Book, cell: Cell) -> List<(Timing, Int)> {
@@ -18,7 +18,7 @@ test "a story has the entries that matter, and ends with what's delivered" {
 
 test "a replaced pattern is left out, and a replacement is told" {
   var book = small_book()
-  book.write(weekly(lark, rolls, [3, 3, 3, 3, 3, 3, 3]), morning)
+  book.write(old_version_pattern(lark, rolls, [3, 3, 3, 3, 3, 3, 3]), morning)
   book.write(ending(sourdough, monday + 2, [(lark, rolls)]), morning)
   cell = Cell { customer: lark, product: rolls, day: monday + 3 }
   expect outline(book, cell) == [(:in_time, 3), (:in_time, 7)]
@@ -31,7 +31,7 @@ test "an entry from after the day is told only if it counts, as for a bread that
 
   // The book has been set back since.
   buns = book.add_product(book.product(rolls).recipe)
-  book.write(weekly(lark, buns, [3, 3, 3, 3, 3, 3, 3]), morning)
+  book.write(old_version_pattern(lark, buns, [3, 3, 3, 3, 3, 3, 3]), morning)
   expect outline(book, Cell { customer: lark, product: buns, day: monday + 3 })
     == [(:in_time, 0), (:in_time, 0)]
 }

@@ -1,11 +1,12 @@
 // Draws histories in which breads are discontinued ahead, and compares each with one that has to
 // give the same deliveries.
 import ./book { Book }
-import ./entry { Change, Opening, Week, Weekly }
-import ./fixtures { ending, holiday, lark, monday, morning, once, pause, rolls, rye, small_book }
-import ./fixtures { called_off, sourdough }
+import ./entry { Change, Opening }
+import ./fixtures {
+  called_off, daily, ending, enter_pattern, holiday, lark, monday, morning, once, pause, rolls, rye,
+  small_book, sourdough,
+}
 import ./product { ProductId }
-import ./revisions { revisions }
 
 // Every bread is still open on this day, and the others are counted from it.
 const first = monday + 2
@@ -42,34 +43,13 @@ fn endings_for(switches: Switches) -> List<Change> {
   }
 }
 
-// As in the form, with `count` typed into each of `boxes`.
-fn enter_pattern(
-  edit book: Book,
-  product: ProductId,
-  start: Int,
-  boxes: [Int],
-  count: Int,
-  replaces_later: Bool = false,
-) {
-  shown = revisions(book, lark, start, morning).first_where(it => it.product == product) else return
-  var week: Week = copy shown.week
-  for box in boxes { week[box] = count }
-  lines = shown.lines_for(book, week, replaces_later)
-  book.write(:weekly(Weekly { customer: lark, lines }), morning)
-}
-
 // Its patterns start on `earliest` or later. No two of their sums are alike, since a pattern that
 // only repeats the numbers before it isn't a plan.
 fn run(edit book: Book, errands: [Errand], earliest: Int, scale: Int) {
   for index, errand in errands {
     match errand {
-      :pattern(what, day) => enter_pattern(
-        edit book,
-        ProductId(what),
-        earliest + day,
-        [0, 1, 2, 3, 4, 5, 6],
-        scale << index,
-      )
+      :pattern(what, day) =>
+        _ = enter_pattern(edit book, ProductId(what), daily(scale << index), earliest + day)
       :call(what, day, count) =>
         book.write(once(lark, ProductId(what), first + 3 + day, count), morning)
       :pause(day, is_away) =>
@@ -107,7 +87,14 @@ test "a pattern that starts before a switch gives the same, whichever was entere
     run(edit book, earlier, first, 1000)
     for is_first_turn in [true, false] {
       if is_first_turn == is_pattern_first {
-        enter_pattern(edit book, product, starts, boxes + [0], 100, replaces_later)
+        _ = enter_pattern(
+          edit book,
+          product,
+          daily(100),
+          starts,
+          boxes: boxes + [0],
+          replaces_later: replaces_later,
+        )
       } else {
         for change in endings_for(switches) { book.write(change, morning) }
         run(edit book, between, max(day, other), 1_000_000)
@@ -158,8 +145,8 @@ test "a whole number stays when its switch is called off, with a later pattern b
   switch = ending(sourdough, first + 1, [(lark, rolls)])
   book.write(switch, morning)
   book.write(once(lark, rolls, first + 2, 50), morning)
-  enter_pattern(edit book, rolls, first + 3, [0, 1, 2, 3, 4, 5, 6], 25)
-  enter_pattern(edit book, rolls, first, [0, 1, 2, 3, 4, 5, 6], 3)
+  expect enter_pattern(edit book, rolls, daily(25), first + 3)
+  expect enter_pattern(edit book, rolls, daily(3), first)
   :ending(ended) = switch else panic("that's an ending")
   expect whole_numbers(book, ended, lark) == [
     WholeNumber { product: rolls, day: first + 2, amount: :once(50) },
