@@ -141,7 +141,7 @@ It's proved that without the tick, a new pattern stops before the first plan tha
 
 **What's saved can be read again.** It's proved that no amendment before the last week of the year 9999 makes a book fail the check on reading, because each change is given that check as it's saved. The trip through JSON is only tested.
 
-The quantities are also compared with two separate models, on generated histories. One has the patterns and late changes of earlier versions too, and is what checks that an old book keeps its quantities. test/print.py checks that dark mode changes no screen's printout, and test/print_button.py presses each **Print** button with Chromium's own preview. test/large.py issues two years of statements at full size, counts a printout's sheets, and restores backups over damaged books. A book from a backup or from storage is checked as it's read, for unknown ids and wild numbers, but its history is taken as it is.
+The quantities are also compared with two separate models, on generated histories. One has the patterns and late changes of earlier versions too, and is what checks that an old book keeps its quantities. test/print_dark_mode.py checks that dark mode changes no screen's printout, and test/print_button.py presses each **Print** button with Chromium's own preview. test/large.py issues two years of statements at full size and counts a printout's sheets, and test/damaged_books.py restores backups over damaged books. A book from a backup or from storage is checked as it's read, for unknown ids and wild numbers, but its history is taken as it is.
 
 ## Other things to know
 

@@ -7,7 +7,7 @@ import sys
 import time
 
 sys.dont_write_bytecode = True
-from large import expect, run_checks
+from support.checks import expect, run_checks
 
 # Unlike --headless, this keeps the preview, and still needs no display.
 WITH_PREVIEW = "--ozone-platform=headless --no-first-run"
