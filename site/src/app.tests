@@ -25,6 +25,22 @@ test "a date that makes no sense shows today, and an unknown address says so" {
   expect open_tab("/pies").is_visible("Go to today's deliveries")
 }
 
+test "each list of an empty book says that it's empty" {
+  set_time_limit(120s)
+  tab = open_tab("/")
+  tab.click("Start your own book")
+  tab.click("Erase and start")
+  for (screen, message) in [
+    ("Cafés", "There are no cafés yet."),
+    ("Breads", "There are no breads yet."),
+    ("Holidays", "No holiday is coming up."),
+    ("Logbook", "Nothing has been entered yet."),
+  ] {
+    tab.click(screen)
+    expect tab.is_visible(message)
+  }
+}
+
 test "going back closes a dialog" {
   tab = open_tab("/")
   tab.click("Holidays")

@@ -155,6 +155,24 @@ test "the logbook discards unreadable text after a yes, and keeps the book that'
   expect not tab.is_visible(unread_button) and (read(tab, "tbody td")[2] == the_call) == has_call
 }
 
+test "Escape and Enter both keep unreadable text, and a yes leaves the plain sample" {
+  set_time_limit(120s)
+  tab = open_torn()
+  for key in ["escape", "enter"] {
+    tab.click(discard_button)
+    expect tab.is_visible("Discard the unreadable book?")
+    tab.press(key)
+    expect not tab.is_visible("Discard the unreadable book?") and download_unread(tab) == "torn"
+  }
+
+  tab.click(discard_button)
+  tab.click("Discard it")
+  expect tab.is_visible("Discarded the unreadable book.")
+  tab.reload()
+  expect tab.is_visible("Start your own book") and tab.count(css(".alert")) == 0
+  expect not tab.is_visible(unread_button)
+}
+
 test "with no room, a restore offers the text's download, and only a yes changes anything" {
   set_time_limit(120s)
   (tab, has_unsaved_call) = (open_torn(), each(false, true))

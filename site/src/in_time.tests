@@ -25,6 +25,13 @@ fn save_in_time(tab: BrowserTab) {
   tab.click("Save")
 }
 
+// It's a closing, unless the form is changed before it's saved.
+fn add_holiday(tab: BrowserTab, date: Str) {
+  tab.click("Holidays")
+  tab.click("Add a holiday")
+  tab.type("First day", date)
+}
+
 fn remove_holiday(tab: BrowserTab, day: Str) {
   tab.click("Holidays")
   tab.click("Remove the holiday on {day}")
@@ -98,4 +105,57 @@ test "a pause warns that it cancels a started day's call for nothing" {
   insist(tab)
   pause_kiosk(tab, "2027-03-02")
   expect read(tab, ".lost") == ["Station Kiosk, Tue, Mar 2: 0 × Croissant"]
+}
+
+test "a started day for which a pattern was too late keeps its older Sunday number" {
+  set_time_limit(120s)
+  tab = open_after(6h)
+  edit_pattern(tab, kiosk, "2027-03-02", "Croissant", ["Tuesday"], "30")
+  tab.click("Save what's in time")
+  expect tab.is_visible("Noted. What had been started stays as it was.")
+  edit_pattern(tab, kiosk, "2027-03-02", "Croissant", ["Sunday"], "9")
+  save_in_time(tab)
+  tab.click("Logbook")
+  expect read(tab, "tbody td").chunks(4).map(row => row[2])[..2] == [
+    "Weekly from Wed, Mar 3. Croissant: Mon 20, Tue 30, Wed–Fri 20, Sat 10, Sun 9.",
+    "Weekly from Tue, Mar 2. Croissant: Mon 20, Tue 30, Wed–Fri 20, Sat 10. Missed a cutoff",
+  ]
+  add_holiday(tab, "2027-03-02")
+  tab.click("Cafés get their Sunday orders")
+  insist(tab)
+  expect ["2027-03-02", "2027-03-07"].map(date => delivery(tab, kiosk, date))
+    == ["0 Croissant, 0 Cinnamon bun", "9 Croissant"]
+}
+
+test "a reopened day is charged as canceled late just if the café paused before the closing" {
+  set_time_limit(120s)
+  is_paused_first = each(false, true)
+  tab = open_after(8h)
+  if is_paused_first {
+    pause_kiosk(tab, "2027-03-02")
+    insist(tab)
+  }
+
+  add_holiday(tab, "2027-03-02")
+  insist(tab)
+  if not is_paused_first {
+    pause_kiosk(tab, "2027-03-02")
+    save_in_time(tab)
+  }
+
+  remove_holiday(tab, "Tue, Mar 2")
+  insist(tab)
+
+  Device.shift = 2 * 24h
+  statement = open_tab("/statements?month=2027-03&cafe=5")
+  monday: List<Text> = [
+    "Mon, Mar 1 | Croissant | Delivered | 20 | $1.45 | $29.00",
+    "Mon, Mar 1 | Cinnamon bun | Delivered | 12 | $1.75 | $21.00",
+  ]
+  tuesday: List<Text> = [
+    "Tue, Mar 2 | Croissant | Canceled late | 20 | $1.45 | $29.00",
+    "Tue, Mar 2 | Cinnamon bun | Canceled late | 12 | $1.75 | $21.00",
+  ]
+  expect rows(statement, ".lines") == if is_paused_first { monday + tuesday } else { monday }
+  expect read(statement, ".due") == [if is_paused_first { "Total $100.00" } else { "Total $50.00" }]
 }

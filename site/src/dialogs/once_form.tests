@@ -1,7 +1,13 @@
-import test_tabs { css, open_tab, wait }
-import ../helpers { insist, overrule, read, save_a_call, slip, take_call }
+import test_tabs { BrowserTab, css, open_tab, wait }
+import ../helpers { delivery, insist, kiosk, overrule, read, save_a_call, slip, take_call }
 
 with test_tabs
+
+// One bread's trays and pieces, from the day's bake list.
+fn trays(tab: BrowserTab, bread: Str) -> List<Text> {
+  at = read(tab, ".bake h3").find(bread) else panic("that bread is baked")
+  read(tab, ".bake .count > *")[2 * at..2 * at + 2]
+}
 
 test "a call in time changes one day, is saved, and leaves the next week alone" {
   tab = open_tab("/?date=2027-03-03")
@@ -16,6 +22,16 @@ test "a call in time changes one day, is saved, and leaves the next week alone" 
   tab.click("A week later")
   expect slip(tab, "Café Alma")
     == ["6", "Country sourdough", "18", "Croissant", "8", "Cinnamon bun"]
+}
+
+test "a call can take another tray, and leaves the pattern for later weeks" {
+  tab = open_tab("/?date=2027-03-04")
+  expect trays(tab, "Croissant") == ["3 trays of 15", "38 + 7 spare"]
+  take_call(tab, kiosk, "2027-03-04", "Croissant", "30")
+  tab.click("Save")
+  expect slip(tab, kiosk)[..3] == ["30", "Croissant", "One time, usually 20"]
+  expect trays(tab, "Croissant") == ["4 trays of 15", "48 + 12 spare"]
+  expect delivery(tab, kiosk, "2027-03-18") == "20 Croissant, 12 Cinnamon bun"
 }
 
 test "a late call alters only what's still open, and the slip says so" {

@@ -160,3 +160,17 @@ test "a pattern that was only held up by a cutoff isn't a plan" {
   expect croissants(tab, ["2027-03-05", "2027-03-09", "2027-03-02"]) == ["7", "30", "20"]
   expect slip(tab, kiosk)[2] == "Asked for 30 too late"
 }
+
+test "the form names a plan that repeats the numbers before it, which the café's screen leaves out" {
+  set_time_limit(120s)
+  tab = open_tab("/")
+  for date in ["2027-04-05", "2027-03-15"] { save_croissants(tab, date, "Monday", "40") }
+  expect read(tab, ".planned li") == ["From Mon, Mar 15, Croissant: Mon 40, Tue–Fri 20, Sat 10"]
+  type_croissants(tab, "2027-03-08", "Monday", "25")
+  expect read(tab, ".plan") == [
+    "Croissant is planned to change on Mon, Mar 15, to Mon 40, Tue–Fri 20, Sat 10.",
+    "Croissant is planned to change on Mon, Apr 5, to Mon 40, Tue–Fri 20, Sat 10.",
+  ]
+  tab.click("Save")
+  expect croissants(tab, ["2027-03-08", "2027-03-15", "2027-04-05"]) == ["25", "40", "40"]
+}
