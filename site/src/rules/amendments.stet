@@ -2,8 +2,9 @@
 import ./billing
 import ./book { Book, Customer }
 import ./days { Day, Stamp, last_day }
-import ./entry { Cell, Change, CustomerId, Entry, Reading }
+import ./entry { Cell, Change, CustomerId, Entry }
 import ./issues { issued }
+import ./lateness { Reading }
 import ./our_details { Details }
 import ./product { ProductId, Recipe }
 import ./readings { notes_hold }

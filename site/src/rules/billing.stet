@@ -2,8 +2,9 @@
 import ./book { Book }
 import ./charges { charged }
 import ./days { Day, Stamp, date_of, days_of }
-import ./entry { Cell, Change, Count, Credit, Reading }
+import ./entry { Cell, Change, Count, Credit }
 import ./issues { Issue, Issued, is_never_billed, issued, next_month }
+import ./lateness { Reading }
 import ./months { Bills, draft }
 import ./runs { runs_of }
 

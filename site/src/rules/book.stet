@@ -1,7 +1,8 @@
 // The order book. Its fields can only be changed here, so its claims hold whatever the page does.
 import json { Json }
 import ./days { Day, Span, Stamp, last_day }
-import ./entry { Cell, Change, Count, CustomerId, Ending, Entry, Reading }
+import ./entry { Cell, Change, Count, CustomerId, Ending, Entry }
+import ./lateness { Reading }
 import ./makeup { Makeup, resolve, resolved }
 import ./order { Order }
 import ./our_details { Details }

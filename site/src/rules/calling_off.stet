@@ -49,7 +49,7 @@ proof fn leaving_out(
       leaving_out(earlier, ending, cell, also(more, it), also(fewer, it))
     }
 
-    if replaced_cell(last, :delivered, cell) is some((replaced, _)) {
+    if replaced_cell(last, cell) is some((replaced, _)) {
       leaving_out(earlier, ending, replaced, more, fewer)
     }
 

@@ -2,6 +2,7 @@
 import ./book { Book }
 import ./days { Day }
 import ./entry { Cell, Count, Credit, Entry }
+import ./lateness { arrival, readings_may_differ }
 import ./makeup { readings_agree, resolve }
 
 pub data Charged { delivered: Count, canceled_late: Count }
@@ -29,7 +30,7 @@ pub fn charged(book: Book, cell: Cell) -> Charged {
 
 // `entries` are those that concern the cell's customer on its day.
 pub fn charged_by(entries: [Entry], cell: Cell) -> Charged {
-  if not entries.any(entry => entry.may_be_late(cell.day)) {
+  if not readings_may_differ(entries, cell.day) {
     proof readings_agree(entries, :at_cutoff, cell, [])
   }
 
@@ -37,7 +38,7 @@ pub fn charged_by(entries: [Entry], cell: Cell) -> Charged {
   delivered = order.quantity(cell.day)
 
   // A closing counts for an order that it stopped, even if the bakery has been reopened since.
-  if not entries.any(entry => entry.may_be_late(cell.day))
+  if not readings_may_differ(entries, cell.day)
       or order.opening == :closed
       or is_closed(entries, cell.day) {
     return Charged { delivered, canceled_late: 0 }
@@ -50,7 +51,7 @@ pub fn charged_by(entries: [Entry], cell: Cell) -> Charged {
 
 // It leaves out what was entered after the day had passed.
 pub fn applied(entries: [Entry], cell: Cell) -> List<Entry> {
-  entries.filter(entry => entry.counts(:asked, cell.product, cell.day))
+  entries.filter(entry => arrival(entry, cell.product, cell.day) != :out_of_reach)
 }
 
 // Whether the order was closed when it was last altered. If it has been paused and reopened since,
@@ -58,7 +59,10 @@ pub fn applied(entries: [Entry], cell: Cell) -> List<Entry> {
 fn was_left_closed(entries: [Entry], cell: Cell) -> Bool {
   var order = resolve(entries, :delivered, cell).order()
   for at, entry in reverse entries {
-    if entry.is_in_time(cell.product, cell.day) or not entry.may_hold(cell.day) { break }
+    if arrival(entry, cell.product, cell.day) != :after_cutoff or not entry.is_late_only_if_listed {
+      break
+    }
+
     earlier = resolve(entries[..at], :delivered, cell).order()
     if earlier.quantity(cell.day) != order.quantity(cell.day) { break }
     order = earlier

@@ -8,6 +8,7 @@ import ./charges { Credited, applied, charged, credit_for, credits, is_closed }
 import ./days { Day, Span, days_of }
 import ./entry { Cell, Change, CustomerId, Entry }
 import ./issues { Issue }
+import ./lateness { arrival }
 import ./money { Price }
 import ./product { ProductId }
 import ./promises { Occasion }
@@ -94,7 +95,7 @@ pub proof fn other_entries_leave_the_pieces(at: Occasion, change: Change, cell: 
     prove after.makeup_in(cell, :delivered) == at.book.makeup_in(cell, :delivered)
     prove after.makeup_in(cell, :at_cutoff) == at.book.makeup_in(cell, :at_cutoff)
     prove is_closed(entries, cell.day) == is_closed(before, cell.day)
-    prove not added.counts(:asked, cell.product, cell.day)
+    prove arrival(added, cell.product, cell.day) == :out_of_reach
     prove applied(entries, cell) == applied(before, cell)
   }
 }

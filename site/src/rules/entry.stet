@@ -1,5 +1,6 @@
-// The book is a list of entries, which is only ever added to. Each one notes which batches had been
-// started when it was written, so what it applies to is settled from then on.
+// The book is a list of entries. None is ever edited, though Undo can take the last one away. Each
+// notes which batches had been started when it was written, so what it applies to is settled from
+// then on, by the rule in lateness.stet.
 import json { Json }
 import ./days { Day, Span, Stamp, last_day }
 import ./issues { Issue }
@@ -160,34 +161,8 @@ pub data Entry {
 // Every entry has this field, and the browser's room is limited.
 pub Entry is Json { is_late_only_if_listed as "listed" }
 
-// Three ways to read the book, which differ only in what they make of a change that came late.
-pub type Reading =
-  | at_cutoff  // What the bakers were told to start.
-  | delivered  // What goes out, with the changes that overruled a cutoff or altered no quantity.
-  | asked      // What would go out if there were no cutoffs.
-
-pub fn Entry.is_in_time(self, product: ProductId, day: Day) -> Bool {
+pub fn Entry.is_before_cutoff(self, product: ProductId, day: Day) -> Bool {
   // A product that was added later had no batch under way.
   first_open = @first_open.get(Int(product)) else return true
   day >= first_open
-}
-
-// Whether it was written between some cutoff for this day and the day's end.
-pub fn Entry.may_be_late(self, day: Day) -> Bool {
-  @written.day <= day and @first_open.any(first => day < first)
-}
-
-// Whether it holds for a started order on this day, provided that it alters no quantity.
-pub fn Entry.may_hold(self, day: Day) -> Bool {
-  @is_late_only_if_listed and day >= @written.day and @change is not :ending(_) | :called_off(_)
-}
-
-// Whether it applies, whatever it does to the quantity.
-pub fn Entry.counts(self, reading: Reading, product: ProductId, day: Day) -> Bool {
-  if @is_in_time(product, day) { return true }
-
-  // An ending moves orders between batches with different cutoffs, so it never overrules one. Nor
-  // does calling it off.
-  if day < @written.day or @change is :ending(_) | :called_off(_) { return false }
-  reading == :asked or (reading == :delivered and @overrules)
 }

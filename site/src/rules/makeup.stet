@@ -1,6 +1,7 @@
 // Works out what an order is made up of, by applying the entries oldest first.
 import ./days { Day, Weekday }
-import ./entry { Cell, Change, Count, Ending, Entry, Opening, Reading, Weekly, WeeklyLine }
+import ./entry { Cell, Change, Count, Ending, Entry, Opening, Weekly, WeeklyLine }
+import ./lateness { Reading, applies, readings_may_differ }
 import ./order { Order }
 import ./product { ProductId }
 import ./shares { Share, moved, patterned }
@@ -162,38 +163,41 @@ pub fn Makeup.plus(take self, other: Makeup, from: Day, day: Day) -> Makeup {
 }
 
 // The cell whose order this entry moves into the given one, if it does that, and from which day.
-pub fn replaced_cell(entry: Entry, reading: Reading, cell: Cell) -> (Cell, Day)? {
+pub fn replaced_cell(entry: Entry, cell: Cell) -> (Cell, Day)? {
   :ending(ending) = entry.change else return none
   if ending.replacement_for(cell.customer) != cell.product { return none }
-  if not entry.counts(reading, ending.product, cell.day) { return none }
+  if not entry.is_before_cutoff(ending.product, cell.day) { return none }
   (Cell { ..cell, product: ending.product }, ending.from)
 }
 
-fn is_passed_over(entry: Entry, reading: Reading, cell: Cell, without: [Ending]) -> Bool {
-  not entry.counts(reading, cell.product, cell.day)
-    or (entry.change is :ending(ending) and without.has(ending))
+pub fn Makeup.keeps_quantity(self, change: Change, day: Day, without: [Ending]) -> Bool {
+  @after(change, day, change.continued(without)).order().quantity(day) == @order().quantity(day)
 }
 
-// A form lists a started order as too late just if the change would alter its quantity. If it
-// wouldn't, as on a closed day, the change is in time, and a later overrule may uncover it.
-pub fn Makeup.is_unlisted(self, entry: Entry, day: Day, without: [Ending] = []) -> Bool {
-  claim result == @holds(entry, :delivered, day, without)
+// What `lateness.applies` works out, in other words, and in a form in which a sum can't overflow.
+pub spec fn Makeup.holds(
+  self,
+  entry: Entry,
+  reading: Reading,
+  cell: Cell,
+  without: [Ending],
+) -> Bool {
+  (change, day) = (entry.change, cell.day)
+  if change is :ending(ending) and without.has(ending) { return false }
+  if entry.is_before_cutoff(cell.product, day) { return true }
+  if reading == :at_cutoff or day < entry.written.day or change is :ending(_) | :called_off(_) {
+    return false
+  }
 
-  entry.may_hold(day)
-    and @after(entry.change, day, entry.change.continued(without)).order().quantity(day)
-      == @order().quantity(day)
-}
-
-// The same for claims, in which a sum can't overflow. It's no part of what stood at the cutoff.
-spec fn Makeup.holds(self, entry: Entry, reading: Reading, day: Day, without: [Ending]) -> Bool {
-  reading != :at_cutoff
-    and entry.may_hold(day)
-    and @after(entry.change, day, entry.change.continued(without)).quantity(day) == @quantity(day)
+  reading == :asked
+    or entry.overrules
+    or (entry.is_late_only_if_listed
+      and @after(change, day, change.continued(without)).quantity(day) == @quantity(day))
 }
 
 pub fn called_off(entry: Entry, cell: Cell) -> Ending? {
   :called_off(ending) = entry.change else return none
-  if entry.is_in_time(cell.product, cell.day) { ending } else { none }
+  if entry.is_before_cutoff(cell.product, cell.day) { ending } else { none }
 }
 
 // A proof's own lists have no limit, so `resolved` has this one built by code.
@@ -210,12 +214,8 @@ pub spec fn resolved(entries: [Entry], reading: Reading, cell: Cell, without: [E
   }
 
   makeup = resolved(earlier, reading, cell, without)
-  if is_passed_over(last, reading, cell, without)
-      and not makeup.holds(last, reading, cell.day, without) {
-    return makeup
-  }
-
-  next = if replaced_cell(last, reading, cell) is some((replaced, from)) {
+  if not makeup.holds(last, reading, cell, without) { return makeup }
+  next = if replaced_cell(last, cell) is some((replaced, from)) {
     makeup.plus(resolved(earlier, reading, replaced, without), from, cell.day)
   } else {
     makeup.after(last.change, cell.day, last.change.continued(without))
@@ -227,7 +227,7 @@ pub spec fn resolved(entries: [Entry], reading: Reading, cell: Cell, without: [E
 
 // The readings only differ in what they make of a late entry.
 pub proof fn readings_agree(entries: [Entry], reading: Reading, cell: Cell, without: [Ending]) {
-  require every entry in entries { not entry.may_be_late(cell.day) }
+  require not readings_may_differ(entries, cell.day)
   claim resolved(entries, reading, cell, without) == resolved(entries, :delivered, cell, without)
 
   if entries.last() is some(last) {
@@ -237,7 +237,7 @@ pub proof fn readings_agree(entries: [Entry], reading: Reading, cell: Cell, with
       readings_agree(earlier, reading, cell, also(without, ending))
     }
 
-    if replaced_cell(last, reading, cell) is some((replaced, _)) {
+    if replaced_cell(last, cell) is some((replaced, _)) {
       readings_agree(earlier, reading, replaced, without)
     }
   }
@@ -262,12 +262,8 @@ pub fn resolve(entries: [Entry], reading: Reading, cell: Cell, without: [Ending]
     invariant makeup == resolved(entries[..at], reading, cell, without)
 
     entry = entries[at]
-    if is_passed_over(entry, reading, cell, without)
-        and (reading == :at_cutoff or not makeup.is_unlisted(entry, cell.day, without: without)) {
-      continue
-    }
-
-    if replaced_cell(entry, reading, cell) is some((replaced, from)) {
+    if not applies(entry, reading, cell, makeup, without) { continue }
+    if replaced_cell(entry, cell) is some((replaced, from)) {
       makeup =
         makeup.plus(resolve(entries[..at], reading, replaced, without: without), from, cell.day)
     } else {

@@ -2,8 +2,9 @@
 // change. The diary knows nothing of cutoffs, so no hour makes a difference to it.
 import ./book { Book }
 import ./days { Day, Stamp, weekday_of }
-import ./entry { Reading, Week, Weekly }
+import ./entry { Week, Weekly }
 import ./fixtures { lark, monday, sourdough }
+import ./lateness { Reading }
 import ./patterns { Planned }
 import ./revisions { revisions }
 

@@ -2,7 +2,8 @@
 // every cell, which is one customer's order of one product on one day.
 import ./book { Book }
 import ./days { Stamp }
-import ./entry { Cell, Change, Count, Ending, Once, OnceLine, Pause, Reading }
+import ./entry { Cell, Change, Count, Ending, Once, OnceLine, Pause }
+import ./lateness { Reading }
 import ./order { Order }
 
 // A book, and the circumstances in which a change is written in it.

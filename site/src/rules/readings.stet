@@ -2,7 +2,8 @@
 // delivered, which is proved here, and from then on no amendment alters it.
 import ./book { Book }
 import ./days { Day, Stamp }
-import ./entry { Cell, Ending, Entry, Reading }
+import ./entry { Cell, Ending, Entry }
+import ./lateness { Reading }
 import ./makeup { also, called_off, replaced_cell, resolved }
 
 // Each batch that an entry notes as started has been started by now, and every later entry notes it
@@ -10,7 +11,7 @@ import ./makeup { also, called_off, replaced_cell, resolved }
 pub spec fn notes_hold(book: Book, now: Stamp) -> Bool {
   are_in_order(book.entries) and every entry in book.entries {
     every cell: Cell {
-      entry.is_in_time(cell.product, cell.day) or book.is_started(cell.product, cell.day, now)
+      entry.is_before_cutoff(cell.product, cell.day) or book.is_started(cell.product, cell.day, now)
     }
   }
 }
@@ -20,7 +21,8 @@ spec fn are_in_order(entries: [Entry]) -> Bool {
   earlier = entries[..entries.size - 1]
   are_in_order(earlier) and every entry in earlier {
     every cell: Cell {
-      entry.is_in_time(cell.product, cell.day) or not last.is_in_time(cell.product, cell.day)
+      entry.is_before_cutoff(cell.product, cell.day)
+        or not last.is_before_cutoff(cell.product, cell.day)
     }
   }
 }
@@ -47,7 +49,7 @@ proof fn entries_in_time_read_alike(
   without: [Ending],
 ) {
   require are_in_order(entries)
-  require every entry in entries { entry.is_in_time(cell.product, cell.day) }
+  require every entry in entries { entry.is_before_cutoff(cell.product, cell.day) }
 
   spec concerned = entries.filter(entry => entry.change.concerns(cell.customer, cell.day))
   claim resolved(concerned, reading, cell, without)
@@ -60,7 +62,7 @@ proof fn entries_in_time_read_alike(
       entries_in_time_read_alike(earlier, cell, reading, also(without, ending))
     }
 
-    if replaced_cell(last, reading, cell) is some((replaced, _)) {
+    if replaced_cell(last, cell) is some((replaced, _)) {
       entries_in_time_read_alike(earlier, replaced, reading, without)
     }
   }

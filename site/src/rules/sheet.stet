@@ -1,7 +1,8 @@
 // One day's deliveries, and the trays that have to be baked for them.
 import ./book { Book }
 import ./days { Day, weekday_of }
-import ./entry { Cell, Count, CustomerId, Entry, Reading }
+import ./entry { Cell, Count, CustomerId, Entry }
+import ./lateness { Reading, readings_may_differ }
 import ./makeup { readings_agree, resolve, resolved }
 import ./order { Order }
 import ./product { ProductId, TraySize }
@@ -37,16 +38,16 @@ pub data Line {
   by_pattern: Count,
 }
 
-// `entries` are those that concern the customer on that day. Unless one of them may be late, the
-// three readings are the same, and one will do.
-fn Line.new(entries: [Entry], cell: Cell, may_be_late: Bool) -> Line {
-  proved require may_be_late or every entry in entries { not entry.may_be_late(cell.day) }
+// `entries` are those that concern the customer on that day. `may_differ` is worked out once for
+// all its breads.
+fn Line.new(entries: [Entry], cell: Cell, may_differ: Bool) -> Line {
+  proved require may_differ or not readings_may_differ(entries, cell.day)
   claim result.product == cell.product
   claim result.quantity == resolved(entries, :delivered, cell, []).order().quantity(cell.day)
   claim result.at_cutoff == resolved(entries, :at_cutoff, cell, []).order().quantity(cell.day)
   claim result.asked == resolved(entries, :asked, cell, []).order().quantity(cell.day)
 
-  if not may_be_late {
+  if not may_differ {
     proof readings_agree(entries, :at_cutoff, cell, [])
     proof readings_agree(entries, :asked, cell, [])
   }
@@ -57,8 +58,8 @@ fn Line.new(entries: [Entry], cell: Cell, may_be_late: Bool) -> Line {
     product: cell.product,
     order,
     quantity,
-    at_cutoff: if may_be_late { quantity_in(entries, :at_cutoff, cell) } else { quantity },
-    asked: if may_be_late { quantity_in(entries, :asked, cell) } else { quantity },
+    at_cutoff: if may_differ { quantity_in(entries, :at_cutoff, cell) } else { quantity },
+    asked: if may_differ { quantity_in(entries, :asked, cell) } else { quantity },
     by_pattern: if order.is_discontinued { 0 } else { order.week[weekday_of(cell.day)] },
   }
 }
@@ -91,9 +92,9 @@ pub fn Delivery.new(book: Book, customer: CustomerId, day: Day) -> Delivery {
   }
 
   entries = book.entries_for(customer, day)
-  may_be_late = entries.any(entry => entry.may_be_late(day))
+  may_differ = readings_may_differ(entries, day)
   lines = List.filled_by(book.products.size, index => {
-    Line(entries, Cell { customer, product: ProductId(index), day }, may_be_late)
+    Line(entries, Cell { customer, product: ProductId(index), day }, may_differ)
   })
 
   Delivery { customer, lines }

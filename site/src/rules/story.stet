@@ -2,10 +2,9 @@
 import ./book { Book }
 import ./days { Day, Weekday }
 import ./entry { Cell, Change, Count, Entry, WeeklyLine }
+import ./lateness { Timing, timing_of }
 import ./makeup { Makeup, resolve, resolved }
 import ./product { ProductId }
-
-pub type Timing = in_time | overruled | too_late
 
 // `before` and `after` are the quantity on either side of this entry. `weekday` is the one whose
 // number the day went by then, which a holiday can make Sunday, and `makeup` is the order then.
@@ -32,7 +31,7 @@ pub fn story(book: Book, cell: Cell) -> List<Step> {
 
     if not mentions(entry.change, cell, makeup) { continue }
 
-    // What was entered after the day had passed is only told if it counts.
+    // What was entered after the day had passed is only told if it applies.
     timing = timing_of(entry, cell, makeup)
     if entry.written.day > cell.day and timing == :too_late { continue }
     before = makeup.order().quantity(cell.day)
@@ -65,15 +64,6 @@ spec fn adds_up(steps: [Step]) -> Bool {
 
     follows and (step.timing != :too_late or step.after == step.before)
   }
-}
-
-// `makeup` is the order just before the entry.
-fn timing_of(entry: Entry, cell: Cell, makeup: Makeup) -> Timing {
-  if entry.is_in_time(cell.product, cell.day) or makeup.is_unlisted(entry, cell.day) {
-    return :in_time
-  }
-
-  if entry.counts(:delivered, cell.product, cell.day) { :overruled } else { :too_late }
 }
 
 // A pattern's lines for this order, which may be of a bread that it replaces.
