@@ -4,7 +4,7 @@
 // the book has been set back. Working out two years of orders again would take too long.
 import ./account { Account }
 import ./book { Book }
-import ./charges { Credited, applied, charged, credit_for, credits, is_closed }
+import ./charges { Credited, charged, credit_for, credits, is_listed_as_closed, within_reach }
 import ./days { Day, Span, days_of }
 import ./entry { Cell, Change, CustomerId, Entry }
 import ./issues { Issue }
@@ -94,9 +94,9 @@ pub proof fn other_entries_leave_the_pieces(at: Occasion, change: Change, cell: 
     prove entries == before + [added]
     prove after.makeup_in(cell, :delivered) == at.book.makeup_in(cell, :delivered)
     prove after.makeup_in(cell, :at_cutoff) == at.book.makeup_in(cell, :at_cutoff)
-    prove is_closed(entries, cell.day) == is_closed(before, cell.day)
+    prove is_listed_as_closed(entries, cell.day) == is_listed_as_closed(before, cell.day)
     prove arrival(added, cell.product, cell.day) == :out_of_reach
-    prove applied(entries, cell) == applied(before, cell)
+    prove within_reach(entries, cell) == within_reach(before, cell)
   }
 }
 
