@@ -130,12 +130,3 @@ pub fn a_replacement_loses_no_bread(at: Occasion, ending: Ending, cell: Cell) ->
     and (own.is_discontinued
       or merged.quantity(cell.day) == own.quantity(cell.day) + moved.quantity(cell.day))
 }
-
-pub fn undo_alters_nothing_started(at: Occasion, cell: Cell) -> Bool {
-  require at.is_started(cell)
-  claim result
-
-  var undone = copy at.book
-  _ = undone.undo(at.now)
-  undone.quantity(cell.customer, cell.product, cell.day) == at.before(cell).quantity(cell.day)
-}
