@@ -102,7 +102,7 @@ pub fn Book.turning_days(self, customer: CustomerId, from: Day) -> List<Day> {
   for entry in @entries {
     match entry.change {
       :weekly(weekly) if weekly.customer == customer => for line in weekly.lines {
-        days.add(line.start())
+        days.add(line.pattern_start())
         days.add(line.days.first)
         if line.days.last < last_day { days.add(line.days.last + 1) }
       }

@@ -1,6 +1,7 @@
 // What's proved of calling off a discontinuation.
-import ./entry { Cell, Change, Ending, Entry, Weekly }
+import ./entry { Cell, Ending, Entry, Weekly }
 import ./makeup { also, called_off, replaced_cell, resolved }
+import ./old_patterns { continued_lines, was_cut_short }
 import ./promises { Occasion }
 
 // The order is what all the other entries make it. A line that an earlier version cut short at the
@@ -24,8 +25,9 @@ spec fn others(entries: [Entry], ending: Ending) -> [Entry] {
 
 spec fn none_is_cut_short(entries: [Entry], ending: Ending) -> Bool {
   every entry in entries {
-    entry.change is not :weekly(weekly)
-      or every line in weekly.lines { line.starts is not none or line.days.last + 1 != ending.from }
+    entry.change is not :weekly(weekly) or every line in weekly.lines {
+      line.asked_from is not none or line.days.last + 1 != ending.from
+    }
   }
 }
 
@@ -58,13 +60,13 @@ proof fn leaving_out(
 }
 
 proof fn continued_alike(weekly: Weekly, ending: Ending, more: List<Ending>, fewer: List<Ending>) {
-  require every line in weekly.lines { not ending.has_cut_short(weekly.customer, line) }
+  require every line in weekly.lines { not was_cut_short(line, weekly.customer, ending) }
   require every it: Ending { more.has(it) == (it == ending or fewer.has(it)) }
-  claim Change.weekly(weekly).continued(more) == Change.weekly(weekly).continued(fewer)
+  claim continued_lines(weekly, more) == continued_lines(weekly, fewer)
 
   filter_same(
     weekly.lines,
-    line => more.any(it => it.has_cut_short(weekly.customer, line)),
-    line => fewer.any(it => it.has_cut_short(weekly.customer, line)),
+    line => more.any(it => was_cut_short(line, weekly.customer, it)),
+    line => fewer.any(it => was_cut_short(line, weekly.customer, it)),
   )
 }

@@ -126,8 +126,12 @@ spec fn after_line(share: Share, line: WeeklyLine, day: Day) -> Share {
   is_applied = line.days.has(day)
     and line.product == share.product
     and share.once is none
-    and not (line.keeps_later and share.starts_after(line.start()))
-  if is_applied { Share { ..share, week: line.week, starts: line.start() } } else { share }
+    and not (line.keeps_later and share.starts_after(line.pattern_start()))
+  if is_applied {
+    Share { ..share, week: line.week, starts: line.pattern_start() }
+  } else {
+    share
+  }
 }
 
 proof fn alone(makeup: Makeup, weekly: Weekly, line: WeeklyLine, day: Day) {

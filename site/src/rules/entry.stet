@@ -2,7 +2,7 @@
 // notes which batches had been started when it was written, so what it applies to is settled from
 // then on, by the rule in lateness.stet.
 import json { Json }
-import ./days { Day, Span, Stamp, last_day }
+import ./days { Day, Span, Stamp }
 import ./issues { Issue }
 import ./money { Price }
 import ./product { ProductId }
@@ -20,29 +20,28 @@ pub type Week = List<Count> where it.size == 7
 
 pub const empty_week: Week = [0, 0, 0, 0, 0, 0, 0]
 
-// `starts` is the day from which the pattern was asked for, and decides whether it carries over a
-// switch. A line that was saved before patterns did that has none, and carries nothing over.
-// `ends` is the last day for which it was asked for, if a plan follows. With `keeps_later`, it
-// gives way to a pattern that starts after it.
-pub data WeeklyLine is Json {
+// One bread's pattern on a run of days. A pattern may be saved as several lines, since it can leave
+// out a started day, as patterns.stet tells.
+pub data WeeklyLine {
   product: ProductId,
   week: Week,
+  // The days to which this line gives the week.
   days: Span,
-  starts: Day? = none,
-  ends: Day? = none,
+  // The first day for which the pattern was asked for, which decides whether it carries over a
+  // switch. A line that was saved before patterns did that has none, and carries nothing over.
+  asked_from: Day? = none,
+  // The last day for which it was asked for, if a plan follows.
+  asked_until: Day? = none,
+  // Whether it gives way to a pattern that starts after it.
   keeps_later: Bool = false,
 }
 
-pub fn WeeklyLine.start(self) -> Day { @starts else @days.first }
+pub WeeklyLine is Json { asked_from as "starts", asked_until as "ends" }
 
-// With all the days for which its pattern was asked for, even the started ones that were left out.
-pub fn WeeklyLine.as_meant(self) -> WeeklyLine {
-  if @keeps_later { return self }
-  (first, last) = (min(@start(), @days.first), max(@ends else @days.last, @days.last))
-  WeeklyLine { ..self, days: Span { first, last } }
-}
+// An old line doesn't say when it was asked for, so its own first day has to do.
+pub fn WeeklyLine.pattern_start(self) -> Day { @asked_from else @days.first }
 
-pub fn WeeklyLine.starts_before(self, day: Day) -> Bool { @starts is some(start) and start < day }
+pub fn WeeklyLine.starts_before(self, day: Day) -> Bool { @asked_from is some(from) and from < day }
 
 pub data Weekly is Json { customer: CustomerId, lines: List<WeeklyLine> }
 
@@ -62,24 +61,6 @@ pub data Ending is Json { product: ProductId, from: Day, replacements: List<Repl
 
 pub fn Ending.replacement_for(self, customer: CustomerId) -> ProductId? {
   @replacements.first_where(it => it.customer == customer)?.product
-}
-
-// Before patterns carried over, the form cut their lines short at a switch.
-pub fn Weekly.cut_short(self, endings: [Ending]) -> List<WeeklyLine> {
-  @lines.filter(line => endings.any(ending => ending.has_cut_short(@customer, line)))
-}
-
-pub fn Ending.has_cut_short(self, customer: CustomerId, line: WeeklyLine) -> Bool {
-  line.starts is none
-    and line.days.last < @from
-    and line.days.last + 1 == @from
-    and (line.product == @product or line.product == @replacement_for(customer))
-}
-
-fn WeeklyLine.continued(self) -> WeeklyLine? {
-  if @days.last >= last_day { return none }
-  days = Span { first: @days.last + 1, last: last_day }
-  WeeklyLine { ..self, days, starts: @start(), keeps_later: true }
 }
 
 // With no customer, it's the list price. With no price, the customer goes back on the list price.
@@ -136,13 +117,6 @@ pub fn Change.concerns(self, customer: CustomerId, day: Day) -> Bool {
     :ending(ending) | :called_off(ending) => ending.from <= day
     :price(_) | :credit(_) | :issue(_) => false
   }
-}
-
-// The rest of each line that was cut short, as it would have been without these endings.
-pub fn Change.continued(self, without: [Ending]) -> List<WeeklyLine> {
-  :weekly(weekly) = self else return []
-  if without.is_empty() { return [] }
-  weekly.cut_short(without).filter_map(line => line.continued())
 }
 
 // `first_open` has each product's first day that hadn't been started when this was written.

@@ -22,7 +22,7 @@ pub const rye = ProductId(2)
 // As today's form writes it, for all the days from `first` on.
 pub fn pattern(customer: CustomerId, product: ProductId, week: Week, first: Day) -> Change {
   days = Span { first, last: last_day }
-  :weekly(Weekly { customer, lines: [WeeklyLine { product, week, days, starts: first }] })
+  :weekly(Weekly { customer, lines: [WeeklyLine { product, week, days, asked_from: first }] })
 }
 
 // As it was saved before patterns carried over. It only differs from `pattern` after an ending.

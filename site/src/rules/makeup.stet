@@ -2,6 +2,7 @@
 import ./days { Day, Weekday }
 import ./entry { Cell, Change, Count, Ending, Entry, Opening, Weekly, WeeklyLine }
 import ./lateness { Reading, applies, readings_may_differ }
+import ./old_patterns { continued_lines }
 import ./order { Order }
 import ./product { ProductId }
 import ./shares { Share, moved, patterned }
@@ -56,7 +57,7 @@ pub fn Makeup.order(self) -> Order {
 pub fn Makeup.follows(self, line: WeeklyLine, day: Day) -> Bool {
   line.days.has(day)
     and (line.product == @product
-      or (line.starts is not none and @usual.any(share => share.product == line.product)))
+      or (line.asked_from is not none and @usual.any(share => share.product == line.product)))
 }
 
 // Whether a line gives only a part of this order, since it starts before a switch.
@@ -64,6 +65,7 @@ pub fn Makeup.carries_over(self, line: WeeklyLine) -> Bool {
   line.product != @product or @usual.any(share => share.is_added_to(line))
 }
 
+// Only an old book has any `continued` lines.
 pub fn Makeup.with_pattern(take self, weekly: Weekly, day: Day, continued: [WeeklyLine]) -> Makeup {
   var lines = weekly.lines.filter(line => @follows(line, day))
   if not continued.is_empty() { lines += continued.filter(line => @follows(line, day)) }
@@ -110,9 +112,9 @@ pub proof fn a_whole_pattern_leaves_the_day(makeup: Makeup, weekly: Weekly, day:
 }
 
 // A pause or a closing cancels the one-time changes within it, but one that's made later stands.
-fn Makeup.after(take self, change: Change, day: Day, continued: [WeeklyLine]) -> Makeup {
+fn Makeup.after(take self, change: Change, day: Day, without: [Ending]) -> Makeup {
   match change {
-    :weekly(weekly) => @with_pattern(weekly, day, continued)
+    :weekly(weekly) => @with_pattern(weekly, day, continued_lines(weekly, without))
     :once(once) => {
       line = once.lines.first_where(it => it.product == @product) else return self
       whole = Share { product: @product, once: line.quantity }
@@ -171,7 +173,7 @@ pub fn replaced_cell(entry: Entry, cell: Cell) -> (Cell, Day)? {
 }
 
 pub fn Makeup.keeps_quantity(self, change: Change, day: Day, without: [Ending]) -> Bool {
-  @after(change, day, change.continued(without)).order().quantity(day) == @order().quantity(day)
+  @after(change, day, without).order().quantity(day) == @order().quantity(day)
 }
 
 // What `lateness.applies` works out, in other words, and in a form in which a sum can't overflow.
@@ -192,7 +194,7 @@ pub spec fn Makeup.holds(
   reading == :asked
     or entry.overrules
     or (entry.is_late_only_if_listed
-      and @after(change, day, change.continued(without)).quantity(day) == @quantity(day))
+      and @after(change, day, without).quantity(day) == @quantity(day))
 }
 
 pub fn called_off(entry: Entry, cell: Cell) -> Ending? {
@@ -218,7 +220,7 @@ pub spec fn resolved(entries: [Entry], reading: Reading, cell: Cell, without: [E
   next = if replaced_cell(last, cell) is some((replaced, from)) {
     makeup.plus(resolved(earlier, reading, replaced, without), from, cell.day)
   } else {
-    makeup.after(last.change, cell.day, last.change.continued(without))
+    makeup.after(last.change, cell.day, without)
   }
 
   // It's always the same bread's, but a proof knows nothing of a call that runs out of memory.
@@ -267,7 +269,7 @@ pub fn resolve(entries: [Entry], reading: Reading, cell: Cell, without: [Ending]
       makeup =
         makeup.plus(resolve(entries[..at], reading, replaced, without: without), from, cell.day)
     } else {
-      makeup = makeup.after(entry.change, cell.day, entry.change.continued(without))
+      makeup = makeup.after(entry.change, cell.day, without)
     }
   }
 

@@ -1,9 +1,9 @@
 // A café's weekly patterns as they were meant, each from the day that was asked for. No cutoff has
 // a say here, so what counts as a plan doesn't depend on the hour.
 import ./book { Book }
-import ./days { Day }
+import ./days { Day, Span }
 import ./endings
-import ./entry { Cell, Change, CustomerId, Ending, Entry, Week, Weekly }
+import ./entry { Cell, Change, CustomerId, Ending, Entry, Week, Weekly, WeeklyLine }
 import ./makeup { Makeup, resolve }
 
 pub type Plans { entries: List<Entry>, standing: List<Ending> }
@@ -11,7 +11,7 @@ pub type Plans { entries: List<Entry>, standing: List<Ending> }
 pub fn Plans.new(book: Book, customer: CustomerId) -> Plans {
   entries = book.entries.filter_map(entry => match entry.change {
     :weekly(weekly) if weekly.customer == customer => {
-      lines = weekly.lines.map(line => line.as_meant())
+      lines = weekly.lines.map(line => as_asked(line))
       Entry { ..copy entry, change: :weekly(Weekly { ..weekly, lines }) }
     }
     :ending(_) | :called_off(_) => entry
@@ -19,6 +19,14 @@ pub fn Plans.new(book: Book, customer: CustomerId) -> Plans {
   })
 
   Plans { entries, standing: endings.standing(book) }
+}
+
+// With all the days for which its pattern was asked for, even the started ones that were left out.
+fn as_asked(line: WeeklyLine) -> WeeklyLine {
+  if line.keeps_later { return line }
+  first = min(line.pattern_start(), line.days.first)
+  last = max(line.asked_until else line.days.last, line.days.last)
+  WeeklyLine { ..line, days: Span { first, last } }
 }
 
 fn meant(entries: [Entry], cell: Cell, without: [Ending]) -> Makeup {
@@ -69,5 +77,5 @@ fn Plans.was_put_back(self, cell: Cell) -> Bool {
 
 fn starts_pattern(change: Change, cell: Cell) -> Bool {
   change is :weekly(weekly)
-    and weekly.lines.any(line => line.product == cell.product and line.start() == cell.day)
+    and weekly.lines.any(line => line.product == cell.product and line.pattern_start() == cell.day)
 }

@@ -111,13 +111,14 @@ pub fn Revision.lines_for(self, book: Book, week: Week, replaces_later: Bool) ->
   }
 
   if all_open < until { spans.push(Span { first: all_open, last: until - 1 }) }
-  ends = next.map(day => day - 1)
-  var lines = spans.map(days => WeeklyLine { product: @product, week, days, starts: @start, ends })
+  asked_until = next.map(day => day - 1)
+  var lines =
+    spans.map(days => WeeklyLine { product: @product, week, days, asked_from: @start, asked_until })
 
   // A whole number gives way on a day with a one-time change, and this is what's beneath it there.
   if next is some(day) and Plans(book, @customer).is_whole(first, day) {
     days = Span { first: day, last: last_day }
-    lines.push(WeeklyLine { product: @product, week, days, starts: @start, keeps_later: true })
+    lines.push(WeeklyLine { product: @product, week, days, asked_from: @start, keeps_later: true })
   }
 
   lines

@@ -53,7 +53,7 @@ fn Share.is_within(self, line: WeeklyLine) -> Bool {
 // A pattern gives way to a one-time change of any bread that it stands for.
 fn Share.outranks(self, line: WeeklyLine) -> Bool {
   (@once is not none and @is_within(line))
-    or (line.keeps_later and @product == line.product and @starts_after(line.start()))
+    or (line.keeps_later and @product == line.product and @starts_after(line.pattern_start()))
 }
 
 fn Move.after(self, lines: [WeeklyLine]) -> Move {
@@ -64,7 +64,7 @@ fn Move.after(self, lines: [WeeklyLine]) -> Move {
 fn Share.after(self, lines: [WeeklyLine]) -> Share {
   route = @route.map(move => move.after(lines))
   line = lines.first_where(it => it.product == @product) else return Share { ..self, route }
-  Share { ..self, route, week: line.week, starts: line.start() }
+  Share { ..self, route, week: line.week, starts: line.pattern_start() }
 }
 
 pub fn share_of(shares: [Share], product: ProductId?) -> read Share? {

@@ -21,7 +21,7 @@ pub fn is_sound_change(book: Book, change: Change) -> Bool {
     :weekly(weekly) => has_customer(book, weekly.customer) and weekly.lines.all(line => {
       has_product(book, line.product)
         and is_span(line.days)
-        and is_day(line.start())
+        and is_day(line.pattern_start())
         // Replacements can add a café's orders of every bread together.
         and line.week.all(count => count.ceil_div(max_amount) <= book.products.size)
     })

@@ -122,7 +122,7 @@ fn weekly_summary(weekly: Weekly) -> Text {
   from =
     weekly.lines.map(line => line.days.first).min().map(day => " from {words.day(day)}") else ""
 
-  // A bread has a line more for each started day that it was meant to change.
+  // A bread's pattern may be saved as several lines, which all have the same week.
   weeks = Set.of(weekly.lines.map(line => (line.product, line.week))).keys()
   lines = weeks.map(((product, week)) => "{words.bread(product)}: {words.week(week)}.")
   "Weekly{from}. {lines.join(" ")}"
