@@ -19,11 +19,11 @@ type Typed = Map<(ProductId, Weekday), Text>
 pub view WeeklyForm(customer: CustomerId) {
   var date: time.Date? = date_of(office.today + 1)
   var typed = Map<(ProductId, Weekday), Text>()
-  var replaces_later = false
+  var replaces_plans = false
 
   live current = revisions(office.book, customer, day_of(@date) else office.today, office.now)
-  live edited = @current.filter(pattern => is_edited(pattern, @typed) catch _ { false })
-  live draft: Draft = :ready(change(customer, @date, @current, @typed, @replaces_later)) catch e {
+  live edited = @current.filter(row => is_edited(row, @typed) catch _ { false })
+  live draft: Draft = :ready(change(customer, @date, @current, @typed, @replaces_plans)) catch e {
     :unfinished(e.message)
   }
 
@@ -36,32 +36,32 @@ pub view WeeklyForm(customer: CustomerId) {
     <div class="pair"><DateField label="Starting on" date={edit @date}/></div>
     <BreadGrid
       label="Pieces for each day"
-      products={@current.map(pattern => pattern.product)}
+      products={@current.map(row => row.product)}
       headings={weekday_headings()}
       empty="Add a bread first."
     >
       view day_cell(product, weekday) {
-        pattern = @current.first_where(it => it.product == product) else return
+        row = @current.first_where(it => it.product == product) else return
         <Box
-          pattern={pattern}
+          row={row}
           weekday={weekday}
           typed={@typed.get((product, weekday))}
           on.type={@typed[(product, weekday)] = value}
         />
       }
     </BreadGrid>
-    for pattern in @edited { <Plans pattern={pattern}/> }
-    if @edited.any(pattern => not pattern.later.is_empty()) {
+    for row in @edited { <RowNotes row={row}/> }
+    if @edited.any(row => not row.plans.is_empty()) {
       <label>
-        <input type="checkbox" checked={edit @replaces_later}/>
+        <input type="checkbox" checked={edit @replaces_plans}/>
         "Replace what's planned for later too"
       </label>
     }
   </ChangeForm>
 }
 
-view Box(pattern: Revision, weekday: Weekday, typed: Text?, on.type: Text) {
-  live count = pattern.week[weekday]
+view Box(row: Revision, weekday: Weekday, typed: Text?, on.type: Text) {
+  live count = row.asked_week[weekday]
   live text = typed else (if @count == 0 { "" } else { "{@count}" })
 
   <input
@@ -69,39 +69,39 @@ view Box(pattern: Revision, weekday: Weekday, typed: Text?, on.type: Text) {
     class.changed={read_box(@text) != @count}
     inputmode="numeric"
     placeholder="–"
-    aria-label="{office.book.product(pattern.product).recipe.name} on {words.weekday(weekday, short: false)}"
+    aria-label="{office.book.product(row.product).recipe.name} on {words.weekday(weekday, short: false)}"
     aria-invalid={read_box(@text) is none}
     value={@text}
     on.input={on.type(value)}
   />
 }
 
-view Plans(pattern: Revision) {
-  live name = office.book.product(pattern.product).recipe.name
+view RowNotes(row: Revision) {
+  live name = office.book.product(row.product).recipe.name
 
-  for next in pattern.later key next.from {
+  for next in row.plans key next.from {
     <p class="plan">
       "{@name} is planned to change on {words.day(next.from)}, to {words.week(next.week)}."
     </p>
   }
-  for note in carry_notes(pattern) { <p class="plan">{note}</p> }
+  for note in carry_notes(row) { <p class="plan">{note}</p> }
 }
 
 // What's added to this pattern at a switch, and where the pattern goes at its own.
-fn carry_notes(pattern: Revision) -> List<Text> {
+fn carry_notes(row: Revision) -> List<Text> {
   var notes = List<Text>()
-  for (replaced, from) in switches.taken_over(office.book, pattern.customer, pattern.product) {
-    (name, old_name) = (words.bread(pattern.product), words.bread(replaced))
-    if from > pattern.start {
+  for (replaced, from) in switches.taken_over(office.book, row.customer, row.product) {
+    (name, old_name) = (words.bread(row.product), words.bread(replaced))
+    if from > row.start {
       notes.push("From {words.day(from)}, the order of {old_name} is added to this {name}.")
     } else if from > office.today {
       notes.push("This is the whole number of {name}, including what replaces {old_name}.")
     }
   }
 
-  onward = endings.onward(endings.standing(office.book), pattern.customer, pattern.product)
+  onward = endings.onward(endings.standing(office.book), row.customer, row.product)
   for ending in onward {
-    outcome = match ending.replacement_for(pattern.customer) {
+    outcome = match ending.replacement_for(row.customer) {
       some(next) => "carries over to {words.bread(next)}"
       none => "won't carry over to a replacement"
     }
@@ -111,7 +111,7 @@ fn carry_notes(pattern: Revision) -> List<Text> {
   }
 
   own = onward.first() else return notes
-  notes + switches.whole_numbers(office.book, own, pattern.customer).map(whole => {
+  notes + switches.whole_numbers(office.book, own, row.customer).map(whole => {
     "It doesn't alter the whole number that was entered, {words.whole_number(whole)}."
   })
 }
@@ -120,12 +120,12 @@ fn read_box(text: Str) -> Int? {
   if text.is_blank() { 0 } else { read_amount(text) }
 }
 
-fn typed_week(pattern: Revision, typed: Typed) -> Week {
-  var week = copy pattern.week
+fn typed_week(row: Revision, typed: Typed) -> Week {
+  var week = copy row.asked_week
   for weekday in 0..=6 {
-    text = typed.get((pattern.product, weekday)) else continue
+    text = typed.get((row.product, weekday)) else continue
     week[weekday] = read_box(text) else {
-      name = office.book.product(pattern.product).recipe.name
+      name = office.book.product(row.product).recipe.name
       fail Unfinished { message: "{name} needs whole numbers from 0 to {max_amount}." }
     }
   }
@@ -133,9 +133,9 @@ fn typed_week(pattern: Revision, typed: Typed) -> Week {
   week
 }
 
-fn is_edited(pattern: Revision, typed: Typed) -> Bool {
-  if typed_week(pattern, typed) != pattern.week { return true }
-  typed.any((box, _) => box.0 == pattern.product) and pattern.has_missed_an_open_day(office.book)
+fn is_edited(row: Revision, typed: Typed) -> Bool {
+  if typed_week(row, typed) != row.asked_week { return true }
+  typed.any((box, _) => box.0 == row.product) and row.has_missed_an_open_day(office.book)
 }
 
 fn change(
@@ -143,13 +143,13 @@ fn change(
   date: time.Date?,
   current: [Revision],
   typed: Typed,
-  replaces_later: Bool,
+  replaces_plans: Bool,
 ) -> Change {
   _ = coming_day(date, "Choose the day when it starts.")
   var lines = List<WeeklyLine>()
-  for pattern in current {
-    if is_edited(pattern, typed) {
-      lines.append(pattern.lines_for(office.book, typed_week(pattern, typed), replaces_later))
+  for row in current {
+    if is_edited(row, typed) {
+      lines.append(row.lines_for(office.book, typed_week(row, typed), replaces_plans))
     }
   }
 

@@ -31,6 +31,7 @@ test "a pattern that's planned for later outlasts a correction, unless it's repl
   tab.type("Starting on", "2027-04-05")
   tab.type("Country sourdough on Monday", "20")
   tab.click("Save")
+  expect tab.is_visible("Saved the new weekly pattern.")
   plan = "From Mon, Apr 5, Country sourdough: Mon 20, Tue–Thu 6, Fri 8, Sat 12, Sun 10"
   expect read(tab, ".planned li") == [plan] and sourdough_row(tab) == "6 6 6 6 8 12 10"
 

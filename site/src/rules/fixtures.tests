@@ -46,13 +46,13 @@ pub fn enter_pattern(
   week: Week,
   start: Day,
   boxes: [Int] = every_box,
-  replaces_later: Bool = false,
+  replaces_plans: Bool = false,
   now: Stamp = morning,
 ) -> Bool {
   row = revisions(book, lark, start, now).first_where(it => it.product == product) else return false
-  var typed: Week = copy row.week
+  var typed: Week = copy row.asked_week
   for box in boxes { typed[box] = week[box] }
-  lines = row.lines_for(book, typed, replaces_later)
+  lines = row.lines_for(book, typed, replaces_plans)
   book.write(:weekly(Weekly { customer: lark, lines }), now)
   true
 }

@@ -7,6 +7,6 @@ test "a pattern leaves out one-time changes, and lists what's planned" {
   book.write(once(lark, sourdough, monday + 2, 99), morning)
   book.write(old_version_pattern(lark, sourdough, ones, first: monday + 14), morning)
   found = patterns(book, lark, monday, morning)[0]
-  expect found.week == [1, 2, 3, 4, 5, 6, 7]
-  expect found.later == [Planned { from: monday + 14, week: ones }]
+  expect found.delivered_week == [1, 2, 3, 4, 5, 6, 7]
+  expect found.changes == [WeekChange { from: monday + 14, week: ones }]
 }

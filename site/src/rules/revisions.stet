@@ -1,34 +1,40 @@
 // A new weekly pattern, from a chosen day on. It's drawn up as though no bread that's discontinued
 // after that day had been yet, so it doesn't matter which of the two was entered first.
+// patterns.stet tells how this differs from what the cafés' screens show.
 import ./book { Book }
 import ./days { Day, Span, Stamp, Weekday, last_day, sunday, weekday_of }
 import ./endings { baked_as }
 import ./entry { Cell, CustomerId, Ending, Week, WeeklyLine }
-import ./patterns { Planned }
-import ./plans { Plans }
+import ./plans { AskedPatterns, Plan }
 import ./product { ProductId, max_lead_days }
 
 // One bread's row in the form. `started` has the days from `start` on that are past the cutoff of
-// whichever bread goes out for it.
+// whichever bread goes out for it. `asked_week` is the pattern that was asked for on `start`.
 pub data Revision {
   customer: CustomerId,
   key product: ProductId,
   start: Day,
   started: List<Day>,
-  week: Week,
-  later: List<Planned>,
+  asked_week: Week,
+  plans: List<Plan>,
 }
 
 // There's one for each product that can still be ordered from `start`, or that carries over.
 pub fn revisions(book: Book, customer: CustomerId, start: Day, now: Stamp) -> List<Revision> {
-  (standing, plans) = (endings.standing(book), Plans(book, customer))
+  (standing, asked) = (endings.standing(book), AskedPatterns(book, customer))
   book.product_ids().filter_map(product => {
-    revision(book, standing, plans, Cell { customer, product, day: max(start, now.day) }, now)
+    revision(book, standing, asked, Cell { customer, product, day: max(start, now.day) }, now)
   })
 }
 
 // `first` is the cell on the day when the pattern starts.
-fn revision(book: Book, standing: [Ending], plans: Plans, first: Cell, now: Stamp) -> Revision? {
+fn revision(
+  book: Book,
+  standing: [Ending],
+  asked: AskedPatterns,
+  first: Cell,
+  now: Stamp,
+) -> Revision? {
   Cell { customer, product, day: start } = first
   var started = List<Day>()
   for day in start..=now.day + max_lead_days {
@@ -40,18 +46,8 @@ fn revision(book: Book, standing: [Ending], plans: Plans, first: Cell, now: Stam
     if ending.from <= (if is_replaced { start } else { next_open(started, start) }) { return none }
   }
 
-  week = plans.week_on(first, start)
-  var later = List<Planned>(), held = (copy week, false)
-  for day in book.turning_days(customer, start).filter(it => it > start) {
-    next = (plans.week_on(first, day), plans.is_whole(first, day))
-    if next != held or plans.has_change_on(first, day) {
-      later.push(Planned { from: day, week: next.0 })
-    }
-
-    held = next
-  }
-
-  Revision { customer, product, start, started, week, later }
+  (asked_week, plans) = asked.week_and_plans(book, first)
+  Revision { customer, product, start, started, asked_week, plans }
 }
 
 fn next_open(started: [Day], from: Day) -> Day {
@@ -64,7 +60,7 @@ fn next_open(started: [Day], from: Day) -> Day {
 // entering again, just as it is.
 pub fn Revision.has_missed_an_open_day(self, book: Book) -> Bool {
   standing = endings.standing(book)
-  until = @later.first()?.from else last_day + 1
+  until = @plans.first()?.from else last_day + 1
   book.turning_days(@customer, @start).any(day => {
     day < until
       and not @started.has(day)
@@ -84,42 +80,48 @@ fn missed_boxes(book: Book, cell: Cell) -> List<Weekday> {
   boxes.filter(box => held[box] != asked[box])
 }
 
-// A new week holds until the next one that's planned, unless it's meant to replace those too. So a
-// small correction today can't wipe out next month's pattern.
-pub fn Revision.lines_for(self, book: Book, week: Week, replaces_later: Bool) -> List<WeeklyLine> {
-  claim if not replaces_later and @later.first() is some(plan) {
+// A new week holds until the next plan, unless it's meant to replace the plans too. So a small
+// correction today can't wipe out next month's pattern.
+pub fn Revision.lines_for(self, book: Book, week: Week, replaces_plans: Bool) -> List<WeeklyLine> {
+  claim if not replaces_plans and @plans.first() is some(plan) {
     every line in result { line.days.last < plan.from or line.keeps_later }
   }
 
-  standing = endings.standing(book)
-  first = Cell { customer: @customer, product: @product, day: @start }
-  next = if replaces_later { none } else { @later.first()?.from }
-  until = next else last_day + 1
-  all_open = (@started.last() else @start - 1) + 1
+  next: read Plan? = if replaces_plans { none } else { @plans.first() }
+  asked_until = next.map(plan => plan.from - 1)
+  var lines = @spans_for(book, week, next?.from else last_day + 1).map(days => {
+    WeeklyLine { product: @product, week, days, asked_from: @start, asked_until }
+  })
 
-  // A number that came too late for a started day stays so, unless it's been changed again.
+  if next is some(plan) and plan.is_whole { lines.push(@line_beneath(plan, week)) }
+  lines
+}
+
+// The days before `until` that get the new week. Up to the last that's started, each is by itself.
+fn Revision.spans_for(self, book: Book, week: Week, until: Day) -> List<Span> {
+  standing = endings.standing(book)
+  all_open = (@started.last() else @start - 1) + 1
   var spans = List<Span>()
   for day in @start..min(all_open, until) {
-    baked = @baked(standing, day)
-    meant = @later.last_where(it => it.from <= day)?.week else @week
-    own = book.makeup(baked).order().weekday(day)
-    if not @started.has(day)
-        or week[own] != meant[own]
-        or missed_boxes(book, baked).all(box => week[box] != meant[box]) {
+    if not @started.has(day) or not @stays_too_late(book, @baked(standing, day), week) {
       spans.push(Span { first: day, last: day })
     }
   }
 
   if all_open < until { spans.push(Span { first: all_open, last: until - 1 }) }
-  asked_until = next.map(day => day - 1)
-  var lines =
-    spans.map(days => WeeklyLine { product: @product, week, days, asked_from: @start, asked_until })
+  spans
+}
 
-  // A whole number gives way on a day with a one-time change, and this is what's beneath it there.
-  if next is some(day) and Plans(book, @customer).is_whole(first, day) {
-    days = Span { first: day, last: last_day }
-    lines.push(WeeklyLine { product: @product, week, days, asked_from: @start, keeps_later: true })
-  }
+// A number that came too late for a started day stays so, unless it or the day's own number has
+// been changed again.
+fn Revision.stays_too_late(self, book: Book, baked: Cell, week: Week) -> Bool {
+  asked = @plans.last_where(plan => plan.from <= baked.day)?.week else @asked_week
+  own = book.makeup(baked).order().weekday(baked.day)
+  week[own] == asked[own] and missed_boxes(book, baked).any(box => week[box] == asked[box])
+}
 
-  lines
+// A whole number gives way on a day with a one-time change, and this is what's beneath it there.
+fn Revision.line_beneath(self, whole: Plan, week: Week) -> WeeklyLine {
+  days = Span { first: whole.from, last: last_day }
+  WeeklyLine { product: @product, week, days, asked_from: @start, keeps_later: true }
 }

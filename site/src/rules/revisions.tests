@@ -9,21 +9,21 @@ const ones: Week = [1, 1, 1, 1, 1, 1, 1]
 test "a correction keeps a replacement that's on its way, even with the tick" {
   var book = small_book()
   book.write(ending(sourdough, monday + 7, [(lark, rolls)]), morning)
-  expect enter_pattern(edit book, rolls, ones, monday, replaces_later: each(false, true))
+  expect enter_pattern(edit book, rolls, ones, monday, replaces_plans: each(false, true))
   expect week_of(book, lark, rolls) == [10, 1, 1, 1, 1, 1, 1]
   expect week_of(book, lark, rolls, first: monday + 7) == [2, 3, 4, 5, 6, 7, 8]
 }
 
 test "a whole number is a plan, even if it's the café's own number, and only the tick replaces it" {
   own: Week = [10, 10, 10, 10, 10, 20, 0]
-  (replaces_later, expected) =
+  (replaces_plans, expected) =
     each((false, [10, 10, 10, 10, 10, 20, 0]), (true, [2, 3, 4, 5, 6, 7, 8]))
   var book = small_book()
   book.write(ending(sourdough, monday + 7, [(lark, rolls)]), morning)
   expect enter_pattern(edit book, rolls, own, monday + 14)
-  expect revisions(book, lark, monday, morning)[1].later
-    == [Planned { from: monday + 14, week: own }]
-  expect enter_pattern(edit book, rolls, ones, monday + 2, replaces_later: replaces_later)
+  expect revisions(book, lark, monday, morning)[1].plans
+    == [Plan { from: monday + 14, week: own, is_whole: true }]
+  expect enter_pattern(edit book, rolls, ones, monday + 2, replaces_plans: replaces_plans)
   expect week_of(book, lark, rolls, first: monday + 14) == expected
 }
 
@@ -51,7 +51,7 @@ test "a pattern that's too late for the old bread can be in time for its replace
   expect enter_pattern(edit book, sourdough, ones, monday + 1, now: evening)
   expect week_of(book, lark, sourdough) == [1, 2, 0, 0, 0, 0, 0]
   expect week_of(book, lark, rolls) == [10, 10, 11, 11, 11, 21, 1]
-  expect revisions(book, lark, monday + 1, evening).map(it => (it.week, it.later.size))[..2]
+  expect revisions(book, lark, monday + 1, evening).map(it => (it.asked_week, it.plans.size))[..2]
     == [(ones, 0), ([10, 10, 10, 10, 10, 20, 0], 0)]
 }
 
@@ -60,7 +60,7 @@ test "the form never shows a whole number for a pattern that the old bread is ad
   book.write(ending(rolls, monday + 2, [(lark, sourdough)]), morning)
   book.write(pattern(lark, sourdough, ones, monday + 2), morning)
   shown = revisions(book, lark, monday + 1, Stamp { day: monday, minute: 18 * 60 })[0]
-  expect shown.week == [1, 2, 3, 4, 5, 6, 7] and shown.later.map(it => it.week) == [ones]
+  expect shown.asked_week == [1, 2, 3, 4, 5, 6, 7] and shown.plans.map(it => it.week) == [ones]
 }
 
 type Offset = Int where 0 <= it <= 6
@@ -83,11 +83,11 @@ test "changing one box asks for that number on its own days, and for nothing on 
 
   (from, evening) = (monday + start, Stamp { day: monday, minute: 18 * 60 })
   shown = revisions(book, lark, from, evening)[0]
-  var week = copy shown.week
+  var week = copy shown.asked_week
   week[box] = 9999
   lines = shown.lines_for(book, week, false)
   changed = book.with_change(:weekly(Weekly { customer: lark, lines }), evening, "", true)
-  until = shown.later.first()?.from else last_day
+  until = shown.plans.first()?.from else last_day
   for day in monday..monday + 14 {
     own_box = if day == monday + festival { 6 } else { (day - monday) % 7 }
     expect changed.quantity(lark, sourdough, day)

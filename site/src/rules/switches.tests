@@ -81,7 +81,7 @@ test "a pattern that starts before a switch gives the same, whichever was entere
   starts = min(first + start, min(day, other) - 1)
 
   // The tick would replace the patterns that were entered between, as it says.
-  replaces_later = tick and not between.any(it => it is :pattern(_, _))
+  replaces_plans = tick and not between.any(it => it is :pattern(_, _))
   books = [true, false].map(is_pattern_first => {
     var book = small_book()
     run(edit book, earlier, first, 1000)
@@ -93,7 +93,7 @@ test "a pattern that starts before a switch gives the same, whichever was entere
           daily(100),
           starts,
           boxes: boxes + [0],
-          replaces_later: replaces_later,
+          replaces_plans: replaces_plans,
         )
       } else {
         for change in endings_for(switches) { book.write(change, morning) }

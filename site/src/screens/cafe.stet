@@ -47,7 +47,7 @@ view Cafe(id: CustomerId) {
 
 view WeeklyPattern(customer: CustomerId) {
   live ordered = patterns(office.book, customer, office.today, office.now)
-    .filter(pattern => pattern.week != empty_week or not pattern.later.is_empty())
+    .filter(pattern => pattern.delivered_week != empty_week or not pattern.changes.is_empty())
 
   <section class="pattern">
     <header>
@@ -61,23 +61,26 @@ view WeeklyPattern(customer: CustomerId) {
       empty="This café has no standing order."
     >
       view day_cell(product, weekday) {
-        count = @ordered.first_where(pattern => pattern.product == product)?.week[weekday] else 0
+        count = @ordered.first_where(pattern => pattern.product == product)?.delivered_week[weekday]
+          else 0
         <span class.muted={count == 0}>
           if count == 0 { "–" } else { {count} }
         </span>
       }
     </BreadGrid>
     <ul class="planned">
-      for pattern in @ordered { <Plans pattern={pattern}/> }
+      for pattern in @ordered { <ComingChanges pattern={pattern}/> }
     </ul>
   </section>
 }
 
-view Plans(pattern: Pattern) {
+view ComingChanges(pattern: Pattern) {
   live name = office.book.product(pattern.product).recipe.name
 
-  for plan in pattern.later key plan.from {
-    <li>"From {words.day(plan.from)}, {@name}: {words.week(plan.week)}"</li>
+  for change in pattern.changes key change.from {
+    <li>"From {words.day(change.from)}, {@name}: {words.week(change.week)}"</li>
   }
-  if pattern.ends is some(end) { <li>"{@name} is discontinued from {words.day(end)}."</li> }
+  if pattern.discontinued_from is some(end) {
+    <li>"{@name} is discontinued from {words.day(end)}."</li>
+  }
 }

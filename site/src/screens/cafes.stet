@@ -15,7 +15,8 @@ pub Row is fields.Fields
 
 fn row_for(id: CustomerId) -> Row {
   customer = office.book.customer(id)
-  weekly = patterns(office.book, id, office.today, office.now).sum(pattern => pattern.week.sum())
+  weekly =
+    patterns(office.book, id, office.today, office.now).sum(pattern => pattern.delivered_week.sum())
   next_pause = stretches.pauses(office.book, id).first_where(it => it.days.last >= office.today)
   pause = next_pause.map(it => "Paused {words.span(it.days)}") else ""
   Row { id, name: customer.name, phone: customer.phone, address: customer.address, weekly, pause }
