@@ -1,8 +1,8 @@
 // A bakery's book of standing orders. The rules are in rules/, and the state is in office.stet.
 import calls { CallError }
 import widgets/dialog
-import ./backup
 import ./device { Device, ThisDevice }
+import ./dialogs/discard_question
 import ./office
 import ./parts/frame { Frame }
 import ./rules/amendments
@@ -63,10 +63,10 @@ claim before amendments.amend(_, amendment, _) {
 claim before office.replace_book(_, _, _, _) { dialog.confirm returned true }
 
 // Unreadable text is only discarded after a yes to a question that offered that very text.
-claim before office.discard_unread(text) { backup.agrees_to_discard(text, _) returned true }
+claim before office.discard_unread(text) { discard_question.agrees_to_discard(text, _) returned true }
 
 claim before office.replace_book(_, _, _, given_up) {
-  given_up is not some(text) or backup.agrees_to_discard(text, _) returned true
+  given_up is not some(text) or discard_question.agrees_to_discard(text, _) returned true
 }
 
 view NotFound(error: CallError) at else in Frame {

@@ -1,9 +1,9 @@
 // The steps that replace the whole book, and the backup that guards against them.
 import browser
-import icons { Icon }
 import router
 import widgets/dialog
 import widgets/toasts
+import ./dialogs/discard_question { agrees_to_discard }
 import ./office
 import ./rules/book { Book }
 import ./rules/days { date_of }
@@ -71,7 +71,7 @@ pub action start_empty() {
 fn replace(book: Book, at_stake: [Issue], is_sample: Bool) -> office.Outcome {
   first_try = office.replace_book(book, at_stake, is_sample, none)
   :needs_room(text) = first_try else return first_try
-  if not await agrees_to_discard(text, true) { return :refused }
+  if not await agrees_to_discard(text, :making_room) { return :refused }
   outcome = office.replace_book(book, at_stake, is_sample, text)
   if outcome is :needs_room(_) {
     toasts.show("This browser couldn't save that book even so. Nothing was changed.", kind: :error)
@@ -83,48 +83,7 @@ fn replace(book: Book, at_stake: [Issue], is_sample: Bool) -> office.Outcome {
 pub action discard_unreadable(text: Text) {
   skip if running
 
-  if await agrees_to_discard(text, false) { office.discard_unread(text) }
-}
-
-// `dialog.confirm` has no place for the download, so this question has a dialog of its own.
-data Question { text: Text, is_for_room: Bool }
-
-var question: Question? = none
-var answer: Bool? = none
-
-fn agrees_to_discard(text: Str, is_for_room: Bool) -> Bool {
-  @question = Question { text, is_for_room }
-  @answer = none
-  on_exit(() => @question = none)
-  await until @answer is not none
-  @answer == true
-}
-
-pub view DiscardQuestion() {
-  asked = @question else return
-  title = if asked.is_for_room {
-    "The unreadable book has to go"
-  } else {
-    "Discard the unreadable book?"
-  }
-
-  <dialog.AlertDialog class="discard" aria-label={title} on.close={@answer = false}>
-    <h2>{title}</h2>
-    <p>
-      if asked.is_for_room {
-        "This browser has no room to keep its text and save the new book too. "
-      }
-      "Once it's discarded, it can't be brought back, so download it first if you may need it."
-    </p>
-    // A double click on the last question's yes mustn't land on this one's.
-    <footer class="row">
-      <button class="danger" on.click={@answer = true}>"Discard it"</button>
-      <button class="end" autofocus on.click={@answer = false}>"Cancel"</button>
-      <button on.click={download_unreadable(asked.text)}>
-        <Icon name={icons.download}/>"Download its text"
-      </button>
-    </footer>
-  </dialog.AlertDialog>
+  if await agrees_to_discard(text, :tidying_up) { office.discard_unread(text) }
 }
 
 // It's a sentence to add to the question, or nothing.

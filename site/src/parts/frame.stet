@@ -3,9 +3,9 @@ import icons { Icon }
 import router
 import widgets/dialog
 import widgets/toasts
-import ../backup
 import ../desk
 import ../dialogs/dialogs { Dialogs }
+import ../dialogs/discard_question { DiscardQuestion }
 import ../office
 import ../words
 import ./loaf { Loaf }
@@ -36,7 +36,7 @@ pub view Frame(children: view()) {
     <main class="flow" key={office.edition}><Notices/> children()</main>
     <Dialogs/>
     <dialog.ConfirmDialog/>
-    <backup.DiscardQuestion/>
+    <DiscardQuestion/>
     <toasts.ToastList/>
   </div>
 }
