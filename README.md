@@ -92,11 +92,11 @@ The proofs are about the book, and not about what you see. Turning what's typed 
 
 Of the page itself, it's proved or checked by the compiler that:
 
-- Nothing writes to the browser's storage but `commit`, `replace_book` and `discard_unread` in office.stet, and the two functions in timekeeper.stet that keep the latest time.
+- Nothing writes to the browser's storage but `commit` and `replace_book` in saved_book.stet, `discard_unreadable` in stored_texts.stet, and the two functions in timekeeper.stet that keep the latest time.
 - Each amendment is given a time that's no earlier than a look at the clock made for it, in case the computer has slept.
 - Replacing the book, setting its time back and issuing a month each wait for a yes. So do the two calls that discard an unreadable book, and the yes is for that very text.
 - Only printing.stet may ask the browser to print.
-- Only the form that lists what's too late may call `office.write`, which saves a change to orders.
+- Only the form that lists what's too late may call `saves.write`, which saves a change to orders.
 
 It's only tested that a save stores just the amended book, that unreadable text is otherwise kept, that a tab which has missed a save can't write over it, that overruling takes the tick, and that the list of what's too late has no false alarms. So are reading the clock, the hour that repeats, and remembering a cutoff that passed while nothing was saved.
 

@@ -4,7 +4,8 @@ stet 56 sha384:658c0ceddce032c2ec93ad0d6c2df790ca35b82e3f3ce2910de0543e517042ed5
 limits site
   may connect to self
   // An order only changes by way of the form that shows what's too late, and asks for the tick.
-  only site/src/dialogs/change_form may use site/src/office.write
+  only site/src/dialogs/change_form may use site/src/saves.write
+  only site/src/saves may use site/src/saved_book.commit
   // A printout is drawn in full first.
   only site/src/printing may use Window.print
 

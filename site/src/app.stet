@@ -1,15 +1,15 @@
-// A bakery's book of standing orders. The rules are in rules/, and the state is in office.stet.
+// A bakery's book of standing orders. The rules are in rules/, and the book is in saved_book.stet.
 import calls { CallError }
 import widgets/dialog
 import ./device { Device, ThisDevice }
 import ./dialogs/discard_question
-import ./office
 import ./parts/frame { Frame }
 import ./rules/amendments
 import ./rules/billing
 import ./rules/book
 import ./rules/review
 import ./sample
+import ./saved_book
 import ./screens/breads
 import ./screens/cafe
 import ./screens/cafes
@@ -18,6 +18,7 @@ import ./screens/holidays
 import ./screens/logbook
 import ./screens/statements
 import ./screens/week
+import ./stored_texts
 import ./timekeeper
 
 with Device = ThisDevice {}
@@ -35,9 +36,9 @@ claim never uses book.Book.write except [
 // discarded.
 claim never uses Storage except [
   Storage.get,
-  office.commit,
-  office.discard_unread,
-  office.replace_book,
+  saved_book.commit,
+  saved_book.replace_book,
+  stored_texts.discard_unreadable,
   timekeeper.check_clock,
   timekeeper.forget_later_time,
 ]
@@ -60,12 +61,14 @@ claim before amendments.amend(_, amendment, _) {
 }
 
 // The whole book is only replaced after a yes.
-claim before office.replace_book(_, _, _, _) { dialog.confirm returned true }
+claim before saved_book.replace_book(_, _) { dialog.confirm returned true }
 
 // Unreadable text is only discarded after a yes to a question that offered that very text.
-claim before office.discard_unread(text) { discard_question.agrees_to_discard(text, _) returned true }
+claim before stored_texts.discard_unreadable(text) {
+  discard_question.agrees_to_discard(text, _) returned true
+}
 
-claim before office.replace_book(_, _, _, given_up) {
+claim before saved_book.replace_book(_, given_up) {
   given_up is not some(text) or discard_question.agrees_to_discard(text, _) returned true
 }
 

@@ -8,10 +8,12 @@ import ./office
 import ./rules/book { Book }
 import ./rules/days { date_of }
 import ./rules/issues { Issue, lost }
+import ./saved_book { NewBook, Replaced, Saved }
+import ./stored_texts
 import ./words
 
 pub fn download() {
-  Files.download(File([office.saved_text()], "standing-orders-{date_of(office.today)}.json"))
+  Files.download(File([saved_book.as_text()], "standing-orders-{date_of(office.today)}.json"))
 }
 
 pub fn download_unreadable(text: Str) {
@@ -29,7 +31,7 @@ task restore_chosen_file {
 
   file = copy (@chosen_file else return)
   text = await Files.read_text(file)
-  if office.read_saved(text else "") is some(saved) {
+  if saved_book.read(text else "") is some(saved) {
     await offer(saved)
   } else {
     toasts.show("That file isn't a backup of an order book. Nothing was changed.", kind: :error)
@@ -38,43 +40,57 @@ task restore_chosen_file {
   @chosen_file = none
 }
 
-fn offer(saved: office.Saved) {
+fn offer(saved: Saved) {
   cafes = saved.book.customers.size.with_noun("café", "cafés")
   breads = saved.book.products.size.with_noun("bread", "breads")
   detail = "It has {cafes} and {breads}. It replaces the whole book, even the started batches."
-  at_stake = lost(office.book, saved.book)
+  new = NewBook {
+    book: saved.book,
+    is_sample: saved.is_sample,
+    warned_of: lost(office.book, saved.book),
+  }
+
   is_agreed = await dialog.confirm(
     "Restore this backup?",
-    detail: detail + warning(at_stake),
+    detail: detail + warning(new.warned_of),
     accept: "Restore",
     is_destructive: true,
   )
-  if is_agreed and await replace(saved.book, at_stake, saved.is_sample) == :saved {
-    toasts.show("Restored.", kind: :success)
-  }
+  if is_agreed and await replace(new) == :saved { toasts.show("Restored.", kind: :success) }
 }
 
 pub action start_empty() {
   skip if running
 
   detail = "This erases every café, bread and order that's here now."
-  at_stake = lost(office.book, Book())
+  new = NewBook { book: Book(), warned_of: lost(office.book, Book()) }
   is_agreed = await dialog.confirm(
     "Start an empty book?",
-    detail: detail + warning(at_stake),
+    detail: detail + warning(new.warned_of),
     accept: "Erase and start",
     is_destructive: true,
   )
-  if is_agreed and await replace(Book(), at_stake, false) is :saved | :unsaved { router.push("/") }
+  if is_agreed and await replace(new) is :saved | :unsaved { router.push("/") }
 }
 
-fn replace(book: Book, at_stake: [Issue], is_sample: Bool) -> office.Outcome {
-  first_try = office.replace_book(book, at_stake, is_sample, none)
-  :needs_room(text) = first_try else return first_try
-  if not await agrees_to_discard(text, :making_room) { return :refused }
-  outcome = office.replace_book(book, at_stake, is_sample, text)
-  if outcome is :needs_room(_) {
-    toasts.show("This browser couldn't save that book even so. Nothing was changed.", kind: :error)
+// If an unreadable book is in the way, this asks to discard that, and tries again.
+fn replace(new: NewBook) -> Replaced {
+  var outcome = saved_book.replace_book(new)
+  if copy outcome is :needs_room(text) {
+    if not await agrees_to_discard(text, :making_room) { return outcome }
+    outcome = saved_book.replace_book(new, given_up: text)
+  }
+
+  match outcome {
+    :saved | :unsaved => {}
+    :would_lose_more => toasts.show(
+      "Nothing was changed, since another tab has issued statements. Check this again.",
+      kind: :warning,
+    )
+    :needs_room(_) => toasts.show(
+      "This browser couldn't save that book even so. Nothing was changed.",
+      kind: :error,
+    )
   }
 
   outcome
@@ -83,7 +99,12 @@ fn replace(book: Book, at_stake: [Issue], is_sample: Bool) -> office.Outcome {
 pub action discard_unreadable(text: Text) {
   skip if running
 
-  if await agrees_to_discard(text, :tidying_up) { office.discard_unread(text) }
+  if not await agrees_to_discard(text, :tidying_up) { return }
+  if stored_texts.discard_unreadable(text) { return toasts.show("Discarded the unreadable book.") }
+  toasts.show(
+    "Nothing was discarded, since another tab has changed the book. Check this again.",
+    kind: :warning,
+  )
 }
 
 // It's a sentence to add to the question, or nothing.

@@ -6,6 +6,7 @@ import ../office
 import ../parts/loaf { Loaf }
 import ../rules/endings
 import ../rules/product { Cutoff, LeadDays, ProductId, Recipe, Shape, TraySize, max_lead_days }
+import ../saves
 import ../words
 import ./form_dialog { FormDialog }
 
@@ -74,7 +75,7 @@ pub view BreadForm(id: ProductId?) {
       cutoff: @cutoff else return,
     }
 
-    if office.save_product(id, recipe) { desk.close() }
+    if saves.save_product(id, recipe) { desk.close() }
   }
 
   <FormDialog

@@ -5,6 +5,7 @@ import ../desk
 import ../office
 import ../rules/book { Customer }
 import ../rules/entry { CustomerId }
+import ../saves
 import ./form_dialog { FormDialog }
 
 // A field that hasn't been typed in follows the book, which another tab may change meanwhile.
@@ -22,7 +23,7 @@ pub view CafeForm(id: CustomerId?) {
   }
 
   fn save() {
-    saved = office.save_customer(id, Customer { ..@customer, name: unicode.trim(@customer.name) })
+    saved = saves.save_customer(id, Customer { ..@customer, name: unicode.trim(@customer.name) })
       else return
     desk.close()
     if id is none { router.push("/cafes/{Int(saved)}") }

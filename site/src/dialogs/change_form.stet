@@ -5,6 +5,7 @@ import ../desk
 import ../office
 import ../rules/entry { Change }
 import ../rules/review { LateBatch, Request, late_batches }
+import ../saves
 import ../words
 import ./form_dialog { FormDialog }
 
@@ -36,7 +37,7 @@ pub view ChangeForm(title: Str, draft: Draft, note_label: Str, news: Str, childr
   fn save() {
     :ready(change) = draft else return
     request = Request { change, note: @note.trim(), shown: @late, overrules: @overrules }
-    @is_out_of_date = not office.write(request, outcome(request, news))
+    @is_out_of_date = not saves.write(request, outcome(request, news))
     if not @is_out_of_date { desk.close() }
   }
 

@@ -8,6 +8,7 @@ import ../rules/charges { charged, credit_for, credits }
 import ../rules/days { date_of, day_of }
 import ../rules/entry { Cell, Credit, CustomerId }
 import ../rules/product { ProductId }
+import ../saves
 import ../words
 import ./bread_field { BreadField }
 import ./dates { DateField, Unfinished }
@@ -29,7 +30,7 @@ pub view CreditForm(first_customer: CustomerId?) {
 
   fn save() {
     :ready(credit) = @draft else return
-    if office.save_credit(credit, unicode.trim(@reason)) { desk.close() }
+    if saves.save_credit(credit, unicode.trim(@reason)) { desk.close() }
   }
 
   <FormDialog

@@ -3,6 +3,7 @@ import unicode
 import ../desk
 import ../office
 import ../rules/our_details { Details, read_days_to_pay }
+import ../saves
 import ./form_dialog { FormDialog }
 
 // A field that hasn't been typed in follows the book, which another tab may change meanwhile.
@@ -30,7 +31,7 @@ pub view DetailsForm() {
       days_to_pay: read_days_to_pay(@days),
     }
 
-    if office.save_details(details) { desk.close() }
+    if saves.save_details(details) { desk.close() }
   }
 
   <FormDialog title="Our details" save_label="Save" problem={@problem} on.save={save()}>

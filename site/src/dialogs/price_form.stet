@@ -7,6 +7,7 @@ import ../rules/entry { CustomerId, NewPrice }
 import ../rules/money { read_price }
 import ../rules/prices { schedule }
 import ../rules/product { ProductId }
+import ../saves
 import ../words
 import ./bread_field { BreadField }
 import ./dates { DateField, Unfinished }
@@ -29,7 +30,7 @@ pub view PriceForm(customer: CustomerId?, first_product: ProductId?, first_day: 
 
   fn save() {
     :ready(price) = @draft else return
-    if office.save_price(price) { desk.close() }
+    if saves.save_price(price) { desk.close() }
   }
 
   <FormDialog

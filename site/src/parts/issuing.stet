@@ -5,6 +5,7 @@ import ../office
 import ../rules/billing { IssueProblem, issue_problem, numbered }
 import ../rules/issues { is_never_billed, next_month }
 import ../rules/months { Bills }
+import ../saves
 import ../words
 
 pub view Standing(bills: Bills) {
@@ -52,7 +53,7 @@ action offer_to_issue(bills: Bills) {
   if office.issues.is_empty() { detail += " Earlier months will never be billed." }
   detail += " Neither this nor anything before it can be undone."
   if not await dialog.confirm("Issue {month}?", detail: detail, accept: "Issue") { return }
-  if office.issue_month(issue, "Issued {month}.") { return }
+  if saves.issue_month(issue, "Issued {month}.") { return }
   why = if office.issues.any(it => it.month == issue.month) {
     "{month} has already been issued."
   } else {

@@ -2,6 +2,7 @@
 import widgets/dialog
 import ../backup
 import ../office
+import ../saves
 import ../timekeeper
 import ../words
 
@@ -53,6 +54,6 @@ action offer_to_set_back() {
     accept: "Go back to this time",
     is_destructive: true,
   ) {
-    office.set_back()
+    saves.set_back()
   }
 }

@@ -9,6 +9,8 @@ import ../office
 import ../parts/frame { Frame }
 import ../rules/entry { Change, Credit, Ending, NewPrice, Once, Weekly }
 import ../rules/story
+import ../saves
+import ../stored_texts
 import ../words
 
 pub data Row { number: Int, cafe: Text, change: Text, note: Text }
@@ -31,7 +33,7 @@ view LogbookScreen() at "/logbook" in Frame {
       <p>"Every change to an order or a bill, and when it was entered."</p>
     </hgroup>
     if office.book.can_undo(office.now) {
-      <button on.click={office.undo(office.book.entries.last())}>
+      <button on.click={saves.undo(office.book.entries.last())}>
         <Icon name={icons.undo_2}/>"Undo the last entry"
       </button>
     }
@@ -71,7 +73,7 @@ view Backups() {
       </uploads.FileButton>
       <button class="ghost end" on.click={backup.start_empty()}>"Start an empty book"</button>
     </div>
-    if office.unread_text is some(text) {
+    if stored_texts.unreadable is some(text) {
       <p>"A book that was saved here couldn't be read. Its text has been kept just as it was."</p>
       <div class="row">
         <button on.click={backup.download_unreadable(text)}>
