@@ -8,24 +8,28 @@ import ../rules/review { LateBatch, Request, late_batches }
 import ../saves
 import ../words
 import ./form_dialog { FormDialog }
+import ./form_state { FormState }
 
-pub type Draft = ready(Change) | unfinished(Text)
-
-pub view ChangeForm(title: Str, draft: Draft, note_label: Str, news: Str, children: view()) {
+pub view ChangeForm(
+  title: Str,
+  state: FormState<Change>,
+  note_label: Str,
+  news: Str,
+  children: view(),
+) {
   var note = ""
   var is_out_of_date = false
 
   // A yes holds only for the list that it was given to, so it lapses whenever that changes.
   var agreed = List<LateBatch>()
 
-  live late = if draft is :ready(change) {
+  live late = if state is :ready(change) {
     late_batches(office.book, change, office.now)
   } else {
     []
   }
 
   live overrules = not @late.is_empty() and @agreed == @late
-  live problem: Text? = if draft is :unfinished(message) { message } else { none }
   live save_label = if @overrules {
     "Overrule the cutoff"
   } else if @late.is_empty() {
@@ -35,7 +39,7 @@ pub view ChangeForm(title: Str, draft: Draft, note_label: Str, news: Str, childr
   }
 
   fn save() {
-    :ready(change) = draft else return
+    :ready(change) = state else return
     request = Request { change, note: @note.trim(), shown: @late, overrules: @overrules }
     @is_out_of_date = not saves.write(request, outcome(request, news))
     if not @is_out_of_date { desk.close() }
@@ -44,7 +48,7 @@ pub view ChangeForm(title: Str, draft: Draft, note_label: Str, news: Str, childr
   <FormDialog
     title={title}
     save_label={@save_label}
-    problem={@problem}
+    problem={state.problem()}
     is_drastic={@overrules}
     reminder={
       if not @late.is_empty() { "Some of this is too late. See the end of the form." } else { none }
@@ -67,7 +71,7 @@ pub view ChangeForm(title: Str, draft: Draft, note_label: Str, news: Str, childr
               overrules={@overrules}
               on.agree={@agreed = if value { @late } else { [] }}
             />
-          } else if draft is :ready(_) {
+          } else if state is :ready(_) {
             <p class="in-time">
               <Icon name={icons.circle_check}/>"In time. No batch that's been started is affected."
             </p>

@@ -11,10 +11,9 @@ import ../rules/product { ProductId }
 import ../saves
 import ../words
 import ./bread_field { BreadField }
-import ./dates { DateField, Unfinished }
+import ./dates { DateField }
 import ./form_dialog { FormDialog }
-
-type Draft = ready(Credit) | unfinished(Text)
+import ./form_state { Unfinished, state_of }
 
 pub view CreditForm(first_customer: CustomerId?) {
   var customer = first_customer
@@ -24,21 +23,14 @@ pub view CreditForm(first_customer: CustomerId?) {
   var reason = ""
 
   live cell = cell_of(@customer, @product, @date)
-  live draft: Draft = :ready(new_credit(@cell, @typed, unicode.trim(@reason))) catch e {
-    :unfinished(e.message)
-  }
+  live state = state_of(() => new_credit(@cell, @typed, unicode.trim(@reason)))
 
   fn save() {
-    :ready(credit) = @draft else return
+    :ready(credit) = @state else return
     if saves.save_credit(credit, unicode.trim(@reason)) { desk.close() }
   }
 
-  <FormDialog
-    title="Credit"
-    save_label="Save"
-    problem={if @draft is :unfinished(message) { message } else { none }}
-    on.save={save()}
-  >
+  <FormDialog title="Credit" save_label="Save" problem={@state.problem()} on.save={save()}>
     <div class="pair">
       <label>
         "Café"

@@ -3,6 +3,7 @@ import time
 import ../office
 import ../rules/days { Day, Span, day_of }
 import ../words
+import ./form_state { Unfinished }
 
 // It spells the day out, since a wrong weekday is the easiest slip to notice.
 pub view DateField(label: Str, edit date: time.Date?, hint: Str = "") {
@@ -14,8 +15,6 @@ pub view DateField(label: Str, edit date: time.Date?, hint: Str = "") {
     </small>
   </label>
 }
-
-pub data Unfinished { message: Text }
 
 pub fn coming_day(date: time.Date?, if_missing: Str) -> Day {
   day = day_of(date) else fail Unfinished { message: if_missing }

@@ -6,8 +6,9 @@ import ../rules/endings { Affected }
 import ../rules/entry { Cell, Change, CustomerId, Ending, Replacement, empty_week }
 import ../rules/product { ProductId }
 import ../words
-import ./change_form { ChangeForm, Draft }
-import ./dates { DateField, Unfinished, coming_day }
+import ./change_form { ChangeForm }
+import ./dates { DateField, coming_day }
+import ./form_state { Unfinished, state_of }
 
 pub view EndingForm(product: ProductId) {
   var date: time.Date? = date_of(first_choice_of_day(product))
@@ -20,15 +21,13 @@ pub view EndingForm(product: ProductId) {
     Replacement { customer: order.customer, product: try choice(order.customer) }
   })
 
-  live draft: Draft = :ready(ending(product, @date, @replacements)) catch e {
-    :unfinished(e.message)
-  }
+  live state = state_of(() => ending(product, @date, @replacements))
 
   fn choice(customer: CustomerId) -> ProductId? { @exceptions.get(customer) else @for_everyone }
 
   <ChangeForm
     title="Discontinue {@name}"
-    draft={@draft}
+    state={@state}
     note_label="Reason"
     news="Discontinued {@name}."
   >

@@ -6,17 +6,18 @@ import ../rules/entry { Change, Holiday, Opening }
 import ../rules/stretches
 import ../words
 import ./canceled { CanceledChanges }
-import ./change_form { ChangeForm, Draft }
-import ./dates { DateField, Unfinished, coming_day, span_from }
+import ./change_form { ChangeForm }
+import ./dates { DateField, coming_day, span_from }
+import ./form_state { FormState, state_of }
 
 pub view HolidayForm() {
   var first: time.Date? = none
   var last: time.Date? = none
   var opening = Opening.closed
 
-  live draft: Draft = :ready(holiday(@first, @last, @opening)) catch e { :unfinished(e.message) }
+  live state = state_of(() => holiday(@first, @last, @opening))
 
-  <ChangeForm title="New holiday" draft={@draft} note_label="Name" news="Saved the holiday.">
+  <ChangeForm title="New holiday" state={@state} note_label="Name" news="Saved the holiday.">
     <Days first={edit @first} last={edit @last}/>
     <fieldset>
       <legend>"On these days"</legend>
@@ -39,8 +40,8 @@ pub view HolidayForm() {
         "Cafés get their Sunday orders"
       </label>
     </fieldset>
-    <ReplacedHolidays draft={@draft}/>
-    if @draft is :ready(:holiday(planned)) and planned.opening == :closed {
+    <ReplacedHolidays state={@state}/>
+    if @state is :ready(:holiday(planned)) and planned.opening == :closed {
       <CanceledChanges customers={office.customers_by_name} days={planned.days}/>
     }
   </ChangeForm>
@@ -50,12 +51,12 @@ pub view ReopenForm(days: Span) {
   var first: time.Date? = date_of(max(days.first, office.today))
   var last: time.Date? = date_of(days.last)
 
-  live draft: Draft = :ready(holiday(@first, @last, :as_usual)) catch e { :unfinished(e.message) }
+  live state = state_of(() => holiday(@first, @last, :as_usual))
 
-  <ChangeForm title="Open as usual" draft={@draft} note_label="Note" news="Open as usual.">
+  <ChangeForm title="Open as usual" state={@state} note_label="Note" news="Open as usual.">
     <p>"These days go back to the cafés' weekly patterns."</p>
     <Days first={edit @first} last={edit @last}/>
-    <ReplacedHolidays draft={@draft}/>
+    <ReplacedHolidays state={@state}/>
   </ChangeForm>
 }
 
@@ -66,8 +67,8 @@ view Days(edit first: time.Date?, edit last: time.Date?) {
   </div>
 }
 
-view ReplacedHolidays(draft: Draft) {
-  :ready(:holiday(planned)) = draft else return
+view ReplacedHolidays(state: FormState<Change>) {
+  :ready(:holiday(planned)) = state else return
 
   for other in stretches.holidays(office.book) key other.days.first {
     days = other.days.overlap(planned.days) else continue

@@ -1,14 +1,15 @@
 // Calls off a bread's discontinuation.
 import ../office
 import ../rules/endings
-import ../rules/entry { Ending }
+import ../rules/entry { Change, Ending }
 import ../rules/switches { whole_numbers }
 import ../words
-import ./change_form { ChangeForm, Draft }
+import ./change_form { ChangeForm }
+import ./form_state { FormState }
 
 pub view KeepForm(ending: Ending) {
   live name = words.bread(ending.product)
-  live draft: Draft = if endings.can_call_off(office.book, ending, office.now) {
+  live state: FormState<Change> = if endings.can_call_off(office.book, ending, office.now) {
     :ready(:called_off(ending))
   } else if endings.standing(office.book).has(ending) {
     :unfinished("It's too late, since the doughs for the switch have been started.")
@@ -20,7 +21,7 @@ pub view KeepForm(ending: Ending) {
     .map(customer => (customer, whole_numbers(office.book, ending, customer)))
     .filter(it => not it.1.is_empty())
 
-  <ChangeForm title="Keep making {@name}" draft={@draft} note_label="Reason" news="Kept {@name}.">
+  <ChangeForm title="Keep making {@name}" state={@state} note_label="Reason" news="Kept {@name}.">
     <p>
       "{@name} was to stop on {words.day(ending.from)}. "
       "Every café's order will be as if it had never been discontinued, with the changes since."

@@ -11,19 +11,20 @@ import ../rules/entry { Cell, Change, Count, CustomerId }
 import ../rules/product { ProductId }
 import ../rules/stretches
 import ../words
-import ./change_form { ChangeForm, Draft }
-import ./dates { DateField, Unfinished, coming_day }
+import ./change_form { ChangeForm }
+import ./dates { DateField, coming_day }
+import ./form_state { Unfinished, state_of }
 
 pub view OnceForm(first_customer: CustomerId?, first_day: Day) {
   var customer = first_customer
   var date: time.Date? = date_of(first_day)
   var typed = Map<ProductId, Text>()
 
-  live draft: Draft = :ready(change(@customer, @date, @typed)) catch e { :unfinished(e.message) }
+  live state = state_of(() => change(@customer, @date, @typed))
 
   <ChangeForm
     title="One-time change"
-    draft={@draft}
+    state={@state}
     note_label="Note"
     news="Saved. The weekly pattern stays as it is."
   >

@@ -5,18 +5,19 @@ import ../rules/days { Span, date_of, last_day }
 import ../rules/entry { Change, CustomerId, Pause }
 import ../words
 import ./canceled { CanceledChanges }
-import ./change_form { ChangeForm, Draft }
-import ./dates { DateField, Unfinished, coming_day, span_from }
+import ./change_form { ChangeForm }
+import ./dates { DateField, coming_day, span_from }
+import ./form_state { Unfinished, state_of }
 
 pub view PauseForm(customer: CustomerId) {
   var first: time.Date? = date_of(office.today + 1)
   var last: time.Date? = none
 
-  live draft: Draft = :ready(pause(customer, @first, @last)) catch e { :unfinished(e.message) }
+  live state = state_of(() => pause(customer, @first, @last))
 
   <ChangeForm
     title="Pause {office.book.customer(customer).name}"
-    draft={@draft}
+    state={@state}
     note_label="Reason"
     news="Paused."
   >
@@ -25,7 +26,7 @@ pub view PauseForm(customer: CustomerId) {
       <DateField label="Last day without bread" date={edit @last} hint="Until further notice"/>
     </div>
     <p class="muted">"The weekly pattern is kept, and carries on by itself afterward."</p>
-    if @draft is :ready(:pause(away)) {
+    if @state is :ready(:pause(away)) {
       <CanceledChanges customers={[customer]} days={away.days}/>
     }
   </ChangeForm>
@@ -39,11 +40,11 @@ fn pause(customer: CustomerId, first: time.Date?, last: time.Date?) -> Change {
 pub view ResumeForm(customer: CustomerId, paused: Span) {
   var back: time.Date? = date_of(max(paused.first, min(office.today + 1, paused.last)))
 
-  live draft: Draft = :ready(resume(customer, paused, @back)) catch e { :unfinished(e.message) }
+  live state = state_of(() => resume(customer, paused, @back))
 
   <ChangeForm
     title="Resume {office.book.customer(customer).name}"
-    draft={@draft}
+    state={@state}
     note_label="Note"
     news="Resumed."
   >

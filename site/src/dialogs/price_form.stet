@@ -10,10 +10,9 @@ import ../rules/product { ProductId }
 import ../saves
 import ../words
 import ./bread_field { BreadField }
-import ./dates { DateField, Unfinished }
+import ./dates { DateField }
 import ./form_dialog { FormDialog }
-
-type Draft = ready(NewPrice) | unfinished(Text)
+import ./form_state { Unfinished, state_of }
 
 // With no customer, it's the list price.
 pub view PriceForm(customer: CustomerId?, first_product: ProductId?, first_day: Day) {
@@ -22,21 +21,17 @@ pub view PriceForm(customer: CustomerId?, first_product: ProductId?, first_day: 
   var typed = ""
   var is_back_on_list = false
 
-  live draft: Draft = :ready(
-    new_price(customer, @product, @date, @typed, @is_back_on_list)
-  ) catch e {
-    :unfinished(e.message)
-  }
+  live state = state_of(() => new_price(customer, @product, @date, @typed, @is_back_on_list))
 
   fn save() {
-    :ready(price) = @draft else return
+    :ready(price) = @state else return
     if saves.save_price(price) { desk.close() }
   }
 
   <FormDialog
     title={if customer is some(id) { "Own price for {words.cafe(id)}" } else { "List price" }}
     save_label="Save"
-    problem={if @draft is :unfinished(message) { message } else { none }}
+    problem={@state.problem()}
     on.save={save()}
   >
     <BreadField product={edit @product}/>

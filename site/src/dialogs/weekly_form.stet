@@ -10,8 +10,9 @@ import ../rules/product { ProductId }
 import ../rules/revisions { Revision, revisions }
 import ../rules/switches
 import ../words
-import ./change_form { ChangeForm, Draft }
-import ./dates { DateField, Unfinished, coming_day }
+import ./change_form { ChangeForm }
+import ./dates { DateField, coming_day }
+import ./form_state { Unfinished, state_of }
 
 // Only the boxes that have been typed in are kept, so the rest follow the chosen day's pattern.
 type Typed = Map<(ProductId, Weekday), Text>
@@ -23,13 +24,11 @@ pub view WeeklyForm(customer: CustomerId) {
 
   live current = revisions(office.book, customer, day_of(@date) else office.today, office.now)
   live edited = @current.filter(row => is_edited(row, @typed) catch _ { false })
-  live draft: Draft = :ready(change(customer, @date, @current, @typed, @replaces_plans)) catch e {
-    :unfinished(e.message)
-  }
+  live state = state_of(() => change(customer, @date, @current, @typed, @replaces_plans))
 
   <ChangeForm
     title="Weekly pattern for {office.book.customer(customer).name}"
-    draft={@draft}
+    state={@state}
     note_label="Note"
     news="Saved the new weekly pattern."
   >
