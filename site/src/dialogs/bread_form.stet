@@ -125,11 +125,9 @@ pub view BreadForm(id: ProductId?) {
 // The name of a discontinued bread is free again, so that a seasonal one can come back.
 fn is_name_taken(name: Str, id: ProductId?) -> Bool {
   others = endings.current_products(office.book).filter(other => other != id)
-  is_edited_name = id is some(own) and office.book.product(own).recipe.name == name
+  is_edited_name = id is some(own) and words.bread(own) == name
   not is_edited_name
-    and others.any(
-      other => unicode.name_key(office.book.product(other).recipe.name) == unicode.name_key(name)
-    )
+    and others.any(other => unicode.name_key(words.bread(other)) == unicode.name_key(name))
 }
 
 fn effect(id: ProductId, cutoff: Cutoff) -> Text {

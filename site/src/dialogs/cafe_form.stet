@@ -6,6 +6,7 @@ import ../office
 import ../rules/book { Customer }
 import ../rules/entry { CustomerId }
 import ../saves
+import ../words
 import ./form_dialog { FormDialog }
 
 // A field that hasn't been typed in follows the book, which another tab may change meanwhile.
@@ -51,7 +52,7 @@ pub view CafeForm(id: CustomerId?) {
 fn problem(name: Str, id: CustomerId?) -> Text? {
   if unicode.trim(name).is_empty() { return "Give the café a name." }
   is_taken = office.book.customer_ids().any(other => {
-    other != id and unicode.name_key(office.book.customer(other).name) == unicode.name_key(name)
+    other != id and unicode.name_key(words.cafe(other)) == unicode.name_key(name)
   })
 
   if is_taken { "There's already a café with that name." } else { none }

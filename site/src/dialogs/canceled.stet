@@ -19,7 +19,7 @@ pub view CanceledChanges(customers: [CustomerId], days: Span) {
         <b>"This also cancels {@cells.size.with_noun("one-time change", "one-time changes")}"</b>
         for cell in @cells key cell {
           <div class="lost">
-            "{office.book.customer(cell.customer).name}, {words.day(cell.day)}: {words.amount(cell)}"
+            "{words.cafe(cell.customer)}, {words.day(cell.day)}: {words.amount(cell)}"
           </div>
         }
       </div>

@@ -116,14 +116,14 @@ view StillCharged(batch: LateBatch) {
 
 view LateRow(batch: LateBatch, overrules: Bool) {
   <li>
-    <b>"{office.book.product(batch.product).recipe.name}, {words.day(batch.day)}"</b>
+    <b>"{words.bread(batch.product)}, {words.day(batch.day)}"</b>
     for line in batch.lines {
       (gets, misses) = if overrules {
         (line.asked, line.started)
       } else {
         (line.started, line.asked)
       }
-      <span>"{office.book.customer(line.customer).name} gets {gets}, not {misses}."</span>
+      <span>"{words.cafe(line.customer)} gets {gets}, not {misses}."</span>
     }
     <small>{tray_effect(batch)}</small>
   </li>

@@ -11,6 +11,7 @@ import ../rules/product { ProductId }
 import ../saves
 import ../words
 import ./bread_field { BreadField }
+import ./cafe_field { CafeField }
 import ./dates { DateField }
 import ./form_dialog { FormDialog }
 import ./form_state { Unfinished, state_of }
@@ -32,13 +33,7 @@ pub view CreditForm(first_customer: CustomerId?) {
 
   <FormDialog title="Credit" save_label="Save" problem={@state.problem()} on.save={save()}>
     <div class="pair">
-      <label>
-        "Café"
-        <select value={edit @customer}>
-          <option value="">"Which café?"</option>
-          for id in office.customers_by_name { <option value={Int(id)}>{words.cafe(id)}</option> }
-        </select>
-      </label>
+      <CafeField customer={edit @customer} prompt="Which café?"/>
       <DateField label="Delivery day" date={edit @date}/>
     </div>
     <div class="pair">

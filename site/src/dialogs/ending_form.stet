@@ -15,7 +15,7 @@ pub view EndingForm(product: ProductId) {
   var for_everyone = endings.suggested_replacement(office.book, product)
   var exceptions = Map<CustomerId, ProductId?>()
 
-  live name = office.book.product(product).recipe.name
+  live name = words.bread(product)
   live affected = endings.affected_orders(office.book, product, day_of(@date) else office.today)
   live replacements = @affected.filter_map(order => {
     Replacement { customer: order.customer, product: try choice(order.customer) }
@@ -53,7 +53,7 @@ pub view EndingForm(product: ProductId) {
         <li>
           <AffectedOrder order={order} product={product}/>
           <Choices
-            aria-label="Replacement for {office.book.customer(order.customer).name}"
+            aria-label="Replacement for {words.cafe(order.customer)}"
             ended={product}
             chosen={choice(order.customer)}
             on.choose={@exceptions[order.customer] = value}
@@ -71,7 +71,7 @@ pub view EndingForm(product: ProductId) {
 
 view AffectedOrder(order: Affected, product: ProductId) {
   <div>
-    <b>{office.book.customer(order.customer).name}</b>
+    <b>{words.cafe(order.customer)}</b>
     if order.week != empty_week { <small>{words.week(order.week)}</small> }
     for day in order.one_time_days {
       <small>
@@ -85,7 +85,7 @@ view Choices(ended: ProductId, chosen: ProductId?, on.choose: ProductId?, ...sel
   <select value={chosen} on.change={on.choose(value)} ...>
     <option value="">"No replacement"</option>
     for other in endings.current_products(office.book) if other != ended {
-      <option value={Int(other)}>{office.book.product(other).recipe.name}</option>
+      <option value={Int(other)}>{words.bread(other)}</option>
     }
   </select>
 }

@@ -34,7 +34,7 @@ pub view KeepForm(ending: Ending) {
         for (customer, numbers) in @kept key customer {
           <li>
             <div>
-              <b>{office.book.customer(customer).name}</b>
+              <b>{words.cafe(customer)}</b>
               for index, number in numbers key index { <small>{words.whole_number(number)}</small> }
             </div>
           </li>

@@ -11,6 +11,7 @@ import ../rules/entry { Cell, Change, Count, CustomerId }
 import ../rules/product { ProductId }
 import ../rules/stretches
 import ../words
+import ./cafe_field { CafeField }
 import ./change_form { ChangeForm }
 import ./dates { DateField, coming_day }
 import ./form_state { Unfinished, state_of }
@@ -29,15 +30,7 @@ pub view OnceForm(first_customer: CustomerId?, first_day: Day) {
     news="Saved. The weekly pattern stays as it is."
   >
     <div class="pair">
-      <label>
-        "Café"
-        <select value={edit @customer}>
-          <option value="">"Who's calling?"</option>
-          for id in office.customers_by_name {
-            <option value={Int(id)}>{office.book.customer(id).name}</option>
-          }
-        </select>
-      </label>
+      <CafeField customer={edit @customer} prompt="Who's calling?"/>
       <DateField label="Delivery day" date={edit @date}/>
     </div>
     if @customer is some(caller) and day_of(@date) is some(day) {
@@ -62,7 +55,7 @@ fn change(caller: CustomerId?, date: time.Date?, typed: Map<ProductId, Text>) ->
   for product in endings.products_on(office.book, day) {
     text = typed.get(product) else continue
     amount = read_amount(text) else {
-      name = office.book.product(product).recipe.name
+      name = words.bread(product)
       fail Unfinished { message: "{name} needs a whole number from 0 to {max_amount}." }
     }
 

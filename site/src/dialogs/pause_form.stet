@@ -16,7 +16,7 @@ pub view PauseForm(customer: CustomerId) {
   live state = state_of(() => pause(customer, @first, @last))
 
   <ChangeForm
-    title="Pause {office.book.customer(customer).name}"
+    title="Pause {words.cafe(customer)}"
     state={@state}
     note_label="Reason"
     news="Paused."
@@ -43,7 +43,7 @@ pub view ResumeForm(customer: CustomerId, paused: Span) {
   live state = state_of(() => resume(customer, paused, @back))
 
   <ChangeForm
-    title="Resume {office.book.customer(customer).name}"
+    title="Resume {words.cafe(customer)}"
     state={@state}
     note_label="Note"
     news="Resumed."

@@ -27,7 +27,7 @@ pub view WeeklyForm(customer: CustomerId) {
   live state = state_of(() => change(customer, @date, @current, @typed, @replaces_plans))
 
   <ChangeForm
-    title="Weekly pattern for {office.book.customer(customer).name}"
+    title="Weekly pattern for {words.cafe(customer)}"
     state={@state}
     note_label="Note"
     news="Saved the new weekly pattern."
@@ -68,7 +68,7 @@ view Box(row: Revision, weekday: Weekday, typed: Text?, on.type: Text) {
     class.changed={read_box(@text) != @count}
     inputmode="numeric"
     placeholder="–"
-    aria-label="{office.book.product(row.product).recipe.name} on {words.weekday(weekday, short: false)}"
+    aria-label="{words.bread(row.product)} on {words.weekday(weekday, short: false)}"
     aria-invalid={read_box(@text) is none}
     value={@text}
     on.input={on.type(value)}
@@ -76,7 +76,7 @@ view Box(row: Revision, weekday: Weekday, typed: Text?, on.type: Text) {
 }
 
 view RowNotes(row: Revision) {
-  live name = office.book.product(row.product).recipe.name
+  live name = words.bread(row.product)
 
   for next in row.plans key next.from {
     <p class="plan">
@@ -124,7 +124,7 @@ fn typed_week(row: Revision, typed: Typed) -> Week {
   for weekday in 0..=6 {
     text = typed.get((row.product, weekday)) else continue
     week[weekday] = read_box(text) else {
-      name = office.book.product(row.product).recipe.name
+      name = words.bread(row.product)
       fail Unfinished { message: "{name} needs whole numbers from 0 to {max_amount}." }
     }
   }

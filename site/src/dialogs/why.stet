@@ -18,7 +18,7 @@ pub view Why(cell: Cell) {
       <Loaf shape={@recipe.shape}/>
       <div>
         <h2>{words.amount(cell)}</h2>
-        <p>"For {office.book.customer(cell.customer).name} on {words.day(cell.day)}"</p>
+        <p>"For {words.cafe(cell.customer)} on {words.day(cell.day)}"</p>
         <CutoffNote product={cell.product} day={cell.day}/>
       </div>
     </div>

@@ -47,7 +47,7 @@ view Quantity(customer: CustomerId, line: Line, day: Day) {
     class.started={office.book.is_started(line.product, day, office.now)}
     class.exception={line.order.reason() != :weekly}
     class.late={line.came_too_late() or line.was_overruled()}
-    aria-label="Why {line.quantity} {office.book.product(line.product).recipe.name} on {words.day(day)}?"
+    aria-label="Why {line.quantity} {words.bread(line.product)} on {words.day(day)}?"
     on.click={desk.open(:why(Cell { customer, product: line.product, day }))}
   >
     {line.quantity}

@@ -42,11 +42,11 @@ view Slip(delivery: Delivery, day: Day) {
 }
 
 view SlipLine(customer: CustomerId, line: Line, day: Day) {
-  live name = office.book.product(line.product).recipe.name
+  live name = words.bread(line.product)
 
   <button
     class="plain line"
-    aria-label="Why {line.quantity} {@name} for {office.book.customer(customer).name}?"
+    aria-label="Why {line.quantity} {@name} for {words.cafe(customer)}?"
     on.click={desk.open(:why(Cell { customer, product: line.product, day }))}
   >
     <b class="quantity">{line.quantity}</b>

@@ -75,7 +75,7 @@ view WeeklyPattern(customer: CustomerId) {
 }
 
 view ComingChanges(pattern: Pattern) {
-  live name = office.book.product(pattern.product).recipe.name
+  live name = words.bread(pattern.product)
 
   for change in pattern.changes key change.from {
     <li>"From {words.day(change.from)}, {@name}: {words.week(change.week)}"</li>

@@ -1,5 +1,4 @@
 // One day's deliveries and trays.
-import icons { Icon }
 import locale
 import router
 import time
@@ -8,8 +7,8 @@ import ../parts/bake_list { BakeList }
 import ../parts/day_strip { DayStrip }
 import ../parts/first_steps { FirstSteps }
 import ../parts/frame { Frame }
+import ../parts/print_button { PrintButton }
 import ../parts/slips { Slips }
-import ../printing
 import ../rules/days { Day, date_of, day_of }
 import ../rules/sheet { Sheet }
 import ../rules/starts { next_start }
@@ -30,7 +29,7 @@ view DayScreen(date: time.Date? = none) at "/" in Frame {
     <div class="row no-print">
       if @day != office.today { <a class="button ghost" href="/">"Back to today"</a> }
       <DayPicker day={@day}/>
-      <button class="ghost" on.click={printing.print()}><Icon name={icons.printer}/>"Print"</button>
+      <PrintButton/>
     </div>
   </header>
   <DayStrip chosen={@day}/>
@@ -54,7 +53,7 @@ view DayScreen(date: time.Date? = none) at "/" in Frame {
 
 view NextCutoff() {
   if next_start(office.book, office.now) is some(next) {
-    name = office.book.product(next.product).recipe.name
+    name = words.bread(next.product)
     <p class="next-cutoff no-print">
       "The next cutoff is {words.time_left(next.at)}: {name} for {words.day(next.delivery)}."
     </p>

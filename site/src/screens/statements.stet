@@ -8,6 +8,7 @@ import ../desk
 import ../office
 import ../parts/frame { Frame }
 import ../parts/issuing { IssueButton, Standing }
+import ../parts/print_button { PrintButton }
 import ../parts/statement_sheet { StatementSheet, Total }
 import ../printing
 import ../rules/days { date_of, day_of }
@@ -77,10 +78,6 @@ fn download(bills: Bills) {
 
 view DetailsButton() {
   <button class="ghost" on.click={desk.open(:details)}>"Our details"</button>
-}
-
-view PrintButton() {
-  <button class="ghost" on.click={printing.print()}><Icon name={icons.printer}/>"Print"</button>
 }
 
 // A month has thousands of lines, so they're only drawn while it's being printed.
