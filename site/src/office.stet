@@ -2,7 +2,7 @@
 import locale
 import ./rules/book { Book }
 import ./rules/entry { CustomerId }
-import ./rules/issues { issued }
+import ./rules/issues { issued_months }
 import ./rules/prices { entered }
 import ./saved_book
 import ./timekeeper
@@ -19,7 +19,7 @@ pub live today = @now.day
 pub live is_clock_behind = timekeeper.device_time != @now
 
 pub live prices = entered(@book)
-pub live issues = issued(@book)
+pub live issues = issued_months(@book)
 pub live customers_by_name = sorted_by_name(@book)
 
 fn sorted_by_name(book: Book) -> List<CustomerId> {

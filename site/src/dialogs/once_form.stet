@@ -5,9 +5,10 @@ import ../office
 import ../parts/bake_list { CutoffNote }
 import ../parts/loaf { Loaf }
 import ../rules/days { Day, date_of, day_of }
-import ../rules/drafts { max_amount, once_change, read_amount }
 import ../rules/endings
 import ../rules/entry { Cell, Change, Count, CustomerId }
+import ../rules/phone_calls { once_change }
+import ../rules/pieces { max_pieces, read_pieces }
 import ../rules/product { ProductId }
 import ../rules/stretches
 import ../words
@@ -54,9 +55,9 @@ fn change(caller: CustomerId?, date: time.Date?, typed: Map<ProductId, Text>) ->
   var amounts = List<(ProductId, Count)>()
   for product in endings.products_on(office.book, day) {
     text = typed.get(product) else continue
-    amount = read_amount(text) else {
+    amount = read_pieces(text) else {
       name = words.bread(product)
-      fail Unfinished { message: "{name} needs a whole number from 0 to {max_amount}." }
+      fail Unfinished { message: "{name} needs a whole number from 0 to {max_pieces}." }
     }
 
     amounts.push((product, amount))
@@ -79,13 +80,13 @@ view AmountRow(cell: Cell, typed: Text?, on.type: Text) {
   live recipe = office.book.product(cell.product).recipe
   live order = office.book.order(cell.customer, cell.product, cell.day)
   live text = typed else "{@order.quantity(cell.day)}"
-  live amount = read_amount(@text)
+  live amount = read_pieces(@text)
 
   // Once a switch has come, the old bread's order can't change, so there's nothing to tell.
   live replaced = office.book.makeup(cell).usual
     .filter(share => share.switch_day() is some(from) and from > office.today)
 
-  fn step(by: Int) { on.type("{((@amount else 0) + by).clamp(0, max_amount)}") }
+  fn step(by: Int) { on.type("{((@amount else 0) + by).clamp(0, max_pieces)}") }
 
   <li class.changed={@amount != @order.usual(cell.day)}>
     <Loaf shape={@recipe.shape}/>

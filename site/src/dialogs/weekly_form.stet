@@ -3,9 +3,9 @@ import time
 import ../office
 import ../parts/bread_grid { BreadGrid, weekday_headings }
 import ../rules/days { Weekday, date_of, day_of }
-import ../rules/drafts { max_amount, read_amount }
 import ../rules/endings
 import ../rules/entry { Change, CustomerId, Week, Weekly, WeeklyLine }
+import ../rules/pieces { max_pieces, read_pieces }
 import ../rules/product { ProductId }
 import ../rules/revisions { Revision, revisions }
 import ../rules/switches
@@ -116,7 +116,7 @@ fn carry_notes(row: Revision) -> List<Text> {
 }
 
 fn read_box(text: Str) -> Int? {
-  if text.is_blank() { 0 } else { read_amount(text) }
+  if text.is_blank() { 0 } else { read_pieces(text) }
 }
 
 fn typed_week(row: Revision, typed: Typed) -> Week {
@@ -125,7 +125,7 @@ fn typed_week(row: Revision, typed: Typed) -> Week {
     text = typed.get((row.product, weekday)) else continue
     week[weekday] = read_box(text) else {
       name = words.bread(row.product)
-      fail Unfinished { message: "{name} needs whole numbers from 0 to {max_amount}." }
+      fail Unfinished { message: "{name} needs whole numbers from 0 to {max_pieces}." }
     }
   }
 

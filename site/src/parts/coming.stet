@@ -3,7 +3,7 @@ import ../desk
 import ../office
 import ../rules/days { Day }
 import ../rules/entry { Cell, CustomerId }
-import ../rules/sheet { Delivery, Line }
+import ../rules/sheet { Delivery, SlipLine }
 import ../words
 import ./bread_grid { BreadGrid }
 import ./week_buttons { WeekButtons }
@@ -41,7 +41,7 @@ pub view ComingDeliveries(customer: CustomerId) {
   </section>
 }
 
-view Quantity(customer: CustomerId, line: Line, day: Day) {
+view Quantity(customer: CustomerId, line: SlipLine, day: Day) {
   <button
     class="plain quantity"
     class.started={office.book.is_started(line.product, day, office.now)}

@@ -3,7 +3,7 @@ import ../desk
 import ../office
 import ../rules/days { Day }
 import ../rules/entry { Cell, CustomerId }
-import ../rules/sheet { Delivery, Line, Sheet }
+import ../rules/sheet { Delivery, Sheet, SlipLine }
 import ../words
 
 pub view Slips(sheet: Sheet) {
@@ -35,13 +35,13 @@ view Slip(delivery: Delivery, day: Day) {
     if not @directions.is_empty() { <small class="directions">{@directions}</small> }
     <ul>
       for line in delivery.lines if line.is_listed() {
-        <li><SlipLine customer={delivery.customer} line={line} day={day}/></li>
+        <li><LineButton customer={delivery.customer} line={line} day={day}/></li>
       }
     </ul>
   </article>
 }
 
-view SlipLine(customer: CustomerId, line: Line, day: Day) {
+view LineButton(customer: CustomerId, line: SlipLine, day: Day) {
   live name = words.bread(line.product)
 
   <button
@@ -61,7 +61,7 @@ view SlipLine(customer: CustomerId, line: Line, day: Day) {
   </button>
 }
 
-fn exception_tag(line: Line, day: Day) -> Text? {
+fn exception_tag(line: SlipLine, day: Day) -> Text? {
   match line.order.reason() {
     :weekly => none
     :once => "One time, usually {line.order.usual(day)}"

@@ -6,7 +6,7 @@ import ../printing
 import ../rules/money { Price, Usd }
 import ../rules/months { Bills }
 import ../rules/our_details { Details }
-import ../rules/statements { Line, Statement, total }
+import ../rules/statements { Statement, StatementLine, total }
 import ../rules/terms { Terms, terms_of }
 import ../words
 
@@ -110,7 +110,7 @@ view Subtotals(bills: Bills, statement: Statement) {
   <Figures class="subtotals" label="By bread" headings={[("bread", "Bread")]} rows={@rows}/>
 }
 
-view Lines(label: Str, bills: Bills, lines: [Line]) {
+view Lines(label: Str, bills: Bills, lines: [StatementLine]) {
   live rows = List.filled_by(lines.size, place => {
     line = lines[place]
     Row {

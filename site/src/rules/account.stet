@@ -6,7 +6,7 @@ import ./entry { Cell, CustomerId, Entry, NewPrice }
 import ./money { Price }
 import ./prices { entered, price_of }
 import ./product { ProductId }
-import ./statements { Line }
+import ./statements { StatementLine }
 
 // The part of the book that's about one café, picked out once for all the days of a month.
 pub type Account {
@@ -47,7 +47,7 @@ spec fn Account.owed(self, product: ProductId, day: Day) -> Int {
   max(0, due.delivered + due.canceled_late - (credit_for(@given, cell)?.credit.pieces else 0))
 }
 
-spec fn pieces_for(lines: [Line], cell: Cell) -> Int {
+spec fn pieces_for(lines: [StatementLine], cell: Cell) -> Int {
   lines.sum(line => if line.day == cell.day and line.product == cell.product {
     line.pieces
   } else {
@@ -56,7 +56,7 @@ spec fn pieces_for(lines: [Line], cell: Cell) -> Int {
 }
 
 // By day, and then by bread.
-pub fn Account.lines(self, days: Span) -> List<Line> {
+pub fn Account.lines(self, days: Span) -> List<StatementLine> {
   // Each charged piece is there once, at its day's price, less credits.
   claim every line in result {
     days.has(line.day) and line.price == @price(line.product, line.day)
@@ -66,7 +66,7 @@ pub fn Account.lines(self, days: Span) -> List<Line> {
     pieces_for(result, cell) == if days.has(cell.day) { @owed(cell.product, cell.day) } else { 0 }
   }
 
-  var lines = List<Line>()
+  var lines = List<StatementLine>()
   for day in days.first..=days.last {
     invariant every cell: Cell {
       pieces_for(lines, cell)
@@ -79,7 +79,7 @@ pub fn Account.lines(self, days: Span) -> List<Line> {
   lines
 }
 
-pub fn Account.lines_of(self, product: ProductId, day: Day) -> List<Line> {
+pub fn Account.lines_of(self, product: ProductId, day: Day) -> List<StatementLine> {
   @lines_for(@entries_on(day), product, day)
 }
 
@@ -87,14 +87,14 @@ fn Account.entries_on(self, day: Day) -> List<Entry> {
   @orders.filter(entry => entry.change.concerns(@customer, day))
 }
 
-fn Account.lines_on(self, day: Day) -> List<Line> {
+fn Account.lines_on(self, day: Day) -> List<StatementLine> {
   claim every line in result { line.day == day and line.price == @price(line.product, day) }
   claim every cell: Cell {
     pieces_for(result, cell) == if cell.day == day { @owed(cell.product, day) } else { 0 }
   }
 
   entries = @entries_on(day)
-  var lines = List<Line>()
+  var lines = List<StatementLine>()
   for index in 0..@prices.size {
     invariant every cell: Cell {
       pieces_for(lines, cell)
@@ -108,7 +108,7 @@ fn Account.lines_on(self, day: Day) -> List<Line> {
 }
 
 // `entries` are those that concern the café on that day.
-fn Account.lines_for(self, entries: [Entry], product: ProductId, day: Day) -> List<Line> {
+fn Account.lines_for(self, entries: [Entry], product: ProductId, day: Day) -> List<StatementLine> {
   spec own = Cell { customer: @customer, product, day }
   spec due = charged_by(entries, own)
   spec taken_off = credit_for(@given, own)?.credit.pieces else 0
@@ -126,9 +126,16 @@ fn Account.lines_for(self, entries: [Entry], product: ProductId, day: Day) -> Li
   given = credit_for(@given, cell)
   credited = min(given?.credit.pieces else 0, charged.pieces())
   lines = [
-    Line { day, product, kind: :delivered, pieces: charged.delivered, price },
-    Line { day, product, kind: :canceled_late, pieces: charged.canceled_late, price },
-    Line { day, product, kind: :credit, pieces: -credited, price, note: given?.reason else "" },
+    StatementLine { day, product, kind: :delivered, pieces: charged.delivered, price },
+    StatementLine { day, product, kind: :canceled_late, pieces: charged.canceled_late, price },
+    StatementLine {
+      day,
+      product,
+      kind: :credit,
+      pieces: -credited,
+      price,
+      note: given?.reason else "",
+    },
   ]
   lines.filter(line => line.pieces != 0)
 }

@@ -3,7 +3,7 @@ import ./billing
 import ./book { Book, Customer }
 import ./days { Day, Stamp, last_day }
 import ./entry { Cell, Change, CustomerId, Entry }
-import ./issues { issued }
+import ./issues { issued_months }
 import ./lateness { Reading }
 import ./our_details { Details }
 import ./product { ProductId, Recipe }
@@ -111,9 +111,9 @@ pub fn amend(edit book: Book, amendment: Amendment, clock: Stamp) -> Bool {
 
   // A month that has been issued stays just as it was, and only issuing adds one.
   claim if result and amendment is :billing(:issue(issue), _) {
-    issued(book) == issued(was) + [issue]
+    issued_months(book) == issued_months(was) + [issue]
   } else {
-    issued(book) == issued(was)
+    issued_months(book) == issued_months(was)
   }
 
   // Nothing before it can be undone either.

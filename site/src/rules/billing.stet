@@ -3,7 +3,7 @@ import ./book { Book }
 import ./charges { charged }
 import ./days { Day, Stamp, date_of, days_of }
 import ./entry { Cell, Change, Count, Credit }
-import ./issues { Issue, Issued, is_never_billed, issued, next_month }
+import ./issues { Issue, IssuedStatement, is_never_billed, issued_months, next_month }
 import ./lateness { Reading }
 import ./months { Bills, draft }
 import ./runs { runs_of }
@@ -32,7 +32,7 @@ pub fn is_allowed(book: Book, change: Change, note: Str, today: Day) -> Bool {
   claim if change is :credit(credit) {
     result
       == (credit.day < today
-        and not is_never_billed(issued(book), date_of(credit.day).year_month())
+        and not is_never_billed(issued_months(book), date_of(credit.day).year_month())
         and credit.pieces <= charged(book, credit.cell()).pieces()
         and (credit.pieces == 0 or not note.is_blank()))
   }
@@ -54,7 +54,7 @@ pub fn is_allowed(book: Book, change: Change, note: Str, today: Day) -> Bool {
 
   // The months go in order, and so do the numbers.
   claim if result and change is :issue(issue) {
-    match issued(book).last() {
+    match issued_months(book).last() {
       some(last) => last.month.plus_months(1) == issue.month
         and issue.first_number == last.first_number + last.statements.value.size
       none => issue.first_number == 1
@@ -76,7 +76,7 @@ pub type CreditProblem = not_past | never_billed | more_than(Count) | no_reason
 
 pub fn credit_problem(book: Book, credit: Credit, reason: Str, today: Day) -> CreditProblem? {
   if credit.day >= today { return :not_past }
-  if is_never_billed(issued(book), date_of(credit.day).year_month()) { return :never_billed }
+  if is_never_billed(issued_months(book), date_of(credit.day).year_month()) { return :never_billed }
   limit = charged(book, credit.cell()).pieces()
   if credit.pieces > limit { return :more_than(limit) }
   if credit.pieces > 0 and reason.is_blank() { :no_reason } else { none }
@@ -85,7 +85,7 @@ pub fn credit_problem(book: Book, credit: Credit, reason: Str, today: Day) -> Cr
 pub type IssueProblem = out_of_turn | not_over | unpriced
 
 pub fn issue_problem(book: Book, bills: Bills, today: Day) -> IssueProblem? {
-  issues = issued(book)
+  issues = issued_months(book)
   if not issues.is_empty() and next_month(issues) != bills.month { return :out_of_turn }
   if days_of(bills.month).last >= today { return :not_over }
   if bills.is_priced() { none } else { :unpriced }
@@ -95,10 +95,10 @@ pub fn issue_problem(book: Book, bills: Bills, today: Day) -> IssueProblem? {
 pub fn numbered(book: Book, bills: Bills, today: Day) -> Issue {
   statements = bills.statements.map(it => {
     runs = runs_of(it.lines) else panic("every line has a price")
-    Issued { customer: it.customer, name: it.name, address: it.address, runs }
+    IssuedStatement { customer: it.customer, name: it.name, address: it.address, runs }
   })
 
-  first_number = issued(book).last()?.next_number() else 1
+  first_number = issued_months(book).last()?.next_number() else 1
   Issue {
     month: bills.month,
     first_number,

@@ -12,7 +12,7 @@ import ./lateness { arrival }
 import ./money { Price }
 import ./product { ProductId }
 import ./promises { Occasion }
-import ./statements { Line }
+import ./statements { StatementLine }
 
 // The pieces of one bread on one day, less any credit, and their price.
 pub data Tally { pieces: Int = 0, price: Price? = none }
@@ -22,7 +22,12 @@ spec fn Tally.at(self, price: Price?) -> Int {
 }
 
 // `issues` are the book's own. The lines are in a statement's order.
-pub fn corrections(book: Book, issues: [Issue], account: Account, today: Day) -> List<Line> {
+pub fn corrections(
+  book: Book,
+  issues: [Issue],
+  account: Account,
+  today: Day,
+) -> List<StatementLine> {
   billed_days = days_issued(issues) else return []
   customer = account.customer
   since = since_last_issue(book).filter(entry => {
@@ -30,7 +35,7 @@ pub fn corrections(book: Book, issues: [Issue], account: Account, today: Day) ->
       and reaches_back_to(entry) <= billed_days.last
   })
 
-  var lines = List<Line>()
+  var lines = List<StatementLine>()
   for product in book.product_ids() {
     entries = since.filter(entry => (entry.change.billed_product() else product) == product)
     first = max(billed_days.first, min(today, entries.map(reaches_back_to).min() else today))
@@ -107,7 +112,7 @@ fn corrections_for(
   cell: Cell,
   was: Tally,
   today: Day,
-) -> List<Line> {
+) -> List<StatementLine> {
   // The book has been set back, and that day's bread hasn't gone out after all.
   if cell.day >= today { return difference(cell, was, Tally {}, "") }
 
@@ -123,7 +128,7 @@ fn corrections_for(
 }
 
 // A new price takes the pieces off at the old one, and puts them on again.
-fn difference(cell: Cell, was: Tally, now: Tally, note: Str) -> List<Line> {
+fn difference(cell: Cell, was: Tally, now: Tally, note: Str) -> List<StatementLine> {
   // With its corrections, what was billed comes to what's owed now, at each price.
   claim every price: Price? {
     was.at(price) + result.sum(line => if line.price == price { line.pieces } else { 0 })
@@ -141,7 +146,7 @@ fn difference(cell: Cell, was: Tally, now: Tally, note: Str) -> List<Line> {
   }
 
   tallies.filter(it => it.pieces != 0).map(it => {
-    Line {
+    StatementLine {
       day: cell.day,
       product: cell.product,
       kind: :correction,

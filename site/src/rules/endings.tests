@@ -1,10 +1,10 @@
 import ./days { Span }
-import ./drafts { once_change }
 import ./entry { Weekly, WeeklyLine }
 import ./fixtures {
   called_off, ending, lark, monday, morning, noon, old_version_pattern, once, pause, rolls, rye,
   small_book, sourdough, week_of, wren,
 }
+import ./phone_calls { once_change }
 
 test "a replacement takes over the weekly pattern and the one-time changes" {
   var book = small_book()

@@ -8,7 +8,8 @@ import ./entry { CustomerId }
 import ./our_details { Details }
 import ./runs { Run }
 
-pub data Issued is Json { customer: CustomerId, name: Text, address: Text, runs: List<Run> }
+pub data IssuedStatement { customer: CustomerId, name: Text, address: Text, runs: List<Run> }
+pub IssuedStatement is Json
 
 // The statements are numbered on from `first_number`. They're frozen, since the book is often
 // copied.
@@ -16,7 +17,7 @@ pub data Issue is Json {
   month: YearMonth,
   first_number: Int,
   breads: List<Text>,
-  statements: Frozen<List<Issued>>,
+  statements: Frozen<List<IssuedStatement>>,
   details: Details = Details {},
   // A month that was issued before statements had dates has none, and no details.
   issued_on: Day? = none,
@@ -25,7 +26,7 @@ pub data Issue is Json {
 pub fn Issue.next_number(self) -> Int { @first_number + @statements.value.size }
 
 // Oldest first.
-pub fn issued(book: Book) -> List<Issue> {
+pub fn issued_months(book: Book) -> List<Issue> {
   book.entries.filter_map(entry => if entry.change is :issue(it) { it } else { none })
 }
 
@@ -38,6 +39,6 @@ pub fn is_never_billed(issues: [Issue], month: YearMonth) -> Bool {
 
 // The issues with statements that would be gone if another book took this one's place.
 pub fn lost(book: Book, replacement: Book) -> List<Issue> {
-  kept = issued(replacement)
-  issued(book).filter(issue => not issue.statements.value.is_empty() and not kept.has(issue))
+  kept = issued_months(replacement)
+  issued_months(book).filter(issue => not issue.statements.value.is_empty() and not kept.has(issue))
 }

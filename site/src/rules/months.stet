@@ -6,12 +6,12 @@ import ./book { Book }
 import ./corrections { corrections }
 import ./days { Day, Span, days_of }
 import ./entry { CustomerId }
-import ./issues { Issue, is_never_billed, issued, next_month }
+import ./issues { Issue, is_never_billed, issued_months, next_month }
 import ./money { Usd }
 import ./our_details { Details }
 import ./product { ProductId }
 import ./runs { lines_of }
-import ./statements { Line, Statement }
+import ./statements { Statement, StatementLine }
 
 // The statements are in the order of their cafés' names, and `breads` has each bread's name. A
 // draft has no numbers, and no day of issue.
@@ -41,7 +41,7 @@ pub data Unpriced { product: ProductId, pieces: Int, first: Day }
 pub fn Bills.unpriced(self) -> List<Unpriced> {
   var found = Map<ProductId, Unpriced>()
   for statement in @statements {
-    for Line { product, day, pieces, price, .. } in statement.lines {
+    for StatementLine { product, day, pieces, price, .. } in statement.lines {
       if price is not none { continue }
       edit so_far = found.get_or_insert(product, Unpriced { product, pieces: 0, first: day })
       so_far.pieces += max(0, pieces)
@@ -54,11 +54,11 @@ pub fn Bills.unpriced(self) -> List<Unpriced> {
 
 pub fn bills_for(book: Book, month: YearMonth, today: Day) -> Bills {
   // What an issued month shows depends on nothing else in the book, nor on the day.
-  claim if issued(book).first_where(it => it.month == month) is some(issue) {
+  claim if issued_months(book).first_where(it => it.month == month) is some(issue) {
     result == as_issued(issue)
   }
 
-  issues = issued(book)
+  issues = issued_months(book)
   if issues.first_where(issue => issue.month == month) is some(issue) { return as_issued(issue) }
   if is_never_billed(issues, month) {
     return Bills { month, breads: [], statements: [], details: book.details }
@@ -97,7 +97,7 @@ pub fn draft(book: Book, month: YearMonth, today: Day) -> Bills {
   claim result.details == book.details and result.issued_on is none
   claim every statement in result.statements { not statement.lines.is_empty() }
 
-  issues = issued(book)
+  issues = issued_months(book)
   var statements =
     book.customer_ids().filter_map(customer => draft_for(book, issues, customer, month, today))
   text_order.sort_by(edit statements, statement => statement.name)
@@ -131,12 +131,12 @@ pub proof fn details_leave_the_bills(book: Book, other: Book, month: YearMonth, 
 
   // Neither a café's own lines nor its corrections read them, so each café's draft is the same.
   prove every customer: CustomerId {
-    draft_for(other, issued(book), customer, month, today)
-      == draft_for(book, issued(book), customer, month, today)
+    draft_for(other, issued_months(book), customer, month, today)
+      == draft_for(book, issued_months(book), customer, month, today)
   }
 
   prove book.customer_ids()
-      .filter_map(customer => draft_for(other, issued(book), customer, month, today))
+      .filter_map(customer => draft_for(other, issued_months(book), customer, month, today))
     == book.customer_ids()
-      .filter_map(customer => draft_for(book, issued(book), customer, month, today))
+      .filter_map(customer => draft_for(book, issued_months(book), customer, month, today))
 }

@@ -4,7 +4,7 @@ import ./days { Day }
 import ./entry { Count }
 import ./money { Price }
 import ./product { ProductId }
-import ./statements { Kind, Line }
+import ./statements { Kind, StatementLine }
 
 // What a run's lines have in common. With `is_off`, their pieces are taken off the bill.
 pub data Heading { product: ProductId, kind: Kind, price: Price, note: Text, is_off: Bool }
@@ -63,9 +63,9 @@ pub fn Run.last(self) -> Day {
 }
 
 // The lines have to be in a statement's order. It's none if one has no price.
-pub fn runs_of(lines: [Line]) -> List<Run>? {
+pub fn runs_of(lines: [StatementLine]) -> List<Run>? {
   var found = Map<Heading, (Day, List<Count>)>()
-  for Line { day, product, kind, pieces, price, note } in lines {
+  for StatementLine { day, product, kind, pieces, price, note } in lines {
     heading = Heading { product, kind, price: try price, note, is_off: pieces < 0 }
     edit run = found.get_or_insert(heading, (day, []))
     run.1.grow_by(day - run.0 - run.1.size, 0)
@@ -75,14 +75,14 @@ pub fn runs_of(lines: [Line]) -> List<Run>? {
   found.map((heading, (first, counts)) => Run { heading, first, packed: pack(counts) })
 }
 
-pub fn lines_of(runs: [Run]) -> List<Line> {
-  var lines = List<Line>()
+pub fn lines_of(runs: [Run]) -> List<StatementLine> {
+  var lines = List<StatementLine>()
   for run in runs {
     Heading { product, kind, price, note, is_off } = run.heading
     for offset, count in run.counts() {
       if count == 0 { continue }
       pieces = if is_off { -count } else { count }
-      lines.push(Line { day: run.first + offset, product, kind, pieces, price, note })
+      lines.push(StatementLine { day: run.first + offset, product, kind, pieces, price, note })
     }
   }
 

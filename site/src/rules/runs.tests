@@ -8,7 +8,14 @@ test "any statement's lines come back as they were, through JSON too" (
 ) {
   lines = drawn.filter(it => it.3 != 0).map(((day, bread, kind, pieces, price, has_note)) => {
     note = if has_note { "Burnt" } else { "" }
-    Line { day: day % 40, product: ProductId(bread), kind, pieces, price: Price.units(price), note }
+    StatementLine {
+      day: day % 40,
+      product: ProductId(bread),
+      kind,
+      pieces,
+      price: Price.units(price),
+      note,
+    }
   })
 
   statement = Map.of(lines, line => (line.place(), line)).values().sorted_by(line => line.place())
@@ -41,6 +48,6 @@ test "a standing order takes little more room than its week" {
 }
 
 test "a line with no price can't be saved" {
-  line = Line { day: 0, product: ProductId(0), kind: :delivered, pieces: 1, price: none }
+  line = StatementLine { day: 0, product: ProductId(0), kind: :delivered, pieces: 1, price: none }
   expect runs_of([line]) is none
 }

@@ -29,7 +29,7 @@ pub fn Batch.new(ordered: Count, tray_size: TraySize) -> Batch {
 
 // What one customer gets of one product. `at_cutoff` and `asked` only differ from `quantity` after
 // a late change.
-pub data Line {
+pub data SlipLine {
   key product: ProductId,
   order: Order,
   quantity: Count,
@@ -40,7 +40,7 @@ pub data Line {
 
 // `entries` are those that concern the customer on that day. `may_differ` is worked out once for
 // all its breads.
-fn Line.new(entries: [Entry], cell: Cell, may_differ: Bool) -> Line {
+fn SlipLine.new(entries: [Entry], cell: Cell, may_differ: Bool) -> SlipLine {
   proved require may_differ or not readings_may_differ(entries, cell.day)
   claim result.product == cell.product
   claim result.quantity == resolved(entries, :delivered, cell, []).order().quantity(cell.day)
@@ -54,7 +54,7 @@ fn Line.new(entries: [Entry], cell: Cell, may_differ: Bool) -> Line {
 
   order = resolve(entries, :delivered, cell).order()
   quantity = order.quantity(cell.day)
-  Line {
+  SlipLine {
     product: cell.product,
     order,
     quantity,
@@ -69,17 +69,17 @@ fn quantity_in(entries: [Entry], reading: Reading, cell: Cell) -> Count {
 }
 
 // A line that has dropped to nothing is still listed, so that nobody wonders where it went.
-pub fn Line.is_listed(self) -> Bool {
+pub fn SlipLine.is_listed(self) -> Bool {
   claim if @quantity > 0 or @at_cutoff > 0 { result }
 
   @quantity > 0 or @asked > 0 or @at_cutoff > 0 or @by_pattern > 0
 }
 
-pub fn Line.was_overruled(self) -> Bool { @quantity != @at_cutoff }
-pub fn Line.came_too_late(self) -> Bool { @quantity != @asked }
+pub fn SlipLine.was_overruled(self) -> Bool { @quantity != @at_cutoff }
+pub fn SlipLine.came_too_late(self) -> Bool { @quantity != @asked }
 
 // It has a line for every product, in the book's order.
-pub data Delivery { key customer: CustomerId, lines: List<Line> }
+pub data Delivery { key customer: CustomerId, lines: List<SlipLine> }
 
 pub fn Delivery.new(book: Book, customer: CustomerId, day: Day) -> Delivery {
   claim result.customer == customer and result.lines.size == book.products.size
@@ -94,7 +94,7 @@ pub fn Delivery.new(book: Book, customer: CustomerId, day: Day) -> Delivery {
   entries = book.entries_for(customer, day)
   may_differ = readings_may_differ(entries, day)
   lines = List.filled_by(book.products.size, index => {
-    Line(entries, Cell { customer, product: ProductId(index), day }, may_differ)
+    SlipLine(entries, Cell { customer, product: ProductId(index), day }, may_differ)
   })
 
   Delivery { customer, lines }

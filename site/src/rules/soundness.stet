@@ -3,9 +3,9 @@
 import time
 import ./book { Book }
 import ./days { Day, Span, days_of }
-import ./drafts { max_amount }
 import ./entry { Change, CustomerId, Entry }
 import ./issues { Issue }
+import ./pieces { max_pieces }
 import ./product { ProductId }
 
 pub fn is_sound(book: Book) -> Bool { book.entries.all(entry => is_sound_entry(book, entry)) }
@@ -23,12 +23,12 @@ pub fn is_sound_change(book: Book, change: Change) -> Bool {
         and is_span(line.days)
         and is_day(line.pattern_start())
         // Replacements can add a café's orders of every bread together.
-        and line.week.all(count => count.ceil_div(max_amount) <= book.products.size)
+        and line.week.all(count => count.ceil_div(max_pieces) <= book.products.size)
     })
     :once(once) => has_customer(book, once.customer)
       and is_day(once.day)
       and once.lines.all(line => {
-        has_product(book, line.product) and (line.quantity else 0) <= max_amount
+        has_product(book, line.product) and (line.quantity else 0) <= max_pieces
       })
     :pause(pause) => has_customer(book, pause.customer) and is_span(pause.days)
     :holiday(holiday) => is_span(holiday.days)

@@ -15,7 +15,7 @@ pub table Kind  | label: Str {
 pub Kind is Json
 
 // Pieces that are taken off the bill are negative. The note has a credit's reason.
-pub data Line {
+pub data StatementLine {
   day: Day,
   product: ProductId,
   kind: Kind,
@@ -24,22 +24,29 @@ pub data Line {
   note: Text = "",
 }
 
-pub fn Line.amount(self) -> Usd? { (try @price) * @pieces }
+pub fn StatementLine.amount(self) -> Usd? { (try @price) * @pieces }
 
 // A statement's lines are in this order.
-pub fn Line.place(self) -> (Bool, Day, Int, Int, Bool) {
+pub fn StatementLine.place(self) -> (Bool, Day, Int, Int, Bool) {
   (@kind == :correction, @day, Int(@product), Int(@kind), @pieces > 0)
 }
 
 // It leaves out the lines that have no price, so whatever shows it has to flag those.
-pub fn total(lines: [Line]) -> Usd { lines.sum(line => line.amount() else 0) }
+pub fn total(lines: [StatementLine]) -> Usd { lines.sum(line => line.amount() else 0) }
 
-pub data Statement { key customer: CustomerId, name: Text, address: Text, lines: List<Line> }
+pub data Statement {
+  key customer: CustomerId,
+  name: Text,
+  address: Text,
+  lines: List<StatementLine>,
+}
 
 pub fn Statement.total(self) -> Usd { total(@lines) }
 pub fn Statement.is_priced(self) -> Bool { @lines.all(line => line.price is not none) }
 
-pub fn Statement.corrections(self) -> List<Line> { @lines.filter(line => line.kind == :correction) }
+pub fn Statement.corrections(self) -> List<StatementLine> {
+  @lines.filter(line => line.kind == :correction)
+}
 
 pub data Subtotal { product: ProductId, price: Price?, pieces: Int }
 

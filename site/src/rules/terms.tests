@@ -1,12 +1,12 @@
 import ./fixtures { january, lark, rolls }
 import ./money { Price }
 import ./our_details { Details }
-import ./statements { Line }
+import ./statements { StatementLine }
 
 // Each line has its pieces and their price.
 fn terms_for(lines: [(Int, Price?)]) -> Terms {
   own = lines.map(((pieces, price)) => {
-    Line { day: 0, product: rolls, kind: :correction, pieces, price }
+    StatementLine { day: 0, product: rolls, kind: :correction, pieces, price }
   })
 
   statement = Statement { customer: lark, name: "Lark", address: "", lines: own }

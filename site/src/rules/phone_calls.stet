@@ -1,21 +1,11 @@
-// Turns what has been typed into a form into a change. Each gives none if nothing would change.
+// Turns the numbers that a café asks for on the phone into a one-time change.
 import ./book { Book }
 import ./days { Day }
 import ./endings
 import ./entry { Cell, Change, Count, CustomerId, Once, OnceLine }
 import ./product { ProductId }
 
-// More than this in one box is taken for a slip of the keys.
-pub const max_amount = 9999
-
-pub fn read_amount(text: Str) -> Count? {
-  amount = try text.trim().parse_digits(10)
-  if amount <= max_amount { amount } else { none }
-}
-
-expect ["0", " 12 ", "9999"].map(read_amount) == [0, 12, 9999]
-expect ["", "-1", "1.5", "12x", "10000"].all(text => read_amount(text) is none)
-
+// It's none if nothing would change.
 pub fn once_change(
   book: Book,
   customer: CustomerId,
