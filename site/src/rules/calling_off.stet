@@ -62,7 +62,7 @@ proof fn leaving_out(
 proof fn continued_alike(weekly: Weekly, ending: Ending, more: List<Ending>, fewer: List<Ending>) {
   require every line in weekly.lines { not was_cut_short(line, weekly.customer, ending) }
   require every it: Ending { more.has(it) == (it == ending or fewer.has(it)) }
-  claim continued_lines(weekly, more) == continued_lines(weekly, fewer)
+  claim continued_lines(:weekly(weekly), more) == continued_lines(:weekly(weekly), fewer)
 
   filter_same(
     weekly.lines,

@@ -112,9 +112,9 @@ pub proof fn a_whole_pattern_leaves_the_day(makeup: Makeup, weekly: Weekly, day:
 }
 
 // A pause or a closing cancels the one-time changes within it, but one that's made later stands.
-fn Makeup.after(take self, change: Change, day: Day, without: [Ending]) -> Makeup {
+fn Makeup.after(take self, change: Change, day: Day, continued: [WeeklyLine]) -> Makeup {
   match change {
-    :weekly(weekly) => @with_pattern(weekly, day, continued_lines(weekly, without))
+    :weekly(weekly) => @with_pattern(weekly, day, continued)
     :once(once) => {
       line = once.lines.first_where(it => it.product == @product) else return self
       whole = Share { product: @product, once: line.quantity }
@@ -173,7 +173,8 @@ pub fn replaced_cell(entry: Entry, cell: Cell) -> (Cell, Day)? {
 }
 
 pub fn Makeup.keeps_quantity(self, change: Change, day: Day, without: [Ending]) -> Bool {
-  @after(change, day, without).order().quantity(day) == @order().quantity(day)
+  @after(change, day, continued_lines(change, without)).order().quantity(day)
+    == @order().quantity(day)
 }
 
 // What `lateness.applies` works out, in other words, and in a form in which a sum can't overflow.
@@ -194,7 +195,7 @@ pub spec fn Makeup.holds(
   reading == :asked
     or entry.overrules
     or (entry.is_late_only_if_listed
-      and @after(change, day, without).quantity(day) == @quantity(day))
+      and @after(change, day, continued_lines(change, without)).quantity(day) == @quantity(day))
 }
 
 pub fn called_off(entry: Entry, cell: Cell) -> Ending? {
@@ -220,7 +221,7 @@ pub spec fn resolved(entries: [Entry], reading: Reading, cell: Cell, without: [E
   next = if replaced_cell(last, cell) is some((replaced, from)) {
     makeup.plus(resolved(earlier, reading, replaced, without), from, cell.day)
   } else {
-    makeup.after(last.change, cell.day, without)
+    makeup.after(last.change, cell.day, continued_lines(last.change, without))
   }
 
   // It's always the same bread's, but a proof knows nothing of a call that runs out of memory.
@@ -269,7 +270,7 @@ pub fn resolve(entries: [Entry], reading: Reading, cell: Cell, without: [Ending]
       makeup =
         makeup.plus(resolve(entries[..at], reading, replaced, without: without), from, cell.day)
     } else {
-      makeup = makeup.after(entry.change, cell.day, without)
+      makeup = makeup.after(entry.change, cell.day, continued_lines(entry.change, without))
     }
   }
 

@@ -1,7 +1,7 @@
 // Only for books from before patterns carried over a switch. The form of that time cut a pattern's
 // lines short at the switch, so they have to go on if that's called off.
 import ./days { Span, last_day }
-import ./entry { CustomerId, Ending, Weekly, WeeklyLine }
+import ./entry { Change, CustomerId, Ending, WeeklyLine }
 
 pub fn was_cut_short(line: WeeklyLine, customer: CustomerId, ending: Ending) -> Bool {
   line.asked_from is none
@@ -11,7 +11,8 @@ pub fn was_cut_short(line: WeeklyLine, customer: CustomerId, ending: Ending) -> 
 }
 
 // The rest of each line that was cut short, as it would have been without these endings.
-pub fn continued_lines(weekly: Weekly, without: [Ending]) -> List<WeeklyLine> {
+pub fn continued_lines(change: Change, without: [Ending]) -> List<WeeklyLine> {
+  :weekly(weekly) = change else return []
   if without.is_empty() { return [] }
   weekly.lines
     .filter(line => without.any(ending => was_cut_short(line, weekly.customer, ending)))
