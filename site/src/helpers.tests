@@ -14,6 +14,12 @@ pub fn slip(tab: BrowserTab, cafe: Str) -> List<Text> {
   read(tab, "{line} > *")
 }
 
+// One bread's trays and pieces, from the day's bake list.
+pub fn trays(tab: BrowserTab, bread: Str) -> List<Text> {
+  at = read(tab, ".bake h3").find(bread) else panic("that bread is baked")
+  read(tab, ".bake .count > *")[2 * at..2 * at + 2]
+}
+
 // Fills in the form for a phone call, and leaves it open.
 pub fn take_call(tab: BrowserTab, cafe: Str, date: Str, bread: Str, amount: Str) {
   tab.click("Take a call")

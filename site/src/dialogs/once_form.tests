@@ -1,13 +1,7 @@
-import test_tabs { BrowserTab, css, open_tab, wait }
-import ../helpers { delivery, insist, kiosk, overrule, read, save_a_call, slip, take_call }
+import test_tabs { css, open_tab, wait }
+import ../helpers { delivery, insist, kiosk, overrule, read, save_a_call, slip, take_call, trays }
 
 with test_tabs
-
-// One bread's trays and pieces, from the day's bake list.
-fn trays(tab: BrowserTab, bread: Str) -> List<Text> {
-  at = read(tab, ".bake h3").find(bread) else panic("that bread is baked")
-  read(tab, ".bake .count > *")[2 * at..2 * at + 2]
-}
 
 test "a call in time changes one day, is saved, and leaves the next week alone" {
   tab = open_tab("/?date=2027-03-03")
